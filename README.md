@@ -1,0 +1,3 @@
+# chartwatch
+
+Follows a gauge's growing measurement file in the terminal.

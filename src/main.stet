@@ -1,0 +1,59 @@
+// chartwatch FILE
+//
+// Follows a gauge's measurement file on control charts, until the inspector quits.
+import cli
+import io
+import screen_io { ScreenIo }
+import terminal
+import extra/term_ui as ui
+import ./app { App }
+import ./follower { Follower }
+import ./view
+
+// Follows the measurements in FILE on control charts.
+data Options { file: cli.File }
+
+Options is cli.Cli { file as "FILE" }
+
+const poll_interval = 250ms
+
+// How long the program has to finish after a signal such as SIGTERM.
+const time_to_stop = 5s
+
+// A file that can't be read may come back, as when the gauge starts later or a share reconnects.
+fn read_news(edit app: App, edit follower: Follower, path: Path) {
+  app.receive(follower.poll(path)) catch e { app.file_trouble = "Waiting for {e.unquoted()}" }
+}
+
+// Takes over the terminal, runs the view until it ends, and then puts the terminal back.
+fn watch(edit app: App, path: Path) -> ui.Ending {
+  var follower = Follower.new()
+  read_news(edit app, edit follower, path)
+
+  // `ui.run` would copy every measurement at each key.
+  (ending, received) = terminal.full_screen(time_to_stop, screen => with ScreenIo = screen.io() {
+    ui.run_without_undo(ui.Options { uses_mouse: false }, (edit provider) => {
+      with ui.View = edit provider {
+        if ui.every("poll", poll_interval) { read_news(edit app, edit follower, path) }
+        view.show(edit app)
+      }
+    })
+  })
+
+  // If a signal stopped the program, it exits by that signal once main has returned.
+  if received is some(signal) { Signals.exit_with_signal(signal) }
+  ending
+}
+
+fn main() -> u8 {
+  options = cli.read<Options>("chartwatch") catch e { return cli.report(e) }
+  var app = App.new(options.file.text())
+  ending = watch(edit app, options.file.path()) catch e {
+    return io.report(1, "chartwatch: can't use the terminal: {e}")
+  }
+
+  match ending {
+    :quit => 0
+    :interrupted => 130  // as a shell reports Ctrl-C
+  }
+}
