@@ -1,0 +1,71 @@
+// Describes each row as its line, its label and its readings, and then each problem.
+fn summary(contents: [u8]) -> List<Text> {
+  var reader = Reader.new()
+  rows = reader.feed(contents).map(row => {
+    readings = row.readings.map(reading => {
+      "{reader.feature_names[reading.feature]}={amounts.format(reading.value, 1)}"
+    })
+
+    "{row.line} {row.label}: {readings.join(" ")}"
+  })
+
+  rows + reader.problems.map(problem => "{problem.line}! {problem.reason}")
+}
+
+test "comments, blank lines, spaces, quotes and any line ending are accepted" {
+  end = each("\n", "\r\n", "\r")
+  lines = ["\u{feff}# Line 3", `time, bore,"length, mm"`, "", "08:00, 1.5 ,2", "08:01,,3", ""]
+  expect summary(lines.join(end)) == ["4 08:00: bore=1.5 length, mm=2.0", "5 08:01: length, mm=3.0"]
+}
+
+test "half a line waits for the rest" {
+  var reader = Reader.new()
+  expect reader.feed("part,bore\n1,12.7").is_empty() and reader.is_mid_line()
+  expect reader.feed("5\n")[0].readings == [Reading { feature: 0, value: 12.75 }]
+  expect not reader.is_mid_line() and reader.problems.is_empty()
+}
+
+test "a bad cell is reported, and its neighbors are kept" {
+  expect summary("n,a,b,c\n1,ERR,2,9.9E37\n")
+    == ["2 1: b=2.0", "2! a isn't a number, and c is a billion or more"]
+}
+
+test "a line with the wrong shape is reported, and spoils no other" {
+  expect summary("n,a,b\n1,5\n2,5,6,7\n3,\"5,6\n4,5,6\n") == [
+    "5 4: a=5.0 b=6.0",
+    "2! expected 3 cells, but it has 2",
+    "3! expected 3 cells, but it has 4",
+    "4! it has a stray quote",
+  ]
+}
+
+test "measurements aren't taken for a header" {
+  lines = summary(each("1,10.5\n", "bore\n", "n,a,\n", "n;a;b\n"))
+  expect lines.size == 1 and lines[0].starts_with("1! expected a header")
+  expect summary("n,a,a\n") == ["1! the header has two columns with the same name"]
+}
+
+test "a later header can reorder and add columns" {
+  expect summary("n,a,b\n1,1,2\nn,c,b,a\n2,3,2,1\n")
+    == ["2 1: a=1.0 b=2.0", "4 2: c=3.0 b=2.0 a=1.0"]
+}
+
+test "a name that isn't UTF-8 doesn't stop the charts" {
+  expect summary(concat(["n,", [0xd8], "\n1,2\n"])) == ["2 1: \u{fffd}=2.0"]
+}
+
+const fragments = ["n,a,b\n", "1,2,3", "7", ",", ".", "\n", "\r", "\"", "#", "é", "\u{feff}", " "]
+
+test "it doesn't matter where the writes were split" (choices: List<u8>, piece_size: u8) {
+  contents = choices.map(choice => fragments[choice % fragments.size]).join("")
+  var whole = Reader.new(), in_pieces = Reader.new(), rows = List<Row>()
+  for piece in contents.bytes.chunks(piece_size % 5 + 1) { rows.append(in_pieces.feed(piece)) }
+  expect rows == whole.feed(contents) and in_pieces == whole
+}
+
+test "no line of any bytes goes by unaccounted for" (line: List<u8>) {
+  var reader = Reader.new()
+  kept = line.filter(byte => byte != '\n' and byte != '\r')
+  rows = reader.feed(concat(["n,a\n1", kept, "\n"]))
+  expect rows.size == 1 or reader.problems.size == 1
+}
