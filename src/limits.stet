@@ -1,0 +1,54 @@
+// The limits of an individuals chart and its moving range chart, as the textbooks give them.
+import ./amounts { Amount, Value }
+
+// A point's moving range is how far it is from the point before it.
+pub data Limits {
+  center: Value,
+  // How far each limit is from the center, which is three estimated standard deviations.
+  spread: Spread,
+  // The upper limit of the moving range.
+  max_range: RangeLimit,
+}
+
+// The highest values are those of a baseline that swings between the ends of Value's range.
+pub type Spread = Amount where 0 < it <= 5_320_000_000
+pub type RangeLimit = Amount where 0 < it <= 6_534_000_000
+
+pub table Unsuitable | message: Str {
+  too_few            | "needs at least two measurements"
+  no_variation       | "doesn't vary, so it gives no limits"
+}
+
+pub fn Limits.upper(self) -> Amount { @center + @spread }
+pub fn Limits.lower(self) -> Amount { @center - @spread }
+
+pub fn distance(a: Value, b: Value) -> Amount {
+  if a < b { b - a } else { a - b }
+}
+
+// The center is the mean. The variation is estimated from the mean moving range, which a drift
+// inside the baseline inflates much less than it would a standard deviation.
+pub fn from_baseline(values: [Value]) -> Limits {
+  if values.size < 2 { fail Unsuitable.too_few }
+
+  var total: i128 = 0, total_range: i128 = 0
+  for at, value in values {
+    total += value.units
+    if at > 0 { total_range += distance(values[at - 1], value).units }
+  }
+
+  if total_range == 0 { fail Unsuitable.no_variation }
+  center = total.div_round(values.size, :half_even) else panic("there are values")
+  Limits {
+    center: Amount.units(Int(center)),
+    spread: times_mean_range(2660, total_range, values.size - 1),
+    max_range: times_mean_range(3267, total_range, values.size - 1),
+  }
+}
+
+// This rounds up, so that the smallest variation still gives limits that are apart.
+fn times_mean_range(thousandths: Int, total_range: i128, range_count: Int) -> Amount {
+  units = total_range.mul_div(thousandths, i128(range_count) * 1000, :up)
+    else panic("a mean range is under two billion")
+  Amount.units(Int(units))
+}
