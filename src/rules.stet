@@ -1,0 +1,75 @@
+// The patterns that raise an alarm, and the search for one of them as measurements arrive.
+//
+// Every pattern is a streak. Each point counts toward it, ends it, or is a tie that does neither,
+// and the alarm is raised at the point that brings the count to what the pattern needs.
+import ./amounts { Value }
+import ./limits { Limits, distance }
+
+// A drift's count is of steps, so its five make six points.
+pub table Pattern | needed: Int {
+  above_limit     | 1
+  below_limit     | 1
+  run_above       | 9
+  run_below       | 9
+  rising          | 5
+  falling         | 5
+  jump            | 1
+}
+
+type Effect = counts | ties | ends
+
+// Ties are common with a coarse gauge. If one ended a streak, a slow drift could hide behind its
+// repeated readings, and a run that touched the center line would be raised a second time.
+fn effect(pattern: Pattern, limits: Limits, previous: Value?, value: Value) -> Effect {
+  match pattern {
+    :above_limit => counts_if(value > limits.upper())
+    :below_limit => counts_if(value < limits.lower())
+    :run_above => counts_if_above(value, limits.center)
+    :run_below => counts_if_above(limits.center, value)
+    :rising => counts_if_above(value, previous else return :ends)
+    :falling => counts_if_above(previous else return :ends, value)
+    :jump => counts_if(distance(previous else return :ends, value) > limits.max_range)
+  }
+}
+
+fn counts_if(condition: Bool) -> Effect {
+  if condition { :counts } else { :ends }
+}
+
+fn counts_if_above(a: Value, b: Value) -> Effect {
+  if a == b { :ties } else { counts_if(a > b) }
+}
+
+// These are positions among one feature's points. `first` and `last` are the first and the latest
+// that counted toward the streak.
+pub data Alarm { pattern: Pattern, first: Size, raised: Size, last: Size }
+
+pub type Watch {
+  pub readonly pattern: Pattern,
+  pub readonly alarms: List<Alarm> = [],
+  // The streak that's under way: how many points have counted, and where the first one is.
+  count: Size = 0,
+  first: Size = 0,
+}
+
+pub fn Watch.new(pattern: Pattern) -> Watch { Watch { pattern } }
+
+// Judges the last of `values`. The others have been judged already.
+pub fn Watch.judge_last(edit self, limits: Limits, values: [Value]) {
+  require values.size > 0
+
+  at = values.size - 1
+  match effect(@pattern, limits, values.get(at - 1), values[at]) {
+    :ties => {}
+    :ends => @count = 0
+    :counts => {
+      if @count == 0 { @first = at }
+      @count += 1
+      if @count == @pattern.needed {
+        @alarms.push(Alarm { pattern: @pattern, first: @first, raised: at, last: at })
+      } else if @count > @pattern.needed {
+        @alarms[@alarms.size - 1].last = at
+      }
+    }
+  }
+}
