@@ -9,10 +9,19 @@ pub type Chart {
   // There's one for each pattern, once there are limits.
   watches: List<Watch> = [],
 }
+  claim if @limits is some(limits) {
+    @watches.map(watch => watch.pattern) == Pattern.all
+      and every watch in @watches { watch.has_judged(limits, @values) }
+  } else {
+    @watches.is_empty()
+  }
 
 pub fn Chart.new() -> Chart { Chart {} }
 
 pub fn Chart.add(edit self, value: Value) {
+  // However far the values drift, they never move the limits.
+  claim @limits == old @limits and @values == old @values + [value]
+
   @values.push(value)
   if @limits is some(limits) {
     for edit watch in @watches { watch.judge_last(limits, @values) }
@@ -21,13 +30,22 @@ pub fn Chart.add(edit self, value: Value) {
 
 // Judges every point again, including those in and before the baseline.
 pub fn Chart.set_limits(edit self, limits: Limits) {
+  claim @limits == limits and @values == old @values
+
   @limits = limits
   @watches = Pattern.all.map(pattern => watch_all(pattern, limits, @values))
 }
 
 fn watch_all(pattern: Pattern, limits: Limits, values: [Value]) -> Watch {
+  claim result.pattern == pattern and result.has_judged(limits, values)
+
   var watch = Watch.new(pattern)
-  for at in 0..values.size { watch.judge_last(limits, values[..at + 1]) }
+  for at in 0..values.size {
+    invariant watch.pattern == pattern and watch.has_judged(limits, values[..at])
+
+    watch.judge_last(limits, values[..at + 1])
+  }
+
   watch
 }
 

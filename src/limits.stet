@@ -29,10 +29,19 @@ pub fn distance(a: Value, b: Value) -> Amount {
 // The center is the mean. The variation is estimated from the mean moving range, which a drift
 // inside the baseline inflates much less than it would a standard deviation.
 pub fn from_baseline(values: [Value]) -> Limits {
+  // Any baseline that varies is accepted, and its center is its mean, to the last place.
+  claim fails == every value in values { value == values[0] }
+  claim if succeeds {
+    2 * (result.center.units * values.size - values.sum(value => value.units)).abs() <= values.size
+  }
+
   if values.size < 2 { fail Unsuitable.too_few }
 
   var total: i128 = 0, total_range: i128 = 0
   for at, value in values {
+    invariant total_range >= 0
+    invariant (total_range == 0) == every earlier in values[..at] { earlier == values[0] }
+
     total += value.units
     if at > 0 { total_range += distance(values[at - 1], value).units }
   }

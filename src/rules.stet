@@ -4,6 +4,7 @@
 // and the alarm is raised at the point that brings the count to what the pattern needs.
 import ./amounts { Value }
 import ./limits { Limits, distance }
+import ./rules_spec { onsets, streak }
 
 // A drift's count is of steps, so its five make six points.
 pub table Pattern | needed: Int {
@@ -52,11 +53,19 @@ pub type Watch {
   first: Size = 0,
 }
 
+// The watch has one alarm for each time that its pattern has appeared in these values, raised at
+// the first point that showed it, and no others.
+pub spec fn Watch.has_judged(self, limits: Limits, values: [Value]) -> Bool {
+  @count == streak(@pattern, limits, values)
+    and @alarms.map(alarm => Int(alarm.raised)) == onsets(@pattern, limits, values)
+}
+
 pub fn Watch.new(pattern: Pattern) -> Watch { Watch { pattern } }
 
 // Judges the last of `values`. The others have been judged already.
 pub fn Watch.judge_last(edit self, limits: Limits, values: [Value]) {
-  require values.size > 0
+  proved require values.size > 0 and @has_judged(limits, values[..values.size - 1])
+  claim @has_judged(limits, values) and @pattern == old @pattern
 
   at = values.size - 1
   match effect(@pattern, limits, values.get(at - 1), values[at]) {
