@@ -1,5 +1,6 @@
 // Reads a gauge's file, in pieces as they arrive. README.md describes its layout.
 import csv
+import time
 import ./amounts { Value }
 
 // One line of measurements. `label` is its first cell, a time or a part number.
@@ -121,4 +122,12 @@ fn Reader.read_row(edit self, text: Str, cells: [Text], features: [Size]) -> Row
 
   if not faults.is_empty() { @report(text, faults.join(", and ")) }
   Row { line: @line_count, label: cells[0], readings }
+}
+
+// Returns the time of day, if the label is a date and a time such as 2027-01-06 08:15:30.
+pub fn time_in(label: Str) -> Str? {
+  _ = try time.Date.parse(label.first_bytes(10))
+  rest = label[10..]
+  time_of_day = try (rest.strip_prefix(" ") else rest.strip_prefix("T"))
+  if time_of_day.get(2) == ':' { time_of_day } else { none }
 }

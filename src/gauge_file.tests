@@ -69,3 +69,8 @@ test "no line of any bytes goes by unaccounted for" (line: List<u8>) {
   rows = reader.feed(concat(["n,a\n1", kept, "\n"]))
   expect rows.size == 1 or reader.problems.size == 1
 }
+
+test "a label has a time only if it has a date too" {
+  expect time_in(each("2027-01-06 08:15:30", "2027-01-06T08:15:30")) == "08:15:30"
+  expect time_in(each("", "08:15:30", "2027-01-06", "2027-01-06 night", "2027-01-06é")) is none
+}

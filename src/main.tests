@@ -19,9 +19,9 @@ test "it waits for the file, and follows it as it grows" with scenarios {
     watcher = start("gauge.csv")
     expect shows(watcher, "Waiting for gauge.csv: no such file")
     write_file("gauge.csv", "part,bore\n1,10.5\n")
-    expect shows(watcher, "2 lines") and not screen(watcher).contains("Waiting")
+    expect shows(watcher, "latest 10.5") and not screen(watcher).contains("Waiting")
     write_file("gauge.csv", "part,bore\n1,10.5\n2,10.6\n")
-    expect shows(watcher, "3 lines")
+    expect shows(watcher, "latest 10.6")
     watcher.type_text("q")
     expect watcher.wait_for_exit(1s) == 0
   })

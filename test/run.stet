@@ -30,9 +30,9 @@ fn main() {
   :started(child) = exec.start("{program} gauge.csv", options) else panic("it didn't start")
   terminal = Exec.stream(child, :input) else panic("it has no terminal")
   var screen = tui.Pane.new(80, 24, 0)
-  wait_for(terminal, edit screen, "1 lines")
+  wait_for(terminal, edit screen, "No measurements yet")
   io.append_lines("gauge.csv", "1,10.5\n")
-  wait_for(terminal, edit screen, "2 lines")
+  wait_for(terminal, edit screen, "latest 10.5")
   terminal.add("q".bytes)
 
   // Read to the end, since it can't end while the terminal's buffer is full.

@@ -1,0 +1,67 @@
+// The charts, which share one row of sample labels.
+import extra/term_ui as ui
+import extra/tui { Frame, Style }
+import ./app { App }
+import ./feature { Feature }
+import ./gauge_file
+import ./plot { Level, Plot, Point, Window }
+
+// A title and five rows of dots.
+const min_chart_rows = 6
+
+const muted = Style { dim: true }
+
+pub fn show(app: App) {
+  ui.with_size((columns, rows) => {
+    window = app.window(max(columns - plot.gutter, 0))
+    for feature in app.production.features.first_items(max((rows - 1) / min_chart_rows, 1)) {
+      title(feature)
+      ui.canvas((edit frame) => values_plot(feature, window).draw(edit frame, window))
+    }
+
+    ui.canvas(height: :fixed(1), (edit frame) => draw_ruler(edit frame, app, window))
+  })
+}
+
+fn title(feature: Feature) {
+  count = feature.samples.size
+  latest = if count == 0 { "no measurements" } else { "latest {feature.value_text(count - 1)}" }
+  runs: List<tui.Run> = [
+    tui.Run { text: " {feature.name} ", style: Style { bold: true } },
+    tui.Run { text: " {latest}" },
+  ]
+  ui.styled_text(runs, wraps: false)
+}
+
+fn values_plot(feature: Feature, window: Window) -> Plot {
+  var points = List<Point>()
+  for at in feature.points_before(window.first)..feature.points_before(window.end) {
+    points.push(Point { sample: feature.samples[at].index, value: F64(feature.chart.values[at]) })
+  }
+
+  values = points.map(point => point.value)
+  low = values.min_by(value => value) else return Plot { points, levels: [], low: 0.0, high: 0.0 }
+  high = values.max_by(value => value) else low
+  levels = [("min", low), ("max", high)].map(((name, value)) => {
+    Level { value, label: "{name} {value.to_fixed(feature.places)}", style: muted }
+  })
+
+  Plot { points, levels, low, high }
+}
+
+// Labels are spaced by their samples' indexes, so that they move along with the charts.
+fn draw_ruler(edit frame: Frame, app: App, window: Window) {
+  samples = app.production.samples[window.first..window.end]
+  widest = samples.map(sample => tui.display_width(short_label(sample.label))).max() else return
+  spacing = (widest + 3).ceil_div(window.sample_width).round_up(5)
+  for sample in samples {
+    if sample.index % spacing == 0 {
+      frame.put(window.column_of(sample.index), 0, "╵{short_label(sample.label)}", muted)
+    }
+  }
+}
+
+// There's no room to repeat the date under the charts.
+fn short_label(label: Str) -> Text {
+  tui.truncate(if gauge_file.time_in(label) is some(time) { time } else { label }, 16)
+}

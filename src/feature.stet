@@ -1,0 +1,36 @@
+// One measured feature, such as a bore: its chart, and the sample that each point came from.
+import ./amounts { Places, Value }
+import ./chart { Chart }
+
+// One line of measurements. `index` counts the file's samples from 0.
+pub data Sample { index: Size, line: Int, label: Text }
+
+// A sample needn't measure every feature, so a point's position isn't its sample's index.
+pub type Feature {
+  pub readonly name: Text,
+  pub readonly samples: List<Frozen<Sample>> = [],
+  pub readonly chart: Chart,
+  // The most decimal places that any of its values has.
+  pub readonly places: Places = 0,
+}
+  claim @samples.size == @chart.values.size
+
+pub fn Feature.new(name: Str) -> Feature { Feature { name, chart: Chart.new() } }
+
+pub fn Feature.add(edit self, sample: Frozen<Sample>, value: Value) {
+  @samples.push(sample)
+  @chart.add(value)
+  @places = max(@places, amounts.places_of(value))
+}
+
+// Returns how many points come before this sample, which is the position of the next one.
+pub fn Feature.points_before(self, sample: Int) -> Size {
+  @samples.partition_point(earlier => earlier.index < sample)
+}
+
+pub fn Feature.value_text(self, point: Size) -> Text {
+  amounts.format(@chart.values[point], @places)
+}
+
+// Limits are shown a little more finely than the gauge reads.
+pub fn Feature.limit_places(self) -> Places { min(@places + 1, amounts.max_places) }

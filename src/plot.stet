@@ -1,0 +1,100 @@
+// Draws a line chart with braille characters, each of which is two dots wide and four high.
+import extra/tui { Frame, Style }
+
+// The samples from `first` up to `end` are shown, each `sample_width` columns wide.
+pub data Window { first: Int, end: Int, sample_width: Int }
+
+// A `mark` is drawn in place of the point's dot.
+pub data Point { sample: Int, value: F64, style: Style = Style {}, mark: Str? = none }
+
+// A dotted line across the chart, with a label to its left.
+pub data Level { value: F64, label: Text, style: Style }
+
+// `low` and `high` are the values at the bottom and the top. Points beyond them stop at the edge.
+pub data Plot { points: List<Point>, levels: List<Level>, low: F64, high: F64 }
+
+// The columns to the left of the chart, for the labels.
+pub const gutter = 14
+
+const blank_braille = 0x2800
+const dot_bits: [[u8; 2]; 4] = [[0x01, 0x08], [0x02, 0x10], [0x04, 0x20], [0x40, 0x80]]
+
+data Cell { bits: u8 = 0, style: Style = Style {} }
+
+// The cells that have any dots, by column and row.
+type Dots { cells: Map<(Int, Int), Cell> = Map() }
+
+pub fn Window.column_of(self, sample: Int) -> Int { gutter + (sample - @first) * @sample_width }
+
+pub fn Plot.draw(self, edit frame: Frame, window: Window) {
+  if frame.rows == 0 { return }
+
+  var dots = Dots {}
+  for level in @levels {
+    y = @dot_row(level.value, frame.rows)
+    frame.put(0, y / 4, tui.truncate(level.label, gutter - 1).pad_end(gutter - 1), level.style)
+    for column in gutter..frame.columns { dots.set(column * 2, y, level.style) }
+  }
+
+  positions = @points.map(point => {
+    (window.column_of(point.sample) * 2, @dot_row(point.value, frame.rows))
+  })
+
+  for at, point in @points {
+    dots.join(positions[max(at - 1, 0)], positions[at], point.style)
+  }
+
+  dots.draw(edit frame)
+
+  for at, point in @points {
+    (x, y) = positions[at]
+    if point.mark is some(mark) { frame.put(x / 2, y / 4, mark, point.style) }
+  }
+}
+
+// The lowest row of dots is left out, so that there's a middle one.
+fn Plot.dot_row(self, value: F64, rows: Int) -> Int {
+  bottom = rows * 4 - 2
+  if @high <= @low { return bottom / 2 }
+  ((@high - value) / (@high - @low) * F64(bottom)).round().to_int_clamped(0, bottom)
+}
+
+// A cell has one style, which is that of its latest dot.
+fn Dots.set(edit self, x: Int, y: Int, style: Style) {
+  edit cell = @cells.get_or_insert((x / 2, y / 4), Cell {})
+  cell = Cell { bits: cell.bits | dot_bits[y % 4][x % 2], style }
+}
+
+// Draws a line up to `to`. The dot at `from` is the last one of the line before.
+fn Dots.join(edit self, from: (Int, Int), to: (Int, Int), style: Style) {
+  (across, down) = (to.0 - from.0, to.1 - from.1)
+  steps = max(max(across, down.abs()), 1)
+  for step in 1..=steps {
+    @set(from.0 + share(across, step, steps), from.1 + share(down, step, steps), style)
+  }
+}
+
+fn share(distance: Int, step: Int, steps: Int) -> Int {
+  (2 * distance * step + steps).floor_div(2 * steps)
+}
+
+fn Dots.draw(self, edit frame: Frame) {
+  for (column, row), cell in @cells {
+    glyph = Char.of(blank_braille + u32(cell.bits)) else panic("it's in the braille block")
+    frame.put(column, row, "{glyph}", cell.style)
+  }
+}
+
+test "a line joins the points, and one that's off the scale stops at the edge" {
+  points = [
+    Point { sample: 0, value: 0.0 },
+    Point { sample: 1, value: 6.0 },
+    Point { sample: 2, value: -99.0, mark: "!" },
+  ]
+  levels = [Level { value: 6.0, label: "top", style: Style {} }]
+  var frame = Frame.new((gutter + 8, 2))
+  window = Window { first: 0, end: 3, sample_width: 3 }
+  Plot { points, levels, low: 0.0, high: 6.0 }.draw(edit frame, window)
+  expect frame.text().lines().map(line => Text(line.trim()))
+    == ["top           ⠁⢁⠕⠑⢅⠁⠁⠁", "⠔⠁   ⠑!"]
+}

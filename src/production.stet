@@ -1,0 +1,37 @@
+// All that the measurement file has said so far.
+import ./feature { Feature, Sample }
+import ./gauge_file { Reader, Row }
+
+pub type Production {
+  pub readonly reader: Reader,
+  pub readonly samples: List<Frozen<Sample>> = [],
+  pub readonly features: List<Feature> = [],
+}
+
+// A long file is read in pieces, so that its rows aren't all in memory at once.
+const piece_bytes = 1 << 16
+
+pub fn Production.new() -> Production { Production { reader: Reader.new() } }
+
+pub fn Production.feed(edit self, bytes: [u8]) {
+  for piece in bytes.chunks(piece_bytes) {
+    rows = @reader.feed(piece)
+    for name in @reader.feature_names[@features.size..] { @features.push(Feature.new(name)) }
+    for row in rows { @add(row) }
+  }
+}
+
+fn Production.add(edit self, row: Row) {
+  sample = Frozen.of(Sample { index: @samples.size, line: row.line, label: row.label })
+  for reading in row.readings { @features[reading.feature].add(sample, reading.value) }
+  @samples.push(sample)
+}
+
+test "a blank cell leaves a gap in just that feature" {
+  var production = Production.new()
+  production.feed("n,a,b\n1,1.25,\n2,,5\n3,3,6\n")
+  expect production.features[0].chart.values == [1.25, 3]
+  expect production.features[0].value_text(1) == "3.00"
+  expect production.features[1].samples.map(sample => sample.line) == [3, 4]
+  expect production.features[0].points_before(2) == 1
+}
