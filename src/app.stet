@@ -1,13 +1,23 @@
 // The state of the interface, and what the inspector can do to it. There are no ports here.
+import ./feature { Feature }
 import ./follower { Update }
 import ./plot { Window }
 import ./production { Production }
 
+const max_sample_width = 4
+
 pub type App {
   pub readonly file_name: Text,
   pub readonly production: Production,
+  // The feature that the keys act on.
+  pub readonly selected: Size = 0,
+  // The sample that's being looked at, or none while the charts follow the newest one.
+  pub readonly cursor: Size? = none,
+  sample_width: Int = 2,
   // Why the measurement file can't be read just now.
   pub file_trouble: Text? = none,
+  // What has just happened. It's shown until the next key.
+  pub notice: Text = "",
 }
 
 pub fn App.new(file_name: Str) -> App { App { file_name, production: Production.new() } }
@@ -18,14 +28,44 @@ pub fn App.receive(edit self, update: Update) {
     :unchanged => {}
     :grown(added) => @production.feed(added)
     :replaced(contents) => {
-      @production = Production.new()
+      // No position in the old file means anything in the new one.
+      (@production, @selected, @cursor) = (Production.new(), 0, none)
       @production.feed(contents)
+      @notice = "The file was replaced or edited, so it has been read again."
     }
   }
 }
 
-// The latest samples that fit in this many columns.
+// The sample under the cursor, or else the newest.
+pub fn App.current_sample(self) -> Size? { @cursor else Size.of(@production.samples.size - 1) }
+
+// There's a feature once there's a sample, since the header comes first.
+pub fn App.feature(self) -> read Feature { @production.features[@selected] }
+
+// The samples that fit in this many columns, with the cursor in the middle if it can be.
 pub fn App.window(self, columns: Int) -> Window {
-  end = @production.samples.size
-  Window { first: max(end - columns / 2, 0), end, sample_width: 2 }
+  count = @production.samples.size
+  span = columns / @sample_width
+  last_start = max(count - span, 0)
+  first = if @cursor is some(at) { (at - span / 2).clamp(0, last_start) } else { last_start }
+  Window { first, end: min(first + span, count), sample_width: @sample_width, cursor: @cursor }
+}
+
+// The first step back from following only stops at the newest sample.
+pub fn App.move_cursor(edit self, by: Int) {
+  count = @production.samples.size
+  if count > 0 { @cursor = ((@cursor else count) + by).clamp(0, count - 1) }
+}
+
+pub fn App.go_to_start(edit self) { @move_cursor(-@production.samples.size) }
+
+pub fn App.follow(edit self) { @cursor = none }
+
+pub fn App.move_selection(edit self, by: Int) {
+  count = @production.features.size
+  if count > 0 { @selected = (@selected + by).floor_mod(count) }
+}
+
+pub fn App.stretch(edit self, by: Int) {
+  @sample_width = (@sample_width + by).clamp(1, max_sample_width)
 }

@@ -11,23 +11,32 @@ const min_chart_rows = 6
 
 const muted = Style { dim: true }
 
+// If the features don't all fit, this shows the page that has the selected one.
 pub fn show(app: App) {
   ui.with_size((columns, rows) => {
     window = app.window(max(columns - plot.gutter, 0))
-    for feature in app.production.features.first_items(max((rows - 1) / min_chart_rows, 1)) {
-      title(feature)
-      ui.canvas((edit frame) => values_plot(feature, window).draw(edit frame, window))
+    features = app.production.features
+    per_page = max((rows - 1) / min_chart_rows, 1)
+    first = min(app.selected / per_page * per_page, max(features.size - per_page, 0))
+    for at in first..min(first + per_page, features.size) {
+      title(app, at)
+      ui.canvas((edit frame) => values_plot(features[at], window).draw(edit frame, window))
     }
 
-    ui.canvas(height: :fixed(1), (edit frame) => draw_ruler(edit frame, app, window))
+    ui.canvas(height: :fixed(1), (edit frame) => {
+      if per_page < features.size { frame.put(0, 0, "↑↓ {features.size - per_page} more", muted) }
+
+      draw_ruler(edit frame, app, window)
+    })
   })
 }
 
-fn title(feature: Feature) {
+fn title(app: App, at: Size) {
+  feature = app.production.features[at]
   count = feature.samples.size
   latest = if count == 0 { "no measurements" } else { "latest {feature.value_text(count - 1)}" }
   runs: List<tui.Run> = [
-    tui.Run { text: " {feature.name} ", style: Style { bold: true } },
+    tui.Run { text: " {feature.name} ", style: Style { bold: true, reverse: at == app.selected } },
     tui.Run { text: " {latest}" },
   ]
   ui.styled_text(runs, wraps: false)

@@ -28,6 +28,12 @@ pub fn Feature.points_before(self, sample: Int) -> Size {
   @samples.partition_point(earlier => earlier.index < sample)
 }
 
+// Returns this sample's point, if it measured the feature.
+pub fn Feature.point_of(self, sample: Int) -> Size? {
+  point = @points_before(sample)
+  if point < @samples.size and @samples[point].index == sample { point } else { none }
+}
+
 pub fn Feature.value_text(self, point: Size) -> Text {
   amounts.format(@chart.values[point], @places)
 }

@@ -1,37 +1,86 @@
 // What the screen shows, and what each key does.
 import extra/term_ui as ui
-import extra/tui { Run, Style }
+import extra/tui { Color, Key, Run, Style }
 import ./app { App }
 import ./chart_view
 
+const muted = Style { dim: true }
 const warning = Style { color: :yellow, bold: true }
+
+const page_samples = 25
 
 // This runs again after every key or timer, so the state only changes inside a handler.
 pub fn show(edit app: App) {
   top_line(app)
   if app.file_trouble is some(trouble) { ui.label(" {trouble}", style: warning) }
-  if app.production.samples.is_empty() { empty_screen() } else { chart_view.show(app) }
-  if ui.is_pressed(:char('q'), help: "quit") { ui.quit() }
-  ui.key_help()
+  if app.current_sample() is some(sample) {
+    chart_view.show(app)
+    ui.column(height: :fixed(3), padding: (1, 0), () => details(app, sample))
+  } else {
+    empty_screen()
+  }
+
+  bottom_line(app)
+  ui.on_event(event => {
+    :key(key, :plain) = event else return false
+    app.notice.clear()
+    handle_key(edit app, key)
+    true
+  })
+}
+
+fn handle_key(edit app: App, key: Key) {
+  match key {
+    :left => app.move_cursor(-1)
+    :right => app.move_cursor(1)
+    :page_up => app.move_cursor(-page_samples)
+    :page_down => app.move_cursor(page_samples)
+    :home => app.go_to_start()
+    :end | :char('f') => app.follow()
+    :up => app.move_selection(-1)
+    :down => app.move_selection(1)
+    :char('+') | :char('=') => app.stretch(1)
+    :char('-') => app.stretch(-1)
+    :char('q') => ui.quit()
+    else => {}
+  }
 }
 
 // The file's name comes last, since a long one would push the rest off the screen.
 fn top_line(app: App) {
   reader = app.production.reader
+  (mode, color) = if app.cursor is none { ("LIVE", Color.green) } else { ("REVIEW", Color.cyan) }
   var runs: List<Run> = [
+    Run { text: " {mode} ", style: Style { color, bold: true, reverse: true } },
     Run { text: " {app.production.samples.size.with_noun("sample", "samples")}" },
   ]
   if reader.is_mid_line() {
     runs.push(Run { text: "  line {reader.line_count + 1} unfinished" })
   }
 
-  runs.push(Run { text: "  {app.file_name}", style: Style { dim: true } })
+  runs.push(Run { text: "  {app.file_name}", style: muted })
   ui.styled_text(runs, wraps: false)
+}
+
+// Describes the selected feature's measurement in this sample.
+fn details(app: App, index: Size) {
+  feature = app.feature()
+  sample = app.production.samples[index]
+  point = feature.point_of(index)
+  value = if point is some(at) { feature.value_text(at) } else { "wasn't measured" }
+  ui.label("{feature.name} {value} at {sample.label} (line {sample.line})", style: Style {
+    bold: true,
+  })
+}
+
+fn bottom_line(app: App) {
+  if not app.notice.is_empty() { return ui.label(" {app.notice}", style: warning) }
+  ui.label(" ←→ sample  ↑↓ feature  f follow  q quit", style: muted)
 }
 
 fn empty_screen() {
   ui.column(height: :fill, gap: 1, padding: (1, 1), () => {
     ui.text("No measurements yet. The file needs a header, and then a line for each sample:")
-    ui.text("time,bore,length\n2027-01-06 08:15:30,12.503,40.02", style: Style { dim: true })
+    ui.text("time,bore,length\n2027-01-06 08:15:30,12.503,40.02", style: muted)
   })
 }
