@@ -1,4 +1,5 @@
 // The state of the interface, and what the inspector can do to it. There are no ports here.
+import ./baselines { Proposal }
 import ./feature { Feature }
 import ./follower { Update }
 import ./plot { Window }
@@ -6,9 +7,19 @@ import ./production { Production }
 
 const max_sample_width = 4
 
+pub type Mode =
+  | browsing
+  // One end of a baseline has been marked, and the current sample is the other.
+  | picking(from: Size)
+  // There's a proposal for each feature.
+  | confirming(proposals: List<Proposal>)
+
+pub type Scope = all_features | selected_feature
+
 pub type App {
   pub readonly file_name: Text,
   pub readonly production: Production,
+  pub readonly mode: Mode = :browsing,
   // The feature that the keys act on.
   pub readonly selected: Size = 0,
   // The sample that's being looked at, or none while the charts follow the newest one.
@@ -20,7 +31,7 @@ pub type App {
   pub notice: Text = "",
 }
 
-pub fn App.new(file_name: Str) -> App { App { file_name, production: Production.new() } }
+pub fn App.new(file_name: Str) -> App { App { file_name, production: Production.new(Map()) } }
 
 pub fn App.receive(edit self, update: Update) {
   @file_trouble = none
@@ -29,7 +40,8 @@ pub fn App.receive(edit self, update: Update) {
     :grown(added) => @production.feed(added)
     :replaced(contents) => {
       // No position in the old file means anything in the new one.
-      (@production, @selected, @cursor) = (Production.new(), 0, none)
+      (@mode, @selected, @cursor) = (:browsing, 0, none)
+      @production = Production.new(@production.baselines)
       @production.feed(contents)
       @notice = "The file was replaced or edited, so it has been read again."
     }
@@ -68,4 +80,41 @@ pub fn App.move_selection(edit self, by: Int) {
 
 pub fn App.stretch(edit self, by: Int) {
   @sample_width = (@sample_width + by).clamp(1, max_sample_width)
+}
+
+pub fn App.close(edit self) { @mode = :browsing }
+
+// The first and the last sample of the baseline that's being picked.
+pub fn App.picked(self) -> (Size, Size)? {
+  :picking(from) = @mode else return none
+  to = try @current_sample()
+  (min(from, to), max(from, to))
+}
+
+// Marks one end of a baseline, or the other.
+pub fn App.mark_baseline(edit self) {
+  if @picked() is some((first, last)) {
+    @mode =
+      :confirming(@production.features.map(feature => baselines.propose(feature, first, last)))
+  } else if @current_sample() is some(sample) {
+    (@mode, @cursor) = (:picking(sample), sample)
+  }
+}
+
+pub fn App.accept_baseline(edit self, scope: Scope) {
+  :confirming(proposals) = replace(edit @mode, :browsing) else return
+  var names = List<Text>()
+  for at, proposal in proposals {
+    if proposal is :usable(baseline, _) and (scope is :all_features or at == @selected) {
+      names.push(@production.features[at].name)
+      @production.set_baseline(@production.features[at].name, baseline)
+    }
+  }
+
+  @cursor = none
+  @notice = if names.is_empty() {
+    "No limits were set."
+  } else {
+    "Limits set for {names.join(", ")}."
+  }
 }

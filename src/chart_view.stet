@@ -1,15 +1,15 @@
 // The charts, which share one row of sample labels.
 import extra/term_ui as ui
 import extra/tui { Frame, Style }
+import ./amounts { Amount }
 import ./app { App }
 import ./feature { Feature }
 import ./gauge_file
 import ./plot { Level, Plot, Point, Window }
+import ./styles
 
 // A title and five rows of dots.
 const min_chart_rows = 6
-
-const muted = Style { dim: true }
 
 // If the features don't all fit, this shows the page that has the selected one.
 pub fn show(app: App) {
@@ -24,9 +24,12 @@ pub fn show(app: App) {
     }
 
     ui.canvas(height: :fixed(1), (edit frame) => {
-      if per_page < features.size { frame.put(0, 0, "↑↓ {features.size - per_page} more", muted) }
+      if per_page < features.size {
+        frame.put(0, 0, "↑↓ {features.size - per_page} more", styles.muted)
+      }
 
       draw_ruler(edit frame, app, window)
+      if app.picked() is some((from, to)) { draw_picked(edit frame, window, from, to) }
     })
   })
 }
@@ -35,9 +38,16 @@ fn title(app: App, at: Size) {
   feature = app.production.features[at]
   count = feature.samples.size
   latest = if count == 0 { "no measurements" } else { "latest {feature.value_text(count - 1)}" }
+  status = if app.production.baselines.get(feature.name) is some(baseline) {
+    tui.Run { text: "  baseline {baseline.describe()}", style: styles.muted }
+  } else {
+    tui.Run { text: "  not checked until it has a baseline (press b)", style: styles.warning }
+  }
+
   runs: List<tui.Run> = [
     tui.Run { text: " {feature.name} ", style: Style { bold: true, reverse: at == app.selected } },
     tui.Run { text: " {latest}" },
+    status,
   ]
   ui.styled_text(runs, wraps: false)
 }
@@ -49,13 +59,36 @@ fn values_plot(feature: Feature, window: Window) -> Plot {
   }
 
   values = points.map(point => point.value)
-  low = values.min_by(value => value) else return Plot { points, levels: [], low: 0.0, high: 0.0 }
-  high = values.max_by(value => value) else low
-  levels = [("min", low), ("max", high)].map(((name, value)) => {
-    Level { value, label: "{name} {value.to_fixed(feature.places)}", style: muted }
-  })
+  lowest = values.min_by(value => value)
+    else return Plot { points, levels: [], low: 0.0, high: 0.0 }
+  highest = values.max_by(value => value) else lowest
+  limits = feature.chart.limits else {
+    levels = [("min", lowest), ("max", highest)].map(((name, value)) => {
+      Level { value, label: "{name} {value.to_fixed(feature.places)}", style: styles.muted }
+    })
 
-  Plot { points, levels, low, high }
+    return Plot { points, levels, low: lowest, high: highest }
+  }
+
+  (center, spread) = (F64(limits.center), F64(limits.spread))
+  Plot {
+    points,
+    levels: [
+      level(feature, "CL ", limits.center, styles.center_line),
+      level(feature, "LCL", limits.lower(), styles.limit_line),
+      level(feature, "UCL", limits.upper(), styles.limit_line),
+    ],
+    low: center - reach(center - lowest, spread),
+    high: center + reach(highest - center, spread),
+  }
+}
+
+// How far the scale goes from the center. There's always room beyond a limit, but a wild point
+// isn't allowed to flatten the rest.
+fn reach(farthest: F64, spread: F64) -> F64 { farthest.clamp(1.3 * spread, 3.0 * spread) }
+
+fn level(feature: Feature, name: Str, limit: Amount, style: Style) -> Level {
+  Level { value: F64(limit), label: "{name} {feature.limit_text(limit)}", style }
 }
 
 // Labels are spaced by their samples' indexes, so that they move along with the charts.
@@ -65,8 +98,15 @@ fn draw_ruler(edit frame: Frame, app: App, window: Window) {
   spacing = (widest + 3).ceil_div(window.sample_width).round_up(5)
   for sample in samples {
     if sample.index % spacing == 0 {
-      frame.put(window.column_of(sample.index), 0, "╵{short_label(sample.label)}", muted)
+      frame.put(window.column_of(sample.index), 0, "╵{short_label(sample.label)}", styles.muted)
     }
+  }
+}
+
+fn draw_picked(edit frame: Frame, window: Window, first: Int, last: Int) {
+  start = window.column_of(max(first, window.first))
+  for column in start..=window.column_of(min(last, window.end - 1)) {
+    frame.put(column, 0, "▀", styles.cursor)
   }
 }
 

@@ -1,6 +1,7 @@
 // One measured feature, such as a bore: its chart, and the sample that each point came from.
-import ./amounts { Places, Value }
+import ./amounts { Amount, Places, Value }
 import ./chart { Chart }
+import ./limits { Limits }
 
 // One line of measurements. `index` counts the file's samples from 0.
 pub data Sample { index: Size, line: Int, label: Text }
@@ -23,6 +24,8 @@ pub fn Feature.add(edit self, sample: Frozen<Sample>, value: Value) {
   @places = max(@places, amounts.places_of(value))
 }
 
+pub fn Feature.set_limits(edit self, limits: Limits) { @chart.set_limits(limits) }
+
 // Returns how many points come before this sample, which is the position of the next one.
 pub fn Feature.points_before(self, sample: Int) -> Size {
   @samples.partition_point(earlier => earlier.index < sample)
@@ -39,4 +42,6 @@ pub fn Feature.value_text(self, point: Size) -> Text {
 }
 
 // Limits are shown a little more finely than the gauge reads.
-pub fn Feature.limit_places(self) -> Places { min(@places + 1, amounts.max_places) }
+pub fn Feature.limit_text(self, limit: Amount) -> Text {
+  amounts.format(limit, min(@places + 1, amounts.max_places))
+}

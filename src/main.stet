@@ -32,7 +32,7 @@ fn watch(edit app: App, path: Path) -> ui.Ending {
 
   // `ui.run` would copy every measurement at each key.
   (ending, received) = terminal.full_screen(time_to_stop, screen => with ScreenIo = screen.io() {
-    ui.run_without_undo(ui.Options { uses_mouse: false }, (edit provider) => {
+    ui.run_without_undo(ui.Options { uses_mouse: false, uses_alt: false }, (edit provider) => {
       with ui.View = edit provider {
         if ui.every("poll", poll_interval) { read_news(edit app, edit follower, path) }
         view.show(edit app)

@@ -1,5 +1,6 @@
 // Draws a line chart with braille characters, each of which is two dots wide and four high.
 import extra/tui { Frame, Style }
+import ./styles
 
 // The samples from `first` up to `end` are shown, each `sample_width` columns wide.
 pub data Window { first: Int, end: Int, sample_width: Int, cursor: Int? = none }
@@ -15,8 +16,6 @@ pub data Plot { points: List<Point>, levels: List<Level>, low: F64, high: F64 }
 
 // The columns to the left of the chart, for the labels.
 pub const gutter = 14
-
-pub const cursor_style = Style { color: :cyan, bold: true }
 
 const blank_braille = 0x2800
 const dot_bits: [[u8; 2]; 4] = [[0x01, 0x08], [0x02, 0x10], [0x04, 0x20], [0x40, 0x80]]
@@ -49,7 +48,7 @@ pub fn Plot.draw(self, edit frame: Frame, window: Window) {
   dots.draw(edit frame)
 
   if window.cursor is some(sample) {
-    for row in 0..frame.rows { frame.put(window.column_of(sample), row, "│", cursor_style) }
+    for row in 0..frame.rows { frame.put(window.column_of(sample), row, "│", styles.cursor) }
   }
 
   for at, point in @points {
@@ -57,7 +56,7 @@ pub fn Plot.draw(self, edit frame: Frame, window: Window) {
     if point.mark is some(mark) {
       frame.put(x / 2, y / 4, mark, point.style)
     } else if point.sample == window.cursor {
-      frame.put(x / 2, y / 4, "●", cursor_style)
+      frame.put(x / 2, y / 4, "●", styles.cursor)
     }
   }
 }

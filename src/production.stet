@@ -1,4 +1,5 @@
-// All that the measurement file has said so far.
+// All that the measurement file has said so far, judged by the baselines that were chosen.
+import ./baselines { Baseline }
 import ./feature { Feature, Sample }
 import ./gauge_file { Reader, Row }
 
@@ -6,19 +7,36 @@ pub type Production {
   pub readonly reader: Reader,
   pub readonly samples: List<Frozen<Sample>> = [],
   pub readonly features: List<Feature> = [],
+  // These go by the feature's name, and may include features that this file doesn't have.
+  pub readonly baselines: Map<Text, Baseline>,
 }
 
 // A long file is read in pieces, so that its rows aren't all in memory at once.
 const piece_bytes = 1 << 16
 
-pub fn Production.new() -> Production { Production { reader: Reader.new() } }
+pub fn Production.new(take baselines: Map<Text, Baseline>) -> Production {
+  Production { reader: Reader.new(), baselines }
+}
 
 pub fn Production.feed(edit self, bytes: [u8]) {
   for piece in bytes.chunks(piece_bytes) {
     rows = @reader.feed(piece)
-    for name in @reader.feature_names[@features.size..] { @features.push(Feature.new(name)) }
+    for at in @features.size..@reader.feature_names.size { @add_feature(@reader.feature_names[at]) }
     for row in rows { @add(row) }
   }
+}
+
+pub fn Production.set_baseline(edit self, name: Str, baseline: Baseline) {
+  @baselines[name] = baseline
+  for edit feature in @features {
+    if feature.name == name { feature.set_limits(baseline.limits) }
+  }
+}
+
+fn Production.add_feature(edit self, name: Str) {
+  var feature = Feature.new(name)
+  if @baselines.get(name) is some(baseline) { feature.set_limits(baseline.limits) }
+  @features.push(feature)
 }
 
 fn Production.add(edit self, row: Row) {
@@ -28,7 +46,7 @@ fn Production.add(edit self, row: Row) {
 }
 
 test "a blank cell leaves a gap in just that feature" {
-  var production = Production.new()
+  var production = Production.new(Map())
   production.feed("n,a,b\n1,1.25,\n2,,5\n3,3,6\n")
   expect production.features[0].chart.values == [1.25, 3]
   expect production.features[0].value_text(1) == "3.00"

@@ -3,16 +3,15 @@ import extra/term_ui as ui
 import extra/tui { Color, Key, Run, Style }
 import ./app { App }
 import ./chart_view
-
-const muted = Style { dim: true }
-const warning = Style { color: :yellow, bold: true }
+import ./dialogs
+import ./styles
 
 const page_samples = 25
 
 // This runs again after every key or timer, so the state only changes inside a handler.
 pub fn show(edit app: App) {
   top_line(app)
-  if app.file_trouble is some(trouble) { ui.label(" {trouble}", style: warning) }
+  if app.file_trouble is some(trouble) { ui.label(" {trouble}", style: styles.warning) }
   if app.current_sample() is some(sample) {
     chart_view.show(app)
     ui.column(height: :fixed(3), padding: (1, 0), () => details(app, sample))
@@ -27,6 +26,8 @@ pub fn show(edit app: App) {
     handle_key(edit app, key)
     true
   })
+
+  dialogs.show(edit app)
 }
 
 fn handle_key(edit app: App, key: Key) {
@@ -41,6 +42,9 @@ fn handle_key(edit app: App, key: Key) {
     :down => app.move_selection(1)
     :char('+') | :char('=') => app.stretch(1)
     :char('-') => app.stretch(-1)
+    :char('b') => app.mark_baseline()
+    :enter if app.mode is :picking(_) => app.mark_baseline()
+    :escape => app.close()
     :char('q') => ui.quit()
     else => {}
   }
@@ -58,7 +62,7 @@ fn top_line(app: App) {
     runs.push(Run { text: "  line {reader.line_count + 1} unfinished" })
   }
 
-  runs.push(Run { text: "  {app.file_name}", style: muted })
+  runs.push(Run { text: "  {app.file_name}", style: styles.muted })
   ui.styled_text(runs, wraps: false)
 }
 
@@ -74,13 +78,19 @@ fn details(app: App, index: Size) {
 }
 
 fn bottom_line(app: App) {
-  if not app.notice.is_empty() { return ui.label(" {app.notice}", style: warning) }
-  ui.label(" ←→ sample  ↑↓ feature  f follow  q quit", style: muted)
+  if not app.notice.is_empty() { return ui.label(" {app.notice}", style: styles.warning) }
+  if app.picked() is some((first, last)) {
+    picked = (last - first + 1).with_noun("sample", "samples")
+    help = "move to the other end, then press b. Esc cancels."
+    return ui.label(" Baseline of {picked}: {help}", style: styles.cursor)
+  }
+
+  ui.label(" ←→ sample  ↑↓ feature  b baseline  f follow  q quit", style: styles.muted)
 }
 
 fn empty_screen() {
   ui.column(height: :fill, gap: 1, padding: (1, 1), () => {
     ui.text("No measurements yet. The file needs a header, and then a line for each sample:")
-    ui.text("time,bore,length\n2027-01-06 08:15:30,12.503,40.02", style: muted)
+    ui.text("time,bore,length\n2027-01-06 08:15:30,12.503,40.02", style: styles.muted)
   })
 }

@@ -79,3 +79,50 @@ test "a replaced file starts the charts again" {
   screen = bench.press("")
   expect screen.contains("depth 5 at Q1") and screen.contains("replaced or edited")
 }
+
+// Twenty good samples, which have been made the baseline. The bore's limits are 9.468 and 10.532.
+fn with_baseline() -> Bench {
+  var bench = Bench.new(header + steady(1, 20))
+  _ = bench.press("b{home}b\r")
+  bench
+}
+
+test "a baseline is picked from either end, and shown before it's used" {
+  var bench = Bench.new(header + steady(1, 20))
+  expect bench.press("").contains("not checked until it has a baseline")
+  keys = each("b{home}", "{home}bf")
+  expect bench.press(keys).contains("Baseline of 20 samples")
+  asked = bench.press("b")
+  expect asked.contains("bore: center 10.00, limits 9.47 to 10.53") and not asked.contains("rough")
+  done = bench.press("\r")
+  expect done.contains("UCL 10.53") and done.contains("baseline 20 points, P1 to P20")
+}
+
+test "Escape gives up on a baseline" {
+  var bench = Bench.new(header + steady(1, 20))
+  _ = bench.press(each("b{home}\x1b", "b{home}b\x1b"))
+  expect bench.app.mode is :browsing and bench.app.production.baselines.is_empty()
+}
+
+test "a doubtful baseline comes with warnings, and a flat feature gets none" {
+  var bench = Bench.new("n,a,b\n1,1,5\n2,2,5\n3,3,5\n4,4,5\n5,5,5\n6,6,5\n")
+  asked = bench.press("b{home}b")
+  expect asked.contains("rough limits") and asked.contains("The stretch itself has 1 alarm.")
+  expect asked.contains("b doesn't vary")
+  expect bench.press("\r").contains("Limits set for a.")
+}
+
+test "a new baseline for one feature leaves the others alone" {
+  var bench = with_baseline()
+  bench.append("P21,20.1,50\nP22,19.9,51\n")
+  screen = bench.press("b{left}bo")
+  expect screen.contains("UCL 20.53") and screen.contains("UCL 41.06")
+}
+
+test "neither a drift nor a new file moves the limits" {
+  var bench = with_baseline()
+  for step in 10..99 { bench.append("D{step},10.{step},40\n") }
+  expect bench.press("").contains("UCL 10.532")
+  bench.app.receive(:replaced(copy "part,length,bore\nQ1,45,12.5\n".bytes))
+  expect bench.press("").contains("UCL 10.53")
+}

@@ -1,0 +1,58 @@
+// The boxes that open over the charts.
+import extra/term_ui as ui
+import ./app { App }
+import ./baselines { Proposal }
+import ./feature { Feature }
+import ./styles
+
+const width = ui.Length.fixed(76)
+
+pub fn show(edit app: App) {
+  match copy app.mode {
+    :browsing | :picking(_) => {}
+    :confirming(proposals) => confirm_baseline(edit app, proposals)
+  }
+}
+
+fn confirm_baseline(edit app: App, proposals: [Proposal]) {
+  ui.dialog("baseline", "Use this stretch as the baseline?", width: width, gap: 1, () => {
+    ui.column(
+      () => for at, proposal in proposals {
+        describe_proposal(app.production.features[at], proposal)
+      }
+    )
+
+    only = "only for {app.feature().name}"
+    if ui.is_pressed(:enter, help: "use it") { app.accept_baseline(:all_features) }
+    if ui.is_pressed(:char('o'), help: only) { app.accept_baseline(:selected_feature) }
+    if ui.is_pressed(:escape, help: "cancel") { app.close() }
+    ui.key_help()
+  })
+}
+
+fn describe_proposal(feature: Feature, proposal: Proposal) {
+  match proposal {
+    :unsuitable(why) => {
+      ui.text("{feature.name} {why.message}. It stays as it is.", style: styles.warning)
+    }
+    :usable(baseline, alarms_inside) => {
+      center = feature.limit_text(baseline.limits.center)
+      lower = feature.limit_text(baseline.limits.lower())
+      upper = feature.limit_text(baseline.limits.upper())
+      ui.text("{feature.name}: center {center}, limits {lower} to {upper}", style: styles.strong)
+      ui.text("  from {baseline.describe()}")
+      if feature.chart.limits is not none { ui.text("  This replaces the limits that it has now.") }
+      if baseline.count < baselines.advised_count {
+        ui.text(
+          "  Fewer than {baselines.advised_count} points give rough limits.",
+          style: styles.warning,
+        )
+      }
+
+      if alarms_inside > 0 {
+        alarms = alarms_inside.with_noun("alarm", "alarms")
+        ui.text("  The stretch itself has {alarms}. Was it good production?", style: styles.warning)
+      }
+    }
+  }
+}

@@ -1,0 +1,9 @@
+// No meaning depends on color alone, so the screen also works under NO_COLOR.
+import extra/tui { Style }
+
+pub const muted = Style { dim: true }
+pub const strong = Style { bold: true }
+pub const warning = Style { color: :yellow, bold: true }
+pub const cursor = Style { color: :cyan, bold: true }
+pub const limit_line = Style { color: :red }
+pub const center_line = Style { color: :green }
