@@ -3,7 +3,8 @@ import ./baselines { Proposal }
 import ./feature { Feature }
 import ./follower { Update }
 import ./plot { Window }
-import ./production { Production }
+import ./production { Place, Production }
+import ./rules { Alarm }
 
 const max_sample_width = 4
 
@@ -13,6 +14,7 @@ pub type Mode =
   | picking(from: Size)
   // There's a proposal for each feature.
   | confirming(proposals: List<Proposal>)
+  | explaining
 
 pub type Scope = all_features | selected_feature
 
@@ -53,6 +55,17 @@ pub fn App.current_sample(self) -> Size? { @cursor else Size.of(@production.samp
 
 // There's a feature once there's a sample, since the header comes first.
 pub fn App.feature(self) -> read Feature { @production.features[@selected] }
+
+// The selected feature's point in the current sample, if it was measured there.
+pub fn App.current_point(self) -> Size? {
+  sample = try @current_sample()
+  @feature().point_of(sample)
+}
+
+pub fn App.current_alarms(self) -> List<Alarm> {
+  point = @current_point() else return []
+  @feature().chart.alarms_at(point)
+}
 
 // The samples that fit in this many columns, with the cursor in the middle if it can be.
 pub fn App.window(self, columns: Int) -> Window {
@@ -117,4 +130,42 @@ pub fn App.accept_baseline(edit self, scope: Scope) {
   } else {
     "Limits set for {names.join(", ")}."
   }
+}
+
+// This stops the cursor, so that the explanation doesn't change while it's being read.
+pub fn App.explain(edit self) {
+  if @current_alarms().is_empty() {
+    @notice = "There's no alarm at this point."
+  } else {
+    (@mode, @cursor) = (:explaining, @current_sample())
+  }
+}
+
+fn App.place(self) -> Place? { Place { sample: try @cursor, feature: @selected } }
+
+// Past the last alarm, this goes round to the first.
+pub fn App.next_alarm(edit self) {
+  @jump(
+    @production.alarm_after(@place()),
+    @production.alarm_after(none),
+    "Back at the first alarm.",
+  )
+}
+
+pub fn App.previous_alarm(edit self) {
+  @jump(
+    @production.alarm_before(@place()),
+    @production.alarm_before(none),
+    "Back at the last alarm.",
+  )
+}
+
+fn App.jump(edit self, target: Place?, wrapped: Place?, wrap_notice: Str) {
+  place = target else wrapped else {
+    @notice = "There are no alarms."
+    return
+  }
+
+  if target is none { @notice = wrap_notice }
+  (@cursor, @selected) = (place.sample, place.feature)
 }

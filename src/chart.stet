@@ -58,3 +58,17 @@ pub fn Chart.alarms_at(self, point: Int) -> List<Alarm> {
     if alarm.raised <= point { alarm } else { none }
   })
 }
+
+// The first point from this one on that raised an alarm.
+pub fn Chart.raised_from(self, point: Int) -> Size? {
+  @watches.filter_map(watch => watch.alarms.get(raised_before(watch, point))?.raised).min()
+}
+
+// The last point before this one that raised an alarm.
+pub fn Chart.raised_until(self, point: Int) -> Size? {
+  @watches.filter_map(watch => watch.alarms.get(raised_before(watch, point) - 1)?.raised).max()
+}
+
+fn raised_before(watch: Watch, point: Int) -> Size {
+  watch.alarms.partition_point(alarm => alarm.raised < point)
+}

@@ -3,9 +3,11 @@ import extra/term_ui as ui
 import extra/tui { Frame, Style }
 import ./amounts { Amount }
 import ./app { App }
+import ./explain
 import ./feature { Feature }
 import ./gauge_file
 import ./plot { Level, Plot, Point, Window }
+import ./rules { Alarm }
 import ./styles
 
 // A title and five rows of dots.
@@ -20,7 +22,7 @@ pub fn show(app: App) {
     first = min(app.selected / per_page * per_page, max(features.size - per_page, 0))
     for at in first..min(first + per_page, features.size) {
       title(app, at)
-      ui.canvas((edit frame) => values_plot(features[at], window).draw(edit frame, window))
+      ui.canvas((edit frame) => values_plot(app, at, window).draw(edit frame, window))
     }
 
     ui.canvas(height: :fixed(1), (edit frame) => {
@@ -52,10 +54,27 @@ fn title(app: App, at: Size) {
   ui.styled_text(runs, wraps: false)
 }
 
-fn values_plot(feature: Feature, window: Window) -> Plot {
+// The evidence for the alarms under the cursor is marked too.
+fn plot_point(feature: Feature, at: Size, value: Amount, inspected: [Alarm]) -> Point {
+  alarms = feature.chart.alarms_at(at)
+  plain = Point { sample: feature.samples[at].index, value: F64(value) }
+  if alarms.first_where(alarm => alarm.raised == at) is some(alarm) {
+    Point { ..plain, mark: explain.letter(alarm.pattern), style: styles.alarm_mark }
+  } else if not alarms.is_empty() {
+    Point { ..plain, mark: "•", style: styles.alarm }
+  } else if inspected.any(alarm => explain.evidence_start(alarm) <= at <= alarm.raised) {
+    Point { ..plain, mark: "○", style: styles.warning }
+  } else {
+    plain
+  }
+}
+
+fn values_plot(app: App, index: Size, window: Window) -> Plot {
+  feature = app.production.features[index]
+  inspected = if index == app.selected { app.current_alarms() } else { [] }
   var points = List<Point>()
   for at in feature.points_before(window.first)..feature.points_before(window.end) {
-    points.push(Point { sample: feature.samples[at].index, value: F64(feature.chart.values[at]) })
+    points.push(plot_point(feature, at, feature.chart.values[at], inspected))
   }
 
   values = points.map(point => point.value)

@@ -2,6 +2,7 @@
 import extra/term_ui as ui
 import ./app { App }
 import ./baselines { Proposal }
+import ./explain
 import ./feature { Feature }
 import ./styles
 
@@ -11,6 +12,7 @@ pub fn show(edit app: App) {
   match copy app.mode {
     :browsing | :picking(_) => {}
     :confirming(proposals) => confirm_baseline(edit app, proposals)
+    :explaining => why(edit app)
   }
 }
 
@@ -55,4 +57,35 @@ fn describe_proposal(feature: Feature, proposal: Proposal) {
       }
     }
   }
+}
+
+fn why(edit app: App) {
+  ui.dialog("why", "Why {app.feature().name} raised an alarm", width: width, gap: 1, () => {
+    feature = app.feature()
+    baseline = app.production.baselines.get(feature.name) else panic("an alarm needs a baseline")
+    for alarm in app.current_alarms() {
+      ui.column(() => {
+        ui.label(
+          "{explain.letter(alarm.pattern)}  {explain.title(alarm.pattern)}",
+          style: styles.alarm,
+        )
+        ui.text(explain.reason(feature, baseline.limits, alarm))
+        ui.text(explain.extent(feature, alarm))
+      })
+    }
+
+    ui.text("The limits come from {baseline.describe()}.", style: styles.muted)
+    close_keys(edit app, 'w')
+  })
+}
+
+// The key that opened a dialog closes it too.
+fn close_keys(edit app: App, opener: Char) {
+  if ui.is_pressed(:escape, help: "close")
+      or ui.is_pressed(:enter)
+      or ui.is_pressed(:char(opener)) {
+    app.close()
+  }
+
+  ui.key_help()
 }

@@ -42,6 +42,6 @@ pub fn Feature.value_text(self, point: Size) -> Text {
 }
 
 // Limits are shown a little more finely than the gauge reads.
-pub fn Feature.limit_text(self, limit: Amount) -> Text {
-  amounts.format(limit, min(@places + 1, amounts.max_places))
-}
+pub fn Feature.limit_places(self) -> Places { min(@places + 1, amounts.max_places) }
+
+pub fn Feature.limit_text(self, limit: Amount) -> Text { amounts.format(limit, @limit_places()) }

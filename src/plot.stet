@@ -5,7 +5,7 @@ import ./styles
 // The samples from `first` up to `end` are shown, each `sample_width` columns wide.
 pub data Window { first: Int, end: Int, sample_width: Int, cursor: Int? = none }
 
-// A `mark` is drawn in place of the point's dot.
+// A `mark` is drawn in that style, in place of the point's dot.
 pub data Point { sample: Int, value: F64, style: Style = Style {}, mark: Str? = none }
 
 // A dotted line across the chart, with a label to its left.
@@ -41,9 +41,7 @@ pub fn Plot.draw(self, edit frame: Frame, window: Window) {
     (window.column_of(point.sample) * 2, @dot_row(point.value, frame.rows))
   })
 
-  for at, point in @points {
-    dots.join(positions[max(at - 1, 0)], positions[at], point.style)
-  }
+  for at, position in positions { dots.join(positions[max(at - 1, 0)], position) }
 
   dots.draw(edit frame)
 
@@ -75,11 +73,11 @@ fn Dots.set(edit self, x: Int, y: Int, style: Style) {
 }
 
 // Draws a line up to `to`. The dot at `from` is the last one of the line before.
-fn Dots.join(edit self, from: (Int, Int), to: (Int, Int), style: Style) {
+fn Dots.join(edit self, from: (Int, Int), to: (Int, Int)) {
   (across, down) = (to.0 - from.0, to.1 - from.1)
   steps = max(max(across, down.abs()), 1)
   for step in 1..=steps {
-    @set(from.0 + share(across, step, steps), from.1 + share(down, step, steps), style)
+    @set(from.0 + share(across, step, steps), from.1 + share(down, step, steps), Style {})
   }
 }
 

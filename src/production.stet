@@ -3,6 +3,11 @@ import ./baselines { Baseline }
 import ./feature { Feature, Sample }
 import ./gauge_file { Reader, Row }
 
+// A place on the charts. Places go in the file's order, by sample and then by feature.
+pub data Place { sample: Size, feature: Size }
+
+Place is Ordered
+
 pub type Production {
   pub readonly reader: Reader,
   pub readonly samples: List<Frozen<Sample>> = [],
@@ -31,6 +36,40 @@ pub fn Production.set_baseline(edit self, name: Str, baseline: Baseline) {
   for edit feature in @features {
     if feature.name == name { feature.set_limits(baseline.limits) }
   }
+}
+
+pub fn Production.alarm_count(self) -> Int { @features.sum(feature => feature.chart.alarm_count()) }
+
+// The next place that raised an alarm. After none, that's the first.
+pub fn Production.alarm_after(self, place: Place?) -> Place? {
+  var found = List<Place>()
+  for at, feature in @features {
+    from = if place is some(start) {
+      start.sample + if at > start.feature { 0 } else { 1 }
+    } else {
+      0
+    }
+
+    if feature.chart.raised_from(feature.points_before(from)) is some(point) {
+      found.push(Place { sample: feature.samples[point].index, feature: at })
+    }
+  }
+
+  found.min()
+}
+
+// The previous place that raised an alarm. Before none, that's the last.
+pub fn Production.alarm_before(self, place: Place?) -> Place? {
+  start = place else Place { sample: @samples.size, feature: 0 }
+  var found = List<Place>()
+  for at, feature in @features {
+    until = start.sample + if at < start.feature { 1 } else { 0 }
+    if feature.chart.raised_until(feature.points_before(until)) is some(point) {
+      found.push(Place { sample: feature.samples[point].index, feature: at })
+    }
+  }
+
+  found.max()
 }
 
 fn Production.add_feature(edit self, name: Str) {

@@ -7,3 +7,5 @@ pub const warning = Style { color: :yellow, bold: true }
 pub const cursor = Style { color: :cyan, bold: true }
 pub const limit_line = Style { color: :red }
 pub const center_line = Style { color: :green }
+pub const alarm = Style { color: :red, bold: true }
+pub const alarm_mark = Style { color: :red, bold: true, reverse: true }

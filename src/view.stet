@@ -4,6 +4,7 @@ import extra/tui { Color, Key, Run, Style }
 import ./app { App }
 import ./chart_view
 import ./dialogs
+import ./explain
 import ./styles
 
 const page_samples = 25
@@ -42,6 +43,9 @@ fn handle_key(edit app: App, key: Key) {
     :down => app.move_selection(1)
     :char('+') | :char('=') => app.stretch(1)
     :char('-') => app.stretch(-1)
+    :char('n') => app.next_alarm()
+    :char('p') => app.previous_alarm()
+    :char('w') => app.explain()
     :char('b') => app.mark_baseline()
     :enter if app.mode is :picking(_) => app.mark_baseline()
     :escape => app.close()
@@ -58,6 +62,11 @@ fn top_line(app: App) {
     Run { text: " {mode} ", style: Style { color, bold: true, reverse: true } },
     Run { text: " {app.production.samples.size.with_noun("sample", "samples")}" },
   ]
+  alarm_count = app.production.alarm_count()
+  if alarm_count > 0 {
+    runs.push(Run { text: "  {alarm_count.with_noun("alarm", "alarms")}", style: styles.alarm })
+  }
+
   if reader.is_mid_line() {
     runs.push(Run { text: "  line {reader.line_count + 1} unfinished" })
   }
@@ -72,9 +81,15 @@ fn details(app: App, index: Size) {
   sample = app.production.samples[index]
   point = feature.point_of(index)
   value = if point is some(at) { feature.value_text(at) } else { "wasn't measured" }
-  ui.label("{feature.name} {value} at {sample.label} (line {sample.line})", style: Style {
-    bold: true,
+  heading = "{feature.name} {value} at {sample.label} (line {sample.line})"
+  ui.label(heading, style: styles.strong)
+
+  alarms = app.current_alarms().map(alarm => {
+    title = explain.title(alarm.pattern)
+    if alarm.raised == point { title } else { "{title} (continued)" }
   })
+
+  if not alarms.is_empty() { ui.label("ALARM: {alarms.join(", ")}", style: styles.alarm) }
 }
 
 fn bottom_line(app: App) {
@@ -85,7 +100,10 @@ fn bottom_line(app: App) {
     return ui.label(" Baseline of {picked}: {help}", style: styles.cursor)
   }
 
-  ui.label(" ←→ sample  ↑↓ feature  b baseline  f follow  q quit", style: styles.muted)
+  ui.label(
+    " ←→ sample  ↑↓ feature  n/p alarm  w why  b baseline  f follow  q quit",
+    style: styles.muted,
+  )
 }
 
 fn empty_screen() {

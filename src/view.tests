@@ -126,3 +126,59 @@ test "neither a drift nor a new file moves the limits" {
   bench.app.receive(:replaced(copy "part,length,bore\nQ1,45,12.5\n".bytes))
   expect bench.press("").contains("UCL 10.53")
 }
+
+// The bore is above center for this many samples, without drifting.
+fn shifted(first: Int, count: Int) -> Text {
+  var lines = ""
+  for part in first..first + count {
+    lines.add(if part % 2 == 0 { "P{part},10.1,39.8\n" } else { "P{part},10.2,40.2\n" })
+  }
+
+  lines
+}
+
+test "a run is flagged at its ninth point, and w says why" {
+  var bench = with_baseline()
+  expect bench.press("w").contains("no alarm at this point")
+  bench.append(steady(21, 1) + shifted(22, 8))
+  expect not bench.press("").contains("ALARM")
+  bench.append(shifted(30, 1))
+  expect bench.press("").contains("ALARM: run above center\n")
+  bench.append(shifted(31, 5))
+  screen = bench.press("")
+  expect screen.contains("run above center (continued)")
+  expect screen.count("○") == 8 and screen.count("•") == 5
+
+  why = bench.press("w")
+  expect why.contains("9 points in a row were above the center line, 10.00, starting at P22.")
+  expect why.contains("Raised at P30, and the same alarm covers 5 more points, to P35.")
+  expect not bench.press("w").contains("9 points in a row")
+}
+
+// The length is too high at P21, both features are at P24, and the bore is too low at P27. None of
+// the steps is large enough to be a jump.
+fn with_alarms() -> Bench {
+  var bench = with_baseline()
+  bench.append("P21,9.9,41.1\nP22,10,40\nP23,10,40\nP24,10.6,41.1\nP25,10,40\nP26,10,40\n")
+  bench.append("P27,9.4,40\nP28,10,40\n")
+  bench
+}
+
+const alarm_headings = [
+  "length 41.1 at P21", "bore 10.6 at P24", "length 41.1 at P24", "bore 9.4 at P27",
+]
+
+test "n and p visit each alarm in order, and go round at the ends" {
+  var bench = with_alarms()
+  expect bench.press("").contains("4 alarms")
+  for heading in alarm_headings { expect bench.press("n").contains(heading) }
+  expect bench.press("n").contains("Back at the first alarm.")
+
+  _ = bench.press(each("", "f"))
+  for heading in alarm_headings.reversed() { expect bench.press("p").contains(heading) }
+}
+
+test "with no alarms, the cursor stays where it is" {
+  var bench = with_baseline()
+  expect bench.press(each("n", "p")).contains("There are no alarms.") and bench.app.cursor is none
+}
