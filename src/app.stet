@@ -1,7 +1,8 @@
 // The state of the interface, and what the inspector can do to it. There are no ports here.
-import ./baselines { Proposal }
+import ./baselines { Baseline, Proposal }
 import ./feature { Feature }
 import ./follower { Update }
+import ./notebook { Change, Notebook, Trouble }
 import ./plot { Window }
 import ./production { Place, Production }
 import ./rules { Alarm }
@@ -29,11 +30,15 @@ pub type App {
   sample_width: Int = 2,
   // Why the measurement file can't be read just now.
   pub file_trouble: Text? = none,
+  // Why what's in the open dialog couldn't be saved.
+  pub readonly save_trouble: Text? = none,
   // What has just happened. It's shown until the next key.
   pub notice: Text = "",
 }
 
-pub fn App.new(file_name: Str) -> App { App { file_name, production: Production.new(Map()) } }
+pub fn App.new(file_name: Str, saved: Notebook) -> App {
+  App { file_name, production: Production.new(saved.baselines) }
+}
 
 pub fn App.receive(edit self, update: Update) {
   @file_trouble = none
@@ -42,7 +47,8 @@ pub fn App.receive(edit self, update: Update) {
     :grown(added) => @production.feed(added)
     :replaced(contents) => {
       // No position in the old file means anything in the new one.
-      (@mode, @selected, @cursor) = (:browsing, 0, none)
+      @close()
+      (@selected, @cursor) = (0, none)
       @production = Production.new(@production.baselines)
       @production.feed(contents)
       @notice = "The file was replaced or edited, so it has been read again."
@@ -95,7 +101,7 @@ pub fn App.stretch(edit self, by: Int) {
   @sample_width = (@sample_width + by).clamp(1, max_sample_width)
 }
 
-pub fn App.close(edit self) { @mode = :browsing }
+pub fn App.close(edit self) { (@mode, @save_trouble) = (:browsing, none) }
 
 // The first and the last sample of the baseline that's being picked.
 pub fn App.picked(self) -> (Size, Size)? {
@@ -114,22 +120,35 @@ pub fn App.mark_baseline(edit self) {
   }
 }
 
-pub fn App.accept_baseline(edit self, scope: Scope) {
-  :confirming(proposals) = replace(edit @mode, :browsing) else return
-  var names = List<Text>()
+// Limits aren't used until they're saved, so a restart can't bring back older ones.
+pub fn App.accept_baseline(edit self, scope: Scope, save: fn(Change) -> Notebook fails Trouble) {
+  chosen = @usable_baselines(scope)
+  if chosen.is_empty() {
+    @notice = "No limits were set."
+    return @close()
+  }
+
+  _ = save(:set_baselines(chosen)) catch trouble {
+    @save_trouble = trouble.message
+    return
+  }
+
+  for name, baseline in chosen { @production.set_baseline(name, baseline) }
+  @close()
+  @follow()
+  @notice = "Limits set for {chosen.keys().join(", ")}."
+}
+
+fn App.usable_baselines(self, scope: Scope) -> Map<Text, Baseline> {
+  :confirming(proposals) = @mode else panic("a baseline is accepted from its dialog")
+  var chosen = Map<Text, Baseline>()
   for at, proposal in proposals {
     if proposal is :usable(baseline, _) and (scope is :all_features or at == @selected) {
-      names.push(@production.features[at].name)
-      @production.set_baseline(@production.features[at].name, baseline)
+      chosen[@production.features[at].name] = baseline
     }
   }
 
-  @cursor = none
-  @notice = if names.is_empty() {
-    "No limits were set."
-  } else {
-    "Limits set for {names.join(", ")}."
-  }
+  chosen
 }
 
 // This stops the cursor, so that the explanation doesn't change while it's being read.

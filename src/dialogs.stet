@@ -4,20 +4,26 @@ import ./app { App }
 import ./baselines { Proposal }
 import ./explain
 import ./feature { Feature }
+import ./notebook { Change, Notebook, Trouble }
 import ./styles
 
 const width = ui.Length.fixed(76)
 
-pub fn show(edit app: App) {
+pub fn show(edit app: App, save: fn(Change) -> Notebook fails Trouble) {
   match copy app.mode {
     :browsing | :picking(_) => {}
-    :confirming(proposals) => confirm_baseline(edit app, proposals)
+    :confirming(proposals) => confirm_baseline(edit app, proposals, save)
     :explaining => why(edit app)
   }
 }
 
-fn confirm_baseline(edit app: App, proposals: [Proposal]) {
+fn confirm_baseline(
+  edit app: App,
+  proposals: [Proposal],
+  save: fn(Change) -> Notebook fails Trouble,
+) {
   ui.dialog("baseline", "Use this stretch as the baseline?", width: width, gap: 1, () => {
+    save_trouble(app)
     ui.column(
       () => for at, proposal in proposals {
         describe_proposal(app.production.features[at], proposal)
@@ -25,11 +31,15 @@ fn confirm_baseline(edit app: App, proposals: [Proposal]) {
     )
 
     only = "only for {app.feature().name}"
-    if ui.is_pressed(:enter, help: "use it") { app.accept_baseline(:all_features) }
-    if ui.is_pressed(:char('o'), help: only) { app.accept_baseline(:selected_feature) }
+    if ui.is_pressed(:enter, help: "use it") { app.accept_baseline(:all_features, save) }
+    if ui.is_pressed(:char('o'), help: only) { app.accept_baseline(:selected_feature, save) }
     if ui.is_pressed(:escape, help: "cancel") { app.close() }
     ui.key_help()
   })
+}
+
+fn save_trouble(app: App) {
+  if app.save_trouble is some(why) { ui.text("NOT SAVED: {why}", style: styles.alarm) }
 }
 
 fn describe_proposal(feature: Feature, proposal: Proposal) {

@@ -22,7 +22,7 @@ pub fn Follower.new() -> Follower { Follower {} }
 // Whenever the file has changed, all of it is compared with what was read before. Its size and
 // identity aren't enough: an editor can rewrite a file in place, and some gauges add a line by
 // saving a whole new copy.
-pub fn Follower.poll(edit self, path: Path) -> Update {
+pub fn Follower.poll(edit self, path: Path) -> Update uses files.read {
   file = io.open(path)
   stat = file.stat()
   if stat.kind is not :file { fail file.error(:not_file) }

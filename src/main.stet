@@ -4,16 +4,21 @@
 import cli
 import io
 import screen_io { ScreenIo }
+import system
 import terminal
 import extra/term_ui as ui
 import ./app { App }
 import ./follower { Follower }
+import ./notebook
 import ./view
 
 // Follows the measurements in FILE on control charts.
-data Options { file: cli.File }
+data Options {
+  file: cli.File,
+  notes: cli.File?,  // where to keep baselines and notes, in place of FILE.notes.json
+}
 
-Options is cli.Cli { file as "FILE" }
+Options is cli.Cli { file as "FILE", notes as "--notes NOTES" }
 
 const poll_interval = 250ms
 
@@ -26,7 +31,7 @@ fn read_news(edit app: App, edit follower: Follower, path: Path) {
 }
 
 // Takes over the terminal, runs the view until it ends, and then puts the terminal back.
-fn watch(edit app: App, path: Path) -> ui.Ending {
+fn watch(edit app: App, path: Path, notes_path: Path) -> ui.Ending {
   var follower = Follower.new()
   read_news(edit app, edit follower, path)
 
@@ -35,7 +40,7 @@ fn watch(edit app: App, path: Path) -> ui.Ending {
     ui.run_without_undo(ui.Options { uses_mouse: false, uses_alt: false }, (edit provider) => {
       with ui.View = edit provider {
         if ui.every("poll", poll_interval) { read_news(edit app, edit follower, path) }
-        view.show(edit app)
+        view.show(edit app, change => notebook.save(notes_path, change))
       }
     })
   })
@@ -47,8 +52,14 @@ fn watch(edit app: App, path: Path) -> ui.Ending {
 
 fn main() -> u8 {
   options = cli.read<Options>("chartwatch") catch e { return cli.report(e) }
-  var app = App.new(options.file.text())
-  ending = watch(edit app, options.file.path()) catch e {
+  path = options.file.path()
+  notes_path: Path = if options.notes is some(file) { file.path() } else { "{path}.notes.json" }
+  saved = notebook.load(notes_path) catch trouble {
+    return io.report(1, "chartwatch: can't read the notes: {system.unquoted_line(trouble.message)}")
+  }
+
+  var app = App.new(options.file.text(), saved)
+  ending = watch(edit app, path, notes_path) catch e {
     return io.report(1, "chartwatch: can't use the terminal: {e}")
   }
 

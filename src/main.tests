@@ -42,3 +42,31 @@ test "it says so if there's no terminal" with scenarios {
     expect outcome.exit_code == 1 and outcome.stderr.contains("can't use the terminal")
   })
 }
+
+const home = "\x1b[H"
+
+// As a baseline, this gives limits of 9.468 and 10.532.
+const good_production = "part,bore\nP1,10.1\nP2,9.9\nP3,10.1\nP4,9.9\n"
+
+test "the limits outlive a power cut, and a file that no longer has their baseline" with scenarios {
+  scenarios.run(main, autostart: false, () => {
+    write_file("gauge.csv", good_production)
+    first = start("gauge.csv")
+    first.type_text("b{home}b\r")
+    expect shows(first, "Limits set for bore")
+    scenarios.power_loss()
+
+    write_file("gauge.csv", "part,bore\nP1,10.6\nP2,10.7\n")
+    second = start("gauge.csv")
+    expect shows(second, "UCL 10.53") and shows(second, "ALARM: above the upper limit")
+  })
+}
+
+test "it won't start with a notes file that it can't read" with scenarios {
+  scenarios.run(main, autostart: false, () => {
+    write_file("gauge.csv", good_production)
+    outcome = run_command("gauge.csv --notes gauge.csv")
+    expect outcome.exit_code == 1 and outcome.stderr.contains("gauge.csv isn't a notes file")
+    expect scenarios.read_file("gauge.csv") == good_production
+  })
+}

@@ -5,12 +5,13 @@ import ./app { App }
 import ./chart_view
 import ./dialogs
 import ./explain
+import ./notebook { Change, Notebook, Trouble }
 import ./styles
 
 const page_samples = 25
 
 // This runs again after every key or timer, so the state only changes inside a handler.
-pub fn show(edit app: App) {
+pub fn show(edit app: App, save: fn(Change) -> Notebook fails Trouble) {
   top_line(app)
   if app.file_trouble is some(trouble) { ui.label(" {trouble}", style: styles.warning) }
   if app.current_sample() is some(sample) {
@@ -28,7 +29,7 @@ pub fn show(edit app: App) {
     true
   })
 
-  dialogs.show(edit app)
+  dialogs.show(edit app, save)
 }
 
 fn handle_key(edit app: App, key: Key) {

@@ -1,9 +1,10 @@
 // A Session runs the view with no terminal.
 
-type Bench { app: App, session: ui.Session }
+type Bench { app: App, session: ui.Session, saved: Notebook, is_disk_full: Bool = false }
 
 fn Bench.new(contents: Str, size: (Int, Int) = (80, 24)) -> Bench {
-  var bench = Bench { app: App.new("gauge.csv"), session: ui.Session.new(size) }
+  saved = Notebook.new()
+  var bench = Bench { app: App.new("gauge.csv", saved), session: ui.Session.new(size), saved }
   bench.append(contents)
   bench
 }
@@ -13,7 +14,15 @@ fn Bench.append(edit self, lines: Str) { @app.receive(:grown(copy lines.bytes)) 
 // Types the keys, and returns the text on the screen.
 fn Bench.press(edit self, keys: Str) -> Text {
   @session.send_keys(keys, uses_alt: false)
-  @session.render((edit provider) => with ui.View = edit provider { show(edit @app) }).text()
+  frame = @session.render((edit provider) => with ui.View = edit provider {
+    show(edit @app, change => {
+      if @is_disk_full { fail Trouble { message: "the disk is full" } }
+      @saved.apply(change)
+      @saved
+    })
+  })
+
+  frame.text()
 }
 
 // Good production, in which the bore is 10.0 ± 0.1 and the length 40.0 ± 0.2.
@@ -181,4 +190,13 @@ test "n and p visit each alarm in order, and go round at the ends" {
 test "with no alarms, the cursor stays where it is" {
   var bench = with_baseline()
   expect bench.press(each("n", "p")).contains("There are no alarms.") and bench.app.cursor is none
+}
+
+test "a baseline that can't be saved isn't used, and can be tried again" {
+  var bench = Bench.new(header + steady(1, 20))
+  bench.is_disk_full = true
+  expect bench.press("b{home}b\r").contains("NOT SAVED: the disk is full")
+  expect bench.app.production.baselines.is_empty()
+  bench.is_disk_full = false
+  expect bench.press("\r").contains("UCL 10.53") and bench.saved.baselines.size == 2
 }

@@ -1,0 +1,61 @@
+import sim
+import system { FakeDisk }
+import tasks
+import ./limits { Limits }
+
+with Fs, Disk, FileInfo, FileControl = FakeDisk.new()
+
+fn part(number: Int) -> Anchor { Anchor { feature: "bore", label: "P{number}", value: 10.5 } }
+
+fn write(number: Int, was: Str, text: Str) -> Notebook {
+  save("notes.json", :write_note(part(number), was, text))
+}
+
+fn saved_texts() -> List<Text> { load("notes.json").notes.map(note => note.text) }
+
+test "a note can be written, changed and removed" {
+  expect saved_texts().is_empty()
+  _ = write(1, "", "worn tool")
+  _ = write(2, "", "new \"bar\" stock, Ø20")
+  _ = write(1, "worn tool", "chipped tool")
+  expect saved_texts() == ["chipped tool", "new \"bar\" stock, Ø20"]
+  _ = write(2, "new \"bar\" stock, Ø20", "")
+  expect saved_texts() == ["chipped tool"]
+}
+
+test "a note that the writer hadn't seen is never overwritten" {
+  _ = write(1, "", "worn tool")
+  _ = write(1, "", each("", "worn tool"))
+  expect saved_texts() == ["worn tool"]
+  _ = write(1, "", "cold start")
+  expect saved_texts() == ["worn tool / cold start"]
+}
+
+test "limits read back exactly, and a baseline leaves the others alone" (limits: Limits) {
+  baseline = Baseline { limits, first_label: "P1", last_label: "P20", count: 20 }
+  for name in ["bore", "length"] {
+    _ = save("notes.json", :set_baselines(Map.of_pairs([(Text(name), baseline)])))
+  }
+
+  expect load("notes.json").baselines.values() == [baseline, baseline]
+}
+
+test "a file that isn't a notebook is left alone" {
+  contents = each("", "\{}", "part,bore\n1,10.5\n", `{"baselines":{},"notes":[`)
+  io.save("notes.json", contents)
+  expect load("notes.json") fails Trouble { .. }
+  expect write(1, "", "worn tool") fails Trouble { .. }
+  expect io.read_text("notes.json") == contents
+}
+
+test "a note that was saved outlives other writers, disk faults and a power cut" {
+  outcomes = simulate(() => tasks.map([1, 2, 3], number => {
+    _ = write(number, "", "note {number}") catch _ { return none }
+    some("note {number}")
+  }))
+
+  Disk.restart(Sim.below(9))
+  for outcome in outcomes {
+    if outcome is some(text) { expect saved_texts().has(text) }
+  }
+}
