@@ -1,8 +1,10 @@
 // The state of the interface, and what the inspector can do to it. There are no ports here.
+import ./anchors { Anchor }
 import ./baselines { Baseline, Proposal }
 import ./feature { Feature }
 import ./follower { Update }
 import ./notebook { Change, Notebook, Trouble }
+import ./pinboard { Pinboard }
 import ./plot { Window }
 import ./production { Place, Production }
 import ./rules { Alarm }
@@ -16,12 +18,15 @@ pub type Mode =
   // There's a proposal for each feature.
   | confirming(proposals: List<Proposal>)
   | explaining
+  // The note's text is in the App's `draft`. `was` is what had been saved when it was opened.
+  | noting(measurement: Anchor, was: Text, title: Text)
 
 pub type Scope = all_features | selected_feature
 
 pub type App {
   pub readonly file_name: Text,
   pub readonly production: Production,
+  pub readonly pinboard: Pinboard,
   pub readonly mode: Mode = :browsing,
   // The feature that the keys act on.
   pub readonly selected: Size = 0,
@@ -30,6 +35,7 @@ pub type App {
   sample_width: Int = 2,
   // Why the measurement file can't be read just now.
   pub file_trouble: Text? = none,
+  pub draft: Text = "",
   // Why what's in the open dialog couldn't be saved.
   pub readonly save_trouble: Text? = none,
   // What has just happened. It's shown until the next key.
@@ -37,23 +43,32 @@ pub type App {
 }
 
 pub fn App.new(file_name: Str, saved: Notebook) -> App {
-  App { file_name, production: Production.new(saved.baselines) }
+  var app = App { file_name, production: Production.new(saved.baselines), pinboard: Pinboard.new() }
+  app.pinboard.set_notes(saved.notes, app.production)
+  app
 }
 
 pub fn App.receive(edit self, update: Update) {
   @file_trouble = none
   match update {
     :unchanged => {}
-    :grown(added) => @production.feed(added)
+    :grown(added) => @feed(added)
     :replaced(contents) => {
-      // No position in the old file means anything in the new one.
-      @close()
+      // No position in the old file means anything in the new one. An open note has no position.
+      if @mode is not :noting(_, _, _) { @close() }
       (@selected, @cursor) = (0, none)
       @production = Production.new(@production.baselines)
-      @production.feed(contents)
+      @pinboard.unpin_all()
+      @feed(contents)
       @notice = "The file was replaced or edited, so it has been read again."
     }
   }
+}
+
+fn App.feed(edit self, bytes: [u8]) {
+  first_new = @production.samples.size
+  @production.feed(bytes)
+  @pinboard.search(@production, first_new)
 }
 
 // The sample under the cursor, or else the newest.
@@ -187,4 +202,77 @@ fn App.jump(edit self, target: Place?, wrapped: Place?, wrap_notice: Str) {
 
   if target is none { @notice = wrap_notice }
   (@cursor, @selected) = (place.sample, place.feature)
+}
+
+// Goes to the next alarm that has no cause yet, or else round to the first such.
+pub fn App.next_open_alarm(edit self) {
+  place = @open_alarm_after(@place()) else @open_alarm_after(none) else {
+    @notice = "No alarm is waiting for a cause."
+    return
+  }
+
+  (@cursor, @selected) = (place.sample, place.feature)
+}
+
+fn App.open_alarm_after(self, start: Place?) -> Place? {
+  var place = try @production.alarm_after(start)
+  while @pinboard.text_at(place) is not none { place = try @production.alarm_after(place) }
+  place
+}
+
+// The note on one of the selected feature's points.
+pub fn App.note_at(self, point: Size) -> Str? {
+  @pinboard.text_at(Place { sample: @feature().samples[point].index, feature: @selected })
+}
+
+// An alarm's cause goes on the point that raised it, wherever in its run the cursor is. Where
+// alarms overlap, this is the point that raised the latest.
+pub fn App.cause_point(self) -> Size? { @current_alarms().map(alarm => alarm.raised).max() }
+
+pub fn App.open_cause(edit self) {
+  if @cause_point() is some(raised) { @cursor = @feature().samples[raised].index }
+  @open_note()
+}
+
+pub fn App.open_note(edit self) {
+  point = @current_point() else {
+    @notice = "There's no measurement here to put a note on."
+    return
+  }
+
+  feature = @feature()
+  sample = feature.samples[point]
+  title = "{feature.name} {feature.value_text(point)} at {sample.label}"
+  was = Text(@note_at(point) else "")
+  (@mode, @draft, @cursor) =
+    (:noting(anchors.of_point(feature, point), was, title), was, sample.index)
+}
+
+// The dialog stays open, with its text, until the note is on the disk.
+pub fn App.save_note(edit self, save: fn(Change) -> Notebook fails Trouble) {
+  :noting(measurement, was, _) = @mode else panic("a note is saved from its dialog")
+  text = Text(@draft.trim())
+  if text == was and @save_trouble is none { return @close() }
+
+  saved = save(:write_note(measurement, was, text)) catch trouble {
+    @save_trouble = trouble.message
+    return
+  }
+
+  kept = saved.notes.first_where(note => note.measurement == measurement)?.text else ""
+  @pinboard.set_notes(saved.notes, @production)
+  @close()
+  @notice = if kept != text {
+    "Someone else had written here, so their text was kept."
+  } else if text.is_empty() {
+    "Note removed."
+  } else {
+    "Note saved."
+  }
+}
+
+// Describes a note that has been typed and not saved.
+pub fn App.unsaved_note(self) -> Text? {
+  :noting(_, was, title) = @mode else return none
+  if @draft == was { none } else { "{title}: {@draft}" }
 }

@@ -7,6 +7,7 @@ import ./explain
 import ./feature { Feature }
 import ./gauge_file
 import ./plot { Level, Plot, Point, Window }
+import ./production { Place }
 import ./rules { Alarm }
 import ./styles
 
@@ -55,11 +56,17 @@ fn title(app: App, at: Size) {
 }
 
 // The evidence for the alarms under the cursor is marked too.
-fn plot_point(feature: Feature, at: Size, value: Amount, inspected: [Alarm]) -> Point {
+fn plot_point(app: App, index: Size, at: Size, value: Amount, inspected: [Alarm]) -> Point {
+  feature = app.production.features[index]
+  sample = feature.samples[at].index
+  has_note = app.pinboard.text_at(Place { sample, feature: index }) is not none
   alarms = feature.chart.alarms_at(at)
-  plain = Point { sample: feature.samples[at].index, value: F64(value) }
+  plain = Point { sample, value: F64(value) }
   if alarms.first_where(alarm => alarm.raised == at) is some(alarm) {
-    Point { ..plain, mark: explain.letter(alarm.pattern), style: styles.alarm_mark }
+    style = if has_note { styles.noted_mark } else { styles.alarm_mark }
+    Point { ..plain, mark: explain.letter(alarm.pattern, has_note), style }
+  } else if has_note {
+    Point { ..plain, mark: "*", style: styles.noted_mark }
   } else if not alarms.is_empty() {
     Point { ..plain, mark: "•", style: styles.alarm }
   } else if inspected.any(alarm => explain.evidence_start(alarm) <= at <= alarm.raised) {
@@ -74,7 +81,7 @@ fn values_plot(app: App, index: Size, window: Window) -> Plot {
   inspected = if index == app.selected { app.current_alarms() } else { [] }
   var points = List<Point>()
   for at in feature.points_before(window.first)..feature.points_before(window.end) {
-    points.push(plot_point(feature, at, feature.chart.values[at], inspected))
+    points.push(plot_point(app, index, at, feature.chart.values[at], inspected))
   }
 
   values = points.map(point => point.value)

@@ -14,6 +14,7 @@ pub fn show(edit app: App, save: fn(Change) -> Notebook fails Trouble) {
     :browsing | :picking(_) => {}
     :confirming(proposals) => confirm_baseline(edit app, proposals, save)
     :explaining => why(edit app)
+    :noting(_, _, title) => edit_note(edit app, title, save)
   }
 }
 
@@ -75,17 +76,32 @@ fn why(edit app: App) {
     baseline = app.production.baselines.get(feature.name) else panic("an alarm needs a baseline")
     for alarm in app.current_alarms() {
       ui.column(() => {
-        ui.label(
-          "{explain.letter(alarm.pattern)}  {explain.title(alarm.pattern)}",
-          style: styles.alarm,
-        )
+        ui.label("ALARM: {explain.title(alarm.pattern)}", style: styles.alarm)
         ui.text(explain.reason(feature, baseline.limits, alarm))
         ui.text(explain.extent(feature, alarm))
+        if app.note_at(alarm.raised) is some(cause) {
+          ui.text("Cause: {cause}", style: styles.noted)
+        } else {
+          ui.text("No cause has been recorded.", style: styles.warning)
+        }
       })
     }
 
     ui.text("The limits come from {baseline.describe()}.", style: styles.muted)
+    if ui.is_pressed(:char('c'), help: "cause") { app.open_cause() }
     close_keys(edit app, 'w')
+  })
+}
+
+fn edit_note(edit app: App, title: Str, save: fn(Change) -> Notebook fails Trouble) {
+  ui.dialog("note", "Note on {title}", width: width, gap: 1, () => {
+    save_trouble(app)
+    if ui.text_input("text", edit app.draft, placeholder: "What caused it?", max_rows: 6) {
+      app.save_note(save)
+    }
+
+    if ui.is_pressed(:escape) { app.close() }
+    ui.label("Enter saves, and Esc cancels. An empty note is removed.", style: styles.muted)
   })
 }
 

@@ -4,12 +4,16 @@ import ./feature { Feature }
 import ./limits { Limits, distance }
 import ./rules { Alarm, Pattern }
 
-// The letter that marks the alarm on a chart.
-pub table letter(pattern: Pattern) -> Str {
-  :above_limit or :below_limit => "L"
-  :run_above or :run_below     => "R"
-  :rising or :falling          => "D"
-  :jump                        => "J"
+// The letter that marks the alarm on a chart. It's a capital until the alarm has a cause.
+pub table letter(pattern: Pattern, has_cause: Bool) -> Str {
+  :above_limit or :below_limit | false => "L"
+  :above_limit or :below_limit | true  => "l"
+  :run_above or :run_below     | false => "R"
+  :run_above or :run_below     | true  => "r"
+  :rising or :falling          | false => "D"
+  :rising or :falling          | true  => "d"
+  :jump                        | false => "J"
+  :jump                        | true  => "j"
 }
 
 pub table title(pattern: Pattern) -> Str {

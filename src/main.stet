@@ -63,6 +63,7 @@ fn main() -> u8 {
     return io.report(1, "chartwatch: can't use the terminal: {e}")
   }
 
+  if app.unsaved_note() is some(note) { io.print_error("This note wasn't saved. {note}") }
   match ending {
     :quit => 0
     :interrupted => 130  // as a shell reports Ctrl-C

@@ -70,3 +70,46 @@ test "it won't start with a notes file that it can't read" with scenarios {
     expect scenarios.read_file("gauge.csv") == good_production
   })
 }
+
+test "a note is on its measurement after a power cut and an edit of the file" with scenarios {
+  scenarios.run(main, autostart: false, () => {
+    noted = "2027-01-06 08:01,10.7\n"
+    write_file("gauge.csv", "time,bore\n2027-01-06 08:00,10.7\n{noted}")
+    first = start("gauge.csv")
+    first.type_text("cchipped tool\r")
+    expect shows(first, "Note saved.")
+    scenarios.power_loss()
+
+    // Another measurement with the same value now has its line.
+    edited = "time,bore\n{noted}2027-01-06 08:02,10.7\n"
+    write_file("gauge.csv", edited)
+    second = start("gauge.csv")
+    expect shows(second, "08:02 (line 3)") and not screen(second).contains("chipped")
+    second.type_text(home)
+    expect shows(second, "08:01 (line 2)") and shows(second, "Note: chipped tool")
+    expect scenarios.read_file("gauge.csv") == edited
+  })
+}
+
+test "two inspectors at once lose none of each other's notes" with scenarios {
+  scenarios.run(main, autostart: false, () => {
+    write_file("gauge.csv", good_production)
+    (first, second) = (start("gauge.csv"), start("gauge.csv"))
+    first.type_text("cfrom Ann\r{home}cAnn again\rq")
+    second.type_text("cfrom Bob\rq")
+    expect first.wait_for_exit(5s) == 0 and second.wait_for_exit(5s) == 0
+    saved = scenarios.read_file("gauge.csv.notes.json") else ""
+    expect ["from Ann", "Ann again", "from Bob"].all(text => saved.contains(text))
+  })
+}
+
+test "a note that's interrupted is printed" with scenarios {
+  scenarios.run(main, autostart: false, () => {
+    write_file("gauge.csv", good_production)
+    watcher = start("gauge.csv")
+    watcher.type_text("chalf a thought")
+    expect shows(watcher, "half a thought")
+    watcher.signal(:term)
+    expect shows(watcher, "This note wasn't saved. bore 9.9 at P4: half a thought")
+  })
+}

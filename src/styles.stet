@@ -9,3 +9,5 @@ pub const limit_line = Style { color: :red }
 pub const center_line = Style { color: :green }
 pub const alarm = Style { color: :red, bold: true }
 pub const alarm_mark = Style { color: :red, bold: true, reverse: true }
+pub const noted = Style { color: :green }
+pub const noted_mark = Style { color: :green, bold: true, reverse: true }

@@ -46,9 +46,12 @@ fn handle_key(edit app: App, key: Key) {
     :char('-') => app.stretch(-1)
     :char('n') => app.next_alarm()
     :char('p') => app.previous_alarm()
+    :char('u') => app.next_open_alarm()
+    :char('c') => app.open_cause()
     :char('w') => app.explain()
     :char('b') => app.mark_baseline()
     :enter if app.mode is :picking(_) => app.mark_baseline()
+    :enter => app.open_note()
     :escape => app.close()
     :char('q') => ui.quit()
     else => {}
@@ -64,8 +67,12 @@ fn top_line(app: App) {
     Run { text: " {app.production.samples.size.with_noun("sample", "samples")}" },
   ]
   alarm_count = app.production.alarm_count()
-  if alarm_count > 0 {
-    runs.push(Run { text: "  {alarm_count.with_noun("alarm", "alarms")}", style: styles.alarm })
+  open_count = alarm_count - app.pinboard.explained_count(app.production)
+  alarms = alarm_count.with_noun("alarm", "alarms")
+  if open_count > 0 {
+    runs.push(Run { text: "  {alarms}, {open_count} without a cause", style: styles.alarm })
+  } else if alarm_count > 0 {
+    runs.push(Run { text: "  {alarms}, all explained", style: styles.noted })
   }
 
   if reader.is_mid_line() {
@@ -91,6 +98,12 @@ fn details(app: App, index: Size) {
   })
 
   if not alarms.is_empty() { ui.label("ALARM: {alarms.join(", ")}", style: styles.alarm) }
+
+  if app.note_at(point else return) is some(note) {
+    ui.label("Note: {note.replace("\n", " ")}", style: styles.noted)
+  } else if app.note_at(app.cause_point() else return) is some(cause) {
+    ui.label("Cause: {cause.replace("\n", " ")}", style: styles.noted)
+  }
 }
 
 fn bottom_line(app: App) {
@@ -102,7 +115,7 @@ fn bottom_line(app: App) {
   }
 
   ui.label(
-    " ←→ sample  ↑↓ feature  n/p alarm  w why  b baseline  f follow  q quit",
+    " ←→ sample  ↑↓ feature  n/p alarm  w why  c cause  b baseline  f follow  q quit",
     style: styles.muted,
   )
 }

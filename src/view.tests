@@ -166,10 +166,12 @@ test "a run is flagged at its ninth point, and w says why" {
 
 // The length is too high at P21, both features are at P24, and the bore is too low at P27. None of
 // the steps is large enough to be a jump.
+const alarm_lines =
+  "P21,9.9,41.1\nP22,10,40\nP23,10,40\nP24,10.6,41.1\nP25,10,40\nP26,10,40\nP27,9.4,40\nP28,10,40\n"
+
 fn with_alarms() -> Bench {
   var bench = with_baseline()
-  bench.append("P21,9.9,41.1\nP22,10,40\nP23,10,40\nP24,10.6,41.1\nP25,10,40\nP26,10,40\n")
-  bench.append("P27,9.4,40\nP28,10,40\n")
+  bench.append(alarm_lines)
   bench
 }
 
@@ -199,4 +201,65 @@ test "a baseline that can't be saved isn't used, and can be tried again" {
   expect bench.app.production.baselines.is_empty()
   bench.is_disk_full = false
   expect bench.press("\r").contains("UCL 10.53") and bench.saved.baselines.size == 2
+}
+
+test "a cause is typed at an alarm, and u skips the alarms that have one" {
+  var bench = with_alarms()
+  expect bench.press("nc").contains("Note on length 41.1 at P21")
+  screen = bench.press("burr on quill\r")
+  expect screen.contains("Note: burr on quill") and screen.contains("4 alarms, 3 without a cause")
+  expect not bench.session.has_quit()
+  expect bench.press("fu").contains("bore 10.6 at P24")
+  expect bench.press("ca\ruwcb\rucc\ru").contains("No alarm is waiting for a cause.")
+  expect bench.press("").contains("4 alarms, all explained")
+  expect bench.press("w").contains("Cause: c")
+}
+
+test "a note can be changed, left alone or removed" {
+  var bench = with_alarms()
+  expect bench.press("ncburr\rcs\r").contains("Note: burrs")
+  expect bench.press("c, maybe\x1b").contains("Note: burrs\n")
+  expect bench.press("c\x15\r").contains("Note removed.") and bench.saved.notes.is_empty()
+}
+
+test "c goes to the point that raised the run, and Enter stays where it is" {
+  var bench = with_baseline()
+  bench.append(steady(21, 1) + shifted(22, 12))
+  _ = bench.press("cnew stock\rf\roffset changed\r")
+  expect bench.saved.notes.map(note => note.measurement.label) == ["P30", "P33"]
+  expect bench.press(left).contains("Cause: new stock")
+
+  // The run's cause isn't offered for a new alarm inside it.
+  bench.append("P34,10.6,40\n")
+  expect not bench.press("f").contains("Cause:")
+}
+
+test "a note stays with its measurement, whatever the file does while it's typed" {
+  var bench = with_alarms()
+  _ = bench.press("\rcoolant")
+  bench.append(steady(29, 5))
+  _ = bench.press(" was")
+  contents = header + "P0,10,40\n" + steady(1, 20) + alarm_lines
+  bench.app.receive(:replaced(each([], copy contents.bytes)))
+  _ = bench.press(" low\r")
+  bench.app.receive(:replaced(copy contents.bytes))
+  screen = bench.press("")
+  expect screen.contains("at P28 (line 30)") and screen.contains("Note: coolant was low")
+}
+
+test "a note that can't be saved stays open" {
+  var bench = with_alarms()
+  bench.is_disk_full = true
+  screen = bench.press("ncburr\r")
+  expect screen.contains("NOT SAVED") and screen.contains("burr") and bench.app.pinboard.pins == []
+  bench.is_disk_full = false
+  expect bench.press("\r").contains("Note: burr")
+}
+
+test "a new baseline moves alarms, and no notes" {
+  var bench = with_alarms()
+  _ = bench.press("ncburr\r")
+  expect not bench.press("b{right.repeat(6)}b\r").contains("ALARM")
+  screen = bench.press(left.repeat(8))
+  expect screen.contains("length 41.1 at P21") and screen.contains("Note: burr")
 }
