@@ -20,6 +20,9 @@ pub type Mode =
   | explaining
   // The note's text is in the App's `draft`. `was` is what had been saved when it was opened.
   | noting(measurement: Anchor, was: Text, title: Text)
+  | reading(Page)
+
+pub type Page = help | problems | notes
 
 pub type Scope = all_features | selected_feature
 
@@ -117,6 +120,8 @@ pub fn App.stretch(edit self, by: Int) {
 }
 
 pub fn App.close(edit self) { (@mode, @save_trouble) = (:browsing, none) }
+
+pub fn App.open_page(edit self, page: Page) { @mode = :reading(page) }
 
 // The first and the last sample of the baseline that's being picked.
 pub fn App.picked(self) -> (Size, Size)? {

@@ -1,5 +1,6 @@
 // The boxes that open over the charts.
 import extra/term_ui as ui
+import ./amounts
 import ./app { App }
 import ./baselines { Proposal }
 import ./explain
@@ -15,6 +16,9 @@ pub fn show(edit app: App, save: fn(Change) -> Notebook fails Trouble) {
     :confirming(proposals) => confirm_baseline(edit app, proposals, save)
     :explaining => why(edit app)
     :noting(_, _, title) => edit_note(edit app, title, save)
+    :reading(:help) => help(edit app)
+    :reading(:problems) => problems(edit app)
+    :reading(:notes) => notes(edit app)
   }
 }
 
@@ -102,6 +106,69 @@ fn edit_note(edit app: App, title: Str, save: fn(Change) -> Notebook fails Troub
 
     if ui.is_pressed(:escape) { app.close() }
     ui.label("Enter saves, and Esc cancels. An empty note is removed.", style: styles.muted)
+  })
+}
+
+fn problems(edit app: App) {
+  ui.dialog("problems", "Unreadable lines", width: width, height: :percent(80), () => {
+    all = app.production.reader.problems
+    if all.is_empty() { ui.text("Every line has been read.") }
+    ui.scroll_list("list", all.size, follows_end: true, item: at => {
+      ui.text("Line {all[at].line}: {all[at].reason}", style: styles.warning)
+      ui.label("  {all[at].text.first_bytes(400)}")
+    })
+
+    close_keys(edit app, 'e')
+  })
+}
+
+// This is the only place that shows a note whose measurement has left the file.
+fn notes(edit app: App) {
+  ui.dialog("notes", "All notes", width: width, height: :percent(80), () => {
+    pins = app.pinboard.pins
+    if pins.is_empty() { ui.text("There are no notes yet.") }
+    ui.scroll_list("list", pins.size, follows_end: true, item: at => {
+      measurement = pins[at].note.measurement
+      value = amounts.format(measurement.value, amounts.places_of(measurement.value))
+      place = if pins[at].place is some(found) {
+        "line {app.production.samples[found.sample].line}"
+      } else {
+        "not in this file"
+      }
+
+      ui.text(
+        "{measurement.feature} {value} at {measurement.label} ({place})",
+        style: styles.strong,
+      )
+      ui.column(padding: (2, 0), () => ui.text(pins[at].note.text))
+    })
+
+    close_keys(edit app, 'l')
+  })
+}
+
+const help_text = """
+  ← → PgUp PgDn Home  move the cursor    n p    next, previous alarm
+  f End               follow the gauge   u      next alarm with no cause
+  ↑ ↓                 choose a feature   w      why this alarm fired
+  + -                 stretch, squeeze   c      note the alarm's cause
+  b                   mark a baseline    Enter  note this very point
+  e                   unreadable lines   l      list all notes
+  q                   quit
+  """
+
+const legend = """
+  L  beyond a limit                R  9 points in a row on one side
+  J  a step that's too large       D  6 points in a row rising or falling
+  •  the same alarm, continuing    ○  the points that led to this alarm
+  *  a note                        A small letter has a cause recorded.
+  """
+
+fn help(edit app: App) {
+  ui.dialog("help", "Keys and marks", width: width, gap: 1, () => {
+    ui.text(help_text)
+    ui.text(legend)
+    close_keys(edit app, '?')
   })
 }
 

@@ -52,6 +52,9 @@ fn handle_key(edit app: App, key: Key) {
     :char('b') => app.mark_baseline()
     :enter if app.mode is :picking(_) => app.mark_baseline()
     :enter => app.open_note()
+    :char('e') => app.open_page(:problems)
+    :char('l') => app.open_page(:notes)
+    :char('?') => app.open_page(:help)
     :escape => app.close()
     :char('q') => ui.quit()
     else => {}
@@ -73,6 +76,15 @@ fn top_line(app: App) {
     runs.push(Run { text: "  {alarms}, {open_count} without a cause", style: styles.alarm })
   } else if alarm_count > 0 {
     runs.push(Run { text: "  {alarms}, all explained", style: styles.noted })
+  }
+
+  if not reader.problems.is_empty() {
+    runs.push(Run { text: "  {reader.problems.size} unreadable (e)", style: styles.warning })
+  }
+
+  loose_count = app.pinboard.pins.count(pin => pin.place is none)
+  if loose_count > 0 {
+    runs.push(Run { text: "  {loose_count.with_noun("note", "notes")} elsewhere (l)" })
   }
 
   if reader.is_mid_line() {
@@ -115,7 +127,7 @@ fn bottom_line(app: App) {
   }
 
   ui.label(
-    " ←→ sample  ↑↓ feature  n/p alarm  w why  c cause  b baseline  f follow  q quit",
+    " ←→↑↓ move  n/p alarm  w why  c cause  b baseline  f follow  ? help  q quit",
     style: styles.muted,
   )
 }

@@ -263,3 +263,27 @@ test "a new baseline moves alarms, and no notes" {
   screen = bench.press(left.repeat(8))
   expect screen.contains("length 41.1 at P21") and screen.contains("Note: burr")
 }
+
+test "unreadable lines are counted, and e lists them" {
+  var bench = Bench.new(header + "P1,10,40\nP2,ERR,40\n\x1b[2Jgauge reset\n")
+  expect bench.press("").contains("2 samples  2 unreadable (e)")
+  list = bench.press("e")
+  expect list.contains("Line 3: bore isn't a number") and list.contains("P2,ERR,40")
+  expect list.contains("Line 4: expected 3 cells") and list.contains("?[2Jgauge reset")
+}
+
+test "a note whose measurement has gone is on no chart, and l still lists it" {
+  var bench = with_alarms()
+  expect bench.press("ncburr\rl").contains("length 41.1 at P21 (line 22)")
+  bench.app.receive(:replaced(copy (header + steady(1, 30)).bytes))
+  screen = bench.press("")
+  expect screen.contains("1 note elsewhere") and not screen.contains("*")
+  list = bench.press("l")
+  expect list.contains("length 41.1 at P21 (not in this file)") and list.contains("burr")
+}
+
+test "? shows the keys and the marks" {
+  var bench = Bench.new("")
+  screen = bench.press("?")
+  expect screen.contains("next alarm with no cause") and screen.contains("has a cause recorded.")
+}
