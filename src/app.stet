@@ -36,6 +36,8 @@ pub type App {
   // The sample that's being looked at, or none while the charts follow the newest one.
   pub readonly cursor: Size? = none,
   sample_width: Int = 2,
+  // Whether the selected feature has the screen to itself, along with its moving range chart.
+  pub is_zoomed: Bool = false,
   // Why the measurement file can't be read just now.
   pub file_trouble: Text? = none,
   pub draft: Text = "",

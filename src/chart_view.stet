@@ -6,6 +6,7 @@ import ./app { App }
 import ./explain
 import ./feature { Feature }
 import ./gauge_file
+import ./limits { distance }
 import ./plot { Level, Plot, Point, Window }
 import ./production { Place }
 import ./rules { Alarm }
@@ -14,27 +15,38 @@ import ./styles
 // A title and five rows of dots.
 const min_chart_rows = 6
 
-// If the features don't all fit, this shows the page that has the selected one.
 pub fn show(app: App) {
   ui.with_size((columns, rows) => {
     window = app.window(max(columns - plot.gutter, 0))
-    features = app.production.features
-    per_page = max((rows - 1) / min_chart_rows, 1)
-    first = min(app.selected / per_page * per_page, max(features.size - per_page, 0))
-    for at in first..min(first + per_page, features.size) {
-      title(app, at)
-      ui.canvas((edit frame) => values_plot(app, at, window).draw(edit frame, window))
+    (first, end) = features_shown(app, rows - 1)
+    for index in first..end {
+      title(app, index)
+      ui.canvas(
+        height: :weighted(2),
+        (edit frame) => values_plot(app, index, window).draw(edit frame, window),
+      )
+    }
+
+    if app.is_zoomed {
+      ui.label(" moving range: the size of each step", style: styles.muted)
+      ui.canvas((edit frame) => range_plot(app, window).draw(edit frame, window))
     }
 
     ui.canvas(height: :fixed(1), (edit frame) => {
-      if per_page < features.size {
-        frame.put(0, 0, "↑↓ {features.size - per_page} more", styles.muted)
-      }
-
+      hidden = app.production.features.size - (end - first)
+      if hidden > 0 { frame.put(0, 0, "↑↓ {hidden} more", styles.muted) }
       draw_ruler(edit frame, app, window)
       if app.picked() is some((from, to)) { draw_picked(edit frame, window, from, to) }
     })
   })
+}
+
+// If the features don't all fit, this is the page of them that has the selected one.
+fn features_shown(app: App, rows: Int) -> (Int, Int) {
+  count = app.production.features.size
+  per_page = if app.is_zoomed { 1 } else { (rows / min_chart_rows).clamp(1, count) }
+  first = min(app.selected / per_page * per_page, count - per_page)
+  (first, first + per_page)
 }
 
 fn title(app: App, at: Size) {
@@ -56,11 +68,17 @@ fn title(app: App, at: Size) {
 }
 
 // The evidence for the alarms under the cursor is marked too.
-fn plot_point(app: App, index: Size, at: Size, value: Amount, inspected: [Alarm]) -> Point {
+fn plot_point(
+  app: App,
+  index: Size,
+  at: Size,
+  value: Amount,
+  alarms: [Alarm],
+  inspected: [Alarm],
+) -> Point {
   feature = app.production.features[index]
   sample = feature.samples[at].index
   has_note = app.pinboard.text_at(Place { sample, feature: index }) is not none
-  alarms = feature.chart.alarms_at(at)
   plain = Point { sample, value: F64(value) }
   if alarms.first_where(alarm => alarm.raised == at) is some(alarm) {
     style = if has_note { styles.noted_mark } else { styles.alarm_mark }
@@ -81,7 +99,8 @@ fn values_plot(app: App, index: Size, window: Window) -> Plot {
   inspected = if index == app.selected { app.current_alarms() } else { [] }
   var points = List<Point>()
   for at in feature.points_before(window.first)..feature.points_before(window.end) {
-    points.push(plot_point(app, index, at, feature.chart.values[at], inspected))
+    alarms = feature.chart.alarms_at(at)
+    points.push(plot_point(app, index, at, feature.chart.values[at], alarms, inspected))
   }
 
   values = points.map(point => point.value)
@@ -106,6 +125,28 @@ fn values_plot(app: App, index: Size, window: Window) -> Plot {
     ],
     low: center - reach(center - lowest, spread),
     high: center + reach(highest - center, spread),
+  }
+}
+
+// Of the alarms, only jumps are about this chart.
+fn range_plot(app: App, window: Window) -> Plot {
+  feature = app.feature()
+  values = feature.chart.values
+  var points = List<Point>()
+  for at in max(feature.points_before(window.first), 1)..feature.points_before(window.end) {
+    jumps = feature.chart.alarms_at(at).filter(alarm => alarm.pattern is :jump)
+    step = distance(values[at - 1], values[at])
+    points.push(plot_point(app, app.selected, at, step, jumps, []))
+  }
+
+  highest = points.map(point => point.value).max_by(value => value) else 0.0
+  zero = level(feature, "   ", 0, styles.muted)
+  limits = feature.chart.limits else return Plot { points, levels: [zero], low: 0.0, high: highest }
+  Plot {
+    points,
+    levels: [zero, level(feature, "UCL", limits.max_range, styles.limit_line)],
+    low: 0.0,
+    high: reach(highest, F64(limits.max_range)),
   }
 }
 

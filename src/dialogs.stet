@@ -154,7 +154,7 @@ const help_text = """
   + -                 stretch, squeeze   c      note the alarm's cause
   b                   mark a baseline    Enter  note this very point
   e                   unreadable lines   l      list all notes
-  q                   quit
+  z                   zoom, with ranges  q      quit
   """
 
 const legend = """

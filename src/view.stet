@@ -44,6 +44,7 @@ fn handle_key(edit app: App, key: Key) {
     :down => app.move_selection(1)
     :char('+') | :char('=') => app.stretch(1)
     :char('-') => app.stretch(-1)
+    :char('z') => app.is_zoomed = not app.is_zoomed
     :char('n') => app.next_alarm()
     :char('p') => app.previous_alarm()
     :char('u') => app.next_open_alarm()

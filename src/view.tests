@@ -1,5 +1,7 @@
 // A Session runs the view with no terminal.
 
+import ./anchors
+
 type Bench { app: App, session: ui.Session, saved: Notebook, is_disk_full: Bool = false }
 
 fn Bench.new(contents: Str, size: (Int, Int) = (80, 24)) -> Bench {
@@ -286,4 +288,49 @@ test "? shows the keys and the marks" {
   var bench = Bench.new("")
   screen = bench.press("?")
   expect screen.contains("next alarm with no cause") and screen.contains("has a cause recorded.")
+}
+
+test "z gives one feature the screen, with its moving ranges" {
+  var bench = with_baseline()
+  bench.append("P21,9.5,40\nP22,10.5,40\n")
+  screen = bench.press("z")
+  expect screen.contains("moving range") and screen.contains("UCL 0.65") and screen.count("J") == 2
+  expect not screen.contains("length") and bench.press("z").contains("length")
+}
+
+const all_keys =
+  "bbb\r\r\rnpucwelzo?f+-x\x1b".char_list().map(key => "{key}") + [left, right, down, home]
+
+const odd_lines: List<Text> = [
+  "A,-999999999.999999999,\nB,999999999.999999999,0\n",
+  ",0.000000001,0.000000002\n",
+  "part,深さ,bore\n部品,1,2\n",
+  "junk\n",
+  "half,1",
+  shifted(22, 12),
+]
+
+test "no keys, lines or screen size crash it or misplace a note" (
+  choices: List<u8>,
+  columns: u8,
+  rows: u8,
+) {
+  var bench = with_alarms()
+  bench.session.resize((columns % 120, rows % 40))
+  for choice in choices.first_items(40) {
+    lines = odd_lines[choice % odd_lines.size]
+    match choice / 8 % 10 {
+      0 | 1 => bench.append(lines)
+      2 if choice % 2 == 0 => bench.app.receive(:replaced(concat([header, lines])))
+      else => _ = bench.press(all_keys[choice % all_keys.size])
+    }
+  }
+
+  _ = bench.press("")
+  for pin in bench.app.pinboard.pins {
+    place = pin.place else continue
+    feature = bench.app.production.features[place.feature]
+    point = feature.point_of(place.sample) else panic("it's on a measurement")
+    expect anchors.of_point(feature, point) == pin.note.measurement
+  }
 }
