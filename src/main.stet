@@ -10,13 +10,18 @@ import extra/term_ui as ui
 import ./app { App }
 import ./follower { Follower }
 import ./notebook
+import ./practice
 import ./view
 
 // Follows the measurements in FILE on control charts.
 data Options {
   file: cli.File,
-  notes: cli.File?,  // where to keep baselines and notes, in place of FILE.notes.json
+  notes: cli.File?,    // where to keep baselines and notes, in place of FILE.notes.json
+  practice: Bool,      // have a simulated production line write FILE
+  every: Period = 1s,  // the time between its samples
 }
+
+type Period = Duration where 10ms <= it <= 24h, "must be from 10ms to 24h"
 
 Options is cli.Cli { file as "FILE", notes as "--notes NOTES" }
 
@@ -30,8 +35,12 @@ fn read_news(edit app: App, edit follower: Follower, path: Path) {
   app.receive(follower.poll(path)) catch e { app.file_trouble = "Waiting for {e.unquoted()}" }
 }
 
+fn advance_practice(path: Path, period: Duration) {
+  practice.advance(path, u32(Random.below(1_000_000)), Clock.now(), period)
+}
+
 // Takes over the terminal, runs the view until it ends, and then puts the terminal back.
-fn watch(edit app: App, path: Path, notes_path: Path) -> ui.Ending {
+fn watch(edit app: App, path: Path, notes_path: Path, practice_period: Duration?) -> ui.Ending {
   var follower = Follower.new()
   read_news(edit app, edit follower, path)
 
@@ -39,6 +48,10 @@ fn watch(edit app: App, path: Path, notes_path: Path) -> ui.Ending {
   (ending, received) = terminal.full_screen(time_to_stop, screen => with ScreenIo = screen.io() {
     ui.run_without_undo(ui.Options { uses_mouse: false, uses_alt: false }, (edit provider) => {
       with ui.View = edit provider {
+        if practice_period is some(period) and ui.every("practice", period) {
+          advance_practice(path, period) catch e { app.notice = "The practice line is stuck: {e}" }
+        }
+
         if ui.every("poll", poll_interval) { read_news(edit app, edit follower, path) }
         view.show(edit app, change => notebook.save(notes_path, change))
       }
@@ -58,8 +71,13 @@ fn main() -> u8 {
     return io.report(1, "chartwatch: can't read the notes: {system.unquoted_line(trouble.message)}")
   }
 
+  practice_period: Duration? = if options.practice { options.every } else { none }
+  if practice_period is some(period) {
+    advance_practice(path, period) catch e { return io.report(1, "chartwatch: {e}") }
+  }
+
   var app = App.new(options.file.text(), saved)
-  ending = watch(edit app, path, notes_path) catch e {
+  ending = watch(edit app, path, notes_path, practice_period) catch e {
     return io.report(1, "chartwatch: can't use the terminal: {e}")
   }
 

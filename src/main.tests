@@ -113,3 +113,24 @@ test "a note that's interrupted is printed" with scenarios {
     expect shows(watcher, "This note wasn't saved. bore 9.9 at P4: half a thought")
   })
 }
+
+test "the practice line runs, raises an alarm and carries on after a restart" with scenarios {
+  scenarios.run(main, autostart: false, () => {
+    first = start("--practice line.csv --every 2s")
+    expect shows(first, "30 samples")
+    first.type_text("b{home}b\r")
+    scenarios.wait(40s)
+    expect shows(first, "50 samples") and shows(first, "without a cause")
+    first.type_text("q")
+    expect first.wait_for_exit(1s) == 0
+    expect shows(start("--practice line.csv"), "52 samples")
+  })
+}
+
+test "the practice line won't start on a real gauge's file" with scenarios {
+  scenarios.run(main, autostart: false, () => {
+    write_file("gauge.csv", good_production)
+    outcome = run_command("--practice gauge.csv", has_terminal: true)
+    expect outcome.exit_code == 1 and scenarios.read_file("gauge.csv") == good_production
+  })
+}
