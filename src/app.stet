@@ -43,7 +43,7 @@ pub type App {
   pub draft: Text = "",
   // Why what's in the open dialog couldn't be saved.
   pub readonly save_trouble: Text? = none,
-  // What has just happened. It's shown until the next key.
+  // What has just happened. It's shown for a few seconds, or until the next key.
   pub notice: Text = "",
 }
 
@@ -94,12 +94,18 @@ pub fn App.current_alarms(self) -> List<Alarm> {
 }
 
 // The samples that fit in this many columns, with the cursor in the middle if it can be.
-pub fn App.window(self, columns: Int) -> Window {
+pub fn App.window(self, columns: Int, gutter: Size) -> Window {
   count = @production.samples.size
-  span = columns / @sample_width
+  span = max(columns - gutter, 0) / @sample_width
   last_start = max(count - span, 0)
   first = if @cursor is some(at) { (at - span / 2).clamp(0, last_start) } else { last_start }
-  Window { first, end: min(first + span, count), sample_width: @sample_width, cursor: @cursor }
+  Window {
+    first,
+    end: min(first + span, count),
+    sample_width: @sample_width,
+    gutter,
+    cursor: @cursor,
+  }
 }
 
 // The first step back from following only stops at the newest sample.

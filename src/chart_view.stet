@@ -17,7 +17,7 @@ const min_chart_rows = 6
 
 pub fn show(app: App) {
   ui.with_size((columns, rows) => {
-    window = app.window(max(columns - plot.gutter, 0))
+    window = app.window(columns, gutter(app))
     (first, end) = features_shown(app, rows - 1)
     for index in first..end {
       title(app, index)
@@ -39,6 +39,22 @@ pub fn show(app: App) {
       if app.picked() is some((from, to)) { draw_picked(edit frame, window, from, to) }
     })
   })
+}
+
+// The columns for the labels of the longest limits, or with no limits of the latest values. There's
+// some to spare, so that the charts don't shift whenever a value gains a digit.
+fn gutter(app: App) -> Size {
+  var widest = 9
+  for feature in app.production.features {
+    if feature.chart.limits is some(limits) {
+      widest = max(widest, feature.limit_text(limits.lower()).size)
+      widest = max(widest, feature.limit_text(limits.upper()).size)
+    } else if feature.chart.values.last() is some(value) {
+      widest = max(widest, feature.limit_text(value).size)
+    }
+  }
+
+  "UCL ".size + widest + 1
 }
 
 // If the features don't all fit, this is the page of them that has the selected one.

@@ -71,7 +71,7 @@ fn sample_lines(seed: u32, sample: Int, at: Moment) -> Text {
     lines.add("# {begun.gauge.title}: {begun.fault.cause}\n")
   }
 
-  lines.add(time.format(at))
+  lines.add(time.format(Moment.from_seconds(at.seconds())))
   for gauge in Gauge.all {
     // This has a bell-like shape but no tails, so false alarms are rarer than on a real line.
     noise = (rng.float() - rng.float()) * 6.0.sqrt()

@@ -9,6 +9,7 @@ import ./notebook { Change, Notebook, Trouble }
 import ./styles
 
 const page_samples = 25
+const notice_time = 5s
 
 // This runs again after every key or timer, so the state only changes inside a handler.
 pub fn show(edit app: App, save: fn(Change) -> Notebook fails Trouble) {
@@ -22,6 +23,9 @@ pub fn show(edit app: App, save: fn(Change) -> Notebook fails Trouble) {
   }
 
   bottom_line(app)
+
+  // The timer is named after the notice, so a new notice gets its full time.
+  if not app.notice.is_empty() and ui.after(app.notice, notice_time) { app.notice.clear() }
   ui.on_event(event => {
     :key(key, :plain) = event else return false
     app.notice.clear()
@@ -74,7 +78,10 @@ fn top_line(app: App) {
   open_count = alarm_count - app.pinboard.explained_count(app.production)
   alarms = alarm_count.with_noun("alarm", "alarms")
   if open_count > 0 {
-    runs.push(Run { text: "  {alarms}, {open_count} without a cause", style: styles.alarm })
+    runs.push(Run {
+      text: "  {alarms}, {open_count.with_commas()} without a cause",
+      style: styles.alarm,
+    })
   } else if alarm_count > 0 {
     runs.push(Run { text: "  {alarms}, all explained", style: styles.noted })
   }

@@ -334,3 +334,15 @@ test "no keys, lines or screen size crash it or misplace a note" (
     expect anchors.of_point(feature, point) == pin.note.measurement
   }
 }
+
+test "a long limit is shown whole" {
+  var bench = Bench.new("n,hertz\n1,10000000.001\n2,10000000.003\n")
+  expect bench.press("b{home}b\r").contains("UCL 10000000.0073 ")
+}
+
+test "a notice gives way to the list of keys" {
+  var bench = with_baseline()
+  expect bench.press("").contains("Limits set")
+  bench.session.advance(6s)
+  expect bench.press("").contains("? help")
+}
