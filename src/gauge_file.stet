@@ -70,13 +70,21 @@ fn Reader.report(edit self, text: Str, reason: Str) {
 fn Reader.read_line(edit self, text: Str) -> Row? {
   cells = split_cells(text)
 
-  // A gauge that restarts may write its header again, perhaps with other columns.
-  if @header is some(header) and cells[0] != header.first_name {
+  if @header is some(header) and not @is_header_again(header, cells) {
     return @read_row(text, cells, header.features)
   }
 
   @read_header(cells)
   none
+}
+
+// A gauge that restarts may write its header again, perhaps with other columns. One that reorders
+// them is known whatever its first cell is, or the values that follow would go on each other's
+// charts.
+fn Reader.is_header_again(self, header: Header, cells: [Text]) -> Bool {
+  if cells[0] == header.first_name { return true }
+  named = cells[1..].filter_map(cell => @feature_names.find(cell))
+  named.size == cells.size - 1 and named.size == header.features.size and named != header.features
 }
 
 fn split_cells(text: Str) -> List<Text> {

@@ -50,6 +50,11 @@ test "a later header can reorder and add columns" {
     == ["2 1: a=1.0 b=2.0", "4 2: c=3.0 b=2.0 a=1.0"]
 }
 
+test "a later header is known by its features too, even after a torn line" {
+  expect summary("time,a,b\n08:0time,b,a\n08:01,2,1\n") == ["3 08:01: b=2.0 a=1.0"]
+  expect summary("n,a\n1,a\n") == ["2 1: ", "2! a isn't a number"]
+}
+
 test "a name that isn't UTF-8 doesn't stop the charts" {
   expect summary(concat(["n,", [0xd8], "\n1,2\n"])) == ["2 1: \u{fffd}=2.0"]
 }
