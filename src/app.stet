@@ -54,6 +54,8 @@ pub fn App.new(file_name: Str, saved: Notebook) -> App {
 }
 
 pub fn App.receive(edit self, update: Update) {
+  claim identical(@production.baselines, old @production.baselines)
+
   @file_trouble = none
   match update {
     :unchanged => {}

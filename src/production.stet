@@ -15,15 +15,22 @@ pub type Production {
   // These go by the feature's name, and may include features that this file doesn't have.
   pub readonly baselines: Map<Text, Baseline>,
 }
+  // Each chart's limits are those of the baseline that was chosen for it.
+  claim every feature in @features { feature.chart.limits == @baselines.get(feature.name)?.limits }
 
 // A long file is read in pieces, so that its rows aren't all in memory at once.
 const piece_bytes = 1 << 16
 
 pub fn Production.new(take baselines: Map<Text, Baseline>) -> Production {
+  claim identical(result.baselines, baselines)
+
   Production { reader: Reader.new(), baselines }
 }
 
 pub fn Production.feed(edit self, bytes: [u8]) {
+  // Nothing that the gauge writes changes a baseline.
+  claim identical(@baselines, old @baselines)
+
   for piece in bytes.chunks(piece_bytes) {
     rows = @reader.feed(piece)
     for at in @features.size..@reader.feature_names.size { @add_feature(@reader.feature_names[at]) }
@@ -32,6 +39,11 @@ pub fn Production.feed(edit self, bytes: [u8]) {
 }
 
 pub fn Production.set_baseline(edit self, name: Str, baseline: Baseline) {
+  claim @baselines.get(name) == baseline
+  claim every other: Text {
+    other == name or @baselines.get(other) == (old @baselines).get(other)
+  }
+
   @baselines[name] = baseline
   for edit feature in @features {
     if feature.name == name { feature.set_limits(baseline.limits) }
