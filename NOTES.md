@@ -1,5 +1,13 @@
 # Notes
 
+## Open questions about the spec
+- What makes a measurement "the same" in a file that has been edited or replaced? Here it has the same
+  feature, label and value, and among exact repeats the same rank. Unless the label has a date and a
+  time, the five values before it must be the same too, since part numbers come round again. So editing
+  one of those five takes the note off the chart, which seemed better than risking the wrong place. A
+  new file that repeats all of that can't be told from the old one.
+- Is each line one part? It's taken to be, so there are no subgroups and no X-bar chart.
+
 ## Rules that must always hold
 1. My limits come from the baseline that I picked, and nothing moves them until I pick another: not
    new measurements, not a restart, and not a new measurement file.
@@ -9,3 +17,25 @@
 5. A note that I was told is saved is never lost.
 6. A line that's half written or unreadable is never charted as a measurement, and I'm told of it.
 7. The gauge's file is never changed.
+
+## Other rules
+- A feature with no baseline is charted, but raises no alarms, and its title says so.
+- Every point is judged, including those in and before the baseline.
+- A point exactly on a limit is inside it.
+- One point can raise several alarms, and its note is the cause of them all.
+- A blank or unreadable cell doesn't end a run or a drift. The line's other cells are still charted.
+- A line with too few or too many cells, or a stray quote, isn't charted at all.
+- A later header, with the same first name or with the columns reordered, applies to the lines after it.
+- Lines may end in LF, CR LF or CR.
+- A baseline of under 20 points, or with alarms of its own, is allowed after a warning.
+- A feature that doesn't vary in the baseline keeps the limits that it had, if any.
+- A new baseline works the alarms out again. Notes stay on their measurements.
+- A missing or unreadable measurement file is waited for. One that's cut, edited or replaced is read again.
+- A note whose measurement isn't in the file is kept, counted as "elsewhere", and listed by `l`.
+- A baseline or a note that can't be saved doesn't take effect, and its dialog stays open with the reason.
+- A note that's being typed at Ctrl-C or a signal isn't saved, but is printed.
+- A notes file that can't be read stops the program from starting, and is never overwritten.
+- Copies of the program may share a notes file. Each sees the others' notes when it next saves one, and
+  their baselines when it restarts. If two write on one measurement, both texts are kept.
+- The practice line writes only to a file that it began, and carries on from there. Its times are in UTC.
+- A chart's scale stops at three times the limits' distance, and a point beyond that is drawn at the edge.

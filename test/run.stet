@@ -1,6 +1,5 @@
-// Types into the built program, PROGRAM, on a terminal of its own, and checks what it draws.
-//
-// Keep this to starting, a key or two and quitting. Test whole screens with a ui.Session.
+// Types into the built program, PROGRAM, on a terminal of its own, as it follows a real file of a
+// million samples. Then starts it again, to see that the limits and the note are still there.
 import exec
 import io
 import net
@@ -11,12 +10,13 @@ import extra/tui
 // Plays the program's output on `screen`, which is a terminal emulator, until that shows `text`.
 fn wait_for(terminal: net.Conn, edit screen: tui.Pane, text: Str) {
   while not screen.frame(0).text().contains(text) {
-    output = tasks.limit_waits(10s, () => terminal.next()) catch _ { none }
+    output = tasks.limit_waits(60s, () => terminal.next()) catch _ { none }
     _ = screen.push(output else panic("it didn't show {text}, but {screen.frame(0).text()}"))
   }
 }
 
-fn main() {
+// Each step is what the gauge adds, the keys to type, and the text that should then appear.
+fn run_session(steps: [(Str, Str, Str)]) {
   program = settings.program("PROGRAM") else panic("PROGRAM isn't set")
   options = exec.Start {
     input: :terminal,
@@ -26,16 +26,39 @@ fn main() {
     input_permit: exec.any_input(),
   }
 
-  io.save("gauge.csv", "part,bore\n")
   :started(child) = exec.start("{program} gauge.csv", options) else panic("it didn't start")
   terminal = Exec.stream(child, :input) else panic("it has no terminal")
   var screen = tui.Pane.new(80, 24, 0)
-  wait_for(terminal, edit screen, "No measurements yet")
-  io.append_lines("gauge.csv", "1,10.5\n")
-  wait_for(terminal, edit screen, "latest 10.5")
-  terminal.add("q".bytes)
+  for (added, keys, expected) in steps {
+    if not added.is_empty() { io.open_to_write("gauge.csv").add(added) }
+    terminal.add(keys.bytes)
+    wait_for(terminal, edit screen, expected)
+  }
 
   // Read to the end, since it can't end while the terminal's buffer is full.
-  while tasks.limit_waits(10s, () => terminal.next()) is not none {}
+  terminal.add("q".bytes)
+  while tasks.limit_waits(60s, () => terminal.next()) is not none {}
   if not exec.wait_for_end(child) is :exited(0) { panic("it didn't end cleanly") }
+}
+
+fn main() {
+  var lines = "part,bore,length\n"
+  for part in 0..1_000_000 {
+    lines.add(if part % 2 == 0 { "P{part},10.1,39.8\n" } else { "P{part},9.9,40.2\n" })
+  }
+
+  io.save("gauge.csv", lines)
+  run_session([
+    ("", "", "1,000,000 samples"),
+    ("", "b\x1b[Hb\r", "UCL 10.53"),
+    ("late,10.5", "", "line 1000002 unfinished"),
+    ("5,40\n", "", "bore 10.55 at late"),
+    ("", "w", "10.55 is above the upper limit, 10.532."),
+    ("", "cchipped tool\r", "1 alarm, all explained"),
+  ])
+  run_session([
+    ("", "", "UCL 10.532"),
+    ("later,10,40\n", "", "bore 10.00 at later"),
+    ("", "p", "Note: chipped tool"),
+  ])
 }
