@@ -66,10 +66,10 @@ Proved, for any measurements:
   from that description. Points that are added to the chart don't change which one it is.
 - A change to the notebook keeps the notes on all other measurements, and a note changes no baseline.
 
-Only tested: reading and following the file, the width of the limits, how far an alarm extends, saving
-and loading (with power cuts, disk faults and two inspectors at once), the practice line, and all of
-the screen, including putting alarms and notes on it. test/run.stet runs the built program on a million
-samples.
+Only tested: reading and following the file, picking out a baseline's points, the width of the limits,
+how far an alarm extends, saving and loading (with power cuts, disk faults and two inspectors at once),
+the practice line, and all of the screen, including putting alarms and notes on it. test/run.stet runs
+the built program on a million samples.
 
 ## The code
 

@@ -19,6 +19,9 @@ pub type Feature {
 pub fn Feature.new(name: Str) -> Feature { Feature { name, chart: Chart.new() } }
 
 pub fn Feature.add(edit self, sample: Frozen<Sample>, value: Value) {
+  claim @name == old @name and @samples == old @samples + [sample]
+  claim @chart.values == old @chart.values + [value]
+
   @samples.push(sample)
   @chart.add(value)
   @places = max(@places, amounts.places_of(value))
