@@ -88,8 +88,6 @@ spec fn fits_before(anchor: Anchor, feature: Feature, end: Int) -> Int {
 pub proof fn outlives_growth(anchor: Anchor, before: Feature, after: Feature, point: Int) {
   require has_grown(before, after) and names(anchor, before, point)
   claim names(anchor, after, point)
-
-  same_fits_before(anchor, before, after, point)
 }
 
 spec fn has_grown(before: Feature, after: Feature) -> Bool {
@@ -98,11 +96,4 @@ spec fn has_grown(before: Feature, after: Feature) -> Bool {
     and count <= after.samples.size
     and before.samples == after.samples[..count]
     and before.chart.values == after.chart.values[..count]
-}
-
-proof fn same_fits_before(anchor: Anchor, before: Feature, after: Feature, end: Int) {
-  require has_grown(before, after) and 0 <= end <= before.samples.size
-  claim fits_before(anchor, before, end) == fits_before(anchor, after, end)
-
-  if end > 0 { same_fits_before(anchor, before, after, end - 1) }
 }

@@ -40,11 +40,7 @@ fn watch_all(pattern: Pattern, limits: Limits, values: [Value]) -> Watch {
   claim result.pattern == pattern and result.has_judged(limits, values)
 
   var watch = Watch.new(pattern)
-  for at in 0..values.size {
-    invariant watch.pattern == pattern and watch.has_judged(limits, values[..at])
-
-    watch.judge_last(limits, values[..at + 1])
-  }
+  for at in 0..values.size { watch.judge_last(limits, values[..at + 1]) }
 
   watch
 }

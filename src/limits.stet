@@ -39,7 +39,6 @@ pub fn from_baseline(values: [Value]) -> Limits {
 
   var total: i128 = 0, total_range: i128 = 0
   for at, value in values {
-    invariant total_range >= 0
     invariant (total_range == 0) == every earlier in values[..at] { earlier == values[0] }
 
     total += value.units

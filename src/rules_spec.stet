@@ -81,7 +81,6 @@ pub proof fn none_is_missed(pattern: Pattern, limits: Limits, values: [Value], l
   require every at in values.size - length..values.size { lean(pattern, limits, values, at) > 0 }
   claim has_standing_alarm(pattern, limits, values)
 
-  all_are_counted(pattern, limits, values, length)
   shows_while_standing(pattern, limits, values)
 }
 
@@ -91,16 +90,6 @@ pub proof fn none_is_repeated(pattern: Pattern, limits: Limits, values: [Value],
   claim onsets(pattern, limits, values + [next]) == onsets(pattern, limits, values)
 
   shows_while_standing(pattern, limits, values)
-}
-
-proof fn all_are_counted(pattern: Pattern, limits: Limits, values: [Value], length: Int) {
-  require is_run_or_drift(pattern) and 0 <= length <= values.size
-  require every at in values.size - length..values.size { lean(pattern, limits, values, at) > 0 }
-  claim streak(pattern, limits, values) >= length
-
-  if length > 0 {
-    all_are_counted(pattern, limits, values[..values.size - 1], length - 1)
-  }
 }
 
 proof fn shows_while_standing(pattern: Pattern, limits: Limits, values: [Value]) {
