@@ -71,7 +71,7 @@ fn sample_lines(seed: u32, sample: Int, at: Moment) -> Text {
     lines.add("# {begun.gauge.title}: {begun.fault.cause}\n")
   }
 
-  lines.add(time.format(Moment.from_seconds(at.seconds())))
+  lines.add("{time.date(at)} {time.time_of_day(at).text().first_bytes("08:15:30".size)}")
   for gauge in Gauge.all {
     // This has a bell-like shape but no tails, so false alarms are rarer than on a real line.
     noise = (rng.float() - rng.float()) * 6.0.sqrt()

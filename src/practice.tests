@@ -11,6 +11,7 @@ test "the line carries on from its file, with the seed that's in it" {
   advance("line.csv", 7, morning, 1s)
   for second in 0..20 { advance("line.csv", 99, morning + 1s * second, 1s) }
   expect io.read_text("line.csv") == opening_lines(7, backlog + 20, morning + 20s, 1s)
+  expect io.read_text("line.csv").contains("\n2027-01-06 08:00:19,")
 }
 
 test "a real gauge's file is never written to" {
