@@ -35,11 +35,18 @@ pub fn from_baseline(values: [Value]) -> Limits {
     2 * (result.center.units * values.size - values.sum(value => value.units)).abs() <= values.size
   }
 
+  // The limits are 2.66 mean moving ranges from the center, and a step's limit is 3.267 of them.
+  claim if succeeds {
+    is_mean_range_times(result.spread, 2660, values)
+      and is_mean_range_times(result.max_range, 3267, values)
+  }
+
   if values.size < 2 { fail Unsuitable.too_few }
 
   var total: i128 = 0, total_range: i128 = 0
   for at, value in values {
     invariant (total_range == 0) == every earlier in values[..at] { earlier == values[0] }
+    invariant total_range == total_steps(values[..at])
 
     total += value.units
     if at > 0 { total_range += distance(values[at - 1], value).units }
@@ -59,4 +66,18 @@ fn times_mean_range(thousandths: Int, total_range: i128, range_count: Int) -> Am
   units = total_range.mul_div(thousandths, i128(range_count) * 1000, :up)
     else panic("a mean range is under two billion")
   Amount.units(Int(units))
+}
+
+// Whether the amount is that many thousandths of the mean moving range, rounded up in the last
+// place.
+spec fn is_mean_range_times(amount: Amount, thousandths: Int, values: [Value]) -> Bool {
+  divisor = 1000 * (values.size - 1)
+  (amount.units - 1) * divisor < thousandths * total_steps(values) <= amount.units * divisor
+}
+
+// The sizes of the steps from each value to the next, added up.
+spec fn total_steps(values: [Value]) -> Int {
+  if values.size < 2 { return 0 }
+  last = values.size - 1
+  total_steps(values[..last]) + (values[last].units - values[last - 1].units).abs()
 }
