@@ -24,11 +24,51 @@ const max_wait = 2s
 pub fn Notebook.new() -> Notebook { Notebook { baselines: Map(), notes: [] } }
 
 pub fn Notebook.apply(edit self, change: Change) {
-  // Only choosing a baseline changes any limits, and only writing a note changes any note.
+  // Choosing baselines sets just those, and changes no note.
+  claim if change is :set_baselines(chosen) {
+    @notes == old @notes and every name: Text {
+      @baselines.get(name) == (chosen.get(name) else (old @baselines).get(name))
+    }
+  }
+
+  // Writing a note changes no baseline, and no note on another measurement comes or goes.
   claim if change is :write_note(_, _, _) { identical(@baselines, old @baselines) }
   claim every note in old @notes {
     @notes.has(note)
       or (change is :write_note(measurement, _, _) and note.measurement == measurement)
+  }
+
+  claim every note in @notes {
+    (old @notes).has(note)
+      or (change is :write_note(measurement, _, _) and note.measurement == measurement)
+  }
+
+  // What was written is then the note. If someone else has written there since, it's the end of the
+  // note, unless the writer changed nothing.
+  claim if change is :write_note(measurement, was, text) and not text.is_empty() {
+    before = text_on(old @notes, measurement)
+    after = text_on(@notes, measurement)
+    if before is none or before == was {
+      after == text
+    } else {
+      text == was or after is some(both) and both.ends_with(text)
+    }
+  }
+
+  // A text that the writer hadn't seen is never lost.
+  claim if change is :write_note(measurement, was, _)
+      and text_on(old @notes, measurement) is some(unseen)
+      and unseen != was {
+    text_on(@notes, measurement) is some(kept) and kept.starts_with(unseen)
+  }
+
+  // A measurement never gets a second note, and an empty text removes the one that was seen.
+  claim if has_one_note_each(old @notes) { has_one_note_each(@notes) }
+  claim if change is :write_note(measurement, was, text)
+      and text.is_empty()
+      and has_one_note_each(old @notes)
+      and (text_on(old @notes, measurement) else was) == was {
+    text_on(@notes, measurement) is none
   }
 
   match change {
@@ -81,3 +121,10 @@ fn decode(path: Path, contents: [u8]) -> Notebook {
     fail Trouble { message: "{path.display()} isn't a notes file: {e}" }
   }
 }
+
+// If a file that was edited by hand has several notes on one measurement, the first counts.
+pub spec fn text_on(notes: [Note], measurement: Anchor) -> Text? {
+  notes[try notes.find_where(note => note.measurement == measurement)].text
+}
+
+spec fn has_one_note_each(notes: [Note]) -> Bool { notes.all_distinct(note => note.measurement) }

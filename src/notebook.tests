@@ -31,6 +31,13 @@ test "a note that the writer hadn't seen is never overwritten" {
   expect saved_texts() == ["worn tool / cold start"]
 }
 
+test "a text that wasn't changed isn't added to someone else's newer one" {
+  _ = write(1, "", "worn tool")
+  _ = write(1, "worn tool", "chipped tool")
+  _ = write(1, "worn tool", "worn tool")
+  expect saved_texts() == ["chipped tool"]
+}
+
 test "limits read back exactly, and a baseline leaves the others alone" (limits: Limits) {
   baseline = Baseline { limits, first_label: "P1", last_label: "P20", count: 20 }
   for name in ["bore", "length"] {
