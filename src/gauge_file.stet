@@ -6,6 +6,12 @@ import ./amounts { Value }
 // One line of measurements. `label` is its first cell, a time or a part number.
 pub data Row { line: Int, label: Text, readings: List<Reading> }
 
+// The row has at most one reading of each feature, and only of those that have a name.
+pub spec fn Row.is_sound(self, feature_count: Int) -> Bool {
+  @readings.all_distinct(reading => reading.feature)
+    and every reading in @readings { reading.feature < feature_count }
+}
+
 // `feature` is a position in the Reader's `feature_names`.
 pub data Reading { feature: Size, value: Value }
 
@@ -25,6 +31,15 @@ pub type Reader {
   unfinished: List<u8> = [],
   is_after_cr: Bool = false,
 }
+  // No two features have the same name, and no two columns have the same feature.
+  claim @feature_names.all_distinct(name => name)
+  claim if @header is some(header) { are_columns(header.features, @feature_names.size) }
+  claim if @is_after_cr { @unfinished.is_empty() }
+
+spec fn are_columns(features: [Size], feature_count: Int) -> Bool {
+  features.all_distinct(feature => feature)
+    and every feature in features { feature < feature_count }
+}
 
 const byte_order_mark = "\u{feff}"
 
@@ -35,22 +50,48 @@ pub fn Reader.is_mid_line(self) -> Bool { not @unfinished.is_empty() }
 // Returns the rows that these bytes complete. A line isn't read until its end has arrived, since
 // the start of 12.75 is a number too.
 pub fn Reader.feed(edit self, bytes: [u8]) -> List<Row> {
+  claim (old @feature_names).is_prefix_of(@feature_names)
+  claim every row in result { row.is_sound(@feature_names.size) }
+
+  // Whatever follows the last line ending is held back, and gives no row.
+  claim result.size <= bytes.count(byte => is_line_end(byte))
+  claim @unfinished == after_last_line_end(old @unfinished, bytes)
+
   var rows = List<Row>()
-  for byte in bytes {
+  for at, byte in bytes {
+    invariant (old @feature_names).is_prefix_of(@feature_names)
+    invariant every row in rows { row.is_sound(@feature_names.size) }
+    invariant rows.size <= bytes[..at].count(done => is_line_end(done))
+    invariant @unfinished == after_last_line_end(old @unfinished, bytes[..at])
+
     is_rest_of_crlf = @is_after_cr and byte == '\n'
-    @is_after_cr = byte == '\r'
-    if is_rest_of_crlf { continue }
     if byte != '\n' and byte != '\r' {
       @unfinished.push(byte)
-    } else if @finish_line() is some(row) {
+    } else if not is_rest_of_crlf and @finish_line() is some(row) {
       rows.push(row)
     }
+
+    @is_after_cr = byte == '\r'
   }
 
   rows
 }
 
+spec fn is_line_end(byte: u8) -> Bool { byte == '\n' or byte == '\r' }
+
+spec fn after_last_line_end(earlier: [u8], bytes: [u8]) -> [u8] {
+  last = bytes.last() else return earlier
+  if is_line_end(last) {
+    []
+  } else {
+    after_last_line_end(earlier, bytes[..bytes.size - 1]) + [last]
+  }
+}
+
 fn Reader.finish_line(edit self) -> Row? {
+  claim (old @feature_names).is_prefix_of(@feature_names) and @unfinished.is_empty()
+  claim if result is some(row) { row.is_sound(@feature_names.size) }
+
   decoded = @unfinished.utf8_lossy()
   @unfinished.clear()
   @line_count += 1
@@ -68,6 +109,13 @@ fn Reader.report(edit self, text: Str, reason: Str) {
 }
 
 fn Reader.read_line(edit self, text: Str) -> Row? {
+  // A row is read by the latest header.
+  claim if succeeds and result is some(row) and split_cells(text) returns cells {
+    @header == old @header
+      and @header is some(header)
+      and has_just_the_numbers(row, cells, header.features)
+  }
+
   cells = split_cells(text)
 
   if @header is some(header) and not @is_header_again(header, cells) {
@@ -94,6 +142,16 @@ fn split_cells(text: Str) -> List<Text> {
 }
 
 fn Reader.read_header(edit self, cells: [Text]) {
+  // Each column is given to the feature that has its name.
+  claim if succeeds {
+    @header is some(header)
+      and header.features.size == cells.size - 1
+      and every column, feature in header.features { @feature_names[feature] == cells[column + 1] }
+  }
+
+  claim if fails { identical(self, old self) }
+  claim (old @feature_names).is_prefix_of(@feature_names)
+
   names = cells[1..]
   if names.is_empty() or names.any(name => name.is_empty() or name.to_float() is not none) {
     fail Unreadable { reason: "expected a header that names each column, such as time,bore,length" }
@@ -112,12 +170,41 @@ fn Reader.read_header(edit self, cells: [Text]) {
 // A cell that can't be read doesn't spoil its neighbors, one of which may be out of limits. But
 // with too few or too many cells, there's no telling which number is which.
 fn Reader.read_row(edit self, text: Str, cells: [Text], features: [Size]) -> Row {
+  proved require are_columns(features, @feature_names.size)
+  claim fails == (cells.size != features.size + 1)
+  claim if succeeds {
+    result.is_sound(@feature_names.size) and result.label == cells[0]
+  }
+
+  claim if succeeds { has_just_the_numbers(result, cells, features) }
+
+  // The line is reported if a cell is neither blank nor a number.
+  claim if succeeds {
+    @problems.size
+      == old @problems.size + if cells[1..].any(cell => is_unreadable(cell)) { 1 } else { 0 }
+  }
+
   if cells.size != features.size + 1 {
     fail Unreadable { reason: "expected {features.size + 1} cells, but it has {cells.size}" }
   }
 
   var readings = List<Reading>(), faults = List<Text>()
   for column, feature in features {
+    invariant readings.all_distinct(reading => reading.feature)
+    invariant every reading in readings {
+      any done in 0..column {
+        features[done] == reading.feature and value_in(cells[done + 1]) == reading.value
+      }
+    }
+
+    invariant every done in 0..column {
+      if value_in(cells[done + 1]) is some(value) {
+        readings.has(Reading { feature: features[done], value })
+      }
+    }
+
+    invariant faults.is_empty() == every done in 1..column + 1 { not is_unreadable(cells[done]) }
+
     cell = cells[column + 1]
     if cell.is_empty() { continue }
     value = amounts.read_value(cell) catch bad {
@@ -131,6 +218,26 @@ fn Reader.read_row(edit self, text: Str, cells: [Text], features: [Size]) -> Row
   if not faults.is_empty() { @report(text, faults.join(", and ")) }
   Row { line: @line_count, label: cells[0], readings }
 }
+
+// Each number in the cells is a reading of its own column's feature, and there are no others.
+spec fn has_just_the_numbers(row: Row, cells: [Text], features: [Size]) -> Bool {
+  cells.size == features.size + 1
+    and every column, feature in features {
+      if value_in(cells[column + 1]) is some(value) { row.readings.has(Reading { feature, value }) }
+    }
+    and every reading in row.readings {
+      any column, feature in features {
+        feature == reading.feature and value_in(cells[column + 1]) == reading.value
+      }
+    }
+}
+
+spec fn value_in(cell: Str) -> Value? {
+  if cell.is_empty() { return none }
+  amounts.read_value(cell) catch _ { return none }
+}
+
+spec fn is_unreadable(cell: Str) -> Bool { not cell.is_empty() and value_in(cell) is none }
 
 // Returns the time of day, if the label is a date and a time such as 2027-01-06 08:15:30.
 pub fn time_in(label: Str) -> Str? {
