@@ -46,6 +46,7 @@ pub type App {
   // What has just happened. It's shown for a few seconds, or until the next key.
   pub notice: Text = "",
 }
+  claim @production.is_up_to_date()
 
 pub fn App.new(file_name: Str, saved: Notebook) -> App {
   var app = App { file_name, production: Production.new(saved.baselines), pinboard: Pinboard.new() }

@@ -15,10 +15,15 @@ pub type Feature {
   pub readonly places: Places = 0,
 }
   claim @samples.size == @chart.values.size
+  // The points are in the file's order, and no sample has two.
+  claim every later in 0..@samples.size {
+    every earlier in 0..later { @samples[earlier].index < @samples[later].index }
+  }
 
 pub fn Feature.new(name: Str) -> Feature { Feature { name, chart: Chart.new() } }
 
 pub fn Feature.add(edit self, sample: Frozen<Sample>, value: Value) {
+  proved require every earlier in @samples { earlier.index < sample.index }
   claim @name == old @name and @samples == old @samples + [sample]
   claim @chart.values == old @chart.values + [value]
 
@@ -31,11 +36,19 @@ pub fn Feature.set_limits(edit self, limits: Limits) { @chart.set_limits(limits)
 
 // Returns how many points come before this sample, which is the position of the next one.
 pub fn Feature.points_before(self, sample: Int) -> Size {
+  claim result <= @samples.size
+  claim every point in 0..@samples.size { (point < result) == (@samples[point].index < sample) }
+
   @samples.partition_point(earlier => earlier.index < sample)
 }
 
 // Returns this sample's point, if it measured the feature.
 pub fn Feature.point_of(self, sample: Int) -> Size? {
+  claim if result is some(found) { found < @samples.size and @samples[found].index == sample }
+  claim every point in 0..@samples.size {
+    if @samples[point].index == sample { result == point }
+  }
+
   point = @points_before(sample)
   if point < @samples.size and @samples[point].index == sample { point } else { none }
 }

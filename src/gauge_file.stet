@@ -12,6 +12,10 @@ pub spec fn Row.is_sound(self, feature_count: Int) -> Bool {
     and every reading in @readings { reading.feature < feature_count }
 }
 
+pub spec fn Row.value_of(self, feature: Int) -> Value? {
+  @readings[try @readings.find_where(reading => reading.feature == feature)].value
+}
+
 // `feature` is a position in the Reader's `feature_names`.
 pub data Reading { feature: Size, value: Value }
 
@@ -30,6 +34,8 @@ pub type Reader {
   header: Header? = none,
   unfinished: List<u8> = [],
   is_after_cr: Bool = false,
+  // Every row that `feed` has returned.
+  pub readonly rows: ProofOnly<List<Row>> = proof_only([]),
 }
   // No two features have the same name, and no two columns have the same feature.
   claim @feature_names.all_distinct(name => name)
@@ -52,6 +58,7 @@ pub fn Reader.is_mid_line(self) -> Bool { not @unfinished.is_empty() }
 pub fn Reader.feed(edit self, bytes: [u8]) -> List<Row> {
   claim (old @feature_names).is_prefix_of(@feature_names)
   claim every row in result { row.is_sound(@feature_names.size) }
+  claim @rows == old @rows + result
 
   // Whatever follows the last line ending is held back, and gives no row.
   claim result.size <= bytes.count(byte => is_line_end(byte))
@@ -74,6 +81,7 @@ pub fn Reader.feed(edit self, bytes: [u8]) -> List<Row> {
     @is_after_cr = byte == '\r'
   }
 
+  @rows = proof_only(@rows + rows)
   rows
 }
 

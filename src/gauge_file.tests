@@ -61,11 +61,16 @@ test "a name that isn't UTF-8 doesn't stop the charts" {
 
 const fragments = ["n,a,b\n", "1,2,3", "7", ",", ".", "\n", "\r", "\"", "#", "é", "\u{feff}", " "]
 
+// A Reader has no `==`, because of the field that only proofs use. These are all of its others.
+fn Reader.state(self) -> (List<Text>, List<Problem>, Int, Header?, List<u8>, Bool) {
+  (@feature_names, @problems, @line_count, @header, @unfinished, @is_after_cr)
+}
+
 test "it doesn't matter where the writes were split" (choices: List<u8>, piece_size: u8) {
   contents = choices.map(choice => fragments[choice % fragments.size]).join("")
   var whole = Reader.new(), in_pieces = Reader.new(), rows = List<Row>()
   for piece in contents.bytes.chunks(piece_size % 5 + 1) { rows.append(in_pieces.feed(piece)) }
-  expect rows == whole.feed(contents) and in_pieces == whole
+  expect rows == whole.feed(contents) and in_pieces.state() == whole.state()
 }
 
 test "no line of any bytes goes by unaccounted for" (line: List<u8>) {

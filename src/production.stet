@@ -1,4 +1,5 @@
 // All that the measurement file has said so far, judged by the baselines that were chosen.
+import ./amounts { Value }
 import ./baselines { Baseline }
 import ./feature { Feature, Sample }
 import ./gauge_file { Reader, Row }
@@ -17,24 +18,63 @@ pub type Production {
 }
   // Each chart's limits are those of the baseline that was chosen for it.
   claim every feature in @features { feature.chart.limits == @baselines.get(feature.name)?.limits }
+  // The features are the reader's, and there's a sample for each of its rows so far.
+  claim @features.size <= @reader.feature_names.size
+    and every at, feature in @features { feature.name == @reader.feature_names[at] }
+  claim @samples.size <= @reader.rows.size and every at, sample in @samples {
+    sample.index == at
+      and sample.line == @reader.rows[at].line
+      and sample.label == @reader.rows[at].label
+      and @reader.rows[at].is_sound(@features.size)
+  }
+  // Each reading is on its own feature's chart, once, at its own sample, and nothing else is.
+  claim @samples.size <= @reader.rows.size and every at, feature in @features {
+    feature.chart.values == readings_of(at, @reader.rows[..@samples.size])
+  }
+  claim @samples.size <= @reader.rows.size and every at, feature in @features {
+    every point, sample in feature.samples {
+      sample.index < @samples.size
+        and sample == @samples[sample.index]
+        and @reader.rows[sample.index].value_of(at) == feature.chart.values[point]
+    }
+  }
+
+spec fn readings_of(feature: Int, rows: [Row]) -> [Value] {
+  last = rows.last() else return []
+  readings_of(feature, rows[..rows.size - 1])
+    + if last.value_of(feature) is some(value) { [value] } else { [] }
+}
+
+// No row that has been read is waiting to be charted. That's only false in the middle of `feed`.
+pub spec fn Production.is_up_to_date(self) -> Bool { @samples.size == @reader.rows.size }
 
 // A long file is read in pieces, so that its rows aren't all in memory at once.
 const piece_bytes = 1 << 16
 
 pub fn Production.new(take baselines: Map<Text, Baseline>) -> Production {
-  claim identical(result.baselines, baselines)
+  claim identical(result.baselines, baselines) and result.is_up_to_date()
 
   Production { reader: Reader.new(), baselines }
 }
 
 pub fn Production.feed(edit self, bytes: [u8]) {
+  proved require @is_up_to_date()
+  claim @is_up_to_date()
+
   // Nothing that the gauge writes changes a baseline.
   claim identical(@baselines, old @baselines)
 
   for piece in bytes.chunks(piece_bytes) {
+    invariant @is_up_to_date()
+
     rows = @reader.feed(piece)
-    for at in @features.size..@reader.feature_names.size { @add_feature(@reader.feature_names[at]) }
-    for row in rows { @add(row) }
+    while @features.size < @reader.feature_names.size { @add_feature() }
+    for at, row in rows {
+      invariant @samples.size + rows.size - at == @reader.rows.size
+      invariant @features.size == @reader.feature_names.size
+
+      @add(row)
+    }
   }
 }
 
@@ -84,23 +124,69 @@ pub fn Production.alarm_before(self, place: Place?) -> Place? {
   found.max()
 }
 
-fn Production.add_feature(edit self, name: Str) {
+fn Production.add_feature(edit self) {
+  proved require @features.size < @reader.feature_names.size
+
+  name = @reader.feature_names[@features.size]
+  proof none_before_its_header(@features.size, @reader.rows[..@samples.size])
   var feature = Feature.new(name)
   if @baselines.get(name) is some(baseline) { feature.set_limits(baseline.limits) }
   @features.push(feature)
 }
 
 fn Production.add(edit self, row: Row) {
+  proved require @reader.rows.get(@samples.size) == row and row.is_sound(@features.size)
+  claim @samples.size == old @samples.size + 1 and @features.size == old @features.size
+
   sample = Frozen.of(Sample { index: @samples.size, line: row.line, label: row.label })
-  for reading in row.readings { @features[reading.feature].add(sample, reading.value) }
+  add_readings(edit @features, sample, row)
   @samples.push(sample)
 }
 
-test "a blank cell leaves a gap in just that feature" {
-  var production = Production.new(Map())
-  production.feed("n,a,b\n1,1.25,\n2,,5\n3,3,6\n")
-  expect production.features[0].chart.values == [1.25, 3]
-  expect production.features[0].value_text(1) == "3.00"
-  expect production.features[1].samples.map(sample => sample.line) == [3, 4]
-  expect production.features[0].points_before(2) == 1
+fn add_readings(edit features: List<Feature>, sample: Frozen<Sample>, row: Row) {
+  proved require row.is_sound(features.size)
+  proved require every feature in features {
+    every earlier in feature.samples { earlier.index < sample.index }
+  }
+
+  claim features.size == old features.size
+  claim every at, feature in features {
+    has_added((old features)[at], feature, sample, row.value_of(at))
+  }
+
+  for done, reading in row.readings {
+    invariant features.size == old features.size
+    invariant every at, feature in features {
+      has_added(
+        (old features)[at],
+        feature,
+        sample,
+        if row.readings[..done].any(earlier => earlier.feature == at) {
+          row.value_of(at)
+        } else {
+          none
+        },
+      )
+    }
+
+    features[reading.feature].add(sample, reading.value)
+  }
+}
+
+spec fn has_added(
+  before: Feature,
+  after: Feature,
+  sample: Frozen<Sample>,
+  reading: Value?,
+) -> Bool {
+  value = reading else return identical(after, before)
+  after.name == before.name
+    and after.chart.limits == before.chart.limits
+    and after.samples == before.samples + [sample]
+    and after.chart.values == before.chart.values + [value]
+}
+
+proof fn none_before_its_header(feature: Int, rows: [Row]) {
+  require every row in rows { row.is_sound(feature) }
+  claim readings_of(feature, rows).is_empty()
 }

@@ -1,0 +1,80 @@
+test "a blank cell leaves a gap in just that feature" {
+  var production = Production.new(Map())
+  production.feed("n,a,b\n1,1.25,\n2,,5\n3,3,6\n")
+  expect production.features[0].chart.values == [1.25, 3]
+  expect production.features[0].value_text(1) == "3.00"
+  expect production.features[1].samples.map(sample => sample.line) == [3, 4]
+  expect production.features[0].points_before(2) == 1
+}
+
+type Name = bore | length | weight
+type Cell = blank | garbled | number(u8)
+type Line = header(List<Name>) | row(Cell, Cell, Cell) | short_row | comment
+
+// A file, and what a reader should make of it. Each point is a line number and a value.
+type Script {
+  text: Text = "part,bore,length\n",
+  line_count: Int = 1,
+  columns: List<Name> = [:bore, :length],
+  points: Map<Name, List<(Int, Value)>> = Map.of_pairs([(Name.bore, []), (Name.length, [])]),
+  unreadable_lines: List<Int> = [],
+}
+
+fn Script.write(edit self, line: Line) {
+  @line_count += 1
+  match line {
+    :header(names) => {
+      if not names.is_empty() { @columns = Set.of(names).keys() }
+      for name in @columns { _ = @points.get_or_insert(name, []) }
+      @text.add("part,{@columns.map(name => name.name).join(",")}")
+    }
+    :row(first, second, third) => @write_row([first, second, third])
+    :short_row => {
+      @text.add("P{@line_count}" + ",1".repeat(@columns.size - 1))
+      @unreadable_lines.push(@line_count)
+    }
+    :comment => @text.add("# 1,2")
+  }
+
+  @text.add("\n")
+}
+
+fn Script.write_row(edit self, cells: [Cell]) {
+  @text.add("P{@line_count}")
+  for column, name in @columns {
+    match cells[column] {
+      :blank => @text.add(",")
+      :garbled => {
+        @text.add(",1.2.3")
+        @unreadable_lines.push_unique(@line_count)
+      }
+      :number(number) => {
+        @text.add(",{number}")
+        @points.get_or_insert(name, []).push((@line_count, amounts.Amount(number)))
+      }
+    }
+  }
+}
+
+test "every number in a file is charted under its column's name" (lines: List<Line>, piece: u8) {
+  var script = Script {}, production = Production.new(Map())
+  for line in lines { script.write(line) }
+  for bytes in "{script.text}half,1".bytes.chunks(Int(piece) + 1) { production.feed(bytes) }
+
+  expect production.features.map(feature => feature.name)
+    == script.points.keys().map(name => Text(name.name))
+  for at, points in script.points.values() {
+    feature = production.features[at]
+    expect feature.samples.map(sample => sample.line) == points.map(point => point.0)
+    expect feature.chart.values == points.map(point => point.1)
+    expect feature.samples.all(sample => sample.label == "P{sample.line}")
+  }
+
+  expect production.reader.problems.map(problem => problem.line) == script.unreadable_lines
+}
+
+test "a file that's longer than one piece loses no line at the joins" {
+  var production = Production.new(Map())
+  production.feed("n,a\n" + List.filled_by(20_000, part => "{part},{part}\n").join(""))
+  expect production.features[0].chart.values == List.filled_by(20_000, part => amounts.Amount(part))
+}
