@@ -1,6 +1,6 @@
 // The state of the interface, and what the inspector can do to it. There are no ports here.
 import ./anchors { Anchor }
-import ./baselines { Baseline, Proposal }
+import ./baselines { Baseline, Proposal, is_made_of, picked_points }
 import ./feature { Feature }
 import ./follower { Update }
 import ./notebook { Change, Notebook, Trouble }
@@ -47,16 +47,20 @@ pub type App {
   pub notice: Text = "",
 }
   claim @production.is_up_to_date()
+  // Nothing moves any limits but accepting a baseline.
+  claim every method except [accept_baseline] {
+    identical(@production.baselines, old @production.baselines)
+  }
 
 pub fn App.new(file_name: Str, saved: Notebook) -> App {
+  claim identical(result.production.baselines, saved.baselines)
+
   var app = App { file_name, production: Production.new(saved.baselines), pinboard: Pinboard.new() }
   app.pinboard.set_notes(saved.notes, app.production)
   app
 }
 
 pub fn App.receive(edit self, update: Update) {
-  claim identical(@production.baselines, old @production.baselines)
-
   @file_trouble = none
   match update {
     :unchanged => {}
@@ -143,6 +147,19 @@ pub fn App.picked(self) -> (Size, Size)? {
 
 // Marks one end of a baseline, or the other.
 pub fn App.mark_baseline(edit self) {
+  // Each feature is offered the limits of its points from one end to the other, both included.
+  claim if old @mode is :picking(from) and old @current_sample() is some(to) {
+    @mode is :confirming(proposals)
+      and proposals.size == @production.features.size
+      and every at, feature in @production.features {
+        is_made_of(proposals[at], feature, picked_points(feature, min(from, to), max(from, to)))
+      }
+  }
+
+  claim if old @mode is :browsing and old @current_sample() is some(here) {
+    @mode is :picking(from) and from == here
+  }
+
   if @picked() is some((first, last)) {
     @mode =
       :confirming(@production.features.map(feature => baselines.propose(feature, first, last)))
@@ -153,13 +170,30 @@ pub fn App.mark_baseline(edit self) {
 
 // Limits aren't used until they're saved, so a restart can't bring back older ones.
 pub fn App.accept_baseline(edit self, scope: Scope, save: fn(Change) -> Notebook fails Trouble) {
+  // Unless the save fails, each feature that's chosen gets what it was offered. No other changes.
+  claim every name: Text {
+    @production.baselines.get(name)
+      == if @mode is :browsing and old @offer(scope, name) is some(offered) {
+        some(offered)
+      } else {
+        (old @production.baselines).get(name)
+      }
+  }
+
+  claim (@mode is :browsing) == (commit never failed)
+  claim before Production.set_baseline(_, name, baseline) {
+    any commit(change, _) returned _ {
+      change is :set_baselines(saved) and saved.get(name) == baseline
+    }
+  }
+
   chosen = @usable_baselines(scope)
   if chosen.is_empty() {
     @notice = "No limits were set."
     return @close()
   }
 
-  _ = save(:set_baselines(chosen)) catch trouble {
+  _ = commit(:set_baselines(chosen), save) catch trouble {
     @save_trouble = trouble.message
     return
   }
@@ -171,6 +205,8 @@ pub fn App.accept_baseline(edit self, scope: Scope, save: fn(Change) -> Notebook
 }
 
 fn App.usable_baselines(self, scope: Scope) -> Map<Text, Baseline> {
+  claim every name: Text { result.get(name) == @offer(scope, name) }
+
   :confirming(proposals) = @mode else panic("a baseline is accepted from its dialog")
   var chosen = Map<Text, Baseline>()
   for at, proposal in proposals {
@@ -181,6 +217,18 @@ fn App.usable_baselines(self, scope: Scope) -> Map<Text, Baseline> {
 
   chosen
 }
+
+// The baseline that the open dialog would give this feature.
+spec fn App.offer(self, scope: Scope, name: Str) -> Baseline? {
+  :confirming(proposals) = @mode else return none
+  at = try @production.features.find_where(feature => feature.name == name)
+  if scope is :selected_feature and at != @selected { return none }
+  :usable(baseline, _) = try proposals.get(at) else return none
+  baseline
+}
+
+// Claims can name this function's calls, and not those of a parameter.
+fn commit(change: Change, save: fn(Change) -> Notebook fails Trouble) -> Notebook { save(change) }
 
 // This stops the cursor, so that the explanation doesn't change while it's being read.
 pub fn App.explain(edit self) {

@@ -17,9 +17,12 @@ pub type Proposal = usable(baseline: Baseline, alarms_inside: Int) | unsuitable(
 // The stretch includes both `first` and `last`, which are samples.
 pub fn propose(feature: Feature, first: Size, last: Size) -> Proposal {
   require first <= last
+  claim is_made_of(result, feature, picked_points(feature, first, last))
 
   (start, end) = (feature.points_before(first), feature.points_before(last + 1))
   values = feature.chart.values[start..end]
+  proof picks_are_a_range(feature, first, last, start, end, feature.samples.size)
+  prove range_list(start, end).map(point => feature.chart.values[point]) == values
   found = limits.from_baseline(values) catch why { return :unsuitable(why) }
 
   var trial = Chart.new()
@@ -37,3 +40,43 @@ pub fn propose(feature: Feature, first: Size, last: Size) -> Proposal {
 }
 
 pub fn Baseline.describe(self) -> Text { "{@count} points, {@first_label} to {@last_label}" }
+
+pub spec fn picked_points(feature: Feature, first: Int, last: Int) -> [Int] {
+  range_list(0, feature.samples.size).filter(point => first <= feature.samples[point].index <= last)
+}
+
+// The limits are those of just these points, which are refused only if they don't vary.
+pub spec fn is_made_of(proposal: Proposal, feature: Feature, points: [Int]) -> Bool {
+  require every point in points { 0 <= point < feature.samples.size }
+
+  values = points.map(point => feature.chart.values[point])
+  varies = any value in values { value != values[0] }
+  :usable(baseline, _) = proposal else return not varies
+  varies
+    and baseline.limits.are_those_of(values)
+    and baseline.count == points.size
+    and baseline.first_label == feature.samples[points[0]].label
+    and baseline.last_label == feature.samples[points[points.size - 1]].label
+}
+
+proof fn picks_are_a_range(
+  feature: Feature,
+  first: Int,
+  last: Int,
+  start: Int,
+  end: Int,
+  count: Int,
+) {
+  require 0 <= start <= end <= count <= feature.samples.size
+  require every point in 0..count {
+    (first <= feature.samples[point].index <= last) == (start <= point < end)
+  }
+
+  claim range_list(0, count).filter(point => first <= feature.samples[point].index <= last)
+    == range_list(start, end)
+
+  if count > 0 {
+    picks_are_a_range(feature, first, last, min(start, count - 1), min(end, count - 1), count - 1)
+    prove range_list(0, count) == range_list(0, count - 1) + [count - 1]
+  }
+}

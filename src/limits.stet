@@ -29,17 +29,9 @@ pub fn distance(a: Value, b: Value) -> Amount {
 // The center is the mean. The variation is estimated from the mean moving range, which a drift
 // inside the baseline inflates much less than it would a standard deviation.
 pub fn from_baseline(values: [Value]) -> Limits {
-  // Any baseline that varies is accepted, and its center is its mean, to the last place.
+  // Any baseline that varies is accepted.
   claim fails == every value in values { value == values[0] }
-  claim if succeeds {
-    2 * (result.center.units * values.size - values.sum(value => value.units)).abs() <= values.size
-  }
-
-  // The limits are 2.66 mean moving ranges from the center, and a step's limit is 3.267 of them.
-  claim if succeeds {
-    is_mean_range_times(result.spread, 2660, values)
-      and is_mean_range_times(result.max_range, 3267, values)
-  }
+  claim if succeeds { result.are_those_of(values) }
 
   if values.size < 2 { fail Unsuitable.too_few }
 
@@ -66,6 +58,14 @@ fn times_mean_range(thousandths: Int, total_range: i128, range_count: Int) -> Am
   units = total_range.mul_div(thousandths, i128(range_count) * 1000, :up)
     else panic("a mean range is under two billion")
   Amount.units(Int(units))
+}
+
+// The center is the mean, to the last place. The limits are 2.66 mean moving ranges from it, and a
+// step's limit is 3.267 of them.
+pub spec fn Limits.are_those_of(self, values: [Value]) -> Bool {
+  2 * (@center.units * values.size - values.sum(value => value.units)).abs() <= values.size
+    and is_mean_range_times(@spread, 2660, values)
+    and is_mean_range_times(@max_range, 3267, values)
 }
 
 // Whether the amount is that many thousandths of the mean moving range, rounded up in the last

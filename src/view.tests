@@ -109,6 +109,16 @@ test "a baseline is picked from either end, and shown before it's used" {
   expect done.contains("UCL 10.53") and done.contains("baseline 20 points, P1 to P20")
 }
 
+test "a baseline has both of its ends, and nothing from outside them" {
+  var bench = Bench.new("n,a,b\nP1,90,90\nP2,1,\nP3,,4\nP4,3,8\nP5,8,\nP6,90,90\n")
+  _ = bench.press(each("{home}{right}b{right.repeat(3)}b", "{left}{left}b{left.repeat(3)}b"))
+  bench.append("P7,90,90\n")
+  _ = bench.press("\r")
+  expect bench.saved.baselines.values().map(baseline => baseline.limits.center) == [4, 6]
+  expect bench.saved.baselines.values().map(baseline => baseline.describe())
+    == ["3 points, P2 to P5", "2 points, P3 to P4"]
+}
+
 test "Escape gives up on a baseline" {
   var bench = Bench.new(header + steady(1, 20))
   _ = bench.press(each("b{home}\x1b", "b{home}b\x1b"))
