@@ -2,6 +2,7 @@
 import ./amounts { Value }
 import ./limits { Limits }
 import ./rules { Alarm, Pattern, Watch }
+import ./rules_spec { begins_at, counts_at, onsets, shows_at }
 
 pub type Chart {
   pub readonly values: List<Value> = [],
@@ -45,26 +46,122 @@ fn watch_all(pattern: Pattern, limits: Limits, values: [Value]) -> Watch {
   watch
 }
 
-pub fn Chart.alarm_count(self) -> Int { @watches.sum(watch => watch.alarms.size) }
+pub fn Chart.alarm_count(self) -> Int {
+  claim result
+    == if @limits is some(limits) {
+      Pattern.all.sum(pattern => onsets(pattern, limits, @values).size)
+    } else {
+      0
+    }
+
+  @watches.sum(watch => watch.alarms.size)
+}
+
+// Whether the rules call for an alarm at this point. It's worked out from the values alone.
+pub spec fn Chart.raises(self, point: Int) -> Bool {
+  opaque
+
+  claim if result { 0 <= point < @values.size }
+
+  @limits is some(limits)
+    and any pattern in Pattern.all { begins_at(pattern, limits, @values, point) }
+}
 
 // The alarms that were raised at this point, or before it and are still going on there.
 pub fn Chart.alarms_at(self, point: Int) -> List<Alarm> {
-  @watches.filter_map(watch => {
-    alarm = try watch.alarms.get(watch.alarms.partition_point(earlier => earlier.last < point))
-    if alarm.raised <= point { alarm } else { none }
-  })
+  claim result.any(alarm => alarm.raised == point) == @raises(point)
+
+  // Each pattern that this point raises or carries on is there.
+  claim if @limits is some(limits) {
+    every pattern in Pattern.all {
+      if counts_at(pattern, limits, @values, point) {
+        result.any(alarm => alarm.pattern == pattern)
+      }
+    }
+  }
+
+  // Each alarm's pattern began where it was raised, and has shown ever since.
+  claim every alarm in result {
+    @limits is some(limits)
+      and alarm.raised <= point
+      and begins_at(alarm.pattern, limits, @values, alarm.raised)
+      and every at in alarm.raised..=point { shows_at(alarm.pattern, limits, @values, at) }
+  }
+
+  // No point beyond a limit is without an alarm.
+  claim if @limits is some(limits) and @values.get(point) is some(value) {
+    (value.units - limits.center.units).abs() <= limits.spread.units or not result.is_empty()
+  }
+
+  @watches.filter_map(watch => alarm_at(watch, point))
+}
+
+fn alarm_at(watch: Watch, point: Int) -> Alarm? {
+  claim if result is some(found) {
+    watch.alarms.has(found) and found.raised <= point <= found.last
+  }
+
+  claim every alarm in watch.alarms {
+    if alarm.raised <= point <= alarm.last { result == alarm }
+  }
+
+  alarm = try watch.alarms.get(watch.alarms.partition_point(earlier => earlier.last < point))
+  if alarm.raised <= point { alarm } else { none }
 }
 
 // The first point from this one on that raised an alarm.
 pub fn Chart.raised_from(self, point: Int) -> Size? {
-  @watches.filter_map(watch => watch.alarms.get(raised_before(watch, point))?.raised).min()
+  claim if result is some(found) { found >= point and @raises(found) }
+  claim every other in point..@values.size {
+    if @raises(other) { result is some(found) and found <= other }
+  }
+
+  proof has_just_the_alarms_called_for(self)
+  @watches.filter_map(watch => first_raised_from(watch, point)).min()
 }
 
 // The last point before this one that raised an alarm.
 pub fn Chart.raised_until(self, point: Int) -> Size? {
-  @watches.filter_map(watch => watch.alarms.get(raised_before(watch, point) - 1)?.raised).max()
+  claim if result is some(found) { found < point and @raises(found) }
+  claim every other in 0..point {
+    if @raises(other) { result is some(found) and found >= other }
+  }
+
+  proof has_just_the_alarms_called_for(self)
+  @watches.filter_map(watch => last_raised_until(watch, point)).max()
+}
+
+fn first_raised_from(watch: Watch, point: Int) -> Size? {
+  claim if result is some(found) { found >= point and has_raised(watch, found) }
+  claim every alarm in watch.alarms {
+    if alarm.raised >= point { result is some(found) and found <= alarm.raised }
+  }
+
+  watch.alarms.get(raised_before(watch, point))?.raised
+}
+
+fn last_raised_until(watch: Watch, point: Int) -> Size? {
+  claim if result is some(found) { found < point and has_raised(watch, found) }
+  claim every alarm in watch.alarms {
+    if alarm.raised < point { result is some(found) and found >= alarm.raised }
+  }
+
+  watch.alarms.get(raised_before(watch, point) - 1)?.raised
 }
 
 fn raised_before(watch: Watch, point: Int) -> Size {
+  claim result <= watch.alarms.size
+  claim every at, alarm in watch.alarms { (at < result) == (alarm.raised < point) }
+
   watch.alarms.partition_point(alarm => alarm.raised < point)
+}
+
+spec fn has_raised(watch: Watch, point: Int) -> Bool {
+  any alarm in watch.alarms { alarm.raised == point }
+}
+
+proof fn has_just_the_alarms_called_for(chart: Chart) {
+  claim every point in 0..chart.values.size {
+    chart.raises(point) == any watch in chart.watches { has_raised(watch, point) }
+  }
 }

@@ -4,7 +4,7 @@
 // and the alarm is raised at the point that brings the count to what the pattern needs.
 import ./amounts { Value }
 import ./limits { Limits, distance }
-import ./rules_spec { onsets, streak }
+import ./rules_spec { counts_at, onsets, shows_at, streak }
 
 // A drift's count is of steps, so its five make six points.
 pub table Pattern | needed: Int {
@@ -52,12 +52,35 @@ pub type Watch {
   count: Size = 0,
   first: Size = 0,
 }
+  // The alarms are in order and don't overlap, so a binary search can find them.
+  claim every alarm in @alarms { alarm.pattern == @pattern and alarm.raised <= alarm.last }
+  claim every later in 0..@alarms.size {
+    every earlier in 0..later { @alarms[earlier].last < @alarms[later].raised }
+  }
 
 // The watch has one alarm for each time that its pattern has appeared in these values, raised at
 // the first point that showed it, and no others.
 pub spec fn Watch.has_judged(self, limits: Limits, values: [Value]) -> Bool {
   @count == streak(@pattern, limits, values)
     and @alarms.map(alarm => Int(alarm.raised)) == onsets(@pattern, limits, values)
+    and @has_right_extents(limits, values)
+}
+
+// An alarm covers each point that carries its pattern on, and none at which that doesn't show.
+spec fn Watch.has_right_extents(self, limits: Limits, values: [Value]) -> Bool {
+  (every alarm in @alarms {
+    alarm.last < values.size
+      and every at in alarm.raised..=alarm.last { shows_at(@pattern, limits, values, at) }
+  })
+    and (every at in 0..values.size {
+      if counts_at(@pattern, limits, values, at) {
+        any alarm in @alarms { alarm.raised <= at <= alarm.last }
+      }
+    })
+    and if @count >= @pattern.needed {
+      @alarms.last() is some(standing)
+        and every at in standing.raised..values.size { shows_at(@pattern, limits, values, at) }
+    }
 }
 
 pub fn Watch.new(pattern: Pattern) -> Watch { Watch { pattern } }
@@ -68,6 +91,12 @@ pub fn Watch.judge_last(edit self, limits: Limits, values: [Value]) {
   claim @has_judged(limits, values) and @pattern == old @pattern
 
   at = values.size - 1
+  prove every earlier in 0..at {
+    shows_at(@pattern, limits, values, earlier) == shows_at(@pattern, limits, values[..at], earlier)
+      and counts_at(@pattern, limits, values, earlier)
+        == counts_at(@pattern, limits, values[..at], earlier)
+  }
+
   match effect(@pattern, limits, values.get(at - 1), values[at]) {
     :ties => {}
     :ends => @count = 0

@@ -37,9 +37,24 @@ pub spec fn shows(pattern: Pattern, limits: Limits, values: [Value]) -> Bool {
   }
 }
 
+pub spec fn shows_at(pattern: Pattern, limits: Limits, values: [Value], at: Int) -> Bool {
+  0 <= at < values.size and shows(pattern, limits, values[..at + 1])
+}
+
+pub spec fn begins_at(pattern: Pattern, limits: Limits, values: [Value], at: Int) -> Bool {
+  shows_at(pattern, limits, values, at) and not shows_at(pattern, limits, values, at - 1)
+}
+
+// The pattern shows at this point, which is no tie.
+pub spec fn counts_at(pattern: Pattern, limits: Limits, values: [Value], at: Int) -> Bool {
+  shows_at(pattern, limits, values, at)
+    and streak(pattern, limits, values[..at + 1]) > streak(pattern, limits, values[..at])
+}
+
 // The points at which the pattern shows, and didn't just before.
 pub spec fn onsets(pattern: Pattern, limits: Limits, values: [Value]) -> [Int] {
   claim every at in result { 0 <= at < values.size }
+  claim every at in 0..values.size { result.has(at) == begins_at(pattern, limits, values, at) }
 
   if values.is_empty() { return [] }
   earlier = values[..values.size - 1]
