@@ -53,6 +53,31 @@ pub fn Feature.point_of(self, sample: Int) -> Size? {
   if point < @samples.size and @samples[point].index == sample { point } else { none }
 }
 
+// Whether the rules call for an alarm at this sample.
+pub spec fn Feature.raises_at(self, sample: Int) -> Bool {
+  any point in 0..@samples.size { @samples[point].index == sample and @chart.raises(point) }
+}
+
+// The first sample from this one on that raised an alarm.
+pub fn Feature.raised_from(self, sample: Int) -> Size? {
+  claim if result is some(found) { found >= sample and @raises_at(found) }
+  claim every other: Size {
+    if other >= sample and @raises_at(other) { result is some(found) and found <= other }
+  }
+
+  @samples[try @chart.raised_from(@points_before(sample))].index
+}
+
+// The last sample before this one that raised an alarm.
+pub fn Feature.raised_until(self, sample: Int) -> Size? {
+  claim if result is some(found) { found < sample and @raises_at(found) }
+  claim every other: Size {
+    if other < sample and @raises_at(other) { result is some(found) and found >= other }
+  }
+
+  @samples[try @chart.raised_until(@points_before(sample))].index
+}
+
 pub fn Feature.value_text(self, point: Size) -> Text {
   amounts.format(@chart.values[point], @places)
 }

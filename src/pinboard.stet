@@ -11,6 +11,13 @@ pub type Pinboard {
   // The position in `pins` of the note at each place.
   by_place: Map<Place, Size> = Map(),
 }
+  claim is_index_of(@by_place, @pins)
+
+spec fn is_index_of(by_place: Map<Place, Size>, pins: [Pin]) -> Bool {
+  every place: Place {
+    by_place.get(place) == pins.find_where(pin => pin.place == place)
+  }
+}
 
 pub fn Pinboard.new() -> Pinboard { Pinboard {} }
 
@@ -26,13 +33,13 @@ pub fn Pinboard.set_notes(edit self, notes: [Note], production: Production) {
     }
   })
 
-  @index()
+  @by_place = index(@pins)
 }
 
 // Forgets every place, for when the file has been replaced.
 pub fn Pinboard.unpin_all(edit self) {
   for edit pin in @pins { pin.place = none }
-  @index()
+  @by_place = index(@pins)
 }
 
 // Looks for the measurements that haven't been found, among the samples from `first_new` on.
@@ -43,14 +50,20 @@ pub fn Pinboard.search(edit self, production: Production, first_new: Size) {
     }
   }
 
-  @index()
+  @by_place = index(@pins)
 }
 
-fn Pinboard.index(edit self) {
-  @by_place = Map()
-  for at, pin in @pins {
-    if pin.place is some(place) { _ = @by_place.get_or_insert(place, at) }
+fn index(pins: [Pin]) -> Map<Place, Size> {
+  claim is_index_of(result, pins)
+
+  var by_place = Map<Place, Size>()
+  for at, pin in pins {
+    invariant is_index_of(by_place, pins[..at])
+
+    if pin.place is some(place) { _ = by_place.get_or_insert(place, at) }
   }
+
+  by_place
 }
 
 fn place_of(anchor: Anchor, production: Production, first_new: Size) -> Place? {
@@ -63,7 +76,14 @@ fn place_of(anchor: Anchor, production: Production, first_new: Size) -> Place? {
   Place { sample: feature.samples[try anchor.find(feature)].index, feature: at }
 }
 
-pub fn Pinboard.text_at(self, place: Place) -> Str? { @pins[try @by_place.get(place)].note.text }
+pub fn Pinboard.text_at(self, place: Place) -> Str? {
+  claim (result is not none) == @pins.any(pin => pin.place == place)
+  claim if result is some(text) {
+    @pins.any(pin => pin.place == place and pin.note.text == text)
+  }
+
+  @pins[try @by_place.get(place)].note.text
+}
 
 // How many alarms have a cause, which is a note on the point that raised them.
 pub fn Pinboard.explained_count(self, production: Production) -> Int {

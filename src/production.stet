@@ -9,6 +9,18 @@ pub data Place { sample: Size, feature: Size }
 
 Place is Ordered
 
+// None stands for the start of the file.
+pub spec fn is_after(place: Place, start: Place?) -> Bool {
+  other = start else return true
+  place.sample > other.sample or (place.sample == other.sample and place.feature > other.feature)
+}
+
+// None stands for the end of the file.
+pub spec fn is_before(place: Place, end: Place?) -> Bool {
+  other = end else return true
+  is_after(other, place)
+}
+
 pub type Production {
   pub readonly reader: Reader,
   pub readonly samples: List<Frozen<Sample>> = [],
@@ -92,19 +104,36 @@ pub fn Production.set_baseline(edit self, name: Str, baseline: Baseline) {
 
 pub fn Production.alarm_count(self) -> Int { @features.sum(feature => feature.chart.alarm_count()) }
 
+// Whether the rules call for an alarm at this place.
+pub spec fn Production.raises(self, place: Place) -> Bool {
+  @features.get(place.feature) is some(feature) and feature.raises_at(place.sample)
+}
+
 // The next place that raised an alarm. After none, that's the first.
 pub fn Production.alarm_after(self, place: Place?) -> Place? {
+  claim if result is some(next) { @raises(next) and is_after(next, place) }
+  claim every other: Place {
+    if @raises(other) and is_after(other, place) {
+      result is some(next) and not is_after(next, other)
+    }
+  }
+
   var found = List<Place>()
   for at, feature in @features {
+    invariant every next in found { @raises(next) and is_after(next, place) }
+    invariant every other: Place {
+      if other.feature < at and @raises(other) and is_after(other, place) {
+        any next in found { not is_after(next, other) }
+      }
+    }
+
     from = if place is some(start) {
       start.sample + if at > start.feature { 0 } else { 1 }
     } else {
       0
     }
 
-    if feature.chart.raised_from(feature.points_before(from)) is some(point) {
-      found.push(Place { sample: feature.samples[point].index, feature: at })
-    }
+    if feature.raised_from(from) is some(sample) { found.push(Place { sample, feature: at }) }
   }
 
   found.min()
@@ -112,13 +141,25 @@ pub fn Production.alarm_after(self, place: Place?) -> Place? {
 
 // The previous place that raised an alarm. Before none, that's the last.
 pub fn Production.alarm_before(self, place: Place?) -> Place? {
+  claim if result is some(previous) { @raises(previous) and is_before(previous, place) }
+  claim every other: Place {
+    if @raises(other) and is_before(other, place) {
+      result is some(previous) and not is_before(previous, other)
+    }
+  }
+
   start = place else Place { sample: @samples.size, feature: 0 }
   var found = List<Place>()
   for at, feature in @features {
-    until = start.sample + if at < start.feature { 1 } else { 0 }
-    if feature.chart.raised_until(feature.points_before(until)) is some(point) {
-      found.push(Place { sample: feature.samples[point].index, feature: at })
+    invariant every previous in found { @raises(previous) and is_before(previous, place) }
+    invariant every other: Place {
+      if other.feature < at and @raises(other) and is_before(other, place) {
+        any previous in found { not is_before(previous, other) }
+      }
     }
+
+    until = start.sample + if at < start.feature { 1 } else { 0 }
+    if feature.raised_until(until) is some(sample) { found.push(Place { sample, feature: at }) }
   }
 
   found.max()
