@@ -24,6 +24,9 @@ fn preceding(feature: Feature, point: Size) -> [Value] {
 
 // Whether the point fits the anchor, leaving aside which repeat it is.
 pub fn Anchor.fits(self, feature: Feature, point: Size) -> Bool {
+  proved require point < feature.samples.size
+  claim result == describes(self, feature, point)
+
   feature.chart.values[point] == @value
     and feature.samples[point].label == @label
     and feature.name == @feature
@@ -73,27 +76,51 @@ pub fn Anchor.find(self, feature: Feature) -> Size? {
 
 pub spec fn names(anchor: Anchor, feature: Feature, point: Int) -> Bool {
   0 <= point < feature.samples.size
-    and anchor.fits(feature, point)
+    and describes(anchor, feature, point)
     and anchor.repeat == fits_before(anchor, feature, point)
+}
+
+// This is written apart from `fits`, so that one slip can't change both.
+spec fn describes(anchor: Anchor, feature: Feature, point: Int) -> Bool {
+  require 0 <= point < feature.samples.size
+
+  values = feature.chart.values
+  anchor.feature == feature.name
+    and anchor.label == feature.samples[point].label
+    and anchor.value == values[point]
+    and if gauge_file.time_in(anchor.label) is none {
+      anchor.preceding == values[max(point - 5, 0)..point]
+    } else {
+      anchor.preceding.is_empty()
+    }
 }
 
 spec fn fits_before(anchor: Anchor, feature: Feature, end: Int) -> Int {
   require 0 <= end <= feature.samples.size
 
   if end == 0 { return 0 }
-  fits_before(anchor, feature, end - 1) + if anchor.fits(feature, end - 1) { 1 } else { 0 }
+  fits_before(anchor, feature, end - 1) + if describes(anchor, feature, end - 1) { 1 } else { 0 }
 }
 
-// Whatever lines are added to the file, an anchor goes on naming the measurement that it named.
+// Whatever lines are added to the file, an anchor goes on naming the measurement that it named, and
+// doesn't come to name another that was there already.
 pub proof fn outlives_growth(anchor: Anchor, before: Feature, after: Feature, point: Int) {
-  require has_grown(before, after) and names(anchor, before, point)
-  claim names(anchor, after, point)
+  require after.has_grown_from(before) and point < before.samples.size
+  claim names(anchor, after, point) == names(anchor, before, point)
+
+  prove every end in 0..=before.samples.size {
+    fits_before(anchor, after, end) == fits_before(anchor, before, end)
+  }
 }
 
-spec fn has_grown(before: Feature, after: Feature) -> Bool {
-  count = before.samples.size
-  before.name == after.name
-    and count <= after.samples.size
-    and before.samples == after.samples[..count]
-    and before.chart.values == after.chart.values[..count]
+// A measurement has just one name, so the notes on it are never split between two.
+pub proof fn has_one_name(a: Anchor, b: Anchor, feature: Feature, point: Int) {
+  require names(a, feature, point) and names(b, feature, point)
+  claim a == b
+}
+
+// No two measurements have the same name.
+pub proof fn names_one_point(anchor: Anchor, feature: Feature, a: Int, b: Int) {
+  require names(anchor, feature, a) and names(anchor, feature, b)
+  claim a == b
 }

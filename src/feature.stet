@@ -32,6 +32,15 @@ pub fn Feature.add(edit self, sample: Frozen<Sample>, value: Value) {
   @places = max(@places, amounts.places_of(value))
 }
 
+// It has all the points that it had, as they were, and perhaps more after them.
+pub spec fn Feature.has_grown_from(self, before: Feature) -> Bool {
+  count = before.samples.size
+  before.name == @name
+    and count <= @samples.size
+    and before.samples == @samples[..count]
+    and before.chart.values == @chart.values[..count]
+}
+
 pub fn Feature.set_limits(edit self, limits: Limits) { @chart.set_limits(limits) }
 
 // Returns how many points come before this sample, which is the position of the next one.
