@@ -47,13 +47,18 @@ pub type App {
   pub notice: Text = "",
 }
   claim @production.is_up_to_date()
+  // A note is on the measurement that it names whenever that's in the file, and never on another.
+  claim @pinboard.matches(@production)
   // Nothing moves any limits but accepting a baseline.
   claim every method except [accept_baseline] {
     identical(@production.baselines, old @production.baselines)
   }
+  // Nothing adds, changes or drops a note but saving one.
+  claim every method except [save_note] { @pinboard.notes() == old @pinboard.notes() }
 
 pub fn App.new(file_name: Str, saved: Notebook) -> App {
   claim identical(result.production.baselines, saved.baselines)
+  claim result.pinboard.notes() == saved.notes
 
   var app = App { file_name, production: Production.new(saved.baselines), pinboard: Pinboard.new() }
   app.pinboard.set_notes(saved.notes, app.production)
@@ -79,7 +84,9 @@ pub fn App.receive(edit self, update: Update) {
 
 fn App.feed(edit self, bytes: [u8]) {
   first_new = @production.samples.size
+  spec before = @production
   @production.feed(bytes)
+  proof @pinboard.outlives_growth(before, @production)
   @pinboard.search(@production, first_new)
 }
 
@@ -198,7 +205,14 @@ pub fn App.accept_baseline(edit self, scope: Scope, save: fn(Change) -> Notebook
     return
   }
 
-  for name, baseline in chosen { @production.set_baseline(name, baseline) }
+  for name, baseline in chosen {
+    invariant @pinboard.matches(@production)
+
+    spec before = @production
+    @production.set_baseline(name, baseline)
+    proof @pinboard.outlives_growth(before, @production)
+  }
+
   @close()
   @follow()
   @notice = "Limits set for {chosen.keys().join(", ")}."

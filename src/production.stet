@@ -60,6 +60,22 @@ spec fn readings_of(feature: Int, rows: [Row]) -> [Value] {
 // No row that has been read is waiting to be charted. That's only false in the middle of `feed`.
 pub spec fn Production.is_up_to_date(self) -> Bool { @samples.size == @reader.rows.size }
 
+// Every measurement is where it was, and any new ones are in later samples.
+pub spec fn Production.has_grown_from(self, before: Production) -> Bool {
+  before.features.size <= @features.size
+    and before.samples.size <= @samples.size
+    and (every at, earlier in before.features { @features[at].has_grown_from(earlier) })
+    and every at, feature in @features {
+      every point in before.point_count(at)..feature.samples.size {
+        feature.samples[point].index >= before.samples.size
+      }
+    }
+}
+
+spec fn Production.point_count(self, feature: Int) -> Int {
+  if @features.get(feature) is some(found) { found.samples.size } else { 0 }
+}
+
 // A long file is read in pieces, so that its rows aren't all in memory at once.
 const piece_bytes = 1 << 16
 
@@ -71,19 +87,25 @@ pub fn Production.new(take baselines: Map<Text, Baseline>) -> Production {
 
 pub fn Production.feed(edit self, bytes: [u8]) {
   proved require @is_up_to_date()
-  claim @is_up_to_date()
+  claim @is_up_to_date() and @has_grown_from(old self)
 
   // Nothing that the gauge writes changes a baseline.
   claim identical(@baselines, old @baselines)
 
   for piece in bytes.chunks(piece_bytes) {
-    invariant @is_up_to_date()
+    invariant @is_up_to_date() and @has_grown_from(old self)
 
     rows = @reader.feed(piece)
-    while @features.size < @reader.feature_names.size { @add_feature() }
+    while @features.size < @reader.feature_names.size {
+      invariant @has_grown_from(old self)
+
+      @add_feature()
+    }
+
     for at, row in rows {
       invariant @samples.size + rows.size - at == @reader.rows.size
       invariant @features.size == @reader.feature_names.size
+      invariant @has_grown_from(old self)
 
       @add(row)
     }
@@ -91,6 +113,7 @@ pub fn Production.feed(edit self, bytes: [u8]) {
 }
 
 pub fn Production.set_baseline(edit self, name: Str, baseline: Baseline) {
+  claim @has_grown_from(old self) and @samples == old @samples
   claim @baselines.get(name) == baseline
   claim every other: Text {
     other == name or @baselines.get(other) == (old @baselines).get(other)
@@ -167,6 +190,7 @@ pub fn Production.alarm_before(self, place: Place?) -> Place? {
 
 fn Production.add_feature(edit self) {
   proved require @features.size < @reader.feature_names.size
+  claim @has_grown_from(old self)
 
   name = @reader.feature_names[@features.size]
   proof none_before_its_header(@features.size, @reader.rows[..@samples.size])
@@ -178,6 +202,7 @@ fn Production.add_feature(edit self) {
 fn Production.add(edit self, row: Row) {
   proved require @reader.rows.get(@samples.size) == row and row.is_sound(@features.size)
   claim @samples.size == old @samples.size + 1 and @features.size == old @features.size
+  claim @has_grown_from(old self)
 
   sample = Frozen.of(Sample { index: @samples.size, line: row.line, label: row.label })
   add_readings(edit @features, sample, row)
