@@ -1,9 +1,9 @@
 // The state of the interface, and what the inspector can do to it. There are no ports here.
-import ./anchors { Anchor }
+import ./anchors { Anchor, names }
 import ./baselines { Baseline, Proposal, is_made_of, picked_points }
 import ./feature { Feature }
 import ./follower { Update }
-import ./notebook { Change, Notebook, Trouble }
+import ./notebook { Change, Notebook, Trouble, text_on }
 import ./pinboard { Pinboard }
 import ./plot { Window }
 import ./production { Place, Production, is_after, is_before }
@@ -66,6 +66,21 @@ pub fn App.new(file_name: Str, saved: Notebook) -> App {
 }
 
 pub fn App.receive(edit self, update: Update) {
+  // New lines move nothing that the cursor or a dialog refers to.
+  claim if update is not :replaced(_) {
+    @production.has_grown_from(old @production)
+      and @mode == old @mode
+      and @selected == old @selected
+      and @cursor == old @cursor
+  }
+
+  // A new file closes every dialog but an open note, which keeps its measurement and its text.
+  claim if update is :replaced(_) {
+    @mode == if old @mode is :noting(_, _, _) { old @mode } else { :browsing }
+  }
+
+  claim @draft == old @draft
+
   @file_trouble = none
   match update {
     :unchanged => {}
@@ -98,6 +113,13 @@ pub fn App.feature(self) -> read Feature { @production.features[@selected] }
 
 // The selected feature's point in the current sample, if it was measured there.
 pub fn App.current_point(self) -> Size? {
+  claim every point: Size {
+    (result == point)
+      == (@production.features.get(@selected) is some(feature)
+        and feature.samples.get(point) is some(measured)
+        and measured.index == (@cursor else (@production.samples.size - 1)))
+  }
+
   sample = try @current_sample()
   @feature().point_of(sample)
 }
@@ -358,6 +380,16 @@ spec fn App.is_open(self, place: Place) -> Bool {
 
 // The note on one of the selected feature's points.
 pub fn App.note_at(self, point: Size) -> Str? {
+  claim every anchor: Anchor {
+    if names(anchor, @feature(), point) { result == text_on(@pinboard.notes(), anchor) }
+  } by {
+    @pinboard.has_notes_of(
+      @production,
+      Place { sample: @feature().samples[point].index, feature: @selected },
+      anchor,
+    )
+  }
+
   @pinboard.text_at(Place { sample: @feature().samples[point].index, feature: @selected })
 }
 
@@ -366,11 +398,31 @@ pub fn App.note_at(self, point: Size) -> Str? {
 pub fn App.cause_point(self) -> Size? { @current_alarms().map(alarm => alarm.raised).max() }
 
 pub fn App.open_cause(edit self) {
+  claim if old @cause_point() is some(raised) {
+    @is_noting(raised) and @feature().chart.raises(raised)
+  }
+
+  // At a point that raised an alarm, the cause is for that one.
+  claim if old @current_point() is some(point) and @feature().chart.raises(point) {
+    @is_noting(point)
+  }
+
   if @cause_point() is some(raised) { @cursor = @feature().samples[raised].index }
   @open_note()
 }
 
+// The open note is for this point of the selected feature, and starts from the text that it has.
+spec fn App.is_noting(self, point: Int) -> Bool {
+  @mode is :noting(measurement, was, _)
+    and @production.features.get(@selected) is some(feature)
+    and names(measurement, feature, point)
+    and was == (text_on(@pinboard.notes(), measurement) else "")
+    and @draft == was
+}
+
 pub fn App.open_note(edit self) {
+  claim if old @current_point() is some(point) { @is_noting(point) }
+
   point = @current_point() else {
     @notice = "There's no measurement here to put a note on."
     return
@@ -386,11 +438,33 @@ pub fn App.open_note(edit self) {
 
 // The dialog stays open, with its text, until the note is on the disk.
 pub fn App.save_note(edit self, save: fn(Change) -> Notebook fails Trouble) {
+  // What's saved is what was typed, on the measurement that the dialog was opened for.
+  claim before commit(change, _) {
+    old @mode is :noting(opened, seen, _)
+      and change is :write_note(noted, replaced, typed)
+      and noted == opened
+      and replaced == seen
+      and typed == (old @draft).trim()
+  }
+
+  claim if old @mode is :noting(_, seen, _) and (old @draft).trim() != seen { commit called }
+  claim if commit failed _ {
+    @mode == old @mode and @draft == old @draft and @pinboard.notes() == old @pinboard.notes()
+  }
+
+  claim every commit(_, _) returned saved { @pinboard.notes() == saved.notes }
+
+  // The inspector is only told that it's saved if it is.
+  claim if @notice != old @notice and @notice == "Note saved." {
+    old @mode is :noting(opened, _, _)
+      and any commit(_, _) returned saved { text_on(saved.notes, opened) == (old @draft).trim() }
+  }
+
   :noting(measurement, was, _) = @mode else panic("a note is saved from its dialog")
   text = Text(@draft.trim())
   if text == was and @save_trouble is none { return @close() }
 
-  saved = save(:write_note(measurement, was, text)) catch trouble {
+  saved = commit(:write_note(measurement, was, text), save) catch trouble {
     @save_trouble = trouble.message
     return
   }

@@ -130,10 +130,12 @@ fn place_of(anchor: Anchor, production: Production, first_new: Size) -> Place? {
 }
 
 pub fn Pinboard.text_at(self, place: Place) -> Str? {
-  claim (result is not none) == @pins.any(pin => pin.place == place)
-  claim if result is some(text) {
-    @pins.any(pin => pin.place == place and pin.note.text == text)
-  }
+  claim result
+    == if @pins.find_where(pin => pin.place == place) is some(at) {
+      some(@pins[at].note.text)
+    } else {
+      none
+    }
 
   @pins[try @by_place.get(place)].note.text
 }
@@ -187,4 +189,10 @@ proof fn stays_at(anchor: Anchor, before: Production, after: Production, place: 
       anchors.outlives_growth(anchor, earlier, later, point)
     }
   }
+}
+
+// The pins at a place are those of the notes on its measurement.
+pub proof fn Pinboard.has_notes_of(self, production: Production, place: Place, anchor: Anchor) {
+  require @matches(production) and is_at(anchor, production, place)
+  claim every pin in @pins { (pin.place == place) == (pin.note.measurement == anchor) }
 }
