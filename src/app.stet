@@ -11,6 +11,8 @@ import ./rules { Alarm }
 
 const max_sample_width = 4
 
+type SampleWidth = Int where 1 <= it <= max_sample_width
+
 pub type Mode =
   | browsing
   // One end of a baseline has been marked, and the current sample is the other.
@@ -35,7 +37,7 @@ pub type App {
   pub readonly selected: Size = 0,
   // The sample that's being looked at, or none while the charts follow the newest one.
   pub readonly cursor: Size? = none,
-  sample_width: Int = 2,
+  sample_width: SampleWidth = 2,
   // Whether the selected feature has the screen to itself, along with its moving range chart.
   pub is_zoomed: Bool = false,
   // Why the measurement file can't be read just now.
@@ -47,6 +49,7 @@ pub type App {
   pub notice: Text = "",
 }
   claim @production.is_up_to_date()
+  claim if @cursor is some(at) { at < @production.samples.size }
   // A note is on the measurement that it names whenever that's in the file, and never on another.
   claim @pinboard.matches(@production)
   // Nothing moves any limits but accepting a baseline.
@@ -131,6 +134,12 @@ pub fn App.current_alarms(self) -> List<Alarm> {
 
 // The samples that fit in this many columns, with the cursor in the middle if it can be.
 pub fn App.window(self, columns: Int, gutter: Size) -> Window {
+  // If there's room for a sample, the current one is among those shown, and they all fit.
+  claim if columns - gutter >= @sample_width and @current_sample() is some(sample) {
+    result.first <= sample < result.end
+      and gutter + (result.end - result.first) * result.sample_width <= columns
+  }
+
   count = @production.samples.size
   span = max(columns - gutter, 0) / @sample_width
   last_start = max(count - span, 0)
@@ -327,6 +336,8 @@ spec fn passes_back_over(place: Place, from: Place?, to: Place) -> Bool {
 }
 
 fn App.jump(edit self, target: Place?, wrapped: Place?, wrap_notice: Str) {
+  proved require if (target else wrapped) is some(place) { @production.raises(place) }
+
   place = target else wrapped else {
     @notice = "There are no alarms."
     return

@@ -2,6 +2,7 @@
 import extra/term_ui as ui
 import extra/tui { Frame, Style }
 import ./amounts { Amount }
+import ./anchors
 import ./app { App }
 import ./explain
 import ./feature { Feature }
@@ -92,6 +93,14 @@ fn plot_point(
   alarms: [Alarm],
   inspected: [Alarm],
 ) -> Point {
+  claim result.sample == app.production.features[index].samples[at].index
+  claim is_right_mark(
+    result.mark,
+    alarms.any(alarm => alarm.raised == at),
+    is_noted(app, index, at),
+  )
+  claim alarms.is_empty() or result.mark is not none
+
   feature = app.production.features[index]
   sample = feature.samples[at].index
   has_note = app.pinboard.text_at(Place { sample, feature: index }) is not none
@@ -111,10 +120,26 @@ fn plot_point(
 }
 
 fn values_plot(app: App, index: Size, window: Window) -> Plot {
+  // Each point in the window is plotted with its mark, and nothing else is.
+  claim every at, sample in app.production.features[index].samples {
+    if window.first <= sample.index < window.end {
+      result.points.any(point => is_plot_of(point, app, index, at))
+    }
+  }
+
+  claim every point in result.points {
+    any at in 0..app.production.features[index].samples.size { is_plot_of(point, app, index, at) }
+  }
+
   feature = app.production.features[index]
   inspected = if index == app.selected { app.current_alarms() } else { [] }
   var points = List<Point>()
   for at in feature.points_before(window.first)..feature.points_before(window.end) {
+    invariant points.size == at - feature.points_before(window.first)
+    invariant every done, point in points {
+      is_plot_of(point, app, index, feature.points_before(window.first) + done)
+    }
+
     alarms = feature.chart.alarms_at(at)
     points.push(plot_point(app, index, at, feature.chart.values[at], alarms, inspected))
   }
@@ -196,4 +221,26 @@ fn draw_picked(edit frame: Frame, window: Window, first: Int, last: Int) {
 // There's no room to repeat the date under the charts.
 fn short_label(label: Str) -> Text {
   tui.truncate(if gauge_file.time_in(label) is some(time) { time } else { label }, 16)
+}
+
+// A point that's beyond a limit always has some mark, even if its alarm was raised earlier.
+spec fn is_plot_of(point: Point, app: App, index: Int, at: Int) -> Bool {
+  feature = app.production.features.get(index) else return false
+  value = feature.chart.values.get(at) else return false
+  is_beyond = feature.chart.limits is some(limits)
+    and (value.units - limits.center.units).abs() > limits.spread.units
+  point.sample == feature.samples[at].index
+    and is_right_mark(point.mark, feature.chart.raises(at), is_noted(app, index, at))
+    and (point.mark is not none or not is_beyond)
+}
+
+spec fn is_noted(app: App, index: Int, at: Int) -> Bool {
+  feature = app.production.features.get(index) else return false
+  app.pinboard.notes().any(note => anchors.names(note.measurement, feature, at))
+}
+
+spec fn is_right_mark(mark: Str?, raises: Bool, has_note: Bool) -> Bool {
+  (mark is some("L" | "R" | "D" | "J")) == (raises and not has_note)
+    and (mark is some("l" | "r" | "d" | "j")) == (raises and has_note)
+    and (mark is some("*")) == (has_note and not raises)
 }
