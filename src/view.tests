@@ -356,3 +356,142 @@ test "a notice gives way to the list of keys" {
   bench.session.advance(6s)
   expect bench.press("").contains("? help")
 }
+
+// The rest is a model of a shift, written from README.md. It knows only what's in the file and what
+// was typed, and is compared with what's drawn. A part is on center or else above the limit, and
+// there are too few for a run or a drift.
+
+type Minute = Int where 0 <= it < 6
+type Column = bore | length
+type Part { minute: Minute, is_bore_high: Bool, is_length_high: Bool }
+type Cause = burr | chip | withdrawn
+
+type Event =
+  | measure(Part)
+  | delete_line(u8)
+  | reverse_lines
+  | write(line: u8, Column, Cause)
+  | fail_to_write(line: u8, Column)
+  | restart
+
+// A note goes by its part's time, its column and whether that was high.
+type Shift { parts: List<Part>, notes: Map<(Minute, Column, Bool), Text> = Map() }
+
+fn Part.is_high(self, column: Column) -> Bool {
+  if column is :bore { @is_bore_high } else { @is_length_high }
+}
+
+fn Part.key(self, column: Column) -> (Minute, Column, Bool) { (@minute, column, @is_high(column)) }
+
+fn Part.line(self) -> Text {
+  bore = if @is_bore_high { "10.6" } else { "10" }
+  "2027-01-06 08:0{@minute},{bore},{if @is_length_high { "41.1" } else { "40" }}\n"
+}
+
+fn Shift.contents(self) -> List<u8> { concat([header, @parts.map(part => part.line()).join("")]) }
+
+fn Shift.marks(self, column: Column) -> List<(Int, Char)> {
+  var marks = List<(Int, Char)>()
+  for line, part in @parts {
+    is_raised = part.is_high(column) and (line == 0 or not @parts[line - 1].is_high(column))
+    has_note = @notes.has(part.key(column))
+    if is_raised {
+      marks.push((line, if has_note { 'l' } else { 'L' }))
+    } else if has_note or part.is_high(column) {
+      marks.push((line, if has_note { '*' } else { '•' }))
+    }
+  }
+
+  marks
+}
+
+// The marks on one chart, each with the sample that it's drawn over.
+fn drawn_marks(screen: Str, column: Column) -> List<(Int, Char)> {
+  (gutter, sample_width) = (14, 2)
+  var marks = List<(Int, Char)>(), charts_begun = 0
+  for row in screen.lines() {
+    if row.contains("╵") { break }
+    if row.contains(" latest ") {
+      charts_begun += 1
+    } else if charts_begun == Int(column) + 1 {
+      for at, mark in row.char_list() {
+        if at >= gutter and mark is 'L' | 'l' | '*' | '•' {
+          marks.push(((at - gutter) / sample_width, mark))
+        }
+      }
+    }
+  }
+
+  marks.sorted()
+}
+
+fn Bench.go_to(edit self, line: Int, column: Column) -> Text {
+  @press(home + right.repeat(line) + if @app.selected == Int(column) { "" } else { down })
+}
+
+fn Bench.play(edit self, edit shift: Shift, event: Event) {
+  match event {
+    :measure(part) => if shift.parts.all(other => other.minute != part.minute) {
+      shift.parts.push(part)
+      @append(part.line())
+    }
+    :delete_line(line) => if shift.parts.size > 1 {
+      _ = shift.parts.remove(line % shift.parts.size)
+      @app.receive(:replaced(shift.contents()))
+    }
+    :reverse_lines => {
+      shift.parts.reverse()
+      @app.receive(:replaced(shift.contents()))
+    }
+    :write(line, column, cause) => {
+      key = shift.parts[line % shift.parts.size].key(column)
+      _ = @go_to(line % shift.parts.size, column)
+      _ = @press("\r\x15{if cause is :withdrawn { "" } else { cause.name }}\r")
+      if cause is :withdrawn {
+        _ = shift.notes.swap_remove(key)
+      } else {
+        shift.notes[key] = cause.name
+      }
+    }
+    :fail_to_write(line, column) => {
+      @is_disk_full = true
+      _ = @go_to(line % shift.parts.size, column)
+      expect @press("\rlost\r").contains("NOT SAVED")
+      _ = @press("\x1b")
+      @is_disk_full = false
+    }
+    :restart => {
+      @app = App.new("gauge.csv", @saved)
+      @app.receive(:grown(shift.contents()))
+    }
+  }
+}
+
+type Events = List<Event> where it.size <= 24
+
+test "the screen has the marks, counts and notes of a plain model" (first: Part, events: Events) {
+  var bench = with_baseline(), shift = Shift { parts: [first] }
+  bench.app.receive(:replaced(shift.contents()))
+  for event in events {
+    bench.play(edit shift, event)
+    screen = bench.press("")
+    for column in Column.all { expect drawn_marks(screen, column) == shift.marks(column) }
+
+    marks = (shift.marks(:bore) + shift.marks(:length)).map(mark => mark.1)
+    (open, explained) = (marks.count(mark => mark == 'L'), marks.count(mark => mark == 'l'))
+    loose = shift.notes.size - explained - marks.count(mark => mark == '*')
+    alarms = (open + explained).with_noun("alarm", "alarms")
+    expect screen.contains(" {alarms}, {open} without a cause") == (open > 0)
+    expect screen.contains(" {alarms}, all explained") == (open == 0 and explained > 0)
+    expect screen.contains(" {loose.with_noun("note", "notes")} elsewhere") == (loose > 0)
+  }
+
+  for line, part in shift.parts {
+    for column in Column.all {
+      shown = bench.go_to(line, column)
+        .lines()
+        .filter_map(row => row.trim().strip_prefix("Note: ").map(text => Text(text)))
+      expect shown.first() == shift.notes.get(part.key(column))
+    }
+  }
+}
