@@ -35,6 +35,8 @@
 - A baseline or a note that can't be saved doesn't take effect, and its dialog stays open with the reason.
 - A note that's being typed at Ctrl-C or a signal isn't saved, but is printed.
 - A notes file that can't be read stops the program from starting, and is never overwritten.
+- A notes file that goes missing while the program runs is written again at the next save, with all that
+  it had when it was last read or saved. To start afresh, quit first.
 - Copies of the program may share a notes file. Each sees the others' notes when it next saves one, and
   their baselines when it restarts. If two write on one measurement, both texts are kept.
 - The practice line writes only to a file that it began, and carries on from there. Its times are in UTC.

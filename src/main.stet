@@ -9,7 +9,7 @@ import terminal
 import extra/term_ui as ui
 import ./app { App }
 import ./follower { Follower }
-import ./notebook
+import ./notebook { Notebook }
 import ./practice
 import ./view
 
@@ -40,7 +40,13 @@ fn advance_practice(path: Path, period: Duration) {
 }
 
 // Takes over the terminal, runs the view until it ends, and then puts the terminal back.
-fn watch(edit app: App, path: Path, notes_path: Path, practice_period: Duration?) -> ui.Ending {
+fn watch(
+  edit app: App,
+  path: Path,
+  notes_path: Path,
+  take saved: Notebook,
+  practice_period: Duration?,
+) -> ui.Ending {
   var follower = Follower.new()
   read_news(edit app, edit follower, path)
 
@@ -53,7 +59,10 @@ fn watch(edit app: App, path: Path, notes_path: Path, practice_period: Duration?
         }
 
         if ui.every("poll", poll_interval) { read_news(edit app, edit follower, path) }
-        view.show(edit app, change => notebook.save(notes_path, change))
+        view.show(edit app, change => {
+          saved = notebook.save(notes_path, change, saved)
+          saved
+        })
       }
     })
   })
@@ -77,7 +86,7 @@ fn main() -> u8 {
   }
 
   var app = App.new(options.file.text(), saved)
-  ending = watch(edit app, path, notes_path, practice_period) catch e {
+  ending = watch(edit app, path, notes_path, saved, practice_period) catch e {
     return io.report(1, "chartwatch: can't use the terminal: {e}")
   }
 

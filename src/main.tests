@@ -91,6 +91,23 @@ test "a note is on its measurement after a power cut and an edit of the file" wi
   })
 }
 
+test "a notes file that goes missing is written again with all that it had" with scenarios {
+  scenarios.run(main, autostart: false, () => {
+    write_file("gauge.csv", good_production)
+    first = start("gauge.csv")
+    first.type_text("b{home}b\rcchipped tool\r")
+    expect shows(first, "Note saved.")
+    scenarios.main_host().edit_disk(disk => _ = disk.files.swap_remove("gauge.csv.notes.json"))
+    first.type_text("{home}ccold start\rq")
+    expect first.wait_for_exit(5s) == 0
+
+    second = start("gauge.csv")
+    expect shows(second, "Note: chipped tool") and shows(second, "UCL 10.53")
+    second.type_text(home)
+    expect shows(second, "Note: cold start")
+  })
+}
+
 test "two inspectors at once lose none of each other's notes" with scenarios {
   scenarios.run(main, autostart: false, () => {
     write_file("gauge.csv", good_production)

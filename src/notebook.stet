@@ -101,11 +101,12 @@ pub fn load(path: Path) -> Notebook {
 }
 
 // Makes the change to what the file holds now, since another inspector may be using it too, and
-// returns the result once it's safely on the disk.
-pub fn save(path: Path, change: Change) -> Notebook {
+// returns the result once it's safely on the disk. If the file has gone, `last_known` stands in for
+// it, as that may be the only copy left.
+pub fn save(path: Path, change: Change, last_known: Notebook) -> Notebook {
   var notebook = Notebook.new()
   io.update(path, wait: max_wait, f: contents => {
-    notebook = if contents is some(saved) { decode(path, saved) } else { Notebook.new() }
+    notebook = if contents is some(saved) { decode(path, saved) } else { last_known }
     notebook.apply(change)
     "{json.pretty(json.encode(notebook))}\n".into_bytes()
   }) catch io.Error(e) {

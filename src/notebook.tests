@@ -8,7 +8,7 @@ with Fs, Disk, FileInfo, FileControl = FakeDisk.new()
 fn part(number: Int) -> Anchor { Anchor { feature: "bore", label: "P{number}", value: 10.5 } }
 
 fn write(number: Int, was: Str, text: Str) -> Notebook {
-  save("notes.json", :write_note(part(number), was, text))
+  save("notes.json", :write_note(part(number), was, text), Notebook.new())
 }
 
 fn saved_texts() -> List<Text> { load("notes.json").notes.map(note => note.text) }
@@ -41,7 +41,7 @@ test "a text that wasn't changed isn't added to someone else's newer one" {
 test "limits read back exactly, and a baseline leaves the others alone" (limits: Limits) {
   baseline = Baseline { limits, first_label: "P1", last_label: "P20", count: 20 }
   for name in ["bore", "length"] {
-    _ = save("notes.json", :set_baselines(Map.of_pairs([(Text(name), baseline)])))
+    _ = save("notes.json", :set_baselines(Map.of_pairs([(Text(name), baseline)])), Notebook.new())
   }
 
   expect load("notes.json").baselines.values() == [baseline, baseline]
