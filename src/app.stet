@@ -219,11 +219,14 @@ pub fn App.accept_baseline(edit self, scope: Scope, save: fn(Change) -> Notebook
   }
 
   claim (@mode is :browsing) == (commit never failed)
-  claim before Production.set_baseline(_, name, baseline) {
-    any commit(change, _) returned _ {
-      change is :set_baselines(saved) and saved.get(name) == baseline
-    }
+
+  // What's saved is what was offered, and no limits are used until they have been saved.
+  claim before commit(change, _) {
+    change is :set_baselines(saved)
+      and every name: Text { saved.get(name) == old @offer(scope, name) }
   }
+
+  claim before Production.set_baselines(_, _) { commit returned _ }
 
   chosen = @usable_baselines(scope)
   if chosen.is_empty() {
@@ -236,14 +239,9 @@ pub fn App.accept_baseline(edit self, scope: Scope, save: fn(Change) -> Notebook
     return
   }
 
-  for name, baseline in chosen {
-    invariant @pinboard.matches(@production)
-
-    spec before = @production
-    @production.set_baseline(name, baseline)
-    proof @pinboard.outlives_growth(before, @production)
-  }
-
+  spec before = @production
+  @production.set_baselines(chosen)
+  proof @pinboard.outlives_growth(before, @production)
   @close()
   @follow()
   @notice = "Limits set for {chosen.keys().join(", ")}."

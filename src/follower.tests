@@ -1,4 +1,5 @@
 import system { FakeDisk }
+import tasks
 
 with Fs, Disk, FileInfo, FileControl = FakeDisk.new()
 
@@ -44,4 +45,44 @@ test "a missing file or a folder is a failure" {
   expect follower.poll("gauge.csv") fails io.Error { reason: :missing, .. }
   io.make_folders("gauge.csv")
   expect follower.poll("gauge.csv") fails io.Error { reason: :not_file, .. }
+}
+
+type Edit = add(List<u8>) | change(at: u8, byte: u8) | cut(u8) | save_copy | remove
+
+test "the updates add up to the file, whatever is done to it" (rounds: List<List<Edit>>) {
+  var follower = Follower.new(), contents = List<u8>(), mirror = List<u8>()
+  for edits in rounds.first_items(8) {
+    for step in edits.first_items(3) { apply(edit contents, step) }
+    if not io.exists("gauge.csv") {
+      expect follower.poll("gauge.csv") fails io.Error { reason: :missing, .. }
+      continue
+    }
+
+    // The second poll settles the file's Stat, so that the next round has to get past that.
+    match follower.poll("gauge.csv") {
+      :unchanged => {}
+      :grown(added) => mirror.extend(added)
+      :replaced(all) => {
+        expect not contents.starts_with(mirror)
+        mirror = all
+      }
+    }
+
+    expect mirror == contents and follower.poll("gauge.csv") is :unchanged
+    _ = tasks.sleep(250ms)
+  }
+}
+
+fn apply(edit contents: List<u8>, step: Edit) {
+  match step {
+    :add(bytes) => contents.extend(bytes)
+    :change(at, byte) => if contents.size > 0 { contents[at % contents.size] = byte }
+    :cut(size) => contents.truncate(size)
+    :save_copy => return io.save("gauge.csv", contents)
+    :remove => return io.remove("gauge.csv")
+  }
+
+  file = io.open_to_write("gauge.csv")
+  file.write_at(0, contents)
+  file.resize(contents.size)
 }

@@ -25,6 +25,9 @@ type Period = Duration where 10ms <= it <= 24h, "must be from 10ms to 24h"
 
 Options is cli.Cli { file as "FILE", notes as "--notes NOTES" }
 
+// Only the notebook and the practice line write to any file.
+claim never uses files except [files.read, notebook.save, practice.advance]
+
 const poll_interval = 250ms
 
 // How long the program has to finish after a signal such as SIGTERM.

@@ -151,3 +151,15 @@ test "the practice line won't start on a real gauge's file" with scenarios {
     expect outcome.exit_code == 1 and scenarios.read_file("gauge.csv") == good_production
   })
 }
+
+test "without --practice, even a practice file is only read" with scenarios {
+  scenarios.run(main, autostart: false, () => {
+    contents = "# chartwatch practice line, seed 7\n{good_production}"
+    write_file("gauge.csv", contents)
+    watcher = start("gauge.csv --every 1s")
+    watcher.type_text("b{home}b\rcchipped tool\r")
+    expect shows(watcher, "Note saved.")
+    scenarios.wait(5s)
+    expect scenarios.read_file("gauge.csv") == contents
+  })
+}

@@ -104,6 +104,12 @@ pub fn load(path: Path) -> Notebook {
 // returns the result once it's safely on the disk. If the file has gone, `last_known` stands in for
 // it, as that may be the only copy left.
 pub fn save(path: Path, change: Change, last_known: Notebook) -> Notebook {
+  claim if succeeds {
+    any io.update(updated, _, _, _) returned _ { updated == path }
+  }
+
+  claim never uses files except [io.update]
+
   var notebook = Notebook.new()
   io.update(path, wait: max_wait, f: contents => {
     notebook = if contents is some(saved) { decode(path, saved) } else { last_known }

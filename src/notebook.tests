@@ -66,3 +66,24 @@ test "a note that was saved outlives other writers, disk faults and a power cut"
     if outcome is some(text) { expect saved_texts().has(text) }
   }
 }
+
+test "a save that's cut short at any point harms nothing that was saved before" {
+  limits = Limits { center: 10, spread: 1, max_range: 2 }
+  baseline = Baseline { limits, first_label: "P1", last_label: "P20", count: 20 }
+  _ = save("notes.json", :set_baselines(Map.of_pairs([("bore", baseline)])), Notebook.new())
+  _ = write(1, "", "worn tool")
+
+  Disk.power_loss_after = each(0..12)
+  is_saved = {
+    _ = write(2, "", "cold start")
+    true
+  } catch _ {
+    false
+  }
+
+  Disk.restart(each(0..10))
+
+  expect load("notes.json").baselines.values() == [baseline]
+  expect saved_texts() == ["worn tool", "cold start"]
+    or (not is_saved and saved_texts() == ["worn tool"])
+}

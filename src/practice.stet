@@ -101,6 +101,16 @@ fn opening_lines(seed: u32, count: Int, now: Moment, period: Duration) -> Text {
 
 // Adds the next sample, or starts the file with this seed if it's missing.
 pub fn advance(path: Path, new_seed: u32, now: Moment, period: Duration) {
+  // It replaces no file, and only adds to one that it has just found to start with its marker.
+  claim never uses files except [files.read, io.save_new, io.append_lines]
+  claim before io.append_lines(added_to, _, _) {
+    any io.read(from, _) returned found {
+      from == added_to
+        and found.utf8_lossy().lines().first() is some(first)
+        and first.starts_with(marker)
+    }
+  }
+
   if not io.exists(path) {
     return io.save_new(path, opening_lines(new_seed, backlog, now, period))
   }

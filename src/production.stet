@@ -112,6 +112,19 @@ pub fn Production.feed(edit self, bytes: [u8]) {
   }
 }
 
+pub fn Production.set_baselines(edit self, chosen: Map<Text, Baseline>) {
+  claim @has_grown_from(old self) and @samples == old @samples and identical(@reader, old @reader)
+  claim every name: Text {
+    @baselines.get(name) == (chosen.get(name) else (old @baselines).get(name))
+  }
+
+  for name, baseline in chosen {
+    invariant @has_grown_from(old self) and @samples == old @samples
+
+    @set_baseline(name, baseline)
+  }
+}
+
 pub fn Production.set_baseline(edit self, name: Str, baseline: Baseline) {
   claim @has_grown_from(old self) and @samples == old @samples
   claim @baselines.get(name) == baseline
