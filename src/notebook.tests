@@ -55,6 +55,15 @@ test "a file that isn't a notebook is left alone" {
   expect io.read_text("notes.json") == contents
 }
 
+test "a notes file that can't be opened isn't taken for a missing one" {
+  _ = write(1, "", "worn tool")
+  Fs.denied = ["notes.json"]
+  expect load("notes.json") fails Trouble { .. }
+  expect write(2, "", "cold start") fails Trouble { .. }
+  Fs.denied = []
+  expect saved_texts() == ["worn tool"]
+}
+
 test "a note that was saved outlives other writers, disk faults and a power cut" {
   outcomes = simulate(() => tasks.map([1, 2, 3], number => {
     _ = write(number, "", "note {number}") catch _ { return none }

@@ -40,6 +40,9 @@ fn steady(first: Int, count: Int) -> Text {
 const left = "\x1b[D"
 const right = "\x1b[C"
 const down = "\x1b[B"
+const up = "\x1b[A"
+const page_up = "\x1b[5~"
+const page_down = "\x1b[6~"
 const home = "\x1b[H"
 
 const header = "part,bore,length\n"
@@ -70,6 +73,12 @@ test "the cursor stays on its sample while lines arrive, until f is pressed" {
   expect later.contains("REVIEW") and later.contains("length 39.8 at P18")
   expect bench.press(home + left).contains("at P1 ")
   expect bench.press("f").contains("LIVE") and bench.press(right + right).contains("at P120 ")
+}
+
+test "the page keys move 25 samples, and the up key goes round the features" {
+  var bench = Bench.new("n,a,b,c\n" + List.filled_by(60, part => "P{part},1,2,3\n").join(""))
+  expect bench.press(home + page_down + page_down).contains("a 1 at P50 ")
+  expect bench.press(page_up + up).contains("c 3 at P25 ")
 }
 
 test "a blank cell is shown as not measured" {
@@ -174,6 +183,14 @@ test "a run is flagged at its ninth point, and w says why" {
   expect why.contains("9 points in a row were above the center line, 10.00, starting at P22.")
   expect why.contains("Raised at P30, and the same alarm covers 5 more points, to P35.")
   expect not bench.press("w").contains("9 points in a row")
+}
+
+test "a drift is marked D, and d once it has a cause" {
+  var bench = with_baseline()
+  for step in 1..=5 { bench.append("P{20 + step},10.0{6 - step},40\n") }
+  screen = bench.press("")
+  expect screen.contains("ALARM: downward drift") and drawn_marks(screen, :bore) == [(24, 'D')]
+  expect drawn_marks(bench.press("cworn tool\r"), :bore) == [(24, 'd')]
 }
 
 // The length is too high at P21, both features are at P24, and the bore is too low at P27. None of
@@ -308,6 +325,12 @@ test "z gives one feature the screen, with its moving ranges" {
   expect not screen.contains("length") and bench.press("z").contains("length")
 }
 
+test "z shows the moving ranges before there's a baseline too" {
+  var bench = Bench.new(header + steady(1, 20))
+  screen = bench.press("z")
+  expect screen.contains("moving range") and not screen.contains("UCL")
+}
+
 const all_keys =
   "bbb\r\r\rnpucwelzo?f+-x\x1b".char_list().map(key => "{key}") + [left, right, down, home]
 
@@ -415,7 +438,7 @@ fn drawn_marks(screen: Str, column: Column) -> List<(Int, Char)> {
       charts_begun += 1
     } else if charts_begun == Int(column) + 1 {
       for at, mark in row.char_list() {
-        if at >= gutter and mark is 'L' | 'l' | '*' | '•' {
+        if at >= gutter and "LRDJlrdj*•".char_list().has(mark) {
           marks.push(((at - gutter) / sample_width, mark))
         }
       }
