@@ -64,7 +64,6 @@ pub fn Anchor.find(self, feature: Feature) -> Size? {
   var repeat: Size = 0
   for point in 0..feature.samples.size {
     invariant repeat == fits_before(self, feature, point) and repeat <= @repeat
-    invariant every earlier in 0..point { not names(self, feature, earlier) }
 
     if not @fits(feature, point) { continue }
     if repeat == @repeat { return point }
@@ -107,10 +106,6 @@ spec fn fits_before(anchor: Anchor, feature: Feature, end: Int) -> Int {
 pub proof fn outlives_growth(anchor: Anchor, before: Feature, after: Feature, point: Int) {
   require after.has_grown_from(before) and point < before.samples.size
   claim names(anchor, after, point) == names(anchor, before, point)
-
-  prove every end in 0..=before.samples.size {
-    fits_before(anchor, after, end) == fits_before(anchor, before, end)
-  }
 }
 
 // A measurement has just one name, so the notes on it are never split between two.

@@ -371,7 +371,6 @@ fn App.open_alarm_after(self, start: Place?) -> Place? {
 
   var place = try @production.alarm_after(start)
   while @pinboard.text_at(place) is not none {
-    invariant @production.raises(place) and is_after(place, start)
     invariant every other: Place {
       if @is_open(other) and is_after(other, start) { not is_after(place, other) }
     }
@@ -391,12 +390,6 @@ spec fn App.is_open(self, place: Place) -> Bool {
 pub fn App.note_at(self, point: Size) -> Str? {
   claim every anchor: Anchor {
     if names(anchor, @feature(), point) { result == text_on(@pinboard.notes(), anchor) }
-  } by {
-    @pinboard.has_notes_of(
-      @production,
-      Place { sample: @feature().samples[point].index, feature: @selected },
-      anchor,
-    )
   }
 
   @pinboard.text_at(Place { sample: @feature().samples[point].index, feature: @selected })

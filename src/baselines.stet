@@ -77,6 +77,5 @@ proof fn picks_are_a_range(
 
   if count > 0 {
     picks_are_a_range(feature, first, last, min(start, count - 1), min(end, count - 1), count - 1)
-    prove range_list(0, count) == range_list(0, count - 1) + [count - 1]
   }
 }

@@ -93,6 +93,23 @@ pub fn Chart.alarms_at(self, point: Int) -> List<Alarm> {
     (value.units - limits.center.units).abs() <= limits.spread.units or not result.is_empty()
   }
 
+  proof has_just_the_alarms_called_for(self)
+
+  // A watch's alarm is found at the point that raised it.
+  prove every watch in @watches {
+    has_raised(watch, point) == (alarm_at(watch, point) is some(alarm) and alarm.raised == point)
+  }
+
+  // Each pattern has its own watch, whose alarm covers the points that count toward it.
+  prove if @limits is some(limits) {
+    every at, pattern in Pattern.all {
+      @watches[at].pattern == pattern
+        and if counts_at(pattern, limits, @values, point) {
+          alarm_at(@watches[at], point)?.pattern == pattern
+        }
+    }
+  }
+
   @watches.filter_map(watch => alarm_at(watch, point))
 }
 
@@ -163,5 +180,11 @@ spec fn has_raised(watch: Watch, point: Int) -> Bool {
 proof fn has_just_the_alarms_called_for(chart: Chart) {
   claim every point in 0..chart.values.size {
     chart.raises(point) == any watch in chart.watches { has_raised(watch, point) }
+  }
+
+  claim if chart.limits is some(limits) {
+    every watch in chart.watches {
+      every alarm in watch.alarms { begins_at(alarm.pattern, limits, chart.values, alarm.raised) }
+    }
   }
 }

@@ -41,7 +41,12 @@ pub spec fn Feature.has_grown_from(self, before: Feature) -> Bool {
     and before.chart.values == @chart.values[..count]
 }
 
-pub fn Feature.set_limits(edit self, limits: Limits) { @chart.set_limits(limits) }
+pub fn Feature.set_limits(edit self, limits: Limits) {
+  claim @name == old @name and @samples == old @samples
+  claim @chart.limits == limits and @chart.values == old @chart.values
+
+  @chart.set_limits(limits)
+}
 
 // Returns how many points come before this sample, which is the position of the next one.
 pub fn Feature.points_before(self, sample: Int) -> Size {

@@ -65,11 +65,8 @@ pub fn Reader.feed(edit self, bytes: [u8]) -> List<Row> {
   claim @unfinished == after_last_line_end(old @unfinished, bytes)
 
   var rows = List<Row>()
-  for at, byte in bytes {
+  for byte in bytes {
     invariant (old @feature_names).is_prefix_of(@feature_names)
-    invariant every row in rows { row.is_sound(@feature_names.size) }
-    invariant rows.size <= bytes[..at].count(done => is_line_end(done))
-    invariant @unfinished == after_last_line_end(old @unfinished, bytes[..at])
 
     is_rest_of_crlf = @is_after_cr and byte == '\n'
     if byte != '\n' and byte != '\r' {
@@ -198,16 +195,9 @@ fn Reader.read_row(edit self, text: Str, cells: [Text], features: [Size]) -> Row
 
   var readings = List<Reading>(), faults = List<Text>()
   for column, feature in features {
-    invariant readings.all_distinct(reading => reading.feature)
     invariant every reading in readings {
       any done in 0..column {
         features[done] == reading.feature and value_in(cells[done + 1]) == reading.value
-      }
-    }
-
-    invariant every done in 0..column {
-      if value_in(cells[done + 1]) is some(value) {
-        readings.has(Reading { feature: features[done], value })
       }
     }
 

@@ -86,14 +86,6 @@ pub fn Pinboard.search(edit self, production: Production, first_new: Size) {
   proved require @matches_before(production, first_new)
   claim @matches(production) and @notes() == old @notes()
 
-  prove every pin in @pins {
-    if pin.place is some(found) {
-      every place: Place {
-        if is_at(pin.note.measurement, production, place) { place == found }
-      }
-    }
-  }
-
   for edit pin in @pins {
     if pin.place is none {
       pin.place = place_of(pin.note.measurement, production, first_new)
@@ -108,8 +100,6 @@ fn index(pins: [Pin]) -> Map<Place, Size> {
 
   var by_place = Map<Place, Size>()
   for at, pin in pins {
-    invariant is_index_of(by_place, pins[..at])
-
     if pin.place is some(place) { _ = by_place.get_or_insert(place, at) }
   }
 
@@ -189,10 +179,4 @@ proof fn stays_at(anchor: Anchor, before: Production, after: Production, place: 
       anchors.outlives_growth(anchor, earlier, later, point)
     }
   }
-}
-
-// The pins at a place are those of the notes on its measurement.
-pub proof fn Pinboard.has_notes_of(self, production: Production, place: Place, anchor: Anchor) {
-  require @matches(production) and is_at(anchor, production, place)
-  claim every pin in @pins { (pin.place == place) == (pin.note.measurement == anchor) }
 }

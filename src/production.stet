@@ -93,8 +93,6 @@ pub fn Production.feed(edit self, bytes: [u8]) {
   claim identical(@baselines, old @baselines)
 
   for piece in bytes.chunks(piece_bytes) {
-    invariant @is_up_to_date() and @has_grown_from(old self)
-
     rows = @reader.feed(piece)
     while @features.size < @reader.feature_names.size {
       invariant @has_grown_from(old self)
@@ -104,8 +102,6 @@ pub fn Production.feed(edit self, bytes: [u8]) {
 
     for at, row in rows {
       invariant @samples.size + rows.size - at == @reader.rows.size
-      invariant @features.size == @reader.feature_names.size
-      invariant @has_grown_from(old self)
 
       @add(row)
     }
@@ -118,11 +114,7 @@ pub fn Production.set_baselines(edit self, chosen: Map<Text, Baseline>) {
     @baselines.get(name) == (chosen.get(name) else (old @baselines).get(name))
   }
 
-  for name, baseline in chosen {
-    invariant @has_grown_from(old self) and @samples == old @samples
-
-    @set_baseline(name, baseline)
-  }
+  for name, baseline in chosen { @set_baseline(name, baseline) }
 }
 
 pub fn Production.set_baseline(edit self, name: Str, baseline: Baseline) {
@@ -234,7 +226,6 @@ fn add_readings(edit features: List<Feature>, sample: Frozen<Sample>, row: Row) 
   }
 
   for done, reading in row.readings {
-    invariant features.size == old features.size
     invariant every at, feature in features {
       has_added(
         (old features)[at],
