@@ -263,6 +263,14 @@ test "c goes to the point that raised the run, and Enter stays where it is" {
   expect not bench.press("f").contains("Cause:")
 }
 
+test "a note further along a run doesn't count as its cause" {
+  var bench = with_baseline()
+  bench.append(steady(21, 1) + shifted(22, 12))
+  expect bench.press("\roffset changed\r").contains("1 alarm, 1 without a cause")
+  expect bench.press("u").contains("bore 10.1 at P30")
+  expect bench.press("cnew stock\r").contains("1 alarm, all explained")
+}
+
 test "a note stays with its measurement, whatever the file does while it's typed" {
   var bench = with_alarms()
   _ = bench.press("\rcoolant")
