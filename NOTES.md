@@ -17,6 +17,8 @@
 5. A note that I was told is saved is never lost.
 6. A line that's half written or unreadable is never charted as a measurement, and I'm told of it.
 7. The gauge's file is never changed.
+8. Each reading is charted once, on its own feature.
+9. Every alarm is marked on its chart, and the keys that go between alarms skip none.
 
 ## Other rules
 - A feature with no baseline is charted, but raises no alarms, and its title says so.
@@ -26,6 +28,7 @@
 - A blank or unreadable cell doesn't end a run or a drift. The line's other cells are still charted.
 - A line with too few or too many cells, or a stray quote, isn't charted at all.
 - A later header, with the same first name or with the columns reordered, applies to the lines after it.
+  One that's unreadable is reported, and the header before it still applies.
 - Lines may end in LF, CR LF or CR.
 - A baseline of under 20 points, or with alarms of its own, is allowed after a warning.
 - A feature that doesn't vary in the baseline keeps the limits that it had, if any.

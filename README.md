@@ -57,19 +57,48 @@ mark turns green and lower case once it has a cause.
 
 ## What's proved, and what's tested
 
-Proved, for any measurements:
-- A chart has one alarm for each run, drift, jump or stretch beyond a limit, raised at the first point
-  that justifies it, and no others. No run or drift is missed, or raised again while it goes on.
-- A chart's limits are its baseline's, and nothing that's added to the file, nor a new file, changes them.
-- A baseline's center is its mean, and it's refused only if it doesn't vary.
-- Looking up the measurement that a note describes finds it if it's there, and never one that differs
-  from that description. Points that are added to the chart don't change which one it is.
-- A change to the notebook keeps the notes on all other measurements, and a note changes no baseline.
+Each part says what's proved for any input, and then where the proof stops. A proof is about the calls
+that return, so that the program doesn't crash is only tested.
 
-Only tested: reading and following the file, picking out a baseline's points, the width of the limits,
-how far an alarm extends, saving and loading (with power cuts, disk faults and two inspectors at once),
-the practice line, and all of the screen, including putting alarms and notes on it. test/run.stet runs
-the built program on a million samples.
+**Readings.** Nothing after the last line ending is read. Each number in a row goes to the feature that
+the header names for its column, and a row with a cell that's neither blank nor a number is reported.
+Each reading is then on that feature's chart once, at its own sample, and nothing else is. Only tested:
+following the file, that each line is read or reported, telling a header from a row, and splitting a
+line into cells and numbers.
+
+**Limits.** The baseline that's offered is made of just the points from one marked end to the other, and
+is refused only if they don't vary. Its center is their mean, and its limits are 2.66 and 3.267 mean
+moving ranges, rounded up in the ninth place. Accepting it saves and then sets what was offered, for
+just the features that were chosen. A chart's limits are its baseline's, and nothing else changes them,
+not even a new file. Only tested: the warnings about a doubtful baseline.
+
+**Alarms.** A chart has one alarm for each run, drift, jump or stretch beyond a limit, raised at the
+first point that justifies it, and no others. No run or drift is missed, or raised again while it goes
+on. An alarm covers each point that carries its pattern on, and none after that has ended. Going to the
+next or the previous alarm, or the next with no cause, stops at one if there is one, and passes over
+none. Only tested: the words that explain an alarm, and the counts on the top line.
+
+**Notes.** A note is opened for the measurement under the cursor, and a cause for a point that raised an
+alarm. A note is on the measurement that it describes whenever that's in the file, and never on one
+that differs from that description, as the file grows or is replaced, and at a new start. NOTES.md says
+what a description can't tell apart. What's typed is what's passed on to be saved, and "Note saved." is
+only said if the notebook that came back has that text. Writing a note puts it in the notebook, keeps a
+text that the writer hadn't seen, and changes no other note and no baseline. Saving a baseline changes
+no note, and no other feature's baseline. Only tested: telling whether a label has a date and a time.
+
+**The screen.** Each point in view on an individuals chart is given a letter if it raised an alarm and
+not otherwise, in lower case if it has a note. Any other point with a note is given a `*`, and every
+point beyond a limit has some mark. The current sample is in view if there's room for one. Only tested:
+which letter it is, drawing the marks, the moving range chart, the dialogs, and which key does what.
+
+**Files.** Only saving the notebook and the practice line write to any file, and a save only succeeds
+once its update of the file has. The practice line replaces no file, and adds only to one that it found
+to start with its marker. Only tested: that the gauge's file isn't the one that's written, the rest of
+the practice line, and that what's saved is read back, with power cuts, disk faults, a notes file that
+goes missing and two inspectors at once.
+
+Plain models check the alarms, the reader, the follower, and what's drawn over a shift with edits and
+restarts. test/run.stet runs the built program on a million samples.
 
 ## The code
 
