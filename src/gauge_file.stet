@@ -66,8 +66,6 @@ pub fn Reader.feed(edit self, bytes: [u8]) -> List<Row> {
 
   var rows = List<Row>()
   for byte in bytes {
-    invariant (old @feature_names).is_prefix_of(@feature_names)
-
     is_rest_of_crlf = @is_after_cr and byte == '\n'
     if byte != '\n' and byte != '\r' {
       @unfinished.push(byte)

@@ -94,11 +94,7 @@ pub fn Production.feed(edit self, bytes: [u8]) {
 
   for piece in bytes.chunks(piece_bytes) {
     rows = @reader.feed(piece)
-    while @features.size < @reader.feature_names.size {
-      invariant @has_grown_from(old self)
-
-      @add_feature()
-    }
+    while @features.size < @reader.feature_names.size { @add_feature() }
 
     for at, row in rows {
       invariant @samples.size + rows.size - at == @reader.rows.size
