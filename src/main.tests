@@ -108,6 +108,34 @@ test "a notes file that goes missing is written again with all that it had" with
   })
 }
 
+// Takes a file away, as a share that's disconnected does, and returns what it held.
+fn take_away(path: Str) -> Text {
+  contents = scenarios.read_file(path) else panic("it was written")
+  scenarios.main_host().edit_disk(disk => _ = disk.files.swap_remove(path))
+  contents
+}
+
+// Leaves a baseline, and a note on the last sample.
+fn work_a_shift() {
+  write_file("gauge.csv", good_production)
+  watcher = start("gauge.csv")
+  watcher.type_text("b{home}b\rcchipped tool\rq")
+  expect watcher.wait_for_exit(5s) == 0
+}
+
+test "the limits come back with a share that was down at the start" with scenarios {
+  scenarios.run(main, autostart: false, () => {
+    work_a_shift()
+    (lines, notes) = (take_away("gauge.csv"), take_away("gauge.csv.notes.json"))
+    watcher = start("gauge.csv")
+    expect shows(watcher, "Waiting for gauge.csv")
+
+    write_file("gauge.csv.notes.json", notes)
+    write_file("gauge.csv", "{lines}P5,19\n")
+    expect shows(watcher, "ALARM: above the upper limit")
+  })
+}
+
 test "two inspectors at once lose none of each other's notes" with scenarios {
   scenarios.run(main, autostart: false, () => {
     write_file("gauge.csv", good_production)
