@@ -136,6 +136,34 @@ test "the limits come back with a share that was down at the start" with scenari
   })
 }
 
+test "whichever file is back first, the screen is as it is after an ordinary restart"
+    with scenarios {
+  (gauge, notes) = ("gauge.csv", "gauge.csv.notes.json")
+  away: List<Text> = each([gauge], [notes], [gauge, notes], [notes, gauge])
+  is_copied_slowly = each(false, true)
+  scenarios.run(main, autostart: false, () => {
+    work_a_shift()
+    ordinary = start(gauge)
+    expect shows(ordinary, "Note: chipped tool") and shows(ordinary, "UCL 10.53")
+    expected = screen(ordinary)
+
+    held = away.map(path => take_away(path))
+    watcher = start(gauge)
+    for at, path in away {
+      scenarios.wait(1s)
+      if is_copied_slowly {
+        write_file(path, held[at].first_bytes(20))
+        if path == notes { expect shows(watcher, "isn't a notes file") }
+        scenarios.wait(1s)
+      }
+
+      write_file(path, held[at])
+    }
+
+    expect becomes_true(3s, () => screen(watcher) == expected)
+  })
+}
+
 test "two inspectors at once lose none of each other's notes" with scenarios {
   scenarios.run(main, autostart: false, () => {
     write_file("gauge.csv", good_production)
