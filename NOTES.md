@@ -38,9 +38,12 @@
 - A baseline or a note that can't be saved doesn't take effect, and its dialog stays open with the reason.
 - A note that's being typed at Ctrl-C or a signal isn't saved, but is printed.
 - A notes file that can't be read stops the program from starting, and is never overwritten.
+- A notes file that's missing at the start is looked for until there's a baseline or a note, and is
+  taken up if it appears, as when a share reconnects. If it can't be read then, the screen says so.
 - A notes file that goes missing while the program runs is written again at the next save, with all that
   it had when it was last read or saved. To start afresh, quit first.
 - Copies of the program may share a notes file. Each sees the others' notes when it next saves one, and
-  their baselines when it restarts. If two write on one measurement, both texts are kept.
+  their baselines when it restarts, or both at once if it has neither yet. If two write on one
+  measurement, both texts are kept.
 - The practice line writes only to a file that it began, and carries on from there. Its times are in UTC.
 - A chart's scale stops at three times the limits' distance, and a point beyond that is drawn at the edge.

@@ -40,7 +40,7 @@ pub type App {
   sample_width: SampleWidth = 2,
   // Whether the selected feature has the screen to itself, along with its moving range chart.
   pub is_zoomed: Bool = false,
-  // Why the measurement file can't be read just now.
+  // Why the measurement file or the notes can't be read just now.
   pub file_trouble: Text? = none,
   pub draft: Text = "",
   // Why what's in the open dialog couldn't be saved.
@@ -52,12 +52,12 @@ pub type App {
   claim if @cursor is some(at) { at < @production.samples.size }
   // A note is on the measurement that it names whenever that's in the file, and never on another.
   claim @pinboard.matches(@production)
-  // Nothing moves any limits but accepting a baseline.
-  claim every method except [accept_baseline] {
+  // Nothing moves any limits but accepting a baseline. `restore` is only for when there are none.
+  claim every method except [accept_baseline, restore] {
     identical(@production.baselines, old @production.baselines)
   }
   // Nothing adds, changes or drops a note but saving one.
-  claim every method except [save_note] { @pinboard.notes() == old @pinboard.notes() }
+  claim every method except [save_note, restore] { @pinboard.notes() == old @pinboard.notes() }
 
 pub fn App.new(file_name: Str, saved: Notebook) -> App {
   claim identical(result.production.baselines, saved.baselines)
@@ -66,6 +66,23 @@ pub fn App.new(file_name: Str, saved: Notebook) -> App {
   var app = App { file_name, production: Production.new(saved.baselines), pinboard: Pinboard.new() }
   app.pinboard.set_notes(saved.notes, app.production)
   app
+}
+
+pub fn App.has_no_notebook(self) -> Bool {
+  @production.baselines.is_empty() and @pinboard.pins.is_empty()
+}
+
+// Takes up a notebook that wasn't there at the start.
+pub fn App.restore(edit self, saved: Notebook) {
+  // So it can't move any limits, or drop a note.
+  proved require @production.baselines.is_empty() and @pinboard.notes().is_empty()
+  claim every name: Text { @production.baselines.get(name) == saved.baselines.get(name) }
+  claim @pinboard.notes() == saved.notes
+
+  spec before = @production
+  @production.set_baselines(saved.baselines)
+  proof @pinboard.outlives_growth(before, @production)
+  @pinboard.set_notes(saved.notes, @production)
 }
 
 pub fn App.receive(edit self, update: Update) {

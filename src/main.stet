@@ -38,6 +38,17 @@ fn read_news(edit app: App, edit follower: Follower, path: Path) {
   app.receive(follower.poll(path)) catch e { app.file_trouble = "Waiting for {e.unquoted()}" }
 }
 
+// Notes that were missing at the start may come back too.
+fn look_for_notes(edit app: App, edit saved: Notebook, path: Path) {
+  if not app.has_no_notebook() { return }
+  saved = notebook.load(path) catch trouble {
+    app.file_trouble = "Waiting for the notes: {trouble.message}"
+    return
+  }
+
+  app.restore(saved)
+}
+
 fn advance_practice(path: Path, period: Duration) {
   practice.advance(path, u32(Random.below(1_000_000)), Clock.now(), period)
 }
@@ -61,7 +72,11 @@ fn watch(
           advance_practice(path, period) catch e { app.notice = "The practice line is stuck: {e}" }
         }
 
-        if ui.every("poll", poll_interval) { read_news(edit app, edit follower, path) }
+        if ui.every("poll", poll_interval) {
+          read_news(edit app, edit follower, path)
+          look_for_notes(edit app, edit saved, notes_path)
+        }
+
         view.show(edit app, change => {
           saved = notebook.save(notes_path, change, saved)
           saved
