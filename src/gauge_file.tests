@@ -55,6 +55,16 @@ test "a later header is known by its features too, even after a torn line" {
   expect summary("n,a\n1,a\n") == ["2 1: ", "2! a isn't a number"]
 }
 
+test "the lines after an unreadable header aren't charted by the one before it" {
+  later = each("time,b,", `time,b,a"`, "08:00,1,2time,b,a")
+  lines = summary("time,a,b\n{later}\n08:01,2,1\n")
+  expect lines.size == 2 and lines[0].starts_with("2! ") and lines[1].starts_with("3! ")
+}
+
+test "a torn header doesn't hide the next one" {
+  expect summary("time,a,b\n08:0time,b,a\ntime,c,a\n08:01,3,1\n") == ["4 08:01: c=3.0 a=1.0"]
+}
+
 test "a name that isn't UTF-8 doesn't stop the charts" {
   expect summary(concat(["n,", [0xd8], "\n1,2\n"])) == ["2 1: \u{fffd}=2.0"]
 }
