@@ -78,3 +78,48 @@ test "a file that's longer than one piece loses no line at the joins" {
   production.feed("n,a\n" + List.filled_by(20_000, part => "{part},{part}\n").join(""))
   expect production.features[0].chart.values == List.filled_by(20_000, part => amounts.Amount(part))
 }
+
+// How a header can reach the file. The torn ones follow half a line, which was cut in that cell.
+type Damage = intact | blank_name | repeated_name | stray_quote | torn_label | torn_value
+
+// A gauge starts, writes a header and measures one part. Each value says which feature it's of.
+type Start { is_reordered: Bool, has_weight: Bool, damage: Damage }
+
+fn Name.value(self) -> Int { 10 + Int(self) }
+
+fn Start.lines(self, edit columns: List<Name>) -> Text {
+  // A torn header is known only by its features, so it can't bring in another.
+  if @damage is not :torn_label | :torn_value {
+    columns = [:bore, if @has_weight { :weight } else { :length }]
+  }
+
+  if @is_reordered { columns.reverse() }
+  (first, second) = (columns[0].name, columns[1].name)
+  header = match @damage {
+    :intact => "part,{first},{second}"
+    :blank_name => "part,{first},"
+    :repeated_name => "part,{first},{first}"
+    :stray_quote => "part,{first},{second} 1/2\""
+    :torn_label => "P1part,{first},{second}"
+    :torn_value => "P1,1,1part,{first},{second}"
+  }
+
+  "{header}\nP2,{columns[0].value()},{columns[1].value()}\n"
+}
+
+test "no damage to a header puts a value on another feature's chart" (starts: List<Start>) {
+  var production = Production.new(Map()), columns: List<Name> = [:bore, :length]
+  production.feed("part,weight\npart,bore,length\n")
+  for start in starts {
+    production.feed(start.lines(edit columns))
+    line = production.reader.line_count
+    is_charted = production.samples.last()?.line == line
+    expect is_charted != (production.reader.problems.last()?.line == line)
+    if start.damage is :intact | :torn_label { expect is_charted }
+  }
+
+  for feature in production.features {
+    name = Name.from_name(feature.name) else panic("{feature.name} is no feature")
+    expect feature.chart.values.all(value => value == amounts.Amount(name.value()))
+  }
+}
