@@ -27,8 +27,9 @@
 - One point can raise several alarms, and its note is the cause of them all.
 - A blank or unreadable cell doesn't end a run or a drift. The line's other cells are still charted.
 - A line with too few or too many cells, or a stray quote, isn't charted at all.
-- A later header, with the same first name or with the columns reordered, applies to the lines after it.
-  One that's unreadable is reported, and the header before it still applies.
+- A later header, with an earlier one's first name or with the columns reordered, applies to the lines
+  after it. After one that's unreadable, lines are reported and not charted, and the screen says so,
+  until it's mended or another follows.
 - Lines may end in LF, CR LF or CR.
 - A baseline of under 20 points, or with alarms of its own, is allowed after a warning.
 - A feature that doesn't vary in the baseline keeps the limits that it had, if any.

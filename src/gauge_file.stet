@@ -25,13 +25,17 @@ pub data Problem { line: Int, text: Text, reason: Text }
 type Unreadable { reason: Text }
 
 // `features` has the feature of each column after the first.
-type Header { first_name: Text, features: List<Size> }
+type Header { features: List<Size> }
 
 pub type Reader {
   pub readonly feature_names: List<Text> = [],
   pub readonly problems: List<Problem> = [],
   pub readonly line_count: Int = 0,
+  // The line of a later header that couldn't be read, until there's another that can.
+  pub readonly bad_header_line: Int? = none,
   header: Header? = none,
+  // What each header so far has called the first column.
+  first_names: List<Text> = [],
   unfinished: List<u8> = [],
   is_after_cr: Bool = false,
   // Every row that `feed` has returned.
@@ -48,6 +52,7 @@ spec fn are_columns(features: [Size], feature_count: Int) -> Bool {
 }
 
 const byte_order_mark = "\u{feff}"
+const quoting = ascii_set("\" \t")
 
 pub fn Reader.new() -> Reader { Reader {} }
 
@@ -103,6 +108,7 @@ fn Reader.finish_line(edit self) -> Row? {
   if text.is_empty() or text.starts_with("#") { return none }
   @read_line(text) catch Unreadable(failure) {
     @report(text, failure.reason)
+    if @is_bad_header(text) { @bad_header_line = @line_count }
     none
   }
 }
@@ -112,9 +118,10 @@ fn Reader.report(edit self, text: Str, reason: Str) {
 }
 
 fn Reader.read_line(edit self, text: Str) -> Row? {
-  // A row is read by the latest header.
+  // A row is read by the latest header, and not at all if that was unreadable.
   claim if succeeds and result is some(row) and split_cells(text) returns cells {
     @header == old @header
+      and old @bad_header_line is none
       and @header is some(header)
       and has_just_the_numbers(row, cells, header.features)
   }
@@ -122,6 +129,10 @@ fn Reader.read_line(edit self, text: Str) -> Row? {
   cells = split_cells(text)
 
   if @header is some(header) and not @is_header_again(header, cells) {
+    if @bad_header_line is some(line) {
+      fail Unreadable { reason: "it comes after the unreadable header on line {line}" }
+    }
+
     return @read_row(text, cells, header.features)
   }
 
@@ -133,9 +144,22 @@ fn Reader.read_line(edit self, text: Str) -> Row? {
 // them is known whatever its first cell is, or the values that follow would go on each other's
 // charts.
 fn Reader.is_header_again(self, header: Header, cells: [Text]) -> Bool {
-  if cells[0] == header.first_name { return true }
-  named = cells[1..].filter_map(cell => @feature_names.find(cell))
-  named.size == cells.size - 1 and named.size == header.features.size and named != header.features
+  @first_names.has(cells[0])
+    or (cells.size == header.features.size + 1 and @ends_in_new_order(header, cells))
+}
+
+// Whether a line that couldn't be read was a later header, perhaps run on from half a line.
+fn Reader.is_bad_header(self, text: Str) -> Bool {
+  header = @header else return false
+  cells = split_cells(text) catch _ { text.split(',').map(cell => Text(cell.trim_chars(quoting))) }
+  (not cells[0].is_empty() and @first_names.has(cells[0])) or @ends_in_new_order(header, cells)
+}
+
+// Whether the last cells name a feature for each column, and not just those that are in force.
+fn Reader.ends_in_new_order(self, header: Header, cells: [Text]) -> Bool {
+  count = header.features.size
+  named = cells[1..].last_items(count).filter_map(cell => @feature_names.find(cell))
+  named.size == count and (named != header.features or @bad_header_line is not none)
 }
 
 fn split_cells(text: Str) -> List<Text> {
@@ -167,7 +191,8 @@ fn Reader.read_header(edit self, cells: [Text]) {
   for name in names { @feature_names.push_unique(name) }
   features: List<Size> =
     names.map(name => @feature_names.find(name) else panic("each name was just added"))
-  @header = Header { first_name: cells[0], features }
+  (@header, @bad_header_line) = (Header { features }, none)
+  @first_names.push_unique(cells[0])
 }
 
 // A cell that can't be read doesn't spoil its neighbors, one of which may be out of limits. But

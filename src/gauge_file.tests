@@ -61,6 +61,11 @@ test "the lines after an unreadable header aren't charted by the one before it" 
   expect lines.size == 2 and lines[0].starts_with("2! ") and lines[1].starts_with("3! ")
 }
 
+test "a line that can't have changed the columns doesn't stop the charts" {
+  lines = summary(",a,b\n{each("08:00,1,2,a,b", ",mm,mm", ",,", "gauge reset")}\n08:01,1,2\n")
+  expect lines.has("3 08:01: a=1.0 b=2.0")
+}
+
 test "a torn header doesn't hide the next one" {
   expect summary("time,a,b\n08:0time,b,a\ntime,c,a\n08:01,3,1\n") == ["4 08:01: c=3.0 a=1.0"]
 }
@@ -72,8 +77,11 @@ test "a name that isn't UTF-8 doesn't stop the charts" {
 const fragments = ["n,a,b\n", "1,2,3", "7", ",", ".", "\n", "\r", "\"", "#", "é", "\u{feff}", " "]
 
 // A Reader has no `==`, because of the field that only proofs use. These are all of its others.
-fn Reader.state(self) -> (List<Text>, List<Problem>, Int, Header?, List<u8>, Bool) {
-  (@feature_names, @problems, @line_count, @header, @unfinished, @is_after_cr)
+fn Reader.state(
+  self,
+) -> (List<Text>, List<Problem>, Int, (Header?, Int?, List<Text>), List<u8>, Bool) {
+  headers = (@header, @bad_header_line, @first_names)
+  (@feature_names, @problems, @line_count, headers, @unfinished, @is_after_cr)
 }
 
 test "it doesn't matter where the writes were split" (choices: List<u8>, piece_size: u8) {

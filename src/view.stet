@@ -15,6 +15,10 @@ const notice_time = 5s
 pub fn show(edit app: App, save: fn(Change) -> Notebook fails Trouble) {
   top_line(app)
   if app.file_trouble is some(trouble) { ui.label(" {trouble}", style: styles.warning) }
+  if app.production.reader.bad_header_line is some(line) {
+    ui.label(" NOT CHARTING: the header on line {line} is unreadable (e)", style: styles.alarm)
+  }
+
   if app.current_sample() is some(sample) {
     chart_view.show(app)
     ui.column(height: :fixed(3), padding: (1, 0), () => details(app, sample))

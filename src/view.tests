@@ -309,6 +309,13 @@ test "unreadable lines are counted, and e lists them" {
   expect list.contains("Line 4: expected 3 cells") and list.contains("?[2Jgauge reset")
 }
 
+test "it says that it's not charting, from an unreadable header until the next good one" {
+  var bench = Bench.new(header + "P1,10,40\npart,length,\nP2,41,\n")
+  expect bench.press("").contains("NOT CHARTING: the header on line 3 is unreadable")
+  bench.append(header + "P3,11,42\n")
+  expect bench.press("").contains("bore 11 at P3") and not bench.press("").contains("NOT CHARTING")
+}
+
 test "a note whose measurement has gone is on no chart, and l still lists it" {
   var bench = with_alarms()
   expect bench.press("ncburr\rl").contains("length 41.1 at P21 (line 22)")
