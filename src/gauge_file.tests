@@ -39,6 +39,15 @@ test "a line with the wrong shape is reported, and spoils no other" {
   ]
 }
 
+test "a part whose label starts with # isn't passed over in silence" {
+  lines = summary("part,bore\n#123,99\n")
+  expect lines.size == 1 and lines[0].starts_with("2! ")
+}
+
+test "a part with no label is charted, even if the first column has no name" {
+  expect summary(",bore\n,99\n") == ["2 : bore=99.0"]
+}
+
 test "measurements aren't taken for a header" {
   lines = summary(each("1,10.5\n", "bore\n", "n,a,\n", "n;a;b\n"))
   expect lines.size == 1 and lines[0].starts_with("1! expected a header")
