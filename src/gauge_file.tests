@@ -107,6 +107,24 @@ test "no line of any bytes goes by unaccounted for" (line: List<u8>) {
   expect rows.size == 1 or reader.problems.size == 1
 }
 
+const label_parts = ["#", " ", "7", "P", "-", ".", "é", "\t"]
+
+test "a part is charted whatever its label, or else reported if it could be a comment" (
+  choices: List<u8>,
+) {
+  label = choices.first_items(4).map(choice => label_parts[choice % label_parts.size]).join("")
+  quote = each("", "\"")
+  line = "{quote}{label}{quote},99"
+  lines = summary("{each("part", "")},bore\n{line}\n")
+  if line.trim().starts_with("# ") {
+    expect lines.is_empty()
+  } else if line.trim().starts_with("#") {
+    expect lines.size == 1 and lines[0].starts_with("2! ")
+  } else {
+    expect lines == ["2 {label.trim()}: bore=99.0"]
+  }
+}
+
 test "a label has a time only if it has a date too" {
   expect time_in(each("2027-01-06 08:15:30", "2027-01-06T08:15:30")) == "08:15:30"
   expect time_in(each("", "08:15:30", "2027-01-06", "2027-01-06 night", "2027-01-06é")) is none
