@@ -26,6 +26,7 @@
 - A point exactly on a limit is inside it.
 - One point can raise several alarms, and its note is the cause of them all.
 - A blank or unreadable cell doesn't end a run or a drift. The line's other cells are still charted.
+- A line that starts with # is never charted. If it has a comma, and no space after the #, it's reported.
 - A line with too few or too many cells, or a stray quote, isn't charted at all.
 - A later header, with an earlier one's first name or with the columns reordered, applies to the lines
   after it. After one that's unreadable, lines are reported and not charted, and the screen says so,

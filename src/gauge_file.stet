@@ -105,7 +105,19 @@ fn Reader.finish_line(edit self) -> Row? {
   @line_count += 1
 
   text = decoded.trim_prefix(byte_order_mark).trim()
-  if text.is_empty() or text.starts_with("#") { return none }
+  if text.is_empty() { return none }
+  if text.starts_with("#") {
+    // This could be a line that was commented out, or a part such as #123.
+    if text.has(',') and not text.starts_with("# ") {
+      @report(
+        text,
+        "it starts with #. Put a label like that in quotes, or a space after a comment's #",
+      )
+    }
+
+    return none
+  }
+
   @read_line(text) catch Unreadable(failure) {
     @report(text, failure.reason)
     if @is_bad_header(text) { @bad_header_line = @line_count }
@@ -144,7 +156,8 @@ fn Reader.read_line(edit self, text: Str) -> Row? {
 // them is known whatever its first cell is, or the values that follow would go on each other's
 // charts.
 fn Reader.is_header_again(self, header: Header, cells: [Text]) -> Bool {
-  @first_names.has(cells[0])
+  is_unlabeled_part = cells[0].is_empty() and cells.any(cell => cell.to_float() is not none)
+  (@first_names.has(cells[0]) and not is_unlabeled_part)
     or (cells.size == header.features.size + 1 and @ends_in_new_order(header, cells))
 }
 
