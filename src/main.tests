@@ -176,6 +176,15 @@ test "two inspectors at once lose none of each other's notes" with scenarios {
   })
 }
 
+test "Alt-Enter doesn't throw away the note that's being typed" with scenarios {
+  scenarios.run(main, autostart: false, () => {
+    write_file("gauge.csv", good_production)
+    watcher = start("gauge.csv")
+    watcher.type_text("cchipped tool\x1b\rchanged it\r")
+    expect shows(watcher, "Note: chipped tool changed it")
+  })
+}
+
 test "a note that's interrupted is printed" with scenarios {
   scenarios.run(main, autostart: false, () => {
     write_file("gauge.csv", good_production)
