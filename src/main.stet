@@ -66,7 +66,7 @@ fn watch(
 
   // `ui.run` would copy every measurement at each key.
   (ending, received) = terminal.full_screen(time_to_stop, screen => with ScreenIo = screen.io() {
-    ui.run_without_undo(ui.Options { uses_mouse: false, uses_alt: false }, (edit provider) => {
+    ui.run_without_undo(ui.Options { uses_mouse: false }, (edit provider) => {
       with ui.View = edit provider {
         if practice_period is some(period) and ui.every("practice", period) {
           advance_practice(path, period) catch e { app.notice = "The practice line is stuck: {e}" }

@@ -15,7 +15,7 @@ fn Bench.append(edit self, lines: Str) { @app.receive(:grown(copy lines.bytes)) 
 
 // Types the keys, and returns the text on the screen.
 fn Bench.press(edit self, keys: Str) -> Text {
-  @session.send_keys(keys, uses_alt: false)
+  @session.send_keys(keys)
   frame = @session.render((edit provider) => with ui.View = edit provider {
     show(edit @app, change => {
       if @is_disk_full { fail Trouble { message: "the disk is full" } }
