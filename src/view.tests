@@ -232,6 +232,18 @@ test "a baseline that can't be saved isn't used, and can be tried again" {
   expect bench.press("\r").contains("UCL 10.53") and bench.saved.baselines.size == 2
 }
 
+// Two samples, which differ in each of this many features.
+fn with_features(count: Size, size: (Int, Int) = (80, 24)) -> Bench {
+  names = List.filled_by(count, at => ",f{at}").join("")
+  Bench.new("n{names}\n1{",1".repeat(count)}\n2{",2".repeat(count)}\n", size)
+}
+
+test "a long list of limits doesn't hide that they weren't saved" {
+  var bench = with_features(12)
+  bench.is_disk_full = true
+  expect bench.press("b{home}b{page_down}\r").contains("NOT SAVED: the disk is full")
+}
+
 test "a cause is typed at an alarm, and u skips the alarms that have one" {
   var bench = with_alarms()
   expect bench.press("nc").contains("Note on length 41.1 at P21")
