@@ -244,6 +244,23 @@ test "a long list of limits doesn't hide that they weren't saved" {
   expect bench.press("b{home}b{page_down}\r").contains("NOT SAVED: the disk is full")
 }
 
+test "however many limits there are, each can be read, with the keys and any trouble in view" {
+  count = each(1, 2, 5, 6, 7, 30)
+  var bench = with_features(count, (80, each(12, 24, 50)))
+  bench.is_disk_full = true
+  is_refused = each(false, true)
+  var screens: List<Text> = [bench.press(if is_refused { "b{home}b\r" } else { "b{home}b" })]
+  for _ in 0..count { screens.push(bench.press(page_down)) }
+
+  for screen in screens {
+    expect screen.contains("only for f0") and screen.contains("NOT SAVED") == is_refused
+  }
+
+  for at in 0..count {
+    expect screens.any(screen => screen.contains("f{at}: center"))
+  }
+}
+
 test "a cause is typed at an alarm, and u skips the alarms that have one" {
   var bench = with_alarms()
   expect bench.press("nc").contains("Note on length 41.1 at P21")
