@@ -29,11 +29,9 @@ fn confirm_baseline(
 ) {
   ui.dialog("baseline", "Use this stretch as the baseline?", width: width, gap: 1, () => {
     save_trouble(app)
-    ui.column(
-      () => for at, proposal in proposals {
-        describe_proposal(app.production.features[at], proposal)
-      }
-    )
+    ui.scroll("proposals", height: :fit, children: () => {
+      for at, proposal in proposals { describe_proposal(app.production.features[at], proposal) }
+    })
 
     only = "only for {app.feature().name}"
     if ui.is_pressed(:enter, help: "use it") { app.accept_baseline(:all_features, save) }
