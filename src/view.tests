@@ -355,6 +355,19 @@ test "a note whose measurement has gone is on no chart, and l still lists it" {
   expect list.contains("length 41.1 at P21 (not in this file)") and list.contains("burr")
 }
 
+// This fails by running out of time, as searching the file each time takes many minutes.
+test "notes from an earlier file don't slow each new line of a long one" {
+  notes = List.filled_by(200, part => {
+    measurement = anchors.Anchor { feature: "bore", label: "old {part}", value: 10 }
+    notebook.Note { measurement, text: "burr" }
+  })
+
+  var app = App.new("gauge.csv", Notebook { baselines: Map(), notes })
+  app.receive(:grown(concat(["part,bore\n", "P,10\n".repeat(100_000)])))
+  for _ in 0..5_000 { app.receive(:grown(copy "P,10\n".bytes)) }
+  expect app.production.samples.size == 105_000 and app.pinboard.pins.all(pin => pin.place is none)
+}
+
 test "? shows the keys and the marks" {
   var bench = Bench.new("")
   screen = bench.press("?")
