@@ -357,8 +357,15 @@ test "a note whose measurement has gone is on no chart, and l still lists it" {
 
 // This fails by running out of time, as searching the file each time takes many minutes.
 test "notes from an earlier file don't slow each new line of a long one" {
-  notes = List.filled_by(200, part => {
-    measurement = anchors.Anchor { feature: "bore", label: "old {part}", value: 10 }
+  like = anchors.Anchor { feature: "bore", label: "P", value: 10, preceding: List.filled(5, 10) }
+  unlike = [
+    anchors.Anchor { ..like, feature: "depth" },
+    anchors.Anchor { ..like, label: "Q" },
+    anchors.Anchor { ..like, value: 11 },
+    anchors.Anchor { ..like, preceding: [10, 10, 10, 10, 11] },
+  ]
+  notes = List.filled_by(200, repeat => {
+    measurement = anchors.Anchor { ..unlike[repeat % unlike.size], repeat }
     notebook.Note { measurement, text: "burr" }
   })
 
