@@ -73,6 +73,19 @@ pub fn Anchor.find(self, feature: Feature) -> Size? {
   none
 }
 
+// Whether it could name a point from `start` on. This reads only those points.
+pub fn Anchor.may_be_from(self, feature: Feature, start: Size) -> Bool {
+  claim every point in start..feature.samples.size {
+    if names(self, feature, point) { result }
+  }
+
+  for point in start..feature.samples.size {
+    if @fits(feature, point) { return true }
+  }
+
+  false
+}
+
 pub spec fn names(anchor: Anchor, feature: Feature, point: Int) -> Bool {
   0 <= point < feature.samples.size
     and describes(anchor, feature, point)

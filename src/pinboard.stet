@@ -114,8 +114,8 @@ fn place_of(anchor: Anchor, production: Production, first_new: Size) -> Place? {
   feature = production.features[at]
 
   // `find` reads every point, which is too slow to do for each old note as each line arrives.
-  new_points = feature.points_before(first_new)
-  if not feature.chart.values[new_points..].has(anchor.value) { return none }
+  old_points = feature.points_before(first_new)
+  if old_points > 0 and not anchor.may_be_from(feature, old_points) { return none }
   Place { sample: feature.samples[try anchor.find(feature)].index, feature: at }
 }
 
