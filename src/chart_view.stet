@@ -94,6 +94,7 @@ fn plot_point(
   inspected: [Alarm],
 ) -> Point {
   claim result.sample == app.production.features[index].samples[at].index
+  claim identical(result.value, F64(value))
   claim is_right_mark(
     result.mark,
     alarms.any(alarm => alarm.raised == at),
@@ -120,7 +121,7 @@ fn plot_point(
 }
 
 fn values_plot(app: App, index: Size, window: Window) -> Plot {
-  // Each point in the window is plotted with its mark, and nothing else is.
+  // Each point in the window is plotted at its value and with its mark, and nothing else is.
   claim every at, sample in app.production.features[index].samples {
     if window.first <= sample.index < window.end {
       result.points.any(point => is_plot_of(point, app, index, at))
@@ -230,6 +231,7 @@ spec fn is_plot_of(point: Point, app: App, index: Int, at: Int) -> Bool {
   is_beyond = feature.chart.limits is some(limits)
     and (value.units - limits.center.units).abs() > limits.spread.units
   point.sample == feature.samples[at].index
+    and identical(point.value, F64(value))
     and is_right_mark(point.mark, feature.chart.raises(at), is_noted(app, index, at))
     and (point.mark is not none or not is_beyond)
 }

@@ -395,6 +395,31 @@ test "z shows the moving ranges before there's a baseline too" {
   expect screen.contains("moving range") and not screen.contains("UCL")
 }
 
+// The first row of the screen that has this text, and the column where it starts.
+fn position_of(screen: Str, text: Str) -> (Int, Int) {
+  row = screen.lines().find_where(line => line.contains(text)) else panic("{text} isn't shown")
+  (row, screen.lines()[row].cut_text(text).0.char_count())
+}
+
+test "a point is drawn level with the line that has its value, and over its own label" {
+  (value, line) = each(("10.532", "UCL 10."), ("10", "CL  10."), ("9.468", "LCL 9."))
+  var bench = with_baseline()
+  bench.session.resize((80, 60))
+  bench.append("P21,{value},40\n")
+  screen = bench.press(left)
+  expect position_of(screen, "●") == (position_of(screen, line).0, position_of(screen, "╵P21").1)
+}
+
+test "a moving range is drawn level with the line that has its size" {
+  // The bore was 10.1 at P20, and a step's limit is 0.6534.
+  (value, line) = each(("10.1", " 0.00 "), ("9.4466", "UCL 0.6"))
+  var bench = with_baseline()
+  bench.session.resize((80, 60))
+  bench.append("P21,{value},40\n")
+  (_, some(ranges)) = bench.press("z{left}").cut_text("moving range") else panic("it's zoomed")
+  expect position_of(ranges, "●").0 == position_of(ranges, line).0
+}
+
 const all_keys =
   "bbb\r\r\rnpucwelzo?f+-x\x1b".char_list().map(key => "{key}") + [left, right, down, home]
 
