@@ -35,3 +35,8 @@ test "a jump gives the step" {
   expect reasons([-6, 7])
     == ["The step of 13, from -6 to 7, is above the moving range's limit, 12.0."]
 }
+
+test "each pattern has its own letter, which a cause only makes small" {
+  expect Pattern.all.map(pattern => Text(letter(pattern, false))).join("") == "LLRRDDJ"
+  expect Pattern.all.map(pattern => Text(letter(pattern, true))).join("") == "llrrddj"
+}

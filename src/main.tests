@@ -62,6 +62,20 @@ test "the limits outlive a power cut, and a file that no longer has their baseli
   })
 }
 
+test "--notes is where the notes are saved and read, and nothing else is written" with scenarios {
+  scenarios.run(main, autostart: false, () => {
+    write_file("gauge.csv", good_production)
+    first = start("gauge.csv --notes mine.json")
+    first.type_text("b{home}b\rcchipped tool\rq")
+    expect first.wait_for_exit(5s) == 0
+    expect scenarios.read_file("gauge.csv.notes.json") is none
+    expect scenarios.read_file("gauge.csv") == good_production
+
+    second = start("gauge.csv --notes mine.json")
+    expect shows(second, "Note: chipped tool") and shows(second, "UCL 10.53")
+  })
+}
+
 test "it won't start with a notes file that it can't read" with scenarios {
   scenarios.run(main, autostart: false, () => {
     write_file("gauge.csv", good_production)

@@ -300,6 +300,20 @@ test "a note further along a run doesn't count as its cause" {
   expect bench.press("cnew stock\r").contains("1 alarm, all explained")
 }
 
+test "w gives a run's cause from further along it, and not the note that's there" {
+  var bench = with_baseline()
+  bench.append(steady(21, 1) + shifted(22, 12))
+  why = bench.press("cnew stock\rf\roffset changed\rw")
+  expect why.contains("Cause: new stock") and not why.contains("Cause: offset changed")
+}
+
+test "one cause explains every alarm that its point raised" {
+  var bench = with_baseline()
+  bench.append("P21,12,40\n")
+  expect bench.press("").contains("2 alarms, 2 without a cause")
+  expect bench.press("cburr\r").contains("2 alarms, all explained")
+}
+
 test "a note stays with its measurement, whatever the file does while it's typed" {
   var bench = with_alarms()
   _ = bench.press("\rcoolant")
