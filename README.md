@@ -33,8 +33,9 @@ says. In turn it has a spike, a shift, tool wear and a misread. Comments in its 
 
 The first column labels the sample, best with a date and time as here, or else with a part number.
 Each other column is a feature, and a blank cell means that it wasn't measured. Values are under a
-billion, and are read to nine decimal places. A line is read once its line ending has arrived.
-Unreadable lines are counted at the top of the screen, and `e` gives each one's number and reason.
+billion, and are read to nine decimal places. A label that starts with # needs quotes. A line is
+read once its line ending has arrived. Unreadable lines are counted at the top of the screen, and `e`
+gives each one's number and reason.
 
 Baselines and notes are saved as you make them, in gauge.csv.notes.json beside the file, or wherever
 `--notes NOTES` says.
@@ -63,14 +64,15 @@ that return, so that the program doesn't crash is only tested.
 **Readings.** Nothing after the last line ending is read. Each number in a row goes to the feature that
 the header names for its column, and a row with a cell that's neither blank nor a number is reported.
 Each reading is then on that feature's chart once, at its own sample, and nothing else is. Only tested:
-following the file, that each line is read or reported, telling a header from a row, and splitting a
-line into cells and numbers.
+following the file, that each line is read or reported, telling a header from a row, noticing that a
+header is unreadable, and splitting a line into cells and numbers.
 
 **Limits.** The baseline that's offered is made of just the points from one marked end to the other, and
 is refused only if they don't vary. Its center is their mean, and its limits are 2.66 and 3.267 mean
 moving ranges, rounded up in the ninth place. Accepting it saves and then sets what was offered, for
 just the features that were chosen. A chart's limits are its baseline's, and nothing else changes them,
-not even a new file. Only tested: the warnings about a doubtful baseline.
+not even a new file. Only tested: the warnings about a doubtful baseline, and loading the saved ones, at
+the start or when their file appears.
 
 **Alarms.** A chart has one alarm for each run, drift, jump or stretch beyond a limit, raised at the
 first point that justifies it, and no others. No run or drift is missed, or raised again while it goes
@@ -86,10 +88,11 @@ only said if the notebook that came back has that text. Writing a note puts it i
 text that the writer hadn't seen, and changes no other note and no baseline. Saving a baseline changes
 no note, and no other feature's baseline. Only tested: telling whether a label has a date and a time.
 
-**The screen.** Each point in view on an individuals chart is given a letter if it raised an alarm and
-not otherwise, in lower case if it has a note. Any other point with a note is given a `*`, and every
-point beyond a limit has some mark. The current sample is in view if there's room for one. Only tested:
-which letter it is, drawing the marks, the moving range chart, the dialogs, and which key does what.
+**The screen.** Each point in view on an individuals chart is passed on for drawing with its own value.
+It's given a letter if it raised an alarm and not otherwise, in lower case if it has a note. Any other
+point with a note is given a `*`, and every point beyond a limit has some mark. The current sample is in
+view if there's room for one. Only tested: which letter it is, drawing the points, limits and labels,
+the moving range chart, the dialogs, and which key does what.
 
 **Files.** Only saving the notebook and the practice line write to any file, and a save only succeeds
 once its update of the file has. The practice line replaces no file, and adds only to one that it found
