@@ -79,9 +79,7 @@ pub fn App.restore(edit self, saved: Notebook) {
   claim every name: Text { @production.baselines.get(name) == saved.baselines.get(name) }
   claim @pinboard.notes() == saved.notes
 
-  spec before = @production
   @production.set_baselines(saved.baselines)
-  proof @pinboard.outlives_growth(before, @production)
   @pinboard.set_notes(saved.notes, @production)
 }
 
