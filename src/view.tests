@@ -359,6 +359,37 @@ test "it says that it's not charting, from an unreadable header until the next g
   expect bench.press("").contains("bore 11 at P3") and not bench.press("").contains("NOT CHARTING")
 }
 
+const two_parts = "t,bore,length\n1,10,40\n2,11,41\n"
+
+fn Bench.charted(self) -> List<Text> {
+  @app.production.features.map(feature => {
+    values = List.filled_by(feature.samples.size, point => feature.value_text(point))
+    "{feature.name} {values.join(" ")}"
+  })
+}
+
+fn Bench.reported_lines(self) -> List<Int> {
+  @app.production.reader.problems.map(problem => problem.line)
+}
+
+test "a header with a new first name and a new feature stops the charts, until a good one" {
+  var bench = Bench.new(two_parts + "Time,length,depth\n3,42,5\n")
+  expect bench.charted() == ["bore 10 11", "length 40 41"] and bench.reported_lines() == [4, 5]
+  screen = bench.press("")
+  expect screen.contains(" 2 samples") and screen.contains("the header on line 4 is unreadable")
+
+  bench.append("t,length,depth\n4,43,6\n")
+  expect bench.charted() == ["bore 10 11", "length 40 41 43", "depth 6"]
+  expect not bench.press("").contains("NOT CHARTING")
+}
+
+test "a gauge's messages are reported, and charting goes on" {
+  var bench = Bench.new(two_parts + "x,ERR,BAD\n7,length,not seated\n")
+  bench.append("2027-01-06 08:15:30,length,not seated\nWARNING,length\n3t,bore,length\n8,12,42\n")
+  expect bench.charted() == ["bore 10 11 12", "length 40 41 42"]
+  expect bench.reported_lines() == [4, 5, 6, 7, 8]
+}
+
 test "a note whose measurement has gone is on no chart, and l still lists it" {
   var bench = with_alarms()
   expect bench.press("ncburr\rl").contains("length 41.1 at P21 (line 22)")
