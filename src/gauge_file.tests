@@ -75,6 +75,31 @@ test "a line that can't have changed the columns doesn't stop the charts" {
   expect lines.has("3 08:01: a=1.0 b=2.0")
 }
 
+test "just the lines that may be headers stop the charts" {
+  (numbers, dated) = (["7", "9.9E37"], "2027-01-06 08:15:30")
+  words = ["a", "b", "old", "A", "ERR", "", numbers[0], numbers[1]]
+  label = each("Time", "", "08:15:30", numbers[0], dated)
+  rest: List<Str> = [each(words), each(words), "x"].first_items(each(1..=3))
+  var reader = Reader.new()
+  rows = reader.feed("t,old\nt,a,b\n{label},{rest.join(",")}\n8,1,2\n").map(row => row.line)
+
+  known_count = rest.count(cell => cell is "a" | "b" | "old")
+  may_change_columns = rest.size == 2 and rest != ["a", "b"]
+  stops = may_change_columns
+    and if known_count == 2 {
+      rest[0] == rest[1]  // Otherwise it's a good header.
+    } else {
+      known_count == 1 and label != dated and not (rest + [label]).any(cell => numbers.has(cell))
+    }
+
+  if stops {
+    expect reader.bad_header_line == 3 and rows.is_empty()
+    expect reader.problems.map(problem => problem.line) == [3, 4]
+  } else {
+    expect reader.bad_header_line is none and rows.has(4)
+  }
+}
+
 test "a torn header doesn't hide the next one" {
   expect summary("time,a,b\n08:0time,b,a\ntime,c,a\n08:01,3,1\n") == ["4 08:01: c=3.0 a=1.0"]
 }

@@ -123,3 +123,18 @@ test "no damage to a header puts a value on another feature's chart" (starts: Li
     expect feature.chart.values.all(value => value == amounts.Amount(name.value()))
   }
 }
+
+test "whatever a later header calls the first column, no value goes on another feature's chart" {
+  first_name = each("part", "Time", "", "P1part")
+  (first, second, end) = (each(Name.all), each(Name.all), each("", "\""))
+  var production = Production.new(Map())
+  production.feed("part,bore,length\n{first_name},{first.name},{second.name}{end}\n")
+  production.feed("P2,{first.value()},{second.value()}\n")
+
+  // A header with only new names can't be told from a misread.
+  if first is :weight and second is :weight { return }
+  for feature in production.features {
+    name = Name.from_name(feature.name) else panic("{feature.name} is no feature")
+    expect feature.chart.values.all(value => value == amounts.Amount(name.value()))
+  }
+}
