@@ -8,9 +8,6 @@
   new file that repeats all of that can't be told from the old one. That's likely for a file's first
   part, which has no values before it: if part 1 reads 10.5 again tomorrow, it shows today's note,
   against rule 4. Should such a note instead be taken off the chart whenever the file is replaced?
-- Is a line such as `Time,length,depth`, with a new first name and a new feature, a header? It can't be
-  told from a gauge's message such as `WARNING,length,not seated`. So it's reported as unreadable and
-  the columns stay as they were, against rule 8 if it was a header. The alternative is to stop charting.
 - Should a part labeled #123 be charted? It's only reported, as it may be a line that was commented out.
 - If an older copy of the notes file is put back while the program runs, which wins? Here the file does,
   so newer notes are dropped at the next save, against rule 5. Keeping them would also bring back notes

@@ -37,6 +37,20 @@ billion, and are read to nine decimal places. A label that starts with # needs q
 read once its line ending has arrived. Unreadable lines are counted at the top of the screen, and `e`
 gives each one's number and reason.
 
+A later header can change the columns, if it starts with an earlier header's first name, or names a
+known feature for each column. A line such as `Time,length,depth` may be one too, so it counts as an
+unreadable header. That's any other line for which all of these hold:
+- It has as many cells as the header in force.
+- No cell is a number, and the first isn't a date and time.
+- A cell after the first is exactly a known feature's name.
+- The cells after the first aren't just the columns in force, in order.
+
+So a message such as `WARNING,length,not seated` counts too. After an unreadable header the screen
+says NOT CHARTING, and lines are only reported. To get going again, mend that line: give a header the
+first name that the file began with, or put `# ` before a message. The lines after it are then charted.
+Or add a good header at the end of the file, to chart from there on. A header with only new names
+can't be told from a misread, so it's reported and the old columns still apply.
+
 Baselines and notes are saved as you make them, in gauge.csv.notes.json beside the file, or wherever
 `--notes NOTES` says.
 

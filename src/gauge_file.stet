@@ -141,6 +141,10 @@ fn Reader.read_line(edit self, text: Str) -> Row? {
   cells = split_cells(text)
 
   if @header is some(header) and not @is_header_again(header, cells) {
+    if @may_be_header(header, cells) {
+      fail Unreadable { reason: "it may be a header, but doesn't start with \"{@first_names[0]}\"" }
+    }
+
     if @bad_header_line is some(line) {
       fail Unreadable { reason: "it comes after the unreadable header on line {line}" }
     }
@@ -165,7 +169,20 @@ fn Reader.is_header_again(self, header: Header, cells: [Text]) -> Bool {
 fn Reader.is_bad_header(self, text: Str) -> Bool {
   header = @header else return false
   cells = split_cells(text) catch _ { text.split(',').map(cell => Text(cell.trim_chars(quoting))) }
-  (not cells[0].is_empty() and @first_names.has(cells[0])) or @ends_in_new_order(header, cells)
+  (not cells[0].is_empty() and @first_names.has(cells[0]))
+    or @ends_in_new_order(header, cells)
+    or @may_be_header(header, cells)
+}
+
+// A line such as Time,length,depth may be a header with other columns, or a gauge's message. So
+// there's no telling which columns the lines after it have.
+fn Reader.may_be_header(self, header: Header, cells: [Text]) -> Bool {
+  names = cells[1..]
+  names.size == header.features.size
+    and not cells.any(cell => cell.to_float() is not none)
+    and time_in(cells[0]) is none
+    and names.any(name => @feature_names.has(name))
+    and names != header.features.map(feature => @feature_names[feature])
 }
 
 // Whether the last cells name a feature for each column, and not just those that are in force.
