@@ -85,6 +85,24 @@ test "it won't start with a notes file that it can't read" with scenarios {
   })
 }
 
+fn is_refused_as_one_file(arguments: Str) -> Bool {
+  outcome = run_command(arguments)
+  outcome.exit_code == 1 and outcome.stderr.contains("the notes need a file of their own")
+}
+
+fn all_files() -> Map<Text, List<u8>> {
+  var files = Map<Text, List<u8>>()
+  scenarios.main_host().edit_disk(disk => files = disk.files)
+  files
+}
+
+test "it won't start with the notes under the name of a gauge file that's missing" with scenarios {
+  options = each("--notes g.csv", "--notes ./g.csv", "--practice --notes g.csv")
+  scenarios.run(main, autostart: false, () => {
+    expect is_refused_as_one_file("{options} g.csv") and all_files().is_empty()
+  })
+}
+
 test "a note is on its measurement after a power cut and an edit of the file" with scenarios {
   scenarios.run(main, autostart: false, () => {
     noted = "2027-01-06 08:01,10.7\n"
