@@ -103,6 +103,41 @@ test "it won't start with the notes under the name of a gauge file that's missin
   })
 }
 
+const spellings = ["g.csv", "./g.csv", "/here/g.csv", "/here//g.csv", "sub/../g.csv"]
+
+test "one file is refused for both jobs, however it's spelled and whatever it holds"
+    with scenarios {
+  arguments = "{each("", "--practice ")}--notes {each(spellings)} {each(spellings)}"
+  contents: Str? = each(none, good_production, `{"baselines":{},"notes":[]}`)
+  scenarios.run(main, autostart: false, () => {
+    write_file("sub/other", "")
+    if contents is some(text) { write_file("g.csv", text) }
+    before = all_files()
+    expect is_refused_as_one_file(arguments) and all_files() == before
+  })
+}
+
+test "two files are accepted, even if they look alike or the gauge's can't be reached"
+    with scenarios {
+  gauge = each("g.csv", "sub", "sub/other/g.csv", "gone/../g.csv")
+  scenarios.run(main, autostart: false, () => {
+    write_file("sub/other", "")
+    expect shows(start("--notes sub/g.csv {gauge}"), "Waiting for {gauge}")
+  })
+}
+
+test "a note isn't saved if its path has come to lead to the gauge's file" with scenarios {
+  scenarios.run(main, autostart: false, () => {
+    write_file("g.csv", good_production)
+    watcher = start("--notes late/../g.csv g.csv")
+    expect shows(watcher, "4 samples")
+    _ = take_away("g.csv")
+    write_file("late/other", "")
+    watcher.type_text("cchipped tool\r")
+    expect shows(watcher, "NOT SAVED") and scenarios.read_file("g.csv") is none
+  })
+}
+
 test "a note is on its measurement after a power cut and an edit of the file" with scenarios {
   scenarios.run(main, autostart: false, () => {
     noted = "2027-01-06 08:01,10.7\n"
