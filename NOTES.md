@@ -24,7 +24,7 @@
 4. A note is shown on the measurement that I wrote it for, after a restart too, and never on another.
 5. A note that I was told is saved is never lost.
 6. A line that's half written or unreadable is never charted as a measurement, and I'm told of it.
-7. The gauge's file is never changed.
+7. The gauge's file is never changed, and notes are never written under its name.
 8. Each reading is charted once, on its own feature.
 9. Every alarm is marked on its chart, and the keys that go between alarms skip none.
 

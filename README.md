@@ -52,7 +52,10 @@ Or add a good header at the end of the file, to chart from there on. A header wi
 can't be told from a misread, so it's reported and the old columns still apply.
 
 Baselines and notes are saved as you make them, in gauge.csv.notes.json beside the file, or wherever
-`--notes NOTES` says.
+`--notes NOTES` says. If that's the gauge's file, whether or not it exists, the program won't start,
+and exits with 1. It checks again before each save. A symbolic link from one name to the other gets
+round this while the file that it leads to is missing, and so does a difference only in upper and
+lower case, on a disk that ignores case.
 
 ## The charts and the rules
 

@@ -78,6 +78,7 @@ fn watch(
         }
 
         view.show(edit app, change => {
+          notebook.check_own_file(notes_path, path)
           saved = notebook.save(notes_path, change, saved)
           saved
         })
@@ -94,6 +95,10 @@ fn main() -> u8 {
   options = cli.read<Options>("chartwatch") catch e { return cli.report(e) }
   path = options.file.path()
   notes_path: Path = if options.notes is some(file) { file.path() } else { "{path}.notes.json" }
+  notebook.check_own_file(notes_path, path) catch trouble {
+    return io.report(1, "chartwatch: {system.unquoted_line(trouble.message)}")
+  }
+
   saved = notebook.load(notes_path) catch trouble {
     return io.report(1, "chartwatch: can't read the notes: {system.unquoted_line(trouble.message)}")
   }

@@ -78,10 +78,10 @@ test "--notes is where the notes are saved and read, and nothing else is written
 
 test "it won't start with a notes file that it can't read" with scenarios {
   scenarios.run(main, autostart: false, () => {
-    write_file("gauge.csv", good_production)
-    outcome = run_command("gauge.csv --notes gauge.csv")
-    expect outcome.exit_code == 1 and outcome.stderr.contains("gauge.csv isn't a notes file")
-    expect scenarios.read_file("gauge.csv") == good_production
+    write_file("other.csv", good_production)
+    outcome = run_command("gauge.csv --notes other.csv")
+    expect outcome.exit_code == 1 and outcome.stderr.contains("other.csv isn't a notes file")
+    expect scenarios.read_file("other.csv") == good_production
   })
 }
 

@@ -91,6 +91,18 @@ fn write_note(edit notes: List<Note>, measurement: Anchor, was: Str, text: Str) 
   }
 }
 
+// Fails if both paths lead to one file, which needn't exist. A path that can't be followed just now
+// passes, so check again before each save.
+pub fn check_own_file(path: Path, gauge_path: Path) {
+  if path.display() == gauge_path.display() or (is_one_file(path, gauge_path) catch _ { false }) {
+    fail Trouble { message: "the notes need a file of their own, and not the gauge's" }
+  }
+}
+
+fn is_one_file(a: Path, b: Path) -> Bool {
+  io.is_same_file(a, b) or (io.is_within(a, b) and io.is_within(b, a))
+}
+
 pub fn load(path: Path) -> Notebook {
   contents = io.read(path) catch e {
     if e.reason is :missing { return Notebook.new() }
