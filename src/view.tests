@@ -1,5 +1,6 @@
 // A Session runs the view with no terminal.
 
+import json
 import ./anchors
 
 type Bench { app: App, session: ui.Session, saved: Notebook, is_disk_full: Bool = false }
@@ -398,6 +399,56 @@ test "a note whose measurement has gone is on no chart, and l still lists it" {
   expect screen.contains("1 note elsewhere") and not screen.contains("*")
   list = bench.press("l")
   expect list.contains("length 41.1 at P21 (not in this file)") and list.contains("burr")
+}
+
+fn Bench.replace_file(edit self, contents: Str) { @app.receive(:replaced(copy contents.bytes)) }
+
+fn Bench.restart(edit self, contents: Str) {
+  @app = App.new("gauge.csv", @saved)
+  @append(contents)
+}
+
+const first_part = "part,bore\n1,10.5\n"
+const yesterday = "{first_part}2,10.6\n3,10.4\n"
+const today = "{first_part}2,10.3\n3,10.7\n"
+
+fn ten_parts(first: Int) -> List<Text> { List.filled_by(10, at => "{first + at},10.{at}\n") }
+
+test "yesterday's cause isn't shown on today's first part" {
+  var bench = Bench.new(yesterday)
+  _ = bench.press("{home}ccold start\r")
+  if each(false, true) { bench.restart(today) } else { bench.replace_file(today) }
+  screen = bench.press(home)
+  expect not screen.contains("cold start") and screen.contains("1 note elsewhere")
+
+  bench.replace_file(yesterday + ten_parts(4).join(""))
+  expect bench.press(home).contains("Note: cold start")
+}
+
+test "a note on the only part stays there as more arrive" {
+  var bench = Bench.new(first_part)
+  _ = bench.press("cfirst off\r")
+  for line in ten_parts(2) {
+    bench.append(line)
+    expect bench.press(home).contains("Note: first off")
+  }
+
+  bench.restart(first_part + ten_parts(2).join(""))
+  expect bench.press(home).contains("Note: first off")
+}
+
+// This is from before notes remembered a feature's first values.
+const early_notes_file = `{"baselines":{},"notes":[{"measurement":{"feature":"bore","label":"1",`
+  + `"value":10.500000000,"preceding":[],"repeat":0},"text":"cold start"}]}`
+
+test "a note that remembers no first values is shown without them, even once it's reworded" {
+  var bench = Bench.new("")
+  bench.saved = json.decode_saved<Notebook>(early_notes_file)
+  bench.restart(first_part + ten_parts(2)[..9].join(""))
+  expect bench.press(home).contains("Note: cold start")
+  _ = bench.press("c again\r")
+  bench.restart(today)
+  expect bench.press(home).contains("Note: cold start again") and bench.saved.notes.size == 1
 }
 
 // This fails by running out of time, as searching the file each time takes many minutes.
