@@ -1,13 +1,6 @@
 # Notes
 
 ## Open questions about the spec
-- What makes a measurement "the same" in a file that has been edited or replaced? Here it has the same
-  feature, label and value, and among exact repeats the same rank. Unless the label has a date and a
-  time, the five values before it must be the same too, since part numbers come round again. So editing
-  one of those five takes the note off the chart, which seemed better than risking the wrong place. A
-  new file that repeats all of that can't be told from the old one. That's likely for a file's first
-  part, which has no values before it: if part 1 reads 10.5 again tomorrow, it shows today's note,
-  against rule 4. Should such a note instead be taken off the chart whenever the file is replaced?
 - Should a part labeled #123 be charted? It's only reported, as it may be a line that was commented out.
 - If an older copy of the notes file is put back while the program runs, which wins? Here the file does,
   so newer notes are dropped at the next save, against rule 5. Keeping them would also bring back notes
@@ -21,7 +14,8 @@
    new measurements, not a restart, and not a new measurement file.
 2. No point beyond the limits, long run or steady drift goes by without an alarm.
 3. One continuing run is one alarm, raised at the first point that justifies it.
-4. A note is shown on the measurement that I wrote it for, after a restart too, and never on another.
+4. A note is shown on the measurement that I wrote it for, after a restart too, unless one that
+   remembers more is. It's shown only on a measurement that fits all that it remembers.
 5. A note that I was told is saved is never lost.
 6. A line that's half written or unreadable is never charted as a measurement, and I'm told of it.
 7. The gauge's file is never changed, and notes are never written under its name.
@@ -45,6 +39,8 @@
 - A new baseline works the alarms out again. Notes stay on their measurements.
 - A missing or unreadable measurement file is waited for. One that's cut, edited or replaced is read again.
 - A note whose measurement isn't in the file is kept, counted as "elsewhere", and listed by `l`.
+- A note is first written when it's saved, so it remembers first values that arrived while it was typed,
+  unless the file was replaced meanwhile. Rewording it doesn't change what it remembers.
 - A baseline or a note that can't be saved doesn't take effect, and its dialog stays open with the reason.
 - A note that's being typed at Ctrl-C or a signal isn't saved, but is printed.
 - A notes file that can't be read stops the program from starting, and is never overwritten.

@@ -57,6 +57,19 @@ and exits with 1. It checks again before each save. A symbolic link from one nam
 round this while the file that it leads to is missing, and so does a difference only in upper and
 lower case, on a disk that ignores case.
 
+## Where a note is shown
+
+A note remembers its measurement's feature, label and value, and among exact repeats, which one it was.
+Part numbers come round again, so unless the label has a date and a time, it also remembers:
+- the five values before it
+- on one of a feature's first five measurements, that feature's first six values, or as many as there
+  were when the note was first written. Notes that were saved before there was this rule don't.
+
+It's shown only while the file fits all of that, and otherwise counts as "elsewhere". If two notes fit
+one measurement, the one that remembers more is shown, and the other is elsewhere. A file that repeats
+all that a note remembers can't be told apart, nor can identical lines once one is deleted. So dated
+labels are safest.
+
 ## The charts and the rules
 
 Each feature has an individuals chart and a moving range chart. The center is the baseline's mean,
@@ -98,12 +111,13 @@ next or the previous alarm, or the next with no cause, stops at one if there is 
 none. Only tested: the words that explain an alarm, and the counts on the top line.
 
 **Notes.** A note is opened for the measurement under the cursor, and a cause for a point that raised an
-alarm. A note is on the measurement that it describes whenever that's in the file, and never on one
-that differs from that description, as the file grows or is replaced, and at a new start. NOTES.md says
-what a description can't tell apart. What's typed is what's passed on to be saved, and "Note saved." is
+alarm. A note is on the measurement that fits all that it remembers whenever that's in the file, and
+never on another, as the file grows or is replaced, and at a new start. Of several there, the one that
+remembers most is shown. What's typed is what's passed on to be saved, and "Note saved." is
 only said if the notebook that came back has that text. Writing a note puts it in the notebook, keeps a
 text that the writer hadn't seen, and changes no other note and no baseline. Saving a baseline changes
-no note, and no other feature's baseline. Only tested: telling whether a label has a date and a time.
+no note, and no other feature's baseline. Only tested: telling whether a label has a date and a time,
+and counting the notes that are elsewhere.
 
 **The screen.** Each point in view on an individuals chart is passed on for drawing with its own value.
 It's given a letter if it raised an alarm and not otherwise, in lower case if it has a note. Any other

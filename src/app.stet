@@ -1,5 +1,5 @@
 // The state of the interface, and what the inspector can do to it. There are no ports here.
-import ./anchors { Anchor, names }
+import ./anchors { Anchor, names, remembers_all }
 import ./baselines { Baseline, Proposal, is_made_of, picked_points }
 import ./feature { Feature }
 import ./follower { Update }
@@ -385,7 +385,7 @@ fn App.open_alarm_after(self, start: Place?) -> Place? {
   }
 
   var place = try @production.alarm_after(start)
-  while @pinboard.text_at(place) is not none {
+  while @pinboard.note_at(place) is not none {
     invariant every other: Place {
       if @is_open(other) and is_after(other, start) { not is_after(place, other) }
     }
@@ -401,13 +401,33 @@ spec fn App.is_open(self, place: Place) -> Bool {
   @production.raises(place) and not @pinboard.pins.any(pin => pin.place == place)
 }
 
+fn App.place_of(self, point: Size) -> Place {
+  Place { sample: @feature().samples[point].index, feature: @selected }
+}
+
 // The note on one of the selected feature's points.
 pub fn App.note_at(self, point: Size) -> Str? {
   claim every anchor: Anchor {
-    if names(anchor, @feature(), point) { result == text_on(@pinboard.notes(), anchor) }
+    if @is_best_name(anchor, point) and text_on(@pinboard.notes(), anchor) is some(text) {
+      result == text
+    }
   }
 
-  @pinboard.text_at(Place { sample: @feature().samples[point].index, feature: @selected })
+  claim (result is none)
+    == every note in @pinboard.notes() { not names(note.measurement, @feature(), point) }
+
+  (try @pinboard.note_at(@place_of(point))).text
+}
+
+// It names this point of the selected feature, and no note on that point remembers more.
+spec fn App.is_best_name(self, anchor: Anchor, point: Int) -> Bool {
+  @production.features.get(@selected) is some(feature)
+    and names(anchor, feature, point)
+    and every note in @pinboard.notes() {
+      if names(note.measurement, feature, point) {
+        note.measurement.opening.size <= anchor.opening.size
+      }
+    }
 }
 
 // An alarm's cause goes on the point that raised it, wherever in its run the cursor is. Where
@@ -431,14 +451,15 @@ pub fn App.open_cause(edit self) {
 // The open note is for this point of the selected feature, and starts from the text that it has.
 spec fn App.is_noting(self, point: Int) -> Bool {
   @mode is :noting(measurement, was, _)
-    and @production.features.get(@selected) is some(feature)
-    and names(measurement, feature, point)
+    and @is_best_name(measurement, point)
     and was == (text_on(@pinboard.notes(), measurement) else "")
     and @draft == was
 }
 
 pub fn App.open_note(edit self) {
-  claim if old @current_point() is some(point) { @is_noting(point) }
+  claim if old @current_point() is some(point) {
+    @is_noting(point) and @draft == (old @note_at(point) else "")
+  }
 
   point = @current_point() else {
     @notice = "There's no measurement here to put a note on."
@@ -449,8 +470,18 @@ pub fn App.open_note(edit self) {
   sample = feature.samples[point]
   title = "{feature.name} {feature.value_text(point)} at {sample.label}"
   was = Text(@note_at(point) else "")
-  (@mode, @draft, @cursor) =
-    (:noting(anchors.of_point(feature, point), was, title), was, sample.index)
+
+  // A note that's reworded remembers just what it did when it was first written.
+  measurement =
+    @pinboard.note_at(@place_of(point))?.measurement else anchors.of_point(feature, point)
+  (@mode, @draft, @cursor) = (:noting(measurement, was, title), was, sample.index)
+}
+
+// A new note remembers the values that arrived while it was typed, unless the file was replaced,
+// which takes the cursor off its measurement.
+fn App.caught_up(self, opened: Anchor) -> Anchor {
+  if @cursor is none { return opened }
+  opened.caught_up(@feature(), @current_point() else return opened)
 }
 
 // The dialog stays open, with its text, until the note is on the disk.
@@ -459,7 +490,12 @@ pub fn App.save_note(edit self, save: fn(Change) -> Notebook fails Trouble) {
   claim before commit(change, _) {
     old @mode is :noting(opened, seen, _)
       and change is :write_note(noted, replaced, typed)
-      and noted == opened
+      and noted == Anchor { ..opened, opening: noted.opening }
+      and if not seen.is_empty() or old @cursor is none {
+        noted == opened
+      } else if old @current_point() is some(point) and names(opened, old @feature(), point) {
+        names(noted, old @feature(), point) and remembers_all(noted, old @feature(), point)
+      }
       and replaced == seen
       and typed == (old @draft).trim()
   }
@@ -473,14 +509,16 @@ pub fn App.save_note(edit self, save: fn(Change) -> Notebook fails Trouble) {
 
   // The inspector is only told that it's saved if it is.
   claim if @notice != old @notice and @notice == "Note saved." {
-    old @mode is :noting(opened, _, _)
-      and any commit(_, _) returned saved { text_on(saved.notes, opened) == (old @draft).trim() }
+    any commit(change, _) returned saved {
+      change is :write_note(noted, _, _) and text_on(saved.notes, noted) == (old @draft).trim()
+    }
   }
 
-  :noting(measurement, was, _) = @mode else panic("a note is saved from its dialog")
+  :noting(anchor, was, _) = @mode else panic("a note is saved from its dialog")
   text = Text(@draft.trim())
   if text == was and @save_trouble is none { return @close() }
 
+  measurement = if was.is_empty() { @caught_up(anchor) } else { anchor }
   saved = commit(:write_note(measurement, was, text), save) catch trouble {
     @save_trouble = trouble.message
     return

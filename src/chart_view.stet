@@ -104,7 +104,7 @@ fn plot_point(
 
   feature = app.production.features[index]
   sample = feature.samples[at].index
-  has_note = app.pinboard.text_at(Place { sample, feature: index }) is not none
+  has_note = app.pinboard.note_at(Place { sample, feature: index }) is not none
   plain = Point { sample, value: F64(value) }
   if alarms.first_where(alarm => alarm.raised == at) is some(alarm) {
     style = if has_note { styles.noted_mark } else { styles.alarm_mark }

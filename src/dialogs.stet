@@ -128,7 +128,7 @@ fn notes(edit app: App) {
     ui.scroll_list("list", pins.size, follows_end: true, item: at => {
       measurement = pins[at].note.measurement
       value = amounts.format(measurement.value, amounts.places_of(measurement.value))
-      place = if pins[at].place is some(found) {
+      place = if app.pinboard.shown_place(at) is some(found) {
         "line {app.production.samples[found.sample].line}"
       } else {
         "not in this file"

@@ -1,21 +1,36 @@
 // Puts each note on the charts, at the measurement that it was written for.
-import ./anchors { Anchor, names }
+import ./anchors { Anchor, last_remembered, names }
 import ./notebook { Note }
 import ./production { Place, Production }
 
 // A note whose measurement isn't in the file has no place, and is shown on no chart.
 pub data Pin { note: Note, place: Place? }
 
+fn Pin.rank(self) -> Size { @note.measurement.opening.size }
+
 pub type Pinboard {
   pub readonly pins: List<Pin> = [],
-  // The position in `pins` of the note at each place.
+  // The position in `pins` of the note that's shown at each place.
   by_place: Map<Place, Size> = Map(),
 }
   claim is_index_of(@by_place, @pins)
 
 spec fn is_index_of(by_place: Map<Place, Size>, pins: [Pin]) -> Bool {
   every place: Place {
-    by_place.get(place) == pins.find_where(pin => pin.place == place)
+    if by_place.get(place) is some(at) {
+      is_shown(pins, at, place)
+    } else {
+      every pin in pins { pin.place != place }
+    }
+  }
+}
+
+// Of the notes at one place, the first of those that remember most is shown.
+spec fn is_shown(pins: [Pin], at: Int, place: Place) -> Bool {
+  0 <= at < pins.size and pins[at].place == place and every other, pin in pins {
+    if pin.place == place {
+      pin.rank() < pins[at].rank() or (pin.rank() == pins[at].rank() and at <= other)
+    }
   }
 }
 
@@ -45,10 +60,18 @@ pub spec fn is_at(anchor: Anchor, production: Production, place: Place) -> Bool 
   }
 }
 
-spec fn is_not_before(anchor: Anchor, production: Production, sample: Int) -> Bool {
-  every place: Place {
-    if is_at(anchor, production, place) { place.sample >= sample }
+// It's there, and all that it remembers comes before this sample.
+spec fn is_at_before(anchor: Anchor, production: Production, place: Place, sample: Int) -> Bool {
+  production.features.get(place.feature) is some(feature) and any point in 0..feature.samples.size {
+    feature.samples[point].index == place.sample
+      and names(anchor, feature, point)
+      and feature.samples.get(last_remembered(anchor, point)) is some(last)
+      and last.index < sample
   }
+}
+
+spec fn is_not_before(anchor: Anchor, production: Production, sample: Int) -> Bool {
+  every place: Place { not is_at_before(anchor, production, place, sample) }
 }
 
 pub spec fn Pinboard.notes(self) -> [Note] { @pins.map(pin => pin.note) }
@@ -100,7 +123,11 @@ fn index(pins: [Pin]) -> Map<Place, Size> {
 
   var by_place = Map<Place, Size>()
   for at, pin in pins {
-    if pin.place is some(place) { _ = by_place.get_or_insert(place, at) }
+    invariant is_index_of(by_place, pins[..at])
+
+    place = pin.place else continue
+    if by_place.get(place) is some(shown) and pins[shown].rank() >= pin.rank() { continue }
+    by_place[place] = at
   }
 
   by_place
@@ -115,20 +142,29 @@ fn place_of(anchor: Anchor, production: Production, first_new: Size) -> Place? {
 
   // `find` reads every point, which is too slow to do for each old note as each line arrives.
   old_points = feature.points_before(first_new)
-  if old_points > 0 and not anchor.may_be_from(feature, old_points) { return none }
+  if old_points > 0 and not anchor.may_end_from(feature, old_points) { return none }
   Place { sample: feature.samples[try anchor.find(feature)].index, feature: at }
 }
 
-pub fn Pinboard.text_at(self, place: Place) -> Str? {
-  claim result
-    == if @pins.find_where(pin => pin.place == place) is some(at) {
-      some(@pins[at].note.text)
-    } else {
-      none
-    }
+// Of the notes that fit a measurement, this is the one that remembers most.
+pub fn Pinboard.note_at(self, place: Place) -> read Note? {
+  claim (result is none) == every pin in @pins { pin.place != place }
+  claim if result is some(note) {
+    any at, pin in @pins { pin.note == note and is_shown(@pins, at, place) }
+  }
 
-  @pins[try @by_place.get(place)].note.text
+  @pins[try @by_place.get(place)].note
 }
+
+// Where the note at this position in `pins` is shown, unless it's elsewhere.
+pub fn Pinboard.shown_place(self, at: Size) -> Place? {
+  claim every place: Place { (result == place) == is_shown(@pins, at, place) }
+
+  place = try @pins[at].place
+  if @by_place.get(place) == at { place } else { none }
+}
+
+pub fn Pinboard.elsewhere_count(self) -> Int { @pins.size - @by_place.size }
 
 // How many alarms have a cause, which is a note on the point that raised them.
 pub fn Pinboard.explained_count(self, production: Production) -> Int {
@@ -150,7 +186,7 @@ proof fn is_at_one_place(anchor: Anchor, production: Production, a: Place, b: Pl
   claim a == b
 }
 
-// A note stays where it is as the file grows, and one with no place can only be in what's new.
+// A note stays where it is as the file grows, and one with no place needs something that's new.
 pub proof fn Pinboard.outlives_growth(self, before: Production, after: Production) {
   require @matches(before) and after.has_grown_from(before)
   claim @matches_before(after, before.samples.size)
@@ -159,7 +195,7 @@ pub proof fn Pinboard.outlives_growth(self, before: Production, after: Productio
   prove every pin in @pins {
     every place: Place {
       is_at(pin.note.measurement, before, place)
-        == (is_at(pin.note.measurement, after, place) and place.sample < before.samples.size)
+        == is_at_before(pin.note.measurement, after, place, before.samples.size)
     }
   } by {
     stays_at(pin.note.measurement, before, after, place)
@@ -168,13 +204,13 @@ pub proof fn Pinboard.outlives_growth(self, before: Production, after: Productio
 
 proof fn stays_at(anchor: Anchor, before: Production, after: Production, place: Place) {
   require after.has_grown_from(before)
-  claim is_at(anchor, before, place)
-    == (is_at(anchor, after, place) and place.sample < before.samples.size)
+  claim is_at(anchor, before, place) == is_at_before(anchor, after, place, before.samples.size)
 
   if before.features.get(place.feature) is some(earlier) {
     later = after.features[place.feature]
     prove every point in 0..earlier.samples.size {
-      names(anchor, later, point) == names(anchor, earlier, point)
+      names(anchor, earlier, point)
+        == (names(anchor, later, point) and anchor.opening.size <= earlier.samples.size)
     } by {
       anchors.outlives_growth(anchor, earlier, later, point)
     }

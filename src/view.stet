@@ -94,7 +94,7 @@ fn top_line(app: App) {
     runs.push(Run { text: "  {reader.problems.size} unreadable (e)", style: styles.warning })
   }
 
-  loose_count = app.pinboard.pins.count(pin => pin.place is none)
+  loose_count = app.pinboard.elsewhere_count()
   if loose_count > 0 {
     runs.push(Run { text: "  {loose_count.with_noun("note", "notes")} elsewhere (l)" })
   }

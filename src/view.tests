@@ -495,6 +495,7 @@ test "notes from an earlier file don't slow each new line of a long one" {
     anchors.Anchor { ..like, label: "Q" },
     anchors.Anchor { ..like, value: 11 },
     anchors.Anchor { ..like, preceding: [10, 10, 10, 10, 11] },
+    anchors.Anchor { ..like, preceding: [], opening: [10, 11] },
   ]
   notes = List.filled_by(200, repeat => {
     measurement = anchors.Anchor { ..unlike[repeat % unlike.size], repeat }
@@ -585,7 +586,9 @@ test "no keys, lines or screen size crash it or misplace a note" (
     place = pin.place else continue
     feature = bench.app.production.features[place.feature]
     point = feature.point_of(place.sample) else panic("it's on a measurement")
-    expect anchors.of_point(feature, point) == pin.note.measurement
+    whole = anchors.of_point(feature, point)
+    opening = whole.opening.first_items(pin.note.measurement.opening.size)
+    expect anchors.Anchor { ..whole, opening } == pin.note.measurement
   }
 }
 
