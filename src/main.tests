@@ -231,6 +231,103 @@ test "whichever file is back first, the screen is as it is after an ordinary res
   })
 }
 
+const notes_file = "gauge.csv.notes.json"
+
+fn write_thirty_parts() {
+  lines = List.filled_by(30, at => "P{at + 1},10.{at % 2}\n")
+  write_file("gauge.csv", "part,bore\n{lines.join("")}")
+}
+
+fn go_to(sample: Int) -> Text { home + "\x1b[C".repeat(sample - 1) }
+
+fn press(process: HostProcess, keys: Str) {
+  process.type_text(keys)
+  scenarios.wait(1s)
+}
+
+fn write_note(process: HostProcess, sample: Int, text: Str) {
+  press(process, "{go_to(sample)}\r\x15{text}\r")
+}
+
+fn pick_baseline(process: HostProcess, last: Int) { press(process, "{home}b{go_to(last)}b\r") }
+
+fn back_up() -> Text { scenarios.read_file(notes_file) else panic("it was written") }
+
+// The notes on the first three samples, when there are none elsewhere.
+fn first_notes(process: HostProcess) -> List<Text> {
+  List.filled_by(3, at => {
+    press(process, go_to(at + 1))
+    shown = screen(process)
+    expect not shown.contains("elsewhere")
+    Text((shown.cut_text("Note: ").1 else "").cut('\n').0.trim())
+  })
+}
+
+test "a backup that's put back while it runs loses no newer note" with scenarios {
+  scenarios.run(main, autostart: false, () => {
+    write_thirty_parts()
+    watcher = start("gauge.csv")
+    write_note(watcher, 1, "one")
+    backup = back_up()
+    write_note(watcher, 2, "two")
+    write_file(notes_file, backup)
+    write_note(watcher, 3, "three")
+    expect first_notes(watcher) == ["one", "two", "three"]
+    expect first_notes(start("gauge.csv")) == ["one", "two", "three"]
+  })
+}
+
+test "a backup that's put back undoes no rewording, removal or baseline" with scenarios {
+  scenarios.run(main, autostart: false, () => {
+    write_thirty_parts()
+    first = start("gauge.csv")
+    pick_baseline(first, 20)
+    write_note(first, 1, "chip")
+    write_note(first, 2, "burr")
+    backup = back_up()
+    write_note(first, 1, "chip in the chuck")
+    write_note(first, 2, "")
+    pick_baseline(first, 30)
+    write_file(notes_file, backup)
+    write_note(first, 3, "coolant")
+
+    second = start("gauge.csv")
+    expect first_notes(second) == ["chip in the chuck", "", "coolant"]
+    expect shows(second, "baseline 30 points, P1 to P30")
+  })
+}
+
+test "the only note stays removed, though the program is then looking for notes" with scenarios {
+  is_away_first = each(false, true)
+  scenarios.run(main, autostart: false, () => {
+    write_thirty_parts()
+    watcher = start("gauge.csv")
+    write_note(watcher, 1, "chip")
+    backup = back_up()
+    write_note(watcher, 1, "")
+    if is_away_first { _ = take_away(notes_file) }
+    scenarios.wait(1s)
+    write_file(notes_file, backup)
+    scenarios.wait(1s)
+    write_note(watcher, 3, "coolant")
+    expect first_notes(start("gauge.csv")) == ["", "", "coolant"]
+  })
+}
+
+test "what another copy has reworded or removed still stands" with scenarios {
+  scenarios.run(main, autostart: false, () => {
+    write_thirty_parts()
+    first = start("gauge.csv")
+    write_note(first, 1, "chip")
+    write_note(first, 2, "burr")
+    second = start("gauge.csv")
+    write_note(second, 1, "swarf")
+    write_note(second, 2, "")
+    write_note(first, 3, "coolant")
+    expect first_notes(start("gauge.csv")) == ["swarf", "", "coolant"]
+  })
+}
+
 test "two inspectors at once lose none of each other's notes" with scenarios {
   scenarios.run(main, autostart: false, () => {
     write_file("gauge.csv", good_production)
