@@ -96,3 +96,94 @@ test "a save that's cut short at any point harms nothing that was saved before" 
   expect saved_texts() == ["worn tool", "cold start"]
     or (not is_saved and saved_texts() == ["worn tool"])
 }
+
+// The rest is a model of who knows of which change, as copies of the program share a file that's
+// also backed up and put back. Changes are numbered, and a text or a baseline is its number.
+
+type Inspector = ann | bob | cy
+type Topic = first_note | second_note | limits
+type Action = change(Inspector, Topic) | clear(Inspector) | restart(Inspector) | put_back(u8) | lose
+type Actions = List<Action> where 8 <= it.size <= 20
+
+// `seen` is the changes that its maker knew of, and `was` the text that they started from.
+data Made { topic: Topic, was: Text, text: Text, seen: Set<Int> }
+data Holder { notebook: Notebook, knows: Set<Int> = Set() }
+
+fn Topic.text_in(self, notebook: Notebook) -> Text {
+  if self is :limits { return notebook.baselines.get("bore")?.first_label else "" }
+  notebook.notes.first_where(note => note.measurement == part(Int(self)))?.text else ""
+}
+
+fn bore_from(label: Str) -> Change {
+  limits = Limits { center: 10, spread: 1, max_range: 2 }
+  baseline = Baseline { limits, first_label: label, last_label: "P20", count: 20 }
+  :set_baselines(Map.of_pairs([("bore", baseline)]))
+}
+
+fn Holder.expect_all_it_knows(self, changes: [Made], topic: Topic) {
+  numbers = @knows.filter(number => changes[number].topic == topic).keys().sorted()
+  text = topic.text_in(@notebook)
+  latest = numbers.last() else {
+    expect text.is_empty()
+    return
+  }
+
+  // The latest change stands alone, unless it's to a note on which some writer missed another.
+  took_turns = numbers.all(later => {
+    numbers.all(other => other >= later or changes[later].seen.has(other))
+  })
+
+  if topic is :limits or took_turns {
+    expect text == changes[latest].text
+    return
+  }
+
+  // Then a text is only gone if someone had it in front of them, and changed it.
+  for number in numbers {
+    written = changes[number].text
+    expect text.contains(written) or numbers.any(other => changes[other].was.contains(written))
+  }
+}
+
+test "a save keeps all that the file or the program knew" (actions: Actions) {
+  var copies = List.filled(Inspector.all.size, Holder { notebook: Notebook.new() })
+  var changes = List<Made>(), file_knows = Set<Int>(), backups = List<(Text, Set<Int>)>()
+  for action in actions {
+    _ = tasks.sleep(1s)
+    (who, topic, text) = match action {
+      :change(who, topic) => (who, topic, "<{changes.size}>")
+      :clear(who) => (who, Topic.first_note, Text(""))
+      :restart(who) => {
+        copies[Int(who)] = Holder { notebook: load("notes.json"), knows: file_knows }
+        continue
+      }
+      :put_back(at) if not backups.is_empty() => {
+        io.save("notes.json", backups[at % backups.size].0)
+        file_knows = backups[at % backups.size].1
+        continue
+      }
+      :put_back(_) | :lose => {
+        io.remove("notes.json")
+        file_knows = Set()
+        continue
+      }
+    }
+
+    edit mine = copies[Int(who)]
+    was = topic.text_in(mine.notebook)
+    change = if topic is :limits {
+      bore_from(text)
+    } else {
+      :write_note(part(Int(topic)), was, text)
+    }
+
+    file_knows.add_all(mine.knows)
+    file_knows.add(changes.size)
+    changes.push(Made { topic, was, text, seen: mine.knows })
+    mine = Holder { notebook: save("notes.json", change, mine.notebook), knows: file_knows }
+    backups.push((io.read_text("notes.json"), file_knows))
+
+    expect load("notes.json") == mine.notebook
+    for checked in Topic.all { mine.expect_all_it_knows(changes, checked) }
+  }
+}
