@@ -2,9 +2,6 @@
 
 ## Open questions about the spec
 - Should a part labeled #123 be charted? It's only reported, as it may be a line that was commented out.
-- If an older copy of the notes file is put back while the program runs, which wins? Here the file does,
-  so newer notes are dropped at the next save, against rule 5. Keeping them would also bring back notes
-  that another inspector removed, unless removals were recorded.
 - Does any gauge drop its oldest line as it adds one? Each such change counts as a new file, which
   sends the cursor back to following and cancels a baseline that's being picked.
 - Is each line one part? It's taken to be, so there are no subgroups and no X-bar chart.
@@ -16,7 +13,8 @@
 3. One continuing run is one alarm, raised at the first point that justifies it.
 4. A note is shown on the measurement that I wrote it for, after a restart too, unless one that
    remembers more is. It's shown only on a measurement that fits all that it remembers.
-5. A note that I was told is saved is never lost.
+5. A note that I was told is saved is never lost. No save loses a note or baseline that the program
+   knew, unless an inspector changed or removed it.
 6. A line that's half written or unreadable is never charted as a measurement, and I'm told of it.
 7. The gauge's file is never changed, and notes are never written under its name.
 8. Each reading is charted once, on its own feature.
@@ -50,6 +48,8 @@
   it had when it was last read or saved. To start afresh, quit first.
 - Copies of the program may share a notes file. Each sees the others' notes when it next saves one, and
   their baselines when it restarts, or both at once if it has neither yet. If two write on one
-  measurement, both texts are kept.
+  measurement, both texts are kept: joined by " / ", or as two notes if one remembers more.
+- If a backup hid one copy's change from another, and both changed the same thing, the next save by the
+  first keeps both texts, a text over a removal, and the baseline that was picked later by their clocks.
 - The practice line writes only to a file that it began, and carries on from there. Its times are in UTC.
 - A chart's scale stops at three times the limits' distance, and a point beyond that is drawn at the edge.

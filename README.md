@@ -57,6 +57,17 @@ and exits with 1. It checks again before each save. A symbolic link from one nam
 round this while the file that it leads to is missing, and so does a difference only in upper and
 lower case, on a disk that ignores case.
 
+The notes file also records that each change was made, though not the old text. So if an older copy is
+put back while the program runs, the next save keeps all that the program knew: newer notes,
+rewordings, removals and baselines. What another running copy has since written, reworded or removed
+still stands. There are limits:
+- What the backup lacks is only in the program's memory until that save. A backup that's put back while
+  nothing runs, or with no save before the program quits, is taken as it is.
+- Edits by hand aren't recorded, so a backup can undo one.
+- Nor were changes made by versions that kept no record. If a backup is from before such a change, a
+  note that was removed comes back, and one that was reworded gets both texts. Those versions can't
+  read a notes file that this one has saved, so update all the copies that share one.
+
 ## Where a note is shown
 
 A note remembers its measurement's feature, label and value, and among exact repeats, which one it was.
@@ -119,6 +130,11 @@ text that the writer hadn't seen, and changes no other note and no baseline. Sav
 no note, and no other feature's baseline. Only tested: telling whether a label has a date and a time,
 and counting the notes that are elsewhere.
 
+**Backups.** When the notes file is merged with what the program knew, a note or a baseline is as one
+side has it if only that side records changes to it that the other lacks. If both do, both texts are
+kept, and one of the two baselines. Only tested: that each change is recorded, that each save merges,
+that the later baseline is the one kept, and files that have no record.
+
 **The screen.** Each point in view on an individuals chart is passed on for drawing with its own value.
 It's given a letter if it raised an alarm and not otherwise, in lower case if it has a note. Any other
 point with a note is given a `*`, and every point beyond a limit has some mark. The current sample is in
@@ -141,6 +157,7 @@ restarts. test/run.stet runs the built program on a million samples.
 | follower, gauge_file, amounts | From the file's bytes to rows of exact numbers |
 | limits, baselines, rules, chart | Limits and alarms. rules_spec says what the alarms have to be |
 | feature, production | All that the file has said |
-| anchors, notebook, pinboard | Naming a measurement, saving notes, and finding their places |
+| anchors, pinboard | Naming a measurement, and finding each note's place |
+| notebook, history | Saving notes and baselines, and telling older ones from newer |
 | app, view, chart_view, plot, dialogs, explain, styles | The interface |
 | practice | The simulated line |

@@ -524,7 +524,7 @@ pub fn App.save_note(edit self, save: fn(Change) -> Notebook fails Trouble) {
     return
   }
 
-  kept = saved.notes.first_where(note => note.measurement == measurement)?.text else ""
+  kept = saved.text_of(measurement)
   @pinboard.set_notes(saved.notes, @production)
   @close()
   @notice = if kept != text {

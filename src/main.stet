@@ -41,7 +41,7 @@ fn read_news(edit app: App, edit follower: Follower, path: Path) {
 // Notes that were missing at the start may come back too.
 fn look_for_notes(edit app: App, edit saved: Notebook, path: Path) {
   if not app.has_no_notebook() { return }
-  saved = notebook.load(path) catch trouble {
+  saved = notebook.load(path, saved) catch trouble {
     app.file_trouble = "Waiting for the notes: {trouble.message}"
     return
   }

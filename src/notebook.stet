@@ -3,11 +3,12 @@ import io
 import json { Json }
 import ./anchors { Anchor }
 import ./baselines { Baseline }
+import ./history { Edit, Subject, has_news }
 
 pub data Note { measurement: Anchor, text: Text }
 
-// The baselines go by their features' names.
-pub data Notebook { baselines: Map<Text, Baseline>, notes: List<Note> }
+// The baselines go by their features' names. `edits` has every change that led here, even removals.
+pub data Notebook { baselines: Map<Text, Baseline>, notes: List<Note>, edits: List<Edit> = [] }
 
 pub Notebook is Json { is_saved = true }
 
@@ -15,6 +16,13 @@ pub type Change =
   | set_baselines(Map<Text, Baseline>)
   // `was` is the text that the writer started from. An empty text stands for no note.
   | write_note(measurement: Anchor, was: Text, text: Text)
+
+fn Change.subjects(self) -> List<Subject> {
+  match self {
+    :set_baselines(chosen) => chosen.keys().map(name => Subject.baseline(name))
+    :write_note(measurement, _, _) => [Subject.note(measurement)]
+  }
+}
 
 pub data Trouble { message: Text }
 
@@ -79,6 +87,10 @@ pub fn Notebook.apply(edit self, change: Change) {
 
 // If someone else has written there since `was` was read, both texts are kept.
 fn write_note(edit notes: List<Note>, measurement: Anchor, was: Str, text: Str) {
+  claim every other: Anchor {
+    other == measurement or text_on(notes, other) == text_on(old notes, other)
+  }
+
   at = notes.find_where(note => note.measurement == measurement) else {
     if not text.is_empty() { notes.push(Note { measurement, text }) }
     return
@@ -89,6 +101,56 @@ fn write_note(edit notes: List<Note>, measurement: Anchor, was: Str, text: Str) 
   } else if notes[at].text != text and text != was and not text.is_empty() {
     notes[at].text.add(" / {text}")
   }
+}
+
+// Adds the changes that `known` has and this notebook lacks, as it does if it's from a backup.
+fn Notebook.merge(edit self, known: Notebook) {
+  claim every measurement: Anchor { is_merged_note(old self, known, @notes, measurement) }
+  claim every name: Text {
+    is_merged_baseline(old self, known, @baselines.get(name), name)
+  }
+
+  claim every made: Edit {
+    @edits.has(made) == ((old @edits).has(made) or known.edits.has(made))
+  }
+
+  (missing, unseen) = (history.news(known.edits, @edits), history.news(@edits, known.edits))
+  for subject, changed_at in missing {
+    invariant if has_one_note_each(old @notes) { has_one_note_each(@notes) }
+    invariant every on: Anchor {
+      if _rest.has(:note(on)) {
+        text_on(@notes, on) == text_on(old @notes, on)
+      } else {
+        is_merged_note(old self, known, @notes, on)
+      }
+    }
+
+    invariant every name: Text {
+      if _rest.has(:baseline(name)) {
+        @baselines.get(name) == (old @baselines).get(name)
+      } else {
+        is_merged_baseline(old self, known, @baselines.get(name), name)
+      }
+    }
+
+    match subject {
+      :note(measurement) => {
+        was = if unseen.has(subject) { "" } else { @text_of(measurement) }
+        write_note(edit @notes, measurement, was, known.text_of(measurement))
+      }
+      :baseline(name) => {
+        if unseen.get(subject) is some(at) and at > changed_at { continue }
+        if known.baselines.get(name) is some(baseline) { @baselines[name] = baseline }
+      }
+    }
+  }
+
+  @edits = Set.of(@edits + known.edits).keys()
+}
+
+// This is empty if there's no note.
+pub fn Notebook.text_of(self, measurement: Anchor) -> Text {
+  @notes.first_where(note => note.measurement == measurement)?.text else ""
 }
 
 // Fails if both paths lead to one file, which needn't exist. A path that can't be followed just now
@@ -103,18 +165,21 @@ fn is_one_file(a: Path, b: Path) -> Bool {
   io.is_same_file(a, b) or (io.is_within(a, b) and io.is_within(b, a))
 }
 
-pub fn load(path: Path) -> Notebook {
+// Returns what the file holds, with whatever it lacks of the notebook that was last read or saved.
+pub fn load(path: Path, last_known: Notebook = Notebook.new()) -> Notebook {
   contents = io.read(path) catch e {
-    if e.reason is :missing { return Notebook.new() }
+    if e.reason is :missing { return last_known }
     fail Trouble { message: "{e.unquoted()}" }
   }
 
-  decode(path, contents)
+  var notebook = decode(path, contents)
+  notebook.merge(last_known)
+  notebook
 }
 
 // Makes the change to what the file holds now, since another inspector may be using it too, and
-// returns the result once it's safely on the disk. If the file has gone, `last_known` stands in for
-// it, as that may be the only copy left.
+// returns the result once it's safely on the disk. If the file has gone or is an older one, what
+// it lacks is taken from `last_known`, as that may be the only copy left.
 pub fn save(path: Path, change: Change, last_known: Notebook) -> Notebook {
   claim if succeeds {
     any io.update(updated, _, _, _) returned _ { updated == path }
@@ -122,10 +187,13 @@ pub fn save(path: Path, change: Change, last_known: Notebook) -> Notebook {
 
   claim never uses files except [io.update]
 
+  edits = change.subjects().map(subject => Edit.made_now(subject))
   var notebook = Notebook.new()
   io.update(path, wait: max_wait, f: contents => {
     notebook = if contents is some(saved) { decode(path, saved) } else { last_known }
+    notebook.merge(last_known)
     notebook.apply(change)
+    notebook.edits.extend(edits)
     "{json.pretty(json.encode(notebook))}\n".into_bytes()
   }) catch io.Error(e) {
     fail Trouble { message: "{e.unquoted()}" }
@@ -136,9 +204,20 @@ pub fn save(path: Path, change: Change, last_known: Notebook) -> Notebook {
 
 // A damaged file is never taken for an empty one, or the next save would erase it.
 fn decode(path: Path, contents: [u8]) -> Notebook {
-  json.decode_saved<Notebook>(contents) catch e {
+  var notebook = json.decode_saved<Notebook>(contents) catch e {
     fail Trouble { message: "{path.display()} isn't a notes file: {e}" }
   }
+
+  notebook.edits.append(notebook.unrecorded_edits())
+  notebook
+}
+
+// Nothing records what was added by hand, or saved before notebooks had edits.
+fn Notebook.unrecorded_edits(self) -> List<Edit> {
+  recorded = Set.of(@edits.map(made => made.subject))
+  var found = @notes.map(note => Edit.found(:note(note.measurement), note.text))
+  for name, baseline in @baselines { found.push(Edit.found(:baseline(name), "{baseline}")) }
+  found.filter(made => not recorded.has(made.subject))
 }
 
 // If a file that was edited by hand has several notes on one measurement, the first counts.
@@ -147,3 +226,25 @@ pub spec fn text_on(notes: [Note], measurement: Anchor) -> Text? {
 }
 
 spec fn has_one_note_each(notes: [Note]) -> Bool { notes.all_distinct(note => note.measurement) }
+
+// A note that just one side has changed is as that side has it. If both have, both texts are kept.
+spec fn is_merged_note(file: Notebook, known: Notebook, notes: [Note], on: Anchor) -> Bool {
+  (theirs, ours, merged) = (text_on(file.notes, on), text_on(known.notes, on), text_on(notes, on))
+  if not has_news(known.edits, file.edits, :note(on)) {
+    merged == theirs
+  } else if has_news(file.edits, known.edits, :note(on)) {
+    (merged else "").starts_with(theirs else "") and (merged else "").ends_with(ours else "")
+  } else if ours is some(text) and not text.is_empty() {
+    merged == text
+  } else {
+    merged is none or not has_one_note_each(file.notes)
+  }
+}
+
+// Likewise for a baseline, except that if both have changed it, it's one of the two.
+spec fn is_merged_baseline(file: Notebook, known: Notebook, merged: Baseline?, name: Text) -> Bool {
+  theirs = file.baselines.get(name)
+  ours = known.baselines.get(name) else return merged == theirs
+  if not has_news(known.edits, file.edits, :baseline(name)) { return merged == theirs }
+  merged == ours or (merged == theirs and has_news(file.edits, known.edits, :baseline(name)))
+}

@@ -97,6 +97,54 @@ test "a save that's cut short at any point harms nothing that was saved before" 
     or (not is_saved and saved_texts() == ["worn tool"])
 }
 
+// Writes a file as the program did before it recorded edits.
+fn save_without_edits(changes: [Change]) {
+  var notebook = Notebook.new()
+  for change in changes { notebook.apply(change) }
+  io.save("notes.json", json.encode(notebook).replace(`,"edits":[]`, ""))
+}
+
+test "a backup that has no record of edits undoes nothing that was changed since" {
+  early = [bore_from("P1"), :write_note(part(1), "", "chip"), :write_note(part(2), "", "burr")]
+  save_without_edits(early)
+  var known = save("notes.json", :write_note(part(1), "chip", "swarf"), load("notes.json"))
+  known = save("notes.json", :write_note(part(2), "burr", ""), known)
+  known = save("notes.json", bore_from("P2"), known)
+  save_without_edits(early)
+  known = save("notes.json", :write_note(part(3), "", "coolant"), known)
+  expect saved_texts() == ["swarf", "coolant"] and Topic.limits.text_in(known) == "P2"
+}
+
+test "if neither file has a record of edits, all texts and the baseline in use are kept" {
+  save_without_edits([
+    bore_from("P2"),
+    :write_note(part(1), "", "swarf"),
+    :write_note(part(2), "", "burr"),
+  ])
+  known = load("notes.json")
+  save_without_edits([bore_from("P1"), :write_note(part(1), "", "chip")])
+  saved = save("notes.json", :write_note(part(3), "", "coolant"), known)
+  expect saved_texts() == ["chip / swarf", "burr", "coolant"]
+    and Topic.limits.text_in(saved) == "P2"
+}
+
+test "a text that was removed stands if another copy writes it afresh on a backup" {
+  _ = write(2, "", "burr")
+  backup = io.read("notes.json")
+  known = save("notes.json", :write_note(part(1), "chip", ""), write(1, "", "chip"))
+  io.save("notes.json", backup)
+  _ = write(1, "", "chip")
+  _ = save("notes.json", bore_from("P1"), known)
+  expect saved_texts() == ["burr", "chip"]
+}
+
+test "a note that's reworded by hand in the file stays so" {
+  known = write(1, "", "chip")
+  io.save("notes.json", io.read_text("notes.json").replace("chip", "swarf"))
+  _ = save("notes.json", bore_from("P1"), known)
+  expect saved_texts() == ["swarf"]
+}
+
 // The rest is a model of who knows of which change, as copies of the program share a file that's
 // also backed up and put back. Changes are numbered, and a text or a baseline is its number.
 

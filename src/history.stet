@@ -1,0 +1,36 @@
+// A record of each change to a notebook, which tells an older copy of a note or a baseline from a
+// newer one. A count of saves wouldn't, since a backup that's put back can then be added to.
+import crc
+import ./anchors { Anchor }
+
+pub type Subject = note(Anchor) | baseline(feature: Text)
+
+// `id` tells apart the edits that have the same time.
+pub data Edit { subject: Subject, at: Moment, id: u32 }
+
+pub fn Edit.made_now(take subject: Subject) -> Edit {
+  Edit { subject, at: Clock.now(), id: u32(Random.below(1 << 32)) }
+}
+
+// Stands in for an edit that wasn't recorded. It's the same for all who read the same contents.
+pub fn Edit.found(take subject: Subject, contents: Str) -> Edit {
+  Edit { subject, at: Moment.epoch(), id: crc.crc32(0, contents) }
+}
+
+pub spec fn has_news(edits: [Edit], other: [Edit], subject: Subject) -> Bool {
+  any made in edits { made.subject == subject and not other.has(made) }
+}
+
+// The subjects of the edits that `other` lacks, each with the time of its latest.
+pub fn news(edits: [Edit], other: [Edit]) -> Map<Subject, Moment> {
+  claim every subject: Subject { result.has(subject) == has_news(edits, other, subject) }
+
+  shared = Set.of(other)
+  var latest = Map<Subject, Moment>()
+  for made in edits {
+    if shared.has(made) { continue }
+    latest[made.subject] = max(made.at, latest.get(made.subject) else made.at)
+  }
+
+  latest
+}
