@@ -1,10 +1,7 @@
 # Notes
 
 ## Open questions about the spec
-- Should a part labeled #123 be charted? It's only reported, as it may be a line that was commented out.
-- Does any gauge drop its oldest line as it adds one? Each such change counts as a new file, which
-  sends the cursor back to following and cancels a baseline that's being picked.
-- Is each line one part? It's taken to be, so there are no subgroups and no X-bar chart.
+None.
 
 ## Rules that must always hold
 1. My limits come from the baseline that I picked, and nothing moves them until I pick another: not

@@ -37,6 +37,10 @@ billion, and are read to nine decimal places. A label that starts with # needs q
 read once its line ending has arrived. Unreadable lines are counted at the top of the screen, and `e`
 gives each one's number and reason.
 
+Each line is one part, so there are no subgroups. A file that changes other than by growing counts as
+replaced, and so does one that drops its oldest line as it adds another. It's read again, the cursor
+goes back to following, and a baseline that's being picked is canceled.
+
 A later header can change the columns, if it starts with an earlier header's first name, or names a
 known feature for each column. A line such as `Time,length,depth` may be one too, so it counts as an
 unreadable header. That's any other line for which all of these hold:
