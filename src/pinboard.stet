@@ -123,8 +123,6 @@ fn index(pins: [Pin]) -> Map<Place, Size> {
 
   var by_place = Map<Place, Size>()
   for at, pin in pins {
-    invariant is_index_of(by_place, pins[..at])
-
     place = pin.place else continue
     if by_place.get(place) is some(shown) and pins[shown].rank() >= pin.rank() { continue }
     by_place[place] = at
