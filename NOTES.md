@@ -4,21 +4,25 @@
 None.
 
 ## Rules that must always hold
-1. My limits come from the baseline that I picked, and nothing moves them until I pick another: not
-   new measurements, not a restart, and not a new measurement file.
-2. No point beyond the limits, long run or steady drift goes by without an alarm.
-3. One continuing run is one alarm, raised at the first point that justifies it.
+1. A phase's limits come from the baseline that I picked for it, or until then are a copy of those in
+   force where it started. Nothing moves them until I pick another: not new measurements, not a
+   restart, and not a new measurement file.
+2. Within a phase, no point beyond the limits, long run or steady drift goes by without an alarm.
+3. Within a phase, one continuing run is one alarm, raised at the first point that justifies it.
 4. A note is shown on the measurement that I wrote it for, after a restart too, unless one that
    remembers more is. It's shown only on a measurement that fits all that it remembers.
-5. A note that I was told is saved is never lost. No save loses a note or baseline that the program
-   knew, unless an inspector changed or removed it.
+5. A note that I was told is saved is never lost. No save loses a note, a baseline, a phase or a
+   phase's limits that the program knew, unless an inspector changed or removed it.
 6. A line that's half written or unreadable is never charted as a measurement, and I'm told of it.
 7. The gauge's file is never changed, and notes are never written under its name.
 8. Each reading is charted once, on its own feature.
 9. Every alarm is marked on its chart, and the keys that go between alarms skip none.
+10. A measurement is judged only by its own phase's limits, and no alarm spans two phases.
+11. Starting or removing a phase, or picking its baseline, moves no note. Before it and in later phases,
+    the limits and the alarms raised stay the same.
 
 ## Other rules
-- A feature with no baseline is charted, but raises no alarms, and its title says so.
+- A phase with no limits is charted, but raises no alarms, and its title says so.
 - Every point is judged, including those in and before the baseline.
 - A point exactly on a limit is inside it.
 - One point can raise several alarms, and its note is the cause of them all.
@@ -31,22 +35,33 @@ None.
 - Lines may end in LF, CR LF or CR.
 - A baseline of under 20 points, or with alarms of its own, is allowed after a warning.
 - A feature that doesn't vary in the baseline keeps the limits that it had, if any.
-- A new baseline works the alarms out again. Notes stay on their measurements.
+- A new baseline works its phase's alarms out again. Notes stay on their measurements.
+- Only a feature's own points say which phase a baseline is for, and not samples that left it blank.
+- "All features" means those that the file had named when `s` was pressed. A feature that turns up later
+  doesn't get the phase.
+- A phase that's being named stays open if the file is replaced, and keeps its time and its features.
 - A missing or unreadable measurement file is waited for. One that's cut, edited or replaced is read again.
 - A note whose measurement isn't in the file is kept, counted as "elsewhere", and listed by `l`.
 - A note is first written when it's saved, so it remembers first values that arrived while it was typed,
   unless the file was replaced meanwhile. Rewording it doesn't change what it remembers.
-- A baseline or a note that can't be saved doesn't take effect, and its dialog stays open with the reason.
+- A baseline, a note or a change to a phase that can't be saved doesn't take effect, and its dialog
+  stays open with the reason.
 - A note that's being typed at Ctrl-C or a signal isn't saved, but is printed.
 - A notes file that can't be read stops the program from starting, and is never overwritten.
-- A notes file that's missing at the start is looked for until there's a baseline or a note, and is
-  taken up if it appears, as when a share reconnects. If it can't be read then, the screen says so.
+- A notes file that's missing at the start is looked for until there's a baseline, a phase or a note,
+  and is taken up if it appears, as when a share reconnects. If it can't be read then, the screen says so.
 - A notes file that goes missing while the program runs is written again at the next save, with all that
   it had when it was last read or saved. To start afresh, quit first.
 - Copies of the program may share a notes file. Each sees the others' notes when it next saves one, and
-  their baselines when it restarts, or both at once if it has neither yet. If two write on one
+  their baselines and phases when it restarts, or all at once if it has none yet. If two write on one
   measurement, both texts are kept: joined by " / ", or as two notes if one remembers more.
+- Between copies, renaming a phase keeps the limits that another gave it, and picking its baseline keeps
+  the name. Starting one where another copy has only renames it, and gives it limits if it had none.
+  Renaming a phase that another copy has removed brings it back, as picking its baseline does.
 - If a backup hid one copy's change from another, and both changed the same thing, the next save by the
   first keeps both texts, a text over a removal, and the baseline that was picked later by their clocks.
+  For a phase, that's the later name and the later baseline, and a removal stands if it came last.
 - The practice line writes only to a file that it began, and carries on from there. Its times are in UTC.
-- A chart's scale stops at three times the limits' distance, and a point beyond that is drawn at the edge.
+- A chart's scale stops at three times the limits' distance, for the phases in view that reach highest
+  and lowest, and a point beyond that is drawn at the edge.
+- A phase that started before the file's first sample has no divider.
