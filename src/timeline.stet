@@ -1,0 +1,84 @@
+// The time that each sample counts as having, which says what phase it's in.
+import ./gauge_file
+
+// A date and a time, spelled one way so that they compare as text, however long the fraction is.
+// It's like 2027-01-06 08:15:30 or 2027-01-06 08:15:30.25, whose fraction never ends in 0.
+pub type Time = Text
+
+const digits = ascii_set("0123456789")
+
+// Reads the date and time that a label starts with. What follows them, such as a zone, is ignored.
+pub fn time_of(label: Str) -> Time? {
+  clock = try gauge_file.time_in(label)
+  has_seconds = clock.get(5) == ':'
+  is_time = is_field(clock, 0, 24)
+    and is_field(clock, 3, 59)
+    and (not has_seconds or is_field(clock, 6, 60))
+  if not is_time { return none }
+  if not has_seconds { return "{label[..10]} {clock[..5]}:00" }
+
+  var time = "{label[..10]} {clock[..8]}"
+  if clock.get(8) is some('.' | ',') {
+    var end = clock.skip(9, digits)
+    while end > 9 and clock[end - 1] == '0' { end -= 1 }
+    if end > 9 { time.add(".{clock[9..end]}") }
+  }
+
+  time
+}
+
+// Whether there are just two digits here, which make no more than `highest`.
+fn is_field(clock: Str, at: Size, highest: Int) -> Bool {
+  at + 2 <= clock.size
+    and clock.skip(at, digits) == at + 2
+    and clock[at..at + 2].parse_digits(10) is some(number)
+    and number <= highest
+}
+
+pub type Timeline {
+  pub readonly sample_count: Size = 0,
+  // This is empty until some sample has a time, and then it has one for each.
+  pub readonly times: List<Time> = [],
+}
+  claim @times.is_empty() or @times.size == @sample_count
+  // Time never goes back, so a phase's samples are all together.
+  claim every later in 0..@times.size {
+    every earlier in 0..later { @times[earlier] <= @times[later] }
+  }
+
+pub fn Timeline.new() -> Timeline { Timeline {} }
+
+// Adds a sample, whose label may have given it a time.
+pub fn Timeline.add(edit self, take written: Time?) {
+  claim @sample_count == old @sample_count + 1
+
+  // It has the latest time so far, and those above the first that has one have that.
+  claim if (old @times).last() is some(latest) {
+    @times == old @times + [if written is some(time) and time > latest { time } else { latest }]
+  } else {
+    @times.is_empty() == (written is none) and every time in @times { time == written }
+  }
+
+  if @times.last() is some(latest) {
+    @times.push(if take written is some(time) and time > latest { time } else { latest })
+  } else if written is some(first) {
+    @times = List.filled(@sample_count + 1, first)
+  }
+
+  @sample_count += 1
+}
+
+// Whether the sample counts as having this time or a later one. In a file with no times they all
+// do, which puts them in the newest phase.
+pub spec fn Timeline.has_reached(self, sample: Int, start: Time) -> Bool {
+  time = @times.get(sample) else return true
+  start <= time
+}
+
+// The first sample that has reached this time, or the count of samples if none has.
+pub fn Timeline.first_from(self, start: Time) -> Size {
+  claim result <= @sample_count
+  claim every sample in 0..@sample_count { (sample >= result) == @has_reached(sample, start) }
+
+  @times.partition_point(time => time < start)
+}
