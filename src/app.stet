@@ -4,6 +4,7 @@ import ./baselines { Baseline, Proposal, is_made_of, picked_points }
 import ./feature { Feature }
 import ./follower { Update }
 import ./notebook { Change, Notebook, Trouble, text_on }
+import ./phases { Span }
 import ./pinboard { Pinboard }
 import ./plot { Window }
 import ./production { Place, Production, is_after, is_before }
@@ -79,7 +80,7 @@ pub fn App.restore(edit self, saved: Notebook) {
   claim every name: Text { @production.baselines.get(name) == saved.baselines.get(name) }
   claim @pinboard.notes() == saved.notes
 
-  @production.set_baselines(saved.baselines)
+  @production.set_phases(saved.baselines, Map())
   @pinboard.set_notes(saved.notes, @production)
 }
 
@@ -128,6 +129,11 @@ pub fn App.current_sample(self) -> Size? { @cursor else Size.of(@production.samp
 
 // There's a feature once there's a sample, since the header comes first.
 pub fn App.feature(self) -> read Feature { @production.features[@selected] }
+
+// The phase that the current sample is in, for this feature.
+pub fn App.current_span(self, feature: Size) -> read Span {
+  @production.features[feature].span_at(@current_sample() else panic("there's a sample"))
+}
 
 // The selected feature's point in the current sample, if it was measured there.
 pub fn App.current_point(self) -> Size? {
@@ -241,7 +247,7 @@ pub fn App.accept_baseline(edit self, scope: Scope, save: fn(Change) -> Notebook
       and every name: Text { saved.get(name) == old @offer(scope, name) }
   }
 
-  claim before Production.set_baselines(_, _) { commit returned _ }
+  claim before Production.set_phases(_, _, _) { commit returned _ }
 
   chosen = @usable_baselines(scope)
   if chosen.is_empty() {
@@ -255,7 +261,7 @@ pub fn App.accept_baseline(edit self, scope: Scope, save: fn(Change) -> Notebook
   }
 
   spec before = @production
-  @production.set_baselines(chosen)
+  @production.set_phases(chosen, Map())
   proof @pinboard.outlives_growth(before, @production)
   @close()
   @follow()

@@ -47,11 +47,13 @@ pub fn show(app: App) {
 fn gutter(app: App) -> Size {
   var widest = 9
   for feature in app.production.features {
-    if feature.chart.limits is some(limits) {
-      widest = max(widest, feature.limit_text(limits.lower()).size)
-      widest = max(widest, feature.limit_text(limits.upper()).size)
-    } else if feature.chart.values.last() is some(value) {
-      widest = max(widest, feature.limit_text(value).size)
+    for span in feature.spans {
+      if span.limits() is some(limits) {
+        widest = max(widest, feature.limit_text(limits.lower()).size)
+        widest = max(widest, feature.limit_text(limits.upper()).size)
+      } else if feature.chart.values.last() is some(value) {
+        widest = max(widest, feature.limit_text(value).size)
+      }
     }
   }
 
@@ -149,7 +151,7 @@ fn values_plot(app: App, index: Size, window: Window) -> Plot {
   lowest = values.min_by(value => value)
     else return Plot { points, levels: [], low: 0.0, high: 0.0 }
   highest = values.max_by(value => value) else lowest
-  limits = feature.chart.limits else {
+  limits = app.current_span(index).limits() else {
     levels = [("min", lowest), ("max", highest)].map(((name, value)) => {
       Level { value, label: "{name} {value.to_fixed(feature.places)}", style: styles.muted }
     })
@@ -183,7 +185,8 @@ fn range_plot(app: App, window: Window) -> Plot {
 
   highest = points.map(point => point.value).max_by(value => value) else 0.0
   zero = level(feature, "   ", 0, styles.muted)
-  limits = feature.chart.limits else return Plot { points, levels: [zero], low: 0.0, high: highest }
+  limits = app.current_span(app.selected).limits()
+    else return Plot { points, levels: [zero], low: 0.0, high: highest }
   Plot {
     points,
     levels: [zero, level(feature, "UCL", limits.max_range, styles.limit_line)],
@@ -228,7 +231,7 @@ fn short_label(label: Str) -> Text {
 spec fn is_plot_of(point: Point, app: App, index: Int, at: Int) -> Bool {
   feature = app.production.features.get(index) else return false
   value = feature.chart.values.get(at) else return false
-  is_beyond = feature.chart.limits is some(limits)
+  is_beyond = feature.chart.limits_at(at) is some(limits)
     and (value.units - limits.center.units).abs() > limits.spread.units
   point.sample == feature.samples[at].index
     and identical(point.value, F64(value))

@@ -56,7 +56,10 @@ fn describe_proposal(feature: Feature, proposal: Proposal) {
       upper = feature.limit_text(baseline.limits.upper())
       ui.text("{feature.name}: center {center}, limits {lower} to {upper}", style: styles.strong)
       ui.text("  from {baseline.describe()}")
-      if feature.chart.limits is not none { ui.text("  This replaces the limits that it has now.") }
+      if feature.spans[0].limits() is not none {
+        ui.text("  This replaces the limits that it has now.")
+      }
+
       if baseline.count < baselines.advised_count {
         ui.text(
           "  Fewer than {baselines.advised_count} points give rough limits.",

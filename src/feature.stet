@@ -1,7 +1,7 @@
 // One measured feature, such as a bore: its chart, and the sample that each point came from.
 import ./amounts { Amount, Places, Value }
-import ./chart { Chart }
-import ./limits { Limits }
+import ./phased_chart { Cut, PhasedChart }
+import ./phases { Span, are_spans }
 
 // One line of measurements. `index` counts the file's samples from 0.
 pub data Sample { index: Size, line: Int, label: Text }
@@ -10,18 +10,23 @@ pub data Sample { index: Size, line: Int, label: Text }
 pub type Feature {
   pub readonly name: Text,
   pub readonly samples: List<Frozen<Sample>> = [],
-  pub readonly chart: Chart,
+  pub readonly chart: PhasedChart,
+  // Its phases, which are known by their positions here.
+  pub readonly spans: List<Span>,
   // The most decimal places that any of its values has.
   pub readonly places: Places = 0,
 }
-  claim @samples.size == @chart.values.size
+  claim @samples.size == @chart.values.size and are_spans(@spans)
   // The points are in the file's order, and no sample has two.
   claim every later in 0..@samples.size {
     every earlier in 0..later { @samples[earlier].index < @samples[later].index }
   }
 
-pub fn Feature.new(name: Str) -> Feature { Feature { name, chart: Chart.new() } }
+pub fn Feature.new(name: Str) -> Feature {
+  Feature { name, chart: PhasedChart.new(), spans: [phases.first_span(none)] }
+}
 
+// The point may be in the wrong phase until `divide` is called.
 pub fn Feature.add(edit self, sample: Frozen<Sample>, value: Value) {
   proved require every earlier in @samples { earlier.index < sample.index }
   claim @name == old @name and @samples == old @samples + [sample]
@@ -41,12 +46,47 @@ pub spec fn Feature.has_grown_from(self, before: Feature) -> Bool {
     and before.chart.values == @chart.values[..count]
 }
 
-pub fn Feature.set_limits(edit self, limits: Limits) {
-  claim @name == old @name and @samples == old @samples
-  claim @chart.limits == limits and @chart.values == old @chart.values
+// Puts each point in the phase that its sample is in.
+pub fn Feature.divide(edit self, take spans: List<Span>) {
+  proved require are_spans(spans)
+  claim @name == old @name and @samples == old @samples and @chart.values == old @chart.values
+  claim @spans == spans and @is_divided()
 
-  @chart.set_limits(limits)
+  cuts = spans.map(span => Cut { first: @points_before(span.first), limits: span.limits() })
+
+  // Phases that no point has reached are left out, or each new point would move their cuts, and
+  // the whole chart would be judged again.
+  reached = cuts.partition_point(cut => cut.first < @samples.size)
+  @chart.divide(cuts[..max(reached, 1)])
+  @spans = spans
 }
+
+// The chart has each point in its sample's phase, and judges that by the phase's own limits.
+pub spec fn Feature.is_divided(self) -> Bool {
+  opaque
+
+  @chart.cuts.size <= @spans.size
+    and (every phase, cut in @chart.cuts { cut.limits == @spans[phase].phase.baseline?.limits })
+    and every point, sample in @samples {
+      every phase in 0..@spans.size { @chart.is_in(point, phase) == @is_in(sample.index, phase) }
+    }
+}
+
+pub spec fn Feature.is_in(self, sample: Int, phase: Int) -> Bool {
+  @spans.get(phase) is some(span)
+    and span.first <= sample
+    and if @spans.get(phase + 1) is some(next) { sample < next.first }
+}
+
+// The phase that a sample is in, whether or not it measured the feature.
+pub fn Feature.phase_at(self, sample: Size) -> Size {
+  claim result < @spans.size
+  claim every phase in 0..@spans.size { (result == phase) == @is_in(sample, phase) }
+
+  @spans.partition_point(span => span.first <= sample) - 1
+}
+
+pub fn Feature.span_at(self, sample: Size) -> read Span { @spans[@phase_at(sample)] }
 
 // Returns how many points come before this sample, which is the position of the next one.
 pub fn Feature.points_before(self, sample: Int) -> Size {

@@ -37,7 +37,7 @@ test "each fault shows its pattern, against the opening samples as a baseline" {
   production.feed(opening_lines(seed, 5 * shift_length, morning, 1s))
   for feature in copy production.features {
     :usable(baseline, _) = baselines.propose(feature, 0, backlog - 1) else panic("it varies")
-    production.set_baseline(feature.name, baseline)
+    production.set_phases(Map.of_pairs([(feature.name, baseline)]), Map())
   }
 
   expect patterns_in(production, seed, 1).any(found => found is :above_limit | :below_limit)

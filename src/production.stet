@@ -1,8 +1,11 @@
-// All that the measurement file has said so far, judged by the baselines that were chosen.
+// All that the measurement file has said so far, judged by the phases and baselines that were
+// chosen.
 import ./amounts { Value }
 import ./baselines { Baseline }
 import ./feature { Feature, Sample }
 import ./gauge_file { Reader, Row }
+import ./phases { Phases, is_layout }
+import ./timeline { Timeline }
 
 // A place on the charts. Places go in the file's order, by sample and then by feature.
 pub data Place { sample: Size, feature: Size }
@@ -25,11 +28,13 @@ pub type Production {
   pub readonly reader: Reader,
   pub readonly samples: List<Frozen<Sample>> = [],
   pub readonly features: List<Feature> = [],
-  // These go by the feature's name, and may include features that this file doesn't have.
+  pub readonly timeline: Timeline = Timeline.new(),
+  // The first phases' baselines, by the feature's name, and the later phases. Both may include
+  // features that this file doesn't have.
   pub readonly baselines: Map<Text, Baseline>,
+  pub readonly phases: Phases,
 }
-  // Each chart's limits are those of the baseline that was chosen for it.
-  claim every feature in @features { feature.chart.limits == @baselines.get(feature.name)?.limits }
+  claim @timeline.sample_count == @samples.size
   // The features are the reader's, and there's a sample for each of its rows so far.
   claim @features.size <= @reader.feature_names.size
     and every at, feature in @features { feature.name == @reader.feature_names[at] }
@@ -57,8 +62,18 @@ spec fn readings_of(feature: Int, rows: [Row]) -> [Value] {
     + if last.value_of(feature) is some(value) { [value] } else { [] }
 }
 
-// No row that has been read is waiting to be charted. That's only false in the middle of `feed`.
-pub spec fn Production.is_up_to_date(self) -> Bool { @samples.size == @reader.rows.size }
+// No row that has been read is waiting to be charted, and each point is judged in its own phase, by
+// the baseline that was chosen for that. It's only false in the middle of a method.
+pub spec fn Production.is_up_to_date(self) -> Bool {
+  @samples.size == @reader.rows.size and @is_divided()
+}
+
+spec fn Production.is_divided(self) -> Bool {
+  every feature in @features {
+    feature.is_divided()
+      and is_layout(feature.spans, feature.name, @baselines.get(feature.name), @phases, @timeline)
+  }
+}
 
 // Every measurement is where it was, and any new ones are in later samples.
 pub spec fn Production.has_grown_from(self, before: Production) -> Bool {
@@ -79,18 +94,22 @@ spec fn Production.point_count(self, feature: Int) -> Int {
 // A long file is read in pieces, so that its rows aren't all in memory at once.
 const piece_bytes = 1 << 16
 
-pub fn Production.new(take baselines: Map<Text, Baseline>) -> Production {
-  claim identical(result.baselines, baselines) and result.is_up_to_date()
+pub fn Production.new(
+  take baselines: Map<Text, Baseline>,
+  take phases: Phases = Map(),
+) -> Production {
+  claim identical(result.baselines, baselines) and identical(result.phases, phases)
+  claim result.is_up_to_date()
 
-  Production { reader: Reader.new(), baselines }
+  Production { reader: Reader.new(), baselines, phases }
 }
 
 pub fn Production.feed(edit self, bytes: [u8]) {
   proved require @is_up_to_date()
   claim @is_up_to_date() and @has_grown_from(old self)
 
-  // Nothing that the gauge writes changes a baseline.
-  claim identical(@baselines, old @baselines)
+  // Nothing that the gauge writes changes a baseline or a phase.
+  claim identical(@baselines, old @baselines) and identical(@phases, old @phases)
 
   for piece in bytes.chunks(piece_bytes) {
     rows = @reader.feed(piece)
@@ -102,27 +121,33 @@ pub fn Production.feed(edit self, bytes: [u8]) {
       @add(row)
     }
   }
+
+  @divide()
 }
 
-pub fn Production.set_baselines(edit self, chosen: Map<Text, Baseline>) {
+// Sets the baselines of these first phases, and adds or replaces these later ones.
+pub fn Production.set_phases(edit self, first: Map<Text, Baseline>, later: Phases) {
   claim @has_grown_from(old self) and @samples == old @samples and identical(@reader, old @reader)
+  claim @is_divided()
   claim every name: Text {
-    @baselines.get(name) == (chosen.get(name) else (old @baselines).get(name))
+    @baselines.get(name) == (first.get(name) else (old @baselines).get(name))
   }
 
-  for name, baseline in chosen { @set_baseline(name, baseline) }
+  claim every start: phases.Start {
+    @phases.get(start) == (later.get(start) else (old @phases).get(start))
+  }
+
+  for name, baseline in first { @baselines[name] = baseline }
+  for start, phase in later { @phases[start] = phase }
+  @divide()
 }
 
-pub fn Production.set_baseline(edit self, name: Str, baseline: Baseline) {
-  claim @has_grown_from(old self) and @samples == old @samples
-  claim @baselines.get(name) == baseline
-  claim every other: Text {
-    other == name or @baselines.get(other) == (old @baselines).get(other)
-  }
+fn Production.divide(edit self) {
+  claim identical(self, Production { ..old self, features: @features })
+  claim @has_grown_from(old self) and @is_divided()
 
-  @baselines[name] = baseline
   for edit feature in @features {
-    if feature.name == name { feature.set_limits(baseline.limits) }
+    feature.divide(phases.lay_out(feature.name, @baselines.get(feature.name), @phases, @timeline))
   }
 }
 
@@ -195,9 +220,7 @@ fn Production.add_feature(edit self) {
 
   name = @reader.feature_names[@features.size]
   proof none_before_its_header(@features.size, @reader.rows[..@samples.size])
-  var feature = Feature.new(name)
-  if @baselines.get(name) is some(baseline) { feature.set_limits(baseline.limits) }
-  @features.push(feature)
+  @features.push(Feature.new(name))
 }
 
 fn Production.add(edit self, row: Row) {
@@ -208,6 +231,7 @@ fn Production.add(edit self, row: Row) {
   sample = Frozen.of(Sample { index: @samples.size, line: row.line, label: row.label })
   add_readings(edit @features, sample, row)
   @samples.push(sample)
+  @timeline.add(timeline.time_of(row.label))
 }
 
 fn add_readings(edit features: List<Feature>, sample: Frozen<Sample>, row: Row) {
@@ -247,7 +271,6 @@ spec fn has_added(
 ) -> Bool {
   value = reading else return identical(after, before)
   after.name == before.name
-    and after.chart.limits == before.chart.limits
     and after.samples == before.samples + [sample]
     and after.chart.values == before.chart.values + [value]
 }

@@ -1,0 +1,78 @@
+// The phases of a feature's history, and where they fall in a file.
+import ./baselines { Baseline }
+import ./limits { Limits }
+import ./timeline { Time, Timeline }
+
+// Says which phase is meant. A feature's first phase has no start, and goes by the feature's name.
+pub data Start { feature: Text, time: Time }
+
+// A baseline that's carried over is a copy of the one that was in force where the phase started.
+pub data Phase { name: Text, baseline: Baseline?, is_carried_over: Bool = false }
+
+// Every feature's phases after its first.
+pub type Phases = Map<Start, Phase>
+
+// A phase as it falls in the file, from the sample `first` up to the next phase's. The first phase
+// has no start, and its name is empty.
+pub data Span { start: Start?, phase: Phase, first: Size }
+
+pub fn Span.limits(self) -> Limits? { @phase.baseline?.limits }
+
+pub fn first_span(take baseline: Baseline?) -> Span {
+  Span { start: none, phase: Phase { name: "", baseline }, first: 0 }
+}
+
+// All of one feature's phases, oldest first, whether or not they have any samples.
+pub fn lay_out(
+  feature: Str,
+  baseline: Baseline?,
+  phases: Phases,
+  timeline: Timeline,
+) -> List<Span> {
+  claim are_spans(result) and is_layout(result, feature, baseline, phases, timeline)
+
+  starts = phases.keys().filter(start => start.feature == feature).sorted_by(start => start.time)
+  var spans: List<Span> = [first_span(baseline)]
+  for start in starts {
+    spans.push(Span { start, phase: phases[start], first: timeline.first_from(start.time) })
+  }
+
+  spans
+}
+
+// Every sample is in one span.
+pub spec fn are_spans(spans: [Span]) -> Bool {
+  spans.size > 0 and spans[0].first == 0 and every later, span in spans {
+    every earlier in 0..later { spans[earlier].first <= span.first }
+  }
+}
+
+// These are just the feature's phases, in order, and each begins at the first sample that has
+// reached its start. So a sample is in the last that starts at or before its time.
+pub spec fn is_layout(
+  spans: [Span],
+  feature: Str,
+  baseline: Baseline?,
+  phases: Phases,
+  timeline: Timeline,
+) -> Bool {
+  opaque
+
+  spans.first() is some(oldest)
+    and oldest.start is none
+    and oldest.phase.baseline == baseline
+    and (every start: Start {
+      if start.feature == feature and phases.has(start) {
+        any span in spans { span.start == start }
+      }
+    })
+    and every at in 1..spans.size {
+      spans[at].start is some(start)
+        and start.feature == feature
+        and phases.get(start) == spans[at].phase
+        and (if spans[at - 1].start is some(earlier) { earlier.time < start.time })
+        and every sample in 0..timeline.sample_count {
+          (sample >= spans[at].first) == timeline.has_reached(sample, start.time)
+        }
+    }
+}
