@@ -243,7 +243,7 @@ pub fn App.accept_baseline(edit self, scope: Scope, save: fn(Change) -> Notebook
 
   // What's saved is what was offered, and no limits are used until they have been saved.
   claim before commit(change, _) {
-    change is :set_baselines(saved)
+    change is :set_baselines(saved, _)
       and every name: Text { saved.get(name) == old @offer(scope, name) }
   }
 
@@ -255,7 +255,7 @@ pub fn App.accept_baseline(edit self, scope: Scope, save: fn(Change) -> Notebook
     return @close()
   }
 
-  _ = commit(:set_baselines(chosen), save) catch trouble {
+  _ = commit(:set_baselines(chosen, Map()), save) catch trouble {
     @save_trouble = trouble.message
     return
   }

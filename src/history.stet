@@ -1,9 +1,16 @@
-// A record of each change to a notebook, which tells an older copy of a note or a baseline from a
-// newer one. A count of saves wouldn't, since a backup that's put back can then be added to.
+// A record of each change to a notebook, which tells an older copy of a note, a baseline or a phase
+// from a newer one. A count of saves wouldn't, since a backup that's put back can then be added to.
 import crc
 import ./anchors { Anchor }
+import ./phases { Start }
 
-pub type Subject = note(Anchor) | baseline(feature: Text)
+// A phase's name and its baseline are changed apart, so that one change can't undo the other.
+// Starting a phase names it, and removing it changes both.
+pub type Subject =
+  | note(Anchor)
+  | baseline(feature: Text)
+  | phase_name(Start)
+  | phase_baseline(Start)
 
 // `id` tells apart the edits that have the same time.
 pub data Edit { subject: Subject, at: Moment, id: u32 }

@@ -4,22 +4,37 @@ import json { Json }
 import ./anchors { Anchor }
 import ./baselines { Baseline }
 import ./history { Edit, Subject, has_news }
+import ./phase_merge
+import ./phases { Phase, Phases, Start }
 
 pub data Note { measurement: Anchor, text: Text }
 
-// The baselines go by their features' names. `edits` has every change that led here, even removals.
-pub data Notebook { baselines: Map<Text, Baseline>, notes: List<Note>, edits: List<Edit> = [] }
+// The baselines are those of first phases, and go by their features' names. `edits` has every
+// change that led here, even removals.
+pub data Notebook {
+  baselines: Map<Text, Baseline>,
+  phases: Phases = Map(),
+  notes: List<Note>,
+  edits: List<Edit> = [],
+}
 
 pub Notebook is Json { is_saved = true }
 
 pub type Change =
-  | set_baselines(Map<Text, Baseline>)
+  // A later phase is given whole, as its inspector has it, in case another copy has removed it.
+  | set_baselines(first: Map<Text, Baseline>, later: Phases)
+  // Starts these phases, or renames those that are there.
+  | name_phases(Phases)
+  | remove_phase(Start)
   // `was` is the text that the writer started from. An empty text stands for no note.
   | write_note(measurement: Anchor, was: Text, text: Text)
 
 fn Change.subjects(self) -> List<Subject> {
   match self {
-    :set_baselines(chosen) => chosen.keys().map(name => Subject.baseline(name))
+    :set_baselines(first, later) => first.keys().map(name => Subject.baseline(name))
+      + later.keys().map(start => Subject.phase_baseline(start))
+    :name_phases(named) => named.keys().map(start => Subject.phase_name(start))
+    :remove_phase(start) => [Subject.phase_name(start), Subject.phase_baseline(start)]
     :write_note(measurement, _, _) => [Subject.note(measurement)]
   }
 }
@@ -32,15 +47,21 @@ const max_wait = 2s
 pub fn Notebook.new() -> Notebook { Notebook { baselines: Map(), notes: [] } }
 
 pub fn Notebook.apply(edit self, change: Change) {
-  // Choosing baselines sets just those, and changes no note.
-  claim if change is :set_baselines(chosen) {
-    @notes == old @notes and every name: Text {
+  // Choosing baselines sets just those, and no other change sets any.
+  claim if change is :set_baselines(chosen, _) {
+    every name: Text {
       @baselines.get(name) == (chosen.get(name) else (old @baselines).get(name))
     }
+  } else {
+    identical(@baselines, old @baselines)
   }
 
-  // Writing a note changes no baseline, and no note on another measurement comes or goes.
-  claim if change is :write_note(_, _, _) { identical(@baselines, old @baselines) }
+  claim every start: Start {
+    is_changed_phase((old @phases).get(start), @phases.get(start), change, start)
+  }
+
+  // Only writing a note changes any, and no note on another measurement comes or goes.
+  claim change is :write_note(_, _, _) or @notes == old @notes
   claim every note in old @notes {
     @notes.has(note)
       or (change is :write_note(measurement, _, _) and note.measurement == measurement)
@@ -80,7 +101,20 @@ pub fn Notebook.apply(edit self, change: Change) {
   }
 
   match change {
-    :set_baselines(chosen) => for name, baseline in chosen { @baselines[name] = baseline }
+    :set_baselines(first, later) => {
+      for name, baseline in first { @baselines[name] = baseline }
+      for start, phase in later {
+        @phases[start] = Phase { ..phase, name: @phases.get(start)?.name else phase.name }
+      }
+    }
+    :name_phases(named) => for start, phase in named {
+      @phases[start] = if @phases.get(start) is some(there) {
+        there.renamed_as(phase)
+      } else {
+        phase
+      }
+    }
+    :remove_phase(start) => _ = @phases.swap_remove(start)
     :write_note(measurement, was, text) => write_note(edit @notes, measurement, was, text)
   }
 }
@@ -110,11 +144,22 @@ fn Notebook.merge(edit self, known: Notebook) {
     is_merged_baseline(old self, known, @baselines.get(name), name)
   }
 
+  claim every start: Start {
+    phase_merge.is_merged(
+      (old @phases).get(start),
+      known.phases.get(start),
+      @phases.get(start),
+      has_phase_news(old @edits, known.edits, start),
+      has_phase_news(known.edits, old @edits, start),
+    )
+  }
+
   claim every made: Edit {
     @edits.has(made) == ((old @edits).has(made) or known.edits.has(made))
   }
 
   (missing, unseen) = (history.news(known.edits, @edits), history.news(@edits, known.edits))
+  @phases = phase_merge.merge(@phases, unseen, known.phases, missing)
   for subject, changed_at in missing {
     invariant if has_one_note_each(old @notes) { has_one_note_each(@notes) }
     invariant every on: Anchor {
@@ -142,6 +187,7 @@ fn Notebook.merge(edit self, known: Notebook) {
         if unseen.get(subject) is some(at) and at > changed_at { continue }
         if known.baselines.get(name) is some(baseline) { @baselines[name] = baseline }
       }
+      :phase_name(_) | :phase_baseline(_) => {}
     }
   }
 
@@ -217,6 +263,12 @@ fn Notebook.unrecorded_edits(self) -> List<Edit> {
   recorded = Set.of(@edits.map(made => made.subject))
   var found = @notes.map(note => Edit.found(:note(note.measurement), note.text))
   for name, baseline in @baselines { found.push(Edit.found(:baseline(name), "{baseline}")) }
+  for start, phase in @phases {
+    if not recorded.has(:phase_baseline(start)) {
+      found.push(Edit.found(:phase_name(start), "{phase}"))
+    }
+  }
+
   found.filter(made => not recorded.has(made.subject))
 }
 
@@ -226,6 +278,26 @@ pub spec fn text_on(notes: [Note], measurement: Anchor) -> Text? {
 }
 
 spec fn has_one_note_each(notes: [Note]) -> Bool { notes.all_distinct(note => note.measurement) }
+
+// A change does just this to a phase. So only its removal loses it, and only that or a new baseline
+// loses its limits.
+spec fn is_changed_phase(before: Phase?, after: Phase?, change: Change, start: Start) -> Bool {
+  if change == :remove_phase(start) { return after is none }
+  if change is :set_baselines(_, later) and later.get(start) is some(chosen) {
+    return after == Phase { ..chosen, name: before?.name else chosen.name }
+  }
+
+  if change is :name_phases(named) and named.get(start) is some(chosen) {
+    kept = if before is some(there) and there.baseline is not none { there } else { chosen }
+    return after == Phase { ..kept, name: chosen.name }
+  }
+
+  after == before
+}
+
+spec fn has_phase_news(edits: [Edit], other: [Edit], start: Start) -> Bool {
+  has_news(edits, other, :phase_name(start)) or has_news(edits, other, :phase_baseline(start))
+}
 
 // A note that just one side has changed is as that side has it. If both have, both texts are kept.
 spec fn is_merged_note(file: Notebook, known: Notebook, notes: [Note], on: Anchor) -> Bool {

@@ -41,7 +41,11 @@ test "a text that wasn't changed isn't added to someone else's newer one" {
 test "limits read back exactly, and a baseline leaves the others alone" (limits: Limits) {
   baseline = Baseline { limits, first_label: "P1", last_label: "P20", count: 20 }
   for name in ["bore", "length"] {
-    _ = save("notes.json", :set_baselines(Map.of_pairs([(Text(name), baseline)])), Notebook.new())
+    _ = save(
+      "notes.json",
+      :set_baselines(Map.of_pairs([(Text(name), baseline)]), Map()),
+      Notebook.new(),
+    )
   }
 
   expect load("notes.json").baselines.values() == [baseline, baseline]
@@ -79,7 +83,7 @@ test "a note that was saved outlives other writers, disk faults and a power cut"
 test "a save that's cut short at any point harms nothing that was saved before" {
   limits = Limits { center: 10, spread: 1, max_range: 2 }
   baseline = Baseline { limits, first_label: "P1", last_label: "P20", count: 20 }
-  _ = save("notes.json", :set_baselines(Map.of_pairs([("bore", baseline)])), Notebook.new())
+  _ = save("notes.json", :set_baselines(Map.of_pairs([("bore", baseline)]), Map()), Notebook.new())
   _ = write(1, "", "worn tool")
 
   Disk.power_loss_after = each(0..12)
@@ -101,7 +105,10 @@ test "a save that's cut short at any point harms nothing that was saved before" 
 fn save_without_edits(changes: [Change]) {
   var notebook = Notebook.new()
   for change in changes { notebook.apply(change) }
-  io.save("notes.json", json.encode(notebook).replace(`,"edits":[]`, ""))
+  io.save(
+    "notes.json",
+    json.encode(notebook).replace(`,"edits":[]`, "").replace(`"phases":[],`, ""),
+  )
 }
 
 test "a backup that has no record of edits undoes nothing that was changed since" {
@@ -145,6 +152,69 @@ test "a note that's reworded by hand in the file stays so" {
   expect saved_texts() == ["swarf"]
 }
 
+const tool_change = Start { feature: "bore", time: "2027-01-06 08:23:00" }
+
+// A baseline is known by its first label.
+fn phase_from(name: Str, label: Str?, is_carried_over: Bool) -> Phase {
+  limits = Limits { center: 10, spread: 1, max_range: 2 }
+  baseline =
+    label.map(first => Baseline { limits, first_label: first, last_label: "P20", count: 20 })
+  Phase { name, baseline, is_carried_over }
+}
+
+fn naming(name: Str, carried: Str?) -> Change {
+  :name_phases(Map.of_pairs([(tool_change, phase_from(name, carried, carried is not none))]))
+}
+
+fn picking(name: Str, label: Str) -> Change {
+  :set_baselines(Map(), Map.of_pairs([(tool_change, phase_from(name, label, false))]))
+}
+
+// Each change comes a second later, from a copy that had the file as it was at the start. If
+// `is_hidden`, that is put back after the first change, whose copy then saves last.
+fn after_both(first: Change, second: Change, is_hidden: Bool) -> Phase? {
+  known = save("notes.json", bore_from("P1"), load("notes.json"))
+  backup = io.read("notes.json")
+  _ = tasks.sleep(1s)
+  first_knows = save("notes.json", first, known)
+  if is_hidden { io.save("notes.json", backup) }
+  _ = tasks.sleep(1s)
+  _ = save("notes.json", second, known)
+  _ = save("notes.json", :write_note(part(1), "", "chip"), first_knows)
+  load("notes.json").phases.get(tool_change)
+}
+
+test "two copies' changes to a phase both count, whether or not a backup hid the first" {
+  removal = Change.remove_phase(tool_change)
+  (first, second, expected) = each<(Change, Change, Phase?)>(
+    (picking("a", "P2"), naming("b", "P1"), phase_from("b", "P2", false)),
+    (naming("b", "P1"), picking("a", "P2"), phase_from("b", "P2", false)),
+    (naming("b", "P1"), naming("c", "P1"), phase_from("c", "P1", true)),
+    (picking("a", "P2"), picking("a", "P3"), phase_from("a", "P3", false)),
+    (removal, picking("a", "P2"), phase_from("a", "P2", false)),
+    (removal, naming("b", "P1"), phase_from("b", "P1", true)),
+    (picking("a", "P2"), removal, none),
+    (naming("b", "P1"), removal, none),
+  )
+  _ = save("notes.json", naming("a", "P1"), Notebook.new())
+  expect after_both(first, second, each(false, true)) == expected
+}
+
+test "a second copy that starts the same phase only renames it, unless it had no limits" {
+  (first, second): (Str?, Str?) = (each(none, "P1"), each(none, "P2"))
+  kept = first else second
+  expect after_both(naming("a", first), naming("b", second), each(false, true))
+    == phase_from("b", kept, kept is not none)
+}
+
+test "a phase that was added by hand outlives a backup" {
+  phases = Map.of_pairs([(tool_change, phase_from("a", "P1", false))])
+  io.save("notes.json", json.encode(Notebook { ..Notebook.new(), phases }))
+  known = load("notes.json")
+  save_without_edits([])
+  expect save("notes.json", bore_from("P1"), known).phases == phases
+}
+
 // The rest is a model of who knows of which change, as copies of the program share a file that's
 // also backed up and put back. Changes are numbered, and a text or a baseline is its number.
 
@@ -165,7 +235,7 @@ fn Topic.text_in(self, notebook: Notebook) -> Text {
 fn bore_from(label: Str) -> Change {
   limits = Limits { center: 10, spread: 1, max_range: 2 }
   baseline = Baseline { limits, first_label: label, last_label: "P20", count: 20 }
-  :set_baselines(Map.of_pairs([("bore", baseline)]))
+  :set_baselines(Map.of_pairs([("bore", baseline)]), Map())
 }
 
 fn Holder.expect_all_it_knows(self, changes: [Made], topic: Topic) {
@@ -233,5 +303,57 @@ test "a save keeps all that the file or the program knew" (actions: Actions) {
 
     expect load("notes.json") == mine.notebook
     for checked in Topic.all { mine.expect_all_it_knows(changes, checked) }
+  }
+}
+
+// The same for a phase, whose name or baseline is the number of the change that gave it.
+
+type Deed = name | pick | remove
+type PhaseAction = change(Inspector, Deed) | restart(Inspector) | put_back(u8)
+type PhaseActions = List<PhaseAction> where 8 <= it.size <= 20
+
+fn Holder.expect_the_latest(self, deeds: [Deed]) {
+  numbers = @knows.keys().sorted()
+  phase = @notebook.phases.get(tool_change)
+  expect (phase is none) == (deeds[numbers[numbers.size - 1]] is :remove)
+  if numbers.last_where(number => deeds[number] is not :pick) is some(latest)
+      and deeds[latest] is :name {
+    expect phase?.name == "{latest}"
+  }
+
+  if numbers.last_where(number => deeds[number] is not :name) is some(latest)
+      and deeds[latest] is :pick {
+    expect phase?.baseline?.first_label == "{latest}" and phase?.is_carried_over == false
+  }
+}
+
+test "a save keeps the latest name, baseline or removal of a phase" (actions: PhaseActions) {
+  var copies = List.filled(Inspector.all.size, Holder { notebook: Notebook.new() })
+  var deeds = List<Deed>(), file_knows = Set<Int>(), backups = List<(Text, Set<Int>)>()
+  for action in actions {
+    _ = tasks.sleep(1s)
+    match action {
+      :restart(who) => copies[Int(who)] = Holder { notebook: load("notes.json"), knows: file_knows }
+      :put_back(at) => if not backups.is_empty() {
+        io.save("notes.json", backups[at % backups.size].0)
+        file_knows = backups[at % backups.size].1
+      }
+      :change(who, deed) => {
+        edit mine = copies[Int(who)]
+        change = match deed {
+          :name => naming("{deeds.size}", "carried")
+          :pick => picking("stale", "{deeds.size}")
+          :remove => :remove_phase(tool_change)
+        }
+
+        file_knows.add_all(mine.knows)
+        file_knows.add(deeds.size)
+        deeds.push(deed)
+        mine = Holder { notebook: save("notes.json", change, mine.notebook), knows: file_knows }
+        backups.push((io.read_text("notes.json"), file_knows))
+        expect load("notes.json") == mine.notebook
+        mine.expect_the_latest(deeds)
+      }
+    }
   }
 }

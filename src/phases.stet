@@ -9,6 +9,11 @@ pub data Start { feature: Text, time: Time }
 // A baseline that's carried over is a copy of the one that was in force where the phase started.
 pub data Phase { name: Text, baseline: Baseline?, is_carried_over: Bool = false }
 
+// It takes the other's name, and keeps its own limits if it has any.
+pub fn Phase.renamed_as(self, other: Phase) -> Phase {
+  if @baseline is none { other } else { Phase { ..self, name: other.name } }
+}
+
 // Every feature's phases after its first.
 pub type Phases = Map<Start, Phase>
 
