@@ -1,14 +1,16 @@
 // The state of the interface, and what the inspector can do to it. There are no ports here.
+import unicode
 import ./anchors { Anchor, names, remembers_all }
 import ./baselines { Baseline, Proposal, is_made_of, picked_points }
 import ./feature { Feature }
 import ./follower { Update }
 import ./notebook { Change, Notebook, Trouble, text_on }
-import ./phases { Span }
+import ./phases { Phases, Span, Start, is_named }
 import ./pinboard { Pinboard }
 import ./plot { Window }
 import ./production { Place, Production, is_after, is_before }
 import ./rules { Alarm }
+import ./timeline { Time }
 
 const max_sample_width = 4
 
@@ -23,7 +25,13 @@ pub type Mode =
   | explaining
   // The note's text is in the App's `draft`. `was` is what had been saved when it was opened.
   | noting(measurement: Anchor, was: Text, title: Text)
+  // The phase's name is typed into `draft`, and then its features are chosen.
+  | naming(NewPhase)
+  | scoping(NewPhase)
   | reading(Page)
+
+// This has no position in the file, so it still holds if that's replaced.
+pub data NewPhase { time: Time, features: List<Text>, selected: Text }
 
 pub type Page = help | problems | notes
 
@@ -57,30 +65,39 @@ pub type App {
   claim every method except [accept_baseline, restore] {
     identical(@production.baselines, old @production.baselines)
   }
+  // Nor does anything change a later phase, but that or starting it.
+  claim every method except [accept_baseline, start_phase, restore] {
+    identical(@production.phases, old @production.phases)
+  }
   // Nothing adds, changes or drops a note but saving one.
   claim every method except [save_note, restore] { @pinboard.notes() == old @pinboard.notes() }
 
 pub fn App.new(file_name: Str, saved: Notebook) -> App {
   claim identical(result.production.baselines, saved.baselines)
+  claim identical(result.production.phases, saved.phases)
   claim result.pinboard.notes() == saved.notes
 
-  var app = App { file_name, production: Production.new(saved.baselines), pinboard: Pinboard.new() }
+  production = Production.new(saved.baselines, saved.phases)
+  var app = App { file_name, production, pinboard: Pinboard.new() }
   app.pinboard.set_notes(saved.notes, app.production)
   app
 }
 
 pub fn App.has_no_notebook(self) -> Bool {
-  @production.baselines.is_empty() and @pinboard.pins.is_empty()
+  @production.baselines.is_empty() and @production.phases.is_empty() and @pinboard.pins.is_empty()
 }
 
 // Takes up a notebook that wasn't there at the start.
 pub fn App.restore(edit self, saved: Notebook) {
   // So it can't move any limits, or drop a note.
-  proved require @production.baselines.is_empty() and @pinboard.notes().is_empty()
+  proved require @production.baselines.is_empty()
+    and @production.phases.is_empty()
+    and @pinboard.notes().is_empty()
   claim every name: Text { @production.baselines.get(name) == saved.baselines.get(name) }
+  claim every start: Start { @production.phases.get(start) == saved.phases.get(start) }
   claim @pinboard.notes() == saved.notes
 
-  @production.set_phases(saved.baselines, Map())
+  @production.set_phases(saved.baselines, saved.phases)
   @pinboard.set_notes(saved.notes, @production)
 }
 
@@ -93,9 +110,14 @@ pub fn App.receive(edit self, update: Update) {
       and @cursor == old @cursor
   }
 
-  // A new file closes every dialog but an open note, which keeps its measurement and its text.
+  // A new file closes every dialog but an open note or a new phase, which stay as they are.
   claim if update is :replaced(_) {
-    @mode == if old @mode is :noting(_, _, _) { old @mode } else { :browsing }
+    @mode
+      == if old @mode is :noting(_, _, _) | :naming(_) | :scoping(_) {
+        old @mode
+      } else {
+        :browsing
+      }
   }
 
   claim @draft == old @draft
@@ -105,10 +127,10 @@ pub fn App.receive(edit self, update: Update) {
     :unchanged => {}
     :grown(added) => @feed(added)
     :replaced(contents) => {
-      // No position in the old file means anything in the new one. An open note has no position.
-      if @mode is not :noting(_, _, _) { @close() }
+      // No position in the old file means anything in the new one. These dialogs have none.
+      if @mode is not :noting(_, _, _) | :naming(_) | :scoping(_) { @close() }
       (@selected, @cursor) = (0, none)
-      @production = Production.new(@production.baselines)
+      @production = Production.new(@production.baselines, @production.phases)
       @pinboard.unpin_all()
       @feed(contents)
       @notice = "The file was replaced or edited, so it has been read again."
@@ -289,6 +311,100 @@ spec fn App.offer(self, scope: Scope, name: Str) -> Baseline? {
   if scope is :selected_feature and at != @selected { return none }
   :usable(baseline, _) = try proposals.get(at) else return none
   baseline
+}
+
+// Opens the dialog that starts a phase at the current sample, or says why none can start there.
+pub fn App.open_new_phase(edit self) {
+  sample = @current_sample() else {
+    @notice = "There's no sample to start a phase at."
+    return
+  }
+
+  time = @production.start_time(sample) catch why {
+    @notice = match why {
+      :has_no_time(line) => "Can't start a phase: line {line} has no date and time."
+      :already_reached(line) =>
+        "Can't start a phase: line {line} counts as having this time or a later one."
+    }
+
+    return
+  }
+
+  features = @production.features.map(feature => feature.name)
+  @mode = :naming(NewPhase { time, features, selected: @feature().name })
+  (@draft, @cursor) = ("", sample)
+}
+
+pub fn App.accept_name(edit self) {
+  :naming(new) = @mode else panic("a name is accepted from its dialog")
+  @draft = Text(unicode.trim(@draft))
+  if @draft.is_empty() {
+    @notice = "A phase needs a name."
+  } else {
+    (@mode, @notice) = (:scoping(new), "")
+  }
+}
+
+// What the open dialog would make of the phases that start at its time.
+pub fn App.named_phases(self, scope: Scope) -> Phases {
+  claim @are_named_phases(result, scope)
+
+  :scoping(new) = @mode else panic("a phase is started from its dialog")
+  var named: Phases = Map()
+  for feature in new.features {
+    if scope is :selected_feature and feature != new.selected { continue }
+    start = Start { feature, time: new.time }
+    named[start] =
+      phases.named(start, @draft, @production.baselines.get(feature), @production.phases)
+  }
+
+  named
+}
+
+// There's one for each feature that's chosen, and no other.
+spec fn App.are_named_phases(self, named: Phases, scope: Scope) -> Bool {
+  :scoping(new) = @mode else return false
+  every start: Start {
+    named.has(start)
+        == (start.time == new.time
+          and new.features.has(start.feature)
+          and (scope is :all_features or start.feature == new.selected))
+      and if named.get(start) is some(phase) {
+        is_named(phase, start, @draft, @production.baselines.get(start.feature), @production.phases)
+      }
+  }
+}
+
+pub fn App.start_phase(edit self, scope: Scope, save: fn(Change) -> Notebook fails Trouble) {
+  claim before commit(change, _) {
+    change is :name_phases(named) and (old self).are_named_phases(named, scope)
+  }
+
+  // What was saved then takes effect, and no other phase changes. If it wasn't saved, none does.
+  claim commit called
+  claim every commit(change, _) returned _ {
+    change is :name_phases(named) and every start: Start {
+      @production.phases.get(start) == (named.get(start) else (old @production.phases).get(start))
+    }
+  }
+
+  claim if commit failed _ {
+    identical(@production, old @production) and @mode == old @mode
+  }
+
+  named = @named_phases(scope)
+  _ = commit(:name_phases(named), save) catch trouble {
+    @save_trouble = trouble.message
+    return
+  }
+
+  is_renamed = named.all((start, _) => @production.phases.has(start))
+  spec before = @production
+  @production.set_phases(Map(), named)
+  proof @pinboard.outlives_growth(before, @production)
+  @close()
+  features = named.keys().map(start => start.feature).join(", ")
+  @notice = "Phase {if is_renamed { "renamed" } else { "started" }} for {features}."
 }
 
 // Claims can name this function's calls, and not those of a parameter.

@@ -21,7 +21,7 @@ pub fn show(app: App) {
     window = app.window(columns, gutter(app))
     (first, end) = features_shown(app, rows - 1)
     for index in first..end {
-      title(app, index)
+      title(app, index, columns)
       ui.canvas(
         height: :weighted(2),
         (edit frame) => values_plot(app, index, window).draw(edit frame, window),
@@ -68,19 +68,23 @@ fn features_shown(app: App, rows: Int) -> (Int, Int) {
   (first, first + per_page)
 }
 
-fn title(app: App, at: Size) {
+// A long name is cut, so that there's room to say where the limits come from.
+fn title(app: App, at: Size, columns: Size) {
   feature = app.production.features[at]
   count = feature.samples.size
   latest = if count == 0 { "no measurements" } else { "latest {feature.value_text(count - 1)}" }
-  status = if app.production.baselines.get(feature.name) is some(baseline) {
-    tui.Run { text: "  baseline {baseline.describe()}", style: styles.muted }
+  phase = app.current_span(at).phase
+  name = if phase.name.is_empty() { "" } else { "  \"{tui.truncate(phase.name, columns / 3)}\"" }
+  status = if phase.baseline is some(baseline) {
+    source = if phase.is_carried_over { "carried over from" } else { "baseline" }
+    tui.Run { text: "  {source} {baseline.describe()}", style: styles.muted }
   } else {
     tui.Run { text: "  not checked until it has a baseline (press b)", style: styles.warning }
   }
 
   runs: List<tui.Run> = [
     tui.Run { text: " {feature.name} ", style: Style { bold: true, reverse: at == app.selected } },
-    tui.Run { text: " {latest}" },
+    tui.Run { text: " {latest}{name}" },
     status,
   ]
   ui.styled_text(runs, wraps: false)

@@ -1,7 +1,7 @@
 // The boxes that open over the charts.
 import extra/term_ui as ui
 import ./amounts
-import ./app { App }
+import ./app { App, NewPhase }
 import ./baselines { Proposal }
 import ./explain
 import ./feature { Feature }
@@ -16,6 +16,8 @@ pub fn show(edit app: App, save: fn(Change) -> Notebook fails Trouble) {
     :confirming(proposals) => confirm_baseline(edit app, proposals, save)
     :explaining => why(edit app)
     :noting(_, _, title) => edit_note(edit app, title, save)
+    :naming(new) => name_phase(edit app, new)
+    :scoping(new) => confirm_phase(edit app, new, save)
     :reading(:help) => help(edit app)
     :reading(:problems) => problems(edit app)
     :reading(:notes) => notes(edit app)
@@ -73,6 +75,43 @@ fn describe_proposal(feature: Feature, proposal: Proposal) {
       }
     }
   }
+}
+
+fn name_phase(edit app: App, new: NewPhase) {
+  ui.dialog("phase name", "Phase starting at {new.time}", width: width, gap: 1, () => {
+    if ui.text_input("name", edit app.draft, placeholder: "Its name, such as new insert") {
+      app.accept_name()
+    }
+
+    if ui.is_pressed(:escape) { app.close() }
+    ui.label("Enter goes on to choose the features, and Esc cancels.", style: styles.muted)
+  })
+}
+
+fn confirm_phase(edit app: App, new: NewPhase, save: fn(Change) -> Notebook fails Trouble) {
+  ui.dialog("phase", "Phase starting at {new.time}", width: width, gap: 1, () => {
+    save_trouble(app)
+    ui.label("Name: {app.draft}", style: styles.strong)
+    ui.scroll("features", height: :fit, children: () => {
+      for start, phase in app.named_phases(:all_features) {
+        effect = if app.production.phases.get(start) is some(there) {
+          "renames \"{there.name}\", which starts here"
+        } else if phase.baseline is some(baseline) {
+          "carries over the limits from {baseline.describe()}"
+        } else {
+          "has no limits to carry over"
+        }
+
+        ui.text("{start.feature}: {effect}")
+      }
+    })
+
+    only = "only for {new.selected}"
+    if ui.is_pressed(:enter, help: "all features") { app.start_phase(:all_features, save) }
+    if ui.is_pressed(:char('o'), help: only) { app.start_phase(:selected_feature, save) }
+    if ui.is_pressed(:escape, help: "cancel") { app.close() }
+    ui.key_help()
+  })
 }
 
 fn why(edit app: App) {
@@ -154,6 +193,7 @@ const help_text = """
   ↑ ↓                 choose a feature   w      why this alarm fired
   + -                 stretch, squeeze   c      note the alarm's cause
   b                   mark a baseline    Enter  note this very point
+  s                   start a phase
   e                   unreadable lines   l      list all notes
   z                   zoom, with ranges  q      quit
   """

@@ -5,7 +5,7 @@ import ./baselines { Baseline }
 import ./feature { Feature, Sample }
 import ./gauge_file { Reader, Row }
 import ./phases { Phases, is_layout }
-import ./timeline { Timeline }
+import ./timeline { Time, Timeline }
 
 // A place on the charts. Places go in the file's order, by sample and then by feature.
 pub data Place { sample: Size, feature: Size }
@@ -149,6 +149,24 @@ fn Production.divide(edit self) {
   for edit feature in @features {
     feature.divide(phases.lay_out(feature.name, @baselines.get(feature.name), @phases, @timeline))
   }
+}
+
+// Why a phase can't start at a sample, with the first line that's in the way.
+pub type NoStart = has_no_time(line: Int) | already_reached(line: Int)
+
+// The time at which a phase would start, if this sample would then be its first.
+pub fn Production.start_time(self, sample: Size) -> Time {
+  require sample < @samples.size
+  claim succeeds
+    == (timeline.time_of(@samples[sample].label) is some(time)
+      and every earlier in 0..sample { not @timeline.has_reached(earlier, time) })
+  claim if succeeds { timeline.time_of(@samples[sample].label) == result }
+
+  time =
+    timeline.time_of(@samples[sample].label) else fail NoStart.has_no_time(@samples[sample].line)
+  first = @timeline.first_from(time)
+  if first < sample { fail NoStart.already_reached(@samples[first].line) }
+  time
 }
 
 pub fn Production.alarm_count(self) -> Int { @features.sum(feature => feature.chart.alarm_count()) }

@@ -59,6 +59,7 @@ fn handle_key(edit app: App, key: Key) {
     :char('c') => app.open_cause()
     :char('w') => app.explain()
     :char('b') => app.mark_baseline()
+    :char('s') => app.open_new_phase()
     :enter if app.mode is :picking(_) => app.mark_baseline()
     :enter => app.open_note()
     :char('e') => app.open_page(:problems)

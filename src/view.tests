@@ -1,7 +1,9 @@
 // A Session runs the view with no terminal.
 
 import json
+import ./amounts
 import ./anchors
+import ./production
 
 type Bench { app: App, session: ui.Session, saved: Notebook, is_disk_full: Bool = false }
 
@@ -602,6 +604,151 @@ test "a notice gives way to the list of keys" {
   expect bench.press("").contains("Limits set")
   bench.session.advance(6s)
   expect bench.press("").contains("? help")
+}
+
+// These are about phases. Sample 1 is at 08:01, and each is a minute after the last.
+
+const ticket_bores: List<Text> = List.filled_by(42, at => {
+  if at == 20 { "14" } else { "{at % 2 + if at < 22 { 10 } else { 20 }}" }
+})
+
+fn dated_lines(bores: [Text]) -> List<Text> {
+  List.filled_by(
+    bores.size,
+    at => "2027-01-06 08:{(at + 1).zero_pad(2)}:00,{bores[at]},{40 + at % 2}\n",
+  )
+}
+
+fn dated_file(lines: [Text]) -> Text { "time,bore,length\n{lines.join("")}" }
+
+const ticket_lines = dated_lines(ticket_bores)
+
+fn to_sample(sample: Int) -> Text { home + right.repeat(sample - 1) }
+
+fn picking(first: Int, last: Int) -> Text { "{to_sample(first)}b{to_sample(last)}b" }
+
+fn starting(sample: Int, name: Str) -> Text { "{to_sample(sample)}s{name}\r" }
+
+// Samples 1 to 20 are the baseline, and "chip" is the note on bore's 21.
+fn before_phases(size: (Int, Int) = (80, 24)) -> Bench {
+  var bench = Bench.new(dated_file(ticket_lines), size)
+  _ = bench.press("{picking(1, 20)}\r{to_sample(21)}cchip\r")
+  bench
+}
+
+fn with_new_insert(size: (Int, Int) = (80, 24)) -> Bench {
+  var bench = before_phases(size)
+  _ = bench.press("{starting(23, "new insert")}o")
+  bench
+}
+
+// Each alarm as its letter and its sample, such as "l21 L23". The letter is small if it has a
+// cause.
+fn Bench.alarms(self) -> Text {
+  var found = List<Text>()
+  for at, feature in @app.production.features {
+    for point, sample in feature.samples {
+      has_note =
+        @app.pinboard.note_at(production.Place { sample: sample.index, feature: at }) is not none
+      for alarm in feature.chart.alarms_at(point) {
+        if alarm.raised == point {
+          found.push("{explain.letter(alarm.pattern, has_note)}{sample.index + 1}")
+        }
+      }
+    }
+  }
+
+  found.join(" ")
+}
+
+// Whole readings get one decimal place on the screen, so this gives a phase's limits in full.
+fn Bench.limits(self, feature: Size, phase: Size) -> Text {
+  limits = @app.production.features[feature].spans[phase].limits() else return "none"
+  "{amounts.format(limits.lower(), 2)} to {amounts.format(limits.upper(), 2)}"
+}
+
+test "a phase starts with the limits in force, and its rules begin afresh" {
+  expect before_phases().alarms() == "l21 L23 J23 R28"
+  var bench = with_new_insert()
+  if each(false, true) { bench.restart(dated_file(ticket_lines)) }
+  screen = bench.press(to_sample(23))
+  expect screen.contains(`bore  latest 21  "new insert"  carried over from 20 points`)
+  expect screen.contains("length  latest 41  baseline 20 points")
+  expect bench.limits(0, 1) == "7.84 to 13.16" and bench.alarms() == "l21 L23 R31"
+  earlier = bench.press(to_sample(21))
+  expect earlier.contains("Note: chip") and earlier.contains("bore  latest 21  baseline 20 points")
+}
+
+test "a drift that a phase cuts short raises no alarm" {
+  var bench = before_phases()
+  drift: List<Text> = ["9", "9.5", "10", "10.4", "11", "11.5", "12"]
+  bench.replace_file(dated_file(dated_lines(ticket_bores[..20] + drift)))
+  expect bench.alarms() == "D26"
+  _ = bench.press("{starting(24, "new bar")}\r")
+  expect bench.alarms() == ""
+}
+
+test "a phase for all features renames one that's there, and has no limits if there were none" {
+  var bench = Bench.new(dated_file(ticket_lines))
+  _ = bench.press("{picking(1, 20)}o{starting(23, "first try")}o")
+  asked = bench.press(starting(23, " new bar "))
+  expect asked.contains(`bore: renames "first try"`) and asked.contains("length: has no limits")
+  screen = bench.press("\r")
+  expect screen.contains(`"new bar"  carried over`) and screen.contains(`"new bar"  not checked`)
+  expect bench.saved.phases.size == 2
+}
+
+test "a phase needs a name, and Escape gives up on it" {
+  var bench = before_phases()
+  expect bench.press("s{each("", "  ", "\u{a0}")}\r").contains("A phase needs a name.")
+  _ = bench.press(each("\x1b", "new bar\r\x1b"))
+  expect bench.app.mode is :browsing and bench.saved.phases.is_empty()
+}
+
+test "a phase that can't be saved doesn't start, and can be tried again" {
+  var bench = before_phases()
+  bench.is_disk_full = true
+  expect bench.press("{starting(23, "new insert")}o").contains("NOT SAVED: the disk is full")
+  expect bench.alarms() == "l21 L23 J23 R28"
+  bench.is_disk_full = false
+  expect bench.press("o").contains("Phase started for bore.") and bench.alarms() == "l21 L23 R31"
+}
+
+test "a phase can't start where an earlier sample would be in it, or there's no time" {
+  var bench = Bench.new("")
+  expect bench.press("s").contains("no sample")
+  bench.append("time,bore\nsetup,1\n2027-01-06 08:01,2\n# a comment\n2027-01-06T08:02Z,\n")
+  bench.append("2027-01-06 08:02:00.0,4\n2027-01-06 08:02:00.01,5\n")
+  expect bench.press("{to_sample(1)}s").contains("line 2 has no date and time.")
+  expect bench.press("{to_sample(2)}s")
+    .contains("line 2 counts as having this time or a later one.")
+  expect bench.press("{to_sample(4)}s").contains("line 5 counts as having")
+  _ = bench.press("{starting(3, "a")}\r{starting(5, "b")}\r")
+  expect bench.app.feature().spans.map(span => span.first) == [0, 2, 4]
+}
+
+test "a phase keeps its time and its feature, whatever the file does while it's named" {
+  var bench = before_phases()
+  _ = bench.press("{down}{to_sample(31)}snew")
+  bench.replace_file(each("", "time,depth\n2027-01-07 08:00,5\n"))
+  _ = bench.press(" bar\r")
+  bench.replace_file("")
+  _ = bench.press("o")
+  bench.replace_file(dated_file(ticket_lines))
+  expect bench.press(to_sample(31)).contains(`length  latest 41  "new bar"  carried over`)
+  expect not bench.press(left).contains("new bar") and bench.saved.phases.size == 1
+}
+
+test "a long name or a long list of features hides nothing that matters" {
+  names = List.filled_by(30, at => ",f{at}").join("")
+  var bench = Bench.new("n{names}\n1{",1".repeat(30)}\n2027-01-06 08:00{",2".repeat(30)}\n")
+  bench.append("2027-01-06 08:01{",1".repeat(30)}\n")
+  _ = bench.press("b{home}b\r")
+  bench.is_disk_full = true
+  asked = bench.press("s{"long ".repeat(40)}\r\r{page_down.repeat(9)}")
+  expect ["NOT SAVED", "f29: carries over", "only for f0"].all(text => asked.contains(text))
+  bench.is_disk_full = false
+  expect bench.press("\r").contains("carried over")
 }
 
 // The rest is a model of a shift, written from README.md. It knows only what's in the file and what
