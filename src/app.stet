@@ -5,7 +5,7 @@ import ./baselines { Baseline, Proposal, is_made_of, picked_points }
 import ./feature { Feature }
 import ./follower { Update }
 import ./notebook { Change, Notebook, Trouble, text_on }
-import ./phases { Phases, Span, Start, is_named }
+import ./phases { Phase, Phases, Span, Start, is_named }
 import ./pinboard { Pinboard }
 import ./plot { Window }
 import ./production { Place, Production, is_after, is_before }
@@ -20,8 +20,9 @@ pub type Mode =
   | browsing
   // One end of a baseline has been marked, and the current sample is the other.
   | picking(from: Size)
-  // There's a proposal for each feature.
-  | confirming(proposals: List<Proposal>)
+  // There's a proposal for each feature, from these samples. Which phase it's for isn't kept, since
+  // a file's first time, or a notes file that appears, can change that while the dialog is open.
+  | confirming(first: Size, last: Size, proposals: List<Proposal>)
   | explaining
   // The note's text is in the App's `draft`. `was` is what had been saved when it was opened.
   | noting(measurement: Anchor, was: Text, title: Text)
@@ -230,10 +231,11 @@ pub fn App.picked(self) -> (Size, Size)? {
 pub fn App.mark_baseline(edit self) {
   // Each feature is offered the limits of its points from one end to the other, both included.
   claim if old @mode is :picking(from) and old @current_sample() is some(to) {
-    @mode is :confirming(proposals)
+    @mode is :confirming(first, last, proposals)
+      and (first, last) == (min(from, to), max(from, to))
       and proposals.size == @production.features.size
       and every at, feature in @production.features {
-        is_made_of(proposals[at], feature, picked_points(feature, min(from, to), max(from, to)))
+        is_made_of(proposals[at], feature, picked_points(feature, first, last))
       }
   }
 
@@ -242,8 +244,8 @@ pub fn App.mark_baseline(edit self) {
   }
 
   if @picked() is some((first, last)) {
-    @mode =
-      :confirming(@production.features.map(feature => baselines.propose(feature, first, last)))
+    proposals = @production.features.map(feature => baselines.propose(feature, first, last))
+    @mode = :confirming(first, last, proposals)
   } else if @current_sample() is some(sample) {
     (@mode, @cursor) = (:picking(sample), sample)
   }
@@ -251,13 +253,23 @@ pub fn App.mark_baseline(edit self) {
 
 // Limits aren't used until they're saved, so a restart can't bring back older ones.
 pub fn App.accept_baseline(edit self, scope: Scope, save: fn(Change) -> Notebook fails Trouble) {
-  // Unless the save fails, each feature that's chosen gets what it was offered. No other changes.
+  // Unless the save fails, each feature that's chosen gets what it was offered, in the phase that
+  // has all the points that were picked. No other phase changes.
   claim every name: Text {
     @production.baselines.get(name)
-      == if @mode is :browsing and old @offer(scope, name) is some(offered) {
+      == if @mode is :browsing and old @first_offer(scope, name) is some(offered) {
         some(offered)
       } else {
         (old @production.baselines).get(name)
+      }
+  }
+
+  claim every start: Start {
+    @production.phases.get(start)
+      == if @mode is :browsing and old @later_offer(scope, start) is some(offered) {
+        some(offered)
+      } else {
+        (old @production.phases).get(start)
       }
   }
 
@@ -265,52 +277,74 @@ pub fn App.accept_baseline(edit self, scope: Scope, save: fn(Change) -> Notebook
 
   // What's saved is what was offered, and no limits are used until they have been saved.
   claim before commit(change, _) {
-    change is :set_baselines(saved, _)
-      and every name: Text { saved.get(name) == old @offer(scope, name) }
+    change is :set_baselines(saved_first, saved_later)
+      and (every name: Text { saved_first.get(name) == old @first_offer(scope, name) })
+      and every start: Start { saved_later.get(start) == old @later_offer(scope, start) }
   }
 
   claim before Production.set_phases(_, _, _) { commit returned _ }
 
-  chosen = @usable_baselines(scope)
-  if chosen.is_empty() {
+  (first, later) = @usable_baselines(scope)
+  if first.is_empty() and later.is_empty() {
     @notice = "No limits were set."
     return @close()
   }
 
-  _ = commit(:set_baselines(chosen, Map()), save) catch trouble {
+  _ = commit(:set_baselines(first, later), save) catch trouble {
     @save_trouble = trouble.message
     return
   }
 
   spec before = @production
-  @production.set_phases(chosen, Map())
+  @production.set_phases(first, later)
   proof @pinboard.outlives_growth(before, @production)
   @close()
   @follow()
-  @notice = "Limits set for {chosen.keys().join(", ")}."
+  features = first.keys() + later.keys().map(start => start.feature)
+  @notice = "Limits set for {features.join(", ")}."
 }
 
-fn App.usable_baselines(self, scope: Scope) -> Map<Text, Baseline> {
-  claim every name: Text { result.get(name) == @offer(scope, name) }
+// Those for first phases, and the later phases that get one.
+fn App.usable_baselines(self, scope: Scope) -> (Map<Text, Baseline>, Phases) {
+  claim every name: Text { result.0.get(name) == @first_offer(scope, name) }
+  claim every start: Start { result.1.get(start) == @later_offer(scope, start) }
 
-  :confirming(proposals) = @mode else panic("a baseline is accepted from its dialog")
-  var chosen = Map<Text, Baseline>()
+  :confirming(from, to, proposals) = @mode else panic("a baseline is accepted from its dialog")
+  var first = Map<Text, Baseline>(), later: Phases = Map()
   for at, proposal in proposals {
-    if proposal is :usable(baseline, _) and (scope is :all_features or at == @selected) {
-      chosen[@production.features[at].name] = baseline
+    :usable(baseline, _) = proposal else continue
+    if scope is :selected_feature and at != @selected { continue }
+    feature = @production.features[at]
+    span = feature.spans[baselines.phase_for(feature, from, to) else continue]
+    if span.start is some(start) {
+      later[start] = Phase { name: span.phase.name, baseline }
+    } else {
+      first[feature.name] = baseline
     }
   }
 
-  chosen
+  (first, later)
 }
 
-// The baseline that the open dialog would give this feature.
-spec fn App.offer(self, scope: Scope, name: Str) -> Baseline? {
-  :confirming(proposals) = @mode else return none
+// The baseline that the open dialog would give this feature, and the phase that it's for.
+spec fn App.offer(self, scope: Scope, name: Str) -> (Baseline, Span)? {
+  :confirming(first, last, proposals) = @mode else return none
   at = try @production.features.find_where(feature => feature.name == name)
   if scope is :selected_feature and at != @selected { return none }
   :usable(baseline, _) = try proposals.get(at) else return none
-  baseline
+  feature = @production.features[at]
+  (baseline, try feature.spans.get(try baselines.phase_for(feature, first, last)))
+}
+
+spec fn App.first_offer(self, scope: Scope, name: Str) -> Baseline? {
+  (baseline, span) = try @offer(scope, name)
+  if span.start is none { baseline } else { none }
+}
+
+spec fn App.later_offer(self, scope: Scope, start: Start) -> Phase? {
+  (baseline, span) = try @offer(scope, start.feature)
+  if span.start != start { return none }
+  Phase { name: span.phase.name, baseline, is_carried_over: false }
 }
 
 // Opens the dialog that starts a phase at the current sample, or says why none can start there.

@@ -5,6 +5,7 @@ import ./app { App, NewPhase }
 import ./baselines { Proposal }
 import ./explain
 import ./feature { Feature }
+import ./limits { Limits }
 import ./notebook { Change, Notebook, Trouble }
 import ./styles
 
@@ -13,7 +14,7 @@ const width = ui.Length.fixed(76)
 pub fn show(edit app: App, save: fn(Change) -> Notebook fails Trouble) {
   match copy app.mode {
     :browsing | :picking(_) => {}
-    :confirming(proposals) => confirm_baseline(edit app, proposals, save)
+    :confirming(first, last, proposals) => confirm_baseline(edit app, first, last, proposals, save)
     :explaining => why(edit app)
     :noting(_, _, title) => edit_note(edit app, title, save)
     :naming(new) => name_phase(edit app, new)
@@ -26,13 +27,17 @@ pub fn show(edit app: App, save: fn(Change) -> Notebook fails Trouble) {
 
 fn confirm_baseline(
   edit app: App,
+  first: Size,
+  last: Size,
   proposals: [Proposal],
   save: fn(Change) -> Notebook fails Trouble,
 ) {
   ui.dialog("baseline", "Use this stretch as the baseline?", width: width, gap: 1, () => {
     save_trouble(app)
     ui.scroll("proposals", height: :fit, children: () => {
-      for at, proposal in proposals { describe_proposal(app.production.features[at], proposal) }
+      for at, proposal in proposals {
+        describe_proposal(app.production.features[at], first, last, proposal)
+      }
     })
 
     only = "only for {app.feature().name}"
@@ -47,21 +52,22 @@ fn save_trouble(app: App) {
   if app.save_trouble is some(why) { ui.text("NOT SAVED: {why}", style: styles.alarm) }
 }
 
-fn describe_proposal(feature: Feature, proposal: Proposal) {
+fn describe_proposal(feature: Feature, first: Size, last: Size, proposal: Proposal) {
   match proposal {
     :unsuitable(why) => {
       ui.text("{feature.name} {why.message}. It stays as it is.", style: styles.warning)
     }
     :usable(baseline, alarms_inside) => {
-      center = feature.limit_text(baseline.limits.center)
-      lower = feature.limit_text(baseline.limits.lower())
-      upper = feature.limit_text(baseline.limits.upper())
-      ui.text("{feature.name}: center {center}, limits {lower} to {upper}", style: styles.strong)
-      ui.text("  from {baseline.describe()}")
-      if feature.spans[0].limits() is not none {
-        ui.text("  This replaces the limits that it has now.")
+      at = baselines.phase_for(feature, first, last) else {
+        why = "has points from several phases here"
+        return ui.text("{feature.name} {why}. It stays as it is.", style: styles.warning)
       }
 
+      span = feature.spans[at]
+      ui.text("{feature.name}: {describe_limits(feature, baseline.limits)}", style: styles.strong)
+      ui.text("  from {baseline.describe()}")
+      if feature.spans.size > 1 { ui.text("  for {span.describe()}") }
+      if span.limits() is not none { ui.text("  This replaces the limits that it has now.") }
       if baseline.count < baselines.advised_count {
         ui.text(
           "  Fewer than {baselines.advised_count} points give rough limits.",
@@ -75,6 +81,11 @@ fn describe_proposal(feature: Feature, proposal: Proposal) {
       }
     }
   }
+}
+
+fn describe_limits(feature: Feature, limits: Limits) -> Text {
+  (lower, upper) = (feature.limit_text(limits.lower()), feature.limit_text(limits.upper()))
+  "center {feature.limit_text(limits.center)}, limits {lower} to {upper}"
 }
 
 fn name_phase(edit app: App, new: NewPhase) {
@@ -117,7 +128,14 @@ fn confirm_phase(edit app: App, new: NewPhase, save: fn(Change) -> Notebook fail
 fn why(edit app: App) {
   ui.dialog("why", "Why {app.feature().name} raised an alarm", width: width, gap: 1, () => {
     feature = app.feature()
-    baseline = app.production.baselines.get(feature.name) else panic("an alarm needs a baseline")
+    span = app.current_span(app.selected)
+
+    // A file's first time can move the point to another phase while this is open.
+    baseline = span.phase.baseline else {
+      ui.text("This point is now in {span.describe()}, which has no limits.")
+      return close_keys(edit app, 'w')
+    }
+
     for alarm in app.current_alarms() {
       ui.column(() => {
         ui.label("ALARM: {explain.title(alarm.pattern)}", style: styles.alarm)
@@ -131,7 +149,9 @@ fn why(edit app: App) {
       })
     }
 
-    ui.text("The limits come from {baseline.describe()}.", style: styles.muted)
+    whose = if feature.spans.size > 1 { " of {span.describe()}" } else { "" }
+    source = if span.phase.is_carried_over { "are carried over from" } else { "come from" }
+    ui.text("The limits{whose} {source} {baseline.describe()}.", style: styles.muted)
     if ui.is_pressed(:char('c'), help: "cause") { app.open_cause() }
     close_keys(edit app, 'w')
   })

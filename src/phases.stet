@@ -23,6 +23,10 @@ pub data Span { start: Start?, phase: Phase, first: Size }
 
 pub fn Span.limits(self) -> Limits? { @phase.baseline?.limits }
 
+pub fn Span.describe(self) -> Text {
+  if @start is none { "the first phase" } else { "the phase \"{@phase.name}\"" }
+}
+
 pub fn first_span(take baseline: Baseline?) -> Span {
   Span { start: none, phase: Phase { name: "", baseline }, first: 0 }
 }

@@ -751,6 +751,99 @@ test "a long name or a long list of features hides nothing that matters" {
   expect bench.press("\r").contains("carried over")
 }
 
+fn with_new_limits(size: (Int, Int) = (80, 24)) -> Bench {
+  var bench = with_new_insert(size)
+  _ = bench.press("{picking(23, 42)}o")
+  bench
+}
+
+// The labels round 7.84 and 13.16, as they do without phases.
+const old_labels = ["LCL 7.8 ", "CL  10.5 ", "UCL 13.2 "]
+const new_labels = ["LCL 17.8 ", "CL  20.5 ", "UCL 23.2 "]
+
+fn has_all(screen: Str, texts: [Str]) -> Bool { texts.all(text => screen.contains(text)) }
+
+test "a baseline sets the limits of just its own phase" {
+  var bench = with_new_insert()
+  expect bench.press(picking(23, 42)).contains(`for the phase "new insert"`)
+  _ = bench.press("o")
+  if each(false, true) { bench.restart(dated_file(ticket_lines)) }
+  expect bench.alarms() == "l21"
+  expect bench.limits(0, 0) == "7.84 to 13.16" and bench.limits(0, 1) == "17.84 to 23.16"
+  expect has_all(bench.press(to_sample(22)), old_labels)
+  screen = bench.press(right)
+  expect has_all(screen, new_labels) and screen.contains(`"new insert"  baseline 20 points`)
+}
+
+test "a feature whose points are in several phases is refused, and the others aren't" {
+  var bench = with_new_limits()
+  bore = bench.app.production.features[0]
+  asked = bench.press(picking(11, 30))
+  expect asked.contains("bore has points from several phases here. It stays as it is.")
+  expect bench.press("\r").contains("Limits set for length.")
+  expect bench.app.production.features[0] == bore
+  expect bench.saved.baselines["length"].first_label == "2027-01-06 08:11:00"
+  expect bench.press("{picking(11, 30)}o").contains("No limits were set.")
+}
+
+test "samples that didn't measure a feature don't put its baseline in several phases" {
+  var bench = Bench.new(dated_file(dated_lines(["1", "", "", "5", "7", ""])))
+  _ = bench.press("{starting(3, "a")}o{starting(6, "b")}o{picking(2, 6)}\r")
+  expect bench.app.feature().spans.map(span => span.limits()?.center) == [none, 6, none]
+  expect bench.limits(1, 0) == "37.94 to 43.26"
+}
+
+test "a new baseline for an earlier phase leaves limits that were carried over" {
+  var bench = with_new_insert()
+  _ = bench.press("{picking(19, 22)}o")
+  expect bench.press(to_sample(22)).contains("CL  11.5") and bench.limits(0, 1) == "7.84 to 13.16"
+  expect bench.alarms() == "R9 L23 R31" and bench.press(left).contains("Note: chip")
+}
+
+test "a phase outlasts edits and new files" {
+  var bench = with_new_limits()
+  (first, second) = each(("2027-01-07 08:00:00", "2027-01-07 08:01:00"), ("1", "2"))
+  bench.replace_file(dated_file(["{first},20,40\n{second},14,41\n"]))
+  expect bench.alarms() == "L2 J2"
+  why = bench.press("w")
+  expect why.contains("14 is below the lower limit, 17.8.")
+  expect why.contains(`The limits of the phase "new insert" come from 20 points`)
+
+  bench.replace_file(dated_file(ticket_lines[..22]))
+  expect bench.alarms() == "l21"
+  bench.replace_file(dated_file(ticket_lines[..22] + ticket_lines[23..]))
+  expect bench.alarms() == "l21" and bench.press(to_sample(23)).contains(`"new insert"`)
+}
+
+test "a sample whose time goes back, or that has none, stays in the phase above it" {
+  var bench = with_new_limits()
+  bench.append("2027-01-06 08:05:00,20,40\nretest,21,41\n")
+  expect bench.alarms() == "l21"
+  expect has_all(bench.press("{to_sample(43)}s"), [`"new insert"`, "line 6 counts as having"])
+  expect has_all(bench.press("{right}s"), [`"new insert"`, "line 45 has no date and time"])
+  expect bench.app.mode is :browsing
+}
+
+test "w says that limits were carried over" {
+  var bench = with_new_insert()
+  why = bench.press("{to_sample(31)}w")
+  expect why.contains(`The limits of the phase "new insert" are carried over from`)
+  expect bench.press("w{to_sample(21)}w").contains("The limits of the first phase come from")
+}
+
+test "an open dialog follows its points when a file's first time moves them to another phase" {
+  var bench = Bench.new(dated_file(ticket_lines))
+  _ = bench.press("{starting(23, "new insert")}o{picking(23, 42)}o")
+  bench.replace_file(dated_file(["1,1,40\n2,2,41\n"]))
+  is_explaining = each(false, true)
+  expect bench.press(if is_explaining { "w" } else { picking(1, 2) }).contains(`phase "new insert"`)
+  bench.append(ticket_lines[0])
+  expect bench.press("").contains("the first phase")
+  _ = bench.press("\r")
+  expect bench.limits(0, 0) == if is_explaining { "none" } else { "-1.16 to 4.16" }
+  expect bench.limits(0, 1) == "17.84 to 23.16"
+}
+
 // The rest is a model of a shift, written from README.md. It knows only what's in the file and what
 // was typed, and is compared with what's drawn. A part is on center or else above the limit, and
 // there are too few for a run or a drift.
