@@ -7,7 +7,7 @@ import ./app { App }
 import ./explain
 import ./feature { Feature }
 import ./gauge_file
-import ./limits { distance }
+import ./limits { Limits, distance }
 import ./plot { Level, Plot, Point, Window }
 import ./production { Place }
 import ./rules { Alarm }
@@ -151,28 +151,36 @@ fn values_plot(app: App, index: Size, window: Window) -> Plot {
     points.push(plot_point(app, index, at, feature.chart.values[at], alarms, inspected))
   }
 
-  values = points.map(point => point.value)
-  lowest = values.min_by(value => value)
-    else return Plot { points, levels: [], low: 0.0, high: 0.0 }
-  highest = values.max_by(value => value) else lowest
-  limits = app.current_span(index).limits() else {
-    levels = [("min", lowest), ("max", highest)].map(((name, value)) => {
+  if points.is_empty() and feature.spans.size == 1 {
+    return Plot { points, levels: [], low: 0.0, high: 0.0 }
+  }
+
+  with_bands(app, index, window, points, (limits, values) => values_band(feature, limits, values))
+}
+
+// What one phase adds to a chart: its lines, and the room that they and its points need.
+data Band { levels: List<Level>, low: F64, high: F64 }
+
+fn values_band(feature: Feature, phase_limits: Limits?, values: [F64]) -> Band? {
+  (lowest, highest) = (values.min_by(value => value), values.max_by(value => value))
+  limits = phase_limits else {
+    (low, high) = (try lowest, try highest)
+    levels = [("min", low), ("max", high)].map(((name, value)) => {
       Level { value, label: "{name} {value.to_fixed(feature.places)}", style: styles.muted }
     })
 
-    return Plot { points, levels, low: lowest, high: highest }
+    return Band { levels, low, high }
   }
 
   (center, spread) = (F64(limits.center), F64(limits.spread))
-  Plot {
-    points,
+  Band {
     levels: [
       level(feature, "CL ", limits.center, styles.center_line),
       level(feature, "LCL", limits.lower(), styles.limit_line),
       level(feature, "UCL", limits.upper(), styles.limit_line),
     ],
-    low: center - reach(center - lowest, spread),
-    high: center + reach(highest - center, spread),
+    low: center - reach(center - (lowest else center), spread),
+    high: center + reach((highest else center) - center, spread),
   }
 }
 
@@ -181,21 +189,74 @@ fn range_plot(app: App, window: Window) -> Plot {
   feature = app.feature()
   values = feature.chart.values
   var points = List<Point>()
-  for at in max(feature.points_before(window.first), 1)..feature.points_before(window.end) {
+  for at in feature.points_before(window.first)..feature.points_before(window.end) {
+    if feature.chart.is_first_in_phase(at) { continue }
     jumps = feature.chart.alarms_at(at).filter(alarm => alarm.pattern is :jump)
     step = distance(values[at - 1], values[at])
     points.push(plot_point(app, app.selected, at, step, jumps, []))
   }
 
-  highest = points.map(point => point.value).max_by(value => value) else 0.0
-  zero = level(feature, "   ", 0, styles.muted)
-  limits = app.current_span(app.selected).limits()
-    else return Plot { points, levels: [zero], low: 0.0, high: highest }
-  Plot {
+  with_bands(
+    app,
+    app.selected,
+    window,
     points,
+    (limits, steps) => range_band(feature, limits, steps),
+  )
+}
+
+fn range_band(feature: Feature, phase_limits: Limits?, steps: [F64]) -> Band? {
+  highest = steps.max_by(step => step) else 0.0
+  zero = level(feature, "   ", 0, styles.muted)
+  limits = phase_limits else return Band { levels: [zero], low: 0.0, high: highest }
+  Band {
     levels: [zero, level(feature, "UCL", limits.max_range, styles.limit_line)],
     low: 0.0,
     high: reach(highest, F64(limits.max_range)),
+  }
+}
+
+// Each phase in view has its band over its own samples, and the current one's is labeled.
+fn with_bands(
+  app: App,
+  index: Size,
+  window: Window,
+  take points: List<Point>,
+  band_of: fn(Limits?, [F64]) -> Band?,
+) -> Plot {
+  claim identical(result.points, points)
+
+  feature = app.production.features[index]
+  current = app.current_sample() else panic("charts need a sample")
+  var bands = List<Band>(), dividers = List<Int>()
+
+  // The current sample is outside the window if that has no room for any.
+  for at in feature.phase_at(min(window.first, current))..=feature.phase_at(
+    max(window.end - 1, current)
+  ) {
+    (span, end) = (feature.spans[at], feature.spans.get(at + 1)?.first)
+    if end == span.first { continue }
+    if span.first >= window.first and app.production.has_start_of(span) {
+      dividers.push(span.first)
+    }
+
+    own = points.filter(point => feature.phase_at(point.sample) == at)
+    var band = band_of(span.limits(), own.map(point => point.value)) else continue
+    for edit line in band.levels {
+      (line.first, line.end) =
+        (span.first, if end == app.production.samples.size { none } else { end })
+      if at != feature.phase_at(current) { line.label = none }
+    }
+
+    bands.push(band)
+  }
+
+  Plot {
+    points,
+    levels: bands.flat_map(band => band.levels),
+    low: bands.min_by(band => band.low)?.low else 0.0,
+    high: bands.max_by(band => band.high)?.high else 0.0,
+    dividers,
   }
 }
 

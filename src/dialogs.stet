@@ -223,6 +223,7 @@ const legend = """
   J  a step that's too large       D  6 points in a row rising or falling
   •  the same alarm, continuing    ○  the points that led to this alarm
   *  a note                        A small letter has a cause recorded.
+  ┆  the start of a phase
   """
 
 fn help(edit app: App) {

@@ -9,12 +9,21 @@ pub data Window { first: Int, end: Int, sample_width: Int, gutter: Size, cursor:
 // A `mark` is drawn in that style, in place of the point's dot.
 pub data Point { sample: Int, value: F64, style: Style = Style {}, mark: Str? = none }
 
-// A dotted line across the chart, with a label to its left.
-pub data Level { value: F64, label: Text, style: Style }
+// A dotted line, with any label to the left of the chart. It's over the samples from `first` up to
+// `end`, or else to the edge.
+pub data Level { value: F64, label: Text?, style: Style, first: Int = 0, end: Int? = none }
 
 // `low` and `high` are the values at the bottom and the top. Points beyond them stop at the edge.
-pub data Plot { points: List<Point>, levels: List<Level>, low: F64, high: F64 }
+// There's a divider just before each sample in `dividers`, and no line joins points across one.
+pub data Plot {
+  points: List<Point>,
+  levels: List<Level>,
+  low: F64,
+  high: F64,
+  dividers: List<Int> = [],
+}
 
+const divider = "┆"
 const blank_braille = 0x2800
 const dot_bits: [[u8; 2]; 4] = [[0x01, 0x08], [0x02, 0x10], [0x04, 0x20], [0x40, 0x80]]
 
@@ -23,25 +32,46 @@ type Dots { cells: Map<(Int, Int), u8> = Map() }
 
 pub fn Window.column_of(self, sample: Int) -> Int { @gutter + (sample - @first) * @sample_width }
 
+// If there's no column between two samples, it goes behind the later one.
+fn Window.divider_column(self, sample: Int) -> Int {
+  @column_of(sample) - if @sample_width > 1 { 1 } else { 0 }
+}
+
 pub fn Plot.draw(self, edit frame: Frame, window: Window) {
   if frame.rows == 0 { return }
 
   for level in @levels {
     y = @dot_row(level.value, frame.rows)
-    dotted = braille(dot_bits[y % 4][0]).repeat(frame.columns)
-    frame.put(0, y / 4, level.label.pad_end(window.gutter) + dotted, level.style)
+    start = window.column_of(max(level.first, window.first))
+    end = if level.end is some(sample) {
+      min(window.column_of(sample), frame.columns)
+    } else {
+      frame.columns
+    }
+
+    frame.put(start, y / 4, braille(dot_bits[y % 4][0]).repeat(max(end - start, 0)), level.style)
   }
+
+  @draw_labels(edit frame, window.gutter)
+  divided = @dividers.map(sample => window.divider_column(sample))
+  for column in divided { draw_upright(edit frame, column, divider, styles.strong) }
 
   positions = @points.map(point => {
     (window.column_of(point.sample) * 2, @dot_row(point.value, frame.rows))
   })
 
   var dots = Dots {}
-  for at, position in positions { dots.join(positions[max(at - 1, 0)], position) }
+  for at, position in positions {
+    is_joined =
+      at > 0 and not @dividers.any(start => @points[at - 1].sample < start <= @points[at].sample)
+    dots.join(if is_joined { positions[at - 1] } else { position }, position)
+  }
+
   for (column, row), bits in dots.cells { frame.put(column, row, braille(bits), Style {}) }
 
   if window.cursor is some(sample) {
-    for row in 0..frame.rows { frame.put(window.column_of(sample), row, "│", styles.cursor) }
+    column = window.column_of(sample)
+    draw_upright(edit frame, column, if divided.has(column) { divider } else { "│" }, styles.cursor)
   }
 
   for at, point in @points {
@@ -51,6 +81,29 @@ pub fn Plot.draw(self, edit frame: Frame, window: Window) {
     } else if point.sample == window.cursor {
       frame.put(x / 2, y / 4, "●", styles.cursor)
     }
+  }
+}
+
+fn draw_upright(edit frame: Frame, column: Int, glyph: Str, style: Style) {
+  for row in 0..frame.rows { frame.put(column, row, glyph, style) }
+}
+
+// A scale that fits several phases can squeeze one's levels onto a row, so then their labels are
+// moved apart.
+fn Plot.draw_labels(self, edit frame: Frame, gutter: Size) {
+  var labeled = @levels.filter(level => level.label is not none)
+  is_spread = not @dividers.is_empty()
+  if is_spread { labeled.sort_by(level => -level.value) }
+
+  var free_row = 0
+  for at, level in labeled {
+    var row = @dot_row(level.value, frame.rows) / 4
+    if is_spread {
+      row = min(max(row, free_row), frame.rows - (labeled.size - at))
+    }
+
+    if level.label is some(label) { frame.put(0, row, label.pad_end(gutter), level.style) }
+    free_row = row + 1
   }
 }
 

@@ -4,7 +4,7 @@ import ./amounts { Value }
 import ./baselines { Baseline }
 import ./feature { Feature, Sample }
 import ./gauge_file { Reader, Row }
-import ./phases { Phases, is_layout }
+import ./phases { Phases, Span, is_layout }
 import ./timeline { Time, Timeline }
 
 // A place on the charts. Places go in the file's order, by sample and then by feature.
@@ -149,6 +149,11 @@ fn Production.divide(edit self) {
   for edit feature in @features {
     feature.divide(phases.lay_out(feature.name, @baselines.get(feature.name), @phases, @timeline))
   }
+}
+
+// Whether a phase that has samples started in this file, and not before its first sample.
+pub fn Production.has_start_of(self, span: Span) -> Bool {
+  span.start is some(start) and (span.first > 0 or @timeline.times.first() == start.time)
 }
 
 // Why a phase can't start at a sample, with the first line that's in the way.

@@ -844,6 +844,101 @@ test "an open dialog follows its points when a file's first time moves them to a
   expect bench.limits(0, 1) == "17.84 to 23.16"
 }
 
+// The rows of one of the two charts on a zoomed screen.
+fn chart_rows(screen: Str, has_ranges: Bool) -> List<List<Char>> {
+  rows = screen.lines()
+  middle = position_of(screen, " moving range").0
+  chosen = if has_ranges { rows[middle + 1..rows.size - 5] } else { rows[2..middle] }
+  chosen.map(row => row.pad_end(200).char_list())
+}
+
+fn row_of(rows: [List<Char>], label: Str) -> Size {
+  rows.find_where(row => label.char_list() == row[..label.size]) else panic("no {label}")
+}
+
+// The samples, counted from 1, over which a row has anything but the cursor.
+fn samples_under(row: [Char]) -> List<Int> {
+  List.filled_by(42, at => at + 1).filter(sample => row[14 + (sample - 1) * 2] is not ' ' | '│')
+}
+
+fn samples(first: Int, last: Int) -> List<Int> {
+  List.filled_by(last - first + 1, at => first + at)
+}
+
+test "each phase's limits are over just its own samples, on both kinds of chart" {
+  var bench = with_new_insert((120, 60))
+  bores = ticket_bores[..22] + List.filled_by(20, at => if at % 2 == 0 { Text("30") } else { "32" })
+  bench.replace_file(dated_file(dated_lines(bores)))
+  _ = bench.press("{picking(23, 42)}oz")
+  (has_ranges, before, after) = each(
+    (false, "LCL 7.8", "LCL 25.7"),
+    (false, "UCL 13.2", "UCL 36.3"),
+    (true, "UCL 3.3", "UCL 6.5"),
+  )
+  first = chart_rows(bench.press(to_sample(1)), has_ranges)
+  second = chart_rows(bench.press(to_sample(42)), has_ranges)
+
+  // A line is found by its label, and looked at while the cursor is in the other phase.
+  expect samples_under(second[row_of(first, before)]) == samples(1, 22)
+  expect samples_under(first[row_of(second, after)]) == samples(23, 42)
+  expect first.all(row => row[57] == '┆')
+}
+
+test "a phase's first point has no moving range" {
+  var bench = with_new_limits()
+  for sample in [22, 23, 24] {
+    ranges = chart_rows(bench.press(if sample == 22 { "z{to_sample(22)}" } else { right }), true)
+    expect ranges.any(row => row.has('●')) == (sample != 23)
+  }
+}
+
+test "a divider hides no alarm, at any width and wherever the cursor is" {
+  var bench = with_new_insert((200, 24))
+  _ = bench.press("{starting(21, "a")}o{starting(22, "b")}o")
+  screen = bench.press(each("-", "", "+", "++") + to_sample(each(1, 21, 22, 23)))
+  (_, some(below_title)) = screen.cut_text("08:20:00\n") else panic("there's a title")
+  chart = below_title.cut_text(" length").0
+  expect chart.lines().any(row => row.count("┆") == 3)
+  expect chart.count("l") == 1
+    and chart.count("R") == 1
+    and chart.count("L") == 1 + "UCL CL LCL".count("L")
+  expect screen.count("┆") == chart.count("┆")
+}
+
+test "a divider marks a start at or between samples, and not one outside the file" {
+  var bench = with_new_limits()
+  (lines, is_marked) = each(
+    (ticket_lines[22..], true),
+    (ticket_lines[20..22] + ticket_lines[23..], true),
+    (ticket_lines[23..], false),
+    (ticket_lines[..22], false),
+  )
+  bench.replace_file(dated_file(lines))
+  expect bench.press("").contains("┆") == is_marked
+}
+
+test "the labels can all be read when the phases are far apart" {
+  var bench = with_new_insert((80, each(16, 24)))
+  level = each(-900, 900)
+  bench.replace_file(dated_file(dated_lines(ticket_bores[..22] + ["{level}", "{level + 1}"])))
+  _ = bench.press("{picking(23, 24)}o")
+  expect has_all(bench.press(to_sample(22)), old_labels)
+  expect has_all(
+    bench.press(right),
+    if level > 0 {
+      ["LCL 897.8 ", "CL  900.5 ", "UCL 903.2 "]
+    } else {
+      ["LCL -902.2 ", "CL  -899.5 ", "UCL -896.8 "]
+    },
+  )
+}
+
+test "a phase that's out of view doesn't stretch the scale" {
+  var bench = with_new_limits((40, 24))
+  screen = bench.press("")
+  expect position_of(screen, "LCL 17.8").0 - position_of(screen, "UCL 23.2").0 >= 5
+}
+
 // The rest is a model of a shift, written from README.md. It knows only what's in the file and what
 // was typed, and is compared with what's drawn. A part is on center or else above the limit, and
 // there are too few for a run or a drift.
