@@ -34,7 +34,7 @@ pub type Mode =
 // This has no position in the file, so it still holds if that's replaced.
 pub data NewPhase { time: Time, features: List<Text>, selected: Text }
 
-pub type Page = help | problems | notes
+pub type Page = help | problems | notes | phases
 
 pub type Scope = all_features | selected_feature
 
@@ -218,7 +218,13 @@ pub fn App.stretch(edit self, by: Int) {
 
 pub fn App.close(edit self) { (@mode, @save_trouble) = (:browsing, none) }
 
-pub fn App.open_page(edit self, page: Page) { @mode = :reading(page) }
+pub fn App.open_page(edit self, page: Page) {
+  if page is :phases and @production.features.is_empty() {
+    @notice = "There's no feature to list the phases of."
+  } else {
+    @mode = :reading(page)
+  }
+}
 
 // The first and the last sample of the baseline that's being picked.
 pub fn App.picked(self) -> (Size, Size)? {

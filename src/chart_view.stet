@@ -75,9 +75,8 @@ fn title(app: App, at: Size, columns: Size) {
   latest = if count == 0 { "no measurements" } else { "latest {feature.value_text(count - 1)}" }
   phase = app.current_span(at).phase
   name = if phase.name.is_empty() { "" } else { "  \"{tui.truncate(phase.name, columns / 3)}\"" }
-  status = if phase.baseline is some(baseline) {
-    source = if phase.is_carried_over { "carried over from" } else { "baseline" }
-    tui.Run { text: "  {source} {baseline.describe()}", style: styles.muted }
+  status = if phase.describe_baseline() is some(source) {
+    tui.Run { text: "  {source}", style: styles.muted }
   } else {
     tui.Run { text: "  not checked until it has a baseline (press b)", style: styles.warning }
   }

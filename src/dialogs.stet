@@ -22,6 +22,7 @@ pub fn show(edit app: App, save: fn(Change) -> Notebook fails Trouble) {
     :reading(:help) => help(edit app)
     :reading(:problems) => problems(edit app)
     :reading(:notes) => notes(edit app)
+    :reading(:phases) => phases(edit app)
   }
 }
 
@@ -207,13 +208,38 @@ fn notes(edit app: App) {
   })
 }
 
+fn phases(edit app: App) {
+  ui.dialog("phases", "Phases of {app.feature().name}", width: width, height: :percent(80), () => {
+    feature = app.feature()
+    ui.scroll_list("list", feature.spans.size, item: at => describe_phase(feature, at))
+    close_keys(edit app, 'h')
+  })
+}
+
+fn describe_phase(feature: Feature, at: Size) {
+  span = feature.spans[at]
+  heading = if span.start is some(start) {
+    "\"{span.phase.name}\", from {start.time}"
+  } else {
+    "The first phase"
+  }
+
+  ui.text(heading, style: styles.strong)
+  ui.column(padding: (2, 0), () => {
+    if span.limits() is some(limits) { ui.text(describe_limits(feature, limits)) }
+    ui.text(span.phase.describe_baseline() else "no baseline, so it isn't checked")
+    points = feature.point_count_in(at).with_noun("point", "points")
+    ui.text("{points} and {feature.alarm_count_in(at).with_noun("alarm", "alarms")} in this file")
+  })
+}
+
 const help_text = """
   ← → PgUp PgDn Home  move the cursor    n p    next, previous alarm
   f End               follow the gauge   u      next alarm with no cause
   ↑ ↓                 choose a feature   w      why this alarm fired
   + -                 stretch, squeeze   c      note the alarm's cause
   b                   mark a baseline    Enter  note this very point
-  s                   start a phase
+  s                   start a phase      h      list a feature's phases
   e                   unreadable lines   l      list all notes
   z                   zoom, with ranges  q      quit
   """

@@ -88,6 +88,15 @@ pub fn Feature.phase_at(self, sample: Size) -> Size {
 
 pub fn Feature.span_at(self, sample: Size) -> read Span { @spans[@phase_at(sample)] }
 
+pub fn Feature.point_count_in(self, phase: Size) -> Int {
+  end = if @spans.get(phase + 1) is some(next) { @points_before(next.first) } else { @samples.size }
+  end - @points_before(@spans[phase].first)
+}
+
+pub fn Feature.alarm_count_in(self, phase: Size) -> Int {
+  if phase < @chart.cuts.size { @chart.alarm_count_in(phase) } else { 0 }
+}
+
 // Returns how many points come before this sample, which is the position of the next one.
 pub fn Feature.points_before(self, sample: Int) -> Size {
   claim result <= @samples.size

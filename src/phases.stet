@@ -14,6 +14,10 @@ pub fn Phase.renamed_as(self, other: Phase) -> Phase {
   if @baseline is none { other } else { Phase { ..self, name: other.name } }
 }
 
+pub fn Phase.describe_baseline(self) -> Text? {
+  "{if @is_carried_over { "carried over from" } else { "baseline" }} {(try @baseline).describe()}"
+}
+
 // Every feature's phases after its first.
 pub type Phases = Map<Start, Phase>
 

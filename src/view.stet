@@ -64,6 +64,7 @@ fn handle_key(edit app: App, key: Key) {
     :enter => app.open_note()
     :char('e') => app.open_page(:problems)
     :char('l') => app.open_page(:notes)
+    :char('h') => app.open_page(:phases)
     :char('?') => app.open_page(:help)
     :escape => app.close()
     :char('q') => ui.quit()

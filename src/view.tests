@@ -939,6 +939,61 @@ test "a phase that's out of view doesn't stretch the scale" {
   expect position_of(screen, "LCL 17.8").0 - position_of(screen, "UCL 23.2").0 >= 5
 }
 
+// The lines of the dialog that's open, without its frame.
+fn dialog_lines(screen: Str) -> List<Text> {
+  inside = screen.lines().filter_map(row => {
+    cells = row.char_list()
+    if cells.get(2) != '│' { return none }
+    Text(cells[3..77].map(cell => "{cell}").join("").trim())
+  })
+
+  inside.filter(line => not line.is_empty())
+}
+
+test "h lists each phase, oldest first" {
+  var bench = with_new_limits()
+  if each(false, true) { bench.restart(dated_file(ticket_lines)) }
+  expect dialog_lines(bench.press("h")) == [
+    "The first phase",
+    "center 10.5, limits 7.8 to 13.2",
+    "baseline 20 points, 2027-01-06 08:01:00 to 2027-01-06 08:20:00",
+    "22 points and 1 alarm in this file",
+    `"new insert", from 2027-01-06 08:23:00`,
+    "center 20.5, limits 17.8 to 23.2",
+    "baseline 20 points, 2027-01-06 08:23:00 to 2027-01-06 08:42:00",
+    "20 points and 0 alarms in this file",
+    "escape close",
+  ]
+  expect has_all(bench.press("h{down}h"), ["Phases of length", "42 points and 0 alarms"])
+}
+
+test "h lists phases that start between samples, or are outside the file" {
+  var bench = with_new_limits()
+  (lines, first, second) = each(
+    (ticket_lines[..22] + ticket_lines[23..], "22 points and 1 alarm", "19 points and 0 alarms"),
+    (copy ticket_lines[..22], "22 points and 1 alarm", "0 points and 0 alarms"),
+    (copy ticket_lines[30..], "0 points and 0 alarms", "12 points and 0 alarms"),
+    (List<Text>(), "0 points and 0 alarms", "0 points and 0 alarms"),
+  )
+  bench.replace_file(dated_file(lines))
+  listed = dialog_lines(bench.press("h"))
+  expect listed[3] == "{first} in this file" and listed[7] == "{second} in this file"
+  expect listed[4] == `"new insert", from 2027-01-06 08:23:00`
+}
+
+test "however many phases there are, h can show each" {
+  var empty = Bench.new("")
+  expect empty.press("h").contains("no feature")
+  var bench = Bench.new(dated_file(ticket_lines))
+  for sample in reverse 1..13 { _ = bench.press("{starting(sample, "tool {sample}")}o") }
+  var screens: List<Text> = [bench.press("h")]
+  for _ in 0..3 { screens.push(bench.press(page_down)) }
+  expect screens.all(screen => has_all(screen, ["no baseline", "escape close"]))
+  listed = screens.flat_map(screen => dialog_lines(screen)).filter(line => line.contains("tool"))
+  expect Set.of(listed.map(line => Text(line.cut(',').0))).keys()
+    == samples(1, 12).map(at => "\"tool {at}\"")
+}
+
 // The rest is a model of a shift, written from README.md. It knows only what's in the file and what
 // was typed, and is compared with what's drawn. A part is on center or else above the limit, and
 // there are too few for a run or a drift.
