@@ -29,6 +29,7 @@ pub type Mode =
   // The phase's name is typed into `draft`, and then its features are chosen.
   | naming(NewPhase)
   | scoping(NewPhase)
+  | removing(Start)
   | reading(Page)
 
 // This has no position in the file, so it still holds if that's replaced.
@@ -66,8 +67,8 @@ pub type App {
   claim every method except [accept_baseline, restore] {
     identical(@production.baselines, old @production.baselines)
   }
-  // Nor does anything change a later phase, but that or starting it.
-  claim every method except [accept_baseline, start_phase, restore] {
+  // Nor does anything change a later phase, but that, starting it or removing it.
+  claim every method except [accept_baseline, start_phase, remove_phase, restore] {
     identical(@production.phases, old @production.phases)
   }
   // Nothing adds, changes or drops a note but saving one.
@@ -445,6 +446,53 @@ pub fn App.start_phase(edit self, scope: Scope, save: fn(Change) -> Notebook fai
   @close()
   features = named.keys().map(start => start.feature).join(", ")
   @notice = "Phase {if is_renamed { "renamed" } else { "started" }} for {features}."
+}
+
+// Asks whether to remove the selected feature's phase at the current sample.
+pub fn App.open_removal(edit self) {
+  claim if old @current_sample() is not none and @current_span(@selected).start is some(start) {
+    @mode == :removing(start)
+  } else {
+    @mode == old @mode
+  }
+
+  sample = @current_sample() else {
+    @notice = "There's no sample to remove a phase at."
+    return
+  }
+
+  start = @feature().span_at(sample).start else {
+    @notice = "The first phase can't be removed."
+    return
+  }
+
+  (@mode, @cursor) = (:removing(start), sample)
+}
+
+pub fn App.remove_phase(edit self, save: fn(Change) -> Notebook fails Trouble) {
+  claim before commit(change, _) {
+    old @mode is :removing(asked) and change == :remove_phase(asked)
+  }
+
+  // Just that phase goes, and only once that has been saved.
+  claim (@mode is :browsing) == (commit never failed) and commit called
+  claim every other: Start {
+    is_removed = @mode is :browsing and old @mode == :removing(other)
+    @production.phases.get(other)
+      == if is_removed { none } else { (old @production.phases).get(other) }
+  }
+
+  :removing(start) = copy @mode else panic("a phase is removed from its dialog")
+  _ = commit(:remove_phase(start), save) catch trouble {
+    @save_trouble = trouble.message
+    return
+  }
+
+  spec before = @production
+  @production.remove_phase(start)
+  proof @pinboard.outlives_growth(before, @production)
+  @close()
+  @notice = "Phase removed for {start.feature}."
 }
 
 // Claims can name this function's calls, and not those of a parameter.

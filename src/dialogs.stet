@@ -7,6 +7,7 @@ import ./explain
 import ./feature { Feature }
 import ./limits { Limits }
 import ./notebook { Change, Notebook, Trouble }
+import ./phases { Start }
 import ./styles
 
 const width = ui.Length.fixed(76)
@@ -19,10 +20,11 @@ pub fn show(edit app: App, save: fn(Change) -> Notebook fails Trouble) {
     :noting(_, _, title) => edit_note(edit app, title, save)
     :naming(new) => name_phase(edit app, new)
     :scoping(new) => confirm_phase(edit app, new, save)
+    :removing(start) => confirm_removal(edit app, start, save)
     :reading(:help) => help(edit app)
     :reading(:problems) => problems(edit app)
     :reading(:notes) => notes(edit app)
-    :reading(:phases) => phases(edit app)
+    :reading(:phases) => list_phases(edit app)
   }
 }
 
@@ -126,6 +128,21 @@ fn confirm_phase(edit app: App, new: NewPhase, save: fn(Change) -> Notebook fail
   })
 }
 
+fn confirm_removal(edit app: App, start: Start, save: fn(Change) -> Notebook fails Trouble) {
+  ui.dialog("removal", "Remove this phase of {start.feature}?", width: width, gap: 1, () => {
+    save_trouble(app)
+    ui.column(() => {
+      ui.label(app.production.phases[start].name, style: styles.strong)
+      ui.label("from {start.time}")
+    })
+
+    ui.text("Its points will join the phase before, and take that one's limits.")
+    if ui.is_pressed(:enter, help: "remove it") { app.remove_phase(save) }
+    if ui.is_pressed(:escape, help: "cancel") { app.close() }
+    ui.key_help()
+  })
+}
+
 fn why(edit app: App) {
   ui.dialog("why", "Why {app.feature().name} raised an alarm", width: width, gap: 1, () => {
     feature = app.feature()
@@ -208,7 +225,7 @@ fn notes(edit app: App) {
   })
 }
 
-fn phases(edit app: App) {
+fn list_phases(edit app: App) {
   ui.dialog("phases", "Phases of {app.feature().name}", width: width, height: :percent(80), () => {
     feature = app.feature()
     ui.scroll_list("list", feature.spans.size, item: at => describe_phase(feature, at))
@@ -240,6 +257,7 @@ const help_text = """
   + -                 stretch, squeeze   c      note the alarm's cause
   b                   mark a baseline    Enter  note this very point
   s                   start a phase      h      list a feature's phases
+  x                   remove this phase
   e                   unreadable lines   l      list all notes
   z                   zoom, with ranges  q      quit
   """

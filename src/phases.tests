@@ -8,7 +8,7 @@ type Level = Int where 0 <= it < 4
 
 // Some parts that have one label. Their bores go up by `step`, or weren't measured.
 type Lot { second: Second?, size: Level, bore: Level?, step: Level }
-type Event = measure(Lot) | set_first(Level) | set_later(Second, Level?)
+type Event = measure(Lot) | set_first(Level) | set_later(Second, Level?) | remove(Second)
 type Events = List<Event> where it.size <= 24
 
 type History {
@@ -42,6 +42,10 @@ fn History.play(edit self, edit production: Production, event: Event) {
       phase = Phase { name: "later", baseline: center.map(level => baseline_at(level)) }
       production.set_phases(Map(), Map.of_pairs([(start_at(second), phase)]))
       @centers[second] = center
+    }
+    :remove(second) => {
+      production.remove_phase(start_at(second))
+      _ = @centers.swap_remove(second)
     }
   }
 }

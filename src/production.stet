@@ -142,6 +142,17 @@ pub fn Production.set_phases(edit self, first: Map<Text, Baseline>, later: Phase
   @divide()
 }
 
+pub fn Production.remove_phase(edit self, start: phases.Start) {
+  claim @has_grown_from(old self) and @samples == old @samples and identical(@reader, old @reader)
+  claim @is_divided() and identical(@baselines, old @baselines)
+  claim every other: phases.Start {
+    @phases.get(other) == if other == start { none } else { (old @phases).get(other) }
+  }
+
+  _ = @phases.swap_remove(start)
+  @divide()
+}
+
 fn Production.divide(edit self) {
   claim identical(self, Production { ..old self, features: @features })
   claim @has_grown_from(old self) and @is_divided()

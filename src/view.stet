@@ -60,6 +60,7 @@ fn handle_key(edit app: App, key: Key) {
     :char('w') => app.explain()
     :char('b') => app.mark_baseline()
     :char('s') => app.open_new_phase()
+    :char('x') => app.open_removal()
     :enter if app.mode is :picking(_) => app.mark_baseline()
     :enter => app.open_note()
     :char('e') => app.open_page(:problems)

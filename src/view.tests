@@ -555,8 +555,8 @@ test "a moving range is drawn level with the line that has its size" {
   expect position_of(ranges, "●").0 == position_of(ranges, line).0
 }
 
-const all_keys =
-  "bbb\r\r\rnpucwelzo?f+-x\x1b".char_list().map(key => "{key}") + [left, right, down, home]
+const all_keys = "bbb\r\r\rnpucwelzo?f+-xsh\x1b".char_list().map(key => "{key}")
+  + [left, right, down, home, "sa\r\r"]
 
 const odd_lines: List<Text> = [
   "A,-999999999.999999999,\nB,999999999.999999999,0\n",
@@ -564,6 +564,8 @@ const odd_lines: List<Text> = [
   "part,深さ,bore\n部品,1,2\n",
   "junk\n",
   "half,1",
+  "2027-01-06 08:00,10,\n2027-01-06 08:02,11,41\n",
+  "2027-01-06 08:01,,40\n2027-01-06 08:03,12,42\n",
   shifted(22, 12),
 ]
 
@@ -992,6 +994,88 @@ test "however many phases there are, h can show each" {
   listed = screens.flat_map(screen => dialog_lines(screen)).filter(line => line.contains("tool"))
   expect Set.of(listed.map(line => Text(line.cut(',').0))).keys()
     == samples(1, 12).map(at => "\"tool {at}\"")
+}
+
+test "phases can be renamed, put between others and removed" {
+  var bench = with_new_limits()
+  renamed = bench.press("{starting(23, "insert 7")}o")
+  expect has_all(renamed, ["Phase renamed for bore.", `"insert 7"  baseline 20 points`])
+  expect bench.limits(0, 1) == "17.84 to 23.16" and bench.saved.phases.size == 1
+
+  _ = bench.press("{starting(21, "warm-up")}o")
+  expect bench.limits(0, 1) == "7.84 to 13.16" and bench.alarms() == "l21"
+  listed = dialog_lines(bench.press("h"))
+  expect listed[4].contains("warm-up") and listed[8] == "2 points and 1 alarm in this file"
+
+  expect bench.press("h{to_sample(5)}x").contains("The first phase can't be removed.")
+  expect dialog_lines(bench.press("{to_sample(22)}x"))[0] == "warm-up"
+  expect dialog_lines(bench.press("\r{to_sample(30)}x"))[0] == "insert 7"
+  _ = bench.press("\r")
+  if each(false, true) { bench.restart(dated_file(ticket_lines)) }
+  expect bench.alarms() == "l21 L23 J23 R28"
+  var untouched = before_phases()
+  expect bench.press(to_sample(30)) == untouched.press(to_sample(30))
+}
+
+test "a phase stays until its removal is confirmed and saved, and other features keep theirs" {
+  var bench = before_phases()
+  _ = bench.press("{starting(23, "new bar")}\rx\x1b")
+  bench.is_disk_full = true
+  expect bench.press("x\r").contains("NOT SAVED: the disk is full")
+  expect bench.app.production.phases.size == 2
+  bench.is_disk_full = false
+  expect bench.press("\r").contains("Phase removed for bore.")
+  expect bench.app.production.phases.keys().map(start => start.feature) == ["length"]
+}
+
+test "? lists the keys for phases" {
+  var bench = Bench.new("")
+  expect bench.press("x").contains("no sample")
+  expect has_all(bench.press("?"), [
+    "s                   start a phase",
+    "h      list a feature's phases",
+    "x                   remove this phase",
+    "┆  the start of a phase",
+    "escape close",
+  ])
+}
+
+type PhaseDeed = start | remove | pick(length: u8)
+type PhaseDeeds = List<(u8, PhaseDeed)> where it.size <= 8
+
+// What's judged and noted at each of bore's points.
+fn Bench.verdicts(self) -> List<Text> {
+  chart = @app.feature().chart
+  List.filled_by(chart.values.size, point => {
+    raised =
+      chart.alarms_at(point).filter(alarm => alarm.raised == point).map(alarm => alarm.pattern)
+    "{chart.limits_at(point).map(limits => "{limits}") else ""} {raised} {@app.note_at(point) else ""}"
+  })
+}
+
+test "a change to a phase changes nothing before it, or in later phases" (deeds: PhaseDeeds) {
+  var bench = with_new_limits((80, 12))
+  for (drawn, deed) in deeds {
+    sample = Int(drawn) % 42
+    bench.app.go_to_start()
+    bench.app.move_cursor(sample)
+    (before, spans) = (bench.verdicts(), bench.app.feature().spans.map(span => span.first))
+    first = if deed is :start { sample } else { spans.last_where(start => start <= sample) else 0 }
+    end = spans.first_where(start => start > sample) else 42
+    _ = bench.press(match deed {
+      :start => "snext\ro"
+      :remove => if bench.app.current_span(0).start is none { "x" } else { "x\r" }
+      :pick(length) => "b{right.repeat(length % 6)}bo"
+    })
+
+    after = bench.verdicts()
+    expect after[..first] == before[..first] and after[end..] == before[end..]
+    expect after.count(verdict => verdict.ends_with("chip")) == 1 and after[20].ends_with("chip")
+  }
+
+  shown = bench.verdicts()
+  bench.restart(dated_file(ticket_lines))
+  expect bench.verdicts() == shown
 }
 
 // The rest is a model of a shift, written from README.md. It knows only what's in the file and what
