@@ -340,6 +340,136 @@ test "two inspectors at once lose none of each other's notes" with scenarios {
   })
 }
 
+// The program saved this before there were phases. Samples 1 to 20 are each feature's baseline, and
+// "chip" is the note on bore's sample 21.
+const notes_without_phases = """
+  \{"baselines":\{"bore":\{"limits":\{"center":10.500000000,"spread":2.660000000,
+  "max_range":3.267000000},"first_label":"2027-01-06 08:01:00",
+  "last_label":"2027-01-06 08:20:00","count":20},"length":\{"limits":\{"center":40.500000000,
+  "spread":2.660000000,"max_range":3.267000000},"first_label":"2027-01-06 08:01:00",
+  "last_label":"2027-01-06 08:20:00","count":20}},"notes":[\{"measurement":\{"feature":"bore",
+  "label":"2027-01-06 08:21:00","value":14.000000000,"preceding":[],"opening":[],
+  "repeat":0},"text":"chip"}],"edits":[\{"subject":\{"baseline":"bore"},
+  "at":"2027-01-06T10:43:53.409683Z","id":3513111750},\{"subject":\{"baseline":"length"},
+  "at":"2027-01-06T10:43:53.409689Z","id":245770476},\{"subject":\{"note":\{"feature":"bore",
+  "label":"2027-01-06 08:21:00","value":14.000000000,"preceding":[],"opening":[],
+  "repeat":0}},"at":"2027-01-06T10:43:53.721717Z","id":4033811902}]}
+  """
+
+// Bore steps up by 10 at sample 23.
+fn write_tool_change() {
+  lines = List.filled_by(42, at => {
+    bore = if at == 20 {
+      14
+    } else {
+      at % 2 + if at < 22 { 10 } else { 20 }
+    }
+
+    "2027-01-06 08:{(at + 1).zero_pad(2)}:00,{bore},{40 + at % 2}\n"
+  })
+
+  write_file("gauge.csv", "time,bore,length\n{lines.join("")}")
+  write_file(notes_file, notes_without_phases)
+}
+
+fn start_new_insert(process: HostProcess) { press(process, "{go_to(23)}snew insert\ro") }
+
+fn pick_new_limits(process: HostProcess) { press(process, "{go_to(23)}b{go_to(42)}bo") }
+
+test "a notes file from before phases opens with the same alarms, and takes one" with scenarios {
+  scenarios.run(main, autostart: false, () => {
+    write_tool_change()
+    first = start("gauge.csv")
+    expect shows(first, "4 alarms, 3 without a cause") and not screen(first).contains("┆")
+    start_new_insert(first)
+    expect shows(first, "3 alarms, 2 without a cause") and shows(first, "carried over")
+    for sample in ["21", "23", "31"] {
+      press(first, if sample == "21" { "fn" } else { "n" })
+      expect shows(first, "08:{sample}:00 (line")
+    }
+
+    pick_new_limits(first)
+    scenarios.power_loss()
+    second = start("gauge.csv")
+    expect shows(second, "1 alarm, all explained") and shows(second, `"new insert"  baseline`)
+  })
+}
+
+test "a backup and a second copy lose no phase, limits or note" with scenarios {
+  scenarios.run(main, autostart: false, () => {
+    write_tool_change()
+    (first, second) = (start("gauge.csv"), start("gauge.csv"))
+    start_new_insert(first)
+    pick_new_limits(first)
+    write_file(notes_file, notes_without_phases)
+    write_note(first, 3, "coolant")
+    press(second, "\x1b[B{go_to(31)}snew bar\ro")
+
+    third = start("gauge.csv")
+    expect shows(third, `bore  latest 21  "new insert"  baseline 20 points, 2027-01-06 08:23:00`)
+    expect shows(third, "LCL 17.8") and shows(third, "UCL 23.2")
+    expect shows(third, `length  latest 41  "new bar"  carried over`)
+    expect first_notes(third) == ["", "", "coolant"]
+    press(third, go_to(21))
+    expect shows(third, "Note: chip")
+  })
+}
+
+test "a backup undoes no renaming or removal of a phase" with scenarios {
+  scenarios.run(main, autostart: false, () => {
+    write_tool_change()
+    first = start("gauge.csv")
+    press(first, "{go_to(23)}snew insert\r\r")
+    backup = back_up()
+    press(first, "sinsert 7\ro\x1b[Bx\r")
+    write_file(notes_file, backup)
+    write_note(first, 3, "coolant")
+
+    second = start("gauge.csv")
+    expect shows(second, `bore  latest 21  "insert 7"`)
+    expect shows(second, "length  latest 41  baseline 20 points")
+  })
+}
+
+test "a baseline brings back a phase that another copy has removed" with scenarios {
+  scenarios.run(main, autostart: false, () => {
+    write_tool_change()
+    first = start("gauge.csv")
+    start_new_insert(first)
+    press(start("gauge.csv"), "x\r")
+    expect shows(start("gauge.csv"), "4 alarms")
+    pick_new_limits(first)
+    expect shows(start("gauge.csv"), `"new insert"  baseline 20 points, 2027-01-06 08:23:00`)
+  })
+}
+
+test "inspectors who start phases at once lose none of each other's" with scenarios {
+  scenarios.run(main, autostart: false, () => {
+    write_tool_change()
+    copies = [start("gauge.csv"), start("gauge.csv"), start("gauge.csv")]
+    for at, process in copies { process.type_text("{go_to(30 + at)}stool {at}\r\rq") }
+    for process in copies { expect process.wait_for_exit(10s) == 0 }
+    watcher = start("gauge.csv")
+    for at in 0..copies.size {
+      press(watcher, go_to(30 + at))
+      expect screen(watcher).count("\"tool {at}\"") == 2
+    }
+  })
+}
+
+test "a phase with no limits is taken up from a notes file that appears, and then stays"
+    with scenarios {
+  scenarios.run(main, autostart: false, () => {
+    write_tool_change()
+    _ = take_away(notes_file)
+    (first, second) = (start("gauge.csv"), start("gauge.csv"))
+    start_new_insert(first)
+    expect shows(second, `"new insert"  not checked`)
+    press(first, "x\r")
+    expect not screen(first).contains("new insert") and screen(second).contains("new insert")
+  })
+}
+
 test "Alt-Enter doesn't throw away the note that's being typed" with scenarios {
   scenarios.run(main, autostart: false, () => {
     write_file("gauge.csv", good_production)

@@ -1,10 +1,12 @@
 // Types into the built program, PROGRAM, on a terminal of its own, as it follows a real file of a
 // million samples. Then starts it again, to see that the limits and the note are still there.
+// Then does the same with phases, on a million samples that have times.
 import exec
 import io
 import net
 import settings
 import tasks
+import time
 import extra/tui
 
 // Plays the program's output on `screen`, which is a terminal emulator, until that shows `text`.
@@ -60,5 +62,30 @@ fn main() {
     ("", "", "UCL 10.532"),
     ("later,10,40\n", "", "bore 10.00 at later"),
     ("", "p", "Note: chipped tool"),
+  ])
+  try_phases()
+}
+
+// The last 25 bores are 10 larger.
+fn try_phases() {
+  var lines = "time,bore,length\n"
+  for part in 0..1_000_000 {
+    label = time.format(Moment.from_ms(1_800_000_000_000 + part * 250))
+    lines.add("{label},{part % 2 + if part < 999_975 { 10 } else { 20 }},{40 + part % 2}\n")
+  }
+
+  io.save("gauge.csv", lines)
+  io.remove("gauge.csv.notes.json")
+  run_session([
+    ("", "", "1,000,000 samples"),
+    ("", "b\x1b[Hb\r", "3 alarms"),
+    ("", "\x1b[5~snew insert\r\r", "2 alarms"),
+    ("", "bfbo", "UCL 23.2"),
+    ("retest,30,40\n", "", "bore 30 at retest"),
+  ])
+  run_session([
+    ("", "h", "999,975 points and 0 alarms"),
+    ("", "", "26 points and 2 alarms"),
+    ("", "hx\r", "4 alarms"),
   ])
 }
