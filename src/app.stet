@@ -319,6 +319,13 @@ fn App.usable_baselines(self, scope: Scope) -> (Map<Text, Baseline>, Phases) {
   :confirming(from, to, proposals) = @mode else panic("a baseline is accepted from its dialog")
   var first = Map<Text, Baseline>(), later: Phases = Map()
   for at, proposal in proposals {
+    invariant every start: Start {
+      is_done = @production.features.find_where(feature => feature.name == start.feature)
+          is some(found)
+        and found < at
+      later.get(start) == if is_done { @later_offer(scope, start) } else { none }
+    }
+
     :usable(baseline, _) = proposal else continue
     if scope is :selected_feature and at != @selected { continue }
     feature = @production.features[at]

@@ -83,7 +83,7 @@ pub fn Chart.alarms_at(self, point: Int) -> List<Alarm> {
   // Each alarm's pattern began where it was raised, and has shown ever since.
   claim every alarm in result {
     @limits is some(limits)
-      and alarm.raised <= point
+      and alarm.first <= alarm.raised <= point <= alarm.last < @values.size
       and begins_at(alarm.pattern, limits, @values, alarm.raised)
       and every at in alarm.raised..=point { shows_at(alarm.pattern, limits, @values, at) }
   }

@@ -17,6 +17,9 @@ pub type Feature {
   pub readonly places: Places = 0,
 }
   claim @samples.size == @chart.values.size and are_spans(@spans)
+  claim every span in @spans {
+    if span.start is some(start) { start.feature == @name }
+  }
   // The points are in the file's order, and no sample has two.
   claim every later in 0..@samples.size {
     every earlier in 0..later { @samples[earlier].index < @samples[later].index }
@@ -49,6 +52,10 @@ pub spec fn Feature.has_grown_from(self, before: Feature) -> Bool {
 // Puts each point in the phase that its sample is in.
 pub fn Feature.divide(edit self, take spans: List<Span>) {
   proved require are_spans(spans)
+  proved require every span in spans {
+    if span.start is some(start) { start.feature == @name }
+  }
+
   claim @name == old @name and @samples == old @samples and @chart.values == old @chart.values
   claim @spans == spans and @is_divided()
 

@@ -40,6 +40,19 @@ pub fn merge(theirs: Phases, their_news: News, ours: Phases, our_news: News) -> 
 
   var merged = copy theirs
   for subject, _ in our_news {
+    invariant every start: Start {
+      is_done = [Subject.phase_name(start), Subject.phase_baseline(start)].any(
+        part => our_news.has(part) and not _rest.has(part)
+      )
+      is_merged(
+        theirs.get(start),
+        ours.get(start),
+        merged.get(start),
+        has_news_of(their_news, start),
+        is_done,
+      )
+    }
+
     (:phase_name(start) | :phase_baseline(start)) = subject else continue
     if merge_one(version_of(start, theirs, their_news), version_of(start, ours, our_news))
         is some(phase) {

@@ -83,14 +83,36 @@ pub fn lay_out(
   timeline: Timeline,
 ) -> List<Span> {
   claim are_spans(result) and is_layout(result, feature, baseline, phases, timeline)
+  claim every span in result {
+    if span.start is some(start) { start.feature == feature }
+  }
 
-  starts = phases.keys().filter(start => start.feature == feature).sorted_by(start => start.time)
-  var spans: List<Span> = [first_span(baseline)]
-  for start in starts {
-    spans.push(Span { start, phase: phases[start], first: timeline.first_from(start.time) })
+  starts = starts_of(feature, phases)
+  spans = List.filled_by(starts.size + 1, at => {
+    start = starts.get(at - 1) else return first_span(baseline)
+    Span { start, phase: phases[start], first: timeline.first_from(start.time) }
+  })
+
+  prove every at, start in starts { spans[at + 1].start == start }
+  prove every later in 1..spans.size {
+    every earlier in 1..later { spans[earlier].first <= spans[later].first }
+  } by {
+    timeline.keeps_order(starts[earlier - 1].time, starts[later - 1].time)
   }
 
   spans
+}
+
+fn starts_of(feature: Str, phases: Phases) -> List<Start> {
+  claim every start: Start {
+    result.has(start) == (start.feature == feature and phases.has(start))
+  }
+
+  claim every later in 0..result.size {
+    every earlier in 0..later { result[earlier].time < result[later].time }
+  }
+
+  phases.keys().filter(start => start.feature == feature).sorted_by(start => start.time)
 }
 
 // Every sample is in one span.

@@ -53,7 +53,9 @@ pub type Watch {
   first: Size = 0,
 }
   // The alarms are in order and don't overlap, so a binary search can find them.
-  claim every alarm in @alarms { alarm.pattern == @pattern and alarm.raised <= alarm.last }
+  claim every alarm in @alarms {
+    alarm.pattern == @pattern and alarm.first <= alarm.raised <= alarm.last
+  }
   claim every later in 0..@alarms.size {
     every earlier in 0..later { @alarms[earlier].last < @alarms[later].raised }
   }
@@ -62,6 +64,7 @@ pub type Watch {
 // the first point that showed it, and no others.
 pub spec fn Watch.has_judged(self, limits: Limits, values: [Value]) -> Bool {
   @count == streak(@pattern, limits, values)
+    and @first <= values.size
     and @alarms.map(alarm => Int(alarm.raised)) == onsets(@pattern, limits, values)
     and @has_right_extents(limits, values)
 }

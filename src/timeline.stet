@@ -82,3 +82,11 @@ pub fn Timeline.first_from(self, start: Time) -> Size {
 
   @times.partition_point(time => time < start)
 }
+
+pub proof fn Timeline.keeps_order(self, earlier: Time, later: Time) {
+  require earlier <= later
+  claim @first_from(earlier) <= @first_from(later)
+
+  spec first = @first_from(later)
+  prove if first < @sample_count { @has_reached(first, later) and @has_reached(first, earlier) }
+}
