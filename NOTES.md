@@ -1,7 +1,9 @@
 # Notes
 
 ## Open questions about the spec
-None.
+- The ticket on phases says that bore's labels give 7.84 to 13.16, and also that nothing changes without
+  phases. Labels have one more decimal place than the readings, so for its whole numbers they read 7.8
+  and 13.2, as they did before. The limits themselves are exact. Should labels have more places?
 
 ## Rules that must always hold
 1. A phase's limits come from the baseline that I picked for it, or until then are a copy of those in
@@ -64,4 +66,5 @@ None.
 - The practice line writes only to a file that it began, and carries on from there. Its times are in UTC.
 - A chart's scale stops at three times the limits' distance, for the phases in view that reach highest
   and lowest, and a point beyond that is drawn at the edge.
-- A phase that started before the file's first sample has no divider.
+- A phase that started before the file's first sample has no divider. No line joins points across one.
+- The moving range chart has a zero line and an upper limit for each phase, and no center line.

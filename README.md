@@ -21,6 +21,7 @@ says. In turn it has a spike, a shift, tool wear and a misread. Comments in its 
 | `w` | Show why the alarm fired |
 | `c` | Write the alarm's cause, on the point that raised it. Enter puts a note on the very point at the cursor |
 | `b` | Mark each end of a baseline, for all features or just one |
+| `s` `h` `x` | Start or rename a phase, list the feature's phases, remove the one at the cursor |
 | `z` `+` `-` | Show one feature with its moving range chart; stretch or squeeze the charts |
 | `e` `l` `?` `q` | List unreadable lines, list all notes, help, quit |
 
@@ -55,7 +56,7 @@ first name that the file began with, or put `# ` before a message. The lines aft
 Or add a good header at the end of the file, to chart from there on. A header with only new names
 can't be told from a misread, so it's reported and the old columns still apply.
 
-Baselines and notes are saved as you make them, in gauge.csv.notes.json beside the file, or wherever
+Baselines, phases and notes are saved as you make them, in gauge.csv.notes.json beside the file, or where
 `--notes NOTES` says. If that's the gauge's file, whether or not it exists, the program won't start,
 and exits with 1. It checks again before each save. A symbolic link from one name to the other gets
 round this while the file that it leads to is missing, and so does a difference only in upper and
@@ -63,14 +64,47 @@ lower case, on a disk that ignores case.
 
 The notes file also records that each change was made, though not the old text. So if an older copy is
 put back while the program runs, the next save keeps all that the program knew: newer notes,
-rewordings, removals and baselines. What another running copy has since written, reworded or removed
-still stands. There are limits:
+rewordings, removals, baselines and phases. What another running copy has since written, reworded or
+removed still stands. There are limits:
 - What the backup lacks is only in the program's memory until that save. A backup that's put back while
   nothing runs, or with no save before the program quits, is taken as it is.
 - Edits by hand aren't recorded, so a backup can undo one.
 - Nor were changes made by versions that kept no record. If a backup is from before such a change, a
   note that was removed comes back, and one that was reworded gets both texts. Those versions can't
   read a notes file that this one has saved, so update all the copies that share one.
+- Versions from before phases can't read a notes file once a phase has been saved in it, even if that
+  has since been removed.
+
+## Phases
+
+After a tool change, start a phase, so that new limits don't judge the earlier parts again. Go to its
+first sample, press `s`, type a name and press Enter. Then press Enter for all features, or `o` for just
+the selected one. The phase gets a copy of the limits in force there, if any, and its title says
+"carried over" until you pick a baseline in it. Where a phase already starts, `s` only renames it.
+
+A baseline sets the limits of just the phase that its points are in, and a feature whose picked points
+are in several keeps the limits that it has. Every rule begins afresh in each phase, whose first point
+has no moving range. A `┆` marks each start. The title, the limits' labels and `w` are those of the
+current sample's phase.
+
+`h` lists the selected feature's phases, even those outside this file. `x` removes the one at the cursor,
+and its points join the phase before. A feature's first phase has no start, and can't be removed.
+
+A phase starts at its sample's date and time, so it outlasts edits and new files. A sample is in the last
+phase that starts at or before its time.
+- A date and time is like `2027-01-06 08:15`, on a 24-hour clock, perhaps with seconds and a fraction of
+  any length. Times compare as written. A `T` is like the space, no seconds means :00, and whatever
+  follows is ignored, such as a zone or PM. One that can't be a time, such as 08:61, counts as none.
+- A sample with no date and time, or whose time goes back, counts as having the latest time above it. If
+  there's none above, it has the first below.
+- A file with no dates and times is all in the newest phase.
+
+So there are limits to where a phase can start. `s` is refused, and names the first line in the way:
+- on a sample with no date and time, which rules out a file that has only part numbers
+- if an earlier sample counts as having that time or a later one. That happens on all but the first of
+  several samples with one time, in the hour that's repeated when clocks go back, and on the first
+  dated sample if there are others above it. It also happens after a line whose date is wrongly far
+  ahead, until that's mended.
 
 ## Where a note is shown
 
@@ -115,11 +149,20 @@ header is unreadable, and splitting a line into cells and numbers.
 **Limits.** The baseline that's offered is made of just the points from one marked end to the other, and
 is refused only if they don't vary. Its center is their mean, and its limits are 2.66 and 3.267 mean
 moving ranges, rounded up in the ninth place. Accepting it saves and then sets what was offered, for
-just the features that were chosen. A chart's limits are its baseline's, and nothing else changes them,
-not even a new file. Only tested: the warnings about a doubtful baseline, and loading the saved ones, at
-the start or when their file appears.
+just the features that were chosen, and only in a phase that has all of a feature's picked points. A
+phase's limits are its baseline's, and nothing else changes them, not even a new file. Only tested: the
+warnings about a doubtful baseline, and loading the saved ones, at the start or when their file appears.
 
-**Alarms.** A chart has one alarm for each run, drift, jump or stretch beyond a limit, raised at the
+**Phases.** Given the samples' times, each point is in the last phase that starts at or before its own,
+and is judged by just that phase's limits and points. No alarm spans two phases. A start is allowed just
+where the sample has a time that no earlier one has reached. A new phase gets the limits of the one
+before it, and one that's there is only renamed. Starting or removing a phase changes no other phase's
+name or limits and no note, and changes nothing if it can't be saved. Only tested: reading a time from
+a label and passing it on to its sample, that the dialog for `s` has the cursor's time and features, that
+a name isn't blank, that the alarms raised before a change and in later phases stay the same, and the
+counts that `h` gives.
+
+**Alarms.** A phase has one alarm for each run, drift, jump or stretch beyond a limit, raised at the
 first point that justifies it, and no others. No run or drift is missed, or raised again while it goes
 on. An alarm covers each point that carries its pattern on, and none after that has ended. Going to the
 next or the previous alarm, or the next with no cause, stops at one if there is one, and passes over
@@ -130,20 +173,21 @@ alarm. A note is on the measurement that fits all that it remembers whenever tha
 never on another, as the file grows or is replaced, and at a new start. Of several there, the one that
 remembers most is shown. What's typed is what's passed on to be saved, and "Note saved." is
 only said if the notebook that came back has that text. Writing a note puts it in the notebook, keeps a
-text that the writer hadn't seen, and changes no other note and no baseline. Saving a baseline changes
-no note, and no other feature's baseline. Only tested: telling whether a label has a date and a time,
-and counting the notes that are elsewhere.
+text that the writer hadn't seen, and changes no other note and no baseline. Saving a baseline or a
+phase changes no note, and no other baseline or phase. Only tested: telling whether a label has a date
+and a time, and counting the notes that are elsewhere.
 
-**Backups.** When the notes file is merged with what the program knew, a note or a baseline is as one
-side has it if only that side records changes to it that the other lacks. If both do, both texts are
-kept, and one of the two baselines. Only tested: that each change is recorded, that each save merges,
-that the later baseline is the one kept, and files that have no record.
+**Backups.** When the notes file is merged with what the program knew, a note, a baseline or a phase is
+as one side has it if only that side records changes to it that the other lacks. If both do, both texts
+are kept, and one of the two baselines. A phase that both still have is kept, with limits if either has
+any. Only tested: that each change is recorded, that each save merges, that the later baseline, name or
+removal is the one kept, and files that have no record.
 
 **The screen.** Each point in view on an individuals chart is passed on for drawing with its own value.
 It's given a letter if it raised an alarm and not otherwise, in lower case if it has a note. Any other
 point with a note is given a `*`, and every point beyond a limit has some mark. The current sample is in
-view if there's room for one. Only tested: which letter it is, drawing the points, limits and labels,
-the moving range chart, the dialogs, and which key does what.
+view if there's room for one. Only tested: which letter it is, drawing the points, limits, dividers and
+labels, the scale, the moving range chart, the dialogs, and which key does what.
 
 **Files.** Only saving the notebook and the practice line write to any file, and a save only succeeds
 once its update of the file has. The practice line replaces no file, and adds only to one that it found
@@ -151,8 +195,8 @@ to start with its marker. Only tested: that the gauge's file isn't the one that'
 the practice line, and that what's saved is read back, with power cuts, disk faults, a notes file that
 goes missing and two inspectors at once.
 
-Plain models check the alarms, the reader, the follower, and what's drawn over a shift with edits and
-restarts. test/run.stet runs the built program on a million samples.
+Plain models check the alarms, the phases, the reader, the follower, and what's drawn over a shift with
+edits and restarts. test/run.stet runs the built program on a million samples, with and without phases.
 
 ## The code
 
@@ -160,8 +204,9 @@ restarts. test/run.stet runs the built program on a million samples.
 |-|-|
 | follower, gauge_file, amounts | From the file's bytes to rows of exact numbers |
 | limits, baselines, rules, chart | Limits and alarms. rules_spec says what the alarms have to be |
+| timeline, phases, phased_chart | Each sample's time, the phase that it's in, and a chart for each phase |
 | feature, production | All that the file has said |
 | anchors, pinboard | Naming a measurement, and finding each note's place |
-| notebook, history | Saving notes and baselines, and telling older ones from newer |
+| notebook, history, phase_merge | Saving notes, baselines and phases, and telling older ones from newer |
 | app, view, chart_view, plot, dialogs, explain, styles | The interface |
 | practice | The simulated line |
