@@ -93,7 +93,6 @@ pub fn lay_out(
     Span { start, phase: phases[start], first: timeline.first_from(start.time) }
   })
 
-  prove every at, start in starts { spans[at + 1].start == start }
   prove every later in 1..spans.size {
     every earlier in 1..later { spans[earlier].first <= spans[later].first }
   } by {

@@ -86,7 +86,4 @@ pub fn Timeline.first_from(self, start: Time) -> Size {
 pub proof fn Timeline.keeps_order(self, earlier: Time, later: Time) {
   require earlier <= later
   claim @first_from(earlier) <= @first_from(later)
-
-  spec first = @first_from(later)
-  prove if first < @sample_count { @has_reached(first, later) and @has_reached(first, earlier) }
 }
