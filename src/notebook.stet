@@ -18,7 +18,11 @@ pub data Notebook {
   edits: List<Edit> = [],
 }
 
-pub Notebook is Json { is_saved = true }
+// `phases` is left out while it's empty, so that copies from before phases can share the file.
+pub Notebook is Json {
+  is_saved = true
+  omits_defaults = true
+}
 
 pub type Change =
   // A later phase is given whole, as its inspector has it, in case another copy has removed it.

@@ -105,10 +105,8 @@ test "a save that's cut short at any point harms nothing that was saved before" 
 fn save_without_edits(changes: [Change]) {
   var notebook = Notebook.new()
   for change in changes { notebook.apply(change) }
-  io.save(
-    "notes.json",
-    json.encode(notebook).replace(`,"edits":[]`, "").replace(`"phases":[],`, ""),
-  )
+  io.save("notes.json", json.encode(notebook))
+  expect not io.read_text("notes.json").contains("edits")
 }
 
 test "a backup that has no record of edits undoes nothing that was changed since" {
@@ -205,6 +203,11 @@ test "a second copy that starts the same phase only renames it, unless it had no
   kept = first else second
   expect after_both(naming("a", first), naming("b", second), each(false, true))
     == phase_from("b", kept, kept is not none)
+}
+
+test "a file has nothing about phases until there is one" {
+  _ = save("notes.json", bore_from("P1"), write(1, "", "chip"))
+  expect not io.read_text("notes.json").contains("phase")
 }
 
 test "a phase that was added by hand outlives a backup" {

@@ -1049,7 +1049,8 @@ fn Bench.verdicts(self) -> List<Text> {
   List.filled_by(chart.values.size, point => {
     raised =
       chart.alarms_at(point).filter(alarm => alarm.raised == point).map(alarm => alarm.pattern)
-    "{chart.limits_at(point).map(limits => "{limits}") else ""} {raised} {@app.note_at(point) else ""}"
+    limits = chart.limits_at(point).map(found => "{found}") else "none"
+    "{limits} {raised} {@app.note_at(point) else ""}"
   })
 }
 
