@@ -158,9 +158,8 @@ and is judged by just that phase's limits and points. No alarm spans two phases.
 where the sample has a time that no earlier one has reached. A new phase gets the limits of the one
 before it, and one that's there is only renamed. Starting or removing a phase changes no other phase's
 name or limits and no note, and changes nothing if it can't be saved. Only tested: reading a time from
-a label and passing it on to its sample, that the dialog for `s` has the cursor's time and features, that
-a name isn't blank, that the alarms raised before a change and in later phases stay the same, and the
-counts that `h` gives.
+a label and passing it on to its sample, the line that a refusal names, that a name isn't blank, that the
+alarms raised before a change and in later phases stay the same, and the counts that `h` gives.
 
 **Alarms.** A phase has one alarm for each run, drift, jump or stretch beyond a limit, raised at the
 first point that justifies it, and no others. No run or drift is missed, or raised again while it goes

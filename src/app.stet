@@ -363,6 +363,15 @@ spec fn App.later_offer(self, scope: Scope, start: Start) -> Phase? {
 
 // Opens the dialog that starts a phase at the current sample, or says why none can start there.
 pub fn App.open_new_phase(edit self) {
+  claim if old @current_sample() is some(here) and @production.start_time(here) returns allowed {
+    @mode is :naming(new)
+      and new.time == allowed
+      and new.selected == @feature().name
+      and new.features == @production.features.map(feature => feature.name)
+  } else {
+    @mode == old @mode
+  }
+
   sample = @current_sample() else {
     @notice = "There's no sample to start a phase at."
     return
