@@ -1,9 +1,11 @@
 # Notes
 
 ## Open questions about the spec
-- The ticket on phases says that bore's labels give 7.84 to 13.16, and also that nothing changes without
-  phases. Labels have one more decimal place than the readings, so for its whole numbers they read 7.8
-  and 13.2, as they did before. The limits themselves are exact. Should labels have more places?
+- The ticket on reports says that a file that's already there is replaced without asking. For the gauge's
+  file or a notes file, that would break rule 7 or 5, so those names are refused. Another gauge's file
+  can't be told from any other file, and is replaced. Should only an earlier report be replaced?
+- A spreadsheet may take a note such as `=A1` or `-2 offset` for a formula. The ticket gives each cell's
+  text exactly, so nothing is added to prevent that. Should such a cell start with a `'`?
 
 ## Rules that must always hold
 1. A phase's limits come from the baseline that I picked for it, or until then are a copy of those in
@@ -22,6 +24,8 @@
 10. A measurement is judged only by its own phase's limits, and no alarm spans two phases.
 11. Starting or removing a phase, or picking its baseline, moves no note. Before it and in later phases,
     the limits and the alarms raised stay the same.
+12. A report has each alarm once, with its own cause, and no others.
+13. I'm told that a report was written only if all of it was.
 
 ## Other rules
 - A phase with no limits is charted, but raises no alarms, and its title says so.
@@ -63,7 +67,12 @@
 - If a backup hid one copy's change from another, and both changed the same thing, the next save by the
   first keeps both texts, a text over a removal, and the baseline that was picked later by their clocks.
   For a phase, that's the later name and the later baseline, and a removal stands if it came last.
+- A report isn't written under the name of the gauge's file or the notes file, even while that's missing,
+  nor over any other notes file, a device or a pipe. Its dialog stays open with the reason.
+- A report's name starts blank each time, and its dialog stays open if the measurement file is replaced.
+- A tab or another control character in a report's cell is written as it is, and a CR counts as a line break.
 - The practice line writes only to a file that it began, and carries on from there. Its times are in UTC.
+- The limits' labels have one more decimal place than the readings, up to nine.
 - A chart's scale stops at three times the limits' distance, for the phases in view that reach highest
   and lowest, and a point beyond that is drawn at the edge.
 - A phase that started before the file's first sample has no divider. No line joins points across one.
