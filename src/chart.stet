@@ -57,6 +57,12 @@ pub fn Chart.alarm_count(self) -> Int {
   @watches.sum(watch => watch.alarms.size)
 }
 
+pub fn Chart.all_alarms(self) -> List<Alarm> {
+  var alarms = List<Alarm>()
+  for watch in @watches { alarms.extend(watch.alarms) }
+  alarms
+}
+
 // Whether the rules call for an alarm at this point. It's worked out from the values alone.
 pub spec fn Chart.raises(self, point: Int) -> Bool {
   opaque

@@ -95,6 +95,15 @@ pub fn PhasedChart.alarm_count(self) -> Int { @charts.sum(chart => chart.alarm_c
 
 pub fn PhasedChart.alarm_count_in(self, phase: Size) -> Int { @charts[phase].alarm_count() }
 
+pub fn PhasedChart.all_alarms(self) -> List<Alarm> {
+  var alarms = List<Alarm>()
+  for phase, cut in @cuts {
+    alarms.append(@charts[phase].all_alarms().map(alarm => moved(alarm, cut.first)))
+  }
+
+  alarms
+}
+
 // Whether the rules call for an alarm at this point, by just its own phase's values and limits.
 pub spec fn PhasedChart.raises(self, point: Int) -> Bool {
   opaque

@@ -5,6 +5,7 @@ import ./baselines { Baseline }
 import ./feature { Feature, Sample }
 import ./gauge_file { Reader, Row }
 import ./phases { Phases, Span, is_layout }
+import ./rules { Pattern }
 import ./timeline { Time, Timeline }
 
 // A place on the charts. Places go in the file's order, by sample and then by feature.
@@ -23,6 +24,9 @@ pub spec fn is_before(place: Place, end: Place?) -> Bool {
   other = end else return true
   is_after(other, place)
 }
+
+// An alarm, at the place that raised it.
+pub data Raised { place: Place, pattern: Pattern }
 
 pub type Production {
   pub readonly reader: Reader,
@@ -186,6 +190,21 @@ pub fn Production.start_time(self, sample: Size) -> Time {
 }
 
 pub fn Production.alarm_count(self) -> Int { @features.sum(feature => feature.chart.alarm_count()) }
+
+// Every alarm, in the order of their places and then of their patterns.
+pub fn Production.all_alarms(self) -> List<Raised> {
+  var alarms = List<Raised>()
+  for at, feature in @features { alarms.append(alarms_of(feature, at)) }
+  alarms.sort_by(alarm => (alarm.place, Int(alarm.pattern)))
+  alarms
+}
+
+fn alarms_of(feature: Feature, at: Size) -> List<Raised> {
+  feature.chart.all_alarms().map(alarm => Raised {
+    place: Place { sample: feature.samples[alarm.raised].index, feature: at },
+    pattern: alarm.pattern,
+  })
+}
 
 // Whether the rules call for an alarm at this place.
 pub spec fn Production.raises(self, place: Place) -> Bool {

@@ -1,3 +1,6 @@
+import ./limits { Limits }
+import ./phases { Phase }
+
 test "a blank cell leaves a gap in just that feature" {
   var production = Production.new(Map())
   production.feed("n,a,b\n1,1.25,\n2,,5\n3,3,6\n")
@@ -137,4 +140,47 @@ test "whatever a later header calls the first column, no value goes on another f
     name = Name.from_name(feature.name) else panic("{feature.name} is no feature")
     expect feature.chart.values.all(value => value == amounts.Amount(name.value()))
   }
+}
+
+// A feature climbs or falls by `step` for a while, so that there are runs and drifts.
+type Stretch { step: i8, length: u8, is_blank: Bool, starts_phase: Bool }
+type Stretches = List<Stretch> where it.size <= 10
+
+// Feature b mirrors a, but has blanks and phases.
+fn from_stretches(stretches: Stretches) -> Production {
+  limits = Limits { center: 0, spread: 5, max_range: 2 }
+  baseline = Baseline { limits, first_label: "", last_label: "", count: 20 }
+  var lines = "time,a,b\n", later: Phases = Map(), value = 0
+  for hour, stretch in stretches {
+    for minute in 0..Int(stretch.length % 13) {
+      label = "2027-01-06 {hour.zero_pad(2)}:{minute.zero_pad(2)}"
+      value += stretch.step % 4
+      lines.add("{label},{value},{if stretch.is_blank { "" } else { "{-value}" }}\n")
+      if stretch.starts_phase and minute == 0 {
+        time = timeline.time_of(label) else panic("it has a time")
+        later[phases.Start { feature: "b", time }] = Phase { name: label, baseline }
+      }
+    }
+  }
+
+  var production = Production.new(Map.of_pairs([("a", baseline), ("b", baseline)]), later)
+  production.feed(lines)
+  production
+}
+
+test "the alarms that are listed are those on the charts, in order" (stretches: Stretches) {
+  production = from_stretches(stretches)
+  var charted = List<Raised>()
+  for sample in 0..production.samples.size {
+    for at, feature in production.features {
+      point = feature.point_of(sample) else continue
+      for alarm in feature.chart.alarms_at(point) {
+        if alarm.raised == point {
+          charted.push(Raised { place: Place { sample, feature: at }, pattern: alarm.pattern })
+        }
+      }
+    }
+  }
+
+  expect production.all_alarms() == charted and charted.size == production.alarm_count()
 }

@@ -6,7 +6,8 @@ import ./amounts { Value }
 import ./limits { Limits, distance }
 import ./rules_spec { counts_at, onsets, shows_at, streak }
 
-// A drift's count is of steps, so its five make six points.
+// A drift's count is of steps, so its five make six points. A report lists a point's alarms in this
+// order.
 pub table Pattern | needed: Int {
   above_limit     | 1
   below_limit     | 1
