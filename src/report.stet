@@ -1,0 +1,42 @@
+// The alarms and their causes, as text for a spreadsheet.
+import ./explain
+import ./pinboard { Pinboard }
+import ./production { Production, Raised }
+
+pub data Report { text: Text, alarm_count: Int }
+
+data Row { sample: Text, feature: Text, value: Text, phase: Text, alarm: Text, cause: Text }
+
+const header = "sample,feature,value,phase,alarm,cause\n"
+
+pub fn Report.of(production: Production, pinboard: Pinboard) -> Report {
+  alarms = production.all_alarms()
+  var text = Text(header)
+  for alarm in alarms { text.add(Row.of(alarm, production, pinboard).line()) }
+  Report { text, alarm_count: alarms.size }
+}
+
+fn Row.of(alarm: Raised, production: Production, pinboard: Pinboard) -> Row {
+  feature = production.features[alarm.place.feature]
+  point = feature.point_of(alarm.place.sample) else panic("an alarm's place has a measurement")
+  Row {
+    sample: feature.samples[point].label,
+    feature: feature.name,
+    value: feature.value_text(point),
+    phase: feature.span_at(alarm.place.sample).phase.name,
+    alarm: explain.letter(alarm.pattern, has_cause: false),
+    cause: pinboard.note_at(alarm.place)?.text else "",
+  }
+}
+
+fn Row.line(self) -> Text {
+  cells = [@sample, @feature, @value, @phase, @alarm, @cause].map(text => cell(text))
+  "{cells.join(",")}\n"
+}
+
+const needs_quotes = ascii_set(",\"\r\n")
+
+// The csv library would also quote a cell that starts with a byte order mark.
+fn cell(text: Str) -> Text {
+  if text.find_in(needs_quotes) is none { text } else { "\"{text.replace(`"`, `""`)}\"" }
+}
