@@ -206,13 +206,18 @@ pub fn Notebook.text_of(self, measurement: Anchor) -> Text {
 // Fails if both paths lead to one file, which needn't exist. A path that can't be followed just now
 // passes, so check again before each save.
 pub fn check_own_file(path: Path, gauge_path: Path) {
-  if path.display() == gauge_path.display() or (is_one_file(path, gauge_path) catch _ { false }) {
+  if (is_one_file(path, gauge_path) catch _ { false }) {
     fail Trouble { message: "the notes need a file of their own, and not the gauge's" }
   }
 }
 
-fn is_one_file(a: Path, b: Path) -> Bool {
-  io.is_same_file(a, b) or (io.is_within(a, b) and io.is_within(b, a))
+pub fn is_one_file(a: Path, b: Path) -> Bool {
+  a.display() == b.display() or io.is_same_file(a, b) or (io.is_within(a, b) and io.is_within(b, a))
+}
+
+pub fn is_notes_file(contents: [u8]) -> Bool {
+  _ = json.decode_saved<Notebook>(contents) catch _ { return false }
+  true
 }
 
 // Returns what the file holds, with whatever it lacks of the notebook that was last read or saved.

@@ -1,0 +1,43 @@
+// Writes a report where the inspector asks, unless that would destroy measurements or notes.
+import io
+import system
+import ./notebook { Trouble }
+
+// A relative name starts from the measurements' folder. The inspector typed it, so it may lead
+// anywhere.
+pub fn path_for(name: Str, gauge_path: Path) -> Path {
+  if name.starts_with("/") { return system.any_path(name) }
+  gauge = gauge_path.display()
+  folder = if gauge.find_last('/') is some(slash) { gauge[..slash + 1] } else { "" }
+  system.any_path(folder + name)
+}
+
+// Returns once all of the text is safely on the disk. The file never has just a part of it.
+pub fn save(path: Path, text: Str, gauge_path: Path, notes_path: Path) {
+  {
+    check_replaceable(path, gauge_path, notes_path)
+    io.save(path, text)
+  } catch io.Error(e) {
+    fail Trouble { message: "{e.unquoted()}" }
+  }
+}
+
+fn check_replaceable(path: Path, gauge_path: Path, notes_path: Path) {
+  if leads_to(path, gauge_path) { fail refusal(path, "is the gauge's file") }
+  if leads_to(path, notes_path) { fail refusal(path, "is the notes file") }
+  there = io.stat(path) else return
+
+  // A device such as /dev/null would take the report, and not keep it.
+  if there.kind is not :file { fail refusal(path, "isn't a file") }
+  if notebook.is_notes_file(io.read(path)) { fail refusal(path, "is a notes file") }
+}
+
+fn refusal(path: Path, why: Str) -> Trouble { Trouble { message: "{path.display()} {why}" } }
+
+// If there's no telling, as when a share is down, a new file may be made but none is replaced.
+fn leads_to(path: Path, other: Path) -> Bool {
+  notebook.is_one_file(path, other) catch e {
+    if io.exists(path) { fail e }
+    false
+  }
+}

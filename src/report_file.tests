@@ -1,0 +1,96 @@
+import file_details
+import sim
+import system { FakeDisk }
+import tasks
+
+const gauge = "line/gauge.csv"
+const notes = "line/notes.json"
+
+fn disk_with_a_line() -> FakeDisk {
+  var disk = FakeDisk.new()
+  disk.write_file(gauge, "part,bore\n")
+  disk.write_file(notes, "damaged")
+  disk.write_file("line/other.json", `{"baselines":{},"notes":[]}`)
+  disk.write_file("line/alarms.csv", "earlier")
+  disk
+}
+
+with Fs, Disk, FileInfo, FileControl = disk_with_a_line()
+
+// Returns the reason, if it wasn't written.
+fn write(name: Str, text: Str = "report") -> Text? {
+  gauge_path: Path = "line/gauge.csv"
+  save(path_for(name, gauge_path), text, gauge_path, "line/notes.json") catch trouble {
+    return trouble.message
+  }
+
+  none
+}
+
+test "a relative name starts from the measurements' folder" {
+  expect path_for("a.csv", "g.csv").display() == "a.csv"
+  expect path_for("a.csv", "/g.csv").display() == "/a.csv"
+  expect path_for("../week 2/a.csv", "data/line/g.csv").display() == "data/line/../week 2/a.csv"
+  expect path_for("/out/a.csv", "line/g.csv").display() == "/out/a.csv"
+}
+
+test "a file that's there is replaced" {
+  expect write("alarms.csv", "new") is none and io.read_text("line/alarms.csv") == "new"
+}
+
+test "neither the gauge's file nor the notes are written, by any spelling, even while missing" {
+  (name, why) = each(("gauge.csv", "is the gauge's file"), ("notes.json", "is the notes file"))
+  if each(false, true) { io.remove("line/{name}") }
+  before = copy Fs.files
+  refused = write(each("", "./", "../line/", "/here/line/", "/here//line/./") + name)
+  expect (refused else "").ends_with(why) and Fs.files == before
+}
+
+test "nor are they written through a link, or in other letters on a disk that ignores case" {
+  Fs.ignores_case = true
+  file_details.make_symlink("gauge.csv", "line/to gauge")
+  file_details.make_symlink("notes.json", "line/to notes")
+  before = copy Fs.files
+  expect write(each("to gauge", "to notes", "GAUGE.csv", "Notes.json")) is not none
+  expect Fs.files == before
+}
+
+test "a name that can't take a report changes nothing" {
+  before = (copy Fs.files, copy Fs.folders)
+  name = each("other.json", "week 2/a.csv", "week 2/", "gauge.csv/", ".", "/dev/null", "a\0b")
+  expect write(name) is not none and (Fs.files, Fs.folders) == before
+}
+
+test "a full disk leaves the earlier report whole" {
+  before = copy Fs.files
+  Fs.free_bytes = each(0, 3)
+  expect write("alarms.csv") is not none and Fs.files == before
+}
+
+test "a report can go elsewhere while the measurements' folder can't be reached" {
+  Fs.denied = ["line", gauge, notes]
+  expect write("/here/rescued.csv") is none and io.read_text("rescued.csv") == "report"
+}
+
+test "no disk fault lets a report replace measurements or notes" {
+  before = copy Fs.files
+  name = each("./gauge.csv", "./notes.json", "other.json")
+  expect simulate(() => write(name)) is not none and Fs.files == before
+}
+
+test "a power cut at any point leaves a whole report, and the new one if it was said to be written" {
+  text = "a line\n".repeat(2000)
+  Disk.power_loss_after = each(0..12)
+  is_written = write("alarms.csv", text) is none
+  Disk.restart(each(0..10))
+  found = io.read_text("line/alarms.csv")
+  expect found == text or (found == "earlier" and not is_written)
+}
+
+test "several writers at once, with disk faults, leave one whole report" {
+  texts: List<Text> = ["from Ann", "a longer one from Bob"]
+  refusals = simulate(() => tasks.map(texts, text => write("alarms.csv", text)))
+  Disk.restart(Sim.below(9))
+  found = io.read_text("line/alarms.csv")
+  expect texts.has(found) or (found == "earlier" and not refusals.has(none))
+}
