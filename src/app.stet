@@ -9,8 +9,14 @@ import ./phases { Phase, Phases, Span, Start, is_named }
 import ./pinboard { Pinboard }
 import ./plot { Window }
 import ./production { Place, Production, is_after, is_before }
+import ./report { Report }
 import ./rules { Alarm }
 import ./timeline { Time }
+
+pub const default_report_name = "alarms.csv"
+
+// What a notice has room for on the usual screen.
+const notice_columns = 79
 
 const max_sample_width = 4
 
@@ -30,6 +36,8 @@ pub type Mode =
   | naming(NewPhase)
   | scoping(NewPhase)
   | removing(Start)
+  // The report's file name is typed into `draft`.
+  | reporting
   | reading(Page)
 
 // This has no position in the file, so it still holds if that's replaced.
@@ -112,10 +120,10 @@ pub fn App.receive(edit self, update: Update) {
       and @cursor == old @cursor
   }
 
-  // A new file closes every dialog but an open note or a new phase, which stay as they are.
+  // A new file closes every dialog but a note, a new phase or a report, which stay as they are.
   claim if update is :replaced(_) {
     @mode
-      == if old @mode is :noting(_, _, _) | :naming(_) | :scoping(_) {
+      == if old @mode is :noting(_, _, _) | :naming(_) | :scoping(_) | :reporting {
         old @mode
       } else {
         :browsing
@@ -130,7 +138,7 @@ pub fn App.receive(edit self, update: Update) {
     :grown(added) => @feed(added)
     :replaced(contents) => {
       // No position in the old file means anything in the new one. These dialogs have none.
-      if @mode is not :noting(_, _, _) | :naming(_) | :scoping(_) { @close() }
+      if @mode is not :noting(_, _, _) | :naming(_) | :scoping(_) | :reporting { @close() }
       (@selected, @cursor) = (0, none)
       @production = Production.new(@production.baselines, @production.phases)
       @pinboard.unpin_all()
@@ -766,4 +774,26 @@ pub fn App.save_note(edit self, save: fn(Change) -> Notebook fails Trouble) {
 pub fn App.unsaved_note(self) -> Text? {
   :noting(_, was, title) = @mode else return none
   if @draft == was { none } else { "{title}: {@draft}" }
+}
+
+pub fn App.open_report(edit self) { (@mode, @draft) = (:reporting, "") }
+
+// `write` takes the name that was typed and the report's text, and returns where it put that.
+pub fn App.write_report(edit self, write: fn(Str, Str) -> Text fails Trouble) {
+  typed = unicode.trim(@draft)
+  name = if typed.is_empty() { default_report_name } else { typed }
+  report = Report.of(@production, @pinboard)
+  path = write(name, report.text) catch trouble {
+    @save_trouble = trouble.message
+    return
+  }
+
+  @close()
+  @notice = written_notice(report.alarm_count, path)
+}
+
+// A path that's too long loses its start, so that the file's name still shows.
+fn written_notice(alarm_count: Int, path: Str) -> Text {
+  start = "{alarm_count.with_noun("alarm", "alarms")} written to "
+  start + unicode.truncate_start(path, notice_columns - start.size)
 }

@@ -1,7 +1,7 @@
 // The boxes that open over the charts.
 import extra/term_ui as ui
 import ./amounts
-import ./app { App, NewPhase }
+import ./app { App, NewPhase, default_report_name }
 import ./baselines { Proposal }
 import ./explain
 import ./feature { Feature }
@@ -12,7 +12,11 @@ import ./styles
 
 const width = ui.Length.fixed(76)
 
-pub fn show(edit app: App, save: fn(Change) -> Notebook fails Trouble) {
+pub fn show(
+  edit app: App,
+  save: fn(Change) -> Notebook fails Trouble,
+  write_report: fn(Str, Str) -> Text fails Trouble,
+) {
   match copy app.mode {
     :browsing | :picking(_) => {}
     :confirming(first, last, proposals) => confirm_baseline(edit app, first, last, proposals, save)
@@ -21,6 +25,7 @@ pub fn show(edit app: App, save: fn(Change) -> Notebook fails Trouble) {
     :naming(new) => name_phase(edit app, new)
     :scoping(new) => confirm_phase(edit app, new, save)
     :removing(start) => confirm_removal(edit app, start, save)
+    :reporting => name_report(edit app, write_report)
     :reading(:help) => help(edit app)
     :reading(:problems) => problems(edit app)
     :reading(:notes) => notes(edit app)
@@ -187,6 +192,23 @@ fn edit_note(edit app: App, title: Str, save: fn(Change) -> Notebook fails Troub
   })
 }
 
+fn name_report(edit app: App, write: fn(Str, Str) -> Text fails Trouble) {
+  ui.dialog("report", "Write the alarms and their causes to a file", width: width, gap: 1, () => {
+    save_trouble(app)
+    if ui.text_input("file name", edit app.draft, placeholder: default_report_name) {
+      app.write_report(write)
+    }
+
+    if ui.is_pressed(:escape) { app.close() }
+    ui.text(report_help, style: styles.muted)
+  })
+}
+
+const report_help = """
+  A relative name starts from the measurements' folder.
+  Enter writes the report, replacing any file of that name. Esc cancels.
+  """
+
 fn problems(edit app: App) {
   ui.dialog("problems", "Unreadable lines", width: width, height: :percent(80), () => {
     all = app.production.reader.problems
@@ -257,7 +279,7 @@ const help_text = """
   + -                 stretch, squeeze   c      note the alarm's cause
   b                   mark a baseline    Enter  note this very point
   s                   start a phase      h      list a feature's phases
-  x                   remove this phase
+  x                   remove this phase  r      write a report of alarms
   e                   unreadable lines   l      list all notes
   z                   zoom, with ranges  q      quit
   """

@@ -11,6 +11,7 @@ import ./app { App }
 import ./follower { Follower }
 import ./notebook { Notebook }
 import ./practice
+import ./report_file
 import ./view
 
 // Follows the measurements in FILE on control charts.
@@ -25,8 +26,8 @@ type Period = Duration where 10ms <= it <= 24h, "must be from 10ms to 24h"
 
 Options is cli.Cli { file as "FILE", notes as "--notes NOTES" }
 
-// Only the notebook and the practice line write to any file.
-claim never uses files except [files.read, notebook.save, practice.advance]
+// Only the notebook, a report and the practice line write to any file.
+claim never uses files except [files.read, notebook.save, report_file.save, practice.advance]
 
 const poll_interval = 250ms
 
@@ -77,11 +78,19 @@ fn watch(
           look_for_notes(edit app, edit saved, notes_path)
         }
 
-        view.show(edit app, change => {
-          notebook.check_own_file(notes_path, path)
-          saved = notebook.save(notes_path, change, saved)
-          saved
-        })
+        view.show(
+          edit app,
+          change => {
+            notebook.check_own_file(notes_path, path)
+            saved = notebook.save(notes_path, change, saved)
+            saved
+          },
+          (name, text) => {
+            report_path = report_file.path_for(name, path)
+            report_file.save(report_path, text, path, notes_path)
+            report_path.display()
+          },
+        )
       }
     })
   })

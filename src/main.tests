@@ -522,3 +522,130 @@ test "without --practice, even a practice file is only read" with scenarios {
     expect scenarios.read_file("gauge.csv") == contents
   })
 }
+
+const report_header = "sample,feature,value,phase,alarm,cause\n"
+
+const tool_change_report = report_header
+  + "2027-01-06 08:21:00,bore,14,,L,chip\n"
+  + "2027-01-06 08:23:00,bore,20,,L,\n"
+  + "2027-01-06 08:23:00,bore,20,,J,\n"
+  + "2027-01-06 08:28:00,bore,21,,R,\n"
+
+test "r and Enter write alarms.csv beside the measurements, and it outlives a power cut"
+    with scenarios {
+  folder = each("line", "/data/line 2")
+  scenarios.run(main, autostart: false, () => {
+    write_tool_change()
+    for name in ["gauge.csv", notes_file] { write_file("{folder}/{name}", take_away(name)) }
+    watcher = start("'{folder}/gauge.csv'")
+    press(watcher, "r\r")
+    expect shows(watcher, "4 alarms written to {folder}/alarms.csv")
+    scenarios.power_loss()
+    expect scenarios.read_file("{folder}/alarms.csv") == tool_change_report
+    expect all_files().size == 3
+  })
+}
+
+test "a note is the cause of each alarm that its point raised, and of no other" with scenarios {
+  scenarios.run(main, autostart: false, () => {
+    write_tool_change()
+    watcher = start("gauge.csv")
+    write_note(watcher, 23, `Ø12 insert, type "B"`)
+    write_note(watcher, 3, "coolant")
+    write_note(watcher, 24, "still high")
+    press(watcher, "rearly shift.csv\r")
+    expect scenarios.read_file("early shift.csv")
+      == report_header
+        + "2027-01-06 08:21:00,bore,14,,L,chip\n"
+        + "2027-01-06 08:23:00,bore,20,,L,\"Ø12 insert, type \"\"B\"\"\"\n"
+        + "2027-01-06 08:23:00,bore,20,,J,\"Ø12 insert, type \"\"B\"\"\"\n"
+        + "2027-01-06 08:28:00,bore,21,,R,\n"
+  })
+}
+
+test "a long cause of several lines is written whole" with scenarios {
+  scenarios.run(main, autostart: false, () => {
+    write_tool_change()
+    watcher = start("gauge.csv")
+    long = "worn ".repeat(40)
+    write_note(watcher, 21, "{long}\x1b\rchanged")
+    press(watcher, "r\r")
+    expect scenarios.read_file("alarms.csv")
+      == tool_change_report.replace("chip", "\"{long}\nchanged\"")
+  })
+}
+
+test "a later report replaces the earlier without asking, and names the phases" with scenarios {
+  scenarios.run(main, autostart: false, () => {
+    write_tool_change()
+    watcher = start("gauge.csv")
+    press(watcher, "r\r")
+    start_new_insert(watcher)
+    press(watcher, "r\r")
+    expect shows(watcher, "3 alarms written to alarms.csv")
+    expect scenarios.read_file("alarms.csv")
+      == report_header
+        + "2027-01-06 08:21:00,bore,14,,L,chip\n"
+        + "2027-01-06 08:23:00,bore,20,new insert,L,\n"
+        + "2027-01-06 08:31:00,bore,20,new insert,R,\n"
+  })
+}
+
+test "a report has the alarms that were raised while its dialog was open" with scenarios {
+  scenarios.run(main, autostart: false, () => {
+    write_tool_change()
+    watcher = start("gauge.csv")
+    press(watcher, "r")
+    lines = scenarios.read_file("gauge.csv") else panic("it was written")
+    write_file("gauge.csv", "{lines}2027-01-06 08:43:00,20,50\n2027-01-06 08:44:00,30,30\n")
+    expect shows(watcher, "8 alarms, 7 without a cause")
+    press(watcher, "\r")
+    expect scenarios.read_file("alarms.csv")
+      == tool_change_report
+        + "2027-01-06 08:43:00,length,50,,L,\n"
+        + "2027-01-06 08:43:00,length,50,,J,\n"
+        + "2027-01-06 08:44:00,bore,30,,J,\n"
+        + "2027-01-06 08:44:00,length,30,,L,\n"
+  })
+}
+
+test "with no baseline, a report is the header alone" with scenarios {
+  scenarios.run(main, autostart: false, () => {
+    write_tool_change()
+    _ = take_away(notes_file)
+    watcher = start("gauge.csv")
+    write_note(watcher, 21, "chip")
+    press(watcher, "r\r")
+    expect shows(watcher, " 0 alarms written")
+      and scenarios.read_file("alarms.csv") == report_header
+  })
+}
+
+test "a report makes no folder, and its dialog stays open with the reason" with scenarios {
+  scenarios.run(main, autostart: false, () => {
+    write_tool_change()
+    before = all_files()
+    watcher = start("gauge.csv")
+    press(watcher, "rweek 2/monday.csv\r")
+    expect shows(watcher, "NOT SAVED: week 2/monday.csv: no such file or folder")
+    press(watcher, "\x1b")
+    expect not screen(watcher).contains("monday") and all_files() == before
+    scenarios.main_host().edit_disk(disk => { expect not disk.is_folder("week 2") })
+  })
+}
+
+test "a report replaces neither the measurements nor the notes, even under its usual name"
+    with scenarios {
+  (arguments, why) = each(
+    ("alarms.csv", "is the gauge's file"),
+    ("gauge.csv --notes alarms.csv", "is the notes file"),
+  )
+  scenarios.run(main, autostart: false, () => {
+    write_file(arguments.cut(' ').0, good_production)
+    watcher = start(arguments)
+    write_note(watcher, 1, "chip")
+    before = all_files()
+    press(watcher, "r\r")
+    expect shows(watcher, "NOT SAVED: alarms.csv {why}") and all_files() == before
+  })
+}

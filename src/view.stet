@@ -12,7 +12,11 @@ const page_samples = 25
 const notice_time = 5s
 
 // This runs again after every key or timer, so the state only changes inside a handler.
-pub fn show(edit app: App, save: fn(Change) -> Notebook fails Trouble) {
+pub fn show(
+  edit app: App,
+  save: fn(Change) -> Notebook fails Trouble,
+  write_report: fn(Str, Str) -> Text fails Trouble,
+) {
   top_line(app)
   if app.file_trouble is some(trouble) { ui.label(" {trouble}", style: styles.warning) }
   if app.production.reader.bad_header_line is some(line) {
@@ -37,7 +41,7 @@ pub fn show(edit app: App, save: fn(Change) -> Notebook fails Trouble) {
     true
   })
 
-  dialogs.show(edit app, save)
+  dialogs.show(edit app, save, write_report)
 }
 
 fn handle_key(edit app: App, key: Key) {
@@ -61,6 +65,7 @@ fn handle_key(edit app: App, key: Key) {
     :char('b') => app.mark_baseline()
     :char('s') => app.open_new_phase()
     :char('x') => app.open_removal()
+    :char('r') => app.open_report()
     :enter if app.mode is :picking(_) => app.mark_baseline()
     :enter => app.open_note()
     :char('e') => app.open_page(:problems)

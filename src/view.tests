@@ -5,7 +5,13 @@ import ./amounts
 import ./anchors
 import ./production
 
-type Bench { app: App, session: ui.Session, saved: Notebook, is_disk_full: Bool = false }
+type Bench {
+  app: App,
+  session: ui.Session,
+  saved: Notebook,
+  reports: Map<Text, Text> = Map(),
+  is_disk_full: Bool = false,
+}
 
 fn Bench.new(contents: Str, size: (Int, Int) = (80, 24)) -> Bench {
   saved = Notebook.new()
@@ -20,11 +26,19 @@ fn Bench.append(edit self, lines: Str) { @app.receive(:grown(copy lines.bytes)) 
 fn Bench.press(edit self, keys: Str) -> Text {
   @session.send_keys(keys)
   frame = @session.render((edit provider) => with ui.View = edit provider {
-    show(edit @app, change => {
-      if @is_disk_full { fail Trouble { message: "the disk is full" } }
-      @saved.apply(change)
-      @saved
-    })
+    show(
+      edit @app,
+      change => {
+        if @is_disk_full { fail Trouble { message: "the disk is full" } }
+        @saved.apply(change)
+        @saved
+      },
+      (name, text) => {
+        if @is_disk_full { fail Trouble { message: "{name}: the disk is full" } }
+        @reports[name] = text
+        name
+      },
+    )
   })
 
   frame.text()
@@ -555,7 +569,7 @@ test "a moving range is drawn level with the line that has its size" {
   expect position_of(ranges, "●").0 == position_of(ranges, line).0
 }
 
-const all_keys = "bbb\r\r\rnpucwelzo?f+-xsh\x1b".char_list().map(key => "{key}")
+const all_keys = "bbb\r\r\rnpucwelzo?f+-xshr\x1b".char_list().map(key => "{key}")
   + [left, right, down, home, "sa\r\r"]
 
 const odd_lines: List<Text> = [
@@ -1077,6 +1091,53 @@ test "a change to a phase changes nothing before it, or in later phases" (deeds:
   shown = bench.verdicts()
   bench.restart(dated_file(ticket_lines))
   expect bench.verdicts() == shown
+}
+
+// These are about the dialog for reports. main.tests checks the files.
+
+test "spaces around a report's name are dropped, and a blank one is alarms.csv" {
+  (typed, name) = each(("", "alarms.csv"), (" \u{a0}", "alarms.csv"), ("  a q.csv ", "a q.csv"))
+  var bench = before_phases()
+  expect bench.press("rgiven up\x1b").contains("? help") and bench.reports.is_empty()
+  expect bench.press("r{typed}\r").contains(" 4 alarms written to {name}")
+  expect bench.reports.keys() == [name] and bench.app.mode is :browsing
+}
+
+test "a report that can't be written isn't announced, and can be tried again" {
+  var bench = with_new_limits()
+  _ = bench.press("r\r")
+  bench.is_disk_full = true
+  failed = bench.press("rlate.csv\r")
+  expect failed.contains("NOT SAVED: late.csv: the disk is full") and not failed.contains("written")
+  bench.is_disk_full = false
+  expect bench.press("\r").contains("1 alarm written to late.csv")
+  expect not bench.press("r").contains("NOT SAVED")
+}
+
+test "a report's dialog outlasts a new file, and has that one's alarms and causes" {
+  var bench = before_phases()
+  _ = bench.press("rla")
+  bench.replace_file(dated_file(dated_lines(ticket_bores[..20] + ["14.2"])))
+  expect has_all(bench.press("te\r"), ["1 alarm written to late", "1 note elsewhere"])
+  expect bench.reports["late"].lines()[1..] == ["2027-01-06 08:21:00,bore,14.2,,L,"]
+}
+
+test "help, the report's dialog and its notice fit 80 by 24, even with a long name" {
+  var bench = Bench.new("")
+  expect has_all(bench.press("?"), [
+    "Keys and marks",
+    "r      write a report of alarms",
+    "escape close",
+  ])
+  bench.is_disk_full = true
+  failed = bench.press("?r{"a folder/".repeat(20)}monday.csv\r")
+  expect failed.contains("Write the alarms and their causes to a file")
+  expect has_all(dialog_lines(failed).join(" "), [
+    "the disk is full",
+    "Enter writes the report, replacing any file of that name. Esc cancels.",
+  ])
+  bench.is_disk_full = false
+  expect has_all(bench.press("\r"), ["0 alarms written to …", "a folder/monday.csv"])
 }
 
 // The rest is a model of a shift, written from README.md. It knows only what's in the file and what

@@ -1,6 +1,7 @@
 // Types into the built program, PROGRAM, on a terminal of its own, as it follows a real file of a
 // million samples. Then starts it again, to see that the limits and the note are still there.
-// Then does the same with phases, on a million samples that have times.
+// Then does the same with phases, on a million samples that have times, and writes a report of a
+// million alarms.
 import exec
 import io
 import net
@@ -64,6 +65,7 @@ fn main() {
     ("", "p", "Note: chipped tool"),
   ])
   try_phases()
+  try_report()
 }
 
 // The last 25 bores are 10 larger.
@@ -88,4 +90,26 @@ fn try_phases() {
     ("", "", "26 points and 2 alarms"),
     ("", "hx\r", "4 alarms"),
   ])
+}
+
+// Bore's limits are still those of its first phase, and each part is beyond the other one.
+fn try_report() {
+  var lines = "part,bore\n", expected = "sample,feature,value,phase,alarm,cause\n"
+  for part in 0..1_000_000 {
+    (value, cause) = (part % 2 * 20, if part == 999_999 { "loose probe" } else { "" })
+    lines.add("P{part},{value}\n")
+    expected.add("P{part},bore,{value},,L,{cause}\n")
+    if part == 1 { expected.add("P1,bore,20,,J,\n") }
+  }
+
+  io.save("gauge.csv", lines)
+  run_session([
+    ("", "", "1,000,001 alarms"),
+    ("", "r\r", "1,000,001 alarms written to alarms.csv"),
+    ("", "cloose probe\r", "Note saved."),
+    ("", "r./gauge.csv\r", "is the gauge's file"),
+    ("", "\x15\r", "1,000,001 alarms written to alarms.csv"),
+  ])
+  if io.read_text("alarms.csv") != expected { panic("the report is wrong") }
+  if io.read_text("gauge.csv") != lines { panic("the gauge's file was changed") }
 }
