@@ -68,7 +68,7 @@
   first keeps both texts, a text over a removal, and the baseline that was picked later by their clocks.
   For a phase, that's the later name and the later baseline, and a removal stands if it came last.
 - A report isn't written under the name of the gauge's file or the notes file, even while that's missing,
-  nor over any other notes file, a device or a pipe. Its dialog stays open with the reason.
+  nor over any other notes file, a device, a pipe or a link to nothing. Its dialog stays open with the reason.
 - A report's name starts blank each time, and its dialog stays open if the measurement file is replaced.
 - A tab or another control character in a report's cell is written as it is, and a CR counts as a line break.
 - The practice line writes only to a file that it began, and carries on from there. Its times are in UTC.

@@ -25,7 +25,11 @@ pub fn save(path: Path, text: Str, gauge_path: Path, notes_path: Path) {
 fn check_replaceable(path: Path, gauge_path: Path, notes_path: Path) {
   if leads_to(path, gauge_path) { fail refusal(path, "is the gauge's file") }
   if leads_to(path, notes_path) { fail refusal(path, "is the notes file") }
-  there = io.stat(path) else return
+  there = io.stat(path) else {
+    // It could lead to one of those two, while that's missing.
+    if io.exists(path) { fail refusal(path, "is a link to a missing file") }
+    return
+  }
 
   // A device such as /dev/null would take the report, and not keep it.
   if there.kind is not :file { fail refusal(path, "isn't a file") }

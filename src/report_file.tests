@@ -55,6 +55,12 @@ test "nor are they written through a link, or in other letters on a disk that ig
   expect Fs.files == before
 }
 
+test "a link can't put a report under the name of a notes file that's missing" {
+  io.remove("line/notes.json")
+  file_details.make_symlink("notes.json", "line/link")
+  expect write("link") is not none and not Fs.files.has(notes)
+}
+
 test "a name that can't take a report changes nothing" {
   before = (copy Fs.files, copy Fs.folders)
   name = each("other.json", "week 2/a.csv", "week 2/", "gauge.csv/", ".", "/dev/null", "a\0b")
