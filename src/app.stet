@@ -780,16 +780,34 @@ pub fn App.open_report(edit self) { (@mode, @draft) = (:reporting, "") }
 
 // `write` takes the name that was typed and the report's text, and returns where it put that.
 pub fn App.write_report(edit self, write: fn(Str, Str) -> Text fails Trouble) {
+  claim before deliver(_, text, _) { text == Report.of(old @production, old @pinboard).text }
+
+  // The inspector is only told that it's written if it is. Otherwise the dialog stays open.
+  claim if deliver returned _ {
+    @mode is :browsing
+  } else {
+    @save_trouble is not none and identical(self, App { ..old self, save_trouble: @save_trouble })
+  }
+
+  claim every deliver(_, _, _) returned written {
+    @notice == written_notice(@production.alarm_count(), written)
+  }
+
   typed = unicode.trim(@draft)
   name = if typed.is_empty() { default_report_name } else { typed }
   report = Report.of(@production, @pinboard)
-  path = write(name, report.text) catch trouble {
+  path = deliver(name, report.text, write) catch trouble {
     @save_trouble = trouble.message
     return
   }
 
   @close()
   @notice = written_notice(report.alarm_count, path)
+}
+
+// Like `commit`, this is here for claims to name.
+fn deliver(name: Str, text: Str, write: fn(Str, Str) -> Text fails Trouble) -> Text {
+  write(name, text)
 }
 
 // A path that's too long loses its start, so that the file's name still shows.

@@ -47,19 +47,63 @@ fn watch_all(pattern: Pattern, limits: Limits, values: [Value]) -> Watch {
 }
 
 pub fn Chart.alarm_count(self) -> Int {
-  claim result
-    == if @limits is some(limits) {
-      Pattern.all.sum(pattern => onsets(pattern, limits, @values).size)
-    } else {
-      0
-    }
+  claim result == @onset_count()
 
   @watches.sum(watch => watch.alarms.size)
 }
 
+// How many alarms the rules call for.
+pub spec fn Chart.onset_count(self) -> Int {
+  if @limits is some(limits) {
+    Pattern.all.sum(pattern => onsets(pattern, limits, @values).size)
+  } else {
+    0
+  }
+}
+
+// Whether the rules call for an alarm of this pattern at this point.
+pub spec fn Chart.calls_for(self, pattern: Pattern, point: Int) -> Bool {
+  opaque
+
+  claim if result { 0 <= point < @values.size }
+
+  @limits is some(limits) and begins_at(pattern, limits, @values, point)
+}
+
 pub fn Chart.all_alarms(self) -> List<Alarm> {
+  claim result.size == @onset_count()
+  claim result.all_distinct(alarm => (alarm.pattern, alarm.raised))
+  claim every alarm in result { @calls_for(alarm.pattern, alarm.raised) }
+  claim every pattern: Pattern {
+    every point in 0..@values.size {
+      if @calls_for(pattern, point) {
+        any alarm in result { alarm.pattern == pattern and alarm.raised == point }
+      }
+    }
+  }
+
+  // Each pattern has its own watch, which has raised all that's called for.
+  prove every pattern: Pattern {
+    every point in 0..@values.size {
+      if @calls_for(pattern, point) {
+        @watches[Int(pattern)].pattern == pattern and has_raised(@watches[Int(pattern)], point)
+      }
+    }
+  }
+
   var alarms = List<Alarm>()
-  for watch in @watches { alarms.extend(watch.alarms) }
+  for at, watch in @watches {
+    invariant alarms.size == @watches[..at].sum(done => done.alarms.size)
+    invariant alarms.all_distinct(alarm => (alarm.pattern, alarm.raised))
+    invariant every alarm in alarms { Int(alarm.pattern) < at }
+    invariant every done in @watches[..at] {
+      every alarm in done.alarms { alarms.has(alarm) }
+    }
+
+    prove Int(watch.pattern) == at
+    alarms.extend(watch.alarms)
+  }
+
   alarms
 }
 

@@ -3,7 +3,7 @@
 import ./amounts { Value }
 import ./chart { Chart }
 import ./limits { Limits }
-import ./rules { Alarm }
+import ./rules { Alarm, Pattern }
 
 // A phase's first point, and the limits that it has. It lasts until the next one's first point.
 pub data Cut { first: Size, limits: Limits? }
@@ -91,13 +91,52 @@ pub fn PhasedChart.is_first_in_phase(self, point: Size) -> Bool {
   @cuts[@phase_of(point)].first == point
 }
 
-pub fn PhasedChart.alarm_count(self) -> Int { @charts.sum(chart => chart.alarm_count()) }
+pub fn PhasedChart.alarm_count(self) -> Int {
+  claim result == @onset_count()
+
+  @charts.sum(chart => chart.alarm_count())
+}
+
+pub spec fn PhasedChart.onset_count(self) -> Int { @charts.sum(chart => chart.onset_count()) }
 
 pub fn PhasedChart.alarm_count_in(self, phase: Size) -> Int { @charts[phase].alarm_count() }
 
+// Whether the rules call for an alarm of this pattern at this point, in the phase that it's in.
+pub spec fn PhasedChart.calls_for(self, pattern: Pattern, point: Int) -> Bool {
+  opaque
+
+  claim if result { 0 <= point < @values.size }
+
+  any phase, cut in @cuts { @charts[phase].calls_for(pattern, point - cut.first) }
+}
+
 pub fn PhasedChart.all_alarms(self) -> List<Alarm> {
+  claim result.size == @onset_count()
+  claim result.all_distinct(alarm => (alarm.pattern, alarm.raised))
+  claim every alarm in result { @calls_for(alarm.pattern, alarm.raised) }
+  claim every pattern: Pattern {
+    every point in 0..@values.size {
+      if @calls_for(pattern, point) {
+        any alarm in result { alarm.pattern == pattern and alarm.raised == point }
+      }
+    }
+  }
+
   var alarms = List<Alarm>()
   for phase, cut in @cuts {
+    invariant alarms.size == @charts[..phase].sum(chart => chart.onset_count())
+    invariant alarms.all_distinct(alarm => (alarm.pattern, alarm.raised))
+    invariant every alarm in alarms { alarm.raised < end_of(@cuts, phase - 1, @values.size) }
+    invariant every pattern: Pattern {
+      every done in 0..phase {
+        every point in 0..@values.size {
+          if @charts[done].calls_for(pattern, point - @cuts[done].first) {
+            any alarm in alarms { alarm.pattern == pattern and alarm.raised == point }
+          }
+        }
+      }
+    }
+
     alarms.append(@charts[phase].all_alarms().map(alarm => moved(alarm, cut.first)))
   }
 

@@ -191,15 +191,51 @@ pub fn Production.start_time(self, sample: Size) -> Time {
 
 pub fn Production.alarm_count(self) -> Int { @features.sum(feature => feature.chart.alarm_count()) }
 
+// Whether the rules call for this alarm.
+pub spec fn Production.calls_for(self, alarm: Raised) -> Bool {
+  @features.get(alarm.place.feature) is some(feature) and is_called_for(alarm, feature)
+}
+
+spec fn is_called_for(alarm: Raised, feature: Feature) -> Bool {
+  any point, sample in feature.samples {
+    sample.index == alarm.place.sample and feature.chart.calls_for(alarm.pattern, point)
+  }
+}
+
 // Every alarm, in the order of their places and then of their patterns.
 pub fn Production.all_alarms(self) -> List<Raised> {
+  // It has each alarm once and no others, and they're as many as the top of the screen counts.
+  claim every alarm: Raised { result.has(alarm) == @calls_for(alarm) }
+  claim result.all_distinct(alarm => alarm) and result.size == @alarm_count()
+  claim every at, later in result {
+    every earlier in result[..at] {
+      is_after(later.place, earlier.place)
+        or (later.place == earlier.place and Int(later.pattern) > Int(earlier.pattern))
+    }
+  }
+
   var alarms = List<Raised>()
-  for at, feature in @features { alarms.append(alarms_of(feature, at)) }
+  for at, feature in @features {
+    invariant alarms.size == @features[..at].sum(done => done.chart.onset_count())
+    invariant alarms.all_distinct(alarm => alarm)
+    invariant every alarm: Raised {
+      alarms.has(alarm) == (alarm.place.feature < at and @calls_for(alarm))
+    }
+
+    alarms.append(alarms_of(feature, at))
+  }
+
   alarms.sort_by(alarm => (alarm.place, Int(alarm.pattern)))
   alarms
 }
 
 fn alarms_of(feature: Feature, at: Size) -> List<Raised> {
+  claim every alarm: Raised {
+    result.has(alarm) == (alarm.place.feature == at and is_called_for(alarm, feature))
+  }
+
+  claim result.all_distinct(alarm => alarm) and result.size == feature.chart.onset_count()
+
   feature.chart.all_alarms().map(alarm => Raised {
     place: Place { sample: feature.samples[alarm.raised].index, feature: at },
     pattern: alarm.pattern,

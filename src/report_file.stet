@@ -14,6 +14,16 @@ pub fn path_for(name: Str, gauge_path: Path) -> Path {
 
 // Returns once all of the text is safely on the disk. The file never has just a part of it.
 pub fn save(path: Path, text: Str, gauge_path: Path, notes_path: Path) {
+  claim succeeds == (io.save returned _)
+  claim before io.save(saved, contents, is_durable) {
+    saved == path
+      and contents == text.bytes
+      and is_durable
+      and check_replaceable(path, gauge_path, notes_path) returned _
+  }
+
+  claim never uses files except [files.read, io.save]
+
   {
     check_replaceable(path, gauge_path, notes_path)
     io.save(path, text)
