@@ -22,6 +22,7 @@ says. In turn it has a spike, a shift, tool wear and a misread. Comments in its 
 | `c` | Write the alarm's cause, on the point that raised it. Enter puts a note on the very point at the cursor |
 | `b` | Mark each end of a baseline, for all features or just one |
 | `s` `h` `x` | Start or rename a phase, list the feature's phases, remove the one at the cursor |
+| `r` | Write the alarms and their causes to a report, for a spreadsheet |
 | `z` `+` `-` | Show one feature with its moving range chart; stretch or squeeze the charts |
 | `e` `l` `?` `q` | List unreadable lines, list all notes, help, quit |
 
@@ -106,6 +107,27 @@ So there are limits to where a phase can start. `s` is refused, and names the fi
   dated sample if there are others above it. It also happens after a line whose date is wrongly far
   ahead, until that's mended.
 
+## Reports
+
+Press `r`, type a file name and press Enter. A blank name means `alarms.csv`, and a relative one starts
+from the measurements' folder. A file that's there is replaced without asking, and no folder is made. The
+bottom line then says how many alarms were written, and where, leaving out the start of a long path.
+
+    sample,feature,value,phase,alarm,cause
+    2027-01-06 08:21:00,bore,14,,L,chip
+    2027-01-06 08:23:00,bore,20,new insert,L,"Ø12 insert, type ""B"""
+
+There's a line for each alarm that the top line counts when you press Enter, by sample, then by feature,
+and then L, R, D, J. It's UTF-8 with LF line endings, and only a cell with a comma, a quote or a line
+break is quoted. Cells are otherwise unaltered, so import the causes as text if one could pass for a
+formula, as `-2 offset` could.
+
+If the report can't be written, the dialog stays open with the reason, and an earlier report stays whole.
+If the disk fails at the very last step, the whole new one may be there instead. A report is refused under
+the name of the gauge's file or the notes file, and over any other notes file, a device, a pipe or a link
+to nothing. While the gauge's file or the notes file is missing, a symbolic link from its name to the
+report's gets round that, and so does a difference only in case, on a disk that ignores case.
+
 ## Where a note is shown
 
 A note remembers its measurement's feature, label and value, and among exact repeats, which one it was.
@@ -188,14 +210,24 @@ point with a note is given a `*`, and every point beyond a limit has some mark. 
 view if there's room for one. Only tested: which letter it is, drawing the points, limits, dividers and
 labels, the scale, the moving range chart, the dialogs, and which key does what.
 
-**Files.** Only saving the notebook and the practice line write to any file, and a save only succeeds
-once its update of the file has. The practice line replaces no file, and adds only to one that it found
-to start with its marker. Only tested: that the gauge's file isn't the one that's written, the rest of
-the practice line, and that what's saved is read back, with power cuts, disk faults, a notes file that
-goes missing and two inspectors at once.
+**Reports.** After its header, a report has one line for each alarm that the rules call for and no others,
+by sample and then by feature, and as many as are counted for the top line. A line is made from its own
+point's label, feature, value and phase. Its cause is a note on that very measurement, and is blank if
+there's none. Saving succeeds only once all of the text that it was given is on the disk. The notice comes
+only after the writing has succeeded, and otherwise the dialog stays open. Only tested: the letters and
+their order, the columns' order and quoting, which of several notes on one measurement is given, the
+file's name and which names are refused, passing the text and any failure between the dialog and the
+save, and that an earlier report stays whole, with power cuts, disk faults and two writers at once.
+
+**Files.** Only saving the notebook or a report, and the practice line, write to any file. A save only
+succeeds once its update of the file has. The practice line replaces no file, and adds only to one that
+it found to start with its marker. Only tested: that the gauge's file isn't the one that's written, the
+rest of the practice line, and that what's saved is read back, with power cuts, disk faults, a notes
+file that goes missing and two inspectors at once.
 
 Plain models check the alarms, the phases, the reader, the follower, and what's drawn over a shift with
-edits and restarts. test/run.stet runs the built program on a million samples, with and without phases.
+edits and restarts. test/run.stet runs the built program on a million samples, with and without phases,
+and writes a report of a million alarms.
 
 ## The code
 
@@ -207,5 +239,6 @@ edits and restarts. test/run.stet runs the built program on a million samples, w
 | feature, production | All that the file has said |
 | anchors, pinboard | Naming a measurement, and finding each note's place |
 | notebook, history, phase_merge | Saving notes, baselines and phases, and telling older ones from newer |
+| report, report_file | A report's text, and saving it |
 | app, view, chart_view, plot, dialogs, explain, styles | The interface |
 | practice | The simulated line |
