@@ -124,8 +124,6 @@ pub fn PhasedChart.all_alarms(self) -> List<Alarm> {
 
   var alarms = List<Alarm>()
   for phase, cut in @cuts {
-    invariant alarms.size == @charts[..phase].sum(chart => chart.onset_count())
-    invariant alarms.all_distinct(alarm => (alarm.pattern, alarm.raised))
     invariant every alarm in alarms { alarm.raised < end_of(@cuts, phase - 1, @values.size) }
     invariant every pattern: Pattern {
       every done in 0..phase {

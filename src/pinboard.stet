@@ -210,6 +210,7 @@ proof fn stays_at(anchor: Anchor, before: Production, after: Production, place: 
       names(anchor, earlier, point)
         == (names(anchor, later, point) and anchor.opening.size <= earlier.samples.size)
     } by {
+      // This is the same fact for one feature.
       anchors.outlives_growth(anchor, earlier, later, point)
     }
   }
