@@ -159,50 +159,55 @@ mark turns green and lower case once it has a cause.
 
 ## What's proved, and what's tested
 
-Each part says what's proved for any input, and then where the proof stops. A proof is about the calls
-that return, so that the program doesn't crash is only tested.
+Each part says what's proved for any input, and then what's only tested. Three limits apply to them all:
+- That the program doesn't crash or hang is only tested.
+- That a save puts your change in the notes file, and that a restart reads it back, is only tested. The
+  tests have power cuts, disk faults, a notes file that goes missing and two inspectors at once.
+- The proofs are about the notes, baselines and phases that one running copy knows. Another copy may have
+  saved newer ones, and REVIEWS.md shows what can then go wrong.
 
-**Readings.** Nothing after the last line ending is read. Each number in a row goes to the feature that
-the header names for its column, and a row with a cell that's neither blank nor a number is reported.
-Each reading is then on that feature's chart once, at its own sample, and nothing else is. Only tested:
-following the file, that each line is read or reported, telling a header from a row, noticing that a
-header is unreadable, and splitting a line into cells and numbers.
+**Readings.** Nothing after the last line ending is read. Each number in a row goes to its column's feature,
+by the last header that was recognized. A row with a cell that's neither blank nor a number is reported.
+Each reading is then on its feature's chart once, at its own sample, and nothing else is. Only tested:
+following the file, that each line is read or reported, splitting a line into cells and numbers, and
+recognizing a header, whole or damaged. A header that's missed puts readings on the wrong charts, and
+REVIEWS.md has a case.
 
 **Limits.** The baseline that's offered is made of just the points from one marked end to the other, and
-is refused only if they don't vary. Its center is their mean, and its limits are 2.66 and 3.267 mean
-moving ranges, rounded up in the ninth place. Accepting it saves and then sets what was offered, for
-just the features that were chosen, and only in a phase that has all of a feature's picked points. A
-phase's limits are its baseline's, and nothing else changes them, not even a new file. Only tested: the
-warnings about a doubtful baseline, and loading the saved ones, at the start or when their file appears.
+gives limits whenever they vary. Its center is their mean. The limits are 2.66 mean moving ranges from
+that, and a jump's limit is 3.267 of them, both rounded up in the ninth place. Accepting it sets what was
+offered, once the save has succeeded, for just the features that you chose. It's only set in a phase that
+has all of a feature's picked points. A phase's limits stay put until you pick another baseline for it,
+even with a new file. Only tested: the warnings about a doubtful baseline.
 
-**Phases.** Given the samples' times, each point is in the last phase that starts at or before its own,
-and is judged by just that phase's limits and points. No alarm spans two phases. A start is allowed just
-where the sample has a time that no earlier one has reached. A new phase gets the limits of the one
-before it, and one that's there is only renamed. Starting or removing a phase changes no other phase's
-name or limits and no note, and changes nothing if it can't be saved. Only tested: reading a time from
-a label and passing it on to its sample, the line that a refusal names, that a name isn't blank, that the
-alarms raised before a change and in later phases stay the same, and the counts that `h` gives.
+**Phases.** Each point is in the last phase that starts at or before its sample's time, and is judged by
+just that phase's limits and points. No alarm spans two phases. A phase can start at a sample just if its
+label's time is later than every earlier sample's. A new phase gets the limits of the one before it, and
+starting one where there's one already only renames it. Starting or removing a phase changes no note, and
+no other phase's name or limits. If it can't be saved, it changes nothing. Only tested: giving each sample
+the time in its label, the line that a refusal names, that a name isn't blank, that the alarms raised
+before a changed phase and in later ones stay the same, and the counts that `h` gives.
 
-**Alarms.** A phase has one alarm for each run, drift, jump or stretch beyond a limit, raised at the
-first point that justifies it, and no others. No run or drift is missed, or raised again while it goes
-on. An alarm covers each point that carries its pattern on, and none after that has ended. Going to the
-next or the previous alarm, or the next with no cause, stops at one if there is one, and passes over
-none. Only tested: the words that explain an alarm, and the counts on the top line.
+**Alarms.** A phase with limits has one alarm for each run, drift, jump or stretch beyond a limit, raised
+at the first point that justifies it, and no others. No run or drift is missed, or raised again while it
+goes on. Going to the next or the previous alarm, or the next with no cause, stops at one if there is
+one, and passes over none. Only tested: which later points are shown as part of the same alarm, the words
+that explain an alarm, and the counts on the top line.
 
 **Notes.** A note is opened for the measurement under the cursor, and a cause for a point that raised an
-alarm. A note is on the measurement that fits all that it remembers whenever that's in the file, and
-never on another, as the file grows or is replaced, and at a new start. Of several there, the one that
-remembers most is shown. What's typed is what's passed on to be saved, and "Note saved." is
-only said if the notebook that came back has that text. Writing a note puts it in the notebook, keeps a
-text that the writer hadn't seen, and changes no other note and no baseline. Saving a baseline or a
-phase changes no note, and no other baseline or phase. Only tested: telling whether a label has a date
-and a time, and counting the notes that are elsewhere.
+alarm. A note is on the measurement that fits all that it remembers, if that's in the file, and never on
+another. That holds from the start, and as the file grows or is replaced. Of several notes on one
+measurement, the one that remembers most is shown. What you type is what's passed on to be saved, and
+"Note saved." appears only if the save succeeded with that text. Writing a note keeps any text there that
+you hadn't seen, and changes no other note and no baseline. Setting a baseline or a phase changes no note,
+and no other baseline or phase. Only tested: which alarm `c` goes back to from further along a run,
+telling whether a label has a date and a time, and counting the notes that are elsewhere.
 
-**Backups.** When the notes file is merged with what the program knew, a note, a baseline or a phase is
-as one side has it if only that side records changes to it that the other lacks. If both do, both texts
-are kept, and one of the two baselines. A phase that both still have is kept, with limits if either has
-any. Only tested: that each change is recorded, that each save merges, that the later baseline, name or
-removal is the one kept, and files that have no record.
+**Backups.** The notes file and the program may each have recorded changes that the other lacks. When
+they're merged, a note, a baseline or a phase that only one has changed is as that one has it. If both
+have changed it, a note keeps both texts, and a baseline is one of the two. Such a phase is kept unless
+one removed it, with limits if either has any. Only tested: that each change is recorded, that each save
+merges, that the later baseline, name or removal is the one kept, and files that have no record.
 
 **The screen.** Each point in view on an individuals chart is passed on for drawing with its own value.
 It's given a letter if it raised an alarm and not otherwise, in lower case if it has a note. Any other
@@ -210,20 +215,22 @@ point with a note is given a `*`, and every point beyond a limit has some mark. 
 view if there's room for one. Only tested: which letter it is, drawing the points, limits, dividers and
 labels, the scale, the moving range chart, the dialogs, and which key does what.
 
-**Reports.** After its header, a report has one line for each alarm that the rules call for and no others,
-by sample and then by feature, and as many as are counted for the top line. A line is made from its own
-point's label, feature, value and phase. Its cause is a note on that very measurement, and is blank if
-there's none. Saving succeeds only once all of the text that it was given is on the disk. The notice comes
-only after the writing has succeeded, and otherwise the dialog stays open. Only tested: the letters and
-their order, the columns' order and quoting, which of several notes on one measurement is given, the
-file's name and which names are refused, passing the text and any failure between the dialog and the
-save, and that an earlier report stays whole, with power cuts, disk faults and two writers at once.
+**Reports.** A report is made from each alarm that the rules call for, once, and no others, by sample and
+then by feature. They're as many as are counted for the top line. Each is given its own point's label,
+feature, value and phase. Its cause is a note on that very measurement, and is blank if there's none.
+Saving succeeds only once all of the text that it was given is on the disk. You're told that the report
+was written only after a success, and otherwise the dialog stays open. Only tested:
+- turning each alarm into a line: the value's digits, the letters and their order, the columns, the
+  quoting, and that nothing is left out or cut short
+- which of several notes on one measurement is given
+- the file's name, which names are refused, and passing the text and any failure between the dialog and
+  the save
+- that an earlier report stays whole, with power cuts, disk faults and two writers at once
 
-**Files.** Only saving the notebook or a report, and the practice line, write to any file. A save only
-succeeds once its update of the file has. The practice line replaces no file, and adds only to one that
-it found to start with its marker. Only tested: that the gauge's file isn't the one that's written, the
-rest of the practice line, and that what's saved is read back, with power cuts, disk faults, a notes
-file that goes missing and two inspectors at once.
+**Files.** Nothing writes to a file but saving the notes file, saving a report, and the practice line.
+Saving the notes file fails if writing it does. The practice line replaces no file, and adds only to one
+whose first line marks it as a practice file. Only tested: that the gauge's file isn't the one that's
+written, and the rest of the practice line.
 
 Plain models check the alarms, the phases, the reader, the follower, and what's drawn over a shift with
 edits and restarts. test/run.stet runs the built program on a million samples, with and without phases,
