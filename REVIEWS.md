@@ -66,3 +66,68 @@ I tried the gaps that README.md and NOTES.md name, and saw these.
 
 Not in either document: the gauge's file is read as UTF-8. In Windows-1251, `время,длина,вылет` is
 reported as unreadable, and nothing is charted.
+
+## 2027-01-06, again, at 8cf262d
+
+The code is the same, so the bugs above stand. I ran the built program where that review didn't look, and
+found four more, all smaller. "The usual file" is as above. These showed nothing wrong:
+- 40 random sessions of three copies writing, rewording and removing notes on the same points, while
+  backups were put back and the notes file was deleted. No text was lost
+- a save with no room, a notes file cut short while in use, and signals while a note was typed
+- keys typed ahead, long dialogs at 80 by 24, escape codes in a label, and 18-digit values over a restart
+- a pipe, a folder and `-` as the gauge's file, and folders with odd names, one of them not UTF-8
+- the practice line restarted, and run by two copies at once at 10ms
+- a million unreadable lines, a 5 MB label, and 2,000 features with 5,000 samples (12 s to start)
+
+### Bugs, worst first
+
+**4. When the file is replaced, the selection jumps to the first feature, so a cause can go on the wrong alarm.**
+- Input: the usual file, plus `2027-01-06 08:43:00,20,50`. Press `p` and `w`, to read why length raised an
+  alarm. The gauge then drops its oldest sample and adds `2027-01-06 08:44:00,21,50`. Press `c`, type a
+  cause and press Enter.
+- Right: length is still selected, so the cause goes on its alarm at 08:43:00, which is still going on.
+  README.md says that the cursor goes back to following, but not that another feature is chosen.
+- Seen: `w` closes and bore is selected. The cause is saved on bore's R at 08:28:00, as the note's title
+  does say, and length's alarms are blank in the report. A zoomed chart of length turns into bore's too.
+  So with a gauge that drops a line as it adds one, only the first feature can be watched zoomed.
+
+**5. An edit that keeps the file's size and modification time isn't noticed.**
+- Input: the usual file, open. In a copy, change sample 30's length from 41 to 91. Then run
+  `touch -r gauge.csv copy.csv; cp -p copy.csv gauge.csv`, as an editor that keeps timestamps would.
+- Right: six alarms, with L and J on that length. NOTES.md says that an edited file is read again.
+- Seen: ten seconds later the screen and the report still have four, with no warning. The other two only
+  appear when the gauge adds another line.
+
+**6. In a file that isn't UTF-8, two features can be charted as one.**
+- Input: in Windows-1251, the header `time,длина`, and a baseline of 20 samples that go 40, 41, 40, 41.
+  The gauge then adds `time,вылет` and `2027-01-06 08:21:00,5`.
+- Right: 5 is on a chart of its own, with no alarm, as it is in UTF-8 (rule 8). Or else the headers are
+  reported as unreadable (rule 6).
+- Seen: 5 is on the first feature's chart, whose name is five `�`, and raises a false L and J. Nothing is
+  reported as unreadable.
+
+**7. At 80 columns, the warning of a half-written line can be off the screen.**
+- Input: the usual file, with a note on bore's sample 3. Change that bore to `ERR`, and add
+  `2027-01-06 08:43:00,99,40` with no line ending.
+- Right: the screen says "line 44 unfinished", as it does at 120 columns (rule 6).
+- Seen: the top line stops at `1 unreadable (e)  1 note elsewh…`, and `e` lists only line 4. Nothing says
+  that the last part, which is far out of limits, hasn't been charted.
+
+### More known gaps that could hurt, for the owner to decide
+
+- **A gauge's message can stop the alarms.** Under the header `part,bore,length`, the line
+  `part,not seated,retry` was taken for a header. Five parts at 99 then went on two new features with no
+  limits, and raised nothing. The top line had no warning.
+- **A phase that's started in a second copy gets that copy's old limits.** A changed bore's to 17.8 to 23.2,
+  and B's new phase then got 7.8 to 13.2, though rule 1 says those in force. Where B had a note but hadn't
+  seen the first baseline, its phase got no limits, and three of the four alarms were gone after a restart.
+- **A wrong clock or another spelling of the time brings in another phase's limits.** With "new insert" at
+  17.8 to 23.2, a new file dated `2000-01-01` was judged by the first phase, and 20 bores of 10 or 11 raised
+  no alarm. With `08:01:00` rewritten as `8:01:00` and so on, as a spreadsheet may do, the whole file was in
+  "new insert". The earlier good parts raised alarms, and the note went elsewhere.
+- **A phase with no samples can't be removed or renamed.** I started one on a line misdated 2072, and then
+  mended the date. `h` still lists it, but `x` and `s` need a sample in it.
+- **Yesterday's cause can explain today's alarm.** I noted part 1 while it was the file's only line. In a new
+  file whose part 1 had the same value, that alarm was "explained". Writing its real cause erased the first.
+- **A link to the gauge's file has other notes.** Opened as `current.csv`, a link to it, the file had no
+  baseline and no notes.
