@@ -372,6 +372,10 @@ fn write_tool_change() {
   write_file(notes_file, notes_without_phases)
 }
 
+fn measurements() -> Text {
+  scenarios.read_file("gauge.csv") else panic("it was written")
+}
+
 fn start_new_insert(process: HostProcess) { press(process, "{go_to(23)}snew insert\ro") }
 
 fn pick_new_limits(process: HostProcess) { press(process, "{go_to(23)}b{go_to(42)}bo") }
@@ -596,7 +600,7 @@ test "a report has the alarms that were raised while its dialog was open" with s
     write_tool_change()
     watcher = start("gauge.csv")
     press(watcher, "r")
-    lines = scenarios.read_file("gauge.csv") else panic("it was written")
+    lines = measurements()
     write_file("gauge.csv", "{lines}2027-01-06 08:43:00,20,50\n2027-01-06 08:44:00,30,30\n")
     expect shows(watcher, "8 alarms, 7 without a cause")
     press(watcher, "\r")
@@ -647,5 +651,31 @@ test "a report replaces neither the measurements nor the notes, even under its u
     before = all_files()
     press(watcher, "r\r")
     expect shows(watcher, "NOT SAVED: alarms.csv {why}") and all_files() == before
+  })
+}
+
+test "a report is refused over a file that isn't a report, which stays as it was" with scenarios {
+  name = each("other.csv", "cut.json", "empty.csv")
+  scenarios.run(main, autostart: false, () => {
+    write_tool_change()
+    write_file("other.csv", measurements())
+    write_file("cut.json", back_up().first_bytes(200))
+    write_file("empty.csv", "")
+    before = all_files()
+    watcher = start("gauge.csv")
+    press(watcher, "r{name}\r")
+    expect all_files() == before and shows(watcher, "NOT SAVED: {name} isn't an earlier report")
+  })
+}
+
+test "a report replaces one that a spreadsheet has saved again" with scenarios {
+  scenarios.run(main, autostart: false, () => {
+    write_tool_change()
+    watcher = start("gauge.csv")
+    press(watcher, "r\rr\r")
+    expect shows(watcher, "4 alarms written to alarms.csv")
+    write_file("alarms.csv", "\u{feff}{tool_change_report.replace("\n", "\r\n")}")
+    press(watcher, "r\r")
+    expect scenarios.read_file("alarms.csv") == tool_change_report
   })
 }
