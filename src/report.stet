@@ -9,6 +9,14 @@ data Row { sample: Text, feature: Text, value: Text, phase: Text, alarm: Text, c
 
 const header = "sample,feature,value,phase,alarm,cause\n"
 
+// Whether a file's first line is the header. A spreadsheet may have added a byte order mark or a
+// CR.
+pub fn is_report(contents: [u8]) -> Bool {
+  line = contents.cut('\n').0
+  unmarked = line.strip_prefix("\u{feff}") else line
+  (unmarked.strip_suffix("\r") else unmarked) == header.trim_end().bytes
+}
+
 pub fn Report.of(production: Production, pinboard: Pinboard) -> Report {
   proved require pinboard.matches(production)
   claim result.alarm_count == production.alarm_count()

@@ -43,3 +43,14 @@ test "any row is read back whole" (row: Row) {
   expect csv.rows(header + row.line(), ',')[1..]
     == [[row.sample, row.feature, row.value, row.phase, row.alarm, row.cause]]
 }
+
+test "a report is known by its first line, whatever follows" (rest: List<u8>) {
+  start = each("", "\u{feff}") + "sample,feature,value,phase,alarm,cause"
+  expect is_report(start) and is_report(concat([start, each("\n", "\r\n"), rest]))
+}
+
+test "a file whose first line is only like the header isn't a report" {
+  line = "sample,feature,value,phase,alarm,cause"
+  first = each<Text>("", line[..line.size - 1], "{line},bore", " {line}", "{line} ", "# {line}")
+  expect not is_report(first + each("", "\n{line}\n"))
+}

@@ -2,6 +2,7 @@
 import io
 import system
 import ./notebook { Trouble }
+import ./report
 
 // A relative name starts from the measurements' folder. The inspector typed it, so it may lead
 // anywhere.
@@ -20,6 +21,12 @@ pub fn save(path: Path, text: Str, gauge_path: Path, notes_path: Path) {
       and contents == text.bytes
       and is_durable
       and check_replaceable(path, gauge_path, notes_path) returned _
+  }
+
+  // It has found that nothing has that name, or else that an earlier report does.
+  claim before io.save(saved, _, _) {
+    (any io.exists(name) returned is_there { name == saved and not is_there })
+      or any io.read(name, _) returned found { name == saved and report.is_report(found) }
   }
 
   claim never uses files except [files.read, io.save]
