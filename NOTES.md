@@ -1,11 +1,7 @@
 # Notes
 
 ## Open questions about the spec
-- The ticket on reports says that a file that's already there is replaced without asking. For the gauge's
-  file or a notes file, that would break rule 7 or 5, so those names are refused. Another gauge's file
-  can't be told from any other file, and is replaced. Should only an earlier report be replaced?
-- A spreadsheet may take a note such as `=A1` or `-2 offset` for a formula. The ticket gives each cell's
-  text exactly, so nothing is added to prevent that. Should such a cell start with a `'`?
+None.
 
 ## Rules that must always hold
 1. A phase's limits come from the baseline that I picked for it, or until then are a copy of those in
@@ -26,6 +22,7 @@
     the limits and the alarms raised stay the same.
 12. A report has each alarm once, with its own cause, and no others.
 13. I'm told that a report was written only if all of it was.
+14. A report replaces nothing but an earlier report.
 
 ## Other rules
 - A phase with no limits is charted, but raises no alarms, and its title says so.
@@ -68,7 +65,8 @@
   first keeps both texts, a text over a removal, and the baseline that was picked later by their clocks.
   For a phase, that's the later name and the later baseline, and a removal stands if it came last.
 - A report isn't written under the name of the gauge's file or the notes file, even while that's missing,
-  nor over any other notes file, a device, a pipe or a link to nothing. Its dialog stays open with the reason.
+  nor through a link to nothing. Its dialog stays open with the reason.
+- No `'` is added to a report's cell, even if a spreadsheet could take it for a formula.
 - A report's name starts blank each time, and its dialog stays open if the measurement file is replaced.
 - A tab or another control character in a report's cell is written as it is, and a CR counts as a line break.
 - The practice line writes only to a file that it began, and carries on from there. Its times are in UTC.

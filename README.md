@@ -110,8 +110,9 @@ So there are limits to where a phase can start. `s` is refused, and names the fi
 ## Reports
 
 Press `r`, type a file name and press Enter. A blank name means `alarms.csv`, and a relative one starts
-from the measurements' folder. A file that's there is replaced without asking, and no folder is made. The
-bottom line then says how many alarms were written, and where, leaving out the start of a long path.
+from the measurements' folder. No folder is made. An earlier report is replaced without asking: that's a
+file whose first line is the header below, perhaps with a byte order mark or CR LF. The bottom line then
+says how many alarms were written, and where, leaving out the start of a long path.
 
     sample,feature,value,phase,alarm,cause
     2027-01-06 08:21:00,bore,14,,L,chip
@@ -124,8 +125,8 @@ formula, as `-2 offset` could.
 
 If the report can't be written, the dialog stays open with the reason, and an earlier report stays whole.
 If the disk fails at the very last step, the whole new one may be there instead. A report is refused under
-the name of the gauge's file or the notes file, and over any other notes file, a device, a pipe or a link
-to nothing. While the gauge's file or the notes file is missing, a symbolic link from its name to the
+the name of the gauge's file or the notes file, and over anything but an earlier report, even an empty
+file or a link to nothing. While the gauge's file or the notes file is missing, a symbolic link from its name to the
 report's gets round that, and so does a difference only in case, on a disk that ignores case.
 
 ## Where a note is shown
@@ -219,12 +220,15 @@ labels, the scale, the moving range chart, the dialogs, and which key does what.
 then by feature. They're as many as are counted for the top line. Each is given its own point's label,
 feature, value and phase. Its cause is a note on that very measurement, and is blank if there's none.
 Saving succeeds only once all of the text that it was given is on the disk. You're told that the report
-was written only after a success, and otherwise the dialog stays open. Only tested:
+was written only after a success, and otherwise the dialog stays open. It's saved only once its name has
+been found to be free, or to be an earlier report's. Another program could still put a file there while
+it's being written. Only tested:
 - turning each alarm into a line: the value's digits, the letters and their order, the columns, the
   quoting, and that nothing is left out or cut short
 - which of several notes on one measurement is given
-- the file's name, which names are refused, and passing the text and any failure between the dialog and
-  the save
+- knowing a report by its first line
+- the file's name, which other names are refused, and passing the text and any failure between the dialog
+  and the save
 - that an earlier report stays whole, with power cuts, disk faults and two writers at once
 
 **Files.** Nothing writes to a file but saving the notes file, saving a report, and the practice line.

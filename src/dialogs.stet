@@ -206,7 +206,7 @@ fn name_report(edit app: App, write: fn(Str, Str) -> Text fails Trouble) {
 
 const report_help = """
   A relative name starts from the measurements' folder.
-  Enter writes the report, replacing any file of that name. Esc cancels.
+  Enter writes the report, replacing only an earlier one. Esc cancels.
   """
 
 fn problems(edit app: App) {

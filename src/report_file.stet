@@ -1,4 +1,4 @@
-// Writes a report where the inspector asks, unless that would destroy measurements or notes.
+// Writes a report where the inspector asks, unless that would replace anything but a report.
 import io
 import system
 import ./notebook { Trouble }
@@ -50,7 +50,10 @@ fn check_replaceable(path: Path, gauge_path: Path, notes_path: Path) {
 
   // A device such as /dev/null would take the report, and not keep it.
   if there.kind is not :file { fail refusal(path, "isn't a file") }
-  if notebook.is_notes_file(io.read(path)) { fail refusal(path, "is a notes file") }
+  contents = io.read(path)
+  if report.is_report(contents) { return }
+  why = if notebook.is_notes_file(contents) { "is a notes file" } else { "isn't an earlier report" }
+  fail refusal(path, why)
 }
 
 fn refusal(path: Path, why: Str) -> Trouble { Trouble { message: "{path.display()} {why}" } }

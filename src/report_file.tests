@@ -5,13 +5,15 @@ import tasks
 
 const gauge = "line/gauge.csv"
 const notes = "line/notes.json"
+const header = "sample,feature,value,phase,alarm,cause\n"
+const earlier = header + "earlier"
 
 fn disk_with_a_line() -> FakeDisk {
   var disk = FakeDisk.new()
   disk.write_file(gauge, "part,bore\n")
   disk.write_file(notes, "damaged")
   disk.write_file("line/other.json", `{"baselines":{},"notes":[]}`)
-  disk.write_file("line/alarms.csv", "earlier")
+  disk.write_file("line/alarms.csv", earlier)
   disk
 }
 
@@ -34,7 +36,7 @@ test "a relative name starts from the measurements' folder" {
   expect path_for("/out/a.csv", "line/g.csv").display() == "/out/a.csv"
 }
 
-test "a file that's there is replaced" {
+test "a report that's there is replaced" {
   expect write("alarms.csv", "new") is none and io.read_text("line/alarms.csv") == "new"
 }
 
@@ -67,6 +69,13 @@ test "a name that can't take a report changes nothing" {
   expect write(name) is not none and (Fs.files, Fs.folders) == before
 }
 
+test "no file is replaced but a report, by its name or through a link" (contents: List<u8>) {
+  io.save("line/other", contents)
+  file_details.make_symlink("other", "line/link")
+  expect (write(each("other", "link")) is none) == report.is_report(contents)
+  expect report.is_report(contents) or io.read("line/other") == contents
+}
+
 test "a full disk leaves the earlier report whole" {
   before = copy Fs.files
   Fs.free_bytes = each(0, 3)
@@ -79,8 +88,9 @@ test "a report can go elsewhere while the measurements' folder can't be reached"
 }
 
 test "no disk fault lets a report replace measurements or notes" {
+  io.save("line/other.csv", "part,length\n")
   before = copy Fs.files
-  name = each("./gauge.csv", "./notes.json", "other.json")
+  name = each("./gauge.csv", "./notes.json", "other.json", "other.csv")
   expect simulate(() => write(name)) is not none and Fs.files == before
 }
 
@@ -90,13 +100,13 @@ test "a power cut at any point leaves a whole report, and the new one if it was 
   is_written = write("alarms.csv", text) is none
   Disk.restart(each(0..10))
   found = io.read_text("line/alarms.csv")
-  expect found == text or (found == "earlier" and not is_written)
+  expect found == text or (found == earlier and not is_written)
 }
 
 test "several writers at once, with disk faults, leave one whole report" {
-  texts: List<Text> = ["from Ann", "a longer one from Bob"]
+  texts: List<Text> = ["{header}from Ann", "{header}a longer one from Bob"]
   refusals = simulate(() => tasks.map(texts, text => write("alarms.csv", text)))
   Disk.restart(Sim.below(9))
   found = io.read_text("line/alarms.csv")
-  expect texts.has(found) or (found == "earlier" and not refusals.has(none))
+  expect texts.has(found) or (found == earlier and not refusals.has(none))
 }

@@ -1134,7 +1134,7 @@ test "help, the report's dialog and its notice fit 80 by 24, even with a long na
   expect failed.contains("Write the alarms and their causes to a file")
   expect has_all(dialog_lines(failed).join(" "), [
     "the disk is full",
-    "Enter writes the report, replacing any file of that name. Esc cancels.",
+    "Enter writes the report, replacing only an earlier one. Esc cancels.",
   ])
   bench.is_disk_full = false
   expect has_all(bench.press("\r"), ["0 alarms written to …", "a folder/monday.csv"])
