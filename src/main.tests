@@ -1,4 +1,5 @@
 // These tests run the real main on a simulated machine, where waiting takes no time.
+import file_details
 import extra/tui
 import server/scenarios { HostProcess, becomes_true, run_command, start_command, write_file }
 
@@ -677,5 +678,37 @@ test "a report replaces one that a spreadsheet has saved again" with scenarios {
     write_file("alarms.csv", "\u{feff}{tool_change_report.replace("\n", "\r\n")}")
     press(watcher, "r\r")
     expect scenarios.read_file("alarms.csv") == tool_change_report
+  })
+}
+
+fn link(name: Path, target: Path) {
+  scenarios.main_host().edit_disk(disk => with Fs, Disk, FileInfo, FileControl = edit disk {
+    file_details.make_symlink(target, name) catch e { panic("{e}") }
+  })
+}
+
+test "a report doesn't become a missing gauge's file, whose name is a link" with scenarios {
+  scenarios.run(main, autostart: false, () => {
+    link("gauge.csv", "today.csv")
+    watcher = start("gauge.csv")
+    press(watcher, "rtoday.csv\r")
+    expect all_files().is_empty() and shows(watcher, "NOT SAVED: today.csv is the gauge's file")
+  })
+}
+
+test "a report doesn't become a missing notes file, whose name is a link" with scenarios {
+  scenarios.run(main, autostart: false, () => {
+    write_file("gauge.csv", good_production)
+    link("gauge.csv.notes.json", "alarms.csv")
+    watcher = start("gauge.csv")
+    press(watcher, "r\r")
+    expect all_files().size == 1 and shows(watcher, "NOT SAVED: alarms.csv is the notes file")
+  })
+}
+
+test "it won't start if the notes' name is a link to a missing gauge's file" with scenarios {
+  scenarios.run(main, autostart: false, () => {
+    link("g.csv.notes.json", "g.csv")
+    expect is_refused_as_one_file("{each("", "--practice ")}g.csv") and all_files().is_empty()
   })
 }
