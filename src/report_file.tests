@@ -110,3 +110,58 @@ test "several writers at once, with disk faults, leave one whole report" {
   found = io.read_text("line/alarms.csv")
   expect texts.has(found) or (found == earlier and not refusals.has(none))
 }
+
+// Names in two folders, with no file under any. Each may be a link to a later one.
+const loose_names: List<Path> = ["line/a", "line/b", "week/a", "week/c"]
+
+type Name = Int where 0 <= it < 4
+
+// Returns the name that each leads to in the end.
+fn make_links(targets: [Name; 4]) -> List<Name> {
+  io.make_folders("week")
+  var ends: List<Name> = [0, 1, 2, 3]
+  for at, target in reverse targets {
+    if target <= at { continue }
+    spelling = "{if at == 1 { "/here" } else { ".." }}/{loose_names[target].display()}"
+    file_details.make_symlink(system.any_path(spelling), loose_names[at])
+    ends[at] = ends[target]
+  }
+
+  ends
+}
+
+test "whatever the links, a report is written just if it would be a file of its own" (
+  targets: [Name; 4],
+  gauge_at: Name,
+  notes_at: Name,
+) {
+  ends = make_links(targets)
+  (gauge_path, notes_path) = (loose_names[gauge_at], loose_names[notes_at])
+  for at, path in loose_names {
+    is_written = {
+      save(path, header, gauge_path, notes_path)
+      true
+    } catch _ {
+      false
+    }
+
+    expect io.stat(gauge_path) is none and io.stat(notes_path) is none
+    expect is_written == (ends[at] == at and at != ends[gauge_at] and at != ends[notes_at])
+  }
+}
+
+test "whatever the links, the notes are refused just if they would be the gauge's file" (
+  targets: [Name; 4],
+  gauge_at: Name,
+  notes_at: Name,
+) {
+  ends = make_links(targets)
+  is_refused = {
+    notebook.check_own_file(loose_names[notes_at], loose_names[gauge_at])
+    false
+  } catch _ {
+    true
+  }
+
+  expect is_refused == (ends[notes_at] == ends[gauge_at])
+}
