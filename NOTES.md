@@ -14,7 +14,8 @@ None.
 5. A note that I was told is saved is never lost. No save loses a note, a baseline, a phase or a
    phase's limits that the program knew, unless an inspector changed or removed it.
 6. A line that's half written or unreadable is never charted as a measurement, and I'm told of it.
-7. The gauge's file is never changed, and notes are never written under its name.
+7. The gauge's file is never changed, and notes are never written under its name. Even while files are
+   missing, no link lets notes become the gauge's file, or a report become either.
 8. Each reading is charted once, on its own feature.
 9. Every alarm is marked on its chart, and the keys that go between alarms skip none.
 10. A measurement is judged only by its own phase's limits, and no alarm spans two phases.
@@ -64,8 +65,6 @@ None.
 - If a backup hid one copy's change from another, and both changed the same thing, the next save by the
   first keeps both texts, a text over a removal, and the baseline that was picked later by their clocks.
   For a phase, that's the later name and the later baseline, and a removal stands if it came last.
-- A report isn't written under the name of the gauge's file or the notes file, even while that's missing,
-  nor through a link to nothing. Its dialog stays open with the reason.
 - No `'` is added to a report's cell, even if a spreadsheet could take it for a formula.
 - A report's name starts blank each time, and its dialog stays open if the measurement file is replaced.
 - A tab or another control character in a report's cell is written as it is, and a CR counts as a line break.

@@ -59,9 +59,9 @@ can't be told from a misread, so it's reported and the old columns still apply.
 
 Baselines, phases and notes are saved as you make them, in gauge.csv.notes.json beside the file, or where
 `--notes NOTES` says. If that's the gauge's file, whether or not it exists, the program won't start,
-and exits with 1. It checks again before each save. A symbolic link from one name to the other gets
-round this while the file that it leads to is missing, and so does a difference only in upper and
-lower case, on a disk that ignores case.
+and exits with 1. It checks again before each save, and follows symbolic links, even to a missing file.
+While the file is missing, a difference only in upper and lower case gets round this, on a disk that
+ignores case.
 
 The notes file also records that each change was made, though not the old text. So if an older copy is
 put back while the program runs, the next save keeps all that the program knew: newer notes,
@@ -126,8 +126,9 @@ formula, as `-2 offset` could.
 If the report can't be written, the dialog stays open with the reason, and an earlier report stays whole.
 If the disk fails at the very last step, the whole new one may be there instead. A report is refused under
 the name of the gauge's file or the notes file, and over anything but an earlier report, even an empty
-file or a link to nothing. While the gauge's file or the notes file is missing, a symbolic link from its name to the
-report's gets round that, and so does a difference only in case, on a disk that ignores case.
+file or a link to nothing. It's also refused where a symbolic link from one of those two names leads, even
+while nothing is there. While one is missing, a difference only in case gets round that, on a disk that
+ignores case.
 
 ## Where a note is shown
 

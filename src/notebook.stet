@@ -1,4 +1,5 @@
 // What the inspector has decided and written, which is kept in a file of its own.
+import file_details
 import io
 import json { Json }
 import ./anchors { Anchor }
@@ -212,7 +213,15 @@ pub fn check_own_file(path: Path, gauge_path: Path) {
 }
 
 pub fn is_one_file(a: Path, b: Path) -> Bool {
-  a.display() == b.display() or io.is_same_file(a, b) or (io.is_within(a, b) and io.is_within(b, a))
+  if a.display() == b.display() or io.is_same_file(a, b) { return true }
+  (first, second) = (destination(a), destination(b))
+  io.is_within(first, second) and io.is_within(second, first)
+}
+
+// Where a save would put the file, which `io.is_within` can't tell of a link to a missing one. No
+// save gets through a link that can't be followed, such as one into a missing folder.
+fn destination(path: Path) -> Path {
+  file_details.resolve_link(path) catch _ { path }
 }
 
 pub fn is_notes_file(contents: [u8]) -> Bool {
