@@ -448,6 +448,73 @@ test "a baseline brings back a phase that another copy has removed" with scenari
   })
 }
 
+// The selected feature's limits in each phase, as `h` lists them.
+fn listed_limits(process: HostProcess) -> List<Text> {
+  press(process, "h")
+  listed = screen(process)
+    .lines()
+    .filter_map(row => { Text((try row.cut_text(", limits ").1).cut_text("  ").0) })
+
+  press(process, "h")
+  listed
+}
+
+test "a baseline is for the phase that another copy has started" with scenarios {
+  scenarios.run(main, autostart: false, () => {
+    write_tool_change()
+    (first, second) = (start("gauge.csv"), start("gauge.csv"))
+    start_new_insert(first)
+    pick_new_limits(second)
+    for watcher in [second, start("gauge.csv")] {
+      expect listed_limits(watcher) == ["7.8 to 13.2", "17.8 to 23.2"]
+      expect shows(watcher, " 1 alarm, all explained") and shows(watcher, `"new insert"  baseline`)
+    }
+  })
+}
+
+test "a baseline across another copy's new phase sets no limits, and says why" with scenarios {
+  scenarios.run(main, autostart: false, () => {
+    write_tool_change()
+    (first, second) = (start("gauge.csv"), start("gauge.csv"))
+    start_new_insert(first)
+    press(second, "{go_to(13)}b{go_to(32)}bo")
+    expect shows(second, "Points are in several phases for bore. No limits were set.")
+    for watcher in [second, start("gauge.csv")] {
+      expect listed_limits(watcher) == ["7.8 to 13.2", "7.8 to 13.2"]
+    }
+  })
+}
+
+test "a new phase carries over the limits that another copy has set" with scenarios {
+  scenarios.run(main, autostart: false, () => {
+    write_tool_change()
+    (first, second) = (start("gauge.csv"), start("gauge.csv"))
+    pick_new_limits(first)
+    press(second, "{go_to(31)}snew bar\ro")
+    for watcher in [second, start("gauge.csv")] {
+      expect listed_limits(watcher) == ["17.8 to 23.2", "17.8 to 23.2"]
+      expect shows(watcher, `"new bar"  carried over`)
+    }
+  })
+}
+
+test "a phase and a baseline that are saved at once end as if one had come first" with scenarios {
+  scenarios.run(main, autostart: false, () => {
+    write_tool_change()
+    copies = [start("gauge.csv"), start("gauge.csv")]
+    press(copies[0], "{go_to(23)}snew insert\r")
+    press(copies[1], "{go_to(23)}b{go_to(42)}b")
+    for at in each([0, 1], [1, 0]) { copies[at].type_text("oq") }
+    for process in copies { expect process.wait_for_exit(10s) == 0 }
+
+    // If the baseline came first, the phase has a copy of it.
+    watcher = start("gauge.csv")
+    expect shows(watcher, `"new insert"`)
+    earlier = if screen(watcher).contains("carried over") { "17.8 to 23.2" } else { "7.8 to 13.2" }
+    expect listed_limits(watcher) == [earlier, "17.8 to 23.2"]
+  })
+}
+
 test "inspectors who start phases at once lose none of each other's" with scenarios {
   scenarios.run(main, autostart: false, () => {
     write_tool_change()
