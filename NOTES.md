@@ -5,8 +5,8 @@ None.
 
 ## Rules that must always hold
 1. A phase's limits come from the baseline that I picked for it, or until then are a copy of those in
-   force where it started. Nothing moves them until I pick another: not new measurements, not a
-   restart, and not a new measurement file.
+   force where it started, as they were saved then. Nothing moves them until an inspector picks another:
+   not new measurements, not a restart, and not a new measurement file.
 2. Within a phase, no point beyond the limits, long run or steady drift goes by without an alarm.
 3. Within a phase, one continuing run is one alarm, raised at the first point that justifies it.
 4. A note is shown on the measurement that I wrote it for, after a restart too, unless one that
@@ -24,6 +24,7 @@ None.
 12. A report has each alarm once, with its own cause, and no others.
 13. I'm told that a report was written only if all of it was.
 14. A report replaces nothing but an earlier report.
+15. A baseline sets the limits of only the phase that its points are in, whichever copy started that phase.
 
 ## Other rules
 - A phase with no limits is charted, but raises no alarms, and its title says so.
@@ -57,11 +58,15 @@ None.
 - A notes file that goes missing while the program runs is written again at the next save, with all that
   it had when it was last read or saved. To start afresh, quit first.
 - Copies of the program may share a notes file. Each sees the others' notes when it next saves one, and
-  their baselines and phases when it restarts, or all at once if it has none yet. If two write on one
-  measurement, both texts are kept: joined by " / ", or as two notes if one remembers more.
+  their baselines and phases when it restarts, accepts a baseline, or starts or renames a phase, or all at
+  once if it has none yet. If two write on one measurement, both texts are kept: joined by " / ", or as two
+  notes if one remembers more.
 - Between copies, renaming a phase keeps the limits that another gave it, and picking its baseline keeps
   the name. Starting one where another copy has only renames it, and gives it limits if it had none.
   Renaming a phase that another copy has removed brings it back, as picking its baseline does.
+  A baseline only does so if its points are then all in that phase, and not in one that has started since.
+- A dialog describes the phases that its copy last saw. So points that it says are in several phases still
+  set limits, if another copy has since removed the start between them.
 - If a backup hid one copy's change from another, and both changed the same thing, the next save by the
   first keeps both texts, a text over a removal, and the baseline that was picked later by their clocks.
   For a phase, that's the later name and the later baseline, and a removal stands if it came last.

@@ -88,6 +88,10 @@ are in several keeps the limits that it has. Every rule begins afresh in each ph
 has no moving range. A `┆` marks each start. The title, the limits' labels and `w` are those of the
 current sample's phase.
 
+If copies of the program share a notes file, accepting a baseline or starting a phase goes by the phases
+and limits as they're saved at that moment, and the screen shows those from then on. The bottom line names
+any feature whose picked points turn out to be in several phases.
+
 `h` lists the selected feature's phases, even those outside this file. `x` removes the one at the cursor,
 and its points join the phase before. A feature's first phase has no start, and can't be removed.
 
@@ -165,8 +169,8 @@ Each part says what's proved for any input, and then what's only tested. Three l
 - That the program doesn't crash or hang is only tested.
 - That a save puts your change in the notes file, and that a restart reads it back, is only tested. The
   tests have power cuts, disk faults, a notes file that goes missing and two inspectors at once.
-- The proofs are about the notes, baselines and phases that one running copy knows. Another copy may have
-  saved newer ones, and REVIEWS.md shows what can then go wrong.
+- The proofs of what's shown and reported are about the notes, baselines and phases that one running copy
+  knows. Another copy may have saved newer ones.
 
 **Readings.** Nothing after the last line ending is read. Each number in a row goes to its column's feature,
 by the last header that was recognized. A row with a cell that's neither blank nor a number is reported.
@@ -177,16 +181,18 @@ REVIEWS.md has a case.
 
 **Limits.** The baseline that's offered is made of just the points from one marked end to the other, and
 gives limits whenever they vary. Its center is their mean. The limits are 2.66 mean moving ranges from
-that, and a jump's limit is 3.267 of them, both rounded up in the ninth place. Accepting it sets what was
-offered, once the save has succeeded, for just the features that you chose. It's only set in a phase that
-has all of a feature's picked points. A phase's limits stay put until you pick another baseline for it,
-even with a new file. Only tested: the warnings about a doubtful baseline.
+that, and a jump's limit is 3.267 of them, both rounded up in the ninth place. Accepting it passes on what
+was offered, for just the features that you chose. Of the phases that it's saved among, it's set in the one
+that has all of a feature's picked points, and in no other. Once the save has succeeded, the limits in use
+are just those that were saved. They stay put until you next accept a baseline or change a phase, even with
+a new file. Only tested: that a save uses the phases that are in the notes file at that moment, the warnings
+about a doubtful baseline, and what you're told afterward.
 
 **Phases.** Each point is in the last phase that starts at or before its sample's time, and is judged by
 just that phase's limits and points. No alarm spans two phases. A phase can start at a sample just if its
-label's time is later than every earlier sample's. A new phase gets the limits of the one before it, and
-starting one where there's one already only renames it. Starting or removing a phase changes no note, and
-no other phase's name or limits. If it can't be saved, it changes nothing. Only tested: giving each sample
+label's time is later than every earlier sample's. A new phase gets the saved limits of the one before it,
+and starting one where there's one with limits only renames it. Starting or removing a phase changes no
+note, and no other phase's saved name or limits. If it can't be saved, it changes nothing. Only tested: giving each sample
 the time in its label, the line that a refusal names, that a name isn't blank, that the alarms raised
 before a changed phase and in later ones stay the same, and the counts that `h` gives.
 
@@ -250,6 +256,7 @@ and writes a report of a million alarms.
 | timeline, phases, phased_chart | Each sample's time, the phase that it's in, and a chart for each phase |
 | feature, production | All that the file has said |
 | anchors, pinboard | Naming a measurement, and finding each note's place |
+| picks | Which phase a baseline is for, once it's saved |
 | notebook, history, phase_merge | Saving notes, baselines and phases, and telling older ones from newer |
 | report, report_file | A report's text, and saving it |
 | app, view, chart_view, plot, dialogs, explain, styles | The interface |

@@ -1,11 +1,12 @@
 // The state of the interface, and what the inspector can do to it. There are no ports here.
 import unicode
 import ./anchors { Anchor, names, remembers_all }
-import ./baselines { Baseline, Proposal, is_made_of, picked_points }
+import ./baselines { Proposal, is_made_of, picked_points }
 import ./feature { Feature }
 import ./follower { Update }
 import ./notebook { Change, Notebook, Trouble, text_on }
-import ./phases { Phase, Phases, Span, Start, is_named }
+import ./phases { Span, Start }
+import ./picks { Pick, Picks }
 import ./pinboard { Pinboard }
 import ./plot { Window }
 import ./production { Place, Production, is_after, is_before }
@@ -27,7 +28,7 @@ pub type Mode =
   // One end of a baseline has been marked, and the current sample is the other.
   | picking(from: Size)
   // There's a proposal for each feature, from these samples. Which phase it's for isn't kept, since
-  // a file's first time, or a notes file that appears, can change that while the dialog is open.
+  // a file's first time, or another copy's save, can change that while the dialog is open.
   | confirming(first: Size, last: Size, proposals: List<Proposal>)
   | explaining
   // The note's text is in the App's `draft`. `was` is what had been saved when it was opened.
@@ -71,11 +72,12 @@ pub type App {
   claim if @cursor is some(at) { at < @production.samples.size }
   // A note is on the measurement that it names whenever that's in the file, and never on another.
   claim @pinboard.matches(@production)
-  // Nothing moves any limits but accepting a baseline. `restore` is only for when there are none.
-  claim every method except [accept_baseline, restore] {
+  // Nothing moves any limits but accepting a baseline or starting a phase, which take up those that
+  // are saved. `restore` is only for when there are none.
+  claim every method except [accept_baseline, start_phase, restore] {
     identical(@production.baselines, old @production.baselines)
   }
-  // Nor does anything change a later phase, but that, starting it or removing it.
+  // Nor does anything change a later phase, but those or removing it.
   claim every method except [accept_baseline, start_phase, remove_phase, restore] {
     identical(@production.phases, old @production.phases)
   }
@@ -268,105 +270,81 @@ pub fn App.mark_baseline(edit self) {
 
 // Limits aren't used until they're saved, so a restart can't bring back older ones.
 pub fn App.accept_baseline(edit self, scope: Scope, save: fn(Change) -> Notebook fails Trouble) {
-  // Unless the save fails, each feature that's chosen gets what it was offered, in the phase that
-  // has all the points that were picked. No other phase changes.
-  claim every name: Text {
-    @production.baselines.get(name)
-      == if @mode is :browsing and old @first_offer(scope, name) is some(offered) {
-        some(offered)
-      } else {
-        (old @production.baselines).get(name)
-      }
+  // What's passed on to be saved is what was offered, for each feature that's chosen and no other.
+  claim before commit(change, _) {
+    change is :set_baselines(chosen, shown)
+      and identical(shown, old @production.phases)
+      and every name: Text { chosen.get(name) == old @offer(scope, name) }
   }
 
-  claim every start: Start {
-    @production.phases.get(start)
-      == if @mode is :browsing and old @later_offer(scope, start) is some(offered) {
-        some(offered)
-      } else {
-        (old @production.phases).get(start)
-      }
+  claim every name: Text {
+    if old @offer(scope, name) is not none { commit called }
   }
 
   claim (@mode is :browsing) == (commit never failed)
 
-  // What's saved is what was offered, and no limits are used until they have been saved.
-  claim before commit(change, _) {
-    change is :set_baselines(saved_first, saved_later)
-      and (every name: Text { saved_first.get(name) == old @first_offer(scope, name) })
-      and every start: Start { saved_later.get(start) == old @later_offer(scope, start) }
-  }
+  // The phases and limits are then just those that are saved. If nothing was, they don't change.
+  claim every commit(_, _) returned saved { @goes_by(saved) }
+  claim commit returned _ or identical(@production, old @production)
 
-  claim before Production.set_phases(_, _, _) { commit returned _ }
-
-  (first, later) = @usable_baselines(scope)
-  if first.is_empty() and later.is_empty() {
-    @notice = "No limits were set."
+  chosen = @picks(scope)
+  if chosen.is_empty() {
+    @notice = baseline_notice([], [])
     return @close()
   }
 
-  _ = commit(:set_baselines(first, later), save) catch trouble {
+  saved = commit(:set_baselines(chosen, @production.phases), save) catch trouble {
     @save_trouble = trouble.message
     return
   }
 
   spec before = @production
-  @production.set_phases(first, later)
+  @production.set_phases(saved.baselines, saved.phases)
   proof @pinboard.outlives_growth(before, @production)
   @close()
-  @follow()
-  features = first.keys() + later.keys().map(start => start.feature)
-  @notice = "Limits set for {features.join(", ")}."
+  split = chosen.filter((name, pick) => pick.phase_in(name, saved.phases) is :several)
+  set = chosen.keys().filter(name => not split.has(name))
+  if not set.is_empty() { @follow() }
+  @notice = baseline_notice(set, split.keys())
 }
 
-// Those for first phases, and the later phases that get one.
-fn App.usable_baselines(self, scope: Scope) -> (Map<Text, Baseline>, Phases) {
-  claim every name: Text { result.0.get(name) == @first_offer(scope, name) }
-  claim every start: Start { result.1.get(start) == @later_offer(scope, start) }
+spec fn App.goes_by(self, saved: Notebook) -> Bool {
+  identical(@production.baselines, saved.baselines) and identical(@production.phases, saved.phases)
+}
 
-  :confirming(from, to, proposals) = @mode else panic("a baseline is accepted from its dialog")
-  var first = Map<Text, Baseline>(), later: Phases = Map()
+// The reason comes first, since a long list of features would push it off the screen.
+fn baseline_notice(set: [Text], split: [Text]) -> Text {
+  done = if set.is_empty() { "No limits were set." } else { "Limits set for {set.join(", ")}." }
+  if split.is_empty() {
+    done
+  } else {
+    "Points are in several phases for {split.join(", ")}. {done}"
+  }
+}
+
+fn App.picks(self, scope: Scope) -> Picks {
+  claim every name: Text { result.get(name) == @offer(scope, name) }
+
+  :confirming(first, last, proposals) = @mode else panic("a baseline is accepted from its dialog")
+  var chosen: Picks = Map()
   for at, proposal in proposals {
-    invariant every start: Start {
-      is_done = @production.features.find_where(feature => feature.name == start.feature)
-          is some(found)
-        and found < at
-      later.get(start) == if is_done { @later_offer(scope, start) } else { none }
-    }
-
     :usable(baseline, _) = proposal else continue
     if scope is :selected_feature and at != @selected { continue }
     feature = @production.features[at]
-    span = feature.spans[baselines.phase_for(feature, from, to) else continue]
-    if span.start is some(start) {
-      later[start] = Phase { name: span.phase.name, baseline }
-    } else {
-      first[feature.name] = baseline
-    }
+    chosen[feature.name] =
+      Pick.of(baseline, feature, first, last, @production.timeline) else continue
   }
 
-  (first, later)
+  chosen
 }
 
-// The baseline that the open dialog would give this feature, and the phase that it's for.
-spec fn App.offer(self, scope: Scope, name: Str) -> (Baseline, Span)? {
+// The baseline that the open dialog offers this feature.
+spec fn App.offer(self, scope: Scope, name: Str) -> Pick? {
   :confirming(first, last, proposals) = @mode else return none
   at = try @production.features.find_where(feature => feature.name == name)
   if scope is :selected_feature and at != @selected { return none }
   :usable(baseline, _) = try proposals.get(at) else return none
-  feature = @production.features[at]
-  (baseline, try feature.spans.get(try baselines.phase_for(feature, first, last)))
-}
-
-spec fn App.first_offer(self, scope: Scope, name: Str) -> Baseline? {
-  (baseline, span) = try @offer(scope, name)
-  if span.start is none { baseline } else { none }
-}
-
-spec fn App.later_offer(self, scope: Scope, start: Start) -> Phase? {
-  (baseline, span) = try @offer(scope, start.feature)
-  if span.start != start { return none }
-  Phase { name: span.phase.name, baseline, is_carried_over: false }
+  Pick.of(baseline, @production.features[at], first, last, @production.timeline)
 }
 
 // Opens the dialog that starts a phase at the current sample, or says why none can start there.
@@ -410,65 +388,48 @@ pub fn App.accept_name(edit self) {
   }
 }
 
-// What the open dialog would make of the phases that start at its time.
-pub fn App.named_phases(self, scope: Scope) -> Phases {
-  claim @are_named_phases(result, scope)
-
-  :scoping(new) = @mode else panic("a phase is started from its dialog")
-  var named: Phases = Map()
-  for feature in new.features {
-    if scope is :selected_feature and feature != new.selected { continue }
-    start = Start { feature, time: new.time }
-    named[start] =
-      phases.named(start, @draft, @production.baselines.get(feature), @production.phases)
+pub fn NewPhase.starts(self, scope: Scope) -> List<Start> {
+  // There's one for each feature that's chosen, and no other.
+  claim every start: Start {
+    result.has(start)
+      == (start.time == @time
+        and @features.has(start.feature)
+        and (scope is :all_features or start.feature == @selected))
   }
 
-  named
-}
-
-// There's one for each feature that's chosen, and no other.
-spec fn App.are_named_phases(self, named: Phases, scope: Scope) -> Bool {
-  :scoping(new) = @mode else return false
-  every start: Start {
-    named.has(start)
-        == (start.time == new.time
-          and new.features.has(start.feature)
-          and (scope is :all_features or start.feature == new.selected))
-      and if named.get(start) is some(phase) {
-        is_named(phase, start, @draft, @production.baselines.get(start.feature), @production.phases)
-      }
-  }
+  chosen = @features.filter(feature => scope is :all_features or feature == @selected)
+  chosen.map(feature => Start { feature, time: @time })
 }
 
 pub fn App.start_phase(edit self, scope: Scope, save: fn(Change) -> Notebook fails Trouble) {
   claim before commit(change, _) {
-    change is :name_phases(named) and (old self).are_named_phases(named, scope)
+    old @mode is :scoping(asked)
+      and change is :name_phases(named, name, shown)
+      and named == asked.starts(scope)
+      and name == old @draft
+      and identical(shown, old @production.phases)
   }
 
-  // What was saved then takes effect, and no other phase changes. If it wasn't saved, none does.
+  // The phases and limits are then just those that are saved. If it wasn't, nothing changes.
   claim commit called
-  claim every commit(change, _) returned _ {
-    change is :name_phases(named) and every start: Start {
-      @production.phases.get(start) == (named.get(start) else (old @production.phases).get(start))
-    }
-  }
-
+  claim every commit(_, _) returned saved { @goes_by(saved) }
   claim if commit failed _ {
     identical(@production, old @production) and @mode == old @mode
   }
 
-  named = @named_phases(scope)
-  _ = commit(:name_phases(named), save) catch trouble {
+  :scoping(new) = @mode else panic("a phase is started from its dialog")
+  starts = new.starts(scope)
+  saved = commit(:name_phases(starts, @draft, @production.phases), save) catch trouble {
     @save_trouble = trouble.message
     return
   }
 
-  is_renamed = named.all((start, _) => @production.phases.has(start))
+  is_renamed = starts.all(start => @production.phases.has(start))
   spec before = @production
-  @production.set_phases(Map(), named)
+  @production.set_phases(saved.baselines, saved.phases)
   proof @pinboard.outlives_growth(before, @production)
   @close()
-  features = named.keys().map(start => start.feature).join(", ")
+  features = starts.map(start => start.feature).join(", ")
   @notice = "Phase {if is_renamed { "renamed" } else { "started" }} for {features}."
 }
 

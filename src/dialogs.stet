@@ -112,10 +112,11 @@ fn confirm_phase(edit app: App, new: NewPhase, save: fn(Change) -> Notebook fail
     save_trouble(app)
     ui.label("Name: {app.draft}", style: styles.strong)
     ui.scroll("features", height: :fit, children: () => {
-      for start, phase in app.named_phases(:all_features) {
+      for start in new.starts(:all_features) {
+        first = app.production.baselines.get(start.feature)
         effect = if app.production.phases.get(start) is some(there) {
           "renames \"{there.name}\", which starts here"
-        } else if phase.baseline is some(baseline) {
+        } else if phases.in_force(start, first, app.production.phases) is some(baseline) {
           "carries over the limits from {baseline.describe()}"
         } else {
           "has no limits to carry over"

@@ -15,10 +15,6 @@ pub type Subject =
 // `id` tells apart the edits that have the same time.
 pub data Edit { subject: Subject, at: Moment, id: u32 }
 
-pub fn Edit.made_now(take subject: Subject) -> Edit {
-  Edit { subject, at: Clock.now(), id: u32(Random.below(1 << 32)) }
-}
-
 // Stands in for an edit that wasn't recorded. It's the same for all who read the same contents.
 pub fn Edit.found(take subject: Subject, contents: Str) -> Edit {
   Edit { subject, at: Moment.epoch(), id: crc.crc32(0, contents) }

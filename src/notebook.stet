@@ -6,7 +6,8 @@ import ./anchors { Anchor }
 import ./baselines { Baseline }
 import ./history { Edit, Subject, has_news }
 import ./phase_merge
-import ./phases { Phase, Phases, Start }
+import ./phases { Phase, Phases, Start, is_in_force }
+import ./picks { Picks }
 
 pub data Note { measurement: Anchor, text: Text }
 
@@ -25,20 +26,23 @@ pub Notebook is Json {
   omits_defaults = true
 }
 
+// `shown` is the phases as the inspector has them, in case another copy has since removed one.
 pub type Change =
-  // A later phase is given whole, as its inspector has it, in case another copy has removed it.
-  | set_baselines(first: Map<Text, Baseline>, later: Phases)
+  | set_baselines(Picks, shown: Phases)
   // Starts these phases, or renames those that are there.
-  | name_phases(Phases)
+  | name_phases(List<Start>, name: Text, shown: Phases)
   | remove_phase(Start)
   // `was` is the text that the writer started from. An empty text stands for no note.
   | write_note(measurement: Anchor, was: Text, text: Text)
 
-fn Change.subjects(self) -> List<Subject> {
-  match self {
-    :set_baselines(first, later) => first.keys().map(name => Subject.baseline(name))
-      + later.keys().map(start => Subject.phase_baseline(start))
-    :name_phases(named) => named.keys().map(start => Subject.phase_name(start))
+fn Notebook.subjects_of(self, change: Change) -> List<Subject> {
+  match change {
+    :set_baselines(chosen, shown) => {
+      (first, later) = picks.place(chosen, @phases, shown)
+      first.keys().map(name => Subject.baseline(name))
+        + later.keys().map(start => Subject.phase_baseline(start))
+    }
+    :name_phases(starts, _, _) => starts.map(start => Subject.phase_name(start))
     :remove_phase(start) => [Subject.phase_name(start), Subject.phase_baseline(start)]
     :write_note(measurement, _, _) => [Subject.note(measurement)]
   }
@@ -55,15 +59,13 @@ pub fn Notebook.apply(edit self, change: Change) {
   // Choosing baselines sets just those, and no other change sets any.
   claim if change is :set_baselines(chosen, _) {
     every name: Text {
-      @baselines.get(name) == (chosen.get(name) else (old @baselines).get(name))
+      picks.is_first_set((old @baselines).get(name), @baselines.get(name), name, chosen, @phases)
     }
   } else {
     identical(@baselines, old @baselines)
   }
 
-  claim every start: Start {
-    is_changed_phase((old @phases).get(start), @phases.get(start), change, start)
-  }
+  claim every start: Start { is_changed_phase(old self, @phases, change, start) }
 
   // Only writing a note changes any, and no note on another measurement comes or goes.
   claim change is :write_note(_, _, _) or @notes == old @notes
@@ -106,22 +108,28 @@ pub fn Notebook.apply(edit self, change: Change) {
   }
 
   match change {
-    :set_baselines(first, later) => {
-      for name, baseline in first { @baselines[name] = baseline }
-      for start, phase in later {
-        @phases[start] = Phase { ..phase, name: @phases.get(start)?.name else phase.name }
-      }
-    }
-    :name_phases(named) => for start, phase in named {
-      @phases[start] = if @phases.get(start) is some(there) {
-        there.renamed_as(phase)
-      } else {
-        phase
-      }
+    :set_baselines(chosen, shown) => picks.apply(chosen, shown, edit @baselines, edit @phases)
+    :name_phases(starts, name, shown) => {
+      named = Map.of(starts, start => (start, @named_phase(start, name, shown)))
+      for start, phase in named { @phases[start] = phase }
     }
     :remove_phase(start) => _ = @phases.swap_remove(start)
     :write_note(measurement, was, text) => write_note(edit @notes, measurement, was, text)
   }
+}
+
+// The phase that starts here once it's given this name.
+fn Notebook.named_phase(self, start: Start, name: Str, shown: Phases) -> Phase {
+  claim is_named(result, self, start, name, shown)
+
+  asked = if shown.get(start) is some(seen) {
+    Phase { ..seen, name }
+  } else {
+    baseline = phases.in_force(start, @baselines.get(start.feature), @phases)
+    Phase { name, baseline, is_carried_over: baseline is not none }
+  }
+
+  if @phases.get(start) is some(there) { there.renamed_as(asked) } else { asked }
 }
 
 // If someone else has written there since `was` was read, both texts are kept.
@@ -251,13 +259,14 @@ pub fn save(path: Path, change: Change, last_known: Notebook) -> Notebook {
 
   claim never uses files except [io.update]
 
-  edits = change.subjects().map(subject => Edit.made_now(subject))
+  (at, id) = (Clock.now(), u32(Random.below(1 << 32)))
   var notebook = Notebook.new()
   io.update(path, wait: max_wait, f: contents => {
     notebook = if contents is some(saved) { decode(path, saved) } else { last_known }
     notebook.merge(last_known)
+    edits = notebook.subjects_of(change).map(subject => Edit { subject, at, id })
     notebook.apply(change)
-    notebook.edits.extend(edits)
+    notebook.edits.append(edits)
     "{json.pretty(json.encode(notebook))}\n".into_bytes()
   }) catch io.Error(e) {
     fail Trouble { message: "{e.unquoted()}" }
@@ -299,18 +308,36 @@ spec fn has_one_note_each(notes: [Note]) -> Bool { notes.all_distinct(note => no
 
 // A change does just this to a phase. So only its removal loses it, and only that or a new baseline
 // loses its limits.
-spec fn is_changed_phase(before: Phase?, after: Phase?, change: Change, start: Start) -> Bool {
+spec fn is_changed_phase(
+  notebook: Notebook,
+  changed: Phases,
+  change: Change,
+  start: Start,
+) -> Bool {
+  (before, after) = (notebook.phases.get(start), changed.get(start))
   if change == :remove_phase(start) { return after is none }
-  if change is :set_baselines(_, later) and later.get(start) is some(chosen) {
-    return after == Phase { ..chosen, name: before?.name else chosen.name }
+  if change is :set_baselines(chosen, shown) {
+    return picks.is_later_set(before, start, chosen, shown, changed)
   }
 
-  if change is :name_phases(named) and named.get(start) is some(chosen) {
-    kept = if before is some(there) and there.baseline is not none { there } else { chosen }
-    return after == Phase { ..kept, name: chosen.name }
+  if change is :name_phases(starts, name, shown) and starts.has(start) {
+    return after is some(phase) and is_named(phase, notebook, start, name, shown)
   }
 
   after == before
+}
+
+// A phase that's saved with limits is only renamed, and otherwise so is one that was shown. A new
+// one has the limits that are in force there, as they're saved.
+spec fn is_named(phase: Phase, saved: Notebook, start: Start, name: Str, shown: Phases) -> Bool {
+  if saved.phases.get(start) is some(there) and there.baseline is not none {
+    return phase == Phase { ..there, name }
+  }
+
+  if shown.get(start) is some(seen) { return phase == Phase { ..seen, name } }
+  phase.name == name
+    and phase.is_carried_over == (phase.baseline is not none)
+    and is_in_force(phase.baseline, start, saved.baselines.get(start.feature), saved.phases)
 }
 
 spec fn has_phase_news(edits: [Edit], other: [Edit], start: Start) -> Bool {

@@ -2,6 +2,7 @@ import sim
 import system { FakeDisk }
 import tasks
 import ./limits { Limits }
+import ./picks { Pick }
 
 with Fs, Disk, FileInfo, FileControl = FakeDisk.new()
 
@@ -43,7 +44,7 @@ test "limits read back exactly, and a baseline leaves the others alone" (limits:
   for name in ["bore", "length"] {
     _ = save(
       "notes.json",
-      :set_baselines(Map.of_pairs([(Text(name), baseline)]), Map()),
+      :set_baselines(pick_at(shift_start, name, baseline), Map()),
       Notebook.new(),
     )
   }
@@ -83,7 +84,11 @@ test "a note that was saved outlives other writers, disk faults and a power cut"
 test "a save that's cut short at any point harms nothing that was saved before" {
   limits = Limits { center: 10, spread: 1, max_range: 2 }
   baseline = Baseline { limits, first_label: "P1", last_label: "P20", count: 20 }
-  _ = save("notes.json", :set_baselines(Map.of_pairs([("bore", baseline)]), Map()), Notebook.new())
+  _ = save(
+    "notes.json",
+    :set_baselines(pick_at(shift_start, "bore", baseline), Map()),
+    Notebook.new(),
+  )
   _ = write(1, "", "worn tool")
 
   Disk.power_loss_after = each(0..12)
@@ -150,6 +155,12 @@ test "a note that's reworded by hand in the file stays so" {
   expect saved_texts() == ["swarf"]
 }
 
+// A baseline whose points all have this time.
+fn pick_at(time: Str, feature: Str, baseline: Baseline) -> Picks {
+  Map.of_pairs([(Text(feature), Pick { baseline, from: time, to: time })])
+}
+
+const shift_start = "2027-01-06 08:00:00"
 const tool_change = Start { feature: "bore", time: "2027-01-06 08:23:00" }
 
 // A baseline is known by its first label.
@@ -160,12 +171,16 @@ fn phase_from(name: Str, label: Str?, is_carried_over: Bool) -> Phase {
   Phase { name, baseline, is_carried_over }
 }
 
+// This and `picking` come from a copy that shows the phase.
 fn naming(name: Str, carried: Str?) -> Change {
-  :name_phases(Map.of_pairs([(tool_change, phase_from(name, carried, carried is not none))]))
+  shown = Map.of_pairs([(tool_change, phase_from("shown", carried, carried is not none))])
+  :name_phases([tool_change], name, shown)
 }
 
 fn picking(name: Str, label: Str) -> Change {
-  :set_baselines(Map(), Map.of_pairs([(tool_change, phase_from(name, label, false))]))
+  baseline = phase_from(name, label, false).baseline else panic("it has a label")
+  shown = Map.of_pairs([(tool_change, phase_from(name, none, false))])
+  :set_baselines(pick_at(tool_change.time, "bore", baseline), shown)
 }
 
 // Each change comes a second later, from a copy that had the file as it was at the start. If
@@ -205,6 +220,28 @@ test "a second copy that starts the same phase only renames it, unless it had no
     == phase_from("b", kept, kept is not none)
 }
 
+test "a phase with no limits gets those in force if it's started again, and not if it's renamed" {
+  _ = save("notes.json", naming("a", none), Notebook.new())
+  _ = save("notes.json", bore_from("P1"), Notebook.new())
+  (change, expected) = each(
+    (Change.name_phases([tool_change], "b", Map()), phase_from("b", "P1", true)),
+    (naming("b", none), phase_from("b", none, false)),
+  )
+  expect save("notes.json", change, Notebook.new()).phases.values() == [expected]
+}
+
+test "a baseline is recorded as a change to just the phase that gets it" {
+  known = save("notes.json", naming("a", "P1"), Notebook.new())
+  baseline = phase_from("", "P2", false).baseline else panic("it has a label")
+  (from, expected) = each<(Text, List<Subject>)>(
+    (tool_change.time, [:phase_baseline(tool_change)]),
+    (shift_start, []),
+  )
+  chosen: Picks = Map.of_pairs([("bore", Pick { baseline, from, to: tool_change.time })])
+  saved = save("notes.json", :set_baselines(chosen, Map()), Notebook.new())
+  expect history.news(saved.edits, known.edits).keys() == expected
+}
+
 test "a file has nothing about phases until there is one" {
   _ = save("notes.json", bore_from("P1"), write(1, "", "chip"))
   expect not io.read_text("notes.json").contains("phase")
@@ -238,7 +275,7 @@ fn Topic.text_in(self, notebook: Notebook) -> Text {
 fn bore_from(label: Str) -> Change {
   limits = Limits { center: 10, spread: 1, max_range: 2 }
   baseline = Baseline { limits, first_label: label, last_label: "P20", count: 20 }
-  :set_baselines(Map.of_pairs([("bore", baseline)]), Map())
+  :set_baselines(pick_at(shift_start, "bore", baseline), Map())
 }
 
 fn Holder.expect_all_it_knows(self, changes: [Made], topic: Topic) {

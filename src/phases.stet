@@ -35,40 +35,25 @@ pub fn first_span(take baseline: Baseline?) -> Span {
   Span { start: none, phase: Phase { name: "", baseline }, first: 0 }
 }
 
-// The phase that starts here once it's given this name. `baseline` is the feature's first.
-pub fn named(start: Start, name: Str, baseline: Baseline?, phases: Phases) -> Phase {
-  claim is_named(result, start, name, baseline, phases)
+// The limits that a new phase would carry over. `first` is the baseline of the feature's first
+// phase.
+pub fn in_force(start: Start, first: Baseline?, phases: Phases) -> Baseline? {
+  claim is_in_force(result, start, first, phases)
 
-  if phases.get(start) is some(there) { return Phase { ..there, name } }
   earlier =
     phases.keys().filter(other => other.feature == start.feature and other.time < start.time)
-  in_force = if earlier.max_by(other => other.time) is some(last) {
-    phases[last].baseline
-  } else {
-    baseline
-  }
-
-  Phase { name, baseline: in_force, is_carried_over: in_force is not none }
+  if earlier.max_by(other => other.time) is some(last) { phases[last].baseline } else { first }
 }
 
-// A phase that's there is only renamed. A new one has the limits of the last that starts before it.
-pub spec fn is_named(
-  phase: Phase,
-  start: Start,
-  name: Str,
-  baseline: Baseline?,
-  phases: Phases,
-) -> Bool {
-  if phases.get(start) is some(there) { return phase == Phase { ..there, name } }
-  phase.name == name
-    and phase.is_carried_over == (phase.baseline is not none)
-    and (if not phases.any((other, _) => comes_before(other, start)) { phase.baseline == baseline })
+// They're the limits of the last phase that starts before this one.
+pub spec fn is_in_force(limits: Baseline?, start: Start, first: Baseline?, phases: Phases) -> Bool {
+  (if not phases.any((other, _) => comes_before(other, start)) { limits == first })
     and every last, before in phases {
       if comes_before(last, start)
           and not phases.any(
             (other, _) => comes_before(last, other) and comes_before(other, start)
           ) {
-        phase.baseline == before.baseline
+        limits == before.baseline
       }
     }
 }

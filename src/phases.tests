@@ -35,12 +35,14 @@ fn History.play(edit self, edit production: Production, event: Event) {
       @samples.push((lot.second, bore.map(value => Value(amounts.Amount(value)))))
     }
     :set_first(center) => {
-      production.set_phases(Map.of_pairs([("bore", baseline_at(center))]), Map())
+      production.set_phases(Map.of_pairs([("bore", baseline_at(center))]), production.phases)
       @centers[-1] = center
     }
     :set_later(second, center) => {
       phase = Phase { name: "later", baseline: center.map(level => baseline_at(level)) }
-      production.set_phases(Map(), Map.of_pairs([(start_at(second), phase)]))
+      var later = copy production.phases
+      later[start_at(second)] = phase
+      production.set_phases(production.baselines, later)
       @centers[second] = center
     }
     :remove(second) => {

@@ -35,11 +35,12 @@ test "each fault shows its pattern, against the opening samples as a baseline" {
   seed = u32(each(0..20))
   var production = Production.new(Map())
   production.feed(opening_lines(seed, 5 * shift_length, morning, 1s))
-  for feature in copy production.features {
+  chosen = Map.of(production.features, feature => {
     :usable(baseline, _) = baselines.propose(feature, 0, backlog - 1) else panic("it varies")
-    production.set_phases(Map.of_pairs([(feature.name, baseline)]), Map())
-  }
+    (feature.name, baseline)
+  })
 
+  production.set_phases(chosen, Map())
   expect patterns_in(production, seed, 1).any(found => found is :above_limit | :below_limit)
   expect patterns_in(production, seed, 2).any(found => found is :run_above | :run_below)
   expect patterns_in(production, seed, 3).any(found => found is :rising | :falling)

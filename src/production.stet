@@ -129,20 +129,12 @@ pub fn Production.feed(edit self, bytes: [u8]) {
   @divide()
 }
 
-// Sets the baselines of these first phases, and adds or replaces these later ones.
+// Replaces the first phases' baselines, and all of the later phases.
 pub fn Production.set_phases(edit self, first: Map<Text, Baseline>, later: Phases) {
   claim @has_grown_from(old self) and @samples == old @samples and identical(@reader, old @reader)
-  claim @is_divided()
-  claim every name: Text {
-    @baselines.get(name) == (first.get(name) else (old @baselines).get(name))
-  }
+  claim @is_divided() and identical(@baselines, first) and identical(@phases, later)
 
-  claim every start: phases.Start {
-    @phases.get(start) == (later.get(start) else (old @phases).get(start))
-  }
-
-  for name, baseline in first { @baselines[name] = baseline }
-  for start, phase in later { @phases[start] = phase }
+  (@baselines, @phases) = (first, later)
   @divide()
 }
 

@@ -1172,6 +1172,23 @@ test "two copies set limits and start phases by what's saved" (deeds: SharedDeed
   }
 }
 
+test "a baseline from a file with no times is for the newest phase that any copy has started" {
+  var bench = before_phases()
+  bench.saved = with_new_insert().saved
+  bench.replace_file(dated_file(["1,1,40\n2,2,41\n"]))
+  _ = bench.press("{picking(1, 2)}o")
+  expect bench.limits(0, 0) == "7.84 to 13.16" and bench.limits(0, 1) == "-1.16 to 4.16"
+}
+
+test "another copy's phase keeps just its own feature from getting a baseline" {
+  var bench = before_phases()
+  bench.saved = with_new_insert().saved
+  expect bench.press("{picking(13, 32)}\r")
+    .contains("Points are in several phases for bore. Limits set for length.")
+  expect bench.limits(0, 0) == "7.84 to 13.16" and bench.limits(0, 1) == "7.84 to 13.16"
+  expect bench.saved.baselines["length"].first_label == "2027-01-06 08:13:00"
+}
+
 // These are about the dialog for reports. main.tests checks the files.
 
 test "spaces around a report's name are dropped, and a blank one is alarms.csv" {

@@ -1,0 +1,269 @@
+// A baseline that has been accepted, and the phase that it's for. That's only settled as it's
+// saved, since another copy of the program may have started or removed one.
+import ./baselines { Baseline, is_all_in }
+import ./feature { Feature }
+import ./phases { Phase, Phases, Start }
+import ./production { Production }
+import ./timeline { Time, Timeline }
+
+// `from` and `to` are the times that its first and last points count as having, if the file has
+// any.
+pub data Pick { baseline: Baseline, from: Time?, to: Time? }
+
+// They go by their features' names.
+pub type Picks = Map<Text, Pick>
+
+pub type Target = first | later(Start) | several
+
+// This is none if the feature has no points from the sample `first` to `last`.
+pub fn Pick.of(
+  baseline: Baseline,
+  feature: Feature,
+  first: Size,
+  last: Size,
+  timeline: Timeline,
+) -> Pick? {
+  claim if result is some(pick) { pick.baseline == baseline }
+
+  (start, end) = (feature.points_before(first), feature.points_before(last + 1))
+  if start >= end { return none }
+  Pick {
+    baseline,
+    from: timeline.times.get(feature.samples[start].index),
+    to: timeline.times.get(feature.samples[end - 1].index),
+  }
+}
+
+// A file with no times is all in the newest phase.
+fn has_reached(time: Time?, start: Start) -> Bool { start.time <= (time else return true) }
+
+// The feature's phase that has all of the points.
+pub fn Pick.phase_in(self, feature: Str, phases: Phases) -> Target {
+  claim (result is :first) == @lies_in(feature, none, phases)
+  claim every start: Start {
+    (result == :later(start)) == (phases.has(start) and @lies_in(feature, start, phases))
+  }
+
+  reached = phases.keys().filter(start => start.feature == feature and has_reached(@to, start))
+  latest = reached.max_by(start => start.time) else return :first
+  if has_reached(@from, latest) { :later(latest) } else { :several }
+}
+
+// It goes by the saved phases, except that it brings back one that another copy has removed, if the
+// inspector was shown the points in that one and no saved phase has taken them.
+fn Pick.target(self, feature: Str, saved: Phases, shown: Phases) -> Target {
+  // It's the latest phase that could get it, if any could.
+  claim if result is :later(own) { @could_set(feature, own, saved, shown) }
+  claim every start: Start {
+    if @could_set(feature, start, saved, shown) { result is :later(own) and start.time <= own.time }
+  }
+
+  claim result is :later(_) or (result is :first) == @lies_in(feature, none, saved)
+
+  found = @phase_in(feature, saved)
+  :later(seen) = @phase_in(feature, shown) else return found
+  match found {
+    :first => :later(seen)
+    :later(start) => :later(if start.time < seen.time { seen } else { start })
+    :several => :several
+  }
+}
+
+// The baselines that first phases get, and the later phases that get one.
+pub fn place(picks: Picks, saved: Phases, shown: Phases) -> (Map<Text, Baseline>, Phases) {
+  claim every feature: Text {
+    result.0.get(feature)
+      == if picks.get(feature) is some(pick) and pick.target(feature, saved, shown) is :first {
+        some(pick.baseline)
+      } else {
+        none
+      }
+  }
+
+  claim every start: Start {
+    if picks.get(start.feature) is some(pick)
+        and pick.target(start.feature, saved, shown) == :later(start) {
+      (saved.get(start) else shown.get(start)) is some(there)
+        and result.1.get(start) == Phase { name: there.name, baseline: pick.baseline }
+    } else {
+      not result.1.has(start)
+    }
+  }
+
+  var first = Map<Text, Baseline>(), later: Phases = Map()
+  for feature, pick in picks {
+    invariant every start: Start {
+      if not _rest.has(start.feature) and is_placed(picks, start, saved, shown) {
+        picks.get(start.feature) is some(done)
+          and (saved.get(start) else shown.get(start)) is some(there)
+          and later.get(start) == Phase { name: there.name, baseline: done.baseline }
+      } else {
+        not later.has(start)
+      }
+    }
+
+    match pick.target(feature, saved, shown) {
+      :first => first[feature] = pick.baseline
+      :later(start) => {
+        name = (saved.get(start) else shown[start]).name
+        later[start] = Phase { name, baseline: pick.baseline }
+      }
+      :several => {}
+    }
+  }
+
+  (first, later)
+}
+
+// Gives each baseline to its phase. `baselines` are those of the first phases.
+pub fn apply(picks: Picks, shown: Phases, edit baselines: Map<Text, Baseline>, edit saved: Phases) {
+  claim every feature: Text {
+    is_first_set((old baselines).get(feature), baselines.get(feature), feature, picks, saved)
+  }
+
+  claim every start: Start {
+    is_later_set((old saved).get(start), start, picks, shown, saved)
+  }
+
+  (first, later) = place(picks, saved, shown)
+  for feature, baseline in first { baselines[feature] = baseline }
+  for start, phase in later { saved[start] = phase }
+  prove every feature: Text {
+    baselines.get(feature) == (first.get(feature) else (old baselines).get(feature))
+  }
+
+  prove every start: Start {
+    saved.get(start) == (later.get(start) else (old saved).get(start))
+  }
+
+  prove every feature: Text {
+    if picks.get(feature) is some(pick) { first.has(feature) == pick.lies_in(feature, none, saved) }
+  } by {
+    if picks.get(feature) is some(pick) { pick.lies_in_target(feature, old saved, shown, saved) }
+  }
+
+  prove every start: Start {
+    if picks.get(start.feature) is some(pick) {
+      later.has(start)
+        == (pick.lies_in(start.feature, start, saved)
+          and ((old saved).has(start)
+            or (shown.has(start) and pick.lies_in(start.feature, start, shown))))
+    }
+  } by {
+    if picks.get(start.feature) is some(pick) {
+      pick.lies_in_target(start.feature, old saved, shown, saved)
+    }
+  }
+}
+
+// A first phase gets a baseline just if it has all of the points, by the phases that are then
+// saved.
+pub spec fn is_first_set(
+  before: Baseline?,
+  after: Baseline?,
+  feature: Text,
+  picks: Picks,
+  saved: Phases,
+) -> Bool {
+  if picks.get(feature) is some(pick) and pick.lies_in(feature, none, saved) {
+    after == pick.baseline
+  } else {
+    after == before
+  }
+}
+
+// So does a later one, which keeps its name. One that was removed comes back if it was shown to
+// have them too.
+pub spec fn is_later_set(
+  before: Phase?,
+  start: Start,
+  picks: Picks,
+  shown: Phases,
+  saved: Phases,
+) -> Bool {
+  after = saved.get(start)
+  if picks.get(start.feature) is some(pick) and pick.lies_in(start.feature, start, saved) {
+    if before is some(there) {
+      return after == Phase { name: there.name, baseline: pick.baseline }
+    }
+
+    if shown.get(start) is some(removed) and pick.lies_in(start.feature, start, shown) {
+      return after == Phase { name: removed.name, baseline: pick.baseline }
+    }
+  }
+
+  after == before
+}
+
+spec fn is_placed(picks: Picks, start: Start, saved: Phases, shown: Phases) -> Bool {
+  picks.get(start.feature) is some(pick)
+    and pick.target(start.feature, saved, shown) == :later(start)
+}
+
+// All of the points have reached this start, and none has reached a later one of the feature's.
+pub spec fn Pick.lies_in(self, feature: Str, start: Start?, phases: Phases) -> Bool {
+  opaque
+
+  (if start is some(own) {
+    own.feature == feature and has_reached(@from, own) and has_reached(@to, own)
+  })
+    and every other, _ in phases {
+      if other.feature == feature and has_reached(@to, other) {
+        start is some(own) and other.time <= own.time
+      }
+    }
+}
+
+spec fn Pick.could_set(self, feature: Str, start: Start, saved: Phases, shown: Phases) -> Bool {
+  @lies_in(feature, start, saved)
+    and (saved.has(start) or (shown.has(start) and @lies_in(feature, start, shown)))
+}
+
+// Once it's saved, a pick lies in its target, and in no other phase that could have got it.
+proof fn Pick.lies_in_target(self, feature: Str, saved: Phases, shown: Phases, after: Phases) {
+  require every start: Start {
+    if start.feature == feature {
+      after.has(start) == (saved.has(start) or @target(feature, saved, shown) == :later(start))
+    }
+  }
+
+  claim (@target(feature, saved, shown) is :first) == @lies_in(feature, none, after)
+  claim every start: Start {
+    (@target(feature, saved, shown) == :later(start))
+      == (@lies_in(feature, start, after)
+        and (saved.has(start) or (shown.has(start) and @lies_in(feature, start, shown))))
+  }
+}
+
+// Whatever the phases turn out to be, a pick lies in just the one that its points are charted in.
+pub proof fn lies_where_charted(
+  production: Production,
+  at: Size,
+  baseline: Baseline,
+  first: Size,
+  last: Size,
+  phase: Size,
+) {
+  require production.is_up_to_date()
+  require at < production.features.size and phase < production.features[at].spans.size
+
+  spec feature = production.features[at]
+  claim is_all_in(feature, first, last, phase)
+    == (Pick.of(baseline, feature, first, last, production.timeline) is some(pick)
+      and pick.lies_in(feature.name, feature.spans[phase].start, production.phases))
+
+  if Pick.of(baseline, feature, first, last, production.timeline) is some(pick) {
+    spec from = feature.samples[feature.points_before(first)].index
+    spec to = feature.samples[feature.points_before(last + 1) - 1].index
+    prove every later in 1..feature.spans.size {
+      feature.spans[later].start is some(start)
+        and start.feature == feature.name
+        and production.phases.has(start)
+        and has_reached(pick.from, start) == (feature.spans[later].first <= from)
+        and has_reached(pick.to, start) == (feature.spans[later].first <= to)
+    }
+
+    prove pick.lies_in(feature.name, feature.spans[phase].start, production.phases)
+      == (feature.is_in(from, phase) and feature.is_in(to, phase))
+  }
+}
