@@ -100,6 +100,20 @@ test "just the lines that may be headers stop the charts" {
   }
 }
 
+test "a misread that ends in the first column's name doesn't stop the charts" {
+  expect summary("part,bore,length\n1,10,40\n2,no part,no part\n3,11,41\n") == [
+    "2 1: bore=10.0 length=40.0",
+    "3 2: ",
+    "4 3: bore=11.0 length=41.0",
+    "3! bore isn't a number, and length isn't a number",
+  ]
+}
+
+test "a comment stays a comment, even with a header run on from it" {
+  lines = summary("time,a,b\n{each("# restarting", "#restarting", "#")}time,b,c\n08:01,1,2\n")
+  expect lines[0] == "3 08:01: a=1.0 b=2.0"
+}
+
 test "a torn header doesn't hide the next one" {
   expect summary("time,a,b\n08:0time,b,a\ntime,c,a\n08:01,3,1\n") == ["4 08:01: c=3.0 a=1.0"]
 }

@@ -1189,6 +1189,27 @@ test "another copy's phase keeps just its own feature from getting a baseline" {
   expect bench.saved.baselines["length"].first_label == "2027-01-06 08:13:00"
 }
 
+// These are about a gauge that stops partway through a line, and starts again with a header.
+
+test "a header with other columns that's run on from half a line stops the charts" {
+  var bench = before_phases()
+  bench.append("2027-01-06 08:4{each("3:00,2", "", "3:00,20,4")}")
+  bench.append("time,length,depth\n2027-01-06 08:44:00,40,5\n")
+  expect has_all(bench.press(""), [
+    " 42 samples  4 alarms",
+    " 2 unreadable",
+    "NOT CHARTING: the header on line 44 ",
+  ])
+}
+
+test "the same header run on from half a line doesn't" {
+  var bench = before_phases()
+  bench.append("2027-01-06 08:43:00,2time,bore,length\n2027-01-06 08:44:00,20,40\n")
+  screen = bench.press("")
+  expect has_all(screen, [" 43 samples  4 alarms", " 1 unreadable"])
+  expect not screen.contains("NOT CHARTING")
+}
+
 // These are about the dialog for reports. main.tests checks the files.
 
 test "spaces around a report's name are dropped, and a blank one is alarms.csv" {
