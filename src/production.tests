@@ -142,6 +142,55 @@ test "whatever a later header calls the first column, no value goes on another f
   }
 }
 
+// Each value is its feature's position here, times 11, so that even a part of one is out of place.
+const titles = ["bore", "cycle time", "length, mm", "depth"]
+
+type Title = Int where 0 <= it < 4
+type Titles = List<Title> where 1 <= it.size <= 4
+
+fn header_line(first_name: Str, columns: [Title], is_quoted: Bool) -> Text {
+  cells = [first_name] + columns.map(column => titles[column])
+  cells.map(cell => if is_quoted or cell.has(',') { "\"{cell}\"" } else { Text(cell) }).join(",")
+}
+
+fn row_line(minute: Int, columns: [Title], is_quoted: Bool) -> Text {
+  cells = ["2027-01-06 08:{minute}:00"] + columns.map(column => "{column * 11}")
+  cells.map(cell => if is_quoted { "\"{cell}\"" } else { cell }).join(",")
+}
+
+test "wherever a gauge stops, its next header puts no value on the wrong chart" (
+  before: Titles,
+  after: Titles,
+  has_first_name: Bool,
+  is_quoted: Bool,
+) {
+  (earlier, later) = (Set.of(before).keys(), Set.of(after).keys())
+
+  // A header with only new names can't be told from a misread.
+  if not later.any(column => earlier.has(column)) { return }
+  (first_name, row) = (if has_first_name { "time" } else { "" }, row_line(43, earlier, is_quoted))
+  for end in 1..=row.size {
+    var production = Production.new(Map())
+    production.feed("{header_line(first_name, earlier, is_quoted)}\n{row[..end]}")
+    production.feed(
+      "{header_line(first_name, later, is_quoted)}\n{row_line(44, later, is_quoted)}\n"
+    )
+    for feature in production.features {
+      column = titles.find(feature.name) else panic("{feature.name} is no feature")
+      expect feature.chart.values.all(value => value == amounts.Amount(column * 11))
+    }
+
+    // It goes on, or says that it has stopped. The same columns are no reason to stop, unless the
+    // line is just a header with a stray quote, or no first name marks where the header begins.
+    is_doubtful = row[..end] == `"` or not has_first_name
+    if production.reader.bad_header_line is some(line) {
+      expect line == 2 and production.samples.is_empty() and (later != earlier or is_doubtful)
+    } else {
+      expect production.samples.last()?.line == 3
+    }
+  }
+}
+
 // A feature climbs or falls by `step` for a while, so that there are runs and drifts.
 type Stretch { step: i8, length: u8, is_blank: Bool, starts_phase: Bool }
 type Stretches = List<Stretch> where it.size <= 10
