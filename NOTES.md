@@ -37,6 +37,9 @@ None.
 - A later header, with an earlier one's first name or with the columns reordered, applies to the lines
   after it. After one that's unreadable, lines are reported and not charted, and the screen says so,
   until it's mended or another follows.
+- A header that's run on from half a line is taken to begin as early as it can, after the line's last
+  number. So `2time,cycle time,bore` repeats the columns `cycle time,bore`, and charting goes on. If the
+  first name is blank, such a header may begin at any comma.
 - Lines may end in LF, CR LF or CR.
 - A baseline of under 20 points, or with alarms of its own, is allowed after a warning.
 - A feature that doesn't vary in the baseline keeps the limits that it had, if any.

@@ -51,11 +51,23 @@ unreadable header. That's any other line for which all of these hold:
 - A cell after the first is exactly a known feature's name.
 - The cells after the first aren't just the columns in force, in order.
 
-So a message such as `WARNING,length,not seated` counts too. After an unreadable header the screen
-says NOT CHARTING, and lines are only reported. To get going again, mend that line: give a header the
-first name that the file began with, or put `# ` before a message. The lines after it are then charted.
-Or add a good header at the end of the file, to chart from there on. A header with only new names
-can't be told from a misread, so it's reported and the old columns still apply.
+So a message such as `WARNING,length,not seated` counts too.
+
+A gauge that stops in mid-line may run its next header on from that, as in `08:43,2time,length,depth`. So
+an unreadable line also counts as an unreadable header, and adds no sample, if it ends in an earlier
+header's first name, a comma and further cells, where:
+- None of those cells is a number.
+- One is exactly a known feature's name.
+- They aren't just the columns in force, in order.
+
+But a line that starts with # stays a comment, even with a header run on from it. That header is missed,
+and the old columns still apply.
+
+After an unreadable header the screen says NOT CHARTING, and lines are only reported. To get going
+again, mend that line: give a header the first name that the file began with, or put `# ` before a
+message. The lines after it are then charted. Or add a good header at the end of the file, to chart from
+there on. A header with only new names can't be told from a misread, so it's reported and the old
+columns still apply.
 
 Baselines, phases and notes are saved as you make them, in gauge.csv.notes.json beside the file, or where
 `--notes NOTES` says. If that's the gauge's file, whether or not it exists, the program won't start,
@@ -176,8 +188,8 @@ Each part says what's proved for any input, and then what's only tested. Three l
 by the last header that was recognized. A row with a cell that's neither blank nor a number is reported.
 Each reading is then on its feature's chart once, at its own sample, and nothing else is. Only tested:
 following the file, that each line is read or reported, splitting a line into cells and numbers, and
-recognizing a header, whole or damaged. A header that's missed puts readings on the wrong charts, and
-REVIEWS.md has a case.
+recognizing a header, whole or damaged. A header that's missed puts readings on the wrong charts, as one
+that's run on from a comment can.
 
 **Limits.** The baseline that's offered is made of just the points from one marked end to the other, and
 gives limits whenever they vary. Its center is their mean. The limits are 2.66 mean moving ranges from

@@ -145,6 +145,10 @@ fn Reader.read_line(edit self, text: Str) -> Row? {
       fail Unreadable { reason: "it may be a header, but doesn't start with \"{@first_names[0]}\"" }
     }
 
+    if @ends_in_header(header, cells) {
+      fail Unreadable { reason: "it ends in a header with other columns" }
+    }
+
     if @bad_header_line is some(line) {
       fail Unreadable { reason: "it comes after the unreadable header on line {line}" }
     }
@@ -172,6 +176,23 @@ fn Reader.is_bad_header(self, text: Str) -> Bool {
   (not cells[0].is_empty() and @first_names.has(cells[0]))
     or @ends_in_new_order(header, cells)
     or @may_be_header(header, cells)
+    or @ends_in_header(header, split_cells(text) catch _ { split_from_end(text) })
+}
+
+// Whether a header with other columns was run on from half a line, as in 08:43,2time,length,depth.
+// It's taken to begin as early as it can, since a name such as "cycle time" could pass for its
+// start.
+fn Reader.ends_in_header(self, header: Header, cells: [Text]) -> Bool {
+  last_number = cells.find_last_where(cell => cell.to_float() is not none) else 0
+  rest = cells[last_number..]
+  joint = rest.find_where(cell => @first_names.any(name => cell.ends_with(name))) else return false
+  @are_other_columns(header, rest[joint + 1..])
+}
+
+// One of these is a known feature, and they aren't just the columns in force, in order.
+fn Reader.are_other_columns(self, header: Header, names: [Text]) -> Bool {
+  names.any(name => @feature_names.has(name))
+    and names != header.features.map(feature => @feature_names[feature])
 }
 
 // A line such as Time,length,depth may be a header with other columns, or a gauge's message. So
@@ -181,8 +202,7 @@ fn Reader.may_be_header(self, header: Header, cells: [Text]) -> Bool {
   names.size == header.features.size
     and not cells.any(cell => cell.to_float() is not none)
     and time_in(cells[0]) is none
-    and names.any(name => @feature_names.has(name))
-    and names != header.features.map(feature => @feature_names[feature])
+    and @are_other_columns(header, names)
 }
 
 // Whether the last cells name a feature for each column, and not just those that are in force.
@@ -196,6 +216,22 @@ fn split_cells(text: Str) -> List<Text> {
   rows = csv.rows(text, ',') catch _ { fail Unreadable { reason: "it has a stray quote" } }
   cells = rows.first() else fail Unreadable { reason: "it has no cells" }
   cells.map(cell => Text(cell.trim()))
+}
+
+// Half a line may have left a quote open, so this pairs quotes from the end of the line.
+fn split_from_end(text: Str) -> List<Text> {
+  var pieces = List<Str>(), end = text.size, is_quoted = false
+  for at, byte in reverse text.bytes {
+    if byte == '"' { is_quoted = not is_quoted }
+    if byte == ',' and not is_quoted {
+      pieces.push(text[at + 1..end])
+      end = at
+    }
+  }
+
+  (text[..end].split(',').list() + pieces.reversed()).map(piece => split_cells(piece)[0] catch _ {
+    Text(piece.trim_chars(quoting))
+  })
 }
 
 fn Reader.read_header(edit self, cells: [Text]) {

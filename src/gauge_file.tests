@@ -100,6 +100,23 @@ test "just the lines that may be headers stop the charts" {
   }
 }
 
+test "a header that's run on stops the charts just if it has a known feature, and no number" {
+  (end, stops) = each(
+    ("2old,b,c", true),  // Any earlier header's first name will do.
+    ("2time,b", true),
+    ("2time,b,", true),
+    (`2time,b,c 1/2"`, true),
+    ("2time,7,3time,b,c", true),
+    ("2time,a,b", false),
+    ("2time,B,c", false),
+    ("2time,b,7", false),
+    ("2Time,b,c", false),
+  )
+  var reader = Reader.new()
+  rows = reader.feed("old,b,a\ntime,a,b\n08:00,{end}\n08:01,1,2\n")
+  expect rows.is_empty() == stops and (reader.bad_header_line == 3) == stops
+}
+
 test "a misread that ends in the first column's name doesn't stop the charts" {
   expect summary("part,bore,length\n1,10,40\n2,no part,no part\n3,11,41\n") == [
     "2 1: bore=10.0 length=40.0",
