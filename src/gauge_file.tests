@@ -54,6 +54,13 @@ test "measurements aren't taken for a header" {
   expect summary("n,a,a\n") == ["1! the header has two columns with the same name"]
 }
 
+test "nor is a misread, after a header that was refused" {
+  misread = "{each("2027-01-06 08:02:00", "2")},ERR,BAD"
+  var reader = Reader.new()
+  rows = reader.feed("time,1,2\n2027-01-06 08:01:00,10,40\n{misread}\n2027-01-06 08:03:00,11,41\n")
+  expect reader.feature_names.is_empty() and rows.is_empty() and reader.problems.size == 4
+}
+
 test "a later header can reorder and add columns" {
   expect summary("n,a,b\n1,1,2\nn,c,b,a\n2,3,2,1\n")
     == ["2 1: a=1.0 b=2.0", "4 2: c=3.0 b=2.0 a=1.0"]
