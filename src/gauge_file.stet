@@ -45,6 +45,9 @@ pub type Reader {
   claim @feature_names.all_distinct(name => name)
   claim if @header is some(header) { are_columns(header.features, @feature_names.size) }
   claim if @is_after_cr { @unfinished.is_empty() }
+  // The columns never come from a part's line, for want of a header before it.
+  claim (@header is none) == @first_names.is_empty()
+  claim if @first_names.first() is some(name) { name.to_float() is none and time_in(name) is none }
 
 spec fn are_columns(features: [Size], feature_count: Int) -> Bool {
   features.all_distinct(feature => feature)
