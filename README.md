@@ -43,6 +43,7 @@ Each line is one part, so there are no subgroups. A file that changes other than
 replaced, and so does one that drops its oldest line as it adds another. It's read again, the cursor
 goes back to following, and a baseline that's being picked is canceled.
 
+A line whose first cell is a number, or a date and time, is never the file's first header. It's reported.
 A later header can change the columns, if it starts with an earlier header's first name, or names a
 known feature for each column. A line such as `Time,length,depth` may be one too, so it counts as an
 unreadable header. That's any other line for which all of these hold:
@@ -186,7 +187,8 @@ Each part says what's proved for any input, and then what's only tested. Three l
 
 **Readings.** Nothing after the last line ending is read. Each number in a row goes to its column's feature,
 by the last header that was recognized. A row with a cell that's neither blank nor a number is reported.
-Each reading is then on its feature's chart once, at its own sample, and nothing else is. Only tested:
+Each reading is then on its feature's chart once, at its own sample, and nothing else is. The first header
+doesn't start with a number, or with what's taken for a date and time. Only tested:
 following the file, that each line is read or reported, splitting a line into cells and numbers, and
 recognizing a header, whole or damaged. A header that's missed puts readings on the wrong charts, as one
 that's run on from a comment can.

@@ -249,7 +249,10 @@ fn Reader.read_header(edit self, cells: [Text]) {
   claim (old @feature_names).is_prefix_of(@feature_names)
 
   names = cells[1..]
-  if names.is_empty() or names.any(name => name.is_empty() or name.to_float() is not none) {
+  is_part = @header is none and (cells[0].to_float() is not none or time_in(cells[0]) is not none)
+  if is_part
+      or names.is_empty()
+      or names.any(name => name.is_empty() or name.to_float() is not none) {
     fail Unreadable { reason: "expected a header that names each column, such as time,bore,length" }
   }
 
