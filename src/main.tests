@@ -748,6 +748,36 @@ test "a report replaces one that a spreadsheet has saved again" with scenarios {
   })
 }
 
+test "the selected feature stays selected and zoomed when the file is replaced" with scenarios {
+  scenarios.run(main, autostart: false, () => {
+    write_tool_change()
+    lines = "{measurements()}2027-01-06 08:43:00,20,50\n"
+    write_file("gauge.csv", lines)
+    watcher = start("gauge.csv")
+    press(watcher, "\x1b[Bz")
+    trimmed = lines.replace("2027-01-06 08:01:00,10,40\n", "")
+    write_file("gauge.csv", "{trimmed}2027-01-06 08:44:00,21,50\n")
+    expect shows(watcher, "length 50 at 2027-01-06 08:44:00") and shows(watcher, "moving range")
+    press(watcher, "cburr\rr\r")
+    expect scenarios.read_file("alarms.csv")
+      == tool_change_report
+        + "2027-01-06 08:43:00,length,50,,L,burr\n"
+        + "2027-01-06 08:43:00,length,50,,J,burr\n"
+
+    _ = take_away("gauge.csv")
+    expect shows(watcher, "Waiting for gauge.csv")
+    if each(false, true) {
+      write_file("gauge.csv", "")
+      expect shows(watcher, "No measurements yet")
+    }
+
+    write_file("gauge.csv", "time,depth,bore,length\n2027-01-06 09:00:00,5,20,40\n")
+    expect shows(watcher, "length 40 at 2027-01-06 09:00:00") and shows(watcher, "moving range")
+    write_file("gauge.csv", "time,depth,bore\n2027-01-06 09:01:00,6,20\n")
+    expect shows(watcher, "depth 6 at 2027-01-06 09:01:00")
+  })
+}
+
 fn link(name: Path, target: Path) {
   scenarios.main_host().edit_disk(disk => with Fs, Disk, FileInfo, FileControl = edit disk {
     file_details.make_symlink(target, name) catch e { panic("{e}") }
