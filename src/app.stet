@@ -132,7 +132,13 @@ pub fn App.receive(edit self, update: Update) {
       }
   }
 
-  claim @draft == old @draft
+  // Whatever the file does, the selected feature stays selected so long as the file has it.
+  claim if (old @production.features).get(old @selected) is some(was)
+      and @production.features.any(feature => feature.name == was.name) {
+    @production.features.get(@selected) is some(now) and now.name == was.name
+  }
+
+  claim @draft == old @draft and @is_zoomed == old @is_zoomed
 
   @file_trouble = none
   match update {

@@ -117,6 +117,43 @@ test "a replaced file starts the charts again" {
   expect screen.contains("depth 5 at Q1") and screen.contains("replaced or edited")
 }
 
+type Gauged = bore | length | depth
+type Header = List<Gauged> where it.size <= 3
+type FileEvent = replace(Header) | add(Header) | select_next
+
+test "a feature stays selected until a file has others and not that one" (events: List<FileEvent>) {
+  var bench = Bench.new(""), in_file = List<Text>(), selected: Text? = none
+  for event in events {
+    if event is :replace(columns) | :add(columns) {
+      names = Set.of(columns.map(column => Text(column.name))).keys()
+      lines = if names.is_empty() {
+        ""
+      } else {
+        "n,{names.join(",")}\nP{",1".repeat(names.size)}\n"
+      }
+
+      if event is :replace(_) {
+        in_file.clear()
+        bench.replace_file(lines)
+      } else {
+        bench.append(lines)
+      }
+
+      for name in names { in_file.push_unique(name) }
+    }
+
+    if in_file.is_empty() { continue }
+    var at = in_file.find_where(name => name == selected) else 0
+    if event is :select_next {
+      at = (at + 1) % in_file.size
+      bench.app.move_selection(1)
+    }
+
+    selected = in_file[at]
+    expect bench.app.feature().name == selected
+  }
+}
+
 // Twenty good samples, which have been made the baseline. The bore's limits are 9.468 and 10.532.
 fn with_baseline() -> Bench {
   var bench = Bench.new(header + steady(1, 20))
