@@ -25,6 +25,7 @@ None.
 13. I'm told that a report was written only if all of it was.
 14. A report replaces nothing but an earlier report.
 15. A baseline sets the limits of only the phase that its points are in, whichever copy started that phase.
+16. Reading the file again never changes the selected feature, so long as the file has it.
 
 ## Other rules
 - A phase with no limits is charted, but raises no alarms, and its title says so.

@@ -41,7 +41,9 @@ gives each one's number and reason.
 
 Each line is one part, so there are no subgroups. A file that changes other than by growing counts as
 replaced, and so does one that drops its oldest line as it adds another. It's read again, the cursor
-goes back to following, and a baseline that's being picked is canceled.
+goes back to following, and a baseline that's being picked is canceled. The selected feature stays
+selected by name, and zoomed if it was, even if the file is missing or empty in between. If the new file
+has features but not that one, its first is selected.
 
 A line whose first cell is a number, or a date and time, is never the file's first header. It's reported.
 A later header can change the columns, if it starts with an earlier header's first name, or names a
@@ -234,7 +236,8 @@ merges, that the later baseline, name or removal is the one kept, and files that
 **The screen.** Each point in view on an individuals chart is passed on for drawing with its own value.
 It's given a letter if it raised an alarm and not otherwise, in lower case if it has a note. Any other
 point with a note is given a `*`, and every point beyond a limit has some mark. The current sample is in
-view if there's room for one. Only tested: which letter it is, drawing the points, limits, dividers and
+view if there's room for one. Reading the file keeps the selected feature and the zoom, unless the file has
+others and not that one. Only tested: that the first is selected then, which letter it is, drawing the points, limits, dividers and
 labels, the scale, the moving range chart, the dialogs, and which key does what.
 
 **Reports.** A report is made from each alarm that the rules call for, once, and no others, by sample and

@@ -55,6 +55,8 @@ pub type App {
   pub readonly mode: Mode = :browsing,
   // The feature that the keys act on.
   pub readonly selected: Size = 0,
+  // The feature to select again, once a file that has been replaced names its features.
+  reselect: Text? = none,
   // The sample that's being looked at, or none while the charts follow the newest one.
   pub readonly cursor: Size? = none,
   sample_width: SampleWidth = 2,
@@ -118,7 +120,7 @@ pub fn App.receive(edit self, update: Update) {
   claim if update is not :replaced(_) {
     @production.has_grown_from(old @production)
       and @mode == old @mode
-      and @selected == old @selected
+      and (@selected == old @selected or (old @production.features).is_empty())
       and @cursor == old @cursor
   }
 
@@ -133,9 +135,11 @@ pub fn App.receive(edit self, update: Update) {
   }
 
   // Whatever the file does, the selected feature stays selected so long as the file has it.
-  claim if (old @production.features).get(old @selected) is some(was)
-      and @production.features.any(feature => feature.name == was.name) {
-    @production.features.get(@selected) is some(now) and now.name == was.name
+  // That's remembered while it has none.
+  claim if old @selected_name() is some(name)
+      and (@production.features.is_empty()
+        or @production.features.any(feature => feature.name == name)) {
+    @selected_name() == name
   }
 
   claim @draft == old @draft and @is_zoomed == old @is_zoomed
@@ -147,7 +151,7 @@ pub fn App.receive(edit self, update: Update) {
     :replaced(contents) => {
       // No position in the old file means anything in the new one. These dialogs have none.
       if @mode is not :noting(_, _, _) | :naming(_) | :scoping(_) | :reporting { @close() }
-      (@selected, @cursor) = (0, none)
+      (@reselect, @cursor) = (@selected_name(), none)
       @production = Production.new(@production.baselines, @production.phases)
       @pinboard.unpin_all()
       @feed(contents)
@@ -157,11 +161,22 @@ pub fn App.receive(edit self, update: Update) {
 }
 
 fn App.feed(edit self, bytes: [u8]) {
-  first_new = @production.samples.size
+  (first_new, had_features) = (@production.samples.size, not @production.features.is_empty())
   spec before = @production
   @production.feed(bytes)
   proof @pinboard.outlives_growth(before, @production)
   @pinboard.search(@production, first_new)
+  if not had_features {
+    @selected = @production.features.find_where(feature => feature.name == @reselect) else 0
+  }
+}
+
+fn App.selected_name(self) -> Text? {
+  if @production.features.is_empty() {
+    @reselect
+  } else {
+    @production.features.get(@selected)?.name
+  }
 }
 
 // The sample under the cursor, or else the newest.
