@@ -1,7 +1,7 @@
 // Types into the built program, PROGRAM, on a terminal of its own, as it follows a real file of a
 // million samples. Then starts it again, to see that the limits and the note are still there.
-// Then does the same with phases, on a million samples that have times, and writes a report of a
-// million alarms.
+// Then does the same with phases, on a million samples that have times, writes a report of a
+// million alarms, and times a million samples with 10,000 notes.
 import exec
 import io
 import net
@@ -20,6 +20,16 @@ fn wait_for(terminal: net.Conn, edit screen: tui.Pane, text: Str) {
 
 // Each step is what the gauge adds, the keys to type, and the text that should then appear.
 fn run_session(steps: [(Str, Str, Str)]) {
+  with_program((terminal, edit screen) => {
+    for (added, keys, expected) in steps {
+      if not added.is_empty() { io.open_to_write("gauge.csv").add(added) }
+      terminal.add(keys.bytes)
+      wait_for(terminal, edit screen, expected)
+    }
+  })
+}
+
+fn with_program<E>(play: fn(net.Conn, edit tui.Pane) fails E) {
   program = settings.program("PROGRAM") else panic("PROGRAM isn't set")
   options = exec.Start {
     input: :terminal,
@@ -32,11 +42,7 @@ fn run_session(steps: [(Str, Str, Str)]) {
   :started(child) = exec.start("{program} gauge.csv", options) else panic("it didn't start")
   terminal = Exec.stream(child, :input) else panic("it has no terminal")
   var screen = tui.Pane.new(80, 24, 0)
-  for (added, keys, expected) in steps {
-    if not added.is_empty() { io.open_to_write("gauge.csv").add(added) }
-    terminal.add(keys.bytes)
-    wait_for(terminal, edit screen, expected)
-  }
+  play(terminal, edit screen)
 
   // Read to the end, since it can't end while the terminal's buffer is full.
   terminal.add("q".bytes)
@@ -66,6 +72,7 @@ fn main() {
   ])
   try_phases()
   try_report()
+  try_many_notes()
 }
 
 // The last 25 bores are 10 larger.
@@ -112,4 +119,47 @@ fn try_report() {
   ])
   if io.read_text("alarms.csv") != expected { panic("the report is wrong") }
   if io.read_text("gauge.csv") != lines { panic("the gauge's file was changed") }
+}
+
+fn label_of(sample: Int) -> Text {
+  time.format(Moment.from_ms(1_800_000_000_000 + sample * 15_000))
+}
+
+fn save_million_from(first: Int) {
+  lines = List.filled_by(1_000_000, at => "{label_of(first + at)},{10 + (first + at) % 2}\n")
+  io.save("gauge.csv", "time,bore\n{lines.join("")}")
+}
+
+// Each of these takes about a second, and the rest of the limit is for a slow or busy machine.
+fn wait_briefly_for(terminal: net.Conn, edit screen: tui.Pane, text: Str) {
+  began = Clock.monotonic()
+  wait_for(terminal, edit screen, text)
+  taken = Clock.monotonic() - began
+  if taken > 15s { panic("it took {taken} to show {text}") }
+}
+
+// Every hundredth sample has a note, which is its number.
+fn try_many_notes() {
+  notes = List.filled_by(10_000, at => {
+    sample = (at + 1) * 100
+    measurement = `{"feature":"bore","label":"` + label_of(sample) + `","value":10}`
+    `{"measurement":` + measurement + `,"text":"` + "sample {sample}." + `"}`
+  })
+
+  io.save("gauge.csv.notes.json", `{"baselines":{},"notes":[` + notes.join(",") + "]}")
+  save_million_from(1)
+  with_program((terminal, edit screen) => {
+    wait_briefly_for(terminal, edit screen, "Note: sample 1000000.")
+    wait_for(terminal, edit screen, "1,000,000 samples  gauge.csv")
+
+    save_million_from(2)
+    wait_briefly_for(terminal, edit screen, "bore 11 at {label_of(1_000_001)}")
+    terminal.add("\x1b[H{"\x1b[C".repeat(98)}".bytes)
+    wait_briefly_for(terminal, edit screen, "Note: sample 100.")
+    wait_for(terminal, edit screen, "bore 10 at {label_of(100)} (line 100)")
+    wait_for(terminal, edit screen, "1,000,000 samples  gauge.csv")
+
+    save_million_from(3_000_000)
+    wait_briefly_for(terminal, edit screen, "10,000 notes elsewhere")
+  })
 }
