@@ -561,6 +561,49 @@ test "notes from an earlier file don't slow each new line of a long one" {
   expect app.production.samples.size == 105_000 and app.pinboard.pins.all(pin => pin.place is none)
 }
 
+type Labels = dated | numbered | all_alike
+type Arrival = at_start | replaced | in_halves | notes_last
+
+fn Labels.of(self, part: Int) -> Text {
+  match self {
+    :dated => "2027-01-06 08:00:00.{part}"
+    :numbered => "P{part}"
+    :all_alike => "P"
+  }
+}
+
+// This fails by running out of time too, if the work is that of the notes times the samples.
+test "many notes are soon placed in a long file, however it's labeled and arrives" {
+  (labels, arrival, count) = (each(Labels.all), each(Arrival.all), 100_000)
+
+  // Every fifth part has a note, and so do as many that are yet to come.
+  parts = List.filled_by(count / 5 * 2, at => at * 5 + 5)
+  notes = parts.map(part => {
+    measurement = anchors.Anchor {
+      feature: "bore",
+      label: labels.of(part),
+      value: 10,
+      preceding: List.filled(if labels is :dated { 0 } else { 5 }, 10),
+      repeat: if labels is :all_alike { part - 5 } else { 0 },
+    }
+
+    notebook.Note { measurement, text: "burr" }
+  })
+
+  saved = Notebook { baselines: Map(), notes }
+  contents = concat(["part,bore\n", List.filled_by(count, at => "{labels.of(at)},10\n").join("")])
+  var app = App.new("gauge.csv", if arrival is :notes_last { Notebook.new() } else { saved })
+  half = if arrival is :in_halves { contents.size / 2 } else { 0 }
+  app.receive(:grown(copy contents[..half]))
+  app.receive(
+    if arrival is :replaced { :replaced(contents) } else { :grown(copy contents[half..]) }
+  )
+  if arrival is :notes_last { app.restore(saved) }
+  for at, part in parts {
+    expect app.pinboard.shown_place(at)?.sample == if part < count { some(part) } else { none }
+  }
+}
+
 test "? shows the keys and the marks" {
   var bench = Bench.new("")
   screen = bench.press("?")
