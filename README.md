@@ -262,7 +262,7 @@ written, and the rest of the practice line.
 
 Plain models check the alarms, the phases, the reader, the follower, and what's drawn over a shift with
 edits and restarts. test/run.stet runs the built program on a million samples, with and without phases,
-and writes a report of a million alarms.
+writes a report of a million alarms, and times a million samples with 10,000 notes.
 
 ## The code
 

@@ -35,6 +35,29 @@ fn opening(feature: Feature, point: Size) -> [Value] {
   feature.chart.values.first_items(if is_needed { opening_count } else { 0 })
 }
 
+// Just what it remembers of its own point and those before, which all that fit it have in common.
+fn Anchor.bare(self) -> Anchor { Anchor { ..self, opening: [], repeat: 0 } }
+
+// The one bare anchor that fits this point.
+fn bare_anchor(feature: Feature, point: Size) -> Anchor {
+  proved require point < feature.samples.size
+  claim every anchor: Anchor {
+    (anchor.bare() == result) == describes(anchor.bare(), feature, point)
+  }
+
+  Anchor {
+    feature: feature.name,
+    label: feature.samples[point].label,
+    value: feature.chart.values[point],
+    preceding: preceding(feature, point),
+  }
+}
+
+// Whether the feature fits what the anchor remembers of it as a whole.
+fn Anchor.may_be_in(self, feature: Feature) -> Bool {
+  feature.name == @feature and feature.chart.values.first_items(@opening.size) == @opening
+}
+
 // Whether the point fits the anchor, leaving aside which repeat it is.
 pub fn Anchor.fits(self, feature: Feature, point: Size) -> Bool {
   proved require point < feature.samples.size
@@ -42,23 +65,15 @@ pub fn Anchor.fits(self, feature: Feature, point: Size) -> Bool {
 
   feature.chart.values[point] == @value
     and feature.samples[point].label == @label
-    and feature.name == @feature
     and preceding(feature, point) == @preceding
-    and feature.chart.values.first_items(@opening.size) == @opening
+    and @may_be_in(feature)
 }
 
 pub fn of_point(feature: Feature, point: Size) -> Anchor {
   require point < feature.samples.size
   claim names(result, feature, point) and remembers_all(result, feature, point)
 
-  var anchor = Anchor {
-    feature: feature.name,
-    label: feature.samples[point].label,
-    value: feature.chart.values[point],
-    preceding: preceding(feature, point),
-    opening: opening(feature, point),
-  }
-
+  anchor = Anchor { ..bare_anchor(feature, point), opening: opening(feature, point) }
   var repeat: Size = 0
   for earlier in 0..point {
     invariant repeat == fits_before(anchor, feature, earlier)
@@ -80,37 +95,81 @@ pub fn Anchor.caught_up(self, feature: Feature, point: Size) -> Anchor {
   Anchor { ..self, opening: opening(feature, point) }
 }
 
-pub fn Anchor.find(self, feature: Feature) -> Size? {
-  // It finds the measurement if that's there, and never another.
-  claim if result is some(found) { names(self, feature, found) }
-  claim every point in 0..feature.samples.size {
-    if names(self, feature, point) { result == point }
+// Finds the measurements that these anchors name. It reads the points once for them all, since
+// there may be thousands of each. Those that were complete before the point `start` may be left
+// out.
+pub fn find_all(anchors: [Anchor], feature: Feature, start: Size) -> Map<Anchor, Size> {
+  // It finds each measurement if that's there, and never another.
+  claim every anchor, found in result { names(anchor, feature, found) }
+  claim every anchor in anchors {
+    every point in 0..feature.samples.size {
+      if names(anchor, feature, point) and last_remembered(anchor, point) >= start {
+        result.get(anchor) == point
+      }
+    }
   }
 
-  var repeat: Size = 0
-  for point in 0..feature.samples.size {
-    invariant repeat == fits_before(self, feature, point) and repeat <= @repeat
-
-    if not @fits(feature, point) { continue }
-    if repeat == @repeat { return point }
-    repeat += 1
+  possible = anchors.filter(anchor => anchor.may_be_in(feature))
+  prove every anchor in anchors {
+    every point in 0..feature.samples.size {
+      if names(anchor, feature, point) { possible.has(anchor) }
+    }
   }
 
-  none
+  var found = Map<Anchor, Size>()
+  if possible.is_empty() or (start > 0 and not may_end_from(possible, feature, start)) {
+    return found
+  }
+
+  points = fitting_points(possible, feature, 0)
+  for at, anchor in possible {
+    invariant every done in possible[..at] {
+      every point in 0..feature.samples.size {
+        if names(done, feature, point) { found.get(done) == point }
+      }
+    }
+
+    proof counts_repeats(anchor, feature, feature.samples.size)
+    if points[anchor.bare()].get(anchor.repeat) is some(point) { found[anchor] = point }
+  }
+
+  found
 }
 
-// Whether the points from `start` on could complete what it remembers. This reads only those.
-pub fn Anchor.may_end_from(self, feature: Feature, start: Size) -> Bool {
-  claim every point in 0..feature.samples.size {
-    if names(self, feature, point) and last_remembered(self, point) >= start { result }
+// Whether the points from `start` on could complete what any of them remembers. This reads only
+// those, as reading every point is too slow to do as each line arrives.
+fn may_end_from(anchors: [Anchor], feature: Feature, start: Size) -> Bool {
+  claim every anchor in anchors {
+    every point in 0..feature.samples.size {
+      if names(anchor, feature, point) and last_remembered(anchor, point) >= start { result }
+    }
   }
 
-  if start < @opening.size <= feature.samples.size { return true }
+  anchors.any(anchor => start < anchor.opening.size)
+    or fitting_points(anchors, feature, start).any((_, points) => not points.is_empty())
+}
+
+// The points from `start` on that fit each of these, by its bare form.
+fn fitting_points(anchors: [Anchor], feature: Feature, start: Size) -> Map<Anchor, List<Size>> {
+  claim every anchor in anchors {
+    result.get(anchor.bare()) is some(found)
+      and are_fitting(found, anchor.bare(), feature, start, feature.samples.size)
+  }
+
+  labels = Set.of(anchors.map(anchor => anchor.label))
+  var points = Map.of(anchors, anchor => (anchor.bare(), List<Size>()))
   for point in start..feature.samples.size {
-    if @fits(feature, point) { return true }
+    invariant every anchor in anchors {
+      points.get(anchor.bare()) is some(found)
+        and are_fitting(found, anchor.bare(), feature, start, point)
+    }
+
+    // Most points can be ruled out without making an anchor.
+    if not labels.has(feature.samples[point].label) { continue }
+    if edit points.get(bare_anchor(feature, point)) is some(found) { found.push(point) }
   }
 
-  false
+  points
 }
 
 pub spec fn names(anchor: Anchor, feature: Feature, point: Int) -> Bool {
@@ -151,6 +210,45 @@ spec fn fits_before(anchor: Anchor, feature: Feature, end: Int) -> Int {
 
   if end == 0 { return 0 }
   fits_before(anchor, feature, end - 1) + if describes(anchor, feature, end - 1) { 1 } else { 0 }
+}
+
+// These are the points from `start` to `end` that fit. From the feature's first, each is at the
+// position that says which repeat it is.
+spec fn are_fitting(
+  points: [Size],
+  anchor: Anchor,
+  feature: Feature,
+  start: Int,
+  end: Int,
+) -> Bool {
+  require end <= feature.samples.size or end <= start
+
+  if start > 0 {
+    return every point in start..end {
+      if describes(anchor, feature, point) { not points.is_empty() }
+    }
+  }
+
+  points.size == fits_before(anchor, feature, max(end, 0))
+    and (every repeat, point in points {
+      point < end
+        and describes(anchor, feature, point)
+        and fits_before(anchor, feature, point) == repeat
+    })
+    and every point in 0..end {
+      if describes(anchor, feature, point) {
+        points.get(fits_before(anchor, feature, point)) == point
+      }
+    }
+}
+
+proof fn counts_repeats(anchor: Anchor, feature: Feature, end: Int) {
+  require anchor.may_be_in(feature) and 0 <= end <= feature.samples.size
+  claim every point in 0..=end {
+    fits_before(anchor, feature, point) == fits_before(anchor.bare(), feature, point)
+  }
+
+  if end > 0 { counts_repeats(anchor, feature, end - 1) }
 }
 
 // Whatever lines are added to the file, an anchor goes on naming the measurement that it named. It

@@ -85,11 +85,13 @@ pub fn Pinboard.set_notes(edit self, notes: [Note], production: Production) {
   claim @matches(production) and @notes() == notes
 
   known = Map.of(@pins, pin => (pin.note.measurement, pin.place))
+  new = notes.map(note => note.measurement).filter(anchor => not known.has(anchor))
+  found = places_of(new, production, 0)
   @pins = notes.map(note => {
     if known.get(note.measurement) is some(place) {
       Pin { note, place }
     } else {
-      Pin { note, place: place_of(note.measurement, production, 0) }
+      Pin { note, place: found.get(note.measurement) }
     }
   })
 
@@ -109,10 +111,10 @@ pub fn Pinboard.search(edit self, production: Production, first_new: Size) {
   proved require @matches_before(production, first_new)
   claim @matches(production) and @notes() == old @notes()
 
+  loose = @pins.filter_map(pin => if pin.place is none { pin.note.measurement } else { none })
+  found = places_of(loose, production, first_new)
   for edit pin in @pins {
-    if pin.place is none {
-      pin.place = place_of(pin.note.measurement, production, first_new)
-    }
+    if pin.place is none { pin.place = found.get(pin.note.measurement) }
   }
 
   @by_place = index(@pins)
@@ -131,17 +133,29 @@ fn index(pins: [Pin]) -> Map<Place, Size> {
   by_place
 }
 
-fn place_of(anchor: Anchor, production: Production, first_new: Size) -> Place? {
-  proved require is_not_before(anchor, production, first_new)
-  claim every place: Place { (result == place) == is_at(anchor, production, place) }
+fn places_of(sought: [Anchor], production: Production, first_new: Size) -> Map<Anchor, Place> {
+  proved require every anchor in sought { is_not_before(anchor, production, first_new) }
+  claim every anchor in sought {
+    every place: Place {
+      (result.get(anchor) == place) == is_at(anchor, production, place)
+    }
+  }
 
-  at = try production.features.find_where(feature => feature.name == anchor.feature)
-  feature = production.features[at]
+  var places = Map<Anchor, Place>()
+  for at, feature in production.features {
+    invariant every anchor, place in places { is_at(anchor, production, place) }
+    invariant every anchor in sought {
+      every place: Place {
+        if place.feature < at and is_at(anchor, production, place) { places.has(anchor) }
+      }
+    }
 
-  // `find` reads every point, which is too slow to do for each old note as each line arrives.
-  old_points = feature.points_before(first_new)
-  if old_points > 0 and not anchor.may_end_from(feature, old_points) { return none }
-  Place { sample: feature.samples[try anchor.find(feature)].index, feature: at }
+    for anchor, point in anchors.find_all(sought, feature, feature.points_before(first_new)) {
+      places[anchor] = Place { sample: feature.samples[point].index, feature: at }
+    }
+  }
+
+  places
 }
 
 // Of the notes that fit a measurement, this is the one that remembers most.
