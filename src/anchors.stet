@@ -110,12 +110,6 @@ pub fn find_all(anchors: [Anchor], feature: Feature, start: Size) -> Map<Anchor,
   }
 
   possible = anchors.filter(anchor => anchor.may_be_in(feature))
-  prove every anchor in anchors {
-    every point in 0..feature.samples.size {
-      if names(anchor, feature, point) { possible.has(anchor) }
-    }
-  }
-
   var found = Map<Anchor, Size>()
   if possible.is_empty() or (start > 0 and not may_end_from(possible, feature, start)) {
     return found
