@@ -150,6 +150,22 @@ test "whatever the links, a report is written just if it would be a file of its 
   }
 }
 
+test "another user's link is followed too, though no save would follow it there" {
+  io.make_folders("drop")
+  file_details.chmod("drop", 0o1777)
+  inspector = replace(edit Fs.user, 1234)
+  file_details.make_symlink("today.csv", "drop/g.csv")
+  Fs.user = inspector
+  expect save("drop/today.csv", header, "drop/g.csv", "drop/notes.json") fails Trouble { .. }
+  expect notebook.check_own_file("drop/today.csv", "drop/g.csv") fails Trouble { .. }
+}
+
+test "a link into a missing folder doesn't keep a report from being replaced" {
+  io.remove("line/gauge.csv")
+  file_details.make_symlink("../share/today.csv", "line/gauge.csv")
+  expect write("alarms.csv", "new") is none and io.read_text("line/alarms.csv") == "new"
+}
+
 test "whatever the links, the notes are refused just if they would be the gauge's file" (
   targets: [Name; 4],
   gauge_at: Name,
