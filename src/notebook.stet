@@ -2,6 +2,7 @@
 import file_details
 import io
 import json { Json }
+import system
 import ./anchors { Anchor }
 import ./baselines { Baseline }
 import ./history { Edit, Subject, has_news }
@@ -226,10 +227,27 @@ pub fn is_one_file(a: Path, b: Path) -> Bool {
   io.is_within(first, second) and io.is_within(second, first)
 }
 
-// Where a save would put the file, which `io.is_within` can't tell of a link to a missing one. No
-// save gets through a link that can't be followed, such as one into a missing folder.
+// Linux gives up after this many.
+const max_links = 40
+
+// Where a path leads, which `io.is_within` can't tell of a link to a missing file. `resolve_link`
+// won't do, as it refuses links that only the gauge may write through.
 fn destination(path: Path) -> Path {
-  file_details.resolve_link(path) catch _ { path }
+  var reached = path
+  for _ in 0..max_links {
+    if file_details.metadata(reached, follow: false)?.kind != :link { break }
+    reached = beside(reached, system.decode_file_name(file_details.link_target(reached)))
+  }
+
+  reached
+}
+
+// A relative name starts from the file's folder, and may lead anywhere.
+pub fn beside(file: Path, name: Str) -> Path {
+  if name.starts_with("/") { return system.any_path(name) }
+  whole = file.display()
+  folder = if whole.find_last('/') is some(slash) { whole[..slash + 1] } else { "" }
+  system.any_path(folder + name)
 }
 
 pub fn is_notes_file(contents: [u8]) -> Bool {

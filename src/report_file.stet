@@ -1,17 +1,11 @@
 // Writes a report where the inspector asks, unless that would replace anything but a report.
 import io
-import system
 import ./notebook { Trouble }
 import ./report
 
 // A relative name starts from the measurements' folder. The inspector typed it, so it may lead
 // anywhere.
-pub fn path_for(name: Str, gauge_path: Path) -> Path {
-  if name.starts_with("/") { return system.any_path(name) }
-  gauge = gauge_path.display()
-  folder = if gauge.find_last('/') is some(slash) { gauge[..slash + 1] } else { "" }
-  system.any_path(folder + name)
-}
+pub fn path_for(name: Str, gauge_path: Path) -> Path { notebook.beside(gauge_path, name) }
 
 // Returns once all of the text is safely on the disk. The file never has just a part of it.
 pub fn save(path: Path, text: Str, gauge_path: Path, notes_path: Path) {
