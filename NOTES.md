@@ -20,7 +20,7 @@ None.
 9. Every alarm is marked on its chart, and the keys that go between alarms skip none.
 10. A measurement is judged only by its own phase's limits, and no alarm spans two phases.
 11. Starting or removing a phase, or picking its baseline, moves no note. Before it and in later phases,
-    the limits and the alarms raised stay the same.
+    the limits and the alarms raised stay the same, apart from what another copy had already saved.
 12. A report has each alarm once, with its own cause, and no others.
 13. I'm told that a report was written only if all of it was.
 14. A report replaces nothing but an earlier report.

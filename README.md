@@ -187,13 +187,13 @@ Each part says what's proved for any input, and then what's only tested. Three l
 - The proofs of what's shown and reported are about the notes, baselines and phases that one running copy
   knows. Another copy may have saved newer ones.
 
-**Readings.** Nothing after the last line ending is read. Each number in a row goes to its column's feature,
-by the last header that was recognized. A row with a cell that's neither blank nor a number is reported.
-Each reading is then on its feature's chart once, at its own sample, and nothing else is. The first header
-doesn't start with a number, or with what's taken for a date and time. Only tested:
-following the file, that each line is read or reported, splitting a line into cells and numbers, and
-recognizing a header, whole or damaged. A header that's missed puts readings on the wrong charts, as one
-that's run on from a comment can.
+**Readings.** Nothing after the last line ending is read. Each number in a row goes to its column's
+feature, by the last header that was recognized. A row with a cell that's neither blank nor a number is
+reported. Each reading is then on its feature's chart once, at its own sample, and nothing else is. The
+first header doesn't start with a number, or with what's taken for a date and time. Only tested: following
+the file, that each line is read or reported, splitting a line into cells and numbers, and recognizing a
+header, whole or damaged. A header that's missed puts readings on the wrong charts, as one that's run on
+from a comment can.
 
 **Limits.** The baseline that's offered is made of just the points from one marked end to the other, and
 gives limits whenever they vary. Its center is their mean. The limits are 2.66 mean moving ranges from
@@ -208,9 +208,9 @@ about a doubtful baseline, and what you're told afterward.
 just that phase's limits and points. No alarm spans two phases. A phase can start at a sample just if its
 label's time is later than every earlier sample's. A new phase gets the saved limits of the one before it,
 and starting one where there's one with limits only renames it. Starting or removing a phase changes no
-note, and no other phase's saved name or limits. If it can't be saved, it changes nothing. Only tested: giving each sample
-the time in its label, the line that a refusal names, that a name isn't blank, that the alarms raised
-before a changed phase and in later ones stay the same, and the counts that `h` gives.
+note, and no other phase's saved name or limits. If it can't be saved, it changes nothing. Only tested:
+giving each sample the time in its label, the line that a refusal names, that a name isn't blank, that the
+alarms raised before a changed phase and in later ones stay the same, and the counts that `h` gives.
 
 **Alarms.** A phase with limits has one alarm for each run, drift, jump or stretch beyond a limit, raised
 at the first point that justifies it, and no others. No run or drift is missed, or raised again while it
@@ -237,8 +237,9 @@ merges, that the later baseline, name or removal is the one kept, and files that
 It's given a letter if it raised an alarm and not otherwise, in lower case if it has a note. Any other
 point with a note is given a `*`, and every point beyond a limit has some mark. The current sample is in
 view if there's room for one. Reading the file keeps the selected feature and the zoom, unless the file has
-others and not that one. Only tested: that the first is selected then, which letter it is, drawing the points, limits, dividers and
-labels, the scale, the moving range chart, the dialogs, and which key does what.
+others and not that one. Only tested: that its first is selected then, which letter a point gets, drawing
+the points, limits, dividers and labels, the scale, the moving range chart, the dialogs, and which key does
+what.
 
 **Reports.** A report is made from each alarm that the rules call for, once, and no others, by sample and
 then by feature. They're as many as are counted for the top line. Each is given its own point's label,

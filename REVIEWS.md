@@ -1,5 +1,9 @@
 # Reviews
 
+Each review describes the program as it was then. Bugs 1 to 4 have since been mended, except for a header
+that's run on from a comment. So have these gaps: a report that destroys data, a link to a missing file, and
+a second copy's old limits. The owner has decided to leave a cause such as `=1+1` as it is.
+
 ## 2027-01-06, at b13a5d0
 
 I ran the built program in a terminal, and found three bugs. These showed nothing else wrong:
