@@ -7,25 +7,25 @@ None.
 1. A phase's limits come from the baseline that I picked for it, or until then are a copy of those in
    force where it started, as they were saved then. Nothing moves them until an inspector picks another:
    not new measurements, not a restart, and not a new measurement file.
-2. Within a phase, no point beyond the limits, long run or steady drift goes by without an alarm.
-3. Within a phase, one continuing run is one alarm, raised at the first point that justifies it.
-4. A note is shown on the measurement that I wrote it for, after a restart too, unless one that
+2. Each phase is judged alone, by its own limits, and no alarm spans two. Within one, no point beyond the
+   limits, long run or steady drift goes by without an alarm, and one continuing run is one alarm, raised
+   at the first point that justifies it.
+3. A baseline sets the limits of only the phase that its points are in, whichever copy started that phase.
+   Neither that nor starting or removing a phase moves a note. Before the phase and in later ones, the
+   limits and the alarms raised stay the same, apart from what another copy had already saved.
+4. Each reading is charted once, on its own feature. A line that's half written or unreadable is never
+   charted as a measurement, and I'm told of it.
+5. Every alarm is marked on its chart, and the keys that go between alarms skip none.
+6. A note is shown on the measurement that I wrote it for, after a restart too, unless one that
    remembers more is. It's shown only on a measurement that fits all that it remembers.
-5. A note that I was told is saved is never lost. No save loses a note, a baseline, a phase or a
+7. A note that I was told is saved is never lost. No save loses a note, a baseline, a phase or a
    phase's limits that the program knew, unless an inspector changed or removed it.
-6. A line that's half written or unreadable is never charted as a measurement, and I'm told of it.
-7. The gauge's file is never changed, and notes are never written under its name. Even while files are
-   missing, no link lets notes become the gauge's file, or a report become either.
-8. Each reading is charted once, on its own feature.
-9. Every alarm is marked on its chart, and the keys that go between alarms skip none.
-10. A measurement is judged only by its own phase's limits, and no alarm spans two phases.
-11. Starting or removing a phase, or picking its baseline, moves no note. Before it and in later phases,
-    the limits and the alarms raised stay the same, apart from what another copy had already saved.
-12. A report has each alarm once, with its own cause, and no others.
-13. I'm told that a report was written only if all of it was.
-14. A report replaces nothing but an earlier report.
-15. A baseline sets the limits of only the phase that its points are in, whichever copy started that phase.
-16. Reading the file again never changes the selected feature, so long as the file has it.
+8. The gauge's file is never changed, notes are never written under its name, and a report replaces
+   nothing but an earlier report. Even while files are missing, no link lets notes become the gauge's
+   file, or a report become either.
+9. A report has each alarm once, with its own cause, and no others. I'm told that it was written only if
+   all of it was.
+10. Reading the file again never changes the selected feature, so long as the file has it.
 
 ## Other rules
 - A phase with no limits is charted, but raises no alarms, and its title says so.
