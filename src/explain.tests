@@ -1,15 +1,14 @@
 import ./amounts { Value }
-import ./baselines { Baseline }
 import ./feature { Sample }
 import ./phases
+import ./testing/stand_ins { baseline_with }
 
 const usual = Limits { center: 0, spread: 10.996, max_range: 12 }
 
 // Explains the alarms that stand at the last value. The samples are labeled P1, P2 and so on.
 fn reasons(values: [Value]) -> List<Text> {
   var measured = Feature.new("bore")
-  baseline = Baseline { limits: usual, first_label: "A", last_label: "B", count: 2 }
-  measured.divide([phases.first_span(baseline)])
+  measured.divide([phases.first_span(baseline_with(usual))])
   for index, value in values {
     measured.add(Frozen.of(Sample { index, line: index + 2, label: "P{index + 1}" }), value)
   }

@@ -3,6 +3,7 @@ import system { FakeDisk }
 import tasks
 import ./limits { Limits }
 import ./picks { Pick }
+import ./testing/stand_ins { baseline_with }
 
 with Fs, Disk, FileInfo, FileControl = FakeDisk.new()
 
@@ -40,7 +41,7 @@ test "a text that wasn't changed isn't added to someone else's newer one" {
 }
 
 test "limits read back exactly, and a baseline leaves the others alone" (limits: Limits) {
-  baseline = Baseline { limits, first_label: "P1", last_label: "P20", count: 20 }
+  baseline = baseline_with(limits)
   for name in ["bore", "length"] {
     _ = save(
       "notes.json",
@@ -82,13 +83,7 @@ test "a note that was saved outlives other writers, disk faults and a power cut"
 }
 
 test "a save that's cut short at any point harms nothing that was saved before" {
-  limits = Limits { center: 10, spread: 1, max_range: 2 }
-  baseline = Baseline { limits, first_label: "P1", last_label: "P20", count: 20 }
-  _ = save(
-    "notes.json",
-    :set_baselines(pick_at(shift_start, "bore", baseline), Map()),
-    Notebook.new(),
-  )
+  _ = save("notes.json", bore_from("P1"), Notebook.new())
   _ = write(1, "", "worn tool")
 
   Disk.power_loss_after = each(0..12)
@@ -101,7 +96,7 @@ test "a save that's cut short at any point harms nothing that was saved before" 
 
   Disk.restart(each(0..10))
 
-  expect load("notes.json").baselines.values() == [baseline]
+  expect load("notes.json").baselines.values() == [baseline_from("P1")]
   expect saved_texts() == ["worn tool", "cold start"]
     or (not is_saved and saved_texts() == ["worn tool"])
 }
@@ -164,11 +159,12 @@ const shift_start = "2027-01-06 08:00:00"
 const tool_change = Start { feature: "bore", time: "2027-01-06 08:23:00" }
 
 // A baseline is known by its first label.
+fn baseline_from(label: Str) -> Baseline {
+  baseline_with(Limits { center: 10, spread: 1, max_range: 2 }, label)
+}
+
 fn phase_from(name: Str, label: Str?, is_carried_over: Bool) -> Phase {
-  limits = Limits { center: 10, spread: 1, max_range: 2 }
-  baseline =
-    label.map(first => Baseline { limits, first_label: first, last_label: "P20", count: 20 })
-  Phase { name, baseline, is_carried_over }
+  Phase { name, baseline: label.map(first => baseline_from(first)), is_carried_over }
 }
 
 // This and `picking` come from a copy that shows the phase.
@@ -178,9 +174,8 @@ fn naming(name: Str, carried: Str?) -> Change {
 }
 
 fn picking(name: Str, label: Str) -> Change {
-  baseline = phase_from(name, label, false).baseline else panic("it has a label")
   shown = Map.of_pairs([(tool_change, phase_from(name, none, false))])
-  :set_baselines(pick_at(tool_change.time, "bore", baseline), shown)
+  :set_baselines(pick_at(tool_change.time, "bore", baseline_from(label)), shown)
 }
 
 // Each change comes a second later, from a copy that had the file as it was at the start. If
@@ -232,7 +227,7 @@ test "a phase with no limits gets those in force if it's started again, and not 
 
 test "a baseline is recorded as a change to just the phase that gets it" {
   known = save("notes.json", naming("a", "P1"), Notebook.new())
-  baseline = phase_from("", "P2", false).baseline else panic("it has a label")
+  baseline = baseline_from("P2")
   (from, expected) = each<(Text, List<Subject>)>(
     (tool_change.time, [:phase_baseline(tool_change)]),
     (shift_start, []),
@@ -273,9 +268,7 @@ fn Topic.text_in(self, notebook: Notebook) -> Text {
 }
 
 fn bore_from(label: Str) -> Change {
-  limits = Limits { center: 10, spread: 1, max_range: 2 }
-  baseline = Baseline { limits, first_label: label, last_label: "P20", count: 20 }
-  :set_baselines(pick_at(shift_start, "bore", baseline), Map())
+  :set_baselines(pick_at(shift_start, "bore", baseline_from(label)), Map())
 }
 
 fn Holder.expect_all_it_knows(self, changes: [Made], topic: Topic) {

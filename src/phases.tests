@@ -2,6 +2,7 @@
 import ./amounts { Value }
 import ./chart { Chart }
 import ./production { Production }
+import ./testing/stand_ins { baseline_with }
 
 type Second = Int where 0 <= it < 8
 type Level = Int where 0 <= it < 4
@@ -18,8 +19,7 @@ type History {
 }
 
 fn baseline_at(center: Level) -> Baseline {
-  limits = Limits { center: amounts.Amount(center), spread: 4, max_range: 3 }
-  Baseline { limits, first_label: "A", last_label: "B", count: 2 }
+  baseline_with(Limits { center: amounts.Amount(center), spread: 4, max_range: 3 })
 }
 
 fn start_at(second: Second) -> Start {

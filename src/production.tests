@@ -1,5 +1,6 @@
 import ./limits { Limits }
 import ./phases { Phase }
+import ./testing/stand_ins { baseline_with }
 
 test "a blank cell leaves a gap in just that feature" {
   var production = Production.new(Map())
@@ -197,8 +198,7 @@ type Stretches = List<Stretch> where it.size <= 10
 
 // Feature b mirrors a, but has blanks and phases.
 fn from_stretches(stretches: Stretches) -> Production {
-  limits = Limits { center: 0, spread: 5, max_range: 2 }
-  baseline = Baseline { limits, first_label: "", last_label: "", count: 20 }
+  baseline = baseline_with(Limits { center: 0, spread: 5, max_range: 2 })
   var lines = "time,a,b\n", later: Phases = Map(), value = 0
   for hour, stretch in stretches {
     for minute in 0..Int(stretch.length % 13) {

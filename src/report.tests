@@ -1,13 +1,12 @@
 import csv
 import ./anchors
-import ./baselines { Baseline }
 import ./limits { Limits }
 import ./notebook { Note }
+import ./testing/stand_ins { baseline_with }
 
 // Features a and b have limits of -5 and 5, and a step of over 2 is a jump.
 fn judged(contents: Str) -> Production {
-  limits = Limits { center: 0, spread: 5, max_range: 2 }
-  baseline = Baseline { limits, first_label: "", last_label: "", count: 20 }
+  baseline = baseline_with(Limits { center: 0, spread: 5, max_range: 2 })
   var production = Production.new(Map.of_pairs([("a", baseline), ("b", baseline)]))
   production.feed(contents)
   production
