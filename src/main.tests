@@ -1,7 +1,10 @@
 // These tests run the real main on a simulated machine, where waiting takes no time.
 import file_details
+
 import extra/tui
 import server/scenarios { HostProcess, becomes_true, run_command, start_command, write_file }
+import ./testing/gauge_lines { tool_change_file }
+import ./testing/keystrokes { down, home, picking, starting, to_sample }
 
 fn screen(process: HostProcess) -> Text {
   var pane = tui.Pane.new(80, 24, 0)
@@ -44,8 +47,6 @@ test "it says so if there's no terminal" with scenarios {
   })
 }
 
-const home = "\x1b[H"
-
 // As a baseline, this gives limits of 9.468 and 10.532.
 const good_production = "part,bore\nP1,10.1\nP2,9.9\nP3,10.1\nP4,9.9\n"
 
@@ -69,7 +70,7 @@ test "--notes is where the notes are saved and read, and nothing else is written
     first = start("gauge.csv --notes mine.json")
     first.type_text("b{home}b\rcchipped tool\rq")
     expect first.wait_for_exit(5s) == 0
-    expect scenarios.read_file("gauge.csv.notes.json") is none
+    expect scenarios.read_file(notes_file) is none
     expect scenarios.read_file("gauge.csv") == good_production
 
     second = start("gauge.csv --notes mine.json")
@@ -165,7 +166,7 @@ test "a notes file that goes missing is written again with all that it had" with
     first = start("gauge.csv")
     first.type_text("b{home}b\rcchipped tool\r")
     expect shows(first, "Note saved.")
-    scenarios.main_host().edit_disk(disk => _ = disk.files.swap_remove("gauge.csv.notes.json"))
+    _ = take_away(notes_file)
     first.type_text("{home}ccold start\rq")
     expect first.wait_for_exit(5s) == 0
 
@@ -194,11 +195,11 @@ fn work_a_shift() {
 test "the limits come back with a share that was down at the start" with scenarios {
   scenarios.run(main, autostart: false, () => {
     work_a_shift()
-    (lines, notes) = (take_away("gauge.csv"), take_away("gauge.csv.notes.json"))
+    (lines, notes) = (take_away("gauge.csv"), take_away(notes_file))
     watcher = start("gauge.csv")
     expect shows(watcher, "Waiting for gauge.csv")
 
-    write_file("gauge.csv.notes.json", notes)
+    write_file(notes_file, notes)
     write_file("gauge.csv", "{lines}P5,19\n")
     expect shows(watcher, "ALARM: above the upper limit")
   })
@@ -206,8 +207,8 @@ test "the limits come back with a share that was down at the start" with scenari
 
 test "whichever file is back first, the screen is as it is after an ordinary restart"
     with scenarios {
-  (gauge, notes) = ("gauge.csv", "gauge.csv.notes.json")
-  away: List<Text> = each([gauge], [notes], [gauge, notes], [notes, gauge])
+  gauge = "gauge.csv"
+  away: List<Text> = each([gauge], [notes_file], [gauge, notes_file], [notes_file, gauge])
   is_copied_slowly = each(false, true)
   scenarios.run(main, autostart: false, () => {
     work_a_shift()
@@ -221,7 +222,7 @@ test "whichever file is back first, the screen is as it is after an ordinary res
       scenarios.wait(1s)
       if is_copied_slowly {
         write_file(path, held[at].first_bytes(20))
-        if path == notes { expect shows(watcher, "isn't a notes file") }
+        if path == notes_file { expect shows(watcher, "isn't a notes file") }
         scenarios.wait(1s)
       }
 
@@ -239,25 +240,23 @@ fn write_thirty_parts() {
   write_file("gauge.csv", "part,bore\n{lines.join("")}")
 }
 
-fn go_to(sample: Int) -> Text { home + "\x1b[C".repeat(sample - 1) }
-
 fn press(process: HostProcess, keys: Str) {
   process.type_text(keys)
   scenarios.wait(1s)
 }
 
 fn write_note(process: HostProcess, sample: Int, text: Str) {
-  press(process, "{go_to(sample)}\r\x15{text}\r")
+  press(process, "{to_sample(sample)}\r\x15{text}\r")
 }
 
-fn pick_baseline(process: HostProcess, last: Int) { press(process, "{home}b{go_to(last)}b\r") }
+fn pick_baseline(process: HostProcess, last: Int) { press(process, "{picking(1, last)}\r") }
 
-fn back_up() -> Text { scenarios.read_file(notes_file) else panic("it was written") }
+fn saved_notes() -> Text { scenarios.read_file(notes_file) else panic("it was written") }
 
 // The notes on the first three samples, when there are none elsewhere.
 fn first_notes(process: HostProcess) -> List<Text> {
   List.filled_by(3, at => {
-    press(process, go_to(at + 1))
+    press(process, to_sample(at + 1))
     shown = screen(process)
     expect not shown.contains("elsewhere")
     Text((shown.cut_text("Note: ").1 else "").cut('\n').0.trim())
@@ -269,7 +268,7 @@ test "a backup that's put back while it runs loses no newer note" with scenarios
     write_thirty_parts()
     watcher = start("gauge.csv")
     write_note(watcher, 1, "one")
-    backup = back_up()
+    backup = saved_notes()
     write_note(watcher, 2, "two")
     write_file(notes_file, backup)
     write_note(watcher, 3, "three")
@@ -285,7 +284,7 @@ test "a backup that's put back undoes no rewording, removal or baseline" with sc
     pick_baseline(first, 20)
     write_note(first, 1, "chip")
     write_note(first, 2, "burr")
-    backup = back_up()
+    backup = saved_notes()
     write_note(first, 1, "chip in the chuck")
     write_note(first, 2, "")
     pick_baseline(first, 30)
@@ -304,7 +303,7 @@ test "the only note stays removed, though the program is then looking for notes"
     write_thirty_parts()
     watcher = start("gauge.csv")
     write_note(watcher, 1, "chip")
-    backup = back_up()
+    backup = saved_notes()
     write_note(watcher, 1, "")
     if is_away_first { _ = take_away(notes_file) }
     scenarios.wait(1s)
@@ -336,7 +335,7 @@ test "two inspectors at once lose none of each other's notes" with scenarios {
     first.type_text("cfrom Ann\r{home}cAnn again\rq")
     second.type_text("cfrom Bob\rq")
     expect first.wait_for_exit(5s) == 0 and second.wait_for_exit(5s) == 0
-    saved = scenarios.read_file("gauge.csv.notes.json") else ""
+    saved = saved_notes()
     expect ["from Ann", "Ann again", "from Bob"].all(text => saved.contains(text))
   })
 }
@@ -357,29 +356,14 @@ const notes_without_phases = """
   "repeat":0}},"at":"2027-01-06T10:43:53.721717Z","id":4033811902}]}
   """
 
-// Bore steps up by 10 at sample 23.
 fn write_tool_change() {
-  lines = List.filled_by(42, at => {
-    bore = if at == 20 {
-      14
-    } else {
-      at % 2 + if at < 22 { 10 } else { 20 }
-    }
-
-    "2027-01-06 08:{(at + 1).zero_pad(2)}:00,{bore},{40 + at % 2}\n"
-  })
-
-  write_file("gauge.csv", "time,bore,length\n{lines.join("")}")
+  write_file("gauge.csv", tool_change_file)
   write_file(notes_file, notes_without_phases)
 }
 
-fn measurements() -> Text {
-  scenarios.read_file("gauge.csv") else panic("it was written")
-}
+fn start_new_insert(process: HostProcess) { press(process, "{starting(23, "new insert")}o") }
 
-fn start_new_insert(process: HostProcess) { press(process, "{go_to(23)}snew insert\ro") }
-
-fn pick_new_limits(process: HostProcess) { press(process, "{go_to(23)}b{go_to(42)}bo") }
+fn pick_new_limits(process: HostProcess) { press(process, "{picking(23, 42)}o") }
 
 test "a notes file from before phases opens with the same alarms, and takes one" with scenarios {
   scenarios.run(main, autostart: false, () => {
@@ -408,14 +392,14 @@ test "a backup and a second copy lose no phase, limits or note" with scenarios {
     pick_new_limits(first)
     write_file(notes_file, notes_without_phases)
     write_note(first, 3, "coolant")
-    press(second, "\x1b[B{go_to(31)}snew bar\ro")
+    press(second, "{down}{starting(31, "new bar")}o")
 
     third = start("gauge.csv")
     expect shows(third, `bore  latest 21  "new insert"  baseline 20 points, 2027-01-06 08:23:00`)
     expect shows(third, "LCL 17.8") and shows(third, "UCL 23.2")
     expect shows(third, `length  latest 41  "new bar"  carried over`)
     expect first_notes(third) == ["", "", "coolant"]
-    press(third, go_to(21))
+    press(third, to_sample(21))
     expect shows(third, "Note: chip")
   })
 }
@@ -424,9 +408,9 @@ test "a backup undoes no renaming or removal of a phase" with scenarios {
   scenarios.run(main, autostart: false, () => {
     write_tool_change()
     first = start("gauge.csv")
-    press(first, "{go_to(23)}snew insert\r\r")
-    backup = back_up()
-    press(first, "sinsert 7\ro\x1b[Bx\r")
+    press(first, "{starting(23, "new insert")}\r")
+    backup = saved_notes()
+    press(first, "sinsert 7\ro{down}x\r")
     write_file(notes_file, backup)
     write_note(first, 3, "coolant")
 
@@ -477,7 +461,7 @@ test "a baseline across another copy's new phase sets no limits, and says why" w
     write_tool_change()
     (first, second) = (start("gauge.csv"), start("gauge.csv"))
     start_new_insert(first)
-    press(second, "{go_to(13)}b{go_to(32)}bo")
+    press(second, "{picking(13, 32)}o")
     expect shows(second, "Points are in several phases for bore. No limits were set.")
     for watcher in [second, start("gauge.csv")] {
       expect listed_limits(watcher) == ["7.8 to 13.2", "7.8 to 13.2"]
@@ -490,7 +474,7 @@ test "a new phase carries over the limits that another copy has set" with scenar
     write_tool_change()
     (first, second) = (start("gauge.csv"), start("gauge.csv"))
     pick_new_limits(first)
-    press(second, "{go_to(31)}snew bar\ro")
+    press(second, "{starting(31, "new bar")}o")
     for watcher in [second, start("gauge.csv")] {
       expect listed_limits(watcher) == ["17.8 to 23.2", "17.8 to 23.2"]
       expect shows(watcher, `"new bar"  carried over`)
@@ -502,8 +486,8 @@ test "a phase and a baseline that are saved at once end as if one had come first
   scenarios.run(main, autostart: false, () => {
     write_tool_change()
     copies = [start("gauge.csv"), start("gauge.csv")]
-    press(copies[0], "{go_to(23)}snew insert\r")
-    press(copies[1], "{go_to(23)}b{go_to(42)}b")
+    press(copies[0], starting(23, "new insert"))
+    press(copies[1], picking(23, 42))
     for at in each([0, 1], [1, 0]) { copies[at].type_text("oq") }
     for process in copies { expect process.wait_for_exit(10s) == 0 }
 
@@ -519,11 +503,11 @@ test "inspectors who start phases at once lose none of each other's" with scenar
   scenarios.run(main, autostart: false, () => {
     write_tool_change()
     copies = [start("gauge.csv"), start("gauge.csv"), start("gauge.csv")]
-    for at, process in copies { process.type_text("{go_to(30 + at)}stool {at}\r\rq") }
+    for at, process in copies { process.type_text("{starting(30 + at, "tool {at}")}\rq") }
     for process in copies { expect process.wait_for_exit(10s) == 0 }
     watcher = start("gauge.csv")
     for at in 0..copies.size {
-      press(watcher, go_to(30 + at))
+      press(watcher, to_sample(30 + at))
       expect screen(watcher).count("\"tool {at}\"") == 2
     }
   })
@@ -668,8 +652,10 @@ test "a report has the alarms that were raised while its dialog was open" with s
     write_tool_change()
     watcher = start("gauge.csv")
     press(watcher, "r")
-    lines = measurements()
-    write_file("gauge.csv", "{lines}2027-01-06 08:43:00,20,50\n2027-01-06 08:44:00,30,30\n")
+    write_file(
+      "gauge.csv",
+      "{tool_change_file}2027-01-06 08:43:00,20,50\n2027-01-06 08:44:00,30,30\n",
+    )
     expect shows(watcher, "8 alarms, 7 without a cause")
     press(watcher, "\r")
     expect scenarios.read_file("alarms.csv")
@@ -726,8 +712,8 @@ test "a report is refused over a file that isn't a report, which stays as it was
   name = each("other.csv", "cut.json", "empty.csv")
   scenarios.run(main, autostart: false, () => {
     write_tool_change()
-    write_file("other.csv", measurements())
-    write_file("cut.json", back_up().first_bytes(200))
+    write_file("other.csv", tool_change_file)
+    write_file("cut.json", saved_notes().first_bytes(200))
     write_file("empty.csv", "")
     before = all_files()
     watcher = start("gauge.csv")
@@ -751,10 +737,10 @@ test "a report replaces one that a spreadsheet has saved again" with scenarios {
 test "the selected feature stays selected and zoomed when the file is replaced" with scenarios {
   scenarios.run(main, autostart: false, () => {
     write_tool_change()
-    lines = "{measurements()}2027-01-06 08:43:00,20,50\n"
+    lines = "{tool_change_file}2027-01-06 08:43:00,20,50\n"
     write_file("gauge.csv", lines)
     watcher = start("gauge.csv")
-    press(watcher, "\x1b[Bz")
+    press(watcher, "{down}z")
     trimmed = lines.replace("2027-01-06 08:01:00,10,40\n", "")
     write_file("gauge.csv", "{trimmed}2027-01-06 08:44:00,21,50\n")
     expect shows(watcher, "length 50 at 2027-01-06 08:44:00") and shows(watcher, "moving range")
@@ -796,7 +782,7 @@ test "a report doesn't become a missing gauge's file, whose name is a link" with
 test "a report doesn't become a missing notes file, whose name is a link" with scenarios {
   scenarios.run(main, autostart: false, () => {
     write_file("gauge.csv", good_production)
-    link("gauge.csv.notes.json", "alarms.csv")
+    link(notes_file, "alarms.csv")
     watcher = start("gauge.csv")
     press(watcher, "r\r")
     expect all_files().size == 1 and shows(watcher, "NOT SAVED: alarms.csv is the notes file")

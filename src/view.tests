@@ -4,6 +4,12 @@ import json
 import ./amounts
 import ./anchors
 import ./production
+import ./testing/gauge_lines {
+  dated_file, dated_lines, tool_change_bores, tool_change_file, tool_change_lines,
+}
+import ./testing/keystrokes {
+  down, home, left, page_down, page_up, picking, right, starting, to_sample, up,
+}
 
 type Bench {
   app: App,
@@ -53,14 +59,6 @@ fn steady(first: Int, count: Int) -> Text {
 
   lines
 }
-
-const left = "\x1b[D"
-const right = "\x1b[C"
-const down = "\x1b[B"
-const up = "\x1b[A"
-const page_up = "\x1b[5~"
-const page_down = "\x1b[6~"
-const home = "\x1b[H"
 
 const header = "part,bore,length\n"
 
@@ -112,7 +110,7 @@ test "features that don't fit are a key away" {
 test "a replaced file starts the charts again" {
   var bench = Bench.new(header + steady(1, 20))
   _ = bench.press(left + down)
-  bench.app.receive(:replaced(copy "n,depth\nQ1,5\n".bytes))
+  bench.replace_file("n,depth\nQ1,5\n")
   screen = bench.press("")
   expect screen.contains("depth 5 at Q1") and screen.contains("replaced or edited")
 }
@@ -207,7 +205,7 @@ test "neither a drift nor a new file moves the limits" {
   var bench = with_baseline()
   for step in 10..99 { bench.append("D{step},10.{step},40\n") }
   expect bench.press("").contains("UCL 10.532")
-  bench.app.receive(:replaced(copy "part,length,bore\nQ1,45,12.5\n".bytes))
+  bench.replace_file("part,length,bore\nQ1,45,12.5\n")
   expect bench.press("").contains("UCL 10.53")
 }
 
@@ -374,9 +372,9 @@ test "a note stays with its measurement, whatever the file does while it's typed
   bench.append(steady(29, 5))
   _ = bench.press(" was")
   contents = header + "P0,10,40\n" + steady(1, 20) + alarm_lines
-  bench.app.receive(:replaced(each([], copy contents.bytes)))
+  bench.replace_file(each("", contents))
   _ = bench.press(" low\r")
-  bench.app.receive(:replaced(copy contents.bytes))
+  bench.replace_file(contents)
   screen = bench.press("")
   expect screen.contains("at P28 (line 30)") and screen.contains("Note: coolant was low")
 }
@@ -447,7 +445,7 @@ test "a gauge's messages are reported, and charting goes on" {
 test "a note whose measurement has gone is on no chart, and l still lists it" {
   var bench = with_alarms()
   expect bench.press("ncburr\rl").contains("length 41.1 at P21 (line 22)")
-  bench.app.receive(:replaced(copy (header + steady(1, 30)).bytes))
+  bench.replace_file(header + steady(1, 30))
   screen = bench.press("")
   expect screen.contains("1 note elsewhere") and not screen.contains("*")
   list = bench.press("l")
@@ -495,7 +493,7 @@ test "a note on one of the first five parts needs just the first six values" {
   labels = List.filled_by(8, at => if is_dated { "2027-01-06 08:0{at}" } else { "{at}" })
   var lines = labels.map(label => "{label},10,\n")
   var bench = Bench.new("{header}no bore,,40\n{lines.join("")}")
-  _ = bench.press("{home}{right.repeat(noted + 1)}cburr\r")
+  _ = bench.press("{to_sample(noted + 2)}cburr\r")
   lines[changed] = "{labels[changed]},11,\n"
   bench.replace_file(header + lines.join(""))
   is_remembered = changed == noted or (not is_dated and max(noted - 5, 0) <= changed < 6)
@@ -674,7 +672,7 @@ test "no keys, lines or screen size crash it or misplace a note" (
     lines = odd_lines[choice % odd_lines.size]
     match choice / 8 % 10 {
       0 | 1 => bench.append(lines)
-      2 if choice % 2 == 0 => bench.app.receive(:replaced(concat([header, lines])))
+      2 if choice % 2 == 0 => bench.replace_file(header + lines)
       else => _ = bench.press(all_keys[choice % all_keys.size])
     }
   }
@@ -704,36 +702,15 @@ test "a notice gives way to the list of keys" {
 
 // These are about phases. Sample 1 is at 08:01, and each is a minute after the last.
 
-const ticket_bores: List<Text> = List.filled_by(42, at => {
-  if at == 20 { "14" } else { "{at % 2 + if at < 22 { 10 } else { 20 }}" }
-})
-
-fn dated_lines(bores: [Text]) -> List<Text> {
-  List.filled_by(
-    bores.size,
-    at => "2027-01-06 08:{(at + 1).zero_pad(2)}:00,{bores[at]},{40 + at % 2}\n",
-  )
-}
-
-fn dated_file(lines: [Text]) -> Text { "time,bore,length\n{lines.join("")}" }
-
-const ticket_lines = dated_lines(ticket_bores)
-
-fn to_sample(sample: Int) -> Text { home + right.repeat(sample - 1) }
-
-fn picking(first: Int, last: Int) -> Text { "{to_sample(first)}b{to_sample(last)}b" }
-
-fn starting(sample: Int, name: Str) -> Text { "{to_sample(sample)}s{name}\r" }
-
-// Samples 1 to 20 are the baseline, and "chip" is the note on bore's 21.
-fn before_phases(size: (Int, Int) = (80, 24)) -> Bench {
-  var bench = Bench.new(dated_file(ticket_lines), size)
+// There are no phases yet. Samples 1 to 20 are the baseline, and "chip" is the note on bore's 21.
+fn with_tool_change(size: (Int, Int) = (80, 24)) -> Bench {
+  var bench = Bench.new(tool_change_file, size)
   _ = bench.press("{picking(1, 20)}\r{to_sample(21)}cchip\r")
   bench
 }
 
 fn with_new_insert(size: (Int, Int) = (80, 24)) -> Bench {
-  var bench = before_phases(size)
+  var bench = with_tool_change(size)
   _ = bench.press("{starting(23, "new insert")}o")
   bench
 }
@@ -764,9 +741,9 @@ fn Bench.limits(self, feature: Size, phase: Size) -> Text {
 }
 
 test "a phase starts with the limits in force, and its rules begin afresh" {
-  expect before_phases().alarms() == "l21 L23 J23 R28"
+  expect with_tool_change().alarms() == "l21 L23 J23 R28"
   var bench = with_new_insert()
-  if each(false, true) { bench.restart(dated_file(ticket_lines)) }
+  if each(false, true) { bench.restart(tool_change_file) }
   screen = bench.press(to_sample(23))
   expect screen.contains(`bore  latest 21  "new insert"  carried over from 20 points`)
   expect screen.contains("length  latest 41  baseline 20 points")
@@ -776,16 +753,16 @@ test "a phase starts with the limits in force, and its rules begin afresh" {
 }
 
 test "a drift that a phase cuts short raises no alarm" {
-  var bench = before_phases()
+  var bench = with_tool_change()
   drift: List<Text> = ["9", "9.5", "10", "10.4", "11", "11.5", "12"]
-  bench.replace_file(dated_file(dated_lines(ticket_bores[..20] + drift)))
+  bench.replace_file(dated_file(dated_lines(tool_change_bores[..20] + drift)))
   expect bench.alarms() == "D26"
   _ = bench.press("{starting(24, "new bar")}\r")
   expect bench.alarms() == ""
 }
 
 test "a phase for all features renames one that's there, and has no limits if there were none" {
-  var bench = Bench.new(dated_file(ticket_lines))
+  var bench = Bench.new(tool_change_file)
   _ = bench.press("{picking(1, 20)}o{starting(23, "first try")}o")
   asked = bench.press(starting(23, " new bar "))
   expect asked.contains(`bore: renames "first try"`) and asked.contains("length: has no limits")
@@ -795,14 +772,14 @@ test "a phase for all features renames one that's there, and has no limits if th
 }
 
 test "a phase needs a name, and Escape gives up on it" {
-  var bench = before_phases()
+  var bench = with_tool_change()
   expect bench.press("s{each("", "  ", "\u{a0}")}\r").contains("A phase needs a name.")
   _ = bench.press(each("\x1b", "new bar\r\x1b"))
   expect bench.app.mode is :browsing and bench.saved.phases.is_empty()
 }
 
 test "a phase that can't be saved doesn't start, and can be tried again" {
-  var bench = before_phases()
+  var bench = with_tool_change()
   bench.is_disk_full = true
   expect bench.press("{starting(23, "new insert")}o").contains("NOT SAVED: the disk is full")
   expect bench.alarms() == "l21 L23 J23 R28"
@@ -824,13 +801,13 @@ test "a phase can't start where an earlier sample would be in it, or there's no 
 }
 
 test "a phase keeps its time and its feature, whatever the file does while it's named" {
-  var bench = before_phases()
+  var bench = with_tool_change()
   _ = bench.press("{down}{to_sample(31)}snew")
   bench.replace_file(each("", "time,depth\n2027-01-07 08:00,5\n"))
   _ = bench.press(" bar\r")
   bench.replace_file("")
   _ = bench.press("o")
-  bench.replace_file(dated_file(ticket_lines))
+  bench.replace_file(tool_change_file)
   expect bench.press(to_sample(31)).contains(`length  latest 41  "new bar"  carried over`)
   expect not bench.press(left).contains("new bar") and bench.saved.phases.size == 1
 }
@@ -855,6 +832,7 @@ fn with_new_limits(size: (Int, Int) = (80, 24)) -> Bench {
 
 // The labels round 7.84 and 13.16, as they do without phases.
 const old_labels = ["LCL 7.8 ", "CL  10.5 ", "UCL 13.2 "]
+
 const new_labels = ["LCL 17.8 ", "CL  20.5 ", "UCL 23.2 "]
 
 fn has_all(screen: Str, texts: [Str]) -> Bool { texts.all(text => screen.contains(text)) }
@@ -863,7 +841,7 @@ test "a baseline sets the limits of just its own phase" {
   var bench = with_new_insert()
   expect bench.press(picking(23, 42)).contains(`for the phase "new insert"`)
   _ = bench.press("o")
-  if each(false, true) { bench.restart(dated_file(ticket_lines)) }
+  if each(false, true) { bench.restart(tool_change_file) }
   expect bench.alarms() == "l21"
   expect bench.limits(0, 0) == "7.84 to 13.16" and bench.limits(0, 1) == "17.84 to 23.16"
   expect has_all(bench.press(to_sample(22)), old_labels)
@@ -905,9 +883,9 @@ test "a phase outlasts edits and new files" {
   expect why.contains("14 is below the lower limit, 17.8.")
   expect why.contains(`The limits of the phase "new insert" come from 20 points`)
 
-  bench.replace_file(dated_file(ticket_lines[..22]))
+  bench.replace_file(dated_file(tool_change_lines[..22]))
   expect bench.alarms() == "l21"
-  bench.replace_file(dated_file(ticket_lines[..22] + ticket_lines[23..]))
+  bench.replace_file(dated_file(tool_change_lines[..22] + tool_change_lines[23..]))
   expect bench.alarms() == "l21" and bench.press(to_sample(23)).contains(`"new insert"`)
 }
 
@@ -928,12 +906,12 @@ test "w says that limits were carried over" {
 }
 
 test "an open dialog follows its points when a file's first time moves them to another phase" {
-  var bench = Bench.new(dated_file(ticket_lines))
+  var bench = Bench.new(tool_change_file)
   _ = bench.press("{starting(23, "new insert")}o{picking(23, 42)}o")
   bench.replace_file(dated_file(["1,1,40\n2,2,41\n"]))
   is_explaining = each(false, true)
   expect bench.press(if is_explaining { "w" } else { picking(1, 2) }).contains(`phase "new insert"`)
-  bench.append(ticket_lines[0])
+  bench.append(tool_change_lines[0])
   expect bench.press("").contains("the first phase")
   _ = bench.press("\r")
   expect bench.limits(0, 0) == if is_explaining { "none" } else { "-1.16 to 4.16" }
@@ -963,7 +941,8 @@ fn samples(first: Int, last: Int) -> List<Int> {
 
 test "each phase's limits are over just its own samples, on both kinds of chart" {
   var bench = with_new_insert((120, 60))
-  bores = ticket_bores[..22] + List.filled_by(20, at => if at % 2 == 0 { Text("30") } else { "32" })
+  bores =
+    tool_change_bores[..22] + List.filled_by(20, at => if at % 2 == 0 { Text("30") } else { "32" })
   bench.replace_file(dated_file(dated_lines(bores)))
   _ = bench.press("{picking(23, 42)}oz")
   (has_ranges, before, after) = each(
@@ -1004,10 +983,10 @@ test "a divider hides no alarm, at any width and wherever the cursor is" {
 test "a divider marks a start at or between samples, and not one outside the file" {
   var bench = with_new_limits()
   (lines, is_marked) = each(
-    (ticket_lines[22..], true),
-    (ticket_lines[20..22] + ticket_lines[23..], true),
-    (ticket_lines[23..], false),
-    (ticket_lines[..22], false),
+    (tool_change_lines[22..], true),
+    (tool_change_lines[20..22] + tool_change_lines[23..], true),
+    (tool_change_lines[23..], false),
+    (tool_change_lines[..22], false),
   )
   bench.replace_file(dated_file(lines))
   expect bench.press("").contains("┆") == is_marked
@@ -1016,7 +995,7 @@ test "a divider marks a start at or between samples, and not one outside the fil
 test "the labels can all be read when the phases are far apart" {
   var bench = with_new_insert((80, each(16, 24)))
   level = each(-900, 900)
-  bench.replace_file(dated_file(dated_lines(ticket_bores[..22] + ["{level}", "{level + 1}"])))
+  bench.replace_file(dated_file(dated_lines(tool_change_bores[..22] + ["{level}", "{level + 1}"])))
   _ = bench.press("{picking(23, 24)}o")
   expect has_all(bench.press(to_sample(22)), old_labels)
   expect has_all(
@@ -1048,7 +1027,7 @@ fn dialog_lines(screen: Str) -> List<Text> {
 
 test "h lists each phase, oldest first" {
   var bench = with_new_limits()
-  if each(false, true) { bench.restart(dated_file(ticket_lines)) }
+  if each(false, true) { bench.restart(tool_change_file) }
   expect dialog_lines(bench.press("h")) == [
     "The first phase",
     "center 10.5, limits 7.8 to 13.2",
@@ -1066,9 +1045,13 @@ test "h lists each phase, oldest first" {
 test "h lists phases that start between samples, or are outside the file" {
   var bench = with_new_limits()
   (lines, first, second) = each(
-    (ticket_lines[..22] + ticket_lines[23..], "22 points and 1 alarm", "19 points and 0 alarms"),
-    (copy ticket_lines[..22], "22 points and 1 alarm", "0 points and 0 alarms"),
-    (copy ticket_lines[30..], "0 points and 0 alarms", "12 points and 0 alarms"),
+    (
+      tool_change_lines[..22] + tool_change_lines[23..],
+      "22 points and 1 alarm",
+      "19 points and 0 alarms",
+    ),
+    (copy tool_change_lines[..22], "22 points and 1 alarm", "0 points and 0 alarms"),
+    (copy tool_change_lines[30..], "0 points and 0 alarms", "12 points and 0 alarms"),
     (List<Text>(), "0 points and 0 alarms", "0 points and 0 alarms"),
   )
   bench.replace_file(dated_file(lines))
@@ -1080,7 +1063,7 @@ test "h lists phases that start between samples, or are outside the file" {
 test "however many phases there are, h can show each" {
   var empty = Bench.new("")
   expect empty.press("h").contains("no feature")
-  var bench = Bench.new(dated_file(ticket_lines))
+  var bench = Bench.new(tool_change_file)
   for sample in reverse 1..13 { _ = bench.press("{starting(sample, "tool {sample}")}o") }
   var screens: List<Text> = [bench.press("h")]
   for _ in 0..3 { screens.push(bench.press(page_down)) }
@@ -1105,14 +1088,14 @@ test "phases can be renamed, put between others and removed" {
   expect dialog_lines(bench.press("{to_sample(22)}x"))[0] == "warm-up"
   expect dialog_lines(bench.press("\r{to_sample(30)}x"))[0] == "insert 7"
   _ = bench.press("\r")
-  if each(false, true) { bench.restart(dated_file(ticket_lines)) }
+  if each(false, true) { bench.restart(tool_change_file) }
   expect bench.alarms() == "l21 L23 J23 R28"
-  var untouched = before_phases()
+  var untouched = with_tool_change()
   expect bench.press(to_sample(30)) == untouched.press(to_sample(30))
 }
 
 test "a phase stays until its removal is confirmed and saved, and other features keep theirs" {
-  var bench = before_phases()
+  var bench = with_tool_change()
   _ = bench.press("{starting(23, "new bar")}\rx\x1b")
   bench.is_disk_full = true
   expect bench.press("x\r").contains("NOT SAVED: the disk is full")
@@ -1169,7 +1152,7 @@ test "a change to a phase changes nothing before it, or in later phases" (deeds:
   }
 
   shown = bench.verdicts()
-  bench.restart(dated_file(ticket_lines))
+  bench.restart(tool_change_file)
   expect bench.verdicts() == shown
 }
 
@@ -1219,7 +1202,7 @@ fn Bench.stages(self) -> Stages {
 }
 
 test "two copies set limits and start phases by what's saved" (deeds: SharedDeeds) {
-  contents = dated_file(ticket_lines[..9])
+  contents = dated_file(tool_change_lines[..9])
   var benches = [Bench.new(contents, (80, 12)), Bench.new(contents, (80, 12))]
   var restarted = Bench.new(""), saved: Stages = Map.of_pairs([(0, Stage {})])
   for number, (is_second, sample, deed) in deeds {
@@ -1253,7 +1236,7 @@ test "two copies set limits and start phases by what's saved" (deeds: SharedDeed
 }
 
 test "a baseline from a file with no times is for the newest phase that any copy has started" {
-  var bench = before_phases()
+  var bench = with_tool_change()
   bench.saved = with_new_insert().saved
   bench.replace_file(dated_file(["1,1,40\n2,2,41\n"]))
   _ = bench.press("{picking(1, 2)}o")
@@ -1261,7 +1244,7 @@ test "a baseline from a file with no times is for the newest phase that any copy
 }
 
 test "another copy's phase keeps just its own feature from getting a baseline" {
-  var bench = before_phases()
+  var bench = with_tool_change()
   bench.saved = with_new_insert().saved
   expect bench.press("{picking(13, 32)}\r")
     .contains("Points are in several phases for bore. Limits set for length.")
@@ -1272,7 +1255,7 @@ test "another copy's phase keeps just its own feature from getting a baseline" {
 // These are about a gauge that stops partway through a line, and starts again with a header.
 
 test "a header with other columns that's run on from half a line stops the charts" {
-  var bench = before_phases()
+  var bench = with_tool_change()
   bench.append("2027-01-06 08:4{each("3:00,2", "", "3:00,20,4")}")
   bench.append("time,length,depth\n2027-01-06 08:44:00,40,5\n")
   expect has_all(bench.press(""), [
@@ -1283,7 +1266,7 @@ test "a header with other columns that's run on from half a line stops the chart
 }
 
 test "the same header run on from half a line doesn't" {
-  var bench = before_phases()
+  var bench = with_tool_change()
   bench.append("2027-01-06 08:43:00,2time,bore,length\n2027-01-06 08:44:00,20,40\n")
   screen = bench.press("")
   expect has_all(screen, [" 43 samples  4 alarms", " 1 unreadable"])
@@ -1294,7 +1277,7 @@ test "the same header run on from half a line doesn't" {
 
 test "spaces around a report's name are dropped, and a blank one is alarms.csv" {
   (typed, name) = each(("", "alarms.csv"), (" \u{a0}", "alarms.csv"), ("  a q.csv ", "a q.csv"))
-  var bench = before_phases()
+  var bench = with_tool_change()
   expect bench.press("rgiven up\x1b").contains("? help") and bench.reports.is_empty()
   expect bench.press("r{typed}\r").contains(" 4 alarms written to {name}")
   expect bench.reports.keys() == [name] and bench.app.mode is :browsing
@@ -1312,9 +1295,9 @@ test "a report that can't be written isn't announced, and can be tried again" {
 }
 
 test "a report's dialog outlasts a new file, and has that one's alarms and causes" {
-  var bench = before_phases()
+  var bench = with_tool_change()
   _ = bench.press("rla")
-  bench.replace_file(dated_file(dated_lines(ticket_bores[..20] + ["14.2"])))
+  bench.replace_file(dated_file(dated_lines(tool_change_bores[..20] + ["14.2"])))
   expect has_all(bench.press("te\r"), ["1 alarm written to late", "1 note elsewhere"])
   expect bench.reports["late"].lines()[1..] == ["2027-01-06 08:21:00,bore,14.2,,L,"]
 }
@@ -1368,7 +1351,7 @@ fn Part.line(self) -> Text {
   "2027-01-06 08:0{@minute},{bore},{if @is_length_high { "41.1" } else { "40" }}\n"
 }
 
-fn Shift.contents(self) -> List<u8> { concat([header, @parts.map(part => part.line()).join("")]) }
+fn Shift.contents(self) -> Text { header + @parts.map(part => part.line()).join("") }
 
 fn Shift.marks(self, column: Column) -> List<(Int, Char)> {
   var marks = List<(Int, Char)>()
@@ -1405,8 +1388,8 @@ fn drawn_marks(screen: Str, column: Column) -> List<(Int, Char)> {
   marks.sorted()
 }
 
-fn Bench.go_to(edit self, line: Int, column: Column) -> Text {
-  @press(home + right.repeat(line) + if @app.selected == Int(column) { "" } else { down })
+fn Bench.visit(edit self, line: Int, column: Column) -> Text {
+  @press(to_sample(line + 1) + if @app.selected == Int(column) { "" } else { down })
 }
 
 fn Bench.play(edit self, edit shift: Shift, event: Event) {
@@ -1417,15 +1400,15 @@ fn Bench.play(edit self, edit shift: Shift, event: Event) {
     }
     :delete_line(line) => if shift.parts.size > 1 {
       _ = shift.parts.remove(line % shift.parts.size)
-      @app.receive(:replaced(shift.contents()))
+      @replace_file(shift.contents())
     }
     :reverse_lines => {
       shift.parts.reverse()
-      @app.receive(:replaced(shift.contents()))
+      @replace_file(shift.contents())
     }
     :write(line, column, cause) => {
       key = shift.parts[line % shift.parts.size].key(column)
-      _ = @go_to(line % shift.parts.size, column)
+      _ = @visit(line % shift.parts.size, column)
       _ = @press("\r\x15{if cause is :withdrawn { "" } else { cause.name }}\r")
       if cause is :withdrawn {
         _ = shift.notes.swap_remove(key)
@@ -1435,15 +1418,12 @@ fn Bench.play(edit self, edit shift: Shift, event: Event) {
     }
     :fail_to_write(line, column) => {
       @is_disk_full = true
-      _ = @go_to(line % shift.parts.size, column)
+      _ = @visit(line % shift.parts.size, column)
       expect @press("\rlost\r").contains("NOT SAVED")
       _ = @press("\x1b")
       @is_disk_full = false
     }
-    :restart => {
-      @app = App.new("gauge.csv", @saved)
-      @app.receive(:grown(shift.contents()))
-    }
+    :restart => @restart(shift.contents())
   }
 }
 
@@ -1451,7 +1431,7 @@ type Events = List<Event> where it.size <= 24
 
 test "the screen has the marks, counts and notes of a plain model" (first: Part, events: Events) {
   var bench = with_baseline(), shift = Shift { parts: [first] }
-  bench.app.receive(:replaced(shift.contents()))
+  bench.replace_file(shift.contents())
   for event in events {
     bench.play(edit shift, event)
     screen = bench.press("")
@@ -1468,7 +1448,7 @@ test "the screen has the marks, counts and notes of a plain model" (first: Part,
 
   for line, part in shift.parts {
     for column in Column.all {
-      shown = bench.go_to(line, column)
+      shown = bench.visit(line, column)
         .lines()
         .filter_map(row => row.trim().strip_prefix("Note: ").map(text => Text(text)))
       expect shown.first() == shift.notes.get(part.key(column))
@@ -1489,6 +1469,7 @@ type Steps = List<Step> where it.size <= 16
 
 // What a note remembers, as whether each of some parts was large.
 data Memory { part: Int, remembered: List<(Int, Bool)>, text: Text }
+
 type Batch { parts: List<Bool>, notes: List<Memory> = [] }
 
 fn Batch.line(self, part: Int) -> Text { "{part},{if @parts[part] { 11 } else { 10 }}\n" }
@@ -1512,7 +1493,7 @@ fn Batch.add_part(edit self, edit bench: Bench, is_large: Bool) {
 
 fn Batch.write(edit self, edit bench: Bench, part: Int, text: Str, added: Bool?) {
   shown = @shown_on(part)
-  _ = bench.press("{home}{right.repeat(part)}\r\x15{text}")
+  _ = bench.press("{to_sample(part + 1)}\r\x15{text}")
   if added is some(is_large) { @add_part(edit bench, is_large) }
   _ = bench.press("\r")
 
