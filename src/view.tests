@@ -1,66 +1,18 @@
-// A Session runs the view with no terminal.
-
+// What the screen shows, and what each key does.
 import json
-import ./amounts
-import ./anchors
-import ./production
+import ./anchors { Anchor }
+import ./notebook { Note }
+import ./testing/bench {
+  Bench, with_alarms, with_baseline, with_new_insert, with_new_limits, with_tool_change,
+}
 import ./testing/gauge_lines {
-  dated_file, dated_lines, tool_change_bores, tool_change_file, tool_change_lines,
+  alarm_lines, dated_file, dated_lines, header, shifted, steady, tool_change_bores,
+  tool_change_file, tool_change_lines,
 }
 import ./testing/keystrokes {
   down, home, left, page_down, page_up, picking, right, starting, to_sample, up,
 }
-
-type Bench {
-  app: App,
-  session: ui.Session,
-  saved: Notebook,
-  reports: Map<Text, Text> = Map(),
-  is_disk_full: Bool = false,
-}
-
-fn Bench.new(contents: Str, size: (Int, Int) = (80, 24)) -> Bench {
-  saved = Notebook.new()
-  var bench = Bench { app: App.new("gauge.csv", saved), session: ui.Session.new(size), saved }
-  bench.append(contents)
-  bench
-}
-
-fn Bench.append(edit self, lines: Str) { @app.receive(:grown(copy lines.bytes)) }
-
-// Types the keys, and returns the text on the screen.
-fn Bench.press(edit self, keys: Str) -> Text {
-  @session.send_keys(keys)
-  frame = @session.render((edit provider) => with ui.View = edit provider {
-    show(
-      edit @app,
-      change => {
-        if @is_disk_full { fail Trouble { message: "the disk is full" } }
-        @saved.apply(change)
-        @saved
-      },
-      (name, text) => {
-        if @is_disk_full { fail Trouble { message: "{name}: the disk is full" } }
-        @reports[name] = text
-        name
-      },
-    )
-  })
-
-  frame.text()
-}
-
-// Good production, in which the bore is 10.0 ± 0.1 and the length 40.0 ± 0.2.
-fn steady(first: Int, count: Int) -> Text {
-  var lines = ""
-  for part in first..first + count {
-    lines.add(if part % 2 == 0 { "P{part},10.1,39.8\n" } else { "P{part},9.9,40.2\n" })
-  }
-
-  lines
-}
-
-const header = "part,bore,length\n"
+import ./testing/screens { Column, dialog_lines, drawn_marks, has_all, position_of }
 
 test "an empty file shows what's expected" {
   var bench = Bench.new("")
@@ -152,13 +104,6 @@ test "a feature stays selected until a file has others and not that one" (events
   }
 }
 
-// Twenty good samples, which have been made the baseline. The bore's limits are 9.468 and 10.532.
-fn with_baseline() -> Bench {
-  var bench = Bench.new(header + steady(1, 20))
-  _ = bench.press("b{home}b\r")
-  bench
-}
-
 test "a baseline is picked from either end, and shown before it's used" {
   var bench = Bench.new(header + steady(1, 20))
   expect bench.press("").contains("not checked until it has a baseline")
@@ -209,16 +154,6 @@ test "neither a drift nor a new file moves the limits" {
   expect bench.press("").contains("UCL 10.53")
 }
 
-// The bore is above center for this many samples, without drifting.
-fn shifted(first: Int, count: Int) -> Text {
-  var lines = ""
-  for part in first..first + count {
-    lines.add(if part % 2 == 0 { "P{part},10.1,39.8\n" } else { "P{part},10.2,40.2\n" })
-  }
-
-  lines
-}
-
 test "a run is flagged at its ninth point, and w says why" {
   var bench = with_baseline()
   expect bench.press("w").contains("no alarm at this point")
@@ -243,17 +178,6 @@ test "a drift is marked D, and d once it has a cause" {
   screen = bench.press("")
   expect screen.contains("ALARM: downward drift") and drawn_marks(screen, :bore) == [(24, 'D')]
   expect drawn_marks(bench.press("cworn tool\r"), :bore) == [(24, 'd')]
-}
-
-// The length is too high at P21, both features are at P24, and the bore is too low at P27. None of
-// the steps is large enough to be a jump.
-const alarm_lines =
-  "P21,9.9,41.1\nP22,10,40\nP23,10,40\nP24,10.6,41.1\nP25,10,40\nP26,10,40\nP27,9.4,40\nP28,10,40\n"
-
-fn with_alarms() -> Bench {
-  var bench = with_baseline()
-  bench.append(alarm_lines)
-  bench
 }
 
 const alarm_headings = [
@@ -452,13 +376,6 @@ test "a note whose measurement has gone is on no chart, and l still lists it" {
   expect list.contains("length 41.1 at P21 (not in this file)") and list.contains("burr")
 }
 
-fn Bench.replace_file(edit self, contents: Str) { @app.receive(:replaced(copy contents.bytes)) }
-
-fn Bench.restart(edit self, contents: Str) {
-  @app = App.new("gauge.csv", @saved)
-  @append(contents)
-}
-
 const first_part = "part,bore\n1,10.5\n"
 const yesterday = "{first_part}2,10.6\n3,10.4\n"
 const today = "{first_part}2,10.3\n3,10.7\n"
@@ -540,17 +457,17 @@ test "a note that remembers no first values is shown without them, even once it'
 
 // This fails by running out of time, as searching the file each time takes many minutes.
 test "notes from an earlier file don't slow each new line of a long one" {
-  like = anchors.Anchor { feature: "bore", label: "P", value: 10, preceding: List.filled(5, 10) }
+  like = Anchor { feature: "bore", label: "P", value: 10, preceding: List.filled(5, 10) }
   unlike = [
-    anchors.Anchor { ..like, feature: "depth" },
-    anchors.Anchor { ..like, label: "Q" },
-    anchors.Anchor { ..like, value: 11 },
-    anchors.Anchor { ..like, preceding: [10, 10, 10, 10, 11] },
-    anchors.Anchor { ..like, preceding: [], opening: [10, 11] },
+    Anchor { ..like, feature: "depth" },
+    Anchor { ..like, label: "Q" },
+    Anchor { ..like, value: 11 },
+    Anchor { ..like, preceding: [10, 10, 10, 10, 11] },
+    Anchor { ..like, preceding: [], opening: [10, 11] },
   ]
   notes = List.filled_by(200, repeat => {
-    measurement = anchors.Anchor { ..unlike[repeat % unlike.size], repeat }
-    notebook.Note { measurement, text: "burr" }
+    measurement = Anchor { ..unlike[repeat % unlike.size], repeat }
+    Note { measurement, text: "burr" }
   })
 
   var app = App.new("gauge.csv", Notebook { baselines: Map(), notes })
@@ -577,7 +494,7 @@ test "many notes are soon placed in a long file, however it's labeled and arrive
   // Every fifth part has a note, and so do as many that are yet to come.
   parts = List.filled_by(count / 5 * 2, at => at * 5 + 5)
   notes = parts.map(part => {
-    measurement = anchors.Anchor {
+    measurement = Anchor {
       feature: "bore",
       label: labels.of(part),
       value: 10,
@@ -585,7 +502,7 @@ test "many notes are soon placed in a long file, however it's labeled and arrive
       repeat: if labels is :all_alike { part - 5 } else { 0 },
     }
 
-    notebook.Note { measurement, text: "burr" }
+    Note { measurement, text: "burr" }
   })
 
   saved = Notebook { baselines: Map(), notes }
@@ -620,12 +537,6 @@ test "z shows the moving ranges before there's a baseline too" {
   var bench = Bench.new(header + steady(1, 20))
   screen = bench.press("z")
   expect screen.contains("moving range") and not screen.contains("UCL")
-}
-
-// The first row of the screen that has this text, and the column where it starts.
-fn position_of(screen: Str, text: Str) -> (Int, Int) {
-  row = screen.lines().find_where(line => line.contains(text)) else panic("{text} isn't shown")
-  (row, screen.lines()[row].cut_text(text).0.char_count())
 }
 
 test "a point is drawn level with the line that has its value, and over its own label" {
@@ -684,7 +595,7 @@ test "no keys, lines or screen size crash it or misplace a note" (
     point = feature.point_of(place.sample) else panic("it's on a measurement")
     whole = anchors.of_point(feature, point)
     opening = whole.opening.first_items(pin.note.measurement.opening.size)
-    expect anchors.Anchor { ..whole, opening } == pin.note.measurement
+    expect Anchor { ..whole, opening } == pin.note.measurement
   }
 }
 
@@ -701,44 +612,6 @@ test "a notice gives way to the list of keys" {
 }
 
 // These are about phases. Sample 1 is at 08:01, and each is a minute after the last.
-
-// There are no phases yet. Samples 1 to 20 are the baseline, and "chip" is the note on bore's 21.
-fn with_tool_change(size: (Int, Int) = (80, 24)) -> Bench {
-  var bench = Bench.new(tool_change_file, size)
-  _ = bench.press("{picking(1, 20)}\r{to_sample(21)}cchip\r")
-  bench
-}
-
-fn with_new_insert(size: (Int, Int) = (80, 24)) -> Bench {
-  var bench = with_tool_change(size)
-  _ = bench.press("{starting(23, "new insert")}o")
-  bench
-}
-
-// Each alarm as its letter and its sample, such as "l21 L23". The letter is small if it has a
-// cause.
-fn Bench.alarms(self) -> Text {
-  var found = List<Text>()
-  for at, feature in @app.production.features {
-    for point, sample in feature.samples {
-      has_note =
-        @app.pinboard.note_at(production.Place { sample: sample.index, feature: at }) is not none
-      for alarm in feature.chart.alarms_at(point) {
-        if alarm.raised == point {
-          found.push("{explain.letter(alarm.pattern, has_note)}{sample.index + 1}")
-        }
-      }
-    }
-  }
-
-  found.join(" ")
-}
-
-// Whole readings get one decimal place on the screen, so this gives a phase's limits in full.
-fn Bench.limits(self, feature: Size, phase: Size) -> Text {
-  limits = @app.production.features[feature].spans[phase].limits() else return "none"
-  "{amounts.format(limits.lower(), 2)} to {amounts.format(limits.upper(), 2)}"
-}
 
 test "a phase starts with the limits in force, and its rules begin afresh" {
   expect with_tool_change().alarms() == "l21 L23 J23 R28"
@@ -824,18 +697,10 @@ test "a long name or a long list of features hides nothing that matters" {
   expect bench.press("\r").contains("carried over")
 }
 
-fn with_new_limits(size: (Int, Int) = (80, 24)) -> Bench {
-  var bench = with_new_insert(size)
-  _ = bench.press("{picking(23, 42)}o")
-  bench
-}
-
 // The labels round 7.84 and 13.16, as they do without phases.
 const old_labels = ["LCL 7.8 ", "CL  10.5 ", "UCL 13.2 "]
 
 const new_labels = ["LCL 17.8 ", "CL  20.5 ", "UCL 23.2 "]
-
-fn has_all(screen: Str, texts: [Str]) -> Bool { texts.all(text => screen.contains(text)) }
 
 test "a baseline sets the limits of just its own phase" {
   var bench = with_new_insert()
@@ -1012,17 +877,6 @@ test "a phase that's out of view doesn't stretch the scale" {
   var bench = with_new_limits((40, 24))
   screen = bench.press("")
   expect position_of(screen, "LCL 17.8").0 - position_of(screen, "UCL 23.2").0 >= 5
-}
-
-// The lines of the dialog that's open, without its frame.
-fn dialog_lines(screen: Str) -> List<Text> {
-  inside = screen.lines().filter_map(row => {
-    cells = row.char_list()
-    if cells.get(2) != '│' { return none }
-    Text(cells[3..77].map(cell => "{cell}").join("").trim())
-  })
-
-  inside.filter(line => not line.is_empty())
 }
 
 test "h lists each phase, oldest first" {
@@ -1325,7 +1179,6 @@ test "help, the report's dialog and its notice fit 80 by 24, even with a long na
 // there are too few for a run or a drift.
 
 type Minute = Int where 0 <= it < 6
-type Column = bore | length
 type Part { minute: Minute, is_bore_high: Bool, is_length_high: Bool }
 type Cause = burr | chip | withdrawn
 
@@ -1366,26 +1219,6 @@ fn Shift.marks(self, column: Column) -> List<(Int, Char)> {
   }
 
   marks
-}
-
-// The marks on one chart, each with the sample that it's drawn over.
-fn drawn_marks(screen: Str, column: Column) -> List<(Int, Char)> {
-  (gutter, sample_width) = (14, 2)
-  var marks = List<(Int, Char)>(), charts_begun = 0
-  for row in screen.lines() {
-    if row.contains("╵") { break }
-    if row.contains(" latest ") {
-      charts_begun += 1
-    } else if charts_begun == Int(column) + 1 {
-      for at, mark in row.char_list() {
-        if at >= gutter and "LRDJlrdj*•".char_list().has(mark) {
-          marks.push(((at - gutter) / sample_width, mark))
-        }
-      }
-    }
-  }
-
-  marks.sorted()
 }
 
 fn Bench.visit(edit self, line: Int, column: Column) -> Text {
