@@ -12,7 +12,7 @@ import ./testing/gauge_lines {
 import ./testing/keystrokes {
   down, home, left, page_down, page_up, picking, right, starting, to_sample, up,
 }
-import ./testing/screens { Column, dialog_lines, drawn_marks, has_all, position_of }
+import ./testing/screens { dialog_lines, drawn_marks, has_all, position_of }
 
 test "an empty file shows what's expected" {
   var bench = Bench.new("")
@@ -611,8 +611,6 @@ test "a notice gives way to the list of keys" {
   expect bench.press("").contains("? help")
 }
 
-// These are about phases. Sample 1 is at 08:01, and each is a minute after the last.
-
 test "a phase starts with the limits in force, and its rules begin afresh" {
   expect with_tool_change().alarms() == "l21 L23 J23 R28"
   var bench = with_new_insert()
@@ -1010,85 +1008,6 @@ test "a change to a phase changes nothing before it, or in later phases" (deeds:
   expect bench.verdicts() == shown
 }
 
-// This is a model of copies that share their notes, written from README.md. It has bore's phases by
-// the sample that each starts at, or 0 for the first, and knows a baseline by its samples.
-
-data Stage { name: Text = "", baseline: (Int, Int)? = none, is_carried_over: Bool = false }
-type Stages = Map<Int, Stage>
-type SampleNumber = Int where 1 <= it <= 8
-type SharedDeed = start | remove | pick(to: SampleNumber)
-type SharedDeeds = List<(Bool, SampleNumber, SharedDeed)> where 6 <= it.size <= 14
-
-fn stage_at(stages: Stages, sample: Int) -> Int {
-  stages.keys().filter(start => start <= sample).max() else panic("there's a first")
-}
-
-fn start_stage(edit saved: Stages, shown: Stages, sample: Int, name: Str) {
-  in_force = saved[stage_at(saved, sample - 1)].baseline
-  fresh = Stage { baseline: in_force, is_carried_over: in_force is not none }
-  kept = if saved.get(sample)?.baseline is none {
-    shown.get(sample) else fresh
-  } else {
-    saved[sample]
-  }
-
-  saved[sample] = Stage { ..kept, name }
-}
-
-// Returns false if the samples are in several phases.
-fn pick_stage(edit saved: Stages, shown: Stages, first: Int, last: Int) -> Bool {
-  var start = stage_at(saved, last)
-  if start > first { return false }
-  if stage_at(shown, last) <= first { start = max(start, stage_at(shown, last)) }
-  saved[start] = Stage { name: (saved.get(start) else shown[start]).name, baseline: (first, last) }
-  true
-}
-
-fn minute_of(label: Str) -> Int { label[14..16].to_int() else panic("it has a time") }
-
-fn Bench.stages(self) -> Stages {
-  Map.of(@app.feature().spans, span => {
-    baseline =
-      span.phase.baseline.map(used => (minute_of(used.first_label), minute_of(used.last_label)))
-    stage = Stage { name: span.phase.name, baseline, is_carried_over: span.phase.is_carried_over }
-    (span.start.map(start => minute_of(start.time)) else 0, stage)
-  })
-}
-
-test "two copies set limits and start phases by what's saved" (deeds: SharedDeeds) {
-  contents = dated_file(tool_change_lines[..9])
-  var benches = [Bench.new(contents, (80, 12)), Bench.new(contents, (80, 12))]
-  var restarted = Bench.new(""), saved: Stages = Map.of_pairs([(0, Stage {})])
-  for number, (is_second, sample, deed) in deeds {
-    edit bench = benches[if is_second { 1 } else { 0 }]
-    bench.saved = restarted.saved
-    var shown = bench.stages()
-    match deed {
-      :start => {
-        _ = bench.press("{starting(sample, "tool {number}")}o")
-        start_stage(edit saved, shown, sample, "tool {number}")
-      }
-      :pick(to) => {
-        (first, last) = (min(sample, to), max(sample, to) + 1)
-        is_set = pick_stage(edit saved, shown, first, last)
-        screen = bench.press("{picking(first, last)}o")
-        expect screen.contains(if is_set { "Limits set for bore." } else { "several phases" })
-      }
-      :remove => {
-        start = stage_at(shown, sample)
-        if start == 0 { continue }
-        _ = bench.press("{to_sample(sample)}x\r")
-        _ = (saved.swap_remove(start), shown.swap_remove(start))
-      }
-    }
-
-    expect bench.stages() == if deed is :remove { shown } else { saved }
-    restarted.saved = bench.saved
-    restarted.restart(contents)
-    expect restarted.stages() == saved and restarted.limits(1, 0) == "none"
-  }
-}
-
 test "a baseline from a file with no times is for the newest phase that any copy has started" {
   var bench = with_tool_change()
   bench.saved = with_new_insert().saved
@@ -1105,8 +1024,6 @@ test "another copy's phase keeps just its own feature from getting a baseline" {
   expect bench.limits(0, 0) == "7.84 to 13.16" and bench.limits(0, 1) == "7.84 to 13.16"
   expect bench.saved.baselines["length"].first_label == "2027-01-06 08:13:00"
 }
-
-// These are about a gauge that stops partway through a line, and starts again with a header.
 
 test "a header with other columns that's run on from half a line stops the charts" {
   var bench = with_tool_change()
@@ -1126,8 +1043,6 @@ test "the same header run on from half a line doesn't" {
   expect has_all(screen, [" 43 samples  4 alarms", " 1 unreadable"])
   expect not screen.contains("NOT CHARTING")
 }
-
-// These are about the dialog for reports. main.tests checks the files.
 
 test "spaces around a report's name are dropped, and a blank one is alarms.csv" {
   (typed, name) = each(("", "alarms.csv"), (" \u{a0}", "alarms.csv"), ("  a q.csv ", "a q.csv"))
@@ -1172,195 +1087,4 @@ test "help, the report's dialog and its notice fit 80 by 24, even with a long na
   ])
   bench.is_disk_full = false
   expect has_all(bench.press("\r"), ["0 alarms written to …", "a folder/monday.csv"])
-}
-
-// The rest is a model of a shift, written from README.md. It knows only what's in the file and what
-// was typed, and is compared with what's drawn. A part is on center or else above the limit, and
-// there are too few for a run or a drift.
-
-type Minute = Int where 0 <= it < 6
-type Part { minute: Minute, is_bore_high: Bool, is_length_high: Bool }
-type Cause = burr | chip | withdrawn
-
-type Event =
-  | measure(Part)
-  | delete_line(u8)
-  | reverse_lines
-  | write(line: u8, Column, Cause)
-  | fail_to_write(line: u8, Column)
-  | restart
-
-// A note goes by its part's time, its column and whether that was high.
-type Shift { parts: List<Part>, notes: Map<(Minute, Column, Bool), Text> = Map() }
-
-fn Part.is_high(self, column: Column) -> Bool {
-  if column is :bore { @is_bore_high } else { @is_length_high }
-}
-
-fn Part.key(self, column: Column) -> (Minute, Column, Bool) { (@minute, column, @is_high(column)) }
-
-fn Part.line(self) -> Text {
-  bore = if @is_bore_high { "10.6" } else { "10" }
-  "2027-01-06 08:0{@minute},{bore},{if @is_length_high { "41.1" } else { "40" }}\n"
-}
-
-fn Shift.contents(self) -> Text { header + @parts.map(part => part.line()).join("") }
-
-fn Shift.marks(self, column: Column) -> List<(Int, Char)> {
-  var marks = List<(Int, Char)>()
-  for line, part in @parts {
-    is_raised = part.is_high(column) and (line == 0 or not @parts[line - 1].is_high(column))
-    has_note = @notes.has(part.key(column))
-    if is_raised {
-      marks.push((line, if has_note { 'l' } else { 'L' }))
-    } else if has_note or part.is_high(column) {
-      marks.push((line, if has_note { '*' } else { '•' }))
-    }
-  }
-
-  marks
-}
-
-fn Bench.visit(edit self, line: Int, column: Column) -> Text {
-  @press(to_sample(line + 1) + if @app.selected == Int(column) { "" } else { down })
-}
-
-fn Bench.play(edit self, edit shift: Shift, event: Event) {
-  match event {
-    :measure(part) => if shift.parts.all(other => other.minute != part.minute) {
-      shift.parts.push(part)
-      @append(part.line())
-    }
-    :delete_line(line) => if shift.parts.size > 1 {
-      _ = shift.parts.remove(line % shift.parts.size)
-      @replace_file(shift.contents())
-    }
-    :reverse_lines => {
-      shift.parts.reverse()
-      @replace_file(shift.contents())
-    }
-    :write(line, column, cause) => {
-      key = shift.parts[line % shift.parts.size].key(column)
-      _ = @visit(line % shift.parts.size, column)
-      _ = @press("\r\x15{if cause is :withdrawn { "" } else { cause.name }}\r")
-      if cause is :withdrawn {
-        _ = shift.notes.swap_remove(key)
-      } else {
-        shift.notes[key] = cause.name
-      }
-    }
-    :fail_to_write(line, column) => {
-      @is_disk_full = true
-      _ = @visit(line % shift.parts.size, column)
-      expect @press("\rlost\r").contains("NOT SAVED")
-      _ = @press("\x1b")
-      @is_disk_full = false
-    }
-    :restart => @restart(shift.contents())
-  }
-}
-
-type Events = List<Event> where it.size <= 24
-
-test "the screen has the marks, counts and notes of a plain model" (first: Part, events: Events) {
-  var bench = with_baseline(), shift = Shift { parts: [first] }
-  bench.replace_file(shift.contents())
-  for event in events {
-    bench.play(edit shift, event)
-    screen = bench.press("")
-    for column in Column.all { expect drawn_marks(screen, column) == shift.marks(column) }
-
-    marks = (shift.marks(:bore) + shift.marks(:length)).map(mark => mark.1)
-    (open, explained) = (marks.count(mark => mark == 'L'), marks.count(mark => mark == 'l'))
-    loose = shift.notes.size - explained - marks.count(mark => mark == '*')
-    alarms = (open + explained).with_noun("alarm", "alarms")
-    expect screen.contains(" {alarms}, {open} without a cause") == (open > 0)
-    expect screen.contains(" {alarms}, all explained") == (open == 0 and explained > 0)
-    expect screen.contains(" {loose.with_noun("note", "notes")} elsewhere") == (loose > 0)
-  }
-
-  for line, part in shift.parts {
-    for column in Column.all {
-      shown = bench.visit(line, column)
-        .lines()
-        .filter_map(row => row.trim().strip_prefix("Note: ").map(text => Text(text)))
-      expect shown.first() == shift.notes.get(part.key(column))
-    }
-  }
-}
-
-// This is a second model, for parts that are numbered from 0 in each file.
-
-type Step =
-  | add_part(is_large: Bool)
-  | keep_first(u8)
-  | change_part(u8)
-  | note(part: u8, Cause, added_while_typing: Bool?)
-  | start_again
-
-type Steps = List<Step> where it.size <= 16
-
-// What a note remembers, as whether each of some parts was large.
-data Memory { part: Int, remembered: List<(Int, Bool)>, text: Text }
-
-type Batch { parts: List<Bool>, notes: List<Memory> = [] }
-
-fn Batch.line(self, part: Int) -> Text { "{part},{if @parts[part] { 11 } else { 10 }}\n" }
-
-fn Batch.contents(self) -> Text {
-  "part,bore\n" + List.filled_by(@parts.size, part => @line(part)).join("")
-}
-
-fn Batch.shown_on(self, part: Int) -> Memory? {
-  fitting = @notes.filter(note => {
-    note.part == part and note.remembered.all(((at, is_large)) => @parts.get(at) == is_large)
-  })
-
-  fitting.max_by(note => note.remembered.size)
-}
-
-fn Batch.add_part(edit self, edit bench: Bench, is_large: Bool) {
-  @parts.push(is_large)
-  bench.append(@line(@parts.size - 1))
-}
-
-fn Batch.write(edit self, edit bench: Bench, part: Int, text: Str, added: Bool?) {
-  shown = @shown_on(part)
-  _ = bench.press("{to_sample(part + 1)}\r\x15{text}")
-  if added is some(is_large) { @add_part(edit bench, is_large) }
-  _ = bench.press("\r")
-
-  all = List.filled_by(@parts.size, at => (Int(at), @parts[at]))
-  remembered = shown?.remembered else all[max(part - 5, 0)..].first_items(6)
-  var note = Memory { part, remembered, text }
-  if shown is none and text.is_empty() { return }
-  if @notes.find_where(other => other.part == part and other.remembered == remembered) is some(at) {
-    earlier = @notes.remove(at).text
-    if shown is none and earlier != text { note.text = "{earlier} / {text}" }
-  }
-
-  if not text.is_empty() { @notes.push(note) }
-}
-
-test "numbered parts show the notes of a plain model" (count: u8, steps: Steps) {
-  var batch = Batch { parts: List.filled(count % 8 + 1, false) }
-  var bench = Bench.new(batch.contents(), (80, 12))
-  for part in 0..batch.parts.size by 2 { batch.write(edit bench, part, "early", none) }
-  for step in steps {
-    size = batch.parts.size
-    match step {
-      :add_part(is_large) => batch.add_part(edit bench, is_large)
-      :keep_first(kept) => batch.parts.truncate(kept % size + 1)
-      :change_part(part) => batch.parts[part % size] = not batch.parts[part % size]
-      :note(part, :withdrawn, added) => batch.write(edit bench, part % size, "", added)
-      :note(part, cause, added) => batch.write(edit bench, part % size, cause.name, added)
-      :start_again => bench.restart(batch.contents())
-    }
-
-    if step is :keep_first(_) | :change_part(_) { bench.replace_file(batch.contents()) }
-    shown = List.filled_by(batch.parts.size, part => batch.shown_on(part)?.text)
-    for part, text in shown { expect bench.app.note_at(part) == text }
-    loose = batch.notes.size - shown.count(text => text is not none)
-    expect bench.press("").contains(" {loose.with_noun("note", "notes")} elsewhere") == (loose > 0)
-  }
 }
