@@ -40,3 +40,9 @@ pub fn drawn_marks(screen: Str, column: Column) -> List<(Int, Char)> {
 
   marks.sorted()
 }
+
+// Bore's limits before and after the tool change, as the charts label them. They round 7.84 and
+// 13.16, as they do without phases.
+pub const old_labels = ["LCL 7.8 ", "CL  10.5 ", "UCL 13.2 "]
+
+pub const new_labels = ["LCL 17.8 ", "CL  20.5 ", "UCL 23.2 "]
