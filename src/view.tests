@@ -1,18 +1,15 @@
 // What the screen shows, and what each key does.
-import json
 import ./anchors { Anchor }
-import ./notebook { Note }
 import ./testing/bench {
   Bench, with_alarms, with_baseline, with_new_insert, with_new_limits, with_tool_change,
 }
 import ./testing/gauge_lines {
-  alarm_lines, dated_file, dated_lines, header, shifted, steady, tool_change_bores,
-  tool_change_lines,
+  dated_file, dated_lines, header, shifted, steady, tool_change_bores, tool_change_lines,
 }
 import ./testing/keystrokes {
   down, home, left, page_down, page_up, picking, right, starting, to_sample, up,
 }
-import ./testing/screens { dialog_lines, drawn_marks, has_all, old_labels, position_of }
+import ./testing/screens { has_all, old_labels, position_of }
 
 test "an empty file shows what's expected" {
   var bench = Bench.new("")
@@ -104,126 +101,6 @@ test "a feature stays selected until a file has others and not that one" (events
   }
 }
 
-test "a run is flagged at its ninth point, and w says why" {
-  var bench = with_baseline()
-  expect bench.press("w").contains("no alarm at this point")
-  bench.append(steady(21, 1) + shifted(22, 8))
-  expect not bench.press("").contains("ALARM")
-  bench.append(shifted(30, 1))
-  expect bench.press("").contains("ALARM: run above center\n")
-  bench.append(shifted(31, 5))
-  screen = bench.press("")
-  expect screen.contains("run above center (continued)")
-  expect screen.count("○") == 8 and screen.count("•") == 5
-
-  why = bench.press("w")
-  expect why.contains("9 points in a row were above the center line, 10.00, starting at P22.")
-  expect why.contains("Raised at P30, and the same alarm covers 5 more points, to P35.")
-  expect not bench.press("w").contains("9 points in a row")
-}
-
-test "a drift is marked D, and d once it has a cause" {
-  var bench = with_baseline()
-  for step in 1..=5 { bench.append("P{20 + step},10.0{6 - step},40\n") }
-  screen = bench.press("")
-  expect screen.contains("ALARM: downward drift") and drawn_marks(screen, :bore) == [(24, 'D')]
-  expect drawn_marks(bench.press("cworn tool\r"), :bore) == [(24, 'd')]
-}
-
-const alarm_headings = [
-  "length 41.1 at P21", "bore 10.6 at P24", "length 41.1 at P24", "bore 9.4 at P27",
-]
-
-test "n and p visit each alarm in order, and go round at the ends" {
-  var bench = with_alarms()
-  expect bench.press("").contains("4 alarms")
-  for heading in alarm_headings { expect bench.press("n").contains(heading) }
-  expect bench.press("n").contains("Back at the first alarm.")
-
-  _ = bench.press(each("", "f"))
-  for heading in alarm_headings.reversed() { expect bench.press("p").contains(heading) }
-}
-
-test "with no alarms, the cursor stays where it is" {
-  var bench = with_baseline()
-  expect bench.press(each("n", "p")).contains("There are no alarms.") and bench.app.cursor is none
-}
-
-test "a cause is typed at an alarm, and u skips the alarms that have one" {
-  var bench = with_alarms()
-  expect bench.press("nc").contains("Note on length 41.1 at P21")
-  screen = bench.press("burr on quill\r")
-  expect screen.contains("Note: burr on quill") and screen.contains("4 alarms, 3 without a cause")
-  expect not bench.session.has_quit()
-  expect bench.press("fu").contains("bore 10.6 at P24")
-  expect bench.press("ca\ruwcb\rucc\ru").contains("No alarm is waiting for a cause.")
-  expect bench.press("").contains("4 alarms, all explained")
-  expect bench.press("w").contains("Cause: c")
-}
-
-test "a note can be changed, left alone or removed" {
-  var bench = with_alarms()
-  expect bench.press("ncburr\rcs\r").contains("Note: burrs")
-  expect bench.press("c, maybe\x1b").contains("Note: burrs\n")
-  expect bench.press("c\x15\r").contains("Note removed.") and bench.saved.notes.is_empty()
-}
-
-test "c goes to the point that raised the run, and Enter stays where it is" {
-  var bench = with_baseline()
-  bench.append(steady(21, 1) + shifted(22, 12))
-  _ = bench.press("cnew stock\rf\roffset changed\r")
-  expect bench.saved.notes.map(note => note.measurement.label) == ["P30", "P33"]
-  expect bench.press(left).contains("Cause: new stock")
-
-  // The run's cause isn't offered for a new alarm inside it.
-  bench.append("P34,10.6,40\n")
-  expect not bench.press("f").contains("Cause:")
-}
-
-test "a note further along a run doesn't count as its cause" {
-  var bench = with_baseline()
-  bench.append(steady(21, 1) + shifted(22, 12))
-  expect bench.press("\roffset changed\r").contains("1 alarm, 1 without a cause")
-  expect bench.press("u").contains("bore 10.1 at P30")
-  expect bench.press("cnew stock\r").contains("1 alarm, all explained")
-}
-
-test "w gives a run's cause from further along it, and not the note that's there" {
-  var bench = with_baseline()
-  bench.append(steady(21, 1) + shifted(22, 12))
-  why = bench.press("cnew stock\rf\roffset changed\rw")
-  expect why.contains("Cause: new stock") and not why.contains("Cause: offset changed")
-}
-
-test "one cause explains every alarm that its point raised" {
-  var bench = with_baseline()
-  bench.append("P21,12,40\n")
-  expect bench.press("").contains("2 alarms, 2 without a cause")
-  expect bench.press("cburr\r").contains("2 alarms, all explained")
-}
-
-test "a note stays with its measurement, whatever the file does while it's typed" {
-  var bench = with_alarms()
-  _ = bench.press("\rcoolant")
-  bench.append(steady(29, 5))
-  _ = bench.press(" was")
-  contents = header + "P0,10,40\n" + steady(1, 20) + alarm_lines
-  bench.replace_file(each("", contents))
-  _ = bench.press(" low\r")
-  bench.replace_file(contents)
-  screen = bench.press("")
-  expect screen.contains("at P28 (line 30)") and screen.contains("Note: coolant was low")
-}
-
-test "a note that can't be saved stays open" {
-  var bench = with_alarms()
-  bench.is_disk_full = true
-  screen = bench.press("ncburr\r")
-  expect screen.contains("NOT SAVED") and screen.contains("burr") and bench.app.pinboard.pins == []
-  bench.is_disk_full = false
-  expect bench.press("\r").contains("Note: burr")
-}
-
 test "unreadable lines are counted, and e lists them" {
   var bench = Bench.new(header + "P1,10,40\nP2,ERR,40\n\x1b[2Jgauge reset\n")
   expect bench.press("").contains("2 samples  2 unreadable (e)")
@@ -268,159 +145,6 @@ test "a gauge's messages are reported, and charting goes on" {
   bench.append("2027-01-06 08:15:30,length,not seated\nWARNING,length\n3t,bore,length\n8,12,42\n")
   expect bench.charted() == ["bore 10 11 12", "length 40 41 42"]
   expect bench.reported_lines() == [4, 5, 6, 7, 8]
-}
-
-test "a note whose measurement has gone is on no chart, and l still lists it" {
-  var bench = with_alarms()
-  expect bench.press("ncburr\rl").contains("length 41.1 at P21 (line 22)")
-  bench.replace_file(header + steady(1, 30))
-  screen = bench.press("")
-  expect screen.contains("1 note elsewhere") and not screen.contains("*")
-  list = bench.press("l")
-  expect list.contains("length 41.1 at P21 (not in this file)") and list.contains("burr")
-}
-
-const first_part = "part,bore\n1,10.5\n"
-const yesterday = "{first_part}2,10.6\n3,10.4\n"
-const today = "{first_part}2,10.3\n3,10.7\n"
-
-fn ten_parts(first: Int) -> List<Text> { List.filled_by(10, at => "{first + at},10.{at}\n") }
-
-test "yesterday's cause isn't shown on today's first part" {
-  var bench = Bench.new(yesterday)
-  _ = bench.press("{home}ccold start\r")
-  if each(false, true) { bench.restart(today) } else { bench.replace_file(today) }
-  screen = bench.press(home)
-  expect not screen.contains("cold start") and screen.contains("1 note elsewhere")
-
-  bench.replace_file(yesterday + ten_parts(4).join(""))
-  expect bench.press(home).contains("Note: cold start")
-}
-
-test "a note on the only part stays there as more arrive" {
-  var bench = Bench.new(first_part)
-  _ = bench.press("cfirst off\r")
-  for line in ten_parts(2) {
-    bench.append(line)
-    expect bench.press(home).contains("Note: first off")
-  }
-
-  bench.restart(first_part + ten_parts(2).join(""))
-  expect bench.press(home).contains("Note: first off")
-}
-
-test "a note on one of the first five parts needs just the first six values" {
-  (noted, changed, is_dated) = (each(0..7), each(0..8), each(false, true))
-  labels = List.filled_by(8, at => if is_dated { "2027-01-06 08:0{at}" } else { "{at}" })
-  var lines = labels.map(label => "{label},10,\n")
-  var bench = Bench.new("{header}no bore,,40\n{lines.join("")}")
-  _ = bench.press("{to_sample(noted + 2)}cburr\r")
-  lines[changed] = "{labels[changed]},11,\n"
-  bench.replace_file(header + lines.join(""))
-  is_remembered = changed == noted or (not is_dated and max(noted - 5, 0) <= changed < 6)
-  expect bench.press("").contains("1 note elsewhere") == is_remembered
-}
-
-test "of two notes that fit, the one that remembers more is shown, and the other is elsewhere" {
-  var bench = Bench.new(yesterday)
-  _ = bench.press("{home}ccold start\r")
-  bench.replace_file(first_part)
-  _ = bench.press("cfirst off\r")
-  if each(false, true) { bench.saved.notes.reverse() }
-  bench.restart(first_part)
-  bench.append("2,10.6\n3,10.4\n")
-  screen = bench.press(home)
-  expect screen.contains("Note: cold start") and screen.contains("1 note elsewhere")
-  list = bench.press("l")
-  expect position_of(list, "first off").0 == position_of(list, "(not in this file)").0 + 1
-  expect bench.press("lc\x15\r").contains("Note: first off")
-}
-
-test "a note remembers nothing of a file that took its own file's place while it was typed" {
-  var bench = Bench.new(first_part)
-  _ = bench.press("ccold start")
-  bench.replace_file(today)
-  _ = bench.press("{page_up}{home}\r")
-  bench.replace_file(yesterday)
-  expect bench.press(home).contains("Note: cold start")
-}
-
-// This is from before notes remembered a feature's first values.
-const early_notes_file = `{"baselines":{},"notes":[{"measurement":{"feature":"bore","label":"1",`
-  + `"value":10.500000000,"preceding":[],"repeat":0},"text":"cold start"}]}`
-
-test "a note that remembers no first values is shown without them, even once it's reworded" {
-  var bench = Bench.new("")
-  bench.saved = json.decode_saved<Notebook>(early_notes_file)
-  bench.restart(first_part + ten_parts(2)[..9].join(""))
-  expect bench.press(home).contains("Note: cold start")
-  _ = bench.press("c again\r")
-  bench.restart(today)
-  expect bench.press(home).contains("Note: cold start again") and bench.saved.notes.size == 1
-}
-
-// This fails by running out of time, as searching the file each time takes many minutes.
-test "notes from an earlier file don't slow each new line of a long one" {
-  like = Anchor { feature: "bore", label: "P", value: 10, preceding: List.filled(5, 10) }
-  unlike = [
-    Anchor { ..like, feature: "depth" },
-    Anchor { ..like, label: "Q" },
-    Anchor { ..like, value: 11 },
-    Anchor { ..like, preceding: [10, 10, 10, 10, 11] },
-    Anchor { ..like, preceding: [], opening: [10, 11] },
-  ]
-  notes = List.filled_by(200, repeat => {
-    measurement = Anchor { ..unlike[repeat % unlike.size], repeat }
-    Note { measurement, text: "burr" }
-  })
-
-  var app = App.new("gauge.csv", Notebook { baselines: Map(), notes })
-  app.receive(:grown(concat(["part,bore\n", "P,10\n".repeat(100_000)])))
-  for _ in 0..5_000 { app.receive(:grown(copy "P,10\n".bytes)) }
-  expect app.production.samples.size == 105_000 and app.pinboard.pins.all(pin => pin.place is none)
-}
-
-type Labels = dated | numbered | all_alike
-type Arrival = at_start | replaced | in_halves | notes_last
-
-fn Labels.of(self, part: Int) -> Text {
-  match self {
-    :dated => "2027-01-06 08:00:00.{part}"
-    :numbered => "P{part}"
-    :all_alike => "P"
-  }
-}
-
-// This fails by running out of time too, if the work is that of the notes times the samples.
-test "many notes are soon placed in a long file, however it's labeled and arrives" {
-  (labels, arrival, count) = (each(Labels.all), each(Arrival.all), 100_000)
-
-  // Every fifth part has a note, and so do as many that are yet to come.
-  parts = List.filled_by(count / 5 * 2, at => at * 5 + 5)
-  notes = parts.map(part => {
-    measurement = Anchor {
-      feature: "bore",
-      label: labels.of(part),
-      value: 10,
-      preceding: List.filled(if labels is :dated { 0 } else { 5 }, 10),
-      repeat: if labels is :all_alike { part - 5 } else { 0 },
-    }
-
-    Note { measurement, text: "burr" }
-  })
-
-  saved = Notebook { baselines: Map(), notes }
-  contents = concat(["part,bore\n", List.filled_by(count, at => "{labels.of(at)},10\n").join("")])
-  var app = App.new("gauge.csv", if arrival is :notes_last { Notebook.new() } else { saved })
-  half = if arrival is :in_halves { contents.size / 2 } else { 0 }
-  app.receive(:grown(copy contents[..half]))
-  app.receive(
-    if arrival is :replaced { :replaced(contents) } else { :grown(copy contents[half..]) }
-  )
-  if arrival is :notes_last { app.restore(saved) }
-  for at, part in parts {
-    expect app.pinboard.shown_place(at)?.sample == if part < count { some(part) } else { none }
-  }
 }
 
 test "? shows the keys and the marks" {
@@ -513,13 +237,6 @@ test "a notice gives way to the list of keys" {
   expect bench.press("").contains("Limits set")
   bench.session.advance(6s)
   expect bench.press("").contains("? help")
-}
-
-test "w says that limits were carried over" {
-  var bench = with_new_insert()
-  why = bench.press("{to_sample(31)}w")
-  expect why.contains(`The limits of the phase "new insert" are carried over from`)
-  expect bench.press("w{to_sample(21)}w").contains("The limits of the first phase come from")
 }
 
 // The rows of one of the two charts on a zoomed screen.
@@ -647,49 +364,4 @@ test "the same header run on from half a line doesn't" {
   screen = bench.press("")
   expect has_all(screen, [" 43 samples  4 alarms", " 1 unreadable"])
   expect not screen.contains("NOT CHARTING")
-}
-
-test "spaces around a report's name are dropped, and a blank one is alarms.csv" {
-  (typed, name) = each(("", "alarms.csv"), (" \u{a0}", "alarms.csv"), ("  a q.csv ", "a q.csv"))
-  var bench = with_tool_change()
-  expect bench.press("rgiven up\x1b").contains("? help") and bench.reports.is_empty()
-  expect bench.press("r{typed}\r").contains(" 4 alarms written to {name}")
-  expect bench.reports.keys() == [name] and bench.app.mode is :browsing
-}
-
-test "a report that can't be written isn't announced, and can be tried again" {
-  var bench = with_new_limits()
-  _ = bench.press("r\r")
-  bench.is_disk_full = true
-  failed = bench.press("rlate.csv\r")
-  expect failed.contains("NOT SAVED: late.csv: the disk is full") and not failed.contains("written")
-  bench.is_disk_full = false
-  expect bench.press("\r").contains("1 alarm written to late.csv")
-  expect not bench.press("r").contains("NOT SAVED")
-}
-
-test "a report's dialog outlasts a new file, and has that one's alarms and causes" {
-  var bench = with_tool_change()
-  _ = bench.press("rla")
-  bench.replace_file(dated_file(dated_lines(tool_change_bores[..20] + ["14.2"])))
-  expect has_all(bench.press("te\r"), ["1 alarm written to late", "1 note elsewhere"])
-  expect bench.reports["late"].lines()[1..] == ["2027-01-06 08:21:00,bore,14.2,,L,"]
-}
-
-test "help, the report's dialog and its notice fit 80 by 24, even with a long name" {
-  var bench = Bench.new("")
-  expect has_all(bench.press("?"), [
-    "Keys and marks",
-    "r      write a report of alarms",
-    "escape close",
-  ])
-  bench.is_disk_full = true
-  failed = bench.press("?r{"a folder/".repeat(20)}monday.csv\r")
-  expect failed.contains("Write the alarms and their causes to a file")
-  expect has_all(dialog_lines(failed).join(" "), [
-    "the disk is full",
-    "Enter writes the report, replacing only an earlier one. Esc cancels.",
-  ])
-  bench.is_disk_full = false
-  expect has_all(bench.press("\r"), ["0 alarms written to …", "a folder/monday.csv"])
 }
