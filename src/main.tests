@@ -1,22 +1,10 @@
 // These tests run the real main on a simulated machine, where waiting takes no time.
-import file_details
-
-import extra/tui
-import server/scenarios { HostProcess, becomes_true, run_command, start_command, write_file }
+import server/scenarios { HostProcess, becomes_true, run_command, write_file }
 import ./testing/gauge_lines { tool_change_file }
 import ./testing/keystrokes { down, home, picking, starting, to_sample }
-
-fn screen(process: HostProcess) -> Text {
-  var pane = tui.Pane.new(80, 24, 0)
-  _ = pane.push(process.terminal_output().bytes)
-  pane.frame(0).text()
+import ./testing/machine {
+  all_files, link, notes_file, press, saved_notes, screen, shows, start, take_away,
 }
-
-fn shows(process: HostProcess, expected: Str) -> Bool {
-  becomes_true(3s, () => screen(process).contains(expected))
-}
-
-fn start(arguments: Str) -> HostProcess { start_command(arguments, has_terminal: true) }
 
 test "it waits for the file, and follows it as it grows" with scenarios {
   scenarios.run(main, autostart: false, () => {
@@ -90,12 +78,6 @@ test "it won't start with a notes file that it can't read" with scenarios {
 fn is_refused_as_one_file(arguments: Str) -> Bool {
   outcome = run_command(arguments)
   outcome.exit_code == 1 and outcome.stderr.contains("the notes need a file of their own")
-}
-
-fn all_files() -> Map<Text, List<u8>> {
-  var files = Map<Text, List<u8>>()
-  scenarios.main_host().edit_disk(disk => files = disk.files)
-  files
 }
 
 test "it won't start with the notes under the name of a gauge file that's missing" with scenarios {
@@ -177,13 +159,6 @@ test "a notes file that goes missing is written again with all that it had" with
   })
 }
 
-// Takes a file away, as a share that's disconnected does, and returns what it held.
-fn take_away(path: Str) -> Text {
-  contents = scenarios.read_file(path) else panic("it was written")
-  scenarios.main_host().edit_disk(disk => _ = disk.files.swap_remove(path))
-  contents
-}
-
 // Leaves a baseline, and a note on the last sample.
 fn work_a_shift() {
   write_file("gauge.csv", good_production)
@@ -233,16 +208,9 @@ test "whichever file is back first, the screen is as it is after an ordinary res
   })
 }
 
-const notes_file = "gauge.csv.notes.json"
-
 fn write_thirty_parts() {
   lines = List.filled_by(30, at => "P{at + 1},10.{at % 2}\n")
   write_file("gauge.csv", "part,bore\n{lines.join("")}")
-}
-
-fn press(process: HostProcess, keys: Str) {
-  process.type_text(keys)
-  scenarios.wait(1s)
 }
 
 fn write_note(process: HostProcess, sample: Int, text: Str) {
@@ -250,8 +218,6 @@ fn write_note(process: HostProcess, sample: Int, text: Str) {
 }
 
 fn pick_baseline(process: HostProcess, last: Int) { press(process, "{picking(1, last)}\r") }
-
-fn saved_notes() -> Text { scenarios.read_file(notes_file) else panic("it was written") }
 
 // The notes on the first three samples, when there are none elsewhere.
 fn first_notes(process: HostProcess) -> List<Text> {
@@ -761,12 +727,6 @@ test "the selected feature stays selected and zoomed when the file is replaced" 
     expect shows(watcher, "length 40 at 2027-01-06 09:00:00") and shows(watcher, "moving range")
     write_file("gauge.csv", "time,depth,bore\n2027-01-06 09:01:00,6,20\n")
     expect shows(watcher, "depth 6 at 2027-01-06 09:01:00")
-  })
-}
-
-fn link(name: Path, target: Path) {
-  scenarios.main_host().edit_disk(disk => with Fs, Disk, FileInfo, FileControl = edit disk {
-    file_details.make_symlink(target, name) catch e { panic("{e}") }
   })
 }
 
