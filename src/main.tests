@@ -6,6 +6,89 @@ import ./testing/machine {
   all_files, link, notes_file, press, saved_notes, screen, shows, start, take_away,
 }
 
+// As a baseline, this gives limits of 9.468 and 10.532.
+const good_production = "part,bore\nP1,10.1\nP2,9.9\nP3,10.1\nP4,9.9\n"
+
+// Leaves a baseline, and a note on the last sample.
+fn work_a_shift() {
+  write_file("gauge.csv", good_production)
+  watcher = start("gauge.csv")
+  watcher.type_text("b{home}b\rcchipped tool\rq")
+  expect watcher.wait_for_exit(5s) == 0
+}
+
+fn write_thirty_parts() {
+  lines = List.filled_by(30, at => "P{at + 1},10.{at % 2}\n")
+  write_file("gauge.csv", "part,bore\n{lines.join("")}")
+}
+
+// The program saved this before there were phases. Samples 1 to 20 are each feature's baseline, and
+// "chip" is the note on bore's sample 21.
+const notes_without_phases = """
+  \{"baselines":\{"bore":\{"limits":\{"center":10.500000000,"spread":2.660000000,
+  "max_range":3.267000000},"first_label":"2027-01-06 08:01:00",
+  "last_label":"2027-01-06 08:20:00","count":20},"length":\{"limits":\{"center":40.500000000,
+  "spread":2.660000000,"max_range":3.267000000},"first_label":"2027-01-06 08:01:00",
+  "last_label":"2027-01-06 08:20:00","count":20}},"notes":[\{"measurement":\{"feature":"bore",
+  "label":"2027-01-06 08:21:00","value":14.000000000,"preceding":[],"opening":[],
+  "repeat":0},"text":"chip"}],"edits":[\{"subject":\{"baseline":"bore"},
+  "at":"2027-01-06T10:43:53.409683Z","id":3513111750},\{"subject":\{"baseline":"length"},
+  "at":"2027-01-06T10:43:53.409689Z","id":245770476},\{"subject":\{"note":\{"feature":"bore",
+  "label":"2027-01-06 08:21:00","value":14.000000000,"preceding":[],"opening":[],
+  "repeat":0}},"at":"2027-01-06T10:43:53.721717Z","id":4033811902}]}
+  """
+
+fn write_tool_change() {
+  write_file("gauge.csv", tool_change_file)
+  write_file(notes_file, notes_without_phases)
+}
+
+fn write_note(process: HostProcess, sample: Int, text: Str) {
+  press(process, "{to_sample(sample)}\r\x15{text}\r")
+}
+
+fn pick_baseline(process: HostProcess, last: Int) { press(process, "{picking(1, last)}\r") }
+
+fn start_new_insert(process: HostProcess) { press(process, "{starting(23, "new insert")}o") }
+
+fn pick_new_limits(process: HostProcess) { press(process, "{picking(23, 42)}o") }
+
+// The notes on the first three samples, when there are none elsewhere.
+fn first_notes(process: HostProcess) -> List<Text> {
+  List.filled_by(3, at => {
+    press(process, to_sample(at + 1))
+    shown = screen(process)
+    expect not shown.contains("elsewhere")
+    Text((shown.cut_text("Note: ").1 else "").cut('\n').0.trim())
+  })
+}
+
+// The selected feature's limits in each phase, as `h` lists them.
+fn listed_limits(process: HostProcess) -> List<Text> {
+  press(process, "h")
+  listed = screen(process)
+    .lines()
+    .filter_map(row => { Text((try row.cut_text(", limits ").1).cut_text("  ").0) })
+
+  press(process, "h")
+  listed
+}
+
+fn is_refused_as_one_file(arguments: Str) -> Bool {
+  outcome = run_command(arguments)
+  outcome.exit_code == 1 and outcome.stderr.contains("the notes need a file of their own")
+}
+
+const report_header = "sample,feature,value,phase,alarm,cause\n"
+
+const tool_change_report = report_header
+  + "2027-01-06 08:21:00,bore,14,,L,chip\n"
+  + "2027-01-06 08:23:00,bore,20,,L,\n"
+  + "2027-01-06 08:23:00,bore,20,,J,\n"
+  + "2027-01-06 08:28:00,bore,21,,R,\n"
+
+// Following the file, and stopping.
+
 test "it waits for the file, and follows it as it grows" with scenarios {
   scenarios.run(main, autostart: false, () => {
     watcher = start("gauge.csv")
@@ -19,12 +102,33 @@ test "it waits for the file, and follows it as it grows" with scenarios {
   })
 }
 
-test "Ctrl-C isn't a success" with scenarios {
+test "the selected feature stays selected and zoomed when the file is replaced" with scenarios {
   scenarios.run(main, autostart: false, () => {
+    write_tool_change()
+    lines = "{tool_change_file}2027-01-06 08:43:00,20,50\n"
+    write_file("gauge.csv", lines)
     watcher = start("gauge.csv")
-    expect shows(watcher, "gauge.csv")
-    watcher.type_text("\x03")
-    expect watcher.wait_for_exit(1s) == 130
+    press(watcher, "{down}z")
+    trimmed = lines.replace("2027-01-06 08:01:00,10,40\n", "")
+    write_file("gauge.csv", "{trimmed}2027-01-06 08:44:00,21,50\n")
+    expect shows(watcher, "length 50 at 2027-01-06 08:44:00") and shows(watcher, "moving range")
+    press(watcher, "cburr\rr\r")
+    expect scenarios.read_file("alarms.csv")
+      == tool_change_report
+        + "2027-01-06 08:43:00,length,50,,L,burr\n"
+        + "2027-01-06 08:43:00,length,50,,J,burr\n"
+
+    _ = take_away("gauge.csv")
+    expect shows(watcher, "Waiting for gauge.csv")
+    if each(false, true) {
+      write_file("gauge.csv", "")
+      expect shows(watcher, "No measurements yet")
+    }
+
+    write_file("gauge.csv", "time,depth,bore,length\n2027-01-06 09:00:00,5,20,40\n")
+    expect shows(watcher, "length 40 at 2027-01-06 09:00:00") and shows(watcher, "moving range")
+    write_file("gauge.csv", "time,depth,bore\n2027-01-06 09:01:00,6,20\n")
+    expect shows(watcher, "depth 6 at 2027-01-06 09:01:00")
   })
 }
 
@@ -35,22 +139,36 @@ test "it says so if there's no terminal" with scenarios {
   })
 }
 
-// As a baseline, this gives limits of 9.468 and 10.532.
-const good_production = "part,bore\nP1,10.1\nP2,9.9\nP3,10.1\nP4,9.9\n"
-
-test "the limits outlive a power cut, and a file that no longer has their baseline" with scenarios {
+test "Ctrl-C isn't a success" with scenarios {
   scenarios.run(main, autostart: false, () => {
-    write_file("gauge.csv", good_production)
-    first = start("gauge.csv")
-    first.type_text("b{home}b\r")
-    expect shows(first, "Limits set for bore")
-    scenarios.power_loss()
-
-    write_file("gauge.csv", "part,bore\nP1,10.6\nP2,10.7\n")
-    second = start("gauge.csv")
-    expect shows(second, "UCL 10.53") and shows(second, "ALARM: above the upper limit")
+    watcher = start("gauge.csv")
+    expect shows(watcher, "gauge.csv")
+    watcher.type_text("\x03")
+    expect watcher.wait_for_exit(1s) == 130
   })
 }
+
+test "a note that's interrupted is printed" with scenarios {
+  scenarios.run(main, autostart: false, () => {
+    write_file("gauge.csv", good_production)
+    watcher = start("gauge.csv")
+    watcher.type_text("chalf a thought")
+    expect shows(watcher, "half a thought")
+    watcher.signal(:term)
+    expect shows(watcher, "This note wasn't saved. bore 9.9 at P4: half a thought")
+  })
+}
+
+test "Alt-Enter doesn't throw away the note that's being typed" with scenarios {
+  scenarios.run(main, autostart: false, () => {
+    write_file("gauge.csv", good_production)
+    watcher = start("gauge.csv")
+    watcher.type_text("cchipped tool\x1b\rchanged it\r")
+    expect shows(watcher, "Note: chipped tool changed it")
+  })
+}
+
+// Where the notes are kept.
 
 test "--notes is where the notes are saved and read, and nothing else is written" with scenarios {
   scenarios.run(main, autostart: false, () => {
@@ -75,15 +193,17 @@ test "it won't start with a notes file that it can't read" with scenarios {
   })
 }
 
-fn is_refused_as_one_file(arguments: Str) -> Bool {
-  outcome = run_command(arguments)
-  outcome.exit_code == 1 and outcome.stderr.contains("the notes need a file of their own")
-}
-
 test "it won't start with the notes under the name of a gauge file that's missing" with scenarios {
   options = each("--notes g.csv", "--notes ./g.csv", "--practice --notes g.csv")
   scenarios.run(main, autostart: false, () => {
     expect is_refused_as_one_file("{options} g.csv") and all_files().is_empty()
+  })
+}
+
+test "it won't start if the notes' name is a link to a missing gauge's file" with scenarios {
+  scenarios.run(main, autostart: false, () => {
+    link("g.csv.notes.json", "g.csv")
+    expect is_refused_as_one_file("{each("", "--practice ")}g.csv") and all_files().is_empty()
   })
 }
 
@@ -122,6 +242,22 @@ test "a note isn't saved if its path has come to lead to the gauge's file" with 
   })
 }
 
+// Restarts, and files that go missing.
+
+test "the limits outlive a power cut, and a file that no longer has their baseline" with scenarios {
+  scenarios.run(main, autostart: false, () => {
+    write_file("gauge.csv", good_production)
+    first = start("gauge.csv")
+    first.type_text("b{home}b\r")
+    expect shows(first, "Limits set for bore")
+    scenarios.power_loss()
+
+    write_file("gauge.csv", "part,bore\nP1,10.6\nP2,10.7\n")
+    second = start("gauge.csv")
+    expect shows(second, "UCL 10.53") and shows(second, "ALARM: above the upper limit")
+  })
+}
+
 test "a note is on its measurement after a power cut and an edit of the file" with scenarios {
   scenarios.run(main, autostart: false, () => {
     noted = "2027-01-06 08:01,10.7\n"
@@ -142,6 +278,25 @@ test "a note is on its measurement after a power cut and an edit of the file" wi
   })
 }
 
+test "a notes file from before phases opens with the same alarms, and takes one" with scenarios {
+  scenarios.run(main, autostart: false, () => {
+    write_tool_change()
+    first = start("gauge.csv")
+    expect shows(first, "4 alarms, 3 without a cause") and not screen(first).contains("┆")
+    start_new_insert(first)
+    expect shows(first, "3 alarms, 2 without a cause") and shows(first, "carried over")
+    for sample in ["21", "23", "31"] {
+      press(first, if sample == "21" { "fn" } else { "n" })
+      expect shows(first, "08:{sample}:00 (line")
+    }
+
+    pick_new_limits(first)
+    scenarios.power_loss()
+    second = start("gauge.csv")
+    expect shows(second, "1 alarm, all explained") and shows(second, `"new insert"  baseline`)
+  })
+}
+
 test "a notes file that goes missing is written again with all that it had" with scenarios {
   scenarios.run(main, autostart: false, () => {
     write_file("gauge.csv", good_production)
@@ -157,14 +312,6 @@ test "a notes file that goes missing is written again with all that it had" with
     second.type_text(home)
     expect shows(second, "Note: cold start")
   })
-}
-
-// Leaves a baseline, and a note on the last sample.
-fn work_a_shift() {
-  write_file("gauge.csv", good_production)
-  watcher = start("gauge.csv")
-  watcher.type_text("b{home}b\rcchipped tool\rq")
-  expect watcher.wait_for_exit(5s) == 0
 }
 
 test "the limits come back with a share that was down at the start" with scenarios {
@@ -208,26 +355,20 @@ test "whichever file is back first, the screen is as it is after an ordinary res
   })
 }
 
-fn write_thirty_parts() {
-  lines = List.filled_by(30, at => "P{at + 1},10.{at % 2}\n")
-  write_file("gauge.csv", "part,bore\n{lines.join("")}")
-}
-
-fn write_note(process: HostProcess, sample: Int, text: Str) {
-  press(process, "{to_sample(sample)}\r\x15{text}\r")
-}
-
-fn pick_baseline(process: HostProcess, last: Int) { press(process, "{picking(1, last)}\r") }
-
-// The notes on the first three samples, when there are none elsewhere.
-fn first_notes(process: HostProcess) -> List<Text> {
-  List.filled_by(3, at => {
-    press(process, to_sample(at + 1))
-    shown = screen(process)
-    expect not shown.contains("elsewhere")
-    Text((shown.cut_text("Note: ").1 else "").cut('\n').0.trim())
+test "a phase with no limits is taken up from a notes file that appears, and then stays"
+    with scenarios {
+  scenarios.run(main, autostart: false, () => {
+    write_tool_change()
+    _ = take_away(notes_file)
+    (first, second) = (start("gauge.csv"), start("gauge.csv"))
+    start_new_insert(first)
+    expect shows(second, `"new insert"  not checked`)
+    press(first, "x\r")
+    expect not screen(first).contains("new insert") and screen(second).contains("new insert")
   })
 }
+
+// Backups that are put back.
 
 test "a backup that's put back while it runs loses no newer note" with scenarios {
   scenarios.run(main, autostart: false, () => {
@@ -280,76 +421,6 @@ test "the only note stays removed, though the program is then looking for notes"
   })
 }
 
-test "what another copy has reworded or removed still stands" with scenarios {
-  scenarios.run(main, autostart: false, () => {
-    write_thirty_parts()
-    first = start("gauge.csv")
-    write_note(first, 1, "chip")
-    write_note(first, 2, "burr")
-    second = start("gauge.csv")
-    write_note(second, 1, "swarf")
-    write_note(second, 2, "")
-    write_note(first, 3, "coolant")
-    expect first_notes(start("gauge.csv")) == ["swarf", "", "coolant"]
-  })
-}
-
-test "two inspectors at once lose none of each other's notes" with scenarios {
-  scenarios.run(main, autostart: false, () => {
-    write_file("gauge.csv", good_production)
-    (first, second) = (start("gauge.csv"), start("gauge.csv"))
-    first.type_text("cfrom Ann\r{home}cAnn again\rq")
-    second.type_text("cfrom Bob\rq")
-    expect first.wait_for_exit(5s) == 0 and second.wait_for_exit(5s) == 0
-    saved = saved_notes()
-    expect ["from Ann", "Ann again", "from Bob"].all(text => saved.contains(text))
-  })
-}
-
-// The program saved this before there were phases. Samples 1 to 20 are each feature's baseline, and
-// "chip" is the note on bore's sample 21.
-const notes_without_phases = """
-  \{"baselines":\{"bore":\{"limits":\{"center":10.500000000,"spread":2.660000000,
-  "max_range":3.267000000},"first_label":"2027-01-06 08:01:00",
-  "last_label":"2027-01-06 08:20:00","count":20},"length":\{"limits":\{"center":40.500000000,
-  "spread":2.660000000,"max_range":3.267000000},"first_label":"2027-01-06 08:01:00",
-  "last_label":"2027-01-06 08:20:00","count":20}},"notes":[\{"measurement":\{"feature":"bore",
-  "label":"2027-01-06 08:21:00","value":14.000000000,"preceding":[],"opening":[],
-  "repeat":0},"text":"chip"}],"edits":[\{"subject":\{"baseline":"bore"},
-  "at":"2027-01-06T10:43:53.409683Z","id":3513111750},\{"subject":\{"baseline":"length"},
-  "at":"2027-01-06T10:43:53.409689Z","id":245770476},\{"subject":\{"note":\{"feature":"bore",
-  "label":"2027-01-06 08:21:00","value":14.000000000,"preceding":[],"opening":[],
-  "repeat":0}},"at":"2027-01-06T10:43:53.721717Z","id":4033811902}]}
-  """
-
-fn write_tool_change() {
-  write_file("gauge.csv", tool_change_file)
-  write_file(notes_file, notes_without_phases)
-}
-
-fn start_new_insert(process: HostProcess) { press(process, "{starting(23, "new insert")}o") }
-
-fn pick_new_limits(process: HostProcess) { press(process, "{picking(23, 42)}o") }
-
-test "a notes file from before phases opens with the same alarms, and takes one" with scenarios {
-  scenarios.run(main, autostart: false, () => {
-    write_tool_change()
-    first = start("gauge.csv")
-    expect shows(first, "4 alarms, 3 without a cause") and not screen(first).contains("┆")
-    start_new_insert(first)
-    expect shows(first, "3 alarms, 2 without a cause") and shows(first, "carried over")
-    for sample in ["21", "23", "31"] {
-      press(first, if sample == "21" { "fn" } else { "n" })
-      expect shows(first, "08:{sample}:00 (line")
-    }
-
-    pick_new_limits(first)
-    scenarios.power_loss()
-    second = start("gauge.csv")
-    expect shows(second, "1 alarm, all explained") and shows(second, `"new insert"  baseline`)
-  })
-}
-
 test "a backup and a second copy lose no phase, limits or note" with scenarios {
   scenarios.run(main, autostart: false, () => {
     write_tool_change()
@@ -386,6 +457,34 @@ test "a backup undoes no renaming or removal of a phase" with scenarios {
   })
 }
 
+// Copies that share a notes file.
+
+test "what another copy has reworded or removed still stands" with scenarios {
+  scenarios.run(main, autostart: false, () => {
+    write_thirty_parts()
+    first = start("gauge.csv")
+    write_note(first, 1, "chip")
+    write_note(first, 2, "burr")
+    second = start("gauge.csv")
+    write_note(second, 1, "swarf")
+    write_note(second, 2, "")
+    write_note(first, 3, "coolant")
+    expect first_notes(start("gauge.csv")) == ["swarf", "", "coolant"]
+  })
+}
+
+test "two inspectors at once lose none of each other's notes" with scenarios {
+  scenarios.run(main, autostart: false, () => {
+    write_file("gauge.csv", good_production)
+    (first, second) = (start("gauge.csv"), start("gauge.csv"))
+    first.type_text("cfrom Ann\r{home}cAnn again\rq")
+    second.type_text("cfrom Bob\rq")
+    expect first.wait_for_exit(5s) == 0 and second.wait_for_exit(5s) == 0
+    saved = saved_notes()
+    expect ["from Ann", "Ann again", "from Bob"].all(text => saved.contains(text))
+  })
+}
+
 test "a baseline brings back a phase that another copy has removed" with scenarios {
   scenarios.run(main, autostart: false, () => {
     write_tool_change()
@@ -396,17 +495,6 @@ test "a baseline brings back a phase that another copy has removed" with scenari
     pick_new_limits(first)
     expect shows(start("gauge.csv"), `"new insert"  baseline 20 points, 2027-01-06 08:23:00`)
   })
-}
-
-// The selected feature's limits in each phase, as `h` lists them.
-fn listed_limits(process: HostProcess) -> List<Text> {
-  press(process, "h")
-  listed = screen(process)
-    .lines()
-    .filter_map(row => { Text((try row.cut_text(", limits ").1).cut_text("  ").0) })
-
-  press(process, "h")
-  listed
 }
 
 test "a baseline is for the phase that another copy has started" with scenarios {
@@ -479,79 +567,7 @@ test "inspectors who start phases at once lose none of each other's" with scenar
   })
 }
 
-test "a phase with no limits is taken up from a notes file that appears, and then stays"
-    with scenarios {
-  scenarios.run(main, autostart: false, () => {
-    write_tool_change()
-    _ = take_away(notes_file)
-    (first, second) = (start("gauge.csv"), start("gauge.csv"))
-    start_new_insert(first)
-    expect shows(second, `"new insert"  not checked`)
-    press(first, "x\r")
-    expect not screen(first).contains("new insert") and screen(second).contains("new insert")
-  })
-}
-
-test "Alt-Enter doesn't throw away the note that's being typed" with scenarios {
-  scenarios.run(main, autostart: false, () => {
-    write_file("gauge.csv", good_production)
-    watcher = start("gauge.csv")
-    watcher.type_text("cchipped tool\x1b\rchanged it\r")
-    expect shows(watcher, "Note: chipped tool changed it")
-  })
-}
-
-test "a note that's interrupted is printed" with scenarios {
-  scenarios.run(main, autostart: false, () => {
-    write_file("gauge.csv", good_production)
-    watcher = start("gauge.csv")
-    watcher.type_text("chalf a thought")
-    expect shows(watcher, "half a thought")
-    watcher.signal(:term)
-    expect shows(watcher, "This note wasn't saved. bore 9.9 at P4: half a thought")
-  })
-}
-
-test "the practice line runs, raises an alarm and carries on after a restart" with scenarios {
-  scenarios.run(main, autostart: false, () => {
-    first = start("--practice line.csv --every 2s")
-    expect shows(first, "30 samples")
-    first.type_text("b{home}b\r")
-    scenarios.wait(40s)
-    expect shows(first, "50 samples") and shows(first, "without a cause")
-    first.type_text("q")
-    expect first.wait_for_exit(1s) == 0
-    expect shows(start("--practice line.csv"), "52 samples")
-  })
-}
-
-test "the practice line won't start on a real gauge's file" with scenarios {
-  scenarios.run(main, autostart: false, () => {
-    write_file("gauge.csv", good_production)
-    outcome = run_command("--practice gauge.csv", has_terminal: true)
-    expect outcome.exit_code == 1 and scenarios.read_file("gauge.csv") == good_production
-  })
-}
-
-test "without --practice, even a practice file is only read" with scenarios {
-  scenarios.run(main, autostart: false, () => {
-    contents = "# chartwatch practice line, seed 7\n{good_production}"
-    write_file("gauge.csv", contents)
-    watcher = start("gauge.csv --every 1s")
-    watcher.type_text("b{home}b\rcchipped tool\r")
-    expect shows(watcher, "Note saved.")
-    scenarios.wait(5s)
-    expect scenarios.read_file("gauge.csv") == contents
-  })
-}
-
-const report_header = "sample,feature,value,phase,alarm,cause\n"
-
-const tool_change_report = report_header
-  + "2027-01-06 08:21:00,bore,14,,L,chip\n"
-  + "2027-01-06 08:23:00,bore,20,,L,\n"
-  + "2027-01-06 08:23:00,bore,20,,J,\n"
-  + "2027-01-06 08:28:00,bore,21,,R,\n"
+// Reports.
 
 test "r and Enter write alarms.csv beside the measurements, and it outlives a power cut"
     with scenarios {
@@ -700,36 +716,6 @@ test "a report replaces one that a spreadsheet has saved again" with scenarios {
   })
 }
 
-test "the selected feature stays selected and zoomed when the file is replaced" with scenarios {
-  scenarios.run(main, autostart: false, () => {
-    write_tool_change()
-    lines = "{tool_change_file}2027-01-06 08:43:00,20,50\n"
-    write_file("gauge.csv", lines)
-    watcher = start("gauge.csv")
-    press(watcher, "{down}z")
-    trimmed = lines.replace("2027-01-06 08:01:00,10,40\n", "")
-    write_file("gauge.csv", "{trimmed}2027-01-06 08:44:00,21,50\n")
-    expect shows(watcher, "length 50 at 2027-01-06 08:44:00") and shows(watcher, "moving range")
-    press(watcher, "cburr\rr\r")
-    expect scenarios.read_file("alarms.csv")
-      == tool_change_report
-        + "2027-01-06 08:43:00,length,50,,L,burr\n"
-        + "2027-01-06 08:43:00,length,50,,J,burr\n"
-
-    _ = take_away("gauge.csv")
-    expect shows(watcher, "Waiting for gauge.csv")
-    if each(false, true) {
-      write_file("gauge.csv", "")
-      expect shows(watcher, "No measurements yet")
-    }
-
-    write_file("gauge.csv", "time,depth,bore,length\n2027-01-06 09:00:00,5,20,40\n")
-    expect shows(watcher, "length 40 at 2027-01-06 09:00:00") and shows(watcher, "moving range")
-    write_file("gauge.csv", "time,depth,bore\n2027-01-06 09:01:00,6,20\n")
-    expect shows(watcher, "depth 6 at 2027-01-06 09:01:00")
-  })
-}
-
 test "a report doesn't become a missing gauge's file, whose name is a link" with scenarios {
   scenarios.run(main, autostart: false, () => {
     link("gauge.csv", "today.csv")
@@ -749,9 +735,37 @@ test "a report doesn't become a missing notes file, whose name is a link" with s
   })
 }
 
-test "it won't start if the notes' name is a link to a missing gauge's file" with scenarios {
+// The practice line.
+
+test "the practice line runs, raises an alarm and carries on after a restart" with scenarios {
   scenarios.run(main, autostart: false, () => {
-    link("g.csv.notes.json", "g.csv")
-    expect is_refused_as_one_file("{each("", "--practice ")}g.csv") and all_files().is_empty()
+    first = start("--practice line.csv --every 2s")
+    expect shows(first, "30 samples")
+    first.type_text("b{home}b\r")
+    scenarios.wait(40s)
+    expect shows(first, "50 samples") and shows(first, "without a cause")
+    first.type_text("q")
+    expect first.wait_for_exit(1s) == 0
+    expect shows(start("--practice line.csv"), "52 samples")
+  })
+}
+
+test "the practice line won't start on a real gauge's file" with scenarios {
+  scenarios.run(main, autostart: false, () => {
+    write_file("gauge.csv", good_production)
+    outcome = run_command("--practice gauge.csv", has_terminal: true)
+    expect outcome.exit_code == 1 and scenarios.read_file("gauge.csv") == good_production
+  })
+}
+
+test "without --practice, even a practice file is only read" with scenarios {
+  scenarios.run(main, autostart: false, () => {
+    contents = "# chartwatch practice line, seed 7\n{good_production}"
+    write_file("gauge.csv", contents)
+    watcher = start("gauge.csv --every 1s")
+    watcher.type_text("b{home}b\rcchipped tool\r")
+    expect shows(watcher, "Note saved.")
+    scenarios.wait(5s)
+    expect scenarios.read_file("gauge.csv") == contents
   })
 }

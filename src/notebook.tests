@@ -7,6 +7,9 @@ import ./testing/stand_ins { baseline_with }
 
 with Fs, Disk, FileInfo, FileControl = FakeDisk.new()
 
+const shift_start = "2027-01-06 08:00:00"
+const tool_change = Start { feature: "bore", time: "2027-01-06 08:23:00" }
+
 fn part(number: Int) -> Anchor { Anchor { feature: "bore", label: "P{number}", value: 10.5 } }
 
 fn write(number: Int, was: Str, text: Str) -> Notebook {
@@ -14,6 +17,43 @@ fn write(number: Int, was: Str, text: Str) -> Notebook {
 }
 
 fn saved_texts() -> List<Text> { load("notes.json").notes.map(note => note.text) }
+
+// A baseline is known by its first label.
+fn baseline_from(label: Str) -> Baseline {
+  baseline_with(Limits { center: 10, spread: 1, max_range: 2 }, label)
+}
+
+// A baseline whose points all have this time.
+fn pick_at(time: Str, feature: Str, baseline: Baseline) -> Picks {
+  Map.of_pairs([(Text(feature), Pick { baseline, from: time, to: time })])
+}
+
+fn bore_from(label: Str) -> Change {
+  :set_baselines(pick_at(shift_start, "bore", baseline_from(label)), Map())
+}
+
+fn phase_from(name: Str, label: Str?, is_carried_over: Bool) -> Phase {
+  Phase { name, baseline: label.map(first => baseline_from(first)), is_carried_over }
+}
+
+// This and `picking` come from a copy that shows the phase.
+fn naming(name: Str, carried: Str?) -> Change {
+  shown = Map.of_pairs([(tool_change, phase_from("shown", carried, carried is not none))])
+  :name_phases([tool_change], name, shown)
+}
+
+fn picking(name: Str, label: Str) -> Change {
+  shown = Map.of_pairs([(tool_change, phase_from(name, none, false))])
+  :set_baselines(pick_at(tool_change.time, "bore", baseline_from(label)), shown)
+}
+
+// Writes a file as the program did before it recorded edits.
+fn save_without_edits(changes: [Change]) {
+  var notebook = Notebook.new()
+  for change in changes { notebook.apply(change) }
+  io.save("notes.json", json.encode(notebook))
+  expect not io.read_text("notes.json").contains("edits")
+}
 
 test "a note can be written, changed and removed" {
   expect saved_texts().is_empty()
@@ -101,14 +141,6 @@ test "a save that's cut short at any point harms nothing that was saved before" 
     or (not is_saved and saved_texts() == ["worn tool"])
 }
 
-// Writes a file as the program did before it recorded edits.
-fn save_without_edits(changes: [Change]) {
-  var notebook = Notebook.new()
-  for change in changes { notebook.apply(change) }
-  io.save("notes.json", json.encode(notebook))
-  expect not io.read_text("notes.json").contains("edits")
-}
-
 test "a backup that has no record of edits undoes nothing that was changed since" {
   early = [bore_from("P1"), :write_note(part(1), "", "chip"), :write_note(part(2), "", "burr")]
   save_without_edits(early)
@@ -148,34 +180,6 @@ test "a note that's reworded by hand in the file stays so" {
   io.save("notes.json", io.read_text("notes.json").replace("chip", "swarf"))
   _ = save("notes.json", bore_from("P1"), known)
   expect saved_texts() == ["swarf"]
-}
-
-// A baseline whose points all have this time.
-fn pick_at(time: Str, feature: Str, baseline: Baseline) -> Picks {
-  Map.of_pairs([(Text(feature), Pick { baseline, from: time, to: time })])
-}
-
-const shift_start = "2027-01-06 08:00:00"
-const tool_change = Start { feature: "bore", time: "2027-01-06 08:23:00" }
-
-// A baseline is known by its first label.
-fn baseline_from(label: Str) -> Baseline {
-  baseline_with(Limits { center: 10, spread: 1, max_range: 2 }, label)
-}
-
-fn phase_from(name: Str, label: Str?, is_carried_over: Bool) -> Phase {
-  Phase { name, baseline: label.map(first => baseline_from(first)), is_carried_over }
-}
-
-// This and `picking` come from a copy that shows the phase.
-fn naming(name: Str, carried: Str?) -> Change {
-  shown = Map.of_pairs([(tool_change, phase_from("shown", carried, carried is not none))])
-  :name_phases([tool_change], name, shown)
-}
-
-fn picking(name: Str, label: Str) -> Change {
-  shown = Map.of_pairs([(tool_change, phase_from(name, none, false))])
-  :set_baselines(pick_at(tool_change.time, "bore", baseline_from(label)), shown)
 }
 
 // Each change comes a second later, from a copy that had the file as it was at the start. If
@@ -260,15 +264,12 @@ type Actions = List<Action> where 8 <= it.size <= 20
 
 // `seen` is the changes that its maker knew of, and `was` the text that they started from.
 data Made { topic: Topic, was: Text, text: Text, seen: Set<Int> }
+
 data Holder { notebook: Notebook, knows: Set<Int> = Set() }
 
 fn Topic.text_in(self, notebook: Notebook) -> Text {
   if self is :limits { return notebook.baselines.get("bore")?.first_label else "" }
   notebook.notes.first_where(note => note.measurement == part(Int(self)))?.text else ""
-}
-
-fn bore_from(label: Str) -> Change {
-  :set_baselines(pick_at(shift_start, "bore", baseline_from(label)), Map())
 }
 
 fn Holder.expect_all_it_knows(self, changes: [Made], topic: Topic) {
