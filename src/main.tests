@@ -159,6 +159,16 @@ test "a note that's interrupted is printed" with scenarios {
   })
 }
 
+test "Ctrl-C prints the note that's being typed, and doesn't save it" with scenarios {
+  scenarios.run(main, autostart: false, () => {
+    write_tool_change()
+    watcher = start("gauge.csv")
+    press(watcher, "{to_sample(23)}cworn\x03")
+    expect watcher.wait_for_exit(1s) == 130 and saved_notes() == notes_without_phases
+    expect shows(watcher, "This note wasn't saved. bore 20 at 2027-01-06 08:23:00: worn")
+  })
+}
+
 test "Alt-Enter doesn't throw away the note that's being typed" with scenarios {
   scenarios.run(main, autostart: false, () => {
     write_file("gauge.csv", good_production)
@@ -629,6 +639,25 @@ test "a later report replaces the earlier without asking, and names the phases" 
   })
 }
 
+test "a report has another copy's cause once this copy has saved a note" with scenarios {
+  scenarios.run(main, autostart: false, () => {
+    write_tool_change()
+    (first, second) = (start("gauge.csv"), start("gauge.csv"))
+    write_note(first, 23, "new insert")
+    press(second, "r\r")
+    expect scenarios.read_file("alarms.csv") == tool_change_report
+    write_note(second, 23, "offset")
+    expect shows(second, "Someone else had written here, so their text was kept.")
+    press(second, "r\r")
+    expect scenarios.read_file("alarms.csv")
+      == report_header
+        + "2027-01-06 08:21:00,bore,14,,L,chip\n"
+        + "2027-01-06 08:23:00,bore,20,,L,new insert / offset\n"
+        + "2027-01-06 08:23:00,bore,20,,J,new insert / offset\n"
+        + "2027-01-06 08:28:00,bore,21,,R,\n"
+  })
+}
+
 test "a report has the alarms that were raised while its dialog was open" with scenarios {
   scenarios.run(main, autostart: false, () => {
     write_tool_change()
@@ -704,6 +733,26 @@ test "a report is refused over a file that isn't a report, which stays as it was
   })
 }
 
+test "a report is refused over other notes, a folder and a link that leads nowhere" with scenarios {
+  (name, reason) = each(
+    ("other.json", "other.json is a notes file"),
+    ("week", "week isn't a file"),
+    ("late.csv", "late.csv is a link to a missing file"),
+    ("loop.csv", "loop.csv: "),  // The system words this one.
+  )
+  scenarios.run(main, autostart: false, () => {
+    write_tool_change()
+    write_file("other.json", saved_notes())
+    write_file("week/monday.csv", "")
+    link("late.csv", "gone.csv")
+    link("loop.csv", "loop.csv")
+    before = all_files()
+    watcher = start("gauge.csv")
+    press(watcher, "r{name}\r")
+    expect shows(watcher, "NOT SAVED: {reason}") and all_files() == before
+  })
+}
+
 test "a report replaces one that a spreadsheet has saved again" with scenarios {
   scenarios.run(main, autostart: false, () => {
     write_tool_change()
@@ -755,6 +804,15 @@ test "the practice line won't start on a real gauge's file" with scenarios {
     write_file("gauge.csv", good_production)
     outcome = run_command("--practice gauge.csv", has_terminal: true)
     expect outcome.exit_code == 1 and scenarios.read_file("gauge.csv") == good_production
+  })
+}
+
+test "the practice line's period is from 10ms to 24h" with scenarios {
+  period = each("9ms", "25h")
+  scenarios.run(main, autostart: false, () => {
+    outcome = run_command("--practice p.csv --every {period}")
+    expect outcome.exit_code == 2 and outcome.stderr.contains("must be from 10ms to 24h")
+    expect all_files().is_empty()
   })
 }
 

@@ -3,7 +3,8 @@ import ../testing/bench {
   Bench, with_alarms, with_baseline, with_new_insert, with_new_limits, with_tool_change,
 }
 import ../testing/gauge_lines { dated_file, dated_lines, header, steady, tool_change_file }
-import ../testing/keystrokes { home, left, page_down, picking, right, starting, to_sample }
+import ../testing/keystrokes { end, home, left, page_down, picking, right, starting, to_sample }
+import ../testing/machine { screen }
 import ../testing/screens { has_all, new_labels, old_labels }
 
 test "a baseline is picked from either end, and shown before it's used" {
@@ -25,6 +26,15 @@ test "a baseline has both of its ends, and nothing from outside them" {
   expect bench.saved.baselines.values().map(baseline => baseline.limits.center) == [4, 6]
   expect bench.saved.baselines.values().map(baseline => baseline.describe())
     == ["3 points, P2 to P5", "2 points, P3 to P4"]
+}
+
+test "End takes a baseline to the newest sample, and Enter marks it as b does" {
+  var bench = with_tool_change(), by_b = with_tool_change()
+  rows = bench.press("{to_sample(23)}b{end}").lines()
+  expect rows[0].contains("LIVE") and rows[rows.size - 1].contains("Baseline of 20 samples")
+  asked = bench.press("\r")
+  expect asked.contains("Use this stretch") and asked == by_b.press("{to_sample(23)}b{end}b")
+  expect has_all(bench.press("o"), new_labels)
 }
 
 test "Escape gives up on a baseline" {

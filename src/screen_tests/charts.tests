@@ -1,9 +1,10 @@
 // What the charts draw, and where.
-import ../testing/bench { Bench, with_baseline, with_new_insert, with_new_limits }
+import ../testing/bench { Bench, with_baseline, with_new_insert, with_new_limits, with_tool_change }
 import ../testing/gauge_lines {
   dated_file, dated_lines, header, steady, tool_change_bores, tool_change_lines,
 }
 import ../testing/keystrokes { down, home, left, picking, right, starting, to_sample }
+import ../testing/machine { screen }
 import ../testing/screens { has_all, old_labels, position_of }
 
 test "each feature has a chart, which advances as lines arrive" {
@@ -27,6 +28,13 @@ test "features that don't fit are a key away" {
   var bench = Bench.new("n,a,b,c,d,e\n1,1,2,3,4,5\n")
   expect bench.press("").contains("2 more") and not bench.press("").contains("latest 5")
   expect bench.press(down.repeat(4)).contains("e  latest 5")
+}
+
+test "= stretches the charts just as + does" {
+  var equals = with_tool_change(), plus = with_tool_change()
+  before = equals.press("f")
+  stretched = equals.press("=")
+  expect stretched == plus.press("f+") and stretched != before
 }
 
 test "a long limit is shown whole" {

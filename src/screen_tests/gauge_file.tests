@@ -2,7 +2,8 @@
 import ../testing/bench { Bench, with_tool_change }
 import ../testing/gauge_lines { header, steady }
 import ../testing/keystrokes { down, left }
-import ../testing/screens { has_all }
+import ../testing/machine { screen }
+import ../testing/screens { dialog_lines, has_all }
 
 test "an empty file shows what's expected" {
   var bench = Bench.new("")
@@ -119,4 +120,42 @@ test "the same header run on from half a line doesn't" {
   screen = bench.press("")
   expect has_all(screen, [" 43 samples  4 alarms", " 1 unreadable"])
   expect not screen.contains("NOT CHARTING")
+}
+
+test "each kind of unreadable header stops the charts, and e gives its reason" {
+  (line, reason) = each(
+    ("Time,length,depth", `it may be a header, but doesn't start with "time"`),
+    ("08:43,2time,length,depth", "it ends in a header with other columns"),
+    ("time,length,", "expected a header that names each column, such as time,bore,length"),
+    ("time,length,length", "the header has two columns with the same name"),
+    (`time,length,depth"`, "it has a stray quote"),
+  )
+  var bench = with_tool_change()
+  bench.append("{line}\n2027-01-06 08:44:00,40,5\n")
+  expect has_all(bench.press(""), [
+    " 42 samples",
+    " 2 unreadable",
+    "NOT CHARTING: the header on line 44 ",
+  ])
+  expect has_all(dialog_lines(bench.press("e")).join(" "), [
+    "Line 44: {reason}",
+    "Line 45: it comes after the unreadable header on line 44",
+  ])
+}
+
+test "a message that names a feature stops the charts if the first column has no name" {
+  lines = "bore,length\n1,10,40\n7,length,not seated\n8,11,41\n"
+  var unnamed = Bench.new(",{lines}"), named = Bench.new("part,{lines}")
+  expect has_all(unnamed.press(""), [
+    " 1 sample ",
+    " 2 unreadable",
+    "NOT CHARTING: the header on line 3 ",
+  ])
+  screen = named.press("")
+  expect has_all(screen, [" 3 samples", " 1 unreadable"]) and not screen.contains("NOT CHARTING")
+}
+
+test "a misread isn't taken for the first header, even if its time is impossible" {
+  var bench = Bench.new("2027-01-06 08:61:00,ERR,BAD\n")
+  expect bench.reported_lines() == [1] and bench.charted().is_empty()
 }

@@ -6,7 +6,8 @@ import ../notebook { Note, Notebook }
 import ../testing/bench { Bench, with_alarms }
 import ../testing/gauge_lines { alarm_lines, header, steady }
 import ../testing/keystrokes { home, page_up, to_sample }
-import ../testing/screens { position_of }
+import ../testing/machine { screen }
+import ../testing/screens { has_all, position_of }
 
 test "a note can be changed, left alone or removed" {
   var bench = with_alarms()
@@ -88,6 +89,17 @@ test "a note on one of the first five parts needs just the first six values" {
   bench.replace_file(header + lines.join(""))
   is_remembered = changed == noted or (not is_dated and max(noted - 5, 0) <= changed < 6)
   expect bench.press("").contains("1 note elsewhere") == is_remembered
+}
+
+test "a label with an impossible time starts no phase, but a note counts it as dated" {
+  contents = "time,bore\n2027-01-06 08:59:00,10\n2027-01-06 08:61:00,11\nretest,12\n"
+  var bench = Bench.new(contents)
+  expect bench.press("{to_sample(2)}s")
+    .contains("Can't start a phase: line 3 has no date and time.")
+  _ = bench.press("cclock\r{to_sample(3)}cagain\r")
+  bench.replace_file(contents.replace(",10\n", ",9\n"))
+  expect has_all(bench.press(to_sample(2)), ["(line 3)", "Note: clock", " 1 note elsewhere"])
+  expect has_all(bench.press("l"), ["bore 12 at retest (not in this file)", "again"])
 }
 
 test "of two notes that fit, the one that remembers more is shown, and the other is elsewhere" {

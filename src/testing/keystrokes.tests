@@ -7,6 +7,7 @@ pub const up = "\x1b[A"
 pub const page_up = "\x1b[5~"
 pub const page_down = "\x1b[6~"
 pub const home = "\x1b[H"
+pub const end = "\x1b[F"
 
 pub fn to_sample(sample: Int) -> Text { home + right.repeat(sample - 1) }
 
