@@ -2,7 +2,7 @@
 // lines have been added, removed or mended, and doesn't land on another in a new file.
 import ./amounts { Value }
 import ./feature { Feature }
-import ./gauge_file
+import ./labels
 
 pub data Anchor {
   feature: Text,
@@ -22,7 +22,7 @@ const preceding_count = 5
 const opening_count = 6
 
 fn is_dated(feature: Feature, point: Size) -> Bool {
-  gauge_file.time_in(feature.samples[point].label) is not none
+  labels.looks_dated(feature.samples[point].label)
 }
 
 fn preceding(feature: Feature, point: Size) -> [Value] {
@@ -150,7 +150,7 @@ fn fitting_points(anchors: [Anchor], feature: Feature, start: Size) -> Map<Ancho
       and are_fitting(found, anchor.bare(), feature, start, feature.samples.size)
   }
 
-  labels = Set.of(anchors.map(anchor => anchor.label))
+  sought_labels = Set.of(anchors.map(anchor => anchor.label))
   var points = Map.of(anchors, anchor => (anchor.bare(), List<Size>()))
   for point in start..feature.samples.size {
     invariant every anchor in anchors {
@@ -159,7 +159,7 @@ fn fitting_points(anchors: [Anchor], feature: Feature, start: Size) -> Map<Ancho
     }
 
     // Most points can be ruled out without making an anchor.
-    if not labels.has(feature.samples[point].label) { continue }
+    if not sought_labels.has(feature.samples[point].label) { continue }
     if edit points.get(bare_anchor(feature, point)) is some(found) { found.push(point) }
   }
 
@@ -179,7 +179,7 @@ pub spec fn last_remembered(anchor: Anchor, point: Int) -> Int {
 
 // It has just the opening values that a note which is written now has to remember.
 pub spec fn remembers_all(anchor: Anchor, feature: Feature, point: Int) -> Bool {
-  is_needed = point < 5 and gauge_file.time_in(anchor.label) is none
+  is_needed = point < 5 and labels.clock_text(anchor.label) is none
   anchor.opening.size == if is_needed { min(feature.samples.size, 6) } else { 0 }
 }
 
@@ -192,7 +192,7 @@ spec fn describes(anchor: Anchor, feature: Feature, point: Int) -> Bool {
     and anchor.label == feature.samples[point].label
     and anchor.value == values[point]
     and anchor.opening.is_prefix_of(values)
-    and if gauge_file.time_in(anchor.label) is none {
+    and if labels.clock_text(anchor.label) is none {
       anchor.preceding == values[max(point - 5, 0)..point]
     } else {
       anchor.preceding.is_empty()

@@ -4,6 +4,7 @@ import ./anchors { Anchor, names, remembers_all }
 import ./baselines { Proposal, is_made_of, picked_points }
 import ./feature { Feature }
 import ./follower { Update }
+import ./labels { Time }
 import ./notebook { Change, Notebook, Trouble, text_on }
 import ./phases { Span, Start }
 import ./picks { Pick, Picks }
@@ -12,7 +13,6 @@ import ./plot { Window }
 import ./production { Place, Production, is_after, is_before }
 import ./report { Report }
 import ./rules { Alarm }
-import ./timeline { Time }
 
 pub const default_report_name = "alarms.csv"
 

@@ -6,7 +6,7 @@ import ./anchors
 import ./app { App }
 import ./explain
 import ./feature { Feature }
-import ./gauge_file
+import ./labels
 import ./limits { Limits, distance }
 import ./plot { Level, Plot, Point, Window }
 import ./production { Place }
@@ -288,7 +288,7 @@ fn draw_picked(edit frame: Frame, window: Window, first: Int, last: Int) {
 
 // There's no room to repeat the date under the charts.
 fn short_label(label: Str) -> Text {
-  tui.truncate(if gauge_file.time_in(label) is some(time) { time } else { label }, 16)
+  tui.truncate(if labels.clock_text(label) is some(time) { time } else { label }, 16)
 }
 
 // A point that's beyond a limit always has some mark, even if its alarm was raised earlier.

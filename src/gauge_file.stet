@@ -1,7 +1,7 @@
 // Reads a gauge's file, in pieces as they arrive. README.md describes its layout.
 import csv
-import time
 import ./amounts { Value }
+import ./labels
 
 // One line of measurements. `label` is its first cell, a time or a part number.
 pub data Row { line: Int, label: Text, readings: List<Reading> }
@@ -47,7 +47,9 @@ pub type Reader {
   claim if @is_after_cr { @unfinished.is_empty() }
   // The columns never come from a part's line, for want of a header before it.
   claim (@header is none) == @first_names.is_empty()
-  claim if @first_names.first() is some(name) { name.to_float() is none and time_in(name) is none }
+  claim if @first_names.first() is some(name) {
+    name.to_float() is none and labels.clock_text(name) is none
+  }
 
 spec fn are_columns(features: [Size], feature_count: Int) -> Bool {
   features.all_distinct(feature => feature)
@@ -204,7 +206,7 @@ fn Reader.may_be_header(self, header: Header, cells: [Text]) -> Bool {
   names = cells[1..]
   names.size == header.features.size
     and not cells.any(cell => cell.to_float() is not none)
-    and time_in(cells[0]) is none
+    and not labels.looks_dated(cells[0])
     and @are_other_columns(header, names)
 }
 
@@ -249,7 +251,7 @@ fn Reader.read_header(edit self, cells: [Text]) {
   claim (old @feature_names).is_prefix_of(@feature_names)
 
   names = cells[1..]
-  is_part = @header is none and (cells[0].to_float() is not none or time_in(cells[0]) is not none)
+  is_part = @header is none and (cells[0].to_float() is not none or labels.looks_dated(cells[0]))
   if is_part
       or names.is_empty()
       or names.any(name => name.is_empty() or name.to_float() is not none) {
@@ -331,11 +333,3 @@ spec fn value_in(cell: Str) -> Value? {
 }
 
 spec fn is_unreadable(cell: Str) -> Bool { not cell.is_empty() and value_in(cell) is none }
-
-// Returns the time of day, if the label is a date and a time such as 2027-01-06 08:15:30.
-pub fn time_in(label: Str) -> Str? {
-  _ = try time.Date.parse(label.first_bytes(10))
-  rest = label[10..]
-  time_of_day = try (rest.strip_prefix(" ") else rest.strip_prefix("T"))
-  if time_of_day.get(2) == ':' { time_of_day } else { none }
-}

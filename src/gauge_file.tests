@@ -187,8 +187,3 @@ test "a part is charted whatever its label, or else reported if it could be a co
     expect lines == ["2 {label.trim()}: bore=99.0"]
   }
 }
-
-test "a label has a time only if it has a date too" {
-  expect time_in(each("2027-01-06 08:15:30", "2027-01-06T08:15:30")) == "08:15:30"
-  expect time_in(each("", "08:15:30", "2027-01-06", "2027-01-06 night", "2027-01-06é")) is none
-}

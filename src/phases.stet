@@ -1,7 +1,8 @@
 // The phases of a feature's history, and where they fall in a file.
 import ./baselines { Baseline }
+import ./labels { Time }
 import ./limits { Limits }
-import ./timeline { Time, Timeline }
+import ./timeline { Timeline }
 
 // Says which phase is meant. A feature's first phase has no start, and goes by the feature's name.
 pub data Start { feature: Text, time: Time }

@@ -2,9 +2,10 @@
 // saved, since another copy of the program may have started or removed one.
 import ./baselines { Baseline, is_all_in }
 import ./feature { Feature }
+import ./labels { Time }
 import ./phases { Phase, Phases, Start }
 import ./production { Production }
-import ./timeline { Time, Timeline }
+import ./timeline { Timeline }
 
 // `from` and `to` are the times that its first and last points count as having, if the file has
 // any.

@@ -4,9 +4,10 @@ import ./amounts { Value }
 import ./baselines { Baseline }
 import ./feature { Feature, Sample }
 import ./gauge_file { Reader, Row }
+import ./labels { Time }
 import ./phases { Phases, Span, is_layout }
 import ./rules { Pattern }
-import ./timeline { Time, Timeline }
+import ./timeline { Timeline }
 
 // A place on the charts. Places go in the file's order, by sample and then by feature.
 pub data Place { sample: Size, feature: Size }
@@ -170,12 +171,11 @@ pub type NoStart = has_no_time(line: Int) | already_reached(line: Int)
 pub fn Production.start_time(self, sample: Size) -> Time {
   require sample < @samples.size
   claim succeeds
-    == (timeline.time_of(@samples[sample].label) is some(time)
+    == (labels.time_of(@samples[sample].label) is some(time)
       and every earlier in 0..sample { not @timeline.has_reached(earlier, time) })
-  claim if succeeds { timeline.time_of(@samples[sample].label) == result }
+  claim if succeeds { labels.time_of(@samples[sample].label) == result }
 
-  time =
-    timeline.time_of(@samples[sample].label) else fail NoStart.has_no_time(@samples[sample].line)
+  time = labels.time_of(@samples[sample].label) else fail NoStart.has_no_time(@samples[sample].line)
   first = @timeline.first_from(time)
   if first < sample { fail NoStart.already_reached(@samples[first].line) }
   time
@@ -312,7 +312,7 @@ fn Production.add(edit self, row: Row) {
   sample = Frozen.of(Sample { index: @samples.size, line: row.line, label: row.label })
   add_readings(edit @features, sample, row)
   @samples.push(sample)
-  @timeline.add(timeline.time_of(row.label))
+  @timeline.add(labels.time_of(row.label))
 }
 
 fn add_readings(edit features: List<Feature>, sample: Frozen<Sample>, row: Row) {

@@ -1,3 +1,4 @@
+import ./labels
 import ./limits { Limits }
 import ./phases { Phase }
 import ./testing/stand_ins { baseline_with }
@@ -206,7 +207,7 @@ fn from_stretches(stretches: Stretches) -> Production {
       value += stretch.step % 4
       lines.add("{label},{value},{if stretch.is_blank { "" } else { "{-value}" }}\n")
       if stretch.starts_phase and minute == 0 {
-        time = timeline.time_of(label) else panic("it has a time")
+        time = labels.time_of(label) else panic("it has a time")
         later[phases.Start { feature: "b", time }] = Phase { name: label, baseline }
       }
     }

@@ -1,39 +1,5 @@
 // The time that each sample counts as having, which says what phase it's in.
-import ./gauge_file
-
-// A date and a time, spelled one way so that they compare as text, however long the fraction is.
-// It's like 2027-01-06 08:15:30 or 2027-01-06 08:15:30.25, whose fraction never ends in 0.
-pub type Time = Text
-
-const digits = ascii_set("0123456789")
-
-// Reads the date and time that a label starts with. What follows them, such as a zone, is ignored.
-pub fn time_of(label: Str) -> Time? {
-  clock = try gauge_file.time_in(label)
-  has_seconds = clock.get(5) == ':'
-  is_time = is_field(clock, 0, 24)
-    and is_field(clock, 3, 59)
-    and (not has_seconds or is_field(clock, 6, 60))
-  if not is_time { return none }
-  if not has_seconds { return "{label[..10]} {clock[..5]}:00" }
-
-  var time = "{label[..10]} {clock[..8]}"
-  if clock.get(8) is some('.' | ',') {
-    var end = clock.skip(9, digits)
-    while end > 9 and clock[end - 1] == '0' { end -= 1 }
-    if end > 9 { time.add(".{clock[9..end]}") }
-  }
-
-  time
-}
-
-// Whether there are just two digits here, which make no more than `highest`.
-fn is_field(clock: Str, at: Size, highest: Int) -> Bool {
-  at + 2 <= clock.size
-    and clock.skip(at, digits) == at + 2
-    and clock[at..at + 2].parse_digits(10) is some(number)
-    and number <= highest
-}
+import ./labels { Time }
 
 pub type Timeline {
   pub readonly sample_count: Size = 0,
