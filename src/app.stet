@@ -187,7 +187,7 @@ pub fn App.feature(self) -> read Feature { @production.features[@selected] }
 
 // The phase that the current sample is in, for this feature.
 pub fn App.current_span(self, feature: Size) -> read Span {
-  @production.features[feature].span_at(@current_sample() else panic("there's a sample"))
+  @production.features[feature].span_of_sample(@current_sample() else panic("there's a sample"))
 }
 
 // The selected feature's point in the current sample, if it was measured there.
@@ -467,7 +467,7 @@ pub fn App.open_removal(edit self) {
     return
   }
 
-  start = @feature().span_at(sample).start else {
+  start = @feature().span_of_sample(sample).start else {
     @notice = "The first phase can't be removed."
     return
   }

@@ -45,8 +45,8 @@ pub fn phase_for(feature: Feature, first: Size, last: Size) -> Size? {
 
   (start, end) = (feature.points_before(first), feature.points_before(last + 1))
   if start >= end { return none }
-  phase = feature.phase_at(feature.samples[start].index)
-  if feature.phase_at(feature.samples[end - 1].index) == phase { phase } else { none }
+  phase = feature.phase_of_sample(feature.samples[start].index)
+  if feature.phase_of_sample(feature.samples[end - 1].index) == phase { phase } else { none }
 }
 
 pub spec fn is_all_in(feature: Feature, first: Int, last: Int, phase: Int) -> Bool {

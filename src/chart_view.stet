@@ -1,4 +1,7 @@
 // The charts, which share one row of sample labels.
+//
+// A `feature_number` is a position among the features. A `point` and a `phase` are positions among
+// one feature's own, and `plotted` is a point as it's passed on for drawing.
 import extra/term_ui as ui
 import extra/tui { Frame, Style }
 import ./amounts { Amount }
@@ -20,11 +23,11 @@ pub fn show(app: App) {
   ui.with_size((columns, rows) => {
     window = app.window(columns, gutter(app))
     (first, end) = features_shown(app, rows - 1)
-    for index in first..end {
-      title(app, index, columns)
+    for feature_number in first..end {
+      title(app, feature_number, columns)
       ui.canvas(
         height: :weighted(2),
-        (edit frame) => values_plot(app, index, window).draw(edit frame, window),
+        (edit frame) => values_plot(app, feature_number, window).draw(edit frame, window),
       )
     }
 
@@ -69,11 +72,11 @@ fn features_shown(app: App, rows: Int) -> (Int, Int) {
 }
 
 // A long name is cut, so that there's room to say where the limits come from.
-fn title(app: App, at: Size, columns: Size) {
-  feature = app.production.features[at]
+fn title(app: App, feature_number: Size, columns: Size) {
+  feature = app.production.features[feature_number]
   count = feature.samples.size
   latest = if count == 0 { "no measurements" } else { "latest {feature.value_text(count - 1)}" }
-  phase = app.current_span(at).phase
+  phase = app.current_span(feature_number).phase
   name = if phase.name.is_empty() { "" } else { "  \"{tui.truncate(phase.name, columns / 3)}\"" }
   status = if phase.describe_baseline() is some(source) {
     tui.Run { text: "  {source}", style: styles.muted }
@@ -82,7 +85,10 @@ fn title(app: App, at: Size, columns: Size) {
   }
 
   runs: List<tui.Run> = [
-    tui.Run { text: " {feature.name} ", style: Style { bold: true, reverse: at == app.selected } },
+    tui.Run {
+      text: " {feature.name} ",
+      style: Style { bold: true, reverse: feature_number == app.selected },
+    },
     tui.Run { text: " {latest}{name}" },
     status,
   ]
@@ -92,69 +98,79 @@ fn title(app: App, at: Size, columns: Size) {
 // The evidence for the alarms under the cursor is marked too.
 fn plot_point(
   app: App,
-  index: Size,
-  at: Size,
+  feature_number: Size,
+  point: Size,
   value: Amount,
   alarms: [Alarm],
   inspected: [Alarm],
 ) -> Point {
-  claim result.sample == app.production.features[index].samples[at].index
+  claim result.sample == app.production.features[feature_number].samples[point].index
   claim identical(result.value, F64(value))
   claim is_right_mark(
     result.mark,
-    alarms.any(alarm => alarm.raised == at),
-    is_noted(app, index, at),
+    alarms.any(alarm => alarm.raised == point),
+    is_noted(app, feature_number, point),
   )
   claim alarms.is_empty() or result.mark is not none
 
-  feature = app.production.features[index]
-  sample = feature.samples[at].index
-  has_note = app.pinboard.note_at(Place { sample, feature: index }) is not none
+  feature = app.production.features[feature_number]
+  sample = feature.samples[point].index
+  has_note = app.pinboard.note_at(Place { sample, feature: feature_number }) is not none
   plain = Point { sample, value: F64(value) }
-  if alarms.first_where(alarm => alarm.raised == at) is some(alarm) {
+  if alarms.first_where(alarm => alarm.raised == point) is some(alarm) {
     style = if has_note { styles.noted_mark } else { styles.alarm_mark }
     Point { ..plain, mark: explain.letter(alarm.pattern, has_note), style }
   } else if has_note {
     Point { ..plain, mark: "*", style: styles.noted_mark }
   } else if not alarms.is_empty() {
     Point { ..plain, mark: "•", style: styles.alarm }
-  } else if inspected.any(alarm => explain.evidence_start(alarm) <= at <= alarm.raised) {
+  } else if inspected.any(alarm => explain.evidence_start(alarm) <= point <= alarm.raised) {
     Point { ..plain, mark: "○", style: styles.warning }
   } else {
     plain
   }
 }
 
-fn values_plot(app: App, index: Size, window: Window) -> Plot {
+fn values_plot(app: App, feature_number: Size, window: Window) -> Plot {
   // Each point in the window is plotted at its value and with its mark, and nothing else is.
-  claim every at, sample in app.production.features[index].samples {
+  claim every point, sample in app.production.features[feature_number].samples {
     if window.first <= sample.index < window.end {
-      result.points.any(point => is_plot_of(point, app, index, at))
+      result.points.any(plotted => is_plot_of(plotted, app, feature_number, point))
     }
   }
 
-  claim every point in result.points {
-    any at in 0..app.production.features[index].samples.size { is_plot_of(point, app, index, at) }
+  claim every plotted in result.points {
+    any point in 0..app.production.features[feature_number].samples.size {
+      is_plot_of(plotted, app, feature_number, point)
+    }
   }
 
-  feature = app.production.features[index]
-  inspected = if index == app.selected { app.current_alarms() } else { [] }
+  feature = app.production.features[feature_number]
+  inspected = if feature_number == app.selected { app.current_alarms() } else { [] }
   var points = List<Point>()
-  for at in feature.points_before(window.first)..feature.points_before(window.end) {
-    invariant points.size == at - feature.points_before(window.first)
-    invariant every done, point in points {
-      is_plot_of(point, app, index, feature.points_before(window.first) + done)
+  for point in feature.points_before(window.first)..feature.points_before(window.end) {
+    invariant points.size == point - feature.points_before(window.first)
+    invariant every done, plotted in points {
+      is_plot_of(plotted, app, feature_number, feature.points_before(window.first) + done)
     }
 
-    alarms = feature.chart.alarms_at(at)
-    points.push(plot_point(app, index, at, feature.chart.values[at], alarms, inspected))
+    alarms = feature.chart.alarms_at(point)
+    points.push(
+      plot_point(app, feature_number, point, feature.chart.values[point], alarms, inspected)
+    )
   }
 
   if points.is_empty() and feature.spans.size == 1 {
     return Plot { points, levels: [], low: 0.0, high: 0.0 }
   }
 
-  with_bands(app, index, window, points, (limits, values) => values_band(feature, limits, values))
+  with_bands(
+    app,
+    feature_number,
+    window,
+    points,
+    (limits, values) => values_band(feature, limits, values),
+  )
 }
 
 // What one phase adds to a chart: its lines, and the room that they and its points need.
@@ -188,11 +204,11 @@ fn range_plot(app: App, window: Window) -> Plot {
   feature = app.feature()
   values = feature.chart.values
   var points = List<Point>()
-  for at in feature.points_before(window.first)..feature.points_before(window.end) {
-    if feature.chart.is_first_in_phase(at) { continue }
-    jumps = feature.chart.alarms_at(at).filter(alarm => alarm.pattern is :jump)
-    step = distance(values[at - 1], values[at])
-    points.push(plot_point(app, app.selected, at, step, jumps, []))
+  for point in feature.points_before(window.first)..feature.points_before(window.end) {
+    if feature.chart.is_first_in_phase(point) { continue }
+    jumps = feature.chart.alarms_at(point).filter(alarm => alarm.pattern is :jump)
+    step = distance(values[point - 1], values[point])
+    points.push(plot_point(app, app.selected, point, step, jumps, []))
   }
 
   with_bands(
@@ -218,33 +234,33 @@ fn range_band(feature: Feature, phase_limits: Limits?, steps: [F64]) -> Band? {
 // Each phase in view has its band over its own samples, and the current one's is labeled.
 fn with_bands(
   app: App,
-  index: Size,
+  feature_number: Size,
   window: Window,
   take points: List<Point>,
   band_of: fn(Limits?, [F64]) -> Band?,
 ) -> Plot {
   claim identical(result.points, points)
 
-  feature = app.production.features[index]
+  feature = app.production.features[feature_number]
   current = app.current_sample() else panic("charts need a sample")
   var bands = List<Band>(), dividers = List<Int>()
 
   // The current sample is outside the window if that has no room for any.
-  for at in feature.phase_at(min(window.first, current))..=feature.phase_at(
-    max(window.end - 1, current)
-  ) {
-    (span, end) = (feature.spans[at], feature.spans.get(at + 1)?.first)
+  first_phase = feature.phase_of_sample(min(window.first, current))
+  last_phase = feature.phase_of_sample(max(window.end - 1, current))
+  for phase in first_phase..=last_phase {
+    (span, end) = (feature.spans[phase], feature.spans.get(phase + 1)?.first)
     if end == span.first { continue }
     if span.first >= window.first and app.production.has_start_of(span) {
       dividers.push(span.first)
     }
 
-    own = points.filter(point => feature.phase_at(point.sample) == at)
-    var band = band_of(span.limits(), own.map(point => point.value)) else continue
+    own = points.filter(plotted => feature.phase_of_sample(plotted.sample) == phase)
+    var band = band_of(span.limits(), own.map(plotted => plotted.value)) else continue
     for edit line in band.levels {
       (line.first, line.end) =
         (span.first, if end == app.production.samples.size { none } else { end })
-      if at != feature.phase_at(current) { line.label = none }
+      if phase != feature.phase_of_sample(current) { line.label = none }
     }
 
     bands.push(band)
@@ -292,20 +308,24 @@ fn short_label(label: Str) -> Text {
 }
 
 // A point that's beyond a limit always has some mark, even if its alarm was raised earlier.
-spec fn is_plot_of(point: Point, app: App, index: Int, at: Int) -> Bool {
-  feature = app.production.features.get(index) else return false
-  value = feature.chart.values.get(at) else return false
-  is_beyond = feature.chart.limits_at(at) is some(limits)
+spec fn is_plot_of(plotted: Point, app: App, feature_number: Int, point: Int) -> Bool {
+  feature = app.production.features.get(feature_number) else return false
+  value = feature.chart.values.get(point) else return false
+  is_beyond = feature.chart.limits_at(point) is some(limits)
     and (value.units - limits.center.units).abs() > limits.spread.units
-  point.sample == feature.samples[at].index
-    and identical(point.value, F64(value))
-    and is_right_mark(point.mark, feature.chart.raises(at), is_noted(app, index, at))
-    and (point.mark is not none or not is_beyond)
+  plotted.sample == feature.samples[point].index
+    and identical(plotted.value, F64(value))
+    and is_right_mark(
+      plotted.mark,
+      feature.chart.raises(point),
+      is_noted(app, feature_number, point),
+    )
+    and (plotted.mark is not none or not is_beyond)
 }
 
-spec fn is_noted(app: App, index: Int, at: Int) -> Bool {
-  feature = app.production.features.get(index) else return false
-  app.pinboard.notes().any(note => anchors.names(note.measurement, feature, at))
+spec fn is_noted(app: App, feature_number: Int, point: Int) -> Bool {
+  feature = app.production.features.get(feature_number) else return false
+  app.pinboard.notes().any(note => anchors.names(note.measurement, feature, point))
 }
 
 spec fn is_right_mark(mark: Str?, raises: Bool, has_note: Bool) -> Bool {

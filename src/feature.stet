@@ -86,14 +86,14 @@ pub spec fn Feature.is_in(self, sample: Int, phase: Int) -> Bool {
 }
 
 // The phase that a sample is in, whether or not it measured the feature.
-pub fn Feature.phase_at(self, sample: Size) -> Size {
+pub fn Feature.phase_of_sample(self, sample: Size) -> Size {
   claim result < @spans.size
   claim every phase in 0..@spans.size { (result == phase) == @is_in(sample, phase) }
 
   @spans.partition_point(span => span.first <= sample) - 1
 }
 
-pub fn Feature.span_at(self, sample: Size) -> read Span { @spans[@phase_at(sample)] }
+pub fn Feature.span_of_sample(self, sample: Size) -> read Span { @spans[@phase_of_sample(sample)] }
 
 pub fn Feature.point_count_in(self, phase: Size) -> Int {
   end = if @spans.get(phase + 1) is some(next) { @points_before(next.first) } else { @samples.size }

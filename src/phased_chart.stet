@@ -71,7 +71,7 @@ fn chart_of(limits: Limits?, values: [Value]) -> Chart {
 }
 
 // A position past the last point is taken to be in the last phase.
-pub fn PhasedChart.phase_of(self, point: Size) -> Size {
+pub fn PhasedChart.phase_of_point(self, point: Size) -> Size {
   claim result < @cuts.size
   claim every at, cut in @cuts { (at <= result) == (cut.first <= point) }
 
@@ -83,12 +83,12 @@ pub fn PhasedChart.limits_at(self, point: Size) -> Limits? {
     if @is_in(point, phase) { result == cut.limits }
   }
 
-  @cuts[@phase_of(point)].limits
+  @cuts[@phase_of_point(point)].limits
 }
 
 // The first point of a phase has no moving range.
 pub fn PhasedChart.is_first_in_phase(self, point: Size) -> Bool {
-  @cuts[@phase_of(point)].first == point
+  @cuts[@phase_of_point(point)].first == point
 }
 
 pub fn PhasedChart.alarm_count(self) -> Int {
@@ -157,7 +157,7 @@ pub fn PhasedChart.alarms_at(self, point: Size) -> List<Alarm> {
 
   // No alarm spans two phases.
   claim every alarm in result {
-    every at in [alarm.first, alarm.raised, alarm.last] { @is_in(at, @phase_of(point)) }
+    every at in [alarm.first, alarm.raised, alarm.last] { @is_in(at, @phase_of_point(point)) }
   }
 
   // No point beyond its own phase's limits is without an alarm.
@@ -165,7 +165,7 @@ pub fn PhasedChart.alarms_at(self, point: Size) -> List<Alarm> {
     (value.units - limits.center.units).abs() <= limits.spread.units or not result.is_empty()
   }
 
-  phase = @phase_of(point)
+  phase = @phase_of_point(point)
   first = @cuts[phase].first
   @charts[phase].alarms_at(point - first).map(alarm => moved(alarm, first))
 }
@@ -181,7 +181,7 @@ pub fn PhasedChart.raised_from(self, point: Size) -> Size? {
     if @raises(other) { result is some(found) and found <= other }
   }
 
-  for phase in @phase_of(point)..@cuts.size {
+  for phase in @phase_of_point(point)..@cuts.size {
     first = @cuts[phase].first
     if @charts[phase].raised_from(point - first) is some(found) { return first + found }
   }
@@ -196,7 +196,7 @@ pub fn PhasedChart.raised_until(self, point: Size) -> Size? {
     if @raises(other) { result is some(found) and found >= other }
   }
 
-  for phase in reverse 0..@phase_of(point) + 1 {
+  for phase in reverse 0..@phase_of_point(point) + 1 {
     first = @cuts[phase].first
     if @charts[phase].raised_until(point - first) is some(found) { return first + found }
   }

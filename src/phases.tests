@@ -94,7 +94,7 @@ test "samples have the phases and the alarms of a plain model" (events: Events) 
     history.play(edit production, event)
     starts = history.centers.keys().sorted()
     for sample in 0..history.samples.size {
-      expect starts[production.features[0].phase_at(sample)] == history.start_for(sample)
+      expect starts[production.features[0].phase_of_sample(sample)] == history.start_for(sample)
     }
 
     expected = history.alarms()

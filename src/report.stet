@@ -59,7 +59,7 @@ fn Row.of(alarm: Raised, production: Production, pinboard: Pinboard) -> Row {
     sample: feature.samples[point].label,
     feature: feature.name,
     value: feature.value_text(point),
-    phase: feature.span_at(alarm.place.sample).phase.name,
+    phase: feature.span_of_sample(alarm.place.sample).phase.name,
     alarm: explain.letter(alarm.pattern, has_cause: false),
     cause: pinboard.note_at(alarm.place)?.text else "",
   }

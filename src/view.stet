@@ -120,7 +120,7 @@ fn details(app: App, index: Size) {
   feature = app.feature()
   sample = app.production.samples[index]
   point = feature.point_of(index)
-  value = if point is some(at) { feature.value_text(at) } else { "wasn't measured" }
+  value = if point is some(measured) { feature.value_text(measured) } else { "wasn't measured" }
   heading = "{feature.name} {value} at {sample.label} (line {sample.line})"
   ui.label(heading, style: styles.strong)
 
