@@ -1,7 +1,7 @@
 // Reads a gauge's file, in pieces as they arrive. README.md describes its layout.
-import csv
 import ./amounts { Value }
 import ./labels
+import ./line_kinds { Headers, split_cells }
 
 // One line of measurements. `label` is its first cell, a time or a part number.
 pub data Row { line: Int, label: Text, readings: List<Reading> }
@@ -21,8 +21,6 @@ pub data Reading { feature: Size, value: Value }
 
 // A line that wasn't charted, or not all of it.
 pub data Problem { line: Int, text: Text, reason: Text }
-
-type Unreadable { reason: Text }
 
 // `features` has the feature of each column after the first.
 type Header { features: List<Size> }
@@ -57,7 +55,6 @@ spec fn are_columns(features: [Size], feature_count: Int) -> Bool {
 }
 
 const byte_order_mark = "\u{feff}"
-const quoting = ascii_set("\" \t")
 
 pub fn Reader.new() -> Reader { Reader {} }
 
@@ -109,25 +106,7 @@ fn Reader.finish_line(edit self) -> Row? {
   @unfinished.clear()
   @line_count += 1
 
-  text = decoded.trim_prefix(byte_order_mark).trim()
-  if text.is_empty() { return none }
-  if text.starts_with("#") {
-    // This could be a line that was commented out, or a part such as #123.
-    if text.has(',') and not text.starts_with("# ") {
-      @report(
-        text,
-        "it starts with #. Put a label like that in quotes, or a space after a comment's #",
-      )
-    }
-
-    return none
-  }
-
-  @read_line(text) catch Unreadable(failure) {
-    @report(text, failure.reason)
-    if @is_bad_header(text) { @bad_header_line = @line_count }
-    none
-  }
+  @read_line(decoded.trim_prefix(byte_order_mark).trim())
 }
 
 fn Reader.report(edit self, text: Str, reason: Str) {
@@ -136,132 +115,53 @@ fn Reader.report(edit self, text: Str, reason: Str) {
 
 fn Reader.read_line(edit self, text: Str) -> Row? {
   // A row is read by the latest header, and not at all if that was unreadable.
-  claim if succeeds and result is some(row) and split_cells(text) returns cells {
+  claim if result is some(row) and split_cells(text) returns cells {
     @header == old @header
       and old @bad_header_line is none
       and @header is some(header)
       and has_just_the_numbers(row, cells, header.features)
   }
 
-  cells = split_cells(text)
-
-  if @header is some(header) and not @is_header_again(header, cells) {
-    if @may_be_header(header, cells) {
-      fail Unreadable { reason: "it may be a header, but doesn't start with \"{@first_names[0]}\"" }
+  match line_kinds.kind_of(text, @headers()) {
+    :skipped => {}
+    :sample(cells) => {
+      header = @header else panic("a sample follows a header")
+      return @read_row(text, cells, header.features)
     }
-
-    if @ends_in_header(header, cells) {
-      fail Unreadable { reason: "it ends in a header with other columns" }
+    :header(cells) => @read_header(cells)
+    :bad_header(reason) => {
+      @report(text, reason)
+      @bad_header_line = @line_count
     }
-
-    if @bad_header_line is some(line) {
-      fail Unreadable { reason: "it comes after the unreadable header on line {line}" }
-    }
-
-    return @read_row(text, cells, header.features)
+    :unreadable(reason) => @report(text, reason)
   }
 
-  @read_header(cells)
   none
 }
 
-// A gauge that restarts may write its header again, perhaps with other columns. One that reorders
-// them is known whatever its first cell is, or the values that follow would go on each other's
-// charts.
-fn Reader.is_header_again(self, header: Header, cells: [Text]) -> Bool {
-  is_unlabeled_part = cells[0].is_empty() and cells.any(cell => cell.to_float() is not none)
-  (@first_names.has(cells[0]) and not is_unlabeled_part)
-    or (cells.size == header.features.size + 1 and @ends_in_new_order(header, cells))
-}
-
-// Whether a line that couldn't be read was a later header, perhaps run on from half a line.
-fn Reader.is_bad_header(self, text: Str) -> Bool {
-  header = @header else return false
-  cells = split_cells(text) catch _ { text.split(',').map(cell => Text(cell.trim_chars(quoting))) }
-  (not cells[0].is_empty() and @first_names.has(cells[0]))
-    or @ends_in_new_order(header, cells)
-    or @may_be_header(header, cells)
-    or @ends_in_header(header, split_cells(text) catch _ { split_from_end(text) })
-}
-
-// Whether a header with other columns was run on from half a line, as in 08:43,2time,length,depth.
-// It's taken to begin as early as it can, since a name such as "cycle time" could pass for its
-// start.
-fn Reader.ends_in_header(self, header: Header, cells: [Text]) -> Bool {
-  last_number = cells.find_last_where(cell => cell.to_float() is not none) else 0
-  rest = cells[last_number..]
-  joint = rest.find_where(cell => @first_names.any(name => cell.ends_with(name))) else return false
-  @are_other_columns(header, rest[joint + 1..])
-}
-
-// One of these is a known feature, and they aren't just the columns in force, in order.
-fn Reader.are_other_columns(self, header: Header, names: [Text]) -> Bool {
-  names.any(name => @feature_names.has(name))
-    and names != header.features.map(feature => @feature_names[feature])
-}
-
-// A line such as Time,length,depth may be a header with other columns, or a gauge's message. So
-// there's no telling which columns the lines after it have.
-fn Reader.may_be_header(self, header: Header, cells: [Text]) -> Bool {
-  names = cells[1..]
-  names.size == header.features.size
-    and not cells.any(cell => cell.to_float() is not none)
-    and not labels.looks_dated(cells[0])
-    and @are_other_columns(header, names)
-}
-
-// Whether the last cells name a feature for each column, and not just those that are in force.
-fn Reader.ends_in_new_order(self, header: Header, cells: [Text]) -> Bool {
-  count = header.features.size
-  named = cells[1..].last_items(count).filter_map(cell => @feature_names.find(cell))
-  named.size == count and (named != header.features or @bad_header_line is not none)
-}
-
-fn split_cells(text: Str) -> List<Text> {
-  rows = csv.rows(text, ',') catch _ { fail Unreadable { reason: "it has a stray quote" } }
-  cells = rows.first() else fail Unreadable { reason: "it has no cells" }
-  cells.map(cell => Text(cell.trim()))
-}
-
-// Half a line may have left a quote open, so this pairs quotes from the end of the line.
-fn split_from_end(text: Str) -> List<Text> {
-  var pieces = List<Str>(), end = text.size, is_quoted = false
-  for at, byte in reverse text.bytes {
-    if byte == '"' { is_quoted = not is_quoted }
-    if byte == ',' and not is_quoted {
-      pieces.push(text[at + 1..end])
-      end = at
-    }
+fn Reader.headers(self) -> Headers? {
+  Headers {
+    first_names: @first_names,
+    feature_names: @feature_names,
+    columns: (try @header).features,
+    bad_line: @bad_header_line,
   }
-
-  (text[..end].split(',').list() + pieces.reversed()).map(piece => split_cells(piece)[0] catch _ {
-    Text(piece.trim_chars(quoting))
-  })
 }
 
 fn Reader.read_header(edit self, cells: [Text]) {
-  // Each column is given to the feature that has its name.
-  claim if succeeds {
-    @header is some(header)
-      and header.features.size == cells.size - 1
-      and every column, feature in header.features { @feature_names[feature] == cells[column + 1] }
+  proved require cells.size > 0 and cells[1..].all_distinct(name => name)
+  proved require if @header is none {
+    cells[0].to_float() is none and labels.clock_text(cells[0]) is none
   }
 
-  claim if fails { identical(self, old self) }
+  // Each column is given to the feature that has its name.
+  claim @header is some(header)
+    and header.features.size == cells.size - 1
+    and every column, feature in header.features { @feature_names[feature] == cells[column + 1] }
+
   claim (old @feature_names).is_prefix_of(@feature_names)
 
   names = cells[1..]
-  is_part = @header is none and (cells[0].to_float() is not none or labels.looks_dated(cells[0]))
-  if is_part
-      or names.is_empty()
-      or names.any(name => name.is_empty() or name.to_float() is not none) {
-    fail Unreadable { reason: "expected a header that names each column, such as time,bore,length" }
-  }
-
-  if Set.of(names).size < names.size {
-    fail Unreadable { reason: "the header has two columns with the same name" }
-  }
-
   for name in names { @feature_names.push_unique(name) }
   features: List<Size> =
     names.map(name => @feature_names.find(name) else panic("each name was just added"))
@@ -269,26 +169,15 @@ fn Reader.read_header(edit self, cells: [Text]) {
   @first_names.push_unique(cells[0])
 }
 
-// A cell that can't be read doesn't spoil its neighbors, one of which may be out of limits. But
-// with too few or too many cells, there's no telling which number is which.
+// A cell that can't be read doesn't spoil its neighbors, one of which may be out of limits.
 fn Reader.read_row(edit self, text: Str, cells: [Text], features: [Size]) -> Row {
-  proved require are_columns(features, @feature_names.size)
-  claim fails == (cells.size != features.size + 1)
-  claim if succeeds {
-    result.is_sound(@feature_names.size) and result.label == cells[0]
-  }
-
-  claim if succeeds { has_just_the_numbers(result, cells, features) }
+  proved require are_columns(features, @feature_names.size) and cells.size == features.size + 1
+  claim result.is_sound(@feature_names.size) and result.label == cells[0]
+  claim has_just_the_numbers(result, cells, features)
 
   // The line is reported if a cell is neither blank nor a number.
-  claim if succeeds {
-    @problems.size
-      == old @problems.size + if cells[1..].any(cell => is_unreadable(cell)) { 1 } else { 0 }
-  }
-
-  if cells.size != features.size + 1 {
-    fail Unreadable { reason: "expected {features.size + 1} cells, but it has {cells.size}" }
-  }
+  claim @problems.size
+    == old @problems.size + if cells[1..].any(cell => is_unreadable(cell)) { 1 } else { 0 }
 
   var readings = List<Reading>(), faults = List<Text>()
   for column, feature in features {
