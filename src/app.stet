@@ -5,7 +5,7 @@ import ./baselines { Proposal, is_made_of, picked_points }
 import ./feature { Feature }
 import ./follower { Update }
 import ./labels { Time }
-import ./notebook { Change, Notebook, Trouble, text_on }
+import ./notebook { Change, Notebook, text_on }
 import ./phases { Span, Start }
 import ./picks { Pick, Picks }
 import ./pinboard { Pinboard }
@@ -13,6 +13,7 @@ import ./plot { Window }
 import ./production { Place, Production, is_after, is_before }
 import ./report { Report }
 import ./rules { Alarm }
+import ./trouble { Trouble }
 
 pub const default_report_name = "alarms.csv"
 

@@ -6,9 +6,10 @@ import ./baselines { Proposal }
 import ./explain
 import ./feature { Feature }
 import ./limits { Limits }
-import ./notebook { Change, Notebook, Trouble }
+import ./notebook { Change, Notebook }
 import ./phases { Start }
 import ./styles
+import ./trouble { Trouble }
 
 const width = ui.Length.fixed(76)
 

@@ -8,8 +8,10 @@ import system
 import terminal
 import extra/term_ui as ui
 import ./app { App }
+import ./file_names
 import ./follower { Follower }
 import ./notebook { Notebook }
+import ./notebook_file
 import ./practice
 import ./report_file
 import ./view
@@ -27,7 +29,7 @@ type Period = Duration where 10ms <= it <= 24h, "must be from 10ms to 24h"
 Options is cli.Cli { file as "FILE", notes as "--notes NOTES" }
 
 // Only the notebook, a report and the practice line write to any file.
-claim never uses files except [files.read, notebook.save, report_file.save, practice.advance]
+claim never uses files except [files.read, notebook_file.save, report_file.save, practice.advance]
 
 const poll_interval = 250ms
 
@@ -42,7 +44,7 @@ fn read_news(edit app: App, edit follower: Follower, path: Path) {
 // Notes that were missing at the start may come back too.
 fn look_for_notes(edit app: App, edit saved: Notebook, path: Path) {
   if not app.has_no_notebook() { return }
-  saved = notebook.load(path, saved) catch trouble {
+  saved = notebook_file.load(path, saved) catch trouble {
     app.file_trouble = "Waiting for the notes: {trouble.message}"
     return
   }
@@ -81,12 +83,12 @@ fn watch(
         view.show(
           edit app,
           change => {
-            notebook.check_own_file(notes_path, path)
-            saved = notebook.save(notes_path, change, saved)
+            notebook_file.check_own_file(notes_path, path)
+            saved = notebook_file.save(notes_path, change, saved)
             saved
           },
           (name, text) => {
-            report_path = report_file.path_for(name, path)
+            report_path = file_names.beside(path, name)
             report_file.save(report_path, text, path, notes_path)
             report_path.display()
           },
@@ -104,11 +106,11 @@ fn main() -> u8 {
   options = cli.read<Options>("chartwatch") catch e { return cli.report(e) }
   path = options.file.path()
   notes_path: Path = if options.notes is some(file) { file.path() } else { "{path}.notes.json" }
-  notebook.check_own_file(notes_path, path) catch trouble {
+  notebook_file.check_own_file(notes_path, path) catch trouble {
     return io.report(1, "chartwatch: {system.unquoted_line(trouble.message)}")
   }
 
-  saved = notebook.load(notes_path) catch trouble {
+  saved = notebook_file.load(notes_path) catch trouble {
     return io.report(1, "chartwatch: can't read the notes: {system.unquoted_line(trouble.message)}")
   }
 

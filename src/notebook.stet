@@ -1,8 +1,5 @@
-// What the inspector has decided and written, which is kept in a file of its own.
-import file_details
-import io
+// What the inspector has decided and written, and the changes that can be made to it.
 import json { Json }
-import system
 import ./anchors { Anchor }
 import ./baselines { Baseline }
 import ./history { Edit, Subject, has_news }
@@ -36,7 +33,7 @@ pub type Change =
   // `was` is the text that the writer started from. An empty text stands for no note.
   | write_note(measurement: Anchor, was: Text, text: Text)
 
-fn Notebook.subjects_of(self, change: Change) -> List<Subject> {
+pub fn Notebook.subjects_of(self, change: Change) -> List<Subject> {
   match change {
     :set_baselines(chosen, shown) => {
       (first, later) = picks.place(chosen, @phases, shown)
@@ -48,11 +45,6 @@ fn Notebook.subjects_of(self, change: Change) -> List<Subject> {
     :write_note(measurement, _, _) => [Subject.note(measurement)]
   }
 }
-
-pub data Trouble { message: Text }
-
-// The screen is frozen while a save waits for another copy of the program to finish its own.
-const max_wait = 2s
 
 pub fn Notebook.new() -> Notebook { Notebook { baselines: Map(), notes: [] } }
 
@@ -152,7 +144,7 @@ fn write_note(edit notes: List<Note>, measurement: Anchor, was: Str, text: Str) 
 }
 
 // Adds the changes that `known` has and this notebook lacks, as it does if it's from a backup.
-fn Notebook.merge(edit self, known: Notebook) {
+pub fn Notebook.merge(edit self, known: Notebook) {
   claim every measurement: Anchor { is_merged_note(old self, known, @notes, measurement) }
   claim every name: Text {
     is_merged_baseline(old self, known, @baselines.get(name), name)
@@ -211,110 +203,6 @@ fn Notebook.merge(edit self, known: Notebook) {
 // This is empty if there's no note.
 pub fn Notebook.text_of(self, measurement: Anchor) -> Text {
   @notes.first_where(note => note.measurement == measurement)?.text else ""
-}
-
-// Fails if both paths lead to one file, which needn't exist. A path that can't be followed just now
-// passes, so check again before each save.
-pub fn check_own_file(path: Path, gauge_path: Path) {
-  if (is_one_file(path, gauge_path) catch _ { false }) {
-    fail Trouble { message: "the notes need a file of their own, and not the gauge's" }
-  }
-}
-
-pub fn is_one_file(a: Path, b: Path) -> Bool {
-  if a.display() == b.display() or io.is_same_file(a, b) { return true }
-  (first, second) = (destination(a), destination(b))
-  io.is_within(first, second) and io.is_within(second, first)
-}
-
-// Linux gives up after this many.
-const max_links = 40
-
-// Where a path leads, which `io.is_within` can't tell of a link to a missing file. `resolve_link`
-// won't do, as it refuses links that only the gauge may write through.
-fn destination(path: Path) -> Path {
-  var reached = path
-  for _ in 0..max_links {
-    if file_details.metadata(reached, follow: false)?.kind != :link { break }
-    reached = beside(reached, system.decode_file_name(file_details.link_target(reached)))
-  }
-
-  reached
-}
-
-// A relative name starts from the file's folder, and may lead anywhere.
-pub fn beside(file: Path, name: Str) -> Path {
-  if name.starts_with("/") { return system.any_path(name) }
-  whole = file.display()
-  folder = if whole.find_last('/') is some(slash) { whole[..slash + 1] } else { "" }
-  system.any_path(folder + name)
-}
-
-pub fn is_notes_file(contents: [u8]) -> Bool {
-  _ = json.decode_saved<Notebook>(contents) catch _ { return false }
-  true
-}
-
-// Returns what the file holds, with whatever it lacks of the notebook that was last read or saved.
-pub fn load(path: Path, last_known: Notebook = Notebook.new()) -> Notebook {
-  contents = io.read(path) catch e {
-    if e.reason is :missing { return last_known }
-    fail Trouble { message: "{e.unquoted()}" }
-  }
-
-  var notebook = decode(path, contents)
-  notebook.merge(last_known)
-  notebook
-}
-
-// Makes the change to what the file holds now, since another inspector may be using it too, and
-// returns the result once it's safely on the disk. If the file has gone or is an older one, what
-// it lacks is taken from `last_known`, as that may be the only copy left.
-pub fn save(path: Path, change: Change, last_known: Notebook) -> Notebook {
-  claim if succeeds {
-    any io.update(updated, _, _, _) returned _ { updated == path }
-  }
-
-  claim never uses files except [io.update]
-
-  (at, id) = (Clock.now(), u32(Random.below(1 << 32)))
-  var notebook = Notebook.new()
-  io.update(path, wait: max_wait, f: contents => {
-    notebook = if contents is some(saved) { decode(path, saved) } else { last_known }
-    notebook.merge(last_known)
-    edits = notebook.subjects_of(change).map(subject => Edit { subject, at, id })
-    notebook.apply(change)
-    notebook.edits.append(edits)
-    "{json.pretty(json.encode(notebook))}\n".into_bytes()
-  }) catch io.Error(e) {
-    fail Trouble { message: "{e.unquoted()}" }
-  }
-
-  notebook
-}
-
-// A damaged file is never taken for an empty one, or the next save would erase it.
-fn decode(path: Path, contents: [u8]) -> Notebook {
-  var notebook = json.decode_saved<Notebook>(contents) catch e {
-    fail Trouble { message: "{path.display()} isn't a notes file: {e}" }
-  }
-
-  notebook.edits.append(notebook.unrecorded_edits())
-  notebook
-}
-
-// Nothing records what was added by hand, or saved before notebooks had edits.
-fn Notebook.unrecorded_edits(self) -> List<Edit> {
-  recorded = Set.of(@edits.map(made => made.subject))
-  var found = @notes.map(note => Edit.found(:note(note.measurement), note.text))
-  for name, baseline in @baselines { found.push(Edit.found(:baseline(name), "{baseline}")) }
-  for start, phase in @phases {
-    if not recorded.has(:phase_baseline(start)) {
-      found.push(Edit.found(:phase_name(start), "{phase}"))
-    }
-  }
-
-  found.filter(made => not recorded.has(made.subject))
 }
 
 // If a file that was edited by hand has several notes on one measurement, the first counts.

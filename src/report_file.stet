@@ -1,11 +1,9 @@
 // Writes a report where the inspector asks, unless that would replace anything but a report.
 import io
-import ./notebook { Trouble }
+import ./file_names
+import ./notebook_file
 import ./report
-
-// A relative name starts from the measurements' folder. The inspector typed it, so it may lead
-// anywhere.
-pub fn path_for(name: Str, gauge_path: Path) -> Path { notebook.beside(gauge_path, name) }
+import ./trouble { Trouble }
 
 // Returns once all of the text is safely on the disk. The file never has just a part of it.
 pub fn save(path: Path, text: Str, gauge_path: Path, notes_path: Path) {
@@ -46,7 +44,12 @@ fn check_replaceable(path: Path, gauge_path: Path, notes_path: Path) {
   if there.kind is not :file { fail refusal(path, "isn't a file") }
   contents = io.read(path)
   if report.is_report(contents) { return }
-  why = if notebook.is_notes_file(contents) { "is a notes file" } else { "isn't an earlier report" }
+  why = if notebook_file.is_notes_file(contents) {
+    "is a notes file"
+  } else {
+    "isn't an earlier report"
+  }
+
   fail refusal(path, why)
 }
 
@@ -54,7 +57,7 @@ fn refusal(path: Path, why: Str) -> Trouble { Trouble { message: "{path.display(
 
 // If there's no telling, as when a share is down, a new file may be made but none is replaced.
 fn leads_to(path: Path, other: Path) -> Bool {
-  notebook.is_one_file(path, other) catch e {
+  file_names.is_one_file(path, other) catch e {
     if io.exists(path) { fail e }
     false
   }

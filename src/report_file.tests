@@ -2,6 +2,7 @@ import file_details
 import sim
 import system { FakeDisk }
 import tasks
+import ./testing/link_chains { Name, link_as_another_user, loose_names, make_links }
 
 const gauge = "line/gauge.csv"
 const notes = "line/notes.json"
@@ -22,18 +23,11 @@ with Fs, Disk, FileInfo, FileControl = disk_with_a_line()
 // Returns the reason, if it wasn't written.
 fn write(name: Str, text: Str = "report") -> Text? {
   gauge_path: Path = "line/gauge.csv"
-  save(path_for(name, gauge_path), text, gauge_path, "line/notes.json") catch trouble {
+  save(file_names.beside(gauge_path, name), text, gauge_path, "line/notes.json") catch trouble {
     return trouble.message
   }
 
   none
-}
-
-test "a relative name starts from the measurements' folder" {
-  expect path_for("a.csv", "g.csv").display() == "a.csv"
-  expect path_for("a.csv", "/g.csv").display() == "/a.csv"
-  expect path_for("../week 2/a.csv", "data/line/g.csv").display() == "data/line/../week 2/a.csv"
-  expect path_for("/out/a.csv", "line/g.csv").display() == "/out/a.csv"
 }
 
 test "a report that's there is replaced" {
@@ -111,25 +105,6 @@ test "several writers at once, with disk faults, leave one whole report" {
   expect texts.has(found) or (found == earlier and not refusals.has(none))
 }
 
-// Names in two folders, with no file under any. Each may be a link to a later one.
-const loose_names: List<Path> = ["line/a", "line/b", "week/a", "week/c"]
-
-type Name = Int where 0 <= it < 4
-
-// Returns the name that each leads to in the end.
-fn make_links(targets: [Name; 4]) -> List<Name> {
-  io.make_folders("week")
-  var ends: List<Name> = [0, 1, 2, 3]
-  for at, target in reverse targets {
-    if target <= at { continue }
-    spelling = "{if at == 1 { "/here" } else { ".." }}/{loose_names[target].display()}"
-    file_details.make_symlink(system.any_path(spelling), loose_names[at])
-    ends[at] = ends[target]
-  }
-
-  ends
-}
-
 test "whatever the links, a report is written just if it would be a file of its own" (
   targets: [Name; 4],
   gauge_at: Name,
@@ -151,33 +126,12 @@ test "whatever the links, a report is written just if it would be a file of its 
 }
 
 test "another user's link is followed too, though no save would follow it there" {
-  io.make_folders("drop")
-  file_details.chmod("drop", 0o1777)
-  inspector = replace(edit Fs.user, 1234)
-  file_details.make_symlink("today.csv", "drop/g.csv")
-  Fs.user = inspector
+  link_as_another_user()
   expect save("drop/today.csv", header, "drop/g.csv", "drop/notes.json") fails Trouble { .. }
-  expect notebook.check_own_file("drop/today.csv", "drop/g.csv") fails Trouble { .. }
 }
 
 test "a link into a missing folder doesn't keep a report from being replaced" {
   io.remove("line/gauge.csv")
   file_details.make_symlink("../share/today.csv", "line/gauge.csv")
   expect write("alarms.csv", "new") is none and io.read_text("line/alarms.csv") == "new"
-}
-
-test "whatever the links, the notes are refused just if they would be the gauge's file" (
-  targets: [Name; 4],
-  gauge_at: Name,
-  notes_at: Name,
-) {
-  ends = make_links(targets)
-  is_refused = {
-    notebook.check_own_file(loose_names[notes_at], loose_names[gauge_at])
-    false
-  } catch _ {
-    true
-  }
-
-  expect is_refused == (ends[notes_at] == ends[gauge_at])
 }

@@ -5,8 +5,9 @@ import ./app { App }
 import ./chart_view
 import ./dialogs
 import ./explain
-import ./notebook { Change, Notebook, Trouble }
+import ./notebook { Change, Notebook }
 import ./styles
+import ./trouble { Trouble }
 
 const page_samples = 25
 const notice_time = 5s

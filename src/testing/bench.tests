@@ -3,8 +3,9 @@ import extra/term_ui as ui
 import ../amounts
 import ../app { App }
 import ../explain
-import ../notebook { Notebook, Trouble }
+import ../notebook { Notebook }
 import ../production { Place }
+import ../trouble { Trouble }
 import ../view
 import ./gauge_lines { alarm_lines, header, steady, tool_change_file }
 import ./keystrokes { home, picking, starting, to_sample }

@@ -1,8 +1,13 @@
 import sim
 import system { FakeDisk }
 import tasks
+import ./anchors { Anchor }
+import ./baselines { Baseline }
+import ./history { Subject }
 import ./limits { Limits }
-import ./picks { Pick }
+import ./phases { Phase, Start }
+import ./picks { Pick, Picks }
+import ./testing/link_chains { Name, link_as_another_user, loose_names, make_links }
 import ./testing/stand_ins { baseline_with }
 
 with Fs, Disk, FileInfo, FileControl = FakeDisk.new()
@@ -139,6 +144,27 @@ test "a save that's cut short at any point harms nothing that was saved before" 
   expect load("notes.json").baselines.values() == [baseline_from("P1")]
   expect saved_texts() == ["worn tool", "cold start"]
     or (not is_saved and saved_texts() == ["worn tool"])
+}
+
+test "whatever the links, the notes are refused just if they would be the gauge's file" (
+  targets: [Name; 4],
+  gauge_at: Name,
+  notes_at: Name,
+) {
+  ends = make_links(targets)
+  is_refused = {
+    check_own_file(loose_names[notes_at], loose_names[gauge_at])
+    false
+  } catch _ {
+    true
+  }
+
+  expect is_refused == (ends[notes_at] == ends[gauge_at])
+}
+
+test "the notes are refused where another user's link to the gauge's file leads" {
+  link_as_another_user()
+  expect check_own_file("drop/today.csv", "drop/g.csv") fails Trouble { .. }
 }
 
 test "a backup that has no record of edits undoes nothing that was changed since" {

@@ -1,0 +1,85 @@
+// Loads and saves the notes file, which other copies of the program may be using too.
+import io
+import json
+import ./file_names
+import ./history { Edit }
+import ./notebook { Change, Notebook }
+import ./trouble { Trouble }
+
+// The screen is frozen while a save waits for another copy of the program to finish its own.
+const max_wait = 2s
+
+// Returns what the file holds, with whatever it lacks of the notebook that was last read or saved.
+pub fn load(path: Path, last_known: Notebook = Notebook.new()) -> Notebook {
+  contents = io.read(path) catch e {
+    if e.reason is :missing { return last_known }
+    fail Trouble { message: "{e.unquoted()}" }
+  }
+
+  var notebook = decode(path, contents)
+  notebook.merge(last_known)
+  notebook
+}
+
+// Makes the change to what the file holds now, since another inspector may be using it too, and
+// returns the result once it's safely on the disk. If the file has gone or is an older one, what
+// it lacks is taken from `last_known`, as that may be the only copy left.
+pub fn save(path: Path, change: Change, last_known: Notebook) -> Notebook {
+  claim if succeeds {
+    any io.update(updated, _, _, _) returned _ { updated == path }
+  }
+
+  claim never uses files except [io.update]
+
+  (at, id) = (Clock.now(), u32(Random.below(1 << 32)))
+  var notebook = Notebook.new()
+  io.update(path, wait: max_wait, f: contents => {
+    notebook = if contents is some(saved) { decode(path, saved) } else { last_known }
+    notebook.merge(last_known)
+    edits = notebook.subjects_of(change).map(subject => Edit { subject, at, id })
+    notebook.apply(change)
+    notebook.edits.append(edits)
+    "{json.pretty(json.encode(notebook))}\n".into_bytes()
+  }) catch io.Error(e) {
+    fail Trouble { message: "{e.unquoted()}" }
+  }
+
+  notebook
+}
+
+// A damaged file is never taken for an empty one, or the next save would erase it.
+fn decode(path: Path, contents: [u8]) -> Notebook {
+  var notebook = json.decode_saved<Notebook>(contents) catch e {
+    fail Trouble { message: "{path.display()} isn't a notes file: {e}" }
+  }
+
+  notebook.edits.append(unrecorded_edits(notebook))
+  notebook
+}
+
+// Nothing records what was added by hand, or saved before notebooks had edits.
+fn unrecorded_edits(notebook: Notebook) -> List<Edit> {
+  recorded = Set.of(notebook.edits.map(made => made.subject))
+  var found = notebook.notes.map(note => Edit.found(:note(note.measurement), note.text))
+  for name, baseline in notebook.baselines { found.push(Edit.found(:baseline(name), "{baseline}")) }
+  for start, phase in notebook.phases {
+    if not recorded.has(:phase_baseline(start)) {
+      found.push(Edit.found(:phase_name(start), "{phase}"))
+    }
+  }
+
+  found.filter(made => not recorded.has(made.subject))
+}
+
+pub fn is_notes_file(contents: [u8]) -> Bool {
+  _ = json.decode_saved<Notebook>(contents) catch _ { return false }
+  true
+}
+
+// Fails if both paths lead to one file, which needn't exist. A path that can't be followed just now
+// passes, so check again before each save.
+pub fn check_own_file(path: Path, gauge_path: Path) {
+  if (file_names.is_one_file(path, gauge_path) catch _ { false }) {
+    fail Trouble { message: "the notes need a file of their own, and not the gauge's" }
+  }
+}
