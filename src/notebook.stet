@@ -2,8 +2,7 @@
 import json { Json }
 import ./anchors { Anchor }
 import ./baselines { Baseline }
-import ./history { Edit, Subject, has_news }
-import ./phase_merge
+import ./history { Edit, Subject }
 import ./phases { Phase, Phases, Start, is_in_force }
 import ./picks { Picks }
 
@@ -126,7 +125,7 @@ fn Notebook.named_phase(self, start: Start, name: Str, shown: Phases) -> Phase {
 }
 
 // If someone else has written there since `was` was read, both texts are kept.
-fn write_note(edit notes: List<Note>, measurement: Anchor, was: Str, text: Str) {
+pub fn write_note(edit notes: List<Note>, measurement: Anchor, was: Str, text: Str) {
   claim every other: Anchor {
     other == measurement or text_on(notes, other) == text_on(old notes, other)
   }
@@ -143,63 +142,6 @@ fn write_note(edit notes: List<Note>, measurement: Anchor, was: Str, text: Str) 
   }
 }
 
-// Adds the changes that `known` has and this notebook lacks, as it does if it's from a backup.
-pub fn Notebook.merge(edit self, known: Notebook) {
-  claim every measurement: Anchor { is_merged_note(old self, known, @notes, measurement) }
-  claim every name: Text {
-    is_merged_baseline(old self, known, @baselines.get(name), name)
-  }
-
-  claim every start: Start {
-    phase_merge.is_merged(
-      (old @phases).get(start),
-      known.phases.get(start),
-      @phases.get(start),
-      has_phase_news(old @edits, known.edits, start),
-      has_phase_news(known.edits, old @edits, start),
-    )
-  }
-
-  claim every made: Edit {
-    @edits.has(made) == ((old @edits).has(made) or known.edits.has(made))
-  }
-
-  (missing, unseen) = (history.news(known.edits, @edits), history.news(@edits, known.edits))
-  @phases = phase_merge.merge(@phases, unseen, known.phases, missing)
-  for subject, changed_at in missing {
-    invariant if has_one_note_each(old @notes) { has_one_note_each(@notes) }
-    invariant every on: Anchor {
-      if _rest.has(:note(on)) {
-        text_on(@notes, on) == text_on(old @notes, on)
-      } else {
-        is_merged_note(old self, known, @notes, on)
-      }
-    }
-
-    invariant every name: Text {
-      if _rest.has(:baseline(name)) {
-        @baselines.get(name) == (old @baselines).get(name)
-      } else {
-        is_merged_baseline(old self, known, @baselines.get(name), name)
-      }
-    }
-
-    match subject {
-      :note(measurement) => {
-        was = if unseen.has(subject) { "" } else { @text_of(measurement) }
-        write_note(edit @notes, measurement, was, known.text_of(measurement))
-      }
-      :baseline(name) => {
-        if unseen.get(subject) is some(at) and at > changed_at { continue }
-        if known.baselines.get(name) is some(baseline) { @baselines[name] = baseline }
-      }
-      :phase_name(_) | :phase_baseline(_) => {}
-    }
-  }
-
-  @edits = Set.of(@edits + known.edits).keys()
-}
-
 // This is empty if there's no note.
 pub fn Notebook.text_of(self, measurement: Anchor) -> Text {
   @notes.first_where(note => note.measurement == measurement)?.text else ""
@@ -210,7 +152,9 @@ pub spec fn text_on(notes: [Note], measurement: Anchor) -> Text? {
   notes[try notes.find_where(note => note.measurement == measurement)].text
 }
 
-spec fn has_one_note_each(notes: [Note]) -> Bool { notes.all_distinct(note => note.measurement) }
+pub spec fn has_one_note_each(notes: [Note]) -> Bool {
+  notes.all_distinct(note => note.measurement)
+}
 
 // A change does just this to a phase. So only its removal loses it, and only that or a new baseline
 // loses its limits.
@@ -244,30 +188,4 @@ spec fn is_named(phase: Phase, saved: Notebook, start: Start, name: Str, shown: 
   phase.name == name
     and phase.is_carried_over == (phase.baseline is not none)
     and is_in_force(phase.baseline, start, saved.baselines.get(start.feature), saved.phases)
-}
-
-spec fn has_phase_news(edits: [Edit], other: [Edit], start: Start) -> Bool {
-  has_news(edits, other, :phase_name(start)) or has_news(edits, other, :phase_baseline(start))
-}
-
-// A note that just one side has changed is as that side has it. If both have, both texts are kept.
-spec fn is_merged_note(file: Notebook, known: Notebook, notes: [Note], on: Anchor) -> Bool {
-  (theirs, ours, merged) = (text_on(file.notes, on), text_on(known.notes, on), text_on(notes, on))
-  if not has_news(known.edits, file.edits, :note(on)) {
-    merged == theirs
-  } else if has_news(file.edits, known.edits, :note(on)) {
-    (merged else "").starts_with(theirs else "") and (merged else "").ends_with(ours else "")
-  } else if ours is some(text) and not text.is_empty() {
-    merged == text
-  } else {
-    merged is none or not has_one_note_each(file.notes)
-  }
-}
-
-// Likewise for a baseline, except that if both have changed it, it's one of the two.
-spec fn is_merged_baseline(file: Notebook, known: Notebook, merged: Baseline?, name: Text) -> Bool {
-  theirs = file.baselines.get(name)
-  ours = known.baselines.get(name) else return merged == theirs
-  if not has_news(known.edits, file.edits, :baseline(name)) { return merged == theirs }
-  merged == ours or (merged == theirs and has_news(file.edits, known.edits, :baseline(name)))
 }

@@ -3,6 +3,7 @@ import io
 import json
 import ./file_names
 import ./history { Edit }
+import ./merging
 import ./notebook { Change, Notebook }
 import ./trouble { Trouble }
 
@@ -17,7 +18,7 @@ pub fn load(path: Path, last_known: Notebook = Notebook.new()) -> Notebook {
   }
 
   var notebook = decode(path, contents)
-  notebook.merge(last_known)
+  merging.merge(edit notebook, last_known)
   notebook
 }
 
@@ -35,7 +36,7 @@ pub fn save(path: Path, change: Change, last_known: Notebook) -> Notebook {
   var notebook = Notebook.new()
   io.update(path, wait: max_wait, f: contents => {
     notebook = if contents is some(saved) { decode(path, saved) } else { last_known }
-    notebook.merge(last_known)
+    merging.merge(edit notebook, last_known)
     edits = notebook.subjects_of(change).map(subject => Edit { subject, at, id })
     notebook.apply(change)
     notebook.edits.append(edits)
