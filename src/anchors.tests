@@ -1,7 +1,7 @@
 import ./production { Production }
 
 fn bore(lines: [Text]) -> Feature {
-  var production = Production.new(Map())
+  var production = Production.new()
   production.feed("when,bore\n{lines.join("\n")}\n")
   production.features[0]
 }

@@ -78,41 +78,39 @@ pub type App {
   // Nothing moves any limits but accepting a baseline or starting a phase, which take up those that
   // are saved. `restore` is only for when there are none.
   claim every method except [accept_baseline, start_phase, restore] {
-    identical(@production.baselines, old @production.baselines)
+    identical(@production.plan.first_baselines, old @production.plan.first_baselines)
   }
   // Nor does anything change a later phase, but those or removing it.
   claim every method except [accept_baseline, start_phase, remove_phase, restore] {
-    identical(@production.phases, old @production.phases)
+    identical(@production.plan.later_phases, old @production.plan.later_phases)
   }
   // Nothing adds, changes or drops a note but saving one.
   claim every method except [save_note, restore] { @pinboard.notes() == old @pinboard.notes() }
 
 pub fn App.new(file_name: Str, saved: Notebook) -> App {
-  claim identical(result.production.baselines, saved.baselines)
-  claim identical(result.production.phases, saved.phases)
+  claim identical(result.production.plan, saved.plan)
   claim result.pinboard.notes() == saved.notes
 
-  production = Production.new(saved.baselines, saved.phases)
+  production = Production.new(saved.plan)
   var app = App { file_name, production, pinboard: Pinboard.new() }
   app.pinboard.set_notes(saved.notes, app.production)
   app
 }
 
 pub fn App.has_no_notebook(self) -> Bool {
-  @production.baselines.is_empty() and @production.phases.is_empty() and @pinboard.pins.is_empty()
+  @production.plan.is_empty() and @pinboard.pins.is_empty()
 }
 
 // Takes up a notebook that wasn't there at the start.
 pub fn App.restore(edit self, saved: Notebook) {
   // So it can't move any limits, or drop a note.
-  proved require @production.baselines.is_empty()
-    and @production.phases.is_empty()
+  proved require @production.plan.first_baselines.is_empty()
+    and @production.plan.later_phases.is_empty()
     and @pinboard.notes().is_empty()
-  claim every name: Text { @production.baselines.get(name) == saved.baselines.get(name) }
-  claim every start: Start { @production.phases.get(start) == saved.phases.get(start) }
+  claim @goes_by(saved)
   claim @pinboard.notes() == saved.notes
 
-  @production.set_phases(saved.baselines, saved.phases)
+  @production.set_plan(saved.plan)
   @pinboard.set_notes(saved.notes, @production)
 }
 
@@ -153,7 +151,7 @@ pub fn App.receive(edit self, update: Update) {
       // No position in the old file means anything in the new one. These dialogs have none.
       if @mode is not :noting(_, _, _) | :naming(_) | :scoping(_) | :reporting { @close() }
       (@reselect, @cursor) = (@selected_name(), none)
-      @production = Production.new(@production.baselines, @production.phases)
+      @production = Production.new(@production.plan)
       @pinboard.unpin_all()
       @feed(contents)
       @notice = "The file was replaced or edited, so it has been read again."
@@ -295,7 +293,7 @@ pub fn App.accept_baseline(edit self, scope: Scope, save: fn(Change) -> Notebook
   // What's passed on to be saved is what was offered, for each feature that's chosen and no other.
   claim before commit(change, _) {
     change is :set_baselines(chosen, shown)
-      and identical(shown, old @production.phases)
+      and identical(shown, old @production.plan.later_phases)
       and every name: Text { chosen.get(name) == old @offer(scope, name) }
   }
 
@@ -315,24 +313,22 @@ pub fn App.accept_baseline(edit self, scope: Scope, save: fn(Change) -> Notebook
     return @close()
   }
 
-  saved = commit(:set_baselines(chosen, @production.phases), save) catch trouble {
+  saved = commit(:set_baselines(chosen, @production.plan.later_phases), save) catch trouble {
     @save_trouble = trouble.message
     return
   }
 
   spec before = @production
-  @production.set_phases(saved.baselines, saved.phases)
+  @production.set_plan(saved.plan)
   proof @pinboard.outlives_growth(before, @production)
   @close()
-  split = chosen.filter((name, pick) => pick.phase_in(name, saved.phases) is :several)
+  split = chosen.filter((name, pick) => pick.phase_in(name, saved.plan.later_phases) is :several)
   set = chosen.keys().filter(name => not split.has(name))
   if not set.is_empty() { @follow() }
   @notice = baseline_notice(set, split.keys())
 }
 
-spec fn App.goes_by(self, saved: Notebook) -> Bool {
-  identical(@production.baselines, saved.baselines) and identical(@production.phases, saved.phases)
-}
+spec fn App.goes_by(self, saved: Notebook) -> Bool { identical(@production.plan, saved.plan) }
 
 // The reason comes first, since a long list of features would push it off the screen.
 fn baseline_notice(set: [Text], split: [Text]) -> Text {
@@ -429,7 +425,7 @@ pub fn App.start_phase(edit self, scope: Scope, save: fn(Change) -> Notebook fai
       and change is :name_phases(named, name, shown)
       and named == asked.starts(scope)
       and name == old @draft
-      and identical(shown, old @production.phases)
+      and identical(shown, old @production.plan.later_phases)
   }
 
   // The phases and limits are then just those that are saved. If it wasn't, nothing changes.
@@ -441,14 +437,14 @@ pub fn App.start_phase(edit self, scope: Scope, save: fn(Change) -> Notebook fai
 
   :scoping(new) = @mode else panic("a phase is started from its dialog")
   starts = new.starts(scope)
-  saved = commit(:name_phases(starts, @draft, @production.phases), save) catch trouble {
+  saved = commit(:name_phases(starts, @draft, @production.plan.later_phases), save) catch trouble {
     @save_trouble = trouble.message
     return
   }
 
-  is_renamed = starts.all(start => @production.phases.has(start))
+  is_renamed = starts.all(start => @production.plan.later_phases.has(start))
   spec before = @production
-  @production.set_phases(saved.baselines, saved.phases)
+  @production.set_plan(saved.plan)
   proof @pinboard.outlives_growth(before, @production)
   @close()
   features = starts.map(start => start.feature).join(", ")
@@ -485,8 +481,8 @@ pub fn App.remove_phase(edit self, save: fn(Change) -> Notebook fails Trouble) {
   claim (@mode is :browsing) == (commit never failed) and commit called
   claim every other: Start {
     is_removed = @mode is :browsing and old @mode == :removing(other)
-    @production.phases.get(other)
-      == if is_removed { none } else { (old @production.phases).get(other) }
+    @production.plan.later_phases.get(other)
+      == if is_removed { none } else { (old @production.plan.later_phases).get(other) }
   }
 
   :removing(start) = copy @mode else panic("a phase is removed from its dialog")

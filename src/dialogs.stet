@@ -114,10 +114,9 @@ fn confirm_phase(edit app: App, new: NewPhase, save: fn(Change) -> Notebook fail
     ui.label("Name: {app.draft}", style: styles.strong)
     ui.scroll("features", height: :fit, children: () => {
       for start in new.starts(:all_features) {
-        first = app.production.baselines.get(start.feature)
-        effect = if app.production.phases.get(start) is some(there) {
+        effect = if app.production.plan.later_phases.get(start) is some(there) {
           "renames \"{there.name}\", which starts here"
-        } else if phases.in_force(start, first, app.production.phases) is some(baseline) {
+        } else if app.production.plan.in_force(start) is some(baseline) {
           "carries over the limits from {baseline.describe()}"
         } else {
           "has no limits to carry over"
@@ -139,7 +138,7 @@ fn confirm_removal(edit app: App, start: Start, save: fn(Change) -> Notebook fai
   ui.dialog("removal", "Remove this phase of {start.feature}?", width: width, gap: 1, () => {
     save_trouble(app)
     ui.column(() => {
-      ui.label(app.production.phases[start].name, style: styles.strong)
+      ui.label(app.production.plan.later_phases[start].name, style: styles.strong)
       ui.label("from {start.time}")
     })
 

@@ -13,14 +13,14 @@ type News = Map<Subject, Moment>
 pub fn merge(edit file: Notebook, known: Notebook) {
   claim every measurement: Anchor { is_merged_note(old file, known, file.notes, measurement) }
   claim every name: Text {
-    is_merged_baseline(old file, known, file.baselines.get(name), name)
+    is_merged_baseline(old file, known, file.plan.first_baselines.get(name), name)
   }
 
   claim every start: Start {
     is_merged_phase(
-      (old file.phases).get(start),
-      known.phases.get(start),
-      file.phases.get(start),
+      (old file.plan.later_phases).get(start),
+      known.plan.later_phases.get(start),
+      file.plan.later_phases.get(start),
       has_phase_news(old file.edits, known.edits, start),
       has_phase_news(known.edits, old file.edits, start),
     )
@@ -32,7 +32,8 @@ pub fn merge(edit file: Notebook, known: Notebook) {
 
   (their_news, our_news) =
     (history.news(file.edits, known.edits), history.news(known.edits, file.edits))
-  file.phases = merge_phases(file.phases, their_news, known.phases, our_news)
+  file.plan.later_phases =
+    merge_phases(file.plan.later_phases, their_news, known.plan.later_phases, our_news)
   for subject, changed_at in our_news {
     invariant if has_one_note_each(old file.notes) { has_one_note_each(file.notes) }
     invariant every on: Anchor {
@@ -45,9 +46,9 @@ pub fn merge(edit file: Notebook, known: Notebook) {
 
     invariant every name: Text {
       if _rest.has(:baseline(name)) {
-        file.baselines.get(name) == (old file.baselines).get(name)
+        file.plan.first_baselines.get(name) == (old file.plan.first_baselines).get(name)
       } else {
-        is_merged_baseline(old file, known, file.baselines.get(name), name)
+        is_merged_baseline(old file, known, file.plan.first_baselines.get(name), name)
       }
     }
 
@@ -58,7 +59,9 @@ pub fn merge(edit file: Notebook, known: Notebook) {
       }
       :baseline(name) => {
         if their_news.get(subject) is some(at) and at > changed_at { continue }
-        if known.baselines.get(name) is some(baseline) { file.baselines[name] = baseline }
+        if known.plan.first_baselines.get(name) is some(baseline) {
+          file.plan.first_baselines[name] = baseline
+        }
       }
       :phase_name(_) | :phase_baseline(_) => {}
     }
@@ -168,8 +171,8 @@ spec fn is_merged_note(file: Notebook, known: Notebook, notes: [Note], on: Ancho
 
 // Likewise for a baseline, except that if both have changed it, it's one of the two.
 spec fn is_merged_baseline(file: Notebook, known: Notebook, merged: Baseline?, name: Text) -> Bool {
-  theirs = file.baselines.get(name)
-  ours = known.baselines.get(name) else return merged == theirs
+  theirs = file.plan.first_baselines.get(name)
+  ours = known.plan.first_baselines.get(name) else return merged == theirs
   if not has_news(known.edits, file.edits, :baseline(name)) { return merged == theirs }
   merged == ours or (merged == theirs and has_news(file.edits, known.edits, :baseline(name)))
 }

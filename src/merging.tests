@@ -1,10 +1,10 @@
 // Backups that are put back, and copies that save in turn.
 import io
-import json
 import system { FakeDisk }
 import tasks
 import ./notebook { Change }
-import ./notebook_file { load, save }
+import ./notebook_file { encode, load, save }
+import ./phases { Plan }
 import ./testing/changes {
   bore_from, new_limits, new_name, part, phase_from, saved_texts, tool_change, write,
 }
@@ -15,7 +15,7 @@ with Fs, Disk, FileInfo, FileControl = FakeDisk.new()
 fn save_without_edits(changes: [Change]) {
   var notebook = Notebook.new()
   for change in changes { notebook.apply(change) }
-  io.save("notes.json", json.encode(notebook))
+  io.save("notes.json", encode(notebook))
   expect not io.read_text("notes.json").contains("edits")
 }
 
@@ -62,10 +62,10 @@ test "a note that's reworded by hand in the file stays so" {
 
 test "a phase that was added by hand outlives a backup" {
   phases = Map.of_pairs([(tool_change, phase_from("a", "P1", false))])
-  io.save("notes.json", json.encode(Notebook { ..Notebook.new(), phases }))
+  io.save("notes.json", encode(Notebook { plan: Plan { later_phases: phases } }))
   known = load("notes.json")
   save_without_edits([])
-  expect save("notes.json", bore_from("P1"), known).phases == phases
+  expect save("notes.json", bore_from("P1"), known).plan.later_phases == phases
 }
 
 // Each change comes a second later, from a copy that had the file as it was at the start. If
@@ -79,7 +79,7 @@ fn after_both(first: Change, second: Change, is_hidden: Bool) -> Phase? {
   _ = tasks.sleep(1s)
   _ = save("notes.json", second, known)
   _ = save("notes.json", :write_note(part(1), "", "chip"), first_knows)
-  load("notes.json").phases.get(tool_change)
+  load("notes.json").plan.later_phases.get(tool_change)
 }
 
 test "two copies' changes to a phase both count, whether or not a backup hid the first" {
@@ -119,7 +119,10 @@ data Made { topic: Topic, was: Text, text: Text, seen: Set<Int> }
 data Holder { notebook: Notebook, knows: Set<Int> = Set() }
 
 fn Topic.text_in(self, notebook: Notebook) -> Text {
-  if self is :limits { return notebook.baselines.get("bore")?.first_label else "" }
+  if self is :limits {
+    return notebook.plan.first_baselines.get("bore")?.first_label else ""
+  }
+
   notebook.notes.first_where(note => note.measurement == part(Int(self)))?.text else ""
 }
 
@@ -199,7 +202,7 @@ type PhaseActions = List<PhaseAction> where 8 <= it.size <= 20
 
 fn Holder.expect_the_latest(self, deeds: [Deed]) {
   numbers = @knows.keys().sorted()
-  phase = @notebook.phases.get(tool_change)
+  phase = @notebook.plan.later_phases.get(tool_change)
   expect (phase is none) == (deeds[numbers[numbers.size - 1]] is :remove)
   if numbers.last_where(number => deeds[number] is not :pick) is some(latest)
       and deeds[latest] is :name {

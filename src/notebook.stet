@@ -1,27 +1,13 @@
 // What the inspector has decided and written, and the changes that can be made to it.
-import json { Json }
 import ./anchors { Anchor }
-import ./baselines { Baseline }
 import ./history { Edit, Subject }
-import ./phases { Phase, Phases, Start, is_in_force }
+import ./phases { Phase, Phases, Plan, Start, is_in_force }
 import ./picks { Picks }
 
 pub data Note { measurement: Anchor, text: Text }
 
-// The baselines are those of first phases, and go by their features' names. `edits` has every
-// change that led here, even removals.
-pub data Notebook {
-  baselines: Map<Text, Baseline>,
-  phases: Phases = Map(),
-  notes: List<Note>,
-  edits: List<Edit> = [],
-}
-
-// `phases` is left out while it's empty, so that copies from before phases can share the file.
-pub Notebook is Json {
-  is_saved = true
-  omits_defaults = true
-}
+// `edits` has every change that led here, even removals.
+pub data Notebook { plan: Plan = Plan {}, notes: List<Note> = [], edits: List<Edit> = [] }
 
 // `shown` is the phases as the inspector has them, in case another copy has since removed one.
 pub type Change =
@@ -35,9 +21,9 @@ pub type Change =
 pub fn Notebook.subjects_of(self, change: Change) -> List<Subject> {
   match change {
     :set_baselines(chosen, shown) => {
-      (first, later) = picks.place(chosen, @phases, shown)
-      first.keys().map(name => Subject.baseline(name))
-        + later.keys().map(start => Subject.phase_baseline(start))
+      assigned = picks.assign(chosen, @plan.later_phases, shown)
+      assigned.first_baselines.keys().map(name => Subject.baseline(name))
+        + assigned.later_phases.keys().map(start => Subject.phase_baseline(start))
     }
     :name_phases(starts, _, _) => starts.map(start => Subject.phase_name(start))
     :remove_phase(start) => [Subject.phase_name(start), Subject.phase_baseline(start)]
@@ -45,19 +31,27 @@ pub fn Notebook.subjects_of(self, change: Change) -> List<Subject> {
   }
 }
 
-pub fn Notebook.new() -> Notebook { Notebook { baselines: Map(), notes: [] } }
+pub fn Notebook.new() -> Notebook { Notebook {} }
 
 pub fn Notebook.apply(edit self, change: Change) {
   // Choosing baselines sets just those, and no other change sets any.
   claim if change is :set_baselines(chosen, _) {
     every name: Text {
-      picks.is_first_set((old @baselines).get(name), @baselines.get(name), name, chosen, @phases)
+      picks.is_first_set(
+        (old @plan.first_baselines).get(name),
+        @plan.first_baselines.get(name),
+        name,
+        chosen,
+        @plan.later_phases,
+      )
     }
   } else {
-    identical(@baselines, old @baselines)
+    identical(@plan.first_baselines, old @plan.first_baselines)
   }
 
-  claim every start: Start { is_changed_phase(old self, @phases, change, start) }
+  claim every start: Start {
+    is_changed_phase(old self, @plan.later_phases, change, start)
+  }
 
   // Only writing a note changes any, and no note on another measurement comes or goes.
   claim change is :write_note(_, _, _) or @notes == old @notes
@@ -100,12 +94,12 @@ pub fn Notebook.apply(edit self, change: Change) {
   }
 
   match change {
-    :set_baselines(chosen, shown) => picks.apply(chosen, shown, edit @baselines, edit @phases)
+    :set_baselines(chosen, shown) => picks.apply(chosen, shown, edit @plan)
     :name_phases(starts, name, shown) => {
       named = Map.of(starts, start => (start, @named_phase(start, name, shown)))
-      for start, phase in named { @phases[start] = phase }
+      for start, phase in named { @plan.later_phases[start] = phase }
     }
-    :remove_phase(start) => _ = @phases.swap_remove(start)
+    :remove_phase(start) => _ = @plan.later_phases.swap_remove(start)
     :write_note(measurement, was, text) => write_note(edit @notes, measurement, was, text)
   }
 }
@@ -117,11 +111,11 @@ fn Notebook.named_phase(self, start: Start, name: Str, shown: Phases) -> Phase {
   asked = if shown.get(start) is some(seen) {
     Phase { ..seen, name }
   } else {
-    baseline = phases.in_force(start, @baselines.get(start.feature), @phases)
+    baseline = @plan.in_force(start)
     Phase { name, baseline, is_carried_over: baseline is not none }
   }
 
-  if @phases.get(start) is some(there) { there.renamed_as(asked) } else { asked }
+  if @plan.later_phases.get(start) is some(there) { there.renamed_as(asked) } else { asked }
 }
 
 // If someone else has written there since `was` was read, both texts are kept.
@@ -164,7 +158,7 @@ spec fn is_changed_phase(
   change: Change,
   start: Start,
 ) -> Bool {
-  (before, after) = (notebook.phases.get(start), changed.get(start))
+  (before, after) = (notebook.plan.later_phases.get(start), changed.get(start))
   if change == :remove_phase(start) { return after is none }
   if change is :set_baselines(chosen, shown) {
     return picks.is_later_set(before, start, chosen, shown, changed)
@@ -180,12 +174,12 @@ spec fn is_changed_phase(
 // A phase that's saved with limits is only renamed, and otherwise so is one that was shown. A new
 // one has the limits that are in force there, as they're saved.
 spec fn is_named(phase: Phase, saved: Notebook, start: Start, name: Str, shown: Phases) -> Bool {
-  if saved.phases.get(start) is some(there) and there.baseline is not none {
+  if saved.plan.later_phases.get(start) is some(there) and there.baseline is not none {
     return phase == Phase { ..there, name }
   }
 
   if shown.get(start) is some(seen) { return phase == Phase { ..seen, name } }
   phase.name == name
     and phase.is_carried_over == (phase.baseline is not none)
-    and is_in_force(phase.baseline, start, saved.baselines.get(start.feature), saved.phases)
+    and is_in_force(phase.baseline, start, saved.plan)
 }

@@ -41,7 +41,7 @@ test "a phase with no limits gets those in force if it's started again, and not 
     (Change.name_phases([tool_change], "b", Map()), phase_from("b", "P1", true)),
     (new_name("b", none), phase_from("b", none, false)),
   )
-  expect save("notes.json", change, Notebook.new()).phases.values() == [expected]
+  expect save("notes.json", change, Notebook.new()).plan.later_phases.values() == [expected]
 }
 
 test "a baseline is recorded as a change to just the phase that gets it" {

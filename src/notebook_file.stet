@@ -1,11 +1,27 @@
 // Loads and saves the notes file, which other copies of the program may be using too.
 import io
-import json
+import json { Json }
+import ./baselines { Baseline }
 import ./file_names
 import ./history { Edit }
 import ./merging
-import ./notebook { Change, Notebook }
+import ./notebook { Change, Note, Notebook }
+import ./phases { Phases, Plan }
 import ./trouble { Trouble }
+
+// A notebook as the file lays it out. These names are the file's format.
+data Stored {
+  baselines: Map<Text, Baseline>,
+  phases: Phases = Map(),
+  notes: List<Note>,
+  edits: List<Edit> = [],
+}
+
+// `phases` is left out while it's empty, so that copies from before phases can share the file.
+Stored is Json {
+  is_saved = true
+  omits_defaults = true
+}
 
 // The screen is frozen while a save waits for another copy of the program to finish its own.
 const max_wait = 2s
@@ -40,7 +56,7 @@ pub fn save(path: Path, change: Change, last_known: Notebook) -> Notebook {
     edits = notebook.subjects_of(change).map(subject => Edit { subject, at, id })
     notebook.apply(change)
     notebook.edits.append(edits)
-    "{json.pretty(json.encode(notebook))}\n".into_bytes()
+    encode(notebook).into_bytes()
   }) catch io.Error(e) {
     fail Trouble { message: "{e.unquoted()}" }
   }
@@ -48,10 +64,28 @@ pub fn save(path: Path, change: Change, last_known: Notebook) -> Notebook {
   notebook
 }
 
+pub fn encode(notebook: Notebook) -> Text {
+  stored = Stored {
+    baselines: notebook.plan.first_baselines,
+    phases: notebook.plan.later_phases,
+    notes: notebook.notes,
+    edits: notebook.edits,
+  }
+
+  "{json.pretty(json.encode(stored))}\n"
+}
+
 // A damaged file is never taken for an empty one, or the next save would erase it.
-fn decode(path: Path, contents: [u8]) -> Notebook {
-  var notebook = json.decode_saved<Notebook>(contents) catch e {
+pub fn decode(path: Path, contents: [u8]) -> Notebook {
+  stored = json.decode_saved<Stored>(contents) catch e {
     fail Trouble { message: "{path.display()} isn't a notes file: {e}" }
+  }
+
+  Stored { baselines, phases, notes, edits } = take stored
+  var notebook = Notebook {
+    plan: Plan { first_baselines: baselines, later_phases: phases },
+    notes,
+    edits,
   }
 
   notebook.edits.append(unrecorded_edits(notebook))
@@ -62,8 +96,11 @@ fn decode(path: Path, contents: [u8]) -> Notebook {
 fn unrecorded_edits(notebook: Notebook) -> List<Edit> {
   recorded = Set.of(notebook.edits.map(made => made.subject))
   var found = notebook.notes.map(note => Edit.found(:note(note.measurement), note.text))
-  for name, baseline in notebook.baselines { found.push(Edit.found(:baseline(name), "{baseline}")) }
-  for start, phase in notebook.phases {
+  for name, baseline in notebook.plan.first_baselines {
+    found.push(Edit.found(:baseline(name), "{baseline}"))
+  }
+
+  for start, phase in notebook.plan.later_phases {
     if not recorded.has(:phase_baseline(start)) {
       found.push(Edit.found(:phase_name(start), "{phase}"))
     }
@@ -73,7 +110,7 @@ fn unrecorded_edits(notebook: Notebook) -> List<Edit> {
 }
 
 pub fn is_notes_file(contents: [u8]) -> Bool {
-  _ = json.decode_saved<Notebook>(contents) catch _ { return false }
+  _ = json.decode_saved<Stored>(contents) catch _ { return false }
   true
 }
 

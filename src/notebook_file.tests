@@ -18,7 +18,7 @@ test "limits read back exactly, and a baseline leaves the others alone" (limits:
     )
   }
 
-  expect load("notes.json").baselines.values() == [baseline, baseline]
+  expect load("notes.json").plan.first_baselines.values() == [baseline, baseline]
 }
 
 test "a file that isn't a notebook is left alone" {
@@ -64,7 +64,7 @@ test "a save that's cut short at any point harms nothing that was saved before" 
 
   Disk.restart(each(0..10))
 
-  expect load("notes.json").baselines.values() == [baseline_from("P1")]
+  expect load("notes.json").plan.first_baselines.values() == [baseline_from("P1")]
   expect saved_texts() == ["worn tool", "cold start"]
     or (not is_saved and saved_texts() == ["worn tool"])
 }

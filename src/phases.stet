@@ -22,6 +22,12 @@ pub fn Phase.describe_baseline(self) -> Text? {
 // Every feature's phases after its first.
 pub type Phases = Map<Start, Phase>
 
+// All the phases and limits that have been chosen, even for features that the file doesn't have. A
+// first phase has only a baseline, which goes by its feature's name.
+pub data Plan { first_baselines: Map<Text, Baseline> = Map(), later_phases: Phases = Map() }
+
+pub fn Plan.is_empty(self) -> Bool { @first_baselines.is_empty() and @later_phases.is_empty() }
+
 // A phase as it falls in the file, from the sample `first` up to the next phase's. The first phase
 // has no start, and its name is empty.
 pub data Span { start: Start?, phase: Phase, first: Size }
@@ -36,18 +42,19 @@ pub fn first_span(take baseline: Baseline?) -> Span {
   Span { start: none, phase: Phase { name: "", baseline }, first: 0 }
 }
 
-// The limits that a new phase would carry over. `first` is the baseline of the feature's first
-// phase.
-pub fn in_force(start: Start, first: Baseline?, phases: Phases) -> Baseline? {
-  claim is_in_force(result, start, first, phases)
+// The limits that a new phase would carry over.
+pub fn Plan.in_force(self, start: Start) -> Baseline? {
+  claim is_in_force(result, start, self)
 
   earlier =
-    phases.keys().filter(other => other.feature == start.feature and other.time < start.time)
-  if earlier.max_by(other => other.time) is some(last) { phases[last].baseline } else { first }
+    @later_phases.keys().filter(other => other.feature == start.feature and other.time < start.time)
+  last = earlier.max_by(other => other.time) else return @first_baselines.get(start.feature)
+  @later_phases[last].baseline
 }
 
 // They're the limits of the last phase that starts before this one.
-pub spec fn is_in_force(limits: Baseline?, start: Start, first: Baseline?, phases: Phases) -> Bool {
+pub spec fn is_in_force(limits: Baseline?, start: Start, plan: Plan) -> Bool {
+  (first, phases) = (plan.first_baselines.get(start.feature), plan.later_phases)
   (if not phases.any((other, _) => comes_before(other, start)) { limits == first })
     and every last, before in phases {
       if comes_before(last, start)
@@ -62,21 +69,16 @@ pub spec fn is_in_force(limits: Baseline?, start: Start, first: Baseline?, phase
 spec fn comes_before(a: Start, b: Start) -> Bool { a.feature == b.feature and a.time < b.time }
 
 // All of one feature's phases, oldest first, whether or not they have any samples.
-pub fn lay_out(
-  feature: Str,
-  baseline: Baseline?,
-  phases: Phases,
-  timeline: Timeline,
-) -> List<Span> {
-  claim are_spans(result) and is_layout(result, feature, baseline, phases, timeline)
+pub fn lay_out(feature: Str, plan: Plan, timeline: Timeline) -> List<Span> {
+  claim are_spans(result) and is_layout(result, feature, plan, timeline)
   claim every span in result {
     if span.start is some(start) { start.feature == feature }
   }
 
-  starts = starts_of(feature, phases)
+  starts = starts_of(feature, plan.later_phases)
   spans = List.filled_by(starts.size + 1, at => {
-    start = starts.get(at - 1) else return first_span(baseline)
-    Span { start, phase: phases[start], first: timeline.first_from(start.time) }
+    start = starts.get(at - 1) else return first_span(plan.first_baselines.get(feature))
+    Span { start, phase: plan.later_phases[start], first: timeline.first_from(start.time) }
   })
 
   prove every later in 1..spans.size {
@@ -109,27 +111,21 @@ pub spec fn are_spans(spans: [Span]) -> Bool {
 
 // These are just the feature's phases, in order, and each begins at the first sample that has
 // reached its start. So a sample is in the last that starts at or before its time.
-pub spec fn is_layout(
-  spans: [Span],
-  feature: Str,
-  baseline: Baseline?,
-  phases: Phases,
-  timeline: Timeline,
-) -> Bool {
+pub spec fn is_layout(spans: [Span], feature: Str, plan: Plan, timeline: Timeline) -> Bool {
   opaque
 
   spans.first() is some(oldest)
     and oldest.start is none
-    and oldest.phase.baseline == baseline
+    and oldest.phase.baseline == plan.first_baselines.get(feature)
     and (every start: Start {
-      if start.feature == feature and phases.has(start) {
+      if start.feature == feature and plan.later_phases.has(start) {
         any span in spans { span.start == start }
       }
     })
     and every at in 1..spans.size {
       spans[at].start is some(start)
         and start.feature == feature
-        and phases.get(start) == spans[at].phase
+        and plan.later_phases.get(start) == spans[at].phase
         and (if spans[at - 1].start is some(earlier) { earlier.time < start.time })
         and every sample in 0..timeline.sample_count {
           (sample >= spans[at].first) == timeline.has_reached(sample, start.time)

@@ -35,14 +35,15 @@ fn History.play(edit self, edit production: Production, event: Event) {
       @samples.push((lot.second, bore.map(value => Value(amounts.Amount(value)))))
     }
     :set_first(center) => {
-      production.set_phases(Map.of_pairs([("bore", baseline_at(center))]), production.phases)
+      first_baselines: Map<Text, Baseline> = Map.of_pairs([("bore", baseline_at(center))])
+      production.set_plan(Plan { ..production.plan, first_baselines })
       @centers[-1] = center
     }
     :set_later(second, center) => {
       phase = Phase { name: "later", baseline: center.map(level => baseline_at(level)) }
-      var later = copy production.phases
-      later[start_at(second)] = phase
-      production.set_phases(production.baselines, later)
+      var plan = copy production.plan
+      plan.later_phases[start_at(second)] = phase
+      production.set_plan(plan)
       @centers[second] = center
     }
     :remove(second) => {
@@ -88,7 +89,7 @@ fn Production.alarm_samples(self) -> List<Int> {
 }
 
 test "samples have the phases and the alarms of a plain model" (events: Events) {
-  var history = History {}, production = Production.new(Map())
+  var history = History {}, production = Production.new()
   production.feed("time,bore,length\n")
   for event in events {
     history.play(edit production, event)
@@ -106,7 +107,8 @@ test "samples have the phases and the alarms of a plain model" (events: Events) 
 // This fails by running out of time, if each line has the whole chart judged again.
 test "phases that are past or yet to come don't slow each new line of a long file" {
   phase = Phase { name: "later", baseline: baseline_at(1) }
-  var production = Production.new(Map(), Map.of([1, 7], second => (start_at(second), phase)))
+  later_phases = Map.of([1, 7], second => (start_at(second), phase))
+  var production = Production.new(Plan { later_phases })
   line = "{start_at(2).time},1\n"
   production.feed("time,bore\n{start_at(0).time},1\n{line.repeat(100_000)}")
   for _ in 0..20_000 { production.feed(line) }

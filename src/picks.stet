@@ -3,7 +3,7 @@
 import ./baselines { Baseline, is_all_in }
 import ./feature { Feature }
 import ./labels { Time }
-import ./phases { Phase, Phases, Start }
+import ./phases { Phase, Phases, Plan, Start }
 import ./production { Production }
 import ./timeline { Timeline }
 
@@ -70,10 +70,10 @@ fn Pick.target(self, feature: Str, saved: Phases, shown: Phases) -> Target {
   }
 }
 
-// The baselines that first phases get, and the later phases that get one.
-pub fn place(picks: Picks, saved: Phases, shown: Phases) -> (Map<Text, Baseline>, Phases) {
+// The part of the plan that these picks replace.
+pub fn assign(picks: Picks, saved: Phases, shown: Phases) -> Plan {
   claim every feature: Text {
-    result.0.get(feature)
+    result.first_baselines.get(feature)
       == if picks.get(feature) is some(pick) and pick.target(feature, saved, shown) is :first {
         some(pick.baseline)
       } else {
@@ -85,74 +85,87 @@ pub fn place(picks: Picks, saved: Phases, shown: Phases) -> (Map<Text, Baseline>
     if picks.get(start.feature) is some(pick)
         and pick.target(start.feature, saved, shown) == :later(start) {
       (saved.get(start) else shown.get(start)) is some(there)
-        and result.1.get(start) == Phase { name: there.name, baseline: pick.baseline }
+        and result.later_phases.get(start) == Phase { name: there.name, baseline: pick.baseline }
     } else {
-      not result.1.has(start)
+      not result.later_phases.has(start)
     }
   }
 
-  var first = Map<Text, Baseline>(), later: Phases = Map()
+  var assigned = Plan {}
   for feature, pick in picks {
     invariant every start: Start {
-      if not _rest.has(start.feature) and is_placed(picks, start, saved, shown) {
+      if not _rest.has(start.feature) and is_assigned(picks, start, saved, shown) {
         picks.get(start.feature) is some(done)
           and (saved.get(start) else shown.get(start)) is some(there)
-          and later.get(start) == Phase { name: there.name, baseline: done.baseline }
+          and assigned.later_phases.get(start)
+            == Phase { name: there.name, baseline: done.baseline }
       } else {
-        not later.has(start)
+        not assigned.later_phases.has(start)
       }
     }
 
     match pick.target(feature, saved, shown) {
-      :first => first[feature] = pick.baseline
+      :first => assigned.first_baselines[feature] = pick.baseline
       :later(start) => {
         name = (saved.get(start) else shown[start]).name
-        later[start] = Phase { name, baseline: pick.baseline }
+        assigned.later_phases[start] = Phase { name, baseline: pick.baseline }
       }
       :several => {}
     }
   }
 
-  (first, later)
+  assigned
 }
 
-// Gives each baseline to its phase. `baselines` are those of the first phases.
-pub fn apply(picks: Picks, shown: Phases, edit baselines: Map<Text, Baseline>, edit saved: Phases) {
+// Gives each baseline to its phase.
+pub fn apply(picks: Picks, shown: Phases, edit plan: Plan) {
   claim every feature: Text {
-    is_first_set((old baselines).get(feature), baselines.get(feature), feature, picks, saved)
+    is_first_set(
+      (old plan.first_baselines).get(feature),
+      plan.first_baselines.get(feature),
+      feature,
+      picks,
+      plan.later_phases,
+    )
   }
 
   claim every start: Start {
-    is_later_set((old saved).get(start), start, picks, shown, saved)
+    is_later_set((old plan.later_phases).get(start), start, picks, shown, plan.later_phases)
   }
 
-  (first, later) = place(picks, saved, shown)
-  for feature, baseline in first { baselines[feature] = baseline }
-  for start, phase in later { saved[start] = phase }
+  assigned = assign(picks, plan.later_phases, shown)
+  for feature, baseline in assigned.first_baselines { plan.first_baselines[feature] = baseline }
+  for start, phase in assigned.later_phases { plan.later_phases[start] = phase }
   prove every feature: Text {
-    baselines.get(feature) == (first.get(feature) else (old baselines).get(feature))
+    plan.first_baselines.get(feature)
+      == (assigned.first_baselines.get(feature) else (old plan.first_baselines).get(feature))
   }
 
   prove every start: Start {
-    saved.get(start) == (later.get(start) else (old saved).get(start))
+    plan.later_phases.get(start)
+      == (assigned.later_phases.get(start) else (old plan.later_phases).get(start))
   }
 
   prove every feature: Text {
-    if picks.get(feature) is some(pick) { first.has(feature) == pick.lies_in(feature, none, saved) }
+    if picks.get(feature) is some(pick) {
+      assigned.first_baselines.has(feature) == pick.lies_in(feature, none, plan.later_phases)
+    }
   } by {
-    if picks.get(feature) is some(pick) { pick.lies_in_target(feature, old saved, shown, saved) }
+    if picks.get(feature) is some(pick) {
+      pick.lies_in_target(feature, old plan.later_phases, shown, plan.later_phases)
+    }
   }
 
   prove every start: Start {
     if picks.get(start.feature) is some(pick) {
-      later.has(start)
-        == (pick.lies_in(start.feature, start, saved)
-          and ((old saved).has(start)
+      assigned.later_phases.has(start)
+        == (pick.lies_in(start.feature, start, plan.later_phases)
+          and ((old plan.later_phases).has(start)
             or (shown.has(start) and pick.lies_in(start.feature, start, shown))))
     }
   } by {
     if picks.get(start.feature) is some(pick) {
-      pick.lies_in_target(start.feature, old saved, shown, saved)
+      pick.lies_in_target(start.feature, old plan.later_phases, shown, plan.later_phases)
     }
   }
 }
@@ -196,7 +209,7 @@ pub spec fn is_later_set(
   after == before
 }
 
-spec fn is_placed(picks: Picks, start: Start, saved: Phases, shown: Phases) -> Bool {
+spec fn is_assigned(picks: Picks, start: Start, saved: Phases, shown: Phases) -> Bool {
   picks.get(start.feature) is some(pick)
     and pick.target(start.feature, saved, shown) == :later(start)
 }
@@ -251,7 +264,7 @@ pub proof fn lies_where_charted(
   spec feature = production.features[at]
   claim is_all_in(feature, first, last, phase)
     == (Pick.of(baseline, feature, first, last, production.timeline) is some(pick)
-      and pick.lies_in(feature.name, feature.spans[phase].start, production.phases))
+      and pick.lies_in(feature.name, feature.spans[phase].start, production.plan.later_phases))
 
   if Pick.of(baseline, feature, first, last, production.timeline) is some(pick) {
     spec from = feature.samples[feature.points_before(first)].index
@@ -259,12 +272,12 @@ pub proof fn lies_where_charted(
     prove every later in 1..feature.spans.size {
       feature.spans[later].start is some(start)
         and start.feature == feature.name
-        and production.phases.has(start)
+        and production.plan.later_phases.has(start)
         and has_reached(pick.from, start) == (feature.spans[later].first <= from)
         and has_reached(pick.to, start) == (feature.spans[later].first <= to)
     }
 
-    prove pick.lies_in(feature.name, feature.spans[phase].start, production.phases)
+    prove pick.lies_in(feature.name, feature.spans[phase].start, production.plan.later_phases)
       == (feature.is_in(from, phase) and feature.is_in(to, phase))
   }
 }

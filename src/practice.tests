@@ -1,5 +1,6 @@
 import system { FakeDisk }
 import ./baselines
+import ./phases { Plan }
 import ./production { Production }
 import ./rules { Pattern }
 
@@ -33,14 +34,14 @@ fn patterns_in(production: Production, seed: u32, shift: Int) -> List<Pattern> {
 
 test "each fault shows its pattern, against the opening samples as a baseline" {
   seed = u32(each(0..20))
-  var production = Production.new(Map())
+  var production = Production.new()
   production.feed(opening_lines(seed, 5 * shift_length, morning, 1s))
   chosen = Map.of(production.features, feature => {
     :usable(baseline, _) = baselines.propose(feature, 0, backlog - 1) else panic("it varies")
     (feature.name, baseline)
   })
 
-  production.set_phases(chosen, Map())
+  production.set_plan(Plan { first_baselines: chosen })
   expect patterns_in(production, seed, 1).any(found => found is :above_limit | :below_limit)
   expect patterns_in(production, seed, 2).any(found => found is :run_above | :run_below)
   expect patterns_in(production, seed, 3).any(found => found is :rising | :falling)

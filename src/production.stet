@@ -1,11 +1,10 @@
 // All that the measurement file has said so far, judged by the phases and baselines that were
 // chosen.
 import ./amounts { Value }
-import ./baselines { Baseline }
 import ./feature { Feature, Sample }
 import ./gauge_file { Reader, Row }
 import ./labels { Time }
-import ./phases { Phases, Span, is_layout }
+import ./phases { Plan, Span, is_layout }
 import ./rules { Pattern }
 import ./timeline { Timeline }
 
@@ -34,10 +33,7 @@ pub type Production {
   pub readonly samples: List<Frozen<Sample>> = [],
   pub readonly features: List<Feature> = [],
   pub readonly timeline: Timeline = Timeline.new(),
-  // The first phases' baselines, by the feature's name, and the later phases. Both may include
-  // features that this file doesn't have.
-  pub readonly baselines: Map<Text, Baseline>,
-  pub readonly phases: Phases,
+  pub readonly plan: Plan,
 }
   claim @timeline.sample_count == @samples.size
   // The features are the reader's, and there's a sample for each of its rows so far.
@@ -75,8 +71,7 @@ pub spec fn Production.is_up_to_date(self) -> Bool {
 
 spec fn Production.is_divided(self) -> Bool {
   every feature in @features {
-    feature.is_divided()
-      and is_layout(feature.spans, feature.name, @baselines.get(feature.name), @phases, @timeline)
+    feature.is_divided() and is_layout(feature.spans, feature.name, @plan, @timeline)
   }
 }
 
@@ -99,14 +94,10 @@ spec fn Production.point_count(self, feature: Int) -> Int {
 // A long file is read in pieces, so that its rows aren't all in memory at once.
 const piece_bytes = 1 << 16
 
-pub fn Production.new(
-  take baselines: Map<Text, Baseline>,
-  take phases: Phases = Map(),
-) -> Production {
-  claim identical(result.baselines, baselines) and identical(result.phases, phases)
-  claim result.is_up_to_date()
+pub fn Production.new(take plan: Plan = Plan {}) -> Production {
+  claim identical(result.plan, plan) and result.is_up_to_date()
 
-  Production { reader: Reader.new(), baselines, phases }
+  Production { reader: Reader.new(), plan }
 }
 
 pub fn Production.feed(edit self, bytes: [u8]) {
@@ -114,7 +105,7 @@ pub fn Production.feed(edit self, bytes: [u8]) {
   claim @is_up_to_date() and @has_grown_from(old self)
 
   // Nothing that the gauge writes changes a baseline or a phase.
-  claim identical(@baselines, old @baselines) and identical(@phases, old @phases)
+  claim identical(@plan, old @plan)
 
   for piece in bytes.chunks(piece_bytes) {
     rows = @reader.feed(piece)
@@ -130,23 +121,23 @@ pub fn Production.feed(edit self, bytes: [u8]) {
   @divide()
 }
 
-// Replaces the first phases' baselines, and all of the later phases.
-pub fn Production.set_phases(edit self, first: Map<Text, Baseline>, later: Phases) {
+pub fn Production.set_plan(edit self, take plan: Plan) {
   claim @has_grown_from(old self) and @samples == old @samples and identical(@reader, old @reader)
-  claim @is_divided() and identical(@baselines, first) and identical(@phases, later)
+  claim @is_divided() and identical(@plan, plan)
 
-  (@baselines, @phases) = (first, later)
+  @plan = plan
   @divide()
 }
 
 pub fn Production.remove_phase(edit self, start: phases.Start) {
   claim @has_grown_from(old self) and @samples == old @samples and identical(@reader, old @reader)
-  claim @is_divided() and identical(@baselines, old @baselines)
+  claim @is_divided() and identical(@plan.first_baselines, old @plan.first_baselines)
   claim every other: phases.Start {
-    @phases.get(other) == if other == start { none } else { (old @phases).get(other) }
+    @plan.later_phases.get(other)
+      == if other == start { none } else { (old @plan.later_phases).get(other) }
   }
 
-  _ = @phases.swap_remove(start)
+  _ = @plan.later_phases.swap_remove(start)
   @divide()
 }
 
@@ -155,7 +146,7 @@ fn Production.divide(edit self) {
   claim @has_grown_from(old self) and @is_divided()
 
   for edit feature in @features {
-    feature.divide(phases.lay_out(feature.name, @baselines.get(feature.name), @phases, @timeline))
+    feature.divide(phases.lay_out(feature.name, @plan, @timeline))
   }
 }
 

@@ -4,7 +4,7 @@ import ./phases { Phase }
 import ./testing/stand_ins { baseline_with }
 
 test "a blank cell leaves a gap in just that feature" {
-  var production = Production.new(Map())
+  var production = Production.new()
   production.feed("n,a,b\n1,1.25,\n2,,5\n3,3,6\n")
   expect production.features[0].chart.values == [1.25, 3]
   expect production.features[0].value_text(1) == "3.00"
@@ -62,7 +62,7 @@ fn Script.write_row(edit self, cells: [Cell]) {
 }
 
 test "every number in a file is charted under its column's name" (lines: List<Line>, piece: u8) {
-  var script = Script {}, production = Production.new(Map())
+  var script = Script {}, production = Production.new()
   for line in lines { script.write(line) }
   for bytes in "{script.text}half,1".bytes.chunks(Int(piece) + 1) { production.feed(bytes) }
 
@@ -79,7 +79,7 @@ test "every number in a file is charted under its column's name" (lines: List<Li
 }
 
 test "a file that's longer than one piece loses no line at the joins" {
-  var production = Production.new(Map())
+  var production = Production.new()
   production.feed("n,a\n" + List.filled_by(20_000, part => "{part},{part}\n").join(""))
   expect production.features[0].chart.values == List.filled_by(20_000, part => amounts.Amount(part))
 }
@@ -113,7 +113,7 @@ fn Start.lines(self, edit columns: List<Name>) -> Text {
 }
 
 test "no damage to a header puts a value on another feature's chart" (starts: List<Start>) {
-  var production = Production.new(Map()), columns: List<Name> = [:bore, :length]
+  var production = Production.new(), columns: List<Name> = [:bore, :length]
   production.feed("part,weight\npart,bore,length\n")
   for start in starts {
     production.feed(start.lines(edit columns))
@@ -132,7 +132,7 @@ test "no damage to a header puts a value on another feature's chart" (starts: Li
 test "whatever a later header calls the first column, no value goes on another feature's chart" {
   first_name = each("part", "Time", "", "P1part")
   (first, second, end) = (each(Name.all), each(Name.all), each("", "\""))
-  var production = Production.new(Map())
+  var production = Production.new()
   production.feed("part,bore,length\n{first_name},{first.name},{second.name}{end}\n")
   production.feed("P2,{first.value()},{second.value()}\n")
 
@@ -172,7 +172,7 @@ test "wherever a gauge stops, its next header puts no value on the wrong chart" 
   if not later.any(column => earlier.has(column)) { return }
   (first_name, row) = (if has_first_name { "time" } else { "" }, row_line(43, earlier, is_quoted))
   for end in 1..=row.size {
-    var production = Production.new(Map())
+    var production = Production.new()
     production.feed("{header_line(first_name, earlier, is_quoted)}\n{row[..end]}")
     production.feed(
       "{header_line(first_name, later, is_quoted)}\n{row_line(44, later, is_quoted)}\n"
@@ -200,7 +200,8 @@ type Stretches = List<Stretch> where it.size <= 10
 // Feature b mirrors a, but has blanks and phases.
 fn from_stretches(stretches: Stretches) -> Production {
   baseline = baseline_with(Limits { center: 0, spread: 5, max_range: 2 })
-  var lines = "time,a,b\n", later: Phases = Map(), value = 0
+  var plan = Plan { first_baselines: Map.of_pairs([("a", baseline), ("b", baseline)]) }
+  var lines = "time,a,b\n", value = 0
   for hour, stretch in stretches {
     for minute in 0..Int(stretch.length % 13) {
       label = "2027-01-06 {hour.zero_pad(2)}:{minute.zero_pad(2)}"
@@ -208,12 +209,12 @@ fn from_stretches(stretches: Stretches) -> Production {
       lines.add("{label},{value},{if stretch.is_blank { "" } else { "{-value}" }}\n")
       if stretch.starts_phase and minute == 0 {
         time = labels.time_of(label) else panic("it has a time")
-        later[phases.Start { feature: "b", time }] = Phase { name: label, baseline }
+        plan.later_phases[phases.Start { feature: "b", time }] = Phase { name: label, baseline }
       }
     }
   }
 
-  var production = Production.new(Map.of_pairs([("a", baseline), ("b", baseline)]), later)
+  var production = Production.new(plan)
   production.feed(lines)
   production
 }

@@ -2,12 +2,14 @@ import csv
 import ./anchors
 import ./limits { Limits }
 import ./notebook { Note }
+import ./phases { Plan }
 import ./testing/stand_ins { baseline_with }
 
 // Features a and b have limits of -5 and 5, and a step of over 2 is a jump.
 fn judged(contents: Str) -> Production {
   baseline = baseline_with(Limits { center: 0, spread: 5, max_range: 2 })
-  var production = Production.new(Map.of_pairs([("a", baseline), ("b", baseline)]))
+  var production =
+    Production.new(Plan { first_baselines: Map.of_pairs([("a", baseline), ("b", baseline)]) })
   production.feed(contents)
   production
 }

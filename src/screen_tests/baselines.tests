@@ -23,8 +23,8 @@ test "a baseline has both of its ends, and nothing from outside them" {
   _ = bench.press(each("{home}{right}b{right.repeat(3)}b", "{left}{left}b{left.repeat(3)}b"))
   bench.append("P7,90,90\n")
   _ = bench.press("\r")
-  expect bench.saved.baselines.values().map(baseline => baseline.limits.center) == [4, 6]
-  expect bench.saved.baselines.values().map(baseline => baseline.describe())
+  expect bench.saved.plan.first_baselines.values().map(baseline => baseline.limits.center) == [4, 6]
+  expect bench.saved.plan.first_baselines.values().map(baseline => baseline.describe())
     == ["3 points, P2 to P5", "2 points, P3 to P4"]
 }
 
@@ -40,7 +40,7 @@ test "End takes a baseline to the newest sample, and Enter marks it as b does" {
 test "Escape gives up on a baseline" {
   var bench = Bench.new(header + steady(1, 20))
   _ = bench.press(each("b{home}\x1b", "b{home}b\x1b"))
-  expect bench.app.mode is :browsing and bench.app.production.baselines.is_empty()
+  expect bench.app.mode is :browsing and bench.app.production.plan.first_baselines.is_empty()
 }
 
 test "a doubtful baseline comes with warnings, and a flat feature gets none" {
@@ -70,9 +70,9 @@ test "a baseline that can't be saved isn't used, and can be tried again" {
   var bench = Bench.new(header + steady(1, 20))
   bench.is_disk_full = true
   expect bench.press("b{home}b\r").contains("NOT SAVED: the disk is full")
-  expect bench.app.production.baselines.is_empty()
+  expect bench.app.production.plan.first_baselines.is_empty()
   bench.is_disk_full = false
-  expect bench.press("\r").contains("UCL 10.53") and bench.saved.baselines.size == 2
+  expect bench.press("\r").contains("UCL 10.53") and bench.saved.plan.first_baselines.size == 2
 }
 
 // Two samples, which differ in each of this many features.
@@ -133,7 +133,7 @@ test "a feature whose points are in several phases is refused, and the others ar
   expect asked.contains("bore has points from several phases here. It stays as it is.")
   expect bench.press("\r").contains("Limits set for length.")
   expect bench.app.production.features[0] == bore
-  expect bench.saved.baselines["length"].first_label == "2027-01-06 08:11:00"
+  expect bench.saved.plan.first_baselines["length"].first_label == "2027-01-06 08:11:00"
   expect bench.press("{picking(11, 30)}o").contains("No limits were set.")
 }
 
@@ -165,5 +165,5 @@ test "another copy's phase keeps just its own feature from getting a baseline" {
   expect bench.press("{picking(13, 32)}\r")
     .contains("Points are in several phases for bore. Limits set for length.")
   expect bench.limits(0, 0) == "7.84 to 13.16" and bench.limits(0, 1) == "7.84 to 13.16"
-  expect bench.saved.baselines["length"].first_label == "2027-01-06 08:13:00"
+  expect bench.saved.plan.first_baselines["length"].first_label == "2027-01-06 08:13:00"
 }

@@ -1,8 +1,8 @@
 // Writing a note, and which measurement it stays with.
-import json
 import ../anchors { Anchor }
 import ../app { App }
 import ../notebook { Note, Notebook }
+import ../notebook_file
 import ../testing/bench { Bench, with_alarms }
 import ../testing/gauge_lines { alarm_lines, header, steady }
 import ../testing/keystrokes { home, page_up, to_sample }
@@ -132,7 +132,7 @@ const early_notes_file = `{"baselines":{},"notes":[{"measurement":{"feature":"bo
 
 test "a note that remembers no first values is shown without them, even once it's reworded" {
   var bench = Bench.new("")
-  bench.saved = json.decode_saved<Notebook>(early_notes_file)
+  bench.saved = notebook_file.decode("notes.json", early_notes_file)
   bench.restart(first_part + ten_parts(2)[..9].join(""))
   expect bench.press(home).contains("Note: cold start")
   _ = bench.press("c again\r")
@@ -157,7 +157,7 @@ test "notes from an earlier file don't slow each new line of a long one" {
     Note { measurement, text: "burr" }
   })
 
-  var app = App.new("gauge.csv", Notebook { baselines: Map(), notes })
+  var app = App.new("gauge.csv", Notebook { notes })
   app.receive(:grown(concat(["part,bore\n", "P,10\n".repeat(100_000)])))
   for _ in 0..5_000 { app.receive(:grown(copy "P,10\n".bytes)) }
   expect app.production.samples.size == 105_000 and app.pinboard.pins.all(pin => pin.place is none)
@@ -192,7 +192,7 @@ test "many notes are soon placed in a long file, however it's labeled and arrive
     Note { measurement, text: "burr" }
   })
 
-  saved = Notebook { baselines: Map(), notes }
+  saved = Notebook { notes }
   contents = concat(["part,bore\n", List.filled_by(count, at => "{labels.of(at)},10\n").join("")])
   var app = App.new("gauge.csv", if arrival is :notes_last { Notebook.new() } else { saved })
   half = if arrival is :in_halves { contents.size / 2 } else { 0 }

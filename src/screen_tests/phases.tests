@@ -34,14 +34,14 @@ test "a phase for all features renames one that's there, and has no limits if th
   expect asked.contains(`bore: renames "first try"`) and asked.contains("length: has no limits")
   screen = bench.press("\r")
   expect screen.contains(`"new bar"  carried over`) and screen.contains(`"new bar"  not checked`)
-  expect bench.saved.phases.size == 2
+  expect bench.saved.plan.later_phases.size == 2
 }
 
 test "a phase needs a name, and Escape gives up on it" {
   var bench = with_tool_change()
   expect bench.press("s{each("", "  ", "\u{a0}")}\r").contains("A phase needs a name.")
   _ = bench.press(each("\x1b", "new bar\r\x1b"))
-  expect bench.app.mode is :browsing and bench.saved.phases.is_empty()
+  expect bench.app.mode is :browsing and bench.saved.plan.later_phases.is_empty()
 }
 
 test "a phase that can't be saved doesn't start, and can be tried again" {
@@ -75,7 +75,7 @@ test "a phase keeps its time and its feature, whatever the file does while it's 
   _ = bench.press("o")
   bench.replace_file(tool_change_file)
   expect bench.press(to_sample(31)).contains(`length  latest 41  "new bar"  carried over`)
-  expect not bench.press(left).contains("new bar") and bench.saved.phases.size == 1
+  expect not bench.press(left).contains("new bar") and bench.saved.plan.later_phases.size == 1
 }
 
 test "a long name or a long list of features hides nothing that matters" {
@@ -179,7 +179,7 @@ test "phases can be renamed, put between others and removed" {
   var bench = with_new_limits()
   renamed = bench.press("{starting(23, "insert 7")}o")
   expect has_all(renamed, ["Phase renamed for bore.", `"insert 7"  baseline 20 points`])
-  expect bench.limits(0, 1) == "17.84 to 23.16" and bench.saved.phases.size == 1
+  expect bench.limits(0, 1) == "17.84 to 23.16" and bench.saved.plan.later_phases.size == 1
 
   _ = bench.press("{starting(21, "warm-up")}o")
   expect bench.limits(0, 1) == "7.84 to 13.16" and bench.alarms() == "l21"
@@ -201,10 +201,10 @@ test "a phase stays until its removal is confirmed and saved, and other features
   _ = bench.press("{starting(23, "new bar")}\rx\x1b")
   bench.is_disk_full = true
   expect bench.press("x\r").contains("NOT SAVED: the disk is full")
-  expect bench.app.production.phases.size == 2
+  expect bench.app.production.plan.later_phases.size == 2
   bench.is_disk_full = false
   expect bench.press("\r").contains("Phase removed for bore.")
-  expect bench.app.production.phases.keys().map(start => start.feature) == ["length"]
+  expect bench.app.production.plan.later_phases.keys().map(start => start.feature) == ["length"]
 }
 
 type PhaseDeed = start | remove | pick(length: u8)
