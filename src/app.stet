@@ -5,7 +5,7 @@ import ./baselines { Proposal, is_made_of, picked_points }
 import ./feature { Feature }
 import ./follower { Update }
 import ./labels { Time }
-import ./notebook { Change, Notebook, text_on }
+import ./notebook { Change, Notebook, Saved, text_on }
 import ./phases { Span, Start }
 import ./picks { Pick, Picks }
 import ./pinboard { Pinboard }
@@ -48,6 +48,12 @@ pub data NewPhase { time: Time, features: List<Text>, selected: Text }
 pub type Page = help | problems | notes | phases
 
 pub type Scope = all_features | selected_feature
+
+// Saves a change in the notes file.
+pub type Save = fn(Change) -> Saved fails Trouble
+
+// Takes the name that was typed and the report's text, and returns where it put that.
+pub type WriteReport = fn(Str, Str) -> Text fails Trouble
 
 pub type App {
   pub readonly file_name: Text,
@@ -289,7 +295,7 @@ pub fn App.mark_baseline(edit self) {
 }
 
 // Limits aren't used until they're saved, so a restart can't bring back older ones.
-pub fn App.accept_baseline(edit self, scope: Scope, save: fn(Change) -> Notebook fails Trouble) {
+pub fn App.accept_baseline(edit self, scope: Scope, save: Save) {
   // What's passed on to be saved is what was offered, for each feature that's chosen and no other.
   claim before commit(change, _) {
     change is :set_baselines(chosen, shown)
@@ -304,7 +310,7 @@ pub fn App.accept_baseline(edit self, scope: Scope, save: fn(Change) -> Notebook
   claim (@mode is :browsing) == (commit never failed)
 
   // The phases and limits are then just those that are saved. If nothing was, they don't change.
-  claim every commit(_, _) returned saved { @goes_by(saved) }
+  claim every commit(_, _) returned saved { @goes_by(saved.notebook) }
   claim commit returned _ or identical(@production, old @production)
 
   chosen = @picks(scope)
@@ -319,13 +325,14 @@ pub fn App.accept_baseline(edit self, scope: Scope, save: fn(Change) -> Notebook
   }
 
   spec before = @production
-  @production.set_plan(saved.plan)
+  @production.set_plan(saved.notebook.plan)
   proof @pinboard.outlives_growth(before, @production)
   @close()
-  split = chosen.filter((name, pick) => pick.phase_in(name, saved.plan.later_phases) is :several)
-  set = chosen.keys().filter(name => not split.has(name))
+  changed = Set.of(saved.changed.map(subject => subject.feature()))
+  set = chosen.keys().filter(name => changed.has(name))
+  split = chosen.keys().filter(name => not changed.has(name))
   if not set.is_empty() { @follow() }
-  @notice = baseline_notice(set, split.keys())
+  @notice = baseline_notice(set, split)
 }
 
 spec fn App.goes_by(self, saved: Notebook) -> Bool { identical(@production.plan, saved.plan) }
@@ -419,7 +426,7 @@ pub fn NewPhase.starts(self, scope: Scope) -> List<Start> {
   chosen.map(feature => Start { feature, time: @time })
 }
 
-pub fn App.start_phase(edit self, scope: Scope, save: fn(Change) -> Notebook fails Trouble) {
+pub fn App.start_phase(edit self, scope: Scope, save: Save) {
   claim before commit(change, _) {
     old @mode is :scoping(asked)
       and change is :name_phases(named, name, shown)
@@ -430,7 +437,7 @@ pub fn App.start_phase(edit self, scope: Scope, save: fn(Change) -> Notebook fai
 
   // The phases and limits are then just those that are saved. If it wasn't, nothing changes.
   claim commit called
-  claim every commit(_, _) returned saved { @goes_by(saved) }
+  claim every commit(_, _) returned saved { @goes_by(saved.notebook) }
   claim if commit failed _ {
     identical(@production, old @production) and @mode == old @mode
   }
@@ -444,7 +451,7 @@ pub fn App.start_phase(edit self, scope: Scope, save: fn(Change) -> Notebook fai
 
   is_renamed = starts.all(start => @production.plan.later_phases.has(start))
   spec before = @production
-  @production.set_plan(saved.plan)
+  @production.set_plan(saved.notebook.plan)
   proof @pinboard.outlives_growth(before, @production)
   @close()
   features = starts.map(start => start.feature).join(", ")
@@ -472,7 +479,7 @@ pub fn App.open_removal(edit self) {
   (@mode, @cursor) = (:removing(start), sample)
 }
 
-pub fn App.remove_phase(edit self, save: fn(Change) -> Notebook fails Trouble) {
+pub fn App.remove_phase(edit self, save: Save) {
   claim before commit(change, _) {
     old @mode is :removing(asked) and change == :remove_phase(asked)
   }
@@ -499,7 +506,7 @@ pub fn App.remove_phase(edit self, save: fn(Change) -> Notebook fails Trouble) {
 }
 
 // Claims can name this function's calls, and not those of a parameter.
-fn commit(change: Change, save: fn(Change) -> Notebook fails Trouble) -> Notebook { save(change) }
+fn commit(change: Change, save: Save) -> Saved { save(change) }
 
 // This stops the cursor, so that the explanation doesn't change while it's being read.
 pub fn App.explain(edit self) {
@@ -698,7 +705,7 @@ fn App.caught_up(self, opened: Anchor) -> Anchor {
 }
 
 // The dialog stays open, with its text, until the note is on the disk.
-pub fn App.save_note(edit self, save: fn(Change) -> Notebook fails Trouble) {
+pub fn App.save_note(edit self, save: Save) {
   // What's saved is what was typed, on the measurement that the dialog was opened for.
   claim before commit(change, _) {
     old @mode is :noting(opened, seen, _)
@@ -718,12 +725,13 @@ pub fn App.save_note(edit self, save: fn(Change) -> Notebook fails Trouble) {
     @mode == old @mode and @draft == old @draft and @pinboard.notes() == old @pinboard.notes()
   }
 
-  claim every commit(_, _) returned saved { @pinboard.notes() == saved.notes }
+  claim every commit(_, _) returned saved { @pinboard.notes() == saved.notebook.notes }
 
   // The inspector is only told that it's saved if it is.
   claim if @notice != old @notice and @notice == "Note saved." {
     any commit(change, _) returned saved {
-      change is :write_note(noted, _, _) and text_on(saved.notes, noted) == (old @draft).trim()
+      change is :write_note(noted, _, _)
+        and text_on(saved.notebook.notes, noted) == (old @draft).trim()
     }
   }
 
@@ -737,8 +745,8 @@ pub fn App.save_note(edit self, save: fn(Change) -> Notebook fails Trouble) {
     return
   }
 
-  kept = saved.text_of(measurement)
-  @pinboard.set_notes(saved.notes, @production)
+  kept = saved.notebook.text_of(measurement)
+  @pinboard.set_notes(saved.notebook.notes, @production)
   @close()
   @notice = if kept != text {
     "Someone else had written here, so their text was kept."
@@ -757,8 +765,7 @@ pub fn App.unsaved_note(self) -> Text? {
 
 pub fn App.open_report(edit self) { (@mode, @draft) = (:reporting, "") }
 
-// `write` takes the name that was typed and the report's text, and returns where it put that.
-pub fn App.write_report(edit self, write: fn(Str, Str) -> Text fails Trouble) {
+pub fn App.write_report(edit self, write: WriteReport) {
   claim before deliver(_, text, _) { text == Report.of(old @production, old @pinboard).text }
 
   // The inspector is only told that it's written if it is. Otherwise the dialog stays open.
@@ -785,9 +792,7 @@ pub fn App.write_report(edit self, write: fn(Str, Str) -> Text fails Trouble) {
 }
 
 // Like `commit`, this is here for claims to name.
-fn deliver(name: Str, text: Str, write: fn(Str, Str) -> Text fails Trouble) -> Text {
-  write(name, text)
-}
+fn deliver(name: Str, text: Str, write: WriteReport) -> Text { write(name, text) }
 
 // A path that's too long loses its start, so that the file's name still shows.
 fn written_notice(alarm_count: Int, path: Str) -> Text {

@@ -39,23 +39,6 @@ pub fn propose(feature: Feature, first: Size, last: Size) -> Proposal {
   :usable(baseline, trial.alarm_count())
 }
 
-// The phase that a stretch would be the baseline of, if its points are all in one.
-pub fn phase_for(feature: Feature, first: Size, last: Size) -> Size? {
-  claim every phase: Size { (result == phase) == is_all_in(feature, first, last, phase) }
-
-  (start, end) = (feature.points_before(first), feature.points_before(last + 1))
-  if start >= end { return none }
-  phase = feature.phase_of_sample(feature.samples[start].index)
-  if feature.phase_of_sample(feature.samples[end - 1].index) == phase { phase } else { none }
-}
-
-pub spec fn is_all_in(feature: Feature, first: Int, last: Int, phase: Int) -> Bool {
-  (any sample in feature.samples { first <= sample.index <= last })
-    and every sample in feature.samples {
-      if first <= sample.index <= last { feature.is_in(sample.index, phase) }
-    }
-}
-
 pub fn Baseline.describe(self) -> Text { "{@count} points, {@first_label} to {@last_label}" }
 
 pub spec fn picked_points(feature: Feature, first: Int, last: Int) -> [Int] {

@@ -1,23 +1,18 @@
 // The boxes that open over the charts.
 import extra/term_ui as ui
 import ./amounts
-import ./app { App, NewPhase, default_report_name }
+import ./app { App, NewPhase, Save, WriteReport, default_report_name }
 import ./baselines { Proposal }
 import ./explain
 import ./feature { Feature }
 import ./limits { Limits }
-import ./notebook { Change, Notebook }
 import ./phases { Start }
+import ./picks
 import ./styles
-import ./trouble { Trouble }
 
 const width = ui.Length.fixed(76)
 
-pub fn show(
-  edit app: App,
-  save: fn(Change) -> Notebook fails Trouble,
-  write_report: fn(Str, Str) -> Text fails Trouble,
-) {
+pub fn show(edit app: App, save: Save, write_report: WriteReport) {
   match copy app.mode {
     :browsing | :picking(_) => {}
     :confirming(first, last, proposals) => confirm_baseline(edit app, first, last, proposals, save)
@@ -34,13 +29,7 @@ pub fn show(
   }
 }
 
-fn confirm_baseline(
-  edit app: App,
-  first: Size,
-  last: Size,
-  proposals: [Proposal],
-  save: fn(Change) -> Notebook fails Trouble,
-) {
+fn confirm_baseline(edit app: App, first: Size, last: Size, proposals: [Proposal], save: Save) {
   ui.dialog("baseline", "Use this stretch as the baseline?", width: width, gap: 1, () => {
     save_trouble(app)
     ui.scroll("proposals", height: :fit, children: () => {
@@ -67,12 +56,12 @@ fn describe_proposal(feature: Feature, first: Size, last: Size, proposal: Propos
       ui.text("{feature.name} {why.message}. It stays as it is.", style: styles.warning)
     }
     :usable(baseline, alarms_inside) => {
-      at = baselines.phase_for(feature, first, last) else {
+      phase = picks.charted_phase(feature, first, last) else {
         why = "has points from several phases here"
         return ui.text("{feature.name} {why}. It stays as it is.", style: styles.warning)
       }
 
-      span = feature.spans[at]
+      span = feature.spans[phase]
       ui.text("{feature.name}: {describe_limits(feature, baseline.limits)}", style: styles.strong)
       ui.text("  from {baseline.describe()}")
       if feature.spans.size > 1 { ui.text("  for {span.describe()}") }
@@ -108,7 +97,7 @@ fn name_phase(edit app: App, new: NewPhase) {
   })
 }
 
-fn confirm_phase(edit app: App, new: NewPhase, save: fn(Change) -> Notebook fails Trouble) {
+fn confirm_phase(edit app: App, new: NewPhase, save: Save) {
   ui.dialog("phase", "Phase starting at {new.time}", width: width, gap: 1, () => {
     save_trouble(app)
     ui.label("Name: {app.draft}", style: styles.strong)
@@ -134,7 +123,7 @@ fn confirm_phase(edit app: App, new: NewPhase, save: fn(Change) -> Notebook fail
   })
 }
 
-fn confirm_removal(edit app: App, start: Start, save: fn(Change) -> Notebook fails Trouble) {
+fn confirm_removal(edit app: App, start: Start, save: Save) {
   ui.dialog("removal", "Remove this phase of {start.feature}?", width: width, gap: 1, () => {
     save_trouble(app)
     ui.column(() => {
@@ -181,7 +170,7 @@ fn why(edit app: App) {
   })
 }
 
-fn edit_note(edit app: App, title: Str, save: fn(Change) -> Notebook fails Trouble) {
+fn edit_note(edit app: App, title: Str, save: Save) {
   ui.dialog("note", "Note on {title}", width: width, gap: 1, () => {
     save_trouble(app)
     if ui.text_input("text", edit app.draft, placeholder: "What caused it?", max_rows: 6) {
@@ -193,7 +182,7 @@ fn edit_note(edit app: App, title: Str, save: fn(Change) -> Notebook fails Troub
   })
 }
 
-fn name_report(edit app: App, write: fn(Str, Str) -> Text fails Trouble) {
+fn name_report(edit app: App, write: WriteReport) {
   ui.dialog("report", "Write the alarms and their causes to a file", width: width, gap: 1, () => {
     save_trouble(app)
     if ui.text_input("file name", edit app.draft, placeholder: default_report_name) {

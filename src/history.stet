@@ -12,6 +12,14 @@ pub type Subject =
   | phase_name(Start)
   | phase_baseline(Start)
 
+pub fn Subject.feature(self) -> Text {
+  match self {
+    :note(measurement) => measurement.feature
+    :baseline(feature) => feature
+    :phase_name(start) | :phase_baseline(start) => start.feature
+  }
+}
+
 // `id` tells apart the edits that have the same time.
 pub data Edit { subject: Subject, at: Moment, id: u32 }
 

@@ -84,8 +84,9 @@ fn watch(
           edit app,
           change => {
             notebook_file.check_own_file(notes_path, path)
-            saved = notebook_file.save(notes_path, change, saved)
-            saved
+            outcome = notebook_file.save(notes_path, change, saved)
+            saved = copy outcome.notebook
+            outcome
           },
           (name, text) => {
             report_path = file_names.beside(path, name)

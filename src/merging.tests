@@ -3,10 +3,10 @@ import io
 import system { FakeDisk }
 import tasks
 import ./notebook { Change }
-import ./notebook_file { encode, load, save }
+import ./notebook_file { encode, load }
 import ./phases { Plan }
 import ./testing/changes {
-  bore_from, new_limits, new_name, part, phase_from, saved_texts, tool_change, write,
+  bore_from, commit, new_limits, new_name, part, phase_from, saved_texts, tool_change, write,
 }
 
 with Fs, Disk, FileInfo, FileControl = FakeDisk.new()
@@ -14,7 +14,7 @@ with Fs, Disk, FileInfo, FileControl = FakeDisk.new()
 // Writes a file as the program did before it recorded edits.
 fn save_without_edits(changes: [Change]) {
   var notebook = Notebook.new()
-  for change in changes { notebook.apply(change) }
+  for change in changes { _ = notebook.apply(change) }
   io.save("notes.json", encode(notebook))
   expect not io.read_text("notes.json").contains("edits")
 }
@@ -22,11 +22,11 @@ fn save_without_edits(changes: [Change]) {
 test "a backup that has no record of edits undoes nothing that was changed since" {
   early = [bore_from("P1"), :write_note(part(1), "", "chip"), :write_note(part(2), "", "burr")]
   save_without_edits(early)
-  var known = save("notes.json", :write_note(part(1), "chip", "swarf"), load("notes.json"))
-  known = save("notes.json", :write_note(part(2), "burr", ""), known)
-  known = save("notes.json", bore_from("P2"), known)
+  var known = commit(:write_note(part(1), "chip", "swarf"), load("notes.json"))
+  known = commit(:write_note(part(2), "burr", ""), known)
+  known = commit(bore_from("P2"), known)
   save_without_edits(early)
-  known = save("notes.json", :write_note(part(3), "", "coolant"), known)
+  known = commit(:write_note(part(3), "", "coolant"), known)
   expect saved_texts() == ["swarf", "coolant"] and Topic.limits.text_in(known) == "P2"
 }
 
@@ -38,7 +38,7 @@ test "if neither file has a record of edits, all texts and the baseline in use a
   ])
   known = load("notes.json")
   save_without_edits([bore_from("P1"), :write_note(part(1), "", "chip")])
-  saved = save("notes.json", :write_note(part(3), "", "coolant"), known)
+  saved = commit(:write_note(part(3), "", "coolant"), known)
   expect saved_texts() == ["chip / swarf", "burr", "coolant"]
     and Topic.limits.text_in(saved) == "P2"
 }
@@ -46,17 +46,17 @@ test "if neither file has a record of edits, all texts and the baseline in use a
 test "a text that was removed stands if another copy writes it afresh on a backup" {
   _ = write(2, "", "burr")
   backup = io.read("notes.json")
-  known = save("notes.json", :write_note(part(1), "chip", ""), write(1, "", "chip"))
+  known = commit(:write_note(part(1), "chip", ""), write(1, "", "chip"))
   io.save("notes.json", backup)
   _ = write(1, "", "chip")
-  _ = save("notes.json", bore_from("P1"), known)
+  _ = commit(bore_from("P1"), known)
   expect saved_texts() == ["burr", "chip"]
 }
 
 test "a note that's reworded by hand in the file stays so" {
   known = write(1, "", "chip")
   io.save("notes.json", io.read_text("notes.json").replace("chip", "swarf"))
-  _ = save("notes.json", bore_from("P1"), known)
+  _ = commit(bore_from("P1"), known)
   expect saved_texts() == ["swarf"]
 }
 
@@ -65,20 +65,20 @@ test "a phase that was added by hand outlives a backup" {
   io.save("notes.json", encode(Notebook { plan: Plan { later_phases: phases } }))
   known = load("notes.json")
   save_without_edits([])
-  expect save("notes.json", bore_from("P1"), known).plan.later_phases == phases
+  expect commit(bore_from("P1"), known).plan.later_phases == phases
 }
 
 // Each change comes a second later, from a copy that had the file as it was at the start. If
 // `is_hidden`, that is put back after the first change, whose copy then saves last.
 fn after_both(first: Change, second: Change, is_hidden: Bool) -> Phase? {
-  known = save("notes.json", bore_from("P1"), load("notes.json"))
+  known = commit(bore_from("P1"), load("notes.json"))
   backup = io.read("notes.json")
   _ = tasks.sleep(1s)
-  first_knows = save("notes.json", first, known)
+  first_knows = commit(first, known)
   if is_hidden { io.save("notes.json", backup) }
   _ = tasks.sleep(1s)
-  _ = save("notes.json", second, known)
-  _ = save("notes.json", :write_note(part(1), "", "chip"), first_knows)
+  _ = commit(second, known)
+  _ = commit(:write_note(part(1), "", "chip"), first_knows)
   load("notes.json").plan.later_phases.get(tool_change)
 }
 
@@ -94,7 +94,7 @@ test "two copies' changes to a phase both count, whether or not a backup hid the
     (new_limits("a", "P2"), removal, none),
     (new_name("b", "P1"), removal, none),
   )
-  _ = save("notes.json", new_name("a", "P1"), Notebook.new())
+  _ = commit(new_name("a", "P1"))
   expect after_both(first, second, each(false, true)) == expected
 }
 
@@ -186,7 +186,7 @@ test "a save keeps all that the file or the program knew" (actions: Actions) {
     file_knows.add_all(mine.knows)
     file_knows.add(changes.size)
     changes.push(Made { topic, was, text, seen: mine.knows })
-    mine = Holder { notebook: save("notes.json", change, mine.notebook), knows: file_knows }
+    mine = Holder { notebook: commit(change, mine.notebook), knows: file_knows }
     backups.push((io.read_text("notes.json"), file_knows))
 
     expect load("notes.json") == mine.notebook
@@ -237,7 +237,7 @@ test "a save keeps the latest name, baseline or removal of a phase" (actions: Ph
         file_knows.add_all(mine.knows)
         file_knows.add(deeds.size)
         deeds.push(deed)
-        mine = Holder { notebook: save("notes.json", change, mine.notebook), knows: file_knows }
+        mine = Holder { notebook: commit(change, mine.notebook), knows: file_knows }
         backups.push((io.read_text("notes.json"), file_knows))
         expect load("notes.json") == mine.notebook
         mine.expect_the_latest(deeds)

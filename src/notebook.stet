@@ -18,22 +18,13 @@ pub type Change =
   // `was` is the text that the writer started from. An empty text stands for no note.
   | write_note(measurement: Anchor, was: Text, text: Text)
 
-pub fn Notebook.subjects_of(self, change: Change) -> List<Subject> {
-  match change {
-    :set_baselines(chosen, shown) => {
-      assigned = picks.assign(chosen, @plan.later_phases, shown)
-      assigned.first_baselines.keys().map(name => Subject.baseline(name))
-        + assigned.later_phases.keys().map(start => Subject.phase_baseline(start))
-    }
-    :name_phases(starts, _, _) => starts.map(start => Subject.phase_name(start))
-    :remove_phase(start) => [Subject.phase_name(start), Subject.phase_baseline(start)]
-    :write_note(measurement, _, _) => [Subject.note(measurement)]
-  }
-}
+// The notebook as it's saved with a change, and what that change turned out to be to.
+pub data Saved { notebook: Notebook, changed: List<Subject> }
 
 pub fn Notebook.new() -> Notebook { Notebook {} }
 
-pub fn Notebook.apply(edit self, change: Change) {
+// Returns the subjects of the change, for the record of edits.
+pub fn Notebook.apply(edit self, change: Change) -> List<Subject> {
   // Choosing baselines sets just those, and no other change sets any.
   claim if change is :set_baselines(chosen, _) {
     every name: Text {
@@ -98,9 +89,16 @@ pub fn Notebook.apply(edit self, change: Change) {
     :name_phases(starts, name, shown) => {
       named = Map.of(starts, start => (start, @named_phase(start, name, shown)))
       for start, phase in named { @plan.later_phases[start] = phase }
+      starts.map(start => Subject.phase_name(start))
     }
-    :remove_phase(start) => _ = @plan.later_phases.swap_remove(start)
-    :write_note(measurement, was, text) => write_note(edit @notes, measurement, was, text)
+    :remove_phase(start) => {
+      _ = @plan.later_phases.swap_remove(start)
+      [Subject.phase_name(start), Subject.phase_baseline(start)]
+    }
+    :write_note(measurement, was, text) => {
+      write_note(edit @notes, measurement, was, text)
+      [Subject.note(measurement)]
+    }
   }
 }
 

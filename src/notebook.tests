@@ -1,10 +1,10 @@
 // What each change does, as it's saved.
 import system { FakeDisk }
 import ./history
-import ./notebook_file { save }
 import ./picks { Pick }
 import ./testing/changes {
-  baseline_from, bore_from, new_name, phase_from, saved_texts, shift_start, tool_change, write,
+  baseline_from, bore_from, commit, new_name, phase_from, saved_texts, shift_start, tool_change,
+  write,
 }
 
 with Fs, Disk, FileInfo, FileControl = FakeDisk.new()
@@ -35,23 +35,23 @@ test "a text that wasn't changed isn't added to someone else's newer one" {
 }
 
 test "a phase with no limits gets those in force if it's started again, and not if it's renamed" {
-  _ = save("notes.json", new_name("a", none), Notebook.new())
-  _ = save("notes.json", bore_from("P1"), Notebook.new())
+  _ = commit(new_name("a", none))
+  _ = commit(bore_from("P1"))
   (change, expected) = each(
     (Change.name_phases([tool_change], "b", Map()), phase_from("b", "P1", true)),
     (new_name("b", none), phase_from("b", none, false)),
   )
-  expect save("notes.json", change, Notebook.new()).plan.later_phases.values() == [expected]
+  expect commit(change).plan.later_phases.values() == [expected]
 }
 
 test "a baseline is recorded as a change to just the phase that gets it" {
-  known = save("notes.json", new_name("a", "P1"), Notebook.new())
+  known = commit(new_name("a", "P1"))
   baseline = baseline_from("P2")
   (from, expected) = each<(Text, List<Subject>)>(
     (tool_change.time, [:phase_baseline(tool_change)]),
     (shift_start, []),
   )
   chosen: Picks = Map.of_pairs([("bore", Pick { baseline, from, to: tool_change.time })])
-  saved = save("notes.json", :set_baselines(chosen, Map()), Notebook.new())
+  saved = commit(:set_baselines(chosen, Map()))
   expect history.news(saved.edits, known.edits).keys() == expected
 }

@@ -3,9 +3,9 @@ import io
 import json { Json }
 import ./baselines { Baseline }
 import ./file_names
-import ./history { Edit }
+import ./history { Edit, Subject }
 import ./merging
-import ./notebook { Change, Note, Notebook }
+import ./notebook { Change, Note, Notebook, Saved }
 import ./phases { Phases, Plan }
 import ./trouble { Trouble }
 
@@ -41,7 +41,7 @@ pub fn load(path: Path, last_known: Notebook = Notebook.new()) -> Notebook {
 // Makes the change to what the file holds now, since another inspector may be using it too, and
 // returns the result once it's safely on the disk. If the file has gone or is an older one, what
 // it lacks is taken from `last_known`, as that may be the only copy left.
-pub fn save(path: Path, change: Change, last_known: Notebook) -> Notebook {
+pub fn save(path: Path, change: Change, last_known: Notebook) -> Saved {
   claim if succeeds {
     any io.update(updated, _, _, _) returned _ { updated == path }
   }
@@ -49,19 +49,18 @@ pub fn save(path: Path, change: Change, last_known: Notebook) -> Notebook {
   claim never uses files except [io.update]
 
   (at, id) = (Clock.now(), u32(Random.below(1 << 32)))
-  var notebook = Notebook.new()
+  var notebook = Notebook.new(), changed = List<Subject>()
   io.update(path, wait: max_wait, f: contents => {
     notebook = if contents is some(saved) { decode(path, saved) } else { last_known }
     merging.merge(edit notebook, last_known)
-    edits = notebook.subjects_of(change).map(subject => Edit { subject, at, id })
-    notebook.apply(change)
-    notebook.edits.append(edits)
+    changed = notebook.apply(change)
+    notebook.edits.append(changed.map(subject => Edit { subject, at, id }))
     encode(notebook).into_bytes()
   }) catch io.Error(e) {
     fail Trouble { message: "{e.unquoted()}" }
   }
 
-  notebook
+  Saved { notebook, changed }
 }
 
 pub fn encode(notebook: Notebook) -> Text {

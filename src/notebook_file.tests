@@ -2,7 +2,9 @@ import sim
 import system { FakeDisk }
 import tasks
 import ./limits { Limits }
-import ./testing/changes { baseline_from, bore_from, pick_at, saved_texts, shift_start, write }
+import ./testing/changes {
+  baseline_from, bore_from, commit, pick_at, saved_texts, shift_start, write,
+}
 import ./testing/link_chains { Name, link_as_another_user, loose_names, make_links }
 import ./testing/stand_ins { baseline_with }
 
@@ -11,11 +13,7 @@ with Fs, Disk, FileInfo, FileControl = FakeDisk.new()
 test "limits read back exactly, and a baseline leaves the others alone" (limits: Limits) {
   baseline = baseline_with(limits)
   for name in ["bore", "length"] {
-    _ = save(
-      "notes.json",
-      :set_baselines(pick_at(shift_start, name, baseline), Map()),
-      Notebook.new(),
-    )
+    _ = commit(:set_baselines(pick_at(shift_start, name, baseline), Map()))
   }
 
   expect load("notes.json").plan.first_baselines.values() == [baseline, baseline]
@@ -51,7 +49,7 @@ test "a note that was saved outlives other writers, disk faults and a power cut"
 }
 
 test "a save that's cut short at any point harms nothing that was saved before" {
-  _ = save("notes.json", bore_from("P1"), Notebook.new())
+  _ = commit(bore_from("P1"))
   _ = write(1, "", "worn tool")
 
   Disk.power_loss_after = each(0..12)
@@ -91,6 +89,6 @@ test "the notes are refused where another user's link to the gauge's file leads"
 }
 
 test "a file has nothing about phases until there is one" {
-  _ = save("notes.json", bore_from("P1"), write(1, "", "chip"))
+  _ = commit(bore_from("P1"), write(1, "", "chip"))
   expect not io.read_text("notes.json").contains("phase")
 }

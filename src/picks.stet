@@ -1,7 +1,16 @@
-// A baseline that has been accepted, and the phase that it's for. That's only settled as it's
-// saved, since another copy of the program may have started or removed one.
-import ./baselines { Baseline, is_all_in }
+// Which phase a baseline is for. That's asked twice, since another copy of the program may start or
+// remove a phase while the dialog is open.
+//
+// 1. The dialog asks `charted_phase`, which looks at where the points are on this copy's chart.
+// 2. Accepting the baseline makes a `Pick`, which keeps just the times of its first and last
+//    points.
+// 3. The save calls `apply`, which finds its phase by those times among the phases that are saved
+//    by then, and says which phases got limits. That's what the inspector is told.
+//
+// `lies_where_charted` proves that the chart and the times give one answer for the same phases.
+import ./baselines { Baseline }
 import ./feature { Feature }
+import ./history { Subject }
 import ./labels { Time }
 import ./phases { Phase, Phases, Plan, Start }
 import ./production { Production }
@@ -14,7 +23,17 @@ pub data Pick { baseline: Baseline, from: Time?, to: Time? }
 // They go by their features' names.
 pub type Picks = Map<Text, Pick>
 
-pub type Target = first | later(Start) | several
+type Target = first | later(Start) | several
+
+// The phase that a stretch would be the baseline of, if its points are all in one.
+pub fn charted_phase(feature: Feature, first: Size, last: Size) -> Size? {
+  claim every phase: Size { (result == phase) == is_all_in(feature, first, last, phase) }
+
+  (start, end) = (feature.points_before(first), feature.points_before(last + 1))
+  if start >= end { return none }
+  phase = feature.phase_of_sample(feature.samples[start].index)
+  if feature.phase_of_sample(feature.samples[end - 1].index) == phase { phase } else { none }
+}
 
 // This is none if the feature has no points from the sample `first` to `last`.
 pub fn Pick.of(
@@ -39,7 +58,7 @@ pub fn Pick.of(
 fn has_reached(time: Time?, start: Start) -> Bool { start.time <= (time else return true) }
 
 // The feature's phase that has all of the points.
-pub fn Pick.phase_in(self, feature: Str, phases: Phases) -> Target {
+fn Pick.phase_in(self, feature: Str, phases: Phases) -> Target {
   claim (result is :first) == @lies_in(feature, none, phases)
   claim every start: Start {
     (result == :later(start)) == (phases.has(start) and @lies_in(feature, start, phases))
@@ -71,7 +90,7 @@ fn Pick.target(self, feature: Str, saved: Phases, shown: Phases) -> Target {
 }
 
 // The part of the plan that these picks replace.
-pub fn assign(picks: Picks, saved: Phases, shown: Phases) -> Plan {
+fn assign(picks: Picks, saved: Phases, shown: Phases) -> Plan {
   claim every feature: Text {
     result.first_baselines.get(feature)
       == if picks.get(feature) is some(pick) and pick.target(feature, saved, shown) is :first {
@@ -117,8 +136,8 @@ pub fn assign(picks: Picks, saved: Phases, shown: Phases) -> Plan {
   assigned
 }
 
-// Gives each baseline to its phase.
-pub fn apply(picks: Picks, shown: Phases, edit plan: Plan) {
+// Gives each baseline to its phase, and returns the phases that got one.
+pub fn apply(picks: Picks, shown: Phases, edit plan: Plan) -> List<Subject> {
   claim every feature: Text {
     is_first_set(
       (old plan.first_baselines).get(feature),
@@ -168,6 +187,9 @@ pub fn apply(picks: Picks, shown: Phases, edit plan: Plan) {
       pick.lies_in_target(start.feature, old plan.later_phases, shown, plan.later_phases)
     }
   }
+
+  assigned.first_baselines.keys().map(feature => Subject.baseline(feature))
+    + assigned.later_phases.keys().map(start => Subject.phase_baseline(start))
 }
 
 // A first phase gets a baseline just if it has all of the points, by the phases that are then
@@ -214,6 +236,13 @@ spec fn is_assigned(picks: Picks, start: Start, saved: Phases, shown: Phases) ->
     and pick.target(start.feature, saved, shown) == :later(start)
 }
 
+pub spec fn is_all_in(feature: Feature, first: Int, last: Int, phase: Int) -> Bool {
+  (any sample in feature.samples { first <= sample.index <= last })
+    and every sample in feature.samples {
+      if first <= sample.index <= last { feature.is_in(sample.index, phase) }
+    }
+}
+
 // All of the points have reached this start, and none has reached a later one of the feature's.
 pub spec fn Pick.lies_in(self, feature: Str, start: Start?, phases: Phases) -> Bool {
   opaque
@@ -250,6 +279,7 @@ proof fn Pick.lies_in_target(self, feature: Str, saved: Phases, shown: Phases, a
 }
 
 // Whatever the phases turn out to be, a pick lies in just the one that its points are charted in.
+// So it ties the claim of `charted_phase` to those of `apply`.
 pub proof fn lies_where_charted(
   production: Production,
   at: Size,

@@ -1,23 +1,17 @@
 // What the screen shows, and what each key does.
 import extra/term_ui as ui
 import extra/tui { Color, Key, Run, Style }
-import ./app { App }
+import ./app { App, Save, WriteReport }
 import ./chart_view
 import ./dialogs
 import ./explain
-import ./notebook { Change, Notebook }
 import ./styles
-import ./trouble { Trouble }
 
 const page_samples = 25
 const notice_time = 5s
 
 // This runs again after every key or timer, so the state only changes inside a handler.
-pub fn show(
-  edit app: App,
-  save: fn(Change) -> Notebook fails Trouble,
-  write_report: fn(Str, Str) -> Text fails Trouble,
-) {
+pub fn show(edit app: App, save: Save, write_report: WriteReport) {
   top_line(app)
   if app.file_trouble is some(trouble) { ui.label(" {trouble}", style: styles.warning) }
   if app.production.reader.bad_header_line is some(line) {

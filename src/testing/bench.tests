@@ -3,7 +3,7 @@ import extra/term_ui as ui
 import ../amounts
 import ../app { App }
 import ../explain
-import ../notebook { Notebook }
+import ../notebook { Notebook, Saved }
 import ../production { Place }
 import ../trouble { Trouble }
 import ../view
@@ -42,8 +42,8 @@ pub fn Bench.press(edit self, keys: Str) -> Text {
       edit @app,
       change => {
         if @is_disk_full { fail Trouble { message: "the disk is full" } }
-        @saved.apply(change)
-        @saved
+        changed = @saved.apply(change)
+        Saved { notebook: @saved, changed }
       },
       (name, text) => {
         if @is_disk_full { fail Trouble { message: "{name}: the disk is full" } }

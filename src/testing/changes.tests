@@ -13,8 +13,13 @@ pub const tool_change = Start { feature: "bore", time: "2027-01-06 08:23:00" }
 
 pub fn part(number: Int) -> Anchor { Anchor { feature: "bore", label: "P{number}", value: 10.5 } }
 
+// Saves the change as a copy that knew this notebook would, and returns what it then knows.
+pub fn commit(change: Change, known: Notebook = Notebook.new()) -> Notebook {
+  save("notes.json", change, known).notebook
+}
+
 pub fn write(number: Int, was: Str, text: Str) -> Notebook {
-  save("notes.json", :write_note(part(number), was, text), Notebook.new())
+  commit(:write_note(part(number), was, text))
 }
 
 pub fn saved_texts() -> List<Text> { load("notes.json").notes.map(note => note.text) }
