@@ -6,7 +6,7 @@ import ./feature { Feature }
 import ./follower { Update }
 import ./labels { Time }
 import ./notebook { Change, Notebook, Saved, text_on }
-import ./phases { Span, Start }
+import ./phases { Plan, Span, Start }
 import ./picks { Pick, Picks }
 import ./pinboard { Pinboard }
 import ./plot { Window }
@@ -324,15 +324,25 @@ pub fn App.accept_baseline(edit self, scope: Scope, save: Save) {
     return
   }
 
-  spec before = @production
-  @production.set_plan(saved.notebook.plan)
-  proof @pinboard.outlives_growth(before, @production)
+  judge_by(saved.notebook.plan, edit @production, @pinboard)
   @close()
   changed = Set.of(saved.changed.map(subject => subject.feature()))
   set = chosen.keys().filter(name => changed.has(name))
   split = chosen.keys().filter(name => not changed.has(name))
   if not set.is_empty() { @follow() }
   @notice = baseline_notice(set, split)
+}
+
+// Changes the phases and limits, which moves no measurement, and so no note. It isn't a method, so
+// that App's claims can list just the actions that may do this.
+fn judge_by(take plan: Plan, edit production: Production, pinboard: Pinboard) {
+  proved require production.is_up_to_date() and pinboard.matches(production)
+  claim production.is_up_to_date() and pinboard.matches(production)
+  claim identical(production.plan, plan) and production.samples == old production.samples
+
+  spec before = production
+  production.set_plan(plan)
+  proof pinboard.outlives_growth(before, production)
 }
 
 spec fn App.goes_by(self, saved: Notebook) -> Bool { identical(@production.plan, saved.plan) }
@@ -450,9 +460,7 @@ pub fn App.start_phase(edit self, scope: Scope, save: Save) {
   }
 
   is_renamed = starts.all(start => @production.plan.later_phases.has(start))
-  spec before = @production
-  @production.set_plan(saved.notebook.plan)
-  proof @pinboard.outlives_growth(before, @production)
+  judge_by(saved.notebook.plan, edit @production, @pinboard)
   @close()
   features = starts.map(start => start.feature).join(", ")
   @notice = "Phase {if is_renamed { "renamed" } else { "started" }} for {features}."
@@ -498,9 +506,7 @@ pub fn App.remove_phase(edit self, save: Save) {
     return
   }
 
-  spec before = @production
-  @production.remove_phase(start)
-  proof @pinboard.outlives_growth(before, @production)
+  judge_by(@production.plan.without(start), edit @production, @pinboard)
   @close()
   @notice = "Phase removed for {start.feature}."
 }

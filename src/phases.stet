@@ -28,6 +28,17 @@ pub data Plan { first_baselines: Map<Text, Baseline> = Map(), later_phases: Phas
 
 pub fn Plan.is_empty(self) -> Bool { @first_baselines.is_empty() and @later_phases.is_empty() }
 
+pub fn Plan.without(self, start: Start) -> Plan {
+  claim identical(result.first_baselines, @first_baselines)
+  claim every other: Start {
+    result.later_phases.get(other) == if other == start { none } else { @later_phases.get(other) }
+  }
+
+  var plan = copy self
+  _ = plan.later_phases.swap_remove(start)
+  plan
+}
+
 // A phase as it falls in the file, from the sample `first` up to the next phase's. The first phase
 // has no start, and its name is empty.
 pub data Span { start: Start?, phase: Phase, first: Size }

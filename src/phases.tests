@@ -47,7 +47,7 @@ fn History.play(edit self, edit production: Production, event: Event) {
       @centers[second] = center
     }
     :remove(second) => {
-      production.remove_phase(start_at(second))
+      production.set_plan(production.plan.without(start_at(second)))
       _ = @centers.swap_remove(second)
     }
   }

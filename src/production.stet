@@ -129,18 +129,6 @@ pub fn Production.set_plan(edit self, take plan: Plan) {
   @divide()
 }
 
-pub fn Production.remove_phase(edit self, start: phases.Start) {
-  claim @has_grown_from(old self) and @samples == old @samples and identical(@reader, old @reader)
-  claim @is_divided() and identical(@plan.first_baselines, old @plan.first_baselines)
-  claim every other: phases.Start {
-    @plan.later_phases.get(other)
-      == if other == start { none } else { (old @plan.later_phases).get(other) }
-  }
-
-  _ = @plan.later_phases.swap_remove(start)
-  @divide()
-}
-
 fn Production.divide(edit self) {
   claim identical(self, Production { ..old self, features: @features })
   claim @has_grown_from(old self) and @is_divided()
