@@ -6,6 +6,7 @@ import ./feature { Feature }
 import ./follower { Update }
 import ./labels { Time }
 import ./notebook { Change, Notebook, Saved, text_on }
+import ./notices
 import ./phases { Plan, Span, Start }
 import ./picks { Pick, Picks }
 import ./pinboard { Pinboard }
@@ -16,9 +17,6 @@ import ./rules { Alarm }
 import ./trouble { Trouble }
 
 pub const default_report_name = "alarms.csv"
-
-// What a notice has room for on the usual screen.
-const notice_columns = 79
 
 const max_sample_width = 4
 
@@ -160,7 +158,7 @@ pub fn App.receive(edit self, update: Update) {
       @production = Production.new(@production.plan)
       @pinboard.unpin_all()
       @feed(contents)
-      @notice = "The file was replaced or edited, so it has been read again."
+      @notice = notices.file_replaced
     }
   }
 }
@@ -257,7 +255,7 @@ pub fn App.close(edit self) { (@mode, @save_trouble) = (:browsing, none) }
 
 pub fn App.open_page(edit self, page: Page) {
   if page is :phases and @production.features.is_empty() {
-    @notice = "There's no feature to list the phases of."
+    @notice = notices.no_feature_to_list
   } else {
     @mode = :reading(page)
   }
@@ -315,7 +313,7 @@ pub fn App.accept_baseline(edit self, scope: Scope, save: Save) {
 
   chosen = @picks(scope)
   if chosen.is_empty() {
-    @notice = baseline_notice([], [])
+    @notice = notices.limits_set([], [])
     return @close()
   }
 
@@ -330,7 +328,7 @@ pub fn App.accept_baseline(edit self, scope: Scope, save: Save) {
   set = chosen.keys().filter(name => changed.has(name))
   split = chosen.keys().filter(name => not changed.has(name))
   if not set.is_empty() { @follow() }
-  @notice = baseline_notice(set, split)
+  @notice = notices.limits_set(set, split)
 }
 
 // Changes the phases and limits, which moves no measurement, and so no note. It isn't a method, so
@@ -346,16 +344,6 @@ fn judge_by(take plan: Plan, edit production: Production, pinboard: Pinboard) {
 }
 
 spec fn App.goes_by(self, saved: Notebook) -> Bool { identical(@production.plan, saved.plan) }
-
-// The reason comes first, since a long list of features would push it off the screen.
-fn baseline_notice(set: [Text], split: [Text]) -> Text {
-  done = if set.is_empty() { "No limits were set." } else { "Limits set for {set.join(", ")}." }
-  if split.is_empty() {
-    done
-  } else {
-    "Points are in several phases for {split.join(", ")}. {done}"
-  }
-}
 
 fn App.picks(self, scope: Scope) -> Picks {
   claim every name: Text { result.get(name) == @offer(scope, name) }
@@ -394,17 +382,12 @@ pub fn App.open_new_phase(edit self) {
   }
 
   sample = @current_sample() else {
-    @notice = "There's no sample to start a phase at."
+    @notice = notices.no_sample_to_start_at
     return
   }
 
   time = @production.start_time(sample) catch why {
-    @notice = match why {
-      :has_no_time(line) => "Can't start a phase: line {line} has no date and time."
-      :already_reached(line) =>
-        "Can't start a phase: line {line} counts as having this time or a later one."
-    }
-
+    @notice = notices.phase_refused(why)
     return
   }
 
@@ -417,7 +400,7 @@ pub fn App.accept_name(edit self) {
   :naming(new) = @mode else panic("a name is accepted from its dialog")
   @draft = Text(unicode.trim(@draft))
   if @draft.is_empty() {
-    @notice = "A phase needs a name."
+    @notice = notices.phase_needs_name
   } else {
     (@mode, @notice) = (:scoping(new), "")
   }
@@ -462,8 +445,7 @@ pub fn App.start_phase(edit self, scope: Scope, save: Save) {
   is_renamed = starts.all(start => @production.plan.later_phases.has(start))
   judge_by(saved.notebook.plan, edit @production, @pinboard)
   @close()
-  features = starts.map(start => start.feature).join(", ")
-  @notice = "Phase {if is_renamed { "renamed" } else { "started" }} for {features}."
+  @notice = notices.phase_named(starts.map(start => start.feature), is_renamed)
 }
 
 // Asks whether to remove the selected feature's phase at the current sample.
@@ -475,12 +457,12 @@ pub fn App.open_removal(edit self) {
   }
 
   sample = @current_sample() else {
-    @notice = "There's no sample to remove a phase at."
+    @notice = notices.no_sample_to_remove_at
     return
   }
 
   start = @feature().span_of_sample(sample).start else {
-    @notice = "The first phase can't be removed."
+    @notice = notices.first_phase_stays
     return
   }
 
@@ -508,7 +490,7 @@ pub fn App.remove_phase(edit self, save: Save) {
 
   judge_by(@production.plan.without(start), edit @production, @pinboard)
   @close()
-  @notice = "Phase removed for {start.feature}."
+  @notice = notices.phase_removed(start.feature)
 }
 
 // Claims can name this function's calls, and not those of a parameter.
@@ -517,7 +499,7 @@ fn commit(change: Change, save: Save) -> Saved { save(change) }
 // This stops the cursor, so that the explanation doesn't change while it's being read.
 pub fn App.explain(edit self) {
   if @current_alarms().is_empty() {
-    @notice = "There's no alarm at this point."
+    @notice = notices.no_alarm_here
   } else {
     (@mode, @cursor) = (:explaining, @current_sample())
   }
@@ -537,7 +519,7 @@ pub fn App.next_alarm(edit self) {
   @jump(
     @production.alarm_after(@place()),
     @production.alarm_after(none),
-    "Back at the first alarm.",
+    notices.back_at_first_alarm,
   )
 }
 
@@ -553,7 +535,7 @@ pub fn App.previous_alarm(edit self) {
   @jump(
     @production.alarm_before(@place()),
     @production.alarm_before(none),
-    "Back at the last alarm.",
+    notices.back_at_last_alarm,
   )
 }
 
@@ -578,7 +560,7 @@ fn App.jump(edit self, target: Place?, wrapped: Place?, wrap_notice: Str) {
   proved require if (target else wrapped) is some(place) { @production.raises(place) }
 
   place = target else wrapped else {
-    @notice = "There are no alarms."
+    @notice = notices.no_alarms
     return
   }
 
@@ -595,7 +577,7 @@ pub fn App.next_open_alarm(edit self) {
   }
 
   place = @open_alarm_after(@place()) else @open_alarm_after(none) else {
-    @notice = "No alarm is waiting for a cause."
+    @notice = notices.no_open_alarms
     return
   }
 
@@ -688,7 +670,7 @@ pub fn App.open_note(edit self) {
   }
 
   point = @current_point() else {
-    @notice = "There's no measurement here to put a note on."
+    @notice = notices.nothing_to_note
     return
   }
 
@@ -754,13 +736,7 @@ pub fn App.save_note(edit self, save: Save) {
   kept = saved.notebook.text_of(measurement)
   @pinboard.set_notes(saved.notebook.notes, @production)
   @close()
-  @notice = if kept != text {
-    "Someone else had written here, so their text was kept."
-  } else if text.is_empty() {
-    "Note removed."
-  } else {
-    "Note saved."
-  }
+  @notice = notices.note_saved(text, kept)
 }
 
 // Describes a note that has been typed and not saved.
@@ -782,7 +758,7 @@ pub fn App.write_report(edit self, write: WriteReport) {
   }
 
   claim every deliver(_, _, _) returned written {
-    @notice == written_notice(@production.alarm_count(), written)
+    @notice == notices.report_written(@production.alarm_count(), written)
   }
 
   typed = unicode.trim(@draft)
@@ -794,14 +770,8 @@ pub fn App.write_report(edit self, write: WriteReport) {
   }
 
   @close()
-  @notice = written_notice(report.alarm_count, path)
+  @notice = notices.report_written(report.alarm_count, path)
 }
 
 // Like `commit`, this is here for claims to name.
 fn deliver(name: Str, text: Str, write: WriteReport) -> Text { write(name, text) }
-
-// A path that's too long loses its start, so that the file's name still shows.
-fn written_notice(alarm_count: Int, path: Str) -> Text {
-  start = "{alarm_count.with_noun("alarm", "alarms")} written to "
-  start + unicode.truncate_start(path, notice_columns - start.size)
-}
