@@ -18,7 +18,7 @@ pub type Change =
   // `was` is the text that the writer started from. An empty text stands for no note.
   | write_note(measurement: Anchor, was: Text, text: Text)
 
-// The notebook as it's saved with a change, and what that change turned out to be to.
+// The notebook once a change has been saved, and the subjects that the change affected.
 pub data Saved { notebook: Notebook, changed: List<Subject> }
 
 pub fn Notebook.new() -> Notebook { Notebook {} }
@@ -87,8 +87,7 @@ pub fn Notebook.apply(edit self, change: Change) -> List<Subject> {
   match change {
     :set_baselines(chosen, shown) => picks.apply(chosen, shown, edit @plan)
     :name_phases(starts, name, shown) => {
-      named = Map.of(starts, start => (start, @named_phase(start, name, shown)))
-      for start, phase in named { @plan.later_phases[start] = phase }
+      name_phases(edit @plan, starts, name, shown)
       starts.map(start => Subject.phase_name(start))
     }
     :remove_phase(start) => {
@@ -102,18 +101,32 @@ pub fn Notebook.apply(edit self, change: Change) -> List<Subject> {
   }
 }
 
+fn name_phases(edit plan: Plan, starts: [Start], name: Str, shown: Phases) {
+  claim identical(plan.first_baselines, old plan.first_baselines)
+  claim every start: Start {
+    if starts.has(start) {
+      plan.later_phases.get(start) is some(phase) and is_named(phase, old plan, start, name, shown)
+    } else {
+      plan.later_phases.get(start) == (old plan.later_phases).get(start)
+    }
+  }
+
+  named = Map.of(starts, start => (start, named_phase(plan, start, name, shown)))
+  for start, phase in named { plan.later_phases[start] = phase }
+}
+
 // The phase that starts here once it's given this name.
-fn Notebook.named_phase(self, start: Start, name: Str, shown: Phases) -> Phase {
-  claim is_named(result, self, start, name, shown)
+fn named_phase(plan: Plan, start: Start, name: Str, shown: Phases) -> Phase {
+  claim is_named(result, plan, start, name, shown)
 
   asked = if shown.get(start) is some(seen) {
     Phase { ..seen, name }
   } else {
-    baseline = @plan.in_force(start)
+    baseline = plan.in_force(start)
     Phase { name, baseline, is_carried_over: baseline is not none }
   }
 
-  if @plan.later_phases.get(start) is some(there) { there.renamed_as(asked) } else { asked }
+  if plan.later_phases.get(start) is some(there) { there.renamed_as(asked) } else { asked }
 }
 
 // If someone else has written there since `was` was read, both texts are kept.
@@ -163,7 +176,7 @@ spec fn is_changed_phase(
   }
 
   if change is :name_phases(starts, name, shown) and starts.has(start) {
-    return after is some(phase) and is_named(phase, notebook, start, name, shown)
+    return after is some(phase) and is_named(phase, notebook.plan, start, name, shown)
   }
 
   after == before
@@ -171,13 +184,13 @@ spec fn is_changed_phase(
 
 // A phase that's saved with limits is only renamed, and otherwise so is one that was shown. A new
 // one has the limits that are in force there, as they're saved.
-spec fn is_named(phase: Phase, saved: Notebook, start: Start, name: Str, shown: Phases) -> Bool {
-  if saved.plan.later_phases.get(start) is some(there) and there.baseline is not none {
+spec fn is_named(phase: Phase, saved: Plan, start: Start, name: Str, shown: Phases) -> Bool {
+  if saved.later_phases.get(start) is some(there) and there.baseline is not none {
     return phase == Phase { ..there, name }
   }
 
   if shown.get(start) is some(seen) { return phase == Phase { ..seen, name } }
   phase.name == name
     and phase.is_carried_over == (phase.baseline is not none)
-    and is_in_force(phase.baseline, start, saved.plan)
+    and is_in_force(phase.baseline, start, saved)
 }
