@@ -87,6 +87,27 @@ const tool_change_report = report_header
   + "2027-01-06 08:23:00,bore,20,,J,\n"
   + "2027-01-06 08:28:00,bore,21,,R,\n"
 
+test "README.md's first session goes as it says" with scenarios {
+  scenarios.run(main, autostart: false, () => {
+    lines = List.filled_by(6, at => "2027-01-06 08:0{at + 1},{10 + at % 2}\n").join("")
+    write_file("tmp/gauge.csv", "time,bore\n{lines}")
+    watcher = start("tmp/gauge.csv")
+    press(watcher, "b{home}b")
+    expect shows(watcher, "limits 7.8 to 13.2") and shows(watcher, "Fewer than 20 points")
+    press(watcher, "\r")
+    write_file("tmp/gauge.csv", "time,bore\n{lines}2027-01-06 08:07,14\n")
+    expect shows(watcher, "1 alarm, 1 without a cause")
+    press(watcher, "w")
+    expect shows(watcher, "14 is above the upper limit, 13.2.")
+    press(watcher, "cchip\r")
+    expect shows(watcher, "1 alarm, all explained")
+    press(watcher, "r\rq")
+    expect watcher.wait_for_exit(1s) == 0
+    expect scenarios.read_file("tmp/alarms.csv")
+      == "{report_header}2027-01-06 08:07,bore,14,,L,chip\n"
+  })
+}
+
 // Following the file, and stopping.
 
 test "it waits for the file, and follows it as it grows" with scenarios {
