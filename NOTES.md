@@ -28,58 +28,63 @@ None.
 10. Reading the file again never changes the selected feature, so long as the file has it.
 
 ## Other rules
-- A phase with no limits is charted, but raises no alarms, and its title says so.
-- Every point is judged, including those in and before the baseline.
-- A point exactly on a limit is inside it.
-- One point can raise several alarms, and its note is the cause of them all.
-- A blank or unreadable cell doesn't end a run or a drift. The line's other cells are still charted.
-- A line that starts with # is never charted. If it has a comma, and no space after the #, it's reported.
-- A line with too few or too many cells, or a stray quote, isn't charted at all.
-- A later header, with an earlier one's first name or with the columns reordered, applies to the lines
-  after it. After one that's unreadable, lines are reported and not charted, and the screen says so,
-  until it's mended or another follows.
+
+**The gauge's file**
+- Lines may end in LF, CR LF or CR.
+- A blank or unreadable cell doesn't end a run or a drift, and the line's other cells are still charted. A
+  line with too few or too many cells, or a stray quote, isn't charted at all.
+- A line that starts with # is reported if it has a comma, and no space after the #.
 - A header that's run on from half a line is taken to begin as early as it can, after the line's last
   number. So `2time,cycle time,bore` repeats the columns `cycle time,bore`, and charting goes on. If the
-  first name is blank, such a header may begin at any comma.
-- Lines may end in LF, CR LF or CR.
+  first name is blank, such a header may begin at any comma, so `7,length,not seated` stops the charts.
+
+**Limits and alarms**
+- Every point is judged, including those in and before the baseline, so a new baseline works its phase's
+  alarms out again.
+- A point exactly on a limit is inside it.
+- One point can raise several alarms, and its note is the cause of them all.
 - A baseline of under 20 points, or with alarms of its own, is allowed after a warning.
 - A feature that doesn't vary in the baseline keeps the limits that it had, if any.
-- A new baseline works its phase's alarms out again. Notes stay on their measurements.
 - Only a feature's own points say which phase a baseline is for, and not samples that left it blank.
-- "All features" means those that the file had named when `s` was pressed. A feature that turns up later
-  doesn't get the phase.
-- A phase that's being named stays open if the file is replaced, and keeps its time and its features.
-- A missing or unreadable measurement file is waited for. One that's cut, edited or replaced is read again.
-- A note whose measurement isn't in the file is kept, counted as "elsewhere", and listed by `l`.
+
+**Dialogs**
+- For a phase, "all features" means those that the file had named when `s` was pressed. A feature that turns
+  up later doesn't get the phase.
+- A note, a phase's name or a report's name that's being typed stays open if the file is replaced. The phase
+  keeps its time and its features.
+- A report's name starts blank each time.
 - A note is first written when it's saved, so it remembers first values that arrived while it was typed,
   unless the file was replaced meanwhile. Rewording it doesn't change what it remembers.
 - A baseline, a note or a change to a phase that can't be saved doesn't take effect, and its dialog
   stays open with the reason.
 - A note that's being typed at Ctrl-C or a signal isn't saved, but is printed.
-- A notes file that can't be read stops the program from starting, and is never overwritten.
-- A notes file that's missing at the start is looked for until there's a baseline, a phase or a note,
-  and is taken up if it appears, as when a share reconnects. If it can't be read then, the screen says so.
-- A notes file that goes missing while the program runs is written again at the next save, with all that
-  it had when it was last read or saved. To start afresh, quit first.
-- Copies of the program may share a notes file. Each sees the others' notes when it next saves one, and
-  their baselines and phases when it restarts, accepts a baseline, or starts or renames a phase, or all at
-  once if it has none yet. If two write on one measurement, both texts are kept: joined by " / ", or as two
-  notes if one remembers more.
-- Between copies, renaming a phase keeps the limits that another gave it, and picking its baseline keeps
-  the name. Starting one where another copy has only renames it, and gives it limits if it had none.
-  Renaming a phase that another copy has removed brings it back, as picking its baseline does.
-  A baseline only does so if its points are then all in that phase, and not in one that has started since.
-- A dialog describes the phases that its copy last saw. So points that it says are in several phases still
-  set limits, if another copy has since removed the start between them.
+
+**The notes file**
+- One that can't be read stops the program from starting, and is never overwritten.
+- One that's missing at the start is looked for until there's a baseline, a phase or a note, and is taken up
+  if it appears, as when a share reconnects. If it can't be read then, the screen says so.
+- One that goes missing while the program runs is written again at the next save, with all that it had when
+  it was last read or saved. To start afresh, quit first.
+
+**Copies that share a notes file**
+- Each sees the others' notes when it next saves one, and their baselines and phases when it accepts a
+  baseline, or starts or renames a phase. It sees them all when it restarts, or at once if it has none yet.
+- If two write on one measurement, both texts are kept: joined by " / ", or as two notes if one remembers
+  more.
+- Renaming a phase keeps the limits that another copy gave it, and picking its baseline keeps the name.
+  Starting one where another copy has only renames it, and gives it limits if it had none.
+- Renaming a phase that another copy has removed brings it back. So does picking its baseline, if the points
+  are then all in that phase, and not in one that has started since.
 - If a backup hid one copy's change from another, and both changed the same thing, the next save by the
   first keeps both texts, a text over a removal, and the baseline that was picked later by their clocks.
   For a phase, that's the later name and the later baseline, and a removal stands if it came last.
-- No `'` is added to a report's cell, even if a spreadsheet could take it for a formula.
-- A report's name starts blank each time, and its dialog stays open if the measurement file is replaced.
-- A tab or another control character in a report's cell is written as it is, and a CR counts as a line break.
-- The practice line writes only to a file that it began, and carries on from there. Its times are in UTC.
+
+**The charts**
 - The limits' labels have one more decimal place than the readings, up to nine.
 - A chart's scale stops at three times the limits' distance, for the phases in view that reach highest
   and lowest, and a point beyond that is drawn at the edge.
 - A phase that started before the file's first sample has no divider. No line joins points across one.
 - The moving range chart has a zero line and an upper limit for each phase, and no center line.
+
+**The practice line**
+- Started on a file that it began, it carries on from there. Its times are in UTC.
