@@ -1,4 +1,4 @@
-// A model of phases, written from the ticket. A time is a second of one minute.
+// A model of phases, written from README.md. A time is a second of one minute.
 import ./amounts { Value }
 import ./chart { Chart }
 import ./production { Production }
